@@ -1,0 +1,3 @@
+// A file system on a simulated disk, whose searches skip most folders unread.
+
+pub module
