@@ -1,0 +1,20 @@
+// Why a call was refused.
+import ./entries { max_name_size }
+
+pub type Reason = missing | bad_name | name_too_long | disk_full
+
+// `path` is the argument that the refusal is about, as the caller wrote it.
+pub data Error { reason: Reason, path: Text }
+
+Error is Shown {
+  fn text(self) -> Text {
+    match @reason {
+      :missing => "{@path} wasn't found"
+      :bad_name => "{@path} has . or .. as a name"
+      :name_too_long => "{@path} has a name of more than {max_name_size} bytes"
+      :disk_full => "the disk has no room for {@path}"
+    }
+  }
+}
+
+pub fn refusal(reason: Reason, path: Str) -> Error { Error { reason, path } }
