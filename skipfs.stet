@@ -3,7 +3,8 @@
 pub module
 
 import ./core/disk
-import ./core/errors
+import ./core/entries { Details }
+import ./core/errors { refusal }
 import ./core/paths
 import ./core/tree { Tree }
 
@@ -19,7 +20,10 @@ pub type DiskSize = Int where block_size <= it < block_size << 32
 pub type FileSystem { tree: Tree }
 
 // What's directly in a folder, in the order of the names' bytes.
-pub data Listing { folders: List<Text> }
+pub data Listing { folders: List<Text>, files: List<Text> }
+
+// A file's size in bytes, and when it was last changed.
+pub data Stat { size: Size, modified: Moment }
 
 // Returns a file system that has only its root folder. A disk takes memory only as it fills.
 pub fn FileSystem.new(disk_size: DiskSize) -> FileSystem {
@@ -27,16 +31,51 @@ pub fn FileSystem.new(disk_size: DiskSize) -> FileSystem {
 }
 
 // Makes a folder and any that are missing above it. It's fine if they all exist.
-pub fn FileSystem.make_folders(edit self, path: Str) fails errors.Error {
+pub fn FileSystem.make_folders(edit self, path: Str) fails Error {
   names = paths.names_in(path)
-  (deepest, depth) = @tree.descend(names)
+  (deepest, depth) = @tree.descend(names, path)
   @tree.require_room(names.size - depth, path)
 
   var folder = deepest
   for name in names[depth..] { folder = @tree.add_folder(folder, name) }
 }
 
-pub fn FileSystem.list(edit self, path: Str) -> Listing fails errors.Error {
+pub fn FileSystem.list(edit self, path: Str) -> Listing fails Error {
   folder = @tree.folder_at(path)
-  Listing { folders: @tree.folders.at(folder).subfolders.keys() }
+  var files = List<Text>()
+  for page in copy @tree.folders.at(folder).pages {
+    for entry in entries.all(@tree.read_page(page)) { files.push(entry.name_text()) }
+  }
+
+  Listing { folders: @tree.folders.at(folder).subfolders.keys(), files }
+}
+
+// Creates or replaces a file. Its folder has to exist.
+pub fn FileSystem.write(edit self, path: Str, contents: [u8], modified: Moment) fails Error {
+  @put_file(path, contents, contents.size, modified)
+}
+
+// Like `write`, for a file whose contents are kept somewhere else. It has a name, a size and a date
+// to search by, and takes no blocks of its own, so millions of them fit in memory.
+pub fn FileSystem.write_placeholder(edit self, path: Str, size: Size, modified: Moment)
+    fails Error {
+  @put_file(path, [], size, modified)
+}
+
+fn FileSystem.put_file(edit self, path: Str, contents: [u8], size: Size, modified: Moment) {
+  spot = @tree.spot_at(path)
+  details = Details { size, modified, contents: @tree.replace_contents(spot, contents, path) }
+  _ = @tree.put_entry(spot, details)
+}
+
+// Returns a file's contents. Like every call that reads the disk, it edits the count of reads.
+pub fn FileSystem.read(edit self, path: Str) -> List<u8> fails Error {
+  file = @tree.file_at(path)
+  if file.size > 0 and file.contents is none { fail refusal(:no_contents, path) }
+  @tree.load_contents(file)
+}
+
+pub fn FileSystem.stat(edit self, path: Str) -> Stat fails Error {
+  file = @tree.file_at(path)
+  Stat { size: file.size, modified: file.modified }
 }

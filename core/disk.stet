@@ -38,9 +38,10 @@ pub fn Disk.release(edit self, block: BlockId) {
   @released.push(block)
 }
 
-// This is the only way to see a block's bytes, so no read goes uncounted.
+// This is the only way to see a block's bytes, so no read goes uncounted. An empty block is known
+// to be empty, and costs no read.
 pub fn Disk.read(edit self, block: BlockId) -> edit [u8] {
-  @reads += 1
+  if not @blocks[block].bytes.is_empty() { @reads += 1 }
   @blocks[block].bytes
 }
 

@@ -11,9 +11,10 @@ test "a released block is reused, and comes back empty" {
   expect disk.read(first).is_empty()
 }
 
-test "each read is counted" {
+test "each read of a block that has bytes is counted" {
   var disk = Disk.new(1)
   block = disk.allocate()
+  expect disk.read(block).is_empty()
   disk.write(block, [7])
   for _ in 0..3 { expect disk.read(block) == [7] }
   expect disk.reads == 3

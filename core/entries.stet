@@ -18,6 +18,8 @@ pub data Details { size: Size, modified: Moment, contents: BlockId? = none }
 
 pub data Entry { name: [u8], details: Details }
 
+pub fn Entry.name_text(self) -> Str { @name.utf8() else panic("a name was written from a Str") }
+
 pub fn encoded_size(name: [u8]) -> Int { header_size + name.size }
 
 pub fn Entry.encode(self) -> List<u8> {

@@ -1,7 +1,14 @@
 // Why a call was refused.
 import ./entries { max_name_size }
 
-pub type Reason = missing | bad_name | name_too_long | disk_full
+pub type Reason =
+  | missing
+  | not_a_folder
+  | is_a_folder
+  | no_contents
+  | bad_name
+  | name_too_long
+  | disk_full
 
 // `path` is the argument that the refusal is about, as the caller wrote it.
 pub data Error { reason: Reason, path: Text }
@@ -10,6 +17,9 @@ Error is Shown {
   fn text(self) -> Text {
     match @reason {
       :missing => "{@path} wasn't found"
+      :not_a_folder => "{@path} has a file where a folder should be"
+      :is_a_folder => "{@path} is a folder"
+      :no_contents => "{@path} is a placeholder, and has no contents here"
       :bad_name => "{@path} has . or .. as a name"
       :name_too_long => "{@path} has a name of more than {max_name_size} bytes"
       :disk_full => "the disk has no room for {@path}"

@@ -1,7 +1,9 @@
 // The folder tree. Its shape is held in memory, and its files are listed on the disk, in pages.
 import idmap { Id, IdMap }
 import sorted { SortedMap }
-import ./disk { BlockCount, BlockId, Disk }
+import ./contents
+import ./disk { BlockCount, BlockId, Disk, block_size }
+import ./entries { Details, Entry }
 import ./errors { refusal }
 import ./paths
 
@@ -15,8 +17,16 @@ pub data Folder {
   pages: List<PageId> = [],  // These are in the order of their names, and there's at least one.
 }
 
-// One block of a folder's entries.
-pub data Page { folder: FolderId, block: BlockId }
+// One block of a folder's entries. A name belongs in the last page whose `lowest_name` isn't above
+// it, or else in the folder's first page.
+pub data Page { folder: FolderId, block: BlockId, lowest_name: List<u8> = [], file_count: Size = 0 }
+
+// Where a name is or belongs in a folder, and the file that has it, if there is one. Any change to
+// the folder's pages makes a Spot out of date.
+pub data Spot { name: Str, page: PageId, offset: Size, free_bytes: Size, file: Details? }
+
+// What a path leads to.
+pub type Target = folder(FolderId) | spot(Spot)
 
 pub type Tree {
   pub readonly disk: Disk,
@@ -50,22 +60,60 @@ fn Tree.subfolder(self, parent: FolderId, name: Str) -> FolderId? {
 }
 
 // Follows names from the root while they lead to folders. Returns the last folder that it reached,
-// and how many names it followed.
-pub fn Tree.descend(self, names: [Str]) -> (FolderId, Size) {
+// and how many names it followed. It fails if it comes to a file.
+pub fn Tree.descend(edit self, names: [Str], path: Str) -> (FolderId, Size) {
   var folder = @root
   for depth, name in names {
-    folder = @subfolder(folder, name) else return (folder, depth)
+    folder = @subfolder(folder, name) else {
+      if @locate(folder, name).file is not none { fail refusal(:not_a_folder, path) }
+      return (folder, depth)
+    }
   }
 
   (folder, names.size)
 }
 
-pub fn Tree.folder_at(self, path: Str) -> FolderId {
-  names = paths.names_in(path)
-  (folder, depth) = @descend(names)
+fn Tree.folder_named(edit self, names: [Str], path: Str) -> FolderId {
+  (folder, depth) = @descend(names, path)
   if depth < names.size { fail refusal(:missing, path) }
   folder
 }
+
+pub fn Tree.folder_at(edit self, path: Str) -> FolderId {
+  @folder_named(paths.names_in(path), path)
+}
+
+// The path's last name needn't exist, but the folders above it have to.
+pub fn Tree.resolve(edit self, path: Str) -> Target {
+  names = paths.names_in(path)
+  name = names.last() else return :folder(@root)
+  parent = @folder_named(names[..names.size - 1], path)
+  if @subfolder(parent, name) is some(folder) { return :folder(folder) }
+  :spot(@locate(parent, name))
+}
+
+pub fn Tree.spot_at(edit self, path: Str) -> Spot {
+  :spot(spot) = @resolve(path) else fail refusal(:is_a_folder, path)
+  spot
+}
+
+pub fn Tree.file_at(edit self, path: Str) -> Details {
+  @spot_at(path).file else fail refusal(:missing, path)
+}
+
+// Returns which of a folder's pages a name belongs in.
+fn Tree.page_position(self, folder: FolderId, name: [u8]) -> Size {
+  @folders.at(folder).pages[1..].partition_point(page => not name.less(@pages.at(page).lowest_name))
+}
+
+fn Tree.locate(edit self, folder: FolderId, name: Str) -> Spot {
+  page = @folders.at(folder).pages[@page_position(folder, name)]
+  block = @read_page(page)
+  (offset, file) = entries.seek(block, name)
+  Spot { name, page, offset, free_bytes: block_size - block.size, file }
+}
+
+pub fn Tree.read_page(edit self, page: PageId) -> edit [u8] { @disk.read(@pages.at(page).block) }
 
 // The name mustn't be in use, and the disk has to have a free block.
 pub fn Tree.add_folder(edit self, parent: FolderId, name: Str) -> FolderId {
@@ -73,4 +121,64 @@ pub fn Tree.add_folder(edit self, parent: FolderId, name: Str) -> FolderId {
   _ = @folders.at(parent).subfolders.put(name, folder)
   _ = @add_page(folder, 0)
   folder
+}
+
+// How many more blocks the folder needs to list a file at this spot.
+pub fn Spot.blocks_needed(self) -> Int {
+  Int(@file is none and entries.encoded_size(@name) > @free_bytes)
+}
+
+// Lists a file at a spot, in place of any that's there. If the page had to be split, this returns
+// the new one, which comes straight after it.
+pub fn Tree.put_entry(edit self, spot: Spot, details: Details) -> PageId? {
+  entry = Entry { name: spot.name, details }.encode()
+  if spot.blocks_needed() > 0 { return @split_page(spot, entry) }
+
+  edit page = @pages.at(spot.page)
+  replaced_size = if spot.file is none { 0 } else { entry.size }
+  @disk.splice(page.block, spot.offset, spot.offset + replaced_size, entry)
+  if spot.file is none { page.file_count += 1 }
+  none
+}
+
+fn Tree.split_page(edit self, spot: Spot, entry: [u8]) -> PageId {
+  folder = @pages.at(spot.page).folder
+  position = @page_position(folder, spot.name)
+  block = @read_page(spot.page)
+  var lower = concat([block[..spot.offset], entry, block[spot.offset..]])
+
+  // Names often arrive in order, and halving each page would then leave them all half empty.
+  is_last_name = spot.offset == block.size and position == @folders.at(folder).pages.size - 1
+  upper = lower.split_off(if is_last_name { spot.offset } else { entries.middle(lower) })
+
+  added = @add_page(folder, position + 1)
+  @pages.at(added).lowest_name = entries.decode(upper).name
+  @fill_page(spot.page, lower)
+  @fill_page(added, upper)
+  added
+}
+
+fn Tree.fill_page(edit self, id: PageId, take block: List<u8>) {
+  edit page = @pages.at(id)
+  page.file_count = entries.all(block).count()
+  @disk.write(page.block, block)
+}
+
+// Stores a file's new contents in place of its old ones, and returns their first block. If that
+// wouldn't leave room to list the file, it fails and changes nothing.
+pub fn Tree.replace_contents(edit self, spot: Spot, bytes: [u8], path: Str) -> BlockId? {
+  first = spot.file?.contents
+  freed = if spot.file is some(file) and first is not none {
+    contents.blocks_for(file.size)
+  } else {
+    0
+  }
+
+  @require_room(spot.blocks_needed() + contents.blocks_for(bytes.size) - freed, path)
+  contents.release(edit @disk, first)
+  contents.store(edit @disk, bytes)
+}
+
+pub fn Tree.load_contents(edit self, file: Details) -> List<u8> {
+  contents.load(edit @disk, file.contents)
 }
