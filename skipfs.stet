@@ -6,10 +6,13 @@ import ./core/disk
 import ./core/entries { Details }
 import ./core/errors { refusal }
 import ./core/paths
+import ./core/query as queries
 import ./core/tree { Tree }
 
 pub type Error = errors.Error
 pub type Reason = errors.Reason
+pub type Query = queries.Query
+pub type File = queries.File
 
 // The bytes in a block, which is what the disk reads at once.
 pub const block_size = disk.block_size
@@ -24,6 +27,10 @@ pub data Listing { folders: List<Text>, files: List<Text> }
 
 // A file's size in bytes, and when it was last changed.
 pub data Stat { size: Size, modified: Moment }
+
+// The files that matched a query, and how many blocks were read to find them. Each folder's files
+// come in the order of their names, and then its subfolders' files, in the order of those names.
+pub data Found { files: List<File>, reads: Int }
 
 // Returns a file system that has only its root folder. A disk takes memory only as it fills.
 pub fn FileSystem.new(disk_size: DiskSize) -> FileSystem {
@@ -78,4 +85,18 @@ pub fn FileSystem.read(edit self, path: Str) -> List<u8> fails Error {
 pub fn FileSystem.stat(edit self, path: Str) -> Stat fails Error {
   file = @tree.file_at(path)
   Stat { size: file.size, modified: file.modified }
+}
+
+// Finds files by reading every folder under `query.under`.
+pub fn FileSystem.walk(edit self, query: Query) -> Found fails Error {
+  top = @tree.folder_at(query.under)
+  reads_before = @tree.disk.reads
+  var files = List<File>()
+  for folder in @tree.subtree(top) {
+    for page in copy @tree.folders.at(folder).pages {
+      @tree.collect_matches(page, query, edit files)
+    }
+  }
+
+  Found { files, reads: @tree.disk.reads - reads_before }
 }

@@ -6,6 +6,7 @@ import ./disk { BlockCount, BlockId, Disk, block_size }
 import ./entries { Details, Entry }
 import ./errors { refusal }
 import ./paths
+import ./query { File, Query, matches }
 
 pub type FolderId = Id<Folder>
 pub type PageId = Id<Page>
@@ -181,4 +182,42 @@ pub fn Tree.replace_contents(edit self, spot: Spot, bytes: [u8], path: Str) -> B
 
 pub fn Tree.load_contents(edit self, file: Details) -> List<u8> {
   contents.load(edit @disk, file.contents)
+}
+
+// Returns a folder and all that are below it, in tree order: each folder comes before its
+// subfolders, which are in the order of their names.
+pub fn Tree.subtree(self, top: FolderId) -> List<FolderId> {
+  var found = List<FolderId>(), pending: List<FolderId> = [top]
+  while pending.pop() is some(folder) {
+    found.push(folder)
+    for child in @folders.at(folder).subfolders.iter().descending() { pending.push(child.value) }
+  }
+
+  found
+}
+
+// Reads a page, and adds the files in it that match to `found`.
+pub fn Tree.collect_matches(edit self, id: PageId, query: Query, edit found: List<File>) {
+  page = @pages.at(id)
+  var prefix = ""
+  for entry in entries.all(@disk.read(page.block)) {
+    if not matches(query, entry) { continue }
+    if prefix.is_empty() { prefix = path_prefix(@folders, page.folder) }
+    path = "{prefix}{entry.name_text()}"
+    found.push(File { path, size: entry.details.size, modified: entry.details.modified })
+  }
+}
+
+// Returns a folder's path, with a slash at its end. Paths aren't stored anywhere, so there are none
+// to update when a folder moves.
+fn path_prefix(folders: IdMap<Folder>, folder: FolderId) -> Text {
+  var names = List<Str>(), at = folder
+  while folders.at(at).parent is some(parent) {
+    names.push(folders.at(at).name)
+    at = parent
+  }
+
+  var path = "/"
+  for name in reverse names { path.add("{name}/") }
+  path
 }

@@ -1,0 +1,42 @@
+// What a search asks for, and what it finds.
+import ./entries { Entry }
+
+// A file has to meet every condition that's given, so `Query {}` matches them all.
+pub data Query {
+  // The folder to look in, along with every folder below it.
+  under: Text = "/",
+
+  // The file's whole name, exactly.
+  name: Text? = none,
+
+  // The name has to end with a dot and one of these, such as "xlsx" or "tar.gz", in either ASCII
+  // case. They may be written with the dot. An empty list matches nothing.
+  extensions: List<Text>? = none,
+
+  // These are in bytes, and a file of exactly either size matches.
+  min_size: Int = 0,
+  max_size: Int = Int.max_value(),
+
+  // A file changed exactly at `changed_since` matches, and one at `changed_before` doesn't.
+  changed_since: Moment? = none,
+  changed_before: Moment? = none,
+}
+
+pub data File { path: Text, size: Size, modified: Moment }
+
+// Whether a file meets all of the query's conditions but `under`, which its entry can't tell.
+pub inline fn matches(query: Query, file: Entry) -> Bool {
+  if not query.min_size <= file.details.size <= query.max_size { return false }
+  if query.changed_since is some(since) and file.details.modified < since { return false }
+  if query.changed_before is some(before) and file.details.modified >= before { return false }
+  if query.name is some(name) and file.name != name.bytes { return false }
+  extensions = query.extensions else return true
+  extensions.any(extension => has_extension(file.name, without_dot(extension)))
+}
+
+pub fn without_dot(extension: [u8]) -> [u8] { extension.strip_prefix(".") else extension }
+
+pub fn has_extension(name: [u8], extension: [u8]) -> Bool {
+  dot = name.size - extension.size - 1
+  dot >= 0 and name[dot] == '.' and name[dot + 1..].equals_no_case_ascii(extension)
+}
