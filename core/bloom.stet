@@ -2,6 +2,7 @@
 // but it never forgets one that was.
 import splitmix
 import xxh
+import ./query { has_extension }
 
 // With a summary's two ranges, this makes half of a block.
 const word_count = 252
@@ -40,12 +41,45 @@ pub fn extension_key(bytes: [u8]) -> Key { spread(packed_extension(bytes), 0, ex
 
 // Keeps the extension's last eight bytes, in lower case.
 fn packed_extension(bytes: [u8]) -> u64 {
+  claim result == packing_of(bytes)
+
   var packed: u64 = 0
-  for byte in bytes {
-    packed = if byte == '.' { 0 } else { (packed <<% 8) | byte.lower_ascii() }
+  for at, byte in bytes {
+    invariant packed == packing_of(bytes[..at])
+
+    packed = pack(packed, byte)
   }
 
   packed
+}
+
+fn pack(packed: u64, byte: u8) -> u64 {
+  if byte == '.' { 0 } else { (packed <<% 8) | byte.lower_ascii() }
+}
+
+spec fn packing_of(bytes: [u8]) -> u64 {
+  last = bytes.last() else return 0
+  pack(packing_of(bytes[..bytes.size - 1]), last)
+}
+
+// A search for an extension asks for the key that was added for each name that has it.
+pub proof fn extension_has_same_key(name: [u8], extension: [u8]) {
+  claim if has_extension(name, extension) { extension_key(name) == extension_key(extension) }
+
+  if has_extension(name, extension) { same_packing(name, extension) }
+}
+
+proof fn same_packing(name: [u8], extension: [u8]) {
+  require name.size > extension.size, name[name.size - extension.size - 1] == '.'
+  require every i in 0..extension.size {
+    name[name.size - extension.size + i].lower_ascii() == extension[i].lower_ascii()
+  }
+
+  claim packing_of(name) == packing_of(extension)
+
+  if extension.size > 0 {
+    same_packing(name[..name.size - 1], extension[..extension.size - 1])
+  }
 }
 
 pub type Filter { words: [u64; word_count] }
