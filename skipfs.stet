@@ -3,16 +3,18 @@
 pub module
 
 import ./core/disk
-import ./core/entries { Details }
+import ./core/entries { Details, Entry }
 import ./core/errors { refusal }
 import ./core/paths
 import ./core/query as queries
+import ./core/regions { Regions }
 import ./core/tree { Tree }
 
 pub type Error = errors.Error
 pub type Reason = errors.Reason
 pub type Query = queries.Query
 pub type File = queries.File
+pub type Found = queries.Found
 
 // The bytes in a block, which is what the disk reads at once.
 pub const block_size = disk.block_size
@@ -20,7 +22,13 @@ pub const block_size = disk.block_size
 // The size of a disk in bytes. Blocks have 32-bit numbers, so it has to be under 16 TiB.
 pub type DiskSize = Int where block_size <= it < block_size << 32
 
-pub type FileSystem { tree: Tree }
+pub data Options {
+  // A region is split once it holds more than this many files, with each of its blocks counted as
+  // eight more. Smaller regions let a search skip more, and need more summaries.
+  region_capacity: Size = 1024,
+}
+
+pub type FileSystem { tree: Tree, regions: Regions }
 
 // What's directly in a folder, in the order of the names' bytes.
 pub data Listing { folders: List<Text>, files: List<Text> }
@@ -28,13 +36,11 @@ pub data Listing { folders: List<Text>, files: List<Text> }
 // A file's size in bytes, and when it was last changed.
 pub data Stat { size: Size, modified: Moment }
 
-// The files that matched a query, and how many blocks were read to find them. Each folder's files
-// come in the order of their names, and then its subfolders' files, in the order of those names.
-pub data Found { files: List<File>, reads: Int }
-
 // Returns a file system that has only its root folder. A disk takes memory only as it fills.
-pub fn FileSystem.new(disk_size: DiskSize) -> FileSystem {
-  FileSystem { tree: Tree.new(disk_size / block_size) }
+pub fn FileSystem.new(disk_size: DiskSize, options: Options = Options {}) -> FileSystem {
+  tree = Tree.new(disk_size / block_size)
+  regions = Regions.new(tree, options.region_capacity)
+  FileSystem { tree, regions }
 }
 
 // Makes a folder and any that are missing above it. It's fine if they all exist.
@@ -44,7 +50,12 @@ pub fn FileSystem.make_folders(edit self, path: Str) fails Error {
   @tree.require_room(names.size - depth, path)
 
   var folder = deepest
-  for name in names[depth..] { folder = @tree.add_folder(folder, name) }
+  for name in names[depth..] {
+    previous = @tree.page_before(folder, name)
+    folder = @tree.add_folder(folder, name)
+    @regions.add_page(@tree.first_page(folder), previous)
+    @regions.split_if_crowded(edit @tree, previous)
+  }
 }
 
 pub fn FileSystem.list(edit self, path: Str) -> Listing fails Error {
@@ -72,7 +83,16 @@ pub fn FileSystem.write_placeholder(edit self, path: Str, size: Size, modified: 
 fn FileSystem.put_file(edit self, path: Str, contents: [u8], size: Size, modified: Moment) {
   spot = @tree.spot_at(path)
   details = Details { size, modified, contents: @tree.replace_contents(spot, contents, path) }
-  _ = @tree.put_entry(spot, details)
+  if @tree.put_entry(spot, details) is some(added) { @regions.add_page(added, spot.page) }
+
+  file = Entry { name: spot.name, details }
+  if spot.file is none {
+    @regions.add_file(spot.page, file)
+  } else {
+    @regions.replace_file(spot.page, file)
+  }
+
+  @regions.split_if_crowded(edit @tree, spot.page)
 }
 
 // Returns a file's contents. Like every call that reads the disk, it edits the count of reads.
@@ -87,16 +107,16 @@ pub fn FileSystem.stat(edit self, path: Str) -> Stat fails Error {
   Stat { size: file.size, modified: file.modified }
 }
 
-// Finds files by reading every folder under `query.under`.
+// Finds the files that match, and reads only the regions whose summaries allow for a match.
+pub fn FileSystem.search(edit self, query: Query) -> Found fails Error {
+  top = @tree.folder_at(query.under)
+  @regions.search(edit @tree, top, query)
+}
+
+// Finds the same files as `search`, by reading every folder under `query.under`.
 pub fn FileSystem.walk(edit self, query: Query) -> Found fails Error {
   top = @tree.folder_at(query.under)
-  reads_before = @tree.disk.reads
-  var files = List<File>()
-  for folder in @tree.subtree(top) {
-    for page in copy @tree.folders.at(folder).pages {
-      @tree.collect_matches(page, query, edit files)
-    }
-  }
-
-  Found { files, reads: @tree.disk.reads - reads_before }
+  var found = Found {}
+  found.reads = @tree.collect_matches(@tree.pages_under(top), query, edit found.files)
+  found
 }

@@ -24,6 +24,19 @@ pub data Query {
 
 pub data File { path: Text, size: Size, modified: Moment }
 
+// The files that matched a query, and what it cost to find them.
+pub data Found {
+  // A folder's own files come first, and then each of its subfolders', all in the order of names.
+  files: List<File> = [],
+
+  // How many of the folders' blocks were read to look for matches.
+  reads: Int = 0,
+
+  // A walk uses no regions, and leaves these at 0.
+  regions_opened: Int = 0,
+  regions_skipped: Int = 0,
+}
+
 // Whether a file meets all of the query's conditions but `under`, which its entry can't tell.
 pub inline fn matches(query: Query, file: Entry) -> Bool {
   if not query.min_size <= file.details.size <= query.max_size { return false }

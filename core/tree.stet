@@ -184,28 +184,59 @@ pub fn Tree.load_contents(edit self, file: Details) -> List<u8> {
   contents.load(edit @disk, file.contents)
 }
 
-// Returns a folder and all that are below it, in tree order: each folder comes before its
-// subfolders, which are in the order of their names.
-pub fn Tree.subtree(self, top: FolderId) -> List<FolderId> {
-  var found = List<FolderId>(), pending: List<FolderId> = [top]
-  while pending.pop() is some(folder) {
-    found.push(folder)
-    for child in @folders.at(folder).subfolders.iter().descending() { pending.push(child.value) }
-  }
+// In tree order, a folder's own pages come first, and then all that's in each of its subfolders, in
+// the order of their names. This is the first of all those pages.
+pub fn Tree.first_page(self, folder: FolderId) -> PageId { @folders.at(folder).pages[0] }
 
-  found
+// Returns the last page in tree order of a folder and all that's below it.
+pub fn Tree.last_page(self, top: FolderId) -> PageId {
+  var folder = top
+  while @folders.at(folder).subfolders.last() is some(child) { folder = child.value }
+  @last_own_page(folder)
 }
 
-// Reads a page, and adds the files in it that match to `found`.
-pub fn Tree.collect_matches(edit self, id: PageId, query: Query, edit found: List<File>) {
-  page = @pages.at(id)
-  var prefix = ""
-  for entry in entries.all(@disk.read(page.block)) {
-    if not matches(query, entry) { continue }
-    if prefix.is_empty() { prefix = path_prefix(@folders, page.folder) }
-    path = "{prefix}{entry.name_text()}"
-    found.push(File { path, size: entry.details.size, modified: entry.details.modified })
+fn Tree.last_own_page(self, folder: FolderId) -> PageId {
+  @folders.at(folder).pages.last() else panic("every folder has a page")
+}
+
+// Returns the page that comes just before a subfolder with this name, in tree order.
+pub fn Tree.page_before(self, parent: FolderId, name: Str) -> PageId {
+  var earlier = @folders.at(parent).subfolders.iter().less_than(name).descending()
+  if earlier.next() is some(sibling) { @last_page(sibling.value) } else { @last_own_page(parent) }
+}
+
+// Returns the pages of a folder and all that's below it, in tree order.
+pub fn Tree.pages_under(self, top: FolderId) -> List<PageId> {
+  var pages = List<PageId>(), pending: List<FolderId> = [top]
+  while pending.pop() is some(id) {
+    folder = @folders.at(id)
+    pages.extend(folder.pages)
+    for child in folder.subfolders.iter().descending() { pending.push(child.value) }
   }
+
+  pages
+}
+
+// Adds the matching files in these pages to `found`, and returns how many blocks that read.
+pub fn Tree.collect_matches(
+  edit self,
+  pages: [PageId],
+  query: Query,
+  edit found: List<File>,
+) -> Int {
+  reads_before = @disk.reads
+  for id in pages {
+    page = @pages.at(id)
+    var prefix = ""
+    for entry in entries.all(@disk.read(page.block)) {
+      if not matches(query, entry) { continue }
+      if prefix.is_empty() { prefix = path_prefix(@folders, page.folder) }
+      path = "{prefix}{entry.name_text()}"
+      found.push(File { path, size: entry.details.size, modified: entry.details.modified })
+    }
+  }
+
+  @disk.reads - reads_before
 }
 
 // Returns a folder's path, with a slash at its end. Paths aren't stored anywhere, so there are none

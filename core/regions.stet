@@ -1,0 +1,144 @@
+// Divides the tree into regions, and keeps a summary of each.
+//
+// If all of the pages are laid out in tree order, a region is one stretch of them. So is a folder
+// with all that's below it. That lets a region be part of one huge folder, or many small ones.
+import idmap { Id, IdMap }
+import ./entries { Entry }
+import ./query { Found, Query }
+import ./summary { Probe, Summary }
+import ./tree { FolderId, PageId, Tree }
+
+// Files fill up a region's filter, and pages make it slow to read. So a region's load is its
+// number of files, plus this much for each page.
+const page_load = 8
+
+pub type RegionId = Id<Region>
+
+pub data Region {
+  pages: List<PageId>,  // These are in tree order, and there's at least one.
+  file_count: Size = 0,
+  summary: Summary = Summary.new(),  // It covers every file in the pages.
+}
+
+fn Region.load(self) -> Int { @file_count + page_load * @pages.size }
+
+fn Region.position_of(self, page: PageId) -> Size {
+  @pages.find(page) else panic("a page is in the region that's its home")
+}
+
+pub type Regions {
+  capacity: Int,
+  pub readonly by_id: IdMap<Region>,
+  pub readonly order: List<RegionId>,
+  homes: Map<PageId, RegionId>,
+}
+
+// The tree has to be new.
+pub fn Regions.new(tree: Tree, capacity: Int) -> Regions {
+  page = tree.first_page(tree.root)
+  var by_id = IdMap<Region>.new()
+  only = by_id.add(Region { pages: [page] })
+  Regions { capacity, by_id, order: [only], homes: Map.of_pairs([(page, only)]) }
+}
+
+fn Regions.position_of(self, id: RegionId) -> Size {
+  @order.find(id) else panic("every region is in the order")
+}
+
+// Puts a new page in the region of the page before it. Any files in it came from that page.
+pub fn Regions.add_page(edit self, page: PageId, after: PageId) {
+  id = @homes[after]
+  edit region = @by_id.at(id)
+  region.pages.insert(region.position_of(after) + 1, page)
+  @homes[page] = id
+}
+
+pub fn Regions.add_file(edit self, page: PageId, file: Entry) {
+  edit region = @by_id.at(@homes[page])
+  region.file_count += 1
+  region.summary.add(file)
+}
+
+pub fn Regions.replace_file(edit self, page: PageId, file: Entry) {
+  @by_id.at(@homes[page]).summary.add(file)
+}
+
+fn Regions.is_crowded(self, id: RegionId) -> Bool {
+  region = @by_id.at(id)
+  region.load() > @capacity and region.pages.size > 1
+}
+
+// Splits the page's region until no part of it is crowded, and gives each part an exact summary.
+pub fn Regions.split_if_crowded(edit self, edit tree: Tree, page: PageId) {
+  if not @is_crowded(@homes[page]) { return }
+
+  var parts: List<RegionId> = [@homes[page]]
+  while parts.pop() is some(id) {
+    if @is_crowded(id) {
+      parts.extend([id, @cut(tree, id, split_point(tree, @by_id.at(id)))])
+    } else {
+      @rebuild(edit tree, id)
+    }
+  }
+}
+
+// Returns how many of a region's pages make up about half of its load.
+fn split_point(tree: Tree, region: Region) -> Size {
+  var load = 0
+  for at in 1..region.pages.size {
+    load += page_load + tree.pages.at(region.pages[at - 1]).file_count
+    if 2 * load >= region.load() { return at }
+  }
+
+  region.pages.size - 1
+}
+
+// Moves a region's pages from `at` on to a new region, which follows it, and returns that. Both
+// start with the summary of the whole, so this reads nothing.
+fn Regions.cut(edit self, tree: Tree, id: RegionId, at: Size) -> RegionId {
+  edit region = @by_id.at(id)
+  pages = region.pages.split_off(at)
+  file_count = pages.sum(page => tree.pages.at(page).file_count)
+  region.file_count -= file_count
+  summary = region.summary
+
+  added = @by_id.add(Region { pages, file_count, summary })
+  for page in @by_id.at(added).pages { @homes[page] = added }
+  @order.insert(@position_of(id) + 1, added)
+  added
+}
+
+// Reads a region, and makes its summary exact.
+fn Regions.rebuild(edit self, edit tree: Tree, id: RegionId) {
+  edit region = @by_id.at(id)
+  region.summary = Summary.new()
+  for page in region.pages {
+    for file in entries.all(tree.read_page(page)) { region.summary.add(file) }
+  }
+}
+
+// Finds the matching files in `top` and below it.
+pub fn Regions.search(edit self, edit tree: Tree, top: FolderId, query: Query) -> Found {
+  probe = Probe.of(query)
+  first = tree.first_page(top)
+  last = tree.last_page(top)
+  first_region = @homes[first]
+  last_region = @homes[last]
+
+  var found = Found {}
+  for id in @order[@position_of(first_region)..@position_of(last_region) + 1] {
+    region = @by_id.at(id)
+    if region.summary.rules_out(probe) {
+      found.regions_skipped += 1
+      continue
+    }
+
+    // The regions at the two ends may have pages that aren't under `top`.
+    from = if id == first_region { region.position_of(first) } else { 0 }
+    to = if id == last_region { region.position_of(last) + 1 } else { region.pages.size }
+    found.reads += tree.collect_matches(region.pages[from..to], query, edit found.files)
+    found.regions_opened += 1
+  }
+
+  found
+}
