@@ -19,16 +19,25 @@ pub type Found = queries.Found
 // The bytes in a block, which is what the disk reads at once.
 pub const block_size = disk.block_size
 
-// The size of a disk in bytes. Blocks have 32-bit numbers, so it has to be under 16 TiB.
-pub type DiskSize = Int where block_size <= it < block_size << 32
+// The size of a disk in bytes. Blocks have 32-bit numbers, so it has to be under 16 TiB. It needs
+// 100 blocks, so that one percent of it has room for a summary.
+pub type DiskSize = Int where 100 * block_size <= it < block_size << 32
+
+pub type Percent = Int where 1 <= it <= 99
 
 pub data Options {
   // A region is split once it holds more than this many files, with each of its blocks counted as
   // eight more. Smaller regions let a search skip more, and need more summaries.
   region_capacity: Size = 1024,
+
+  // The share of the disk that's set aside for summaries. If it runs out, regions grow past their
+  // capacity, so searches read more and still find the same files.
+  summary_percent: Percent = 1,
 }
 
 pub type FileSystem { tree: Tree, regions: Regions }
+  claim @regions.fits_budget()
+  claim every pub method { @regions.budget == old @regions.budget }
 
 // What's directly in a folder, in the order of the names' bytes.
 pub data Listing { folders: List<Text>, files: List<Text> }
@@ -36,11 +45,35 @@ pub data Listing { folders: List<Text>, files: List<Text> }
 // A file's size in bytes, and when it was last changed.
 pub data Stat { size: Size, modified: Moment }
 
+pub data Usage {
+  used_bytes: Int,  // The blocks that hold folders and files.
+  free_bytes: Int,  // The blocks that are left for more of those.
+  summary_bytes: Int,
+  summary_budget: Int,  // The rest of the disk, which is set aside for summaries.
+  reads: Int,           // The blocks that all calls have read so far.
+}
+
 // Returns a file system that has only its root folder. A disk takes memory only as it fills.
 pub fn FileSystem.new(disk_size: DiskSize, options: Options = Options {}) -> FileSystem {
-  tree = Tree.new(disk_size / block_size)
-  regions = Regions.new(tree, options.region_capacity)
+  claim 100 * result.regions.budget <= options.summary_percent * disk_size
+
+  blocks = disk_size / block_size
+  summary_blocks = blocks * options.summary_percent / 100
+  tree = Tree.new(blocks - summary_blocks)
+  regions = Regions.new(tree, options.region_capacity, summary_blocks * block_size)
   FileSystem { tree, regions }
+}
+
+pub fn FileSystem.usage(self) -> Usage {
+  claim result.summary_bytes <= result.summary_budget
+
+  Usage {
+    used_bytes: @tree.disk.used_blocks() * block_size,
+    free_bytes: @tree.disk.free_blocks() * block_size,
+    summary_bytes: @regions.summary_bytes(),
+    summary_budget: @regions.budget,
+    reads: @tree.disk.reads,
+  }
 }
 
 // Makes a folder and any that are missing above it. It's fine if they all exist.

@@ -5,7 +5,7 @@
 import idmap { Id, IdMap }
 import ./entries { Entry }
 import ./query { Found, Query }
-import ./summary { Probe, Summary }
+import ./summary { Probe, Summary, summary_size }
 import ./tree { FolderId, PageId, Tree }
 
 // Files fill up a region's filter, and pages make it slow to read. So a region's load is its
@@ -26,20 +26,34 @@ fn Region.position_of(self, page: PageId) -> Size {
   @pages.find(page) else panic("a page is in the region that's its home")
 }
 
+// A number of bytes, with room for at least one summary.
+pub type Budget = Int where it >= summary_size
+
 pub type Regions {
   capacity: Int,
+  pub readonly budget: Budget,
+  total_load: Int = page_load,
   pub readonly by_id: IdMap<Region>,
   pub readonly order: List<RegionId>,
   homes: Map<PageId, RegionId>,
 }
+  claim every pub method {
+    @budget == old @budget and if (old self).fits_budget() { @fits_budget() }
+  }
 
 // The tree has to be new.
-pub fn Regions.new(tree: Tree, capacity: Int) -> Regions {
+pub fn Regions.new(tree: Tree, capacity: Int, budget: Budget) -> Regions {
+  claim result.budget == budget and result.fits_budget()
+
   page = tree.first_page(tree.root)
   var by_id = IdMap<Region>.new()
   only = by_id.add(Region { pages: [page] })
-  Regions { capacity, by_id, order: [only], homes: Map.of_pairs([(page, only)]) }
+  Regions { capacity, budget, by_id, order: [only], homes: Map.of_pairs([(page, only)]) }
 }
+
+pub fn Regions.summary_bytes(self) -> Int { @by_id.size() * summary_size }
+
+pub fn Regions.fits_budget(self) -> Bool { @summary_bytes() <= @budget }
 
 fn Regions.position_of(self, id: RegionId) -> Size {
   @order.find(id) else panic("every region is in the order")
@@ -51,21 +65,29 @@ pub fn Regions.add_page(edit self, page: PageId, after: PageId) {
   edit region = @by_id.at(id)
   region.pages.insert(region.position_of(after) + 1, page)
   @homes[page] = id
+  @total_load += page_load
 }
 
 pub fn Regions.add_file(edit self, page: PageId, file: Entry) {
   edit region = @by_id.at(@homes[page])
   region.file_count += 1
   region.summary.add(file)
+  @total_load += 1
 }
 
 pub fn Regions.replace_file(edit self, page: PageId, file: Entry) {
   @by_id.at(@homes[page]).summary.add(file)
 }
 
+// The most that a region should hold. As the budget runs out, this grows to twice the average load,
+// so there are always two neighbors that can be joined without becoming crowded.
+fn Regions.load_limit(self) -> Int {
+  max(@capacity, (2 * @total_load).ceil_div(@budget / summary_size))
+}
+
 fn Regions.is_crowded(self, id: RegionId) -> Bool {
   region = @by_id.at(id)
-  region.load() > @capacity and region.pages.size > 1
+  region.load() > @load_limit() and region.pages.size > 1
 }
 
 // Splits the page's region until no part of it is crowded, and gives each part an exact summary.
@@ -80,6 +102,36 @@ pub fn Regions.split_if_crowded(edit self, edit tree: Tree, page: PageId) {
       @rebuild(edit tree, id)
     }
   }
+
+  @keep_to_budget()
+}
+
+// Joins the lightest neighbors until the summaries fit.
+fn Regions.keep_to_budget(edit self) {
+  while not @fits_budget() {
+    var lightest = 0
+    for at in 1..@order.size - 1 {
+      if @load_with_next(at) < @load_with_next(lightest) { lightest = at }
+    }
+
+    @join_with_next(lightest)
+  }
+}
+
+fn Regions.load_with_next(self, at: Size) -> Int {
+  @by_id.at(@order[at]).load() + @by_id.at(@order[at + 1]).load()
+}
+
+// Makes one region of those at `at` and `at + 1` in the order. This reads nothing.
+fn Regions.join_with_next(edit self, at: Size) {
+  id = @order[at]
+  next = @by_id.remove(@order.remove(at + 1)) else panic("the order has only live regions")
+  for page in next.pages { @homes[page] = id }
+
+  edit region = @by_id.at(id)
+  region.pages.extend(next.pages)
+  region.file_count += next.file_count
+  region.summary.add_all(next.summary)
 }
 
 // Returns how many of a region's pages make up about half of its load.

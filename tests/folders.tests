@@ -12,7 +12,7 @@ test "make_folders makes what's missing, and keeps what's there" {
 
 test "folders that don't all fit aren't made at all" {
   var fs = FileSystem.new(100 * block_size)
-  expect fs.make_folders("/a".repeat(100)) fails Error { reason: :disk_full, .. }
+  expect fs.make_folders("/a".repeat(99)) fails Error { reason: :disk_full, .. }
   expect fs.list("/").folders.is_empty()
-  expect fs.make_folders("/a".repeat(99)) succeeds
+  expect fs.make_folders("/a".repeat(98)) succeeds
 }
