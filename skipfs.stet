@@ -8,7 +8,7 @@ import ./core/errors { refusal }
 import ./core/paths
 import ./core/query as queries
 import ./core/regions { Regions }
-import ./core/tree { Tree }
+import ./core/tree { Spot, Tree }
 
 pub type Error = errors.Error
 pub type Reason = errors.Reason
@@ -138,6 +138,30 @@ pub fn FileSystem.read(edit self, path: Str) -> List<u8> fails Error {
 pub fn FileSystem.stat(edit self, path: Str) -> Stat fails Error {
   file = @tree.file_at(path)
   Stat { size: file.size, modified: file.modified }
+}
+
+// Removes a file.
+pub fn FileSystem.remove(edit self, path: Str) fails Error {
+  spot = @tree.spot_at(path)
+  @tree.release_contents(spot.file else fail refusal(:missing, path))
+  @remove_entry(spot)
+}
+
+fn FileSystem.remove_entry(edit self, spot: Spot) {
+  @tree.remove_entry(spot)
+  @regions.remove_file(spot.page)
+  if @tree.is_spare(spot.page) {
+    @regions.remove_pages(@tree, spot.page, spot.page)
+    @tree.remove_spare_page(spot.page)
+  }
+}
+
+// Removes a folder and everything in it.
+pub fn FileSystem.remove_folder(edit self, path: Str) fails Error {
+  folder = @tree.folder_at(path)
+  if folder == @tree.root { fail refusal(:is_root, path) }
+  @regions.remove_pages(@tree, @tree.first_page(folder), @tree.last_page(folder))
+  @tree.remove_folder(folder)
 }
 
 // Finds the files that match, and reads only the regions whose summaries allow for a match.

@@ -5,6 +5,7 @@ pub type Reason =
   | missing
   | not_a_folder
   | is_a_folder
+  | is_root
   | no_contents
   | bad_name
   | name_too_long
@@ -19,6 +20,7 @@ Error is Shown {
       :missing => "{@path} wasn't found"
       :not_a_folder => "{@path} has a file where a folder should be"
       :is_a_folder => "{@path} is a folder"
+      :is_root => "the root folder can't be removed"
       :no_contents => "{@path} is a placeholder, and has no contents here"
       :bad_name => "{@path} has . or .. as a name"
       :name_too_long => "{@path} has a name of more than {max_name_size} bytes"

@@ -18,6 +18,7 @@ pub data Region {
   pages: List<PageId>,  // These are in tree order, and there's at least one.
   file_count: Size = 0,
   summary: Summary = Summary.new(),  // It covers every file in the pages.
+  is_vague: Bool = false,  // Whether the summary may also cover files that aren't there any more.
 }
 
 fn Region.load(self) -> Int { @file_count + page_load * @pages.size }
@@ -76,7 +77,32 @@ pub fn Regions.add_file(edit self, page: PageId, file: Entry) {
 }
 
 pub fn Regions.replace_file(edit self, page: PageId, file: Entry) {
-  @by_id.at(@homes[page]).summary.add(file)
+  edit region = @by_id.at(@homes[page])
+  region.summary.add(file)
+  region.is_vague = true
+}
+
+// A summary can't forget one file, so it stays as it is until it's rebuilt.
+pub fn Regions.remove_file(edit self, page: PageId) {
+  edit region = @by_id.at(@homes[page])
+  region.file_count -= 1
+  region.is_vague = true
+  @total_load -= 1
+}
+
+// Forgets the stretch of pages from `first` to `last`, which the tree has to still have.
+pub fn Regions.remove_pages(edit self, tree: Tree, first: PageId, last: PageId) {
+  from = @cut_before(tree, first)
+  to = @cut_after(tree, last)
+  for id in @order[from..to] {
+    region = @by_id.remove(id) else panic("the order has only live regions")
+    for page in region.pages { @homes.swap_remove(page) }
+    @total_load -= region.load()
+  }
+
+  @order.remove_range(from, to)
+  @mend_seam(from - 1)
+  @keep_to_budget()
 }
 
 // The most that a region should hold. As the budget runs out, this grows to twice the average load,
@@ -132,6 +158,22 @@ fn Regions.join_with_next(edit self, at: Size) {
   region.pages.extend(next.pages)
   region.file_count += next.file_count
   region.summary.add_all(next.summary)
+  region.is_vague = region.is_vague or next.is_vague
+}
+
+// Tidies up after a cut between the region at `at` and the next, so that cuts don't leave ever more
+// fragments. Those two are joined if they fit. Their other neighbors are joined to them only if
+// that leaves room to grow, or the next few writes would split them again.
+fn Regions.mend_seam(edit self, at: Int) {
+  joined = @join_if_within(at, @load_limit())
+  _ = @join_if_within(if joined { at } else { at + 1 }, @load_limit() / 2)
+  _ = @join_if_within(at - 1, @load_limit() / 2)
+}
+
+fn Regions.join_if_within(edit self, at: Int, limit: Int) -> Bool {
+  fits = 0 <= at < @order.size - 1 and @load_with_next(at) <= limit
+  if fits { @join_with_next(at) }
+  fits
 }
 
 // Returns how many of a region's pages make up about half of its load.
@@ -152,18 +194,35 @@ fn Regions.cut(edit self, tree: Tree, id: RegionId, at: Size) -> RegionId {
   pages = region.pages.split_off(at)
   file_count = pages.sum(page => tree.pages.at(page).file_count)
   region.file_count -= file_count
+  region.is_vague = true
   summary = region.summary
 
-  added = @by_id.add(Region { pages, file_count, summary })
+  added = @by_id.add(Region { pages, file_count, summary, is_vague: true })
   for page in @by_id.at(added).pages { @homes[page] = added }
   @order.insert(@position_of(id) + 1, added)
   added
+}
+
+// Makes a region begin at this page, and returns where that region is in the order.
+fn Regions.cut_before(edit self, tree: Tree, page: PageId) -> Size {
+  id = @homes[page]
+  at = @by_id.at(id).position_of(page)
+  @position_of(if at > 0 { @cut(tree, id, at) } else { id })
+}
+
+// Makes a region end with this page, and returns the place in the order just after that region.
+fn Regions.cut_after(edit self, tree: Tree, page: PageId) -> Size {
+  id = @homes[page]
+  at = @by_id.at(id).position_of(page) + 1
+  if at < @by_id.at(id).pages.size { _ = @cut(tree, id, at) }
+  @position_of(id) + 1
 }
 
 // Reads a region, and makes its summary exact.
 fn Regions.rebuild(edit self, edit tree: Tree, id: RegionId) {
   edit region = @by_id.at(id)
   region.summary = Summary.new()
+  region.is_vague = false
   for page in region.pages {
     for file in entries.all(tree.read_page(page)) { region.summary.add(file) }
   }

@@ -165,6 +165,52 @@ fn Tree.fill_page(edit self, id: PageId, take block: List<u8>) {
   @disk.write(page.block, block)
 }
 
+// Takes the file at a spot out of its folder, and leaves its contents alone.
+pub fn Tree.remove_entry(edit self, spot: Spot) {
+  require spot.file is not none
+
+  edit page = @pages.at(spot.page)
+  @disk.splice(page.block, spot.offset, spot.offset + entries.encoded_size(spot.name), [])
+  page.file_count -= 1
+}
+
+// Whether a page is empty, and its folder has another.
+pub fn Tree.is_spare(self, id: PageId) -> Bool {
+  page = @pages.at(id)
+  page.file_count == 0 and @folders.at(page.folder).pages.size > 1
+}
+
+pub fn Tree.remove_spare_page(edit self, id: PageId) {
+  require @is_spare(id)
+
+  folder = @pages.at(id).folder
+  position = @folders.at(folder).pages.find(id) else panic("a folder lists its pages")
+  @folders.at(folder).pages.remove(position)
+  _ = @release_page(id)
+}
+
+fn Tree.release_page(edit self, id: PageId) -> Page {
+  page = @pages.remove(id) else panic("a page is released only once")
+  @disk.release(page.block)
+  page
+}
+
+// Removes a folder and all that's below it.
+pub fn Tree.remove_folder(edit self, top: FolderId) {
+  @detach(top)
+  for page in @pages_under(top) {
+    chains = entries.all(@read_page(page)).filter_map(entry => entry.details.contents)
+    for first in chains { contents.release(edit @disk, first) }
+    _ = @folders.remove(@release_page(page).folder)
+  }
+}
+
+fn Tree.detach(edit self, id: FolderId) {
+  parent = @folders.at(id).parent else panic("the root is never moved or removed")
+  name = @folders.at(id).name
+  _ = @folders.at(parent).subfolders.remove(name)
+}
+
 // Stores a file's new contents in place of its old ones, and returns their first block. If that
 // wouldn't leave room to list the file, it fails and changes nothing.
 pub fn Tree.replace_contents(edit self, spot: Spot, bytes: [u8], path: Str) -> BlockId? {
@@ -178,6 +224,10 @@ pub fn Tree.replace_contents(edit self, spot: Spot, bytes: [u8], path: Str) -> B
   @require_room(spot.blocks_needed() + contents.blocks_for(bytes.size) - freed, path)
   contents.release(edit @disk, first)
   contents.store(edit @disk, bytes)
+}
+
+pub fn Tree.release_contents(edit self, file: Details) {
+  contents.release(edit @disk, file.contents)
 }
 
 pub fn Tree.load_contents(edit self, file: Details) -> List<u8> {
