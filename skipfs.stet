@@ -84,8 +84,8 @@ pub fn FileSystem.make_folders(edit self, path: Str) fails Error {
 
   var folder = deepest
   for name in names[depth..] {
-    previous = @tree.page_before(folder, name)
     folder = @tree.add_folder(folder, name)
+    previous = @tree.page_before(folder)
     @regions.add_page(@tree.first_page(folder), previous)
     @regions.split_if_crowded(edit @tree, previous)
   }
@@ -115,7 +115,14 @@ pub fn FileSystem.write_placeholder(edit self, path: Str, size: Size, modified: 
 
 fn FileSystem.put_file(edit self, path: Str, contents: [u8], size: Size, modified: Moment) {
   spot = @tree.spot_at(path)
-  details = Details { size, modified, contents: @tree.replace_contents(spot, contents, path) }
+  @put_entry(spot, Details {
+    size,
+    modified,
+    contents: @tree.replace_contents(spot, contents, path),
+  })
+}
+
+fn FileSystem.put_entry(edit self, spot: Spot, details: Details) {
   if @tree.put_entry(spot, details) is some(added) { @regions.add_page(added, spot.page) }
 
   file = Entry { name: spot.name, details }
@@ -162,6 +169,27 @@ pub fn FileSystem.remove_folder(edit self, path: Str) fails Error {
   if folder == @tree.root { fail refusal(:is_root, path) }
   @regions.remove_pages(@tree, @tree.first_page(folder), @tree.last_page(folder))
   @tree.remove_folder(folder)
+}
+
+// Moves or renames a file or a folder. `to` is its whole new path, which mustn't exist yet. Dates
+// don't change, and moving a folder reads at most two regions' blocks, however much is in it.
+pub fn FileSystem.move(edit self, from: Str, to: Str) fails Error {
+  match @tree.resolve(from) {
+    :folder(folder) => {
+      destination = @tree.vacant_spot_at(to)
+      parent = @tree.pages.at(destination.page).folder
+      if @tree.is_within(parent, folder) { fail refusal(:inside_itself, to) }
+      @tree.move_folder(folder, parent, destination.name)
+      @regions.follow_move(edit @tree, folder)
+    }
+    :spot(source) => {
+      details = source.file else fail refusal(:missing, from)
+      destination = @tree.vacant_spot_at(to)
+      @tree.require_room(destination.blocks_needed(), to)
+      @put_entry(destination, details)
+      @remove_entry(@tree.spot_at(from))  // The new entry may have shifted the old one.
+    }
+  }
 }
 
 // Finds the files that match, and reads only the regions whose summaries allow for a match.

@@ -105,6 +105,35 @@ pub fn Regions.remove_pages(edit self, tree: Tree, first: PageId, last: PageId) 
   @keep_to_budget()
 }
 
+// Follows a folder that the tree has just moved. Regions that are wholly inside it go along with
+// their summaries, which say nothing of paths. So however large the folder is, this reads only the
+// pages that it shared with other regions at its two ends.
+pub fn Regions.follow_move(edit self, edit tree: Tree, folder: FolderId) {
+  first = tree.first_page(folder)
+  last = tree.last_page(folder)
+  shares_start = @by_id.at(@homes[first]).pages.first() != first
+  shares_end = @by_id.at(@homes[last]).pages.last() != last
+  from = @cut_before(tree, first)
+  to = @cut_after(tree, last)
+  moved = copy @order[from..to]
+  @order.remove_range(from, to)
+  @mend_seam(from - 1)
+
+  // Otherwise these pieces would bring along the summary of all that they left behind.
+  for id in moved {
+    if (shares_start and id == @homes[first]) or (shares_end and id == @homes[last]) {
+      @rebuild(edit tree, id)
+    }
+  }
+
+  previous = tree.page_before(folder)
+  at = @cut_after(tree, previous)
+  @order.replace_range(at, at, moved)
+  @mend_seam(@position_of(@homes[last]))
+  if @homes[previous] != @homes[first] { @mend_seam(at - 1) }
+  @keep_to_budget()
+}
+
 // The most that a region should hold. As the budget runs out, this grows to twice the average load,
 // so there are always two neighbors that can be joined without becoming crowded.
 fn Regions.load_limit(self) -> Int {

@@ -98,6 +98,11 @@ pub fn Tree.spot_at(edit self, path: Str) -> Spot {
   spot
 }
 
+pub fn Tree.vacant_spot_at(edit self, path: Str) -> Spot {
+  if @resolve(path) is :spot(spot) and spot.file is none { return spot }
+  fail refusal(:exists, path)
+}
+
 pub fn Tree.file_at(edit self, path: Str) -> Details {
   @spot_at(path).file else fail refusal(:missing, path)
 }
@@ -205,6 +210,20 @@ pub fn Tree.remove_folder(edit self, top: FolderId) {
   }
 }
 
+pub fn Tree.is_within(self, folder: FolderId, top: FolderId) -> Bool {
+  var at = folder
+  while at != top { at = @folders.at(at).parent else return false }
+  true
+}
+
+// Gives a folder a new parent and name, which mustn't be in use. Its pages aren't touched.
+pub fn Tree.move_folder(edit self, id: FolderId, parent: FolderId, name: Str) {
+  @detach(id)
+  @folders.at(id).parent = parent
+  @folders.at(id).name = name
+  _ = @folders.at(parent).subfolders.put(name, id)
+}
+
 fn Tree.detach(edit self, id: FolderId) {
   parent = @folders.at(id).parent else panic("the root is never moved or removed")
   name = @folders.at(id).name
@@ -249,8 +268,10 @@ fn Tree.last_own_page(self, folder: FolderId) -> PageId {
   @folders.at(folder).pages.last() else panic("every folder has a page")
 }
 
-// Returns the page that comes just before a subfolder with this name, in tree order.
-pub fn Tree.page_before(self, parent: FolderId, name: Str) -> PageId {
+// Returns the page that comes just before a folder's first, in tree order.
+pub fn Tree.page_before(self, id: FolderId) -> PageId {
+  parent = @folders.at(id).parent else panic("nothing comes before the root")
+  name = @folders.at(id).name
   var earlier = @folders.at(parent).subfolders.iter().less_than(name).descending()
   if earlier.next() is some(sibling) { @last_page(sibling.value) } else { @last_own_page(parent) }
 }
