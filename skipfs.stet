@@ -15,6 +15,7 @@ pub type Reason = errors.Reason
 pub type Query = queries.Query
 pub type File = queries.File
 pub type Found = queries.Found
+pub type RegionReport = regions.RegionReport
 
 // The bytes in a block, which is what the disk reads at once.
 pub const block_size = disk.block_size
@@ -33,9 +34,13 @@ pub data Options {
   // The share of the disk that's set aside for summaries. If it runs out, regions grow past their
   // capacity, so searches read more and still find the same files.
   summary_percent: Percent = 1,
+
+  // A search that wastes reads ends by rebuilding each vague region that has now wasted this many,
+  // worst first. With none, only `rebuild` does that.
+  rebuild_after: Size? = 32,
 }
 
-pub type FileSystem { tree: Tree, regions: Regions }
+pub type FileSystem { tree: Tree, regions: Regions, rebuild_after: Size? }
   claim @regions.fits_budget()
   claim every pub method { @regions.budget == old @regions.budget }
 
@@ -61,7 +66,7 @@ pub fn FileSystem.new(disk_size: DiskSize, options: Options = Options {}) -> Fil
   summary_blocks = blocks * options.summary_percent / 100
   tree = Tree.new(blocks - summary_blocks)
   regions = Regions.new(tree, options.region_capacity, summary_blocks * block_size)
-  FileSystem { tree, regions }
+  FileSystem { tree, regions, rebuild_after: options.rebuild_after }
 }
 
 pub fn FileSystem.usage(self) -> Usage {
@@ -195,7 +200,12 @@ pub fn FileSystem.move(edit self, from: Str, to: Str) fails Error {
 // Finds the files that match, and reads only the regions whose summaries allow for a match.
 pub fn FileSystem.search(edit self, query: Query) -> Found fails Error {
   top = @tree.folder_at(query.under)
-  @regions.search(edit @tree, top, query)
+  found = @regions.search(edit @tree, top, query)
+  if found.wasted_reads > 0 and @rebuild_after is some(min_waste) {
+    _ = @regions.rebuild_worst(edit @tree, min_waste, @regions.order.size)
+  }
+
+  found
 }
 
 // Finds the same files as `search`, by reading every folder under `query.under`.
@@ -204,4 +214,16 @@ pub fn FileSystem.walk(edit self, query: Query) -> Found fails Error {
   var found = Found {}
   found.reads = @tree.collect_matches(@tree.pages_under(top), query, edit found.files)
   found
+}
+
+// Makes vague summaries exact again, starting with the region that has wasted the most reads. It
+// does them all, unless `max_regions` is given. It returns those regions in the order it did them,
+// as they were before.
+pub fn FileSystem.rebuild(edit self, max_regions: Size? = none) -> ignorable List<RegionReport> {
+  @regions.rebuild_worst(edit @tree, 0, max_regions else @regions.order.size)
+}
+
+// Describes each region, in the order that a search goes through them.
+pub fn FileSystem.region_reports(self) -> List<RegionReport> {
+  @regions.order.map(id => @regions.report(@tree, id))
 }

@@ -32,9 +32,10 @@ pub data Found {
   // How many of the folders' blocks were read to look for matches.
   reads: Int = 0,
 
-  // A walk uses no regions, and leaves these at 0.
+  // A walk uses no regions, and leaves the rest at 0.
   regions_opened: Int = 0,
   regions_skipped: Int = 0,
+  wasted_reads: Int = 0,  // The reads in regions that turned out to have no match.
 }
 
 // Whether a file meets all of the query's conditions but `under`, which its entry can't tell.

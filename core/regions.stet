@@ -19,12 +19,25 @@ pub data Region {
   file_count: Size = 0,
   summary: Summary = Summary.new(),  // It covers every file in the pages.
   is_vague: Bool = false,  // Whether the summary may also cover files that aren't there any more.
+
+  // The blocks that searches have read here for nothing, since the summary became vague.
+  wasted_reads: Size = 0,
 }
 
 fn Region.load(self) -> Int { @file_count + page_load * @pages.size }
 
+fn Region.is_due(self, min_waste: Int) -> Bool { @is_vague and @wasted_reads >= min_waste }
+
 fn Region.position_of(self, page: PageId) -> Size {
   @pages.find(page) else panic("a page is in the region that's its home")
+}
+
+pub data RegionReport {
+  first_folder: Text,  // A large folder can be the first of several regions.
+  files: Int,
+  blocks: Int,
+  is_vague: Bool,  // Whether a deletion, a move or a rewrite has touched it since it was rebuilt.
+  wasted_reads: Int,  // The blocks that searches have read in it for nothing, while it was vague.
 }
 
 // A number of bytes, with room for at least one summary.
@@ -188,6 +201,7 @@ fn Regions.join_with_next(edit self, at: Size) {
   region.file_count += next.file_count
   region.summary.add_all(next.summary)
   region.is_vague = region.is_vague or next.is_vague
+  region.wasted_reads += next.wasted_reads
 }
 
 // Tidies up after a cut between the region at `at` and the next, so that cuts don't leave ever more
@@ -243,7 +257,13 @@ fn Regions.cut_before(edit self, tree: Tree, page: PageId) -> Size {
 fn Regions.cut_after(edit self, tree: Tree, page: PageId) -> Size {
   id = @homes[page]
   at = @by_id.at(id).position_of(page) + 1
-  if at < @by_id.at(id).pages.size { _ = @cut(tree, id, at) }
+  if at < @by_id.at(id).pages.size {
+    // When pages are cut out of a region, its wasted reads have to stay with the part that's left.
+    rest = @cut(tree, id, at)
+    wasted_reads = replace(edit @by_id.at(id).wasted_reads, 0)
+    @by_id.at(rest).wasted_reads = wasted_reads
+  }
+
   @position_of(id) + 1
 }
 
@@ -252,8 +272,60 @@ fn Regions.rebuild(edit self, edit tree: Tree, id: RegionId) {
   edit region = @by_id.at(id)
   region.summary = Summary.new()
   region.is_vague = false
+  region.wasted_reads = 0
   for page in region.pages {
     for file in entries.all(tree.read_page(page)) { region.summary.add(file) }
+  }
+}
+
+// Returns the vague regions that have wasted at least `min_waste` reads, with the worst first.
+fn Regions.rebuilding_order(self, min_waste: Int) -> List<Size> {
+  spec regions = @by_id.values
+
+  claim every at in result { at < regions.size and regions[at].is_due(min_waste) }
+  claim every at, region in regions {
+    if region.is_due(min_waste) { result.has(at) }
+  }
+
+  claim every i in 0..result.size {
+    every j in 0..i {
+      regions[result[j]].wasted_reads >= regions[result[i]].wasted_reads
+    }
+  }
+
+  var due = List<Size>()
+  for at, region in @by_id.values {
+    if region.is_due(min_waste) { due.push(at) }
+  }
+
+  due.sorted_by(at => -@by_id.values[at].wasted_reads)
+}
+
+// Rebuilds up to `max_regions` of those, and returns their reports from just before.
+pub fn Regions.rebuild_worst(
+  edit self,
+  edit tree: Tree,
+  min_waste: Int,
+  max_regions: Size,
+) -> List<RegionReport> {
+  var reports = List<RegionReport>()
+  for at in @rebuilding_order(min_waste).first_items(max_regions) {
+    id = @by_id.id_at(at)
+    reports.push(@report(tree, id))
+    @rebuild(edit tree, id)
+  }
+
+  reports
+}
+
+pub fn Regions.report(self, tree: Tree, id: RegionId) -> RegionReport {
+  region = @by_id.at(id)
+  RegionReport {
+    first_folder: tree.path_of(tree.pages.at(region.pages[0]).folder),
+    files: region.file_count,
+    blocks: region.pages.size,
+    is_vague: region.is_vague,
+    wasted_reads: region.wasted_reads,
   }
 }
 
@@ -267,7 +339,7 @@ pub fn Regions.search(edit self, edit tree: Tree, top: FolderId, query: Query) -
 
   var found = Found {}
   for id in @order[@position_of(first_region)..@position_of(last_region) + 1] {
-    region = @by_id.at(id)
+    edit region = @by_id.at(id)
     if region.summary.rules_out(probe) {
       found.regions_skipped += 1
       continue
@@ -276,8 +348,16 @@ pub fn Regions.search(edit self, edit tree: Tree, top: FolderId, query: Query) -
     // The regions at the two ends may have pages that aren't under `top`.
     from = if id == first_region { region.position_of(first) } else { 0 }
     to = if id == last_region { region.position_of(last) + 1 } else { region.pages.size }
-    found.reads += tree.collect_matches(region.pages[from..to], query, edit found.files)
+    count_before = found.files.size
+    reads = tree.collect_matches(region.pages[from..to], query, edit found.files)
+    found.reads += reads
     found.regions_opened += 1
+    if found.files.size == count_before {
+      found.wasted_reads += reads
+
+      // Rebuilding an exact summary would change nothing, so its region isn't charged.
+      if region.is_vague { region.wasted_reads += reads }
+    }
   }
 
   found

@@ -310,6 +310,10 @@ pub fn Tree.collect_matches(
   @disk.reads - reads_before
 }
 
+pub fn Tree.path_of(self, folder: FolderId) -> Text {
+  if folder == @root { "/" } else { path_prefix(@folders, folder).trim_suffix("/") }
+}
+
 // Returns a folder's path, with a slash at its end. Paths aren't stored anywhere, so there are none
 // to update when a folder moves.
 fn path_prefix(folders: IdMap<Folder>, folder: FolderId) -> Text {

@@ -1,0 +1,76 @@
+import skipfs { FileSystem, Options, Query }
+import ./archive { archive, day, on_day }
+
+const by_hand = Options { region_capacity: 100, rebuild_after: none }
+
+// Removes one of a day's files, and then searches for it in vain.
+fn waste_reads(edit fs: FileSystem, number: Int, searches: Int) {
+  name = "{number}-0.pdf"
+  fs.remove("/days/{number.zero_pad(2)}/{name}")
+  for _ in 0..searches { _ = fs.search(Query { name }) }
+}
+
+fn is_skipped(edit fs: FileSystem, number: Int) -> Bool {
+  fs.search(Query { name: "{number}-0.pdf" }).regions_opened == 0
+}
+
+test "rebuilding starts with the region that has wasted the most reads" {
+  [worst, middling, least] = each([4, 9, 14], [14, 4, 9], [9, 14, 4], [14, 9, 4])
+  var fs = archive(by_hand)
+  waste_reads(edit fs, middling, 5)
+  waste_reads(edit fs, worst, 20)
+  waste_reads(edit fs, least, 0)
+
+  fs.rebuild(max_regions: 1)
+  expect is_skipped(edit fs, worst) and not is_skipped(edit fs, middling)
+  fs.rebuild(max_regions: 1)
+  expect is_skipped(edit fs, middling) and not is_skipped(edit fs, least)
+  expect fs.rebuild().size == 1 and is_skipped(edit fs, least)
+  expect fs.rebuild().is_empty()
+}
+
+test "a region is rebuilt by the search that takes its waste to the limit" {
+  var fs = archive(Options { region_capacity: 100, rebuild_after: 6 })
+  waste_reads(edit fs, 4, 0)
+  wasted = List.filled_by(5, _ => fs.search(Query { name: "4-0.pdf" }).wasted_reads)
+  expect wasted == [2, 2, 2, 0, 0]
+}
+
+test "reads that find something aren't wasted" {
+  var fs = archive(by_hand)
+  fs.remove("/days/04/4-0.pdf")
+  expect fs.search(on_day(4)).wasted_reads == 0
+  expect fs.region_reports().all(region => region.wasted_reads == 0)
+}
+
+test "an exact summary isn't rebuilt, however many reads it lets through" {
+  var fs = archive(by_hand)
+  expect fs.search(Query { name: "4-0.pdf", min_size: 1 }).wasted_reads == 2
+  expect fs.region_reports().all(region => region.wasted_reads == 0)
+  expect fs.rebuild().is_empty()
+}
+
+test "rebuilding forgets a rewritten file's old size" {
+  var fs = archive(by_hand)
+  for size in [5000, 1] { fs.write_placeholder("/days/04/4-0.pdf", size, day(4)) }
+  expect fs.search(Query { min_size: 5000 }).regions_opened == 1
+  fs.rebuild()
+  expect fs.search(Query { min_size: 5000 }).regions_opened == 0
+}
+
+test "rebuilding forgets a folder that has moved away" {
+  var fs = archive(by_hand)
+  fs.move("/days/04", "/elsewhere")
+  expect fs.search(Query { name: "4-0.pdf" }).regions_opened == 2
+  fs.rebuild()
+  expect fs.search(Query { name: "4-0.pdf" }).regions_opened == 1
+}
+
+test "a region's wasted reads are still on its record after a folder leaves it" {
+  var fs = archive(by_hand)
+  waste_reads(edit fs, 4, 10)
+  fs.make_folders("/days/04/empty")
+  folder = each("/days/03", "/days/04", "/days/04/empty", "/days/05")
+  if each(true, false) { fs.remove_folder(folder) } else { fs.move(folder, "/elsewhere") }
+  expect fs.region_reports().sum(region => region.wasted_reads) == 20
+}
