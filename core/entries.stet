@@ -6,6 +6,8 @@
 //       10      8  when it was modified, in microseconds since 1970
 //       18      4  the first block of its contents
 //       22         the name
+//
+// Only this module's own encoding is ever decoded, since callers can't reach the disk's blocks.
 import ./contents
 import ./disk { BlockId }
 
@@ -65,12 +67,12 @@ pub Entries is Iterator {
 pub fn all(block: [u8]) -> Entries { Entries { rest: block } }
 
 // Returns the offset where the entry with this name is or belongs, and its details if it's there.
-pub fn seek(block: [u8], name: [u8]) -> (Size, Details?) {
+pub fn Entries.seek(self, name: [u8]) -> (Size, Details?) {
   var at = 0
-  while at < block.size {
-    other = first_name(block[at..])
+  while at < @rest.size {
+    other = first_name(@rest[at..])
     if not other.less(name) {
-      return (at, if other == name { decode(block[at..]).details } else { none })
+      return (at, if other == name { decode(@rest[at..]).details } else { none })
     }
 
     at += encoded_size(other)
@@ -80,8 +82,8 @@ pub fn seek(block: [u8], name: [u8]) -> (Size, Details?) {
 }
 
 // Returns the offset of the first entry that begins in the second half of the bytes.
-pub fn middle(bytes: [u8]) -> Size {
+pub fn Entries.middle(self) -> Size {
   var at = 0
-  while 2 * at < bytes.size { at += encoded_size(first_name(bytes[at..])) }
+  while 2 * at < @rest.size { at += encoded_size(first_name(@rest[at..])) }
   at
 }

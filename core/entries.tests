@@ -19,13 +19,13 @@ test "a block's entries come back in order" {
 
 test "seek finds a name, or the place where it belongs" {
   block = block_of(["b", "dd"])
-  expect seek(block, "a") == (0, none)
-  expect seek(block, "d") == (23, none)
-  expect seek(block, "ddd") == (47, none)
-  expect seek(block, "dd") == (23, Details { size: 2, modified: Moment.epoch() })
+  expect all(block).seek("a") == (0, none)
+  expect all(block).seek("d") == (23, none)
+  expect all(block).seek("ddd") == (47, none)
+  expect all(block).seek("dd") == (23, Details { size: 2, modified: Moment.epoch() })
 }
 
 test "the middle of a block is between two entries" {
-  expect middle(block_of(["a", "b", "c"])) == 46
-  expect middle(block_of(["a", "b", "c", "d"])) == 46
+  expect all(block_of(["a", "b", "c"])).middle() == 46
+  expect all(block_of(["a", "b", "c", "d"])).middle() == 46
 }

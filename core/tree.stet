@@ -115,7 +115,7 @@ fn Tree.page_position(self, folder: FolderId, name: [u8]) -> Size {
 fn Tree.locate(edit self, folder: FolderId, name: Str) -> Spot {
   page = @folders.at(folder).pages[@page_position(folder, name)]
   block = @read_page(page)
-  (offset, file) = entries.seek(block, name)
+  (offset, file) = entries.all(block).seek(name)
   Spot { name, page, offset, free_bytes: block_size - block.size, file }
 }
 
@@ -155,7 +155,7 @@ fn Tree.split_page(edit self, spot: Spot, entry: [u8]) -> PageId {
 
   // Names often arrive in order, and halving each page would then leave them all half empty.
   is_last_name = spot.offset == block.size and position == @folders.at(folder).pages.size - 1
-  upper = lower.split_off(if is_last_name { spot.offset } else { entries.middle(lower) })
+  upper = lower.split_off(if is_last_name { spot.offset } else { entries.all(lower).middle() })
 
   added = @add_page(folder, position + 1)
   @pages.at(added).lowest_name = entries.decode(upper).name
