@@ -1,0 +1,179 @@
+// Makes long runs of random changes to both the file system and a plain model of it.
+import random { Rng }
+import ./core/summary { Summary }
+import ./tests/model { Change, Model, Stored }
+
+const extensions: List<Text> = ["csv", "CSV", ".xlsx", "tar.gz", "gz", ""]
+
+// Files and folders draw on the same few names, so they often clash. Only four of the long ones fit
+// in a block, so pages are often split and emptied.
+fn random_name(edit rng: Rng) -> Text {
+  stem = rng.below(30).zero_pad(if rng.chance(0.5) { 900 } else { 1 })
+  if rng.chance(0.3) { stem } else { "{stem}.{pick(edit rng, extensions)}" }
+}
+
+fn pick(edit rng: Rng, choices: [Text]) -> Text { rng.choice(choices) else "/absent" }
+
+fn random_moment(edit rng: Rng) -> Moment { Moment.from_seconds(rng.below(40) - 20) }
+
+fn random_file(edit rng: Rng) -> Stored {
+  modified = random_moment(edit rng)
+  if rng.chance(0.7) {
+    return Stored { size: 1 + rng.below(40), modified, contents: none }
+  }
+
+  contents = "{rng.next()}".repeat(rng.below(3) * 170)
+  Stored { size: contents.size, modified, contents }
+}
+
+fn random_change(edit rng: Rng, model: Model) -> Change {
+  folders = model.folders.keys()
+  folder = pick(edit rng, folders)
+  file = pick(edit rng, model.files.keys())
+  parent = pick(edit rng, if rng.chance(0.5) { folders.first_items(2) } else { folders })
+  fresh = "{parent}/{random_name(edit rng)}"
+  anything = pick(edit rng, [folder, file, fresh, "{file}/x", "{fresh}/x"])
+  match rng.below(100) {
+    0..=11 => :make_folders("{parent}/{rng.below(30)}")
+    12..=14 => :make_folders(anything)
+    15..=54 => :write(fresh, random_file(edit rng))
+    55..=61 => :write(anything, random_file(edit rng))
+    62..=70 => :remove(file)
+    71..=72 => :remove(anything)
+    73..=75 => :remove_folder(if rng.chance(0.5) { folder } else { anything })
+    76..=87 => :move(folder, "{parent}/{rng.below(30)}")
+    88..=94 => :move(file, fresh)
+    95..=96 => :move(anything, fresh)
+    else => :move(folder, anything)
+  }
+}
+
+fn random_query(edit rng: Rng, model: Model) -> Query {
+  var query = Query {
+    under: if rng.chance(0.5) { "" } else { pick(edit rng, model.folders.keys()) },
+  }
+
+  if rng.chance(0.2) {
+    query.name = pick(edit rng, model.files.keys()).cut_last('/').1
+  }
+
+  if rng.chance(0.3) { query.extensions = rng.sample(extensions, rng.below(3)) }
+  if rng.chance(0.3) { query.min_size = rng.below(45) }
+  if rng.chance(0.3) { query.max_size = rng.below(45) }
+  if rng.chance(0.3) { query.changed_since = random_moment(edit rng) }
+  if rng.chance(0.3) { query.changed_before = random_moment(edit rng) }
+  query
+}
+
+fn attempt(edit fs: FileSystem, change: Change) -> Reason? {
+  {
+    match change {
+      :make_folders(path) => fs.make_folders(path)
+      :write(path, file) => match file.contents {
+        some(contents) => fs.write(path, contents, file.modified)
+        none => fs.write_placeholder(path, file.size, file.modified)
+      }
+      :remove(path) => fs.remove(path)
+      :remove_folder(path) => fs.remove_folder(path)
+      :move(from, to) => fs.move(from, to)
+    }
+  } catch error {
+    return error.reason
+  }
+
+  none
+}
+
+fn check_change(edit fs: FileSystem, edit model: Model, change: Change) {
+  free_bytes = fs.usage().free_bytes
+  regions = fs.region_reports()
+  refusal = attempt(edit fs, change)
+  if refusal == :disk_full {
+    // No change here needs more than two blocks of contents and one of entries.
+    expect model.refusal(change) is none and free_bytes < 3 * block_size
+  } else {
+    expect refusal == model.refusal(change)
+  }
+
+  if refusal is none { return model.apply(change) }
+  expect fs.usage().free_bytes == free_bytes and fs.region_reports() == regions
+}
+
+fn check_search(edit fs: FileSystem, model: Model, query: Query) {
+  found = fs.search(query)
+  walked = fs.walk(query)
+  expect found.files == walked.files and found.reads <= walked.reads
+  expect found.files.sorted_by(file => file.path) == model.search(query)
+}
+
+fn check_rebuild(edit fs: FileSystem, max_regions: Size) {
+  vague = fs.region_reports().filter(region => region.is_vague)
+  worst = vague.map(region => region.wasted_reads).sorted().reversed()
+  expect fs.rebuild(max_regions).map(region => region.wasted_reads)
+    == worst.first_items(max_regions)
+  expect fs.region_reports().count(region => region.is_vague) == max(vague.size - max_regions, 0)
+}
+
+// A fault in the regions might take a rare query to show, so this looks at them directly.
+fn check_regions(edit fs: FileSystem) {
+  regions = fs.regions.order.map(id => fs.regions.by_id.at(id))
+  expect regions.size == fs.regions.by_id.size()
+  expect regions.flat_map(region => region.pages) == fs.tree.pages_under(fs.tree.root)
+
+  for region in regions {
+    var exact = Summary.new(), widened = copy region.summary, file_count = 0
+    for page in region.pages {
+      for file in entries.all(fs.tree.read_page(page)) {
+        exact.add(file)
+        file_count += 1
+      }
+    }
+
+    widened.add_all(exact)
+    expect widened == region.summary and file_count == region.file_count
+    expect region.is_vague or (region.summary == exact and region.wasted_reads == 0)
+  }
+}
+
+fn check_contents(edit fs: FileSystem, model: Model) {
+  for path, file in model.files {
+    expect fs.stat(path) == Stat { size: file.size, modified: file.modified }
+    if file.contents is some(contents) { expect fs.read(path).into_text() == contents }
+  }
+
+  expect fs.tree.folders.size() == model.folders.size
+  for folder in model.folders { expect fs.list(folder) succeeds }
+
+  content_blocks = model.files.values().sum(file => (file.contents?.size else 0).ceil_div(4092))
+  expect fs.usage().used_bytes == block_size * (fs.tree.pages.size() + content_blocks)
+}
+
+fn run(seed: u32, blocks: Int, options: Options, steps: Int) {
+  var rng = random.new(seed), model = Model {}, fs = FileSystem.new(blocks * block_size, options)
+  for step in 1..=steps {
+    check_change(edit fs, edit model, random_change(edit rng, model))
+    check_search(edit fs, model, random_query(edit rng, model))
+    if step % 5 == 0 { check_regions(edit fs) }
+    if step % 30 == 0 { check_rebuild(edit fs, rng.below(4)) }
+  }
+
+  check_search(edit fs, model, Query { under: "" })
+  check_contents(edit fs, model)
+}
+
+type Capacity = Int where 0 <= it <= 120
+
+test "it agrees with the model on a roomy disk" (seed: u32, capacity: Capacity) {
+  set_time_limit(120s)
+  run(seed, 1 << 20, Options { region_capacity: capacity, rebuild_after: 4 }, 200)
+}
+
+test "it agrees with the model when there's room for only a few summaries" (seed: u32) {
+  set_time_limit(120s)
+  run(seed, 300, Options { region_capacity: 10, rebuild_after: none }, 200)
+}
+
+test "it agrees with the model on a disk that fills up" (seed: u32) {
+  set_time_limit(120s)
+  run(seed, 100, Options { region_capacity: 30, summary_percent: 80 }, 200)
+}
