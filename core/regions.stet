@@ -219,15 +219,30 @@ fn Regions.join_if_within(edit self, at: Int, limit: Int) -> Bool {
   fits
 }
 
-// Returns how many of a region's pages make up about half of its load.
+// Returns how many of a region's pages go in its first part. Files in one subtree tend to be alike,
+// so this takes the boundary that's highest in the tree, of those that aren't too lopsided, and
+// otherwise the one nearest the middle.
 fn split_point(tree: Tree, region: Region) -> Size {
-  var load = 0
+  var best = 1, best_rank = (Int.max_value(), Int.max_value()), load = 0
+  var depth = 0  // This is measured from the region's first folder.
   for at in 1..region.pages.size {
-    load += page_load + tree.pages.at(region.pages[at - 1]).file_count
-    if 2 * load >= region.load() { return at }
+    left = tree.pages.at(region.pages[at - 1])
+    right = tree.pages.at(region.pages[at])
+    load += page_load + left.file_count
+
+    var boundary_depth = depth
+    if right.folder != left.folder {
+      boundary_depth -= tree.steps_up_to_parent(left.folder, right.folder)
+      depth = boundary_depth + 1
+    }
+
+    imbalance = (2 * load - region.load()).abs()
+    is_lopsided = 2 * imbalance > region.load()  // One part would have under a quarter.
+    rank = (if is_lopsided { Int.max_value() } else { boundary_depth }, imbalance)
+    if rank < best_rank { (best, best_rank) = (at, rank) }
   }
 
-  region.pages.size - 1
+  best
 }
 
 // Moves a region's pages from `at` on to a new region, which follows it, and returns that. Both

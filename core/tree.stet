@@ -276,6 +276,17 @@ pub fn Tree.page_before(self, id: FolderId) -> PageId {
   if earlier.next() is some(sibling) { @last_page(sibling.value) } else { @last_own_page(parent) }
 }
 
+// Returns how many steps lead up from a folder to the parent of the next one in tree order.
+pub fn Tree.steps_up_to_parent(self, folder: FolderId, next: FolderId) -> Size {
+  var at = folder, steps = 0
+  while @folders.at(next).parent != at {
+    at = @folders.at(at).parent else panic("a folder follows its parent or one of its descendants")
+    steps += 1
+  }
+
+  steps
+}
+
 // Returns the pages of a folder and all that's below it, in tree order.
 pub fn Tree.pages_under(self, top: FolderId) -> List<PageId> {
   var pages = List<PageId>(), pending: List<FolderId> = [top]

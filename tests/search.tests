@@ -38,3 +38,15 @@ test "one huge folder is split into regions too" {
   found = fs.search(on_day(1234))
   expect found.files.size == 1 and found.reads <= 2 and found.regions_skipped >= 10
 }
+
+test "a crowded region is split between subtrees, even if that's not in its middle" {
+  var fs = FileSystem.new(1 << 24, Options { region_capacity: 200 })
+  for (top, folders) in [("a", 3), ("b", 7)] {
+    for number in 0..folders {
+      fs.make_folders("/{top}/{number}")
+      for file in 0..10 { fs.write_placeholder("/{top}/{number}/{file}", 1, day(0)) }
+    }
+  }
+
+  expect fs.region_reports().map(region => region.first_folder) == ["/", "/b"]
+}
