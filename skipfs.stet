@@ -29,7 +29,7 @@ pub type Percent = Int where 1 <= it <= 99
 pub data Options {
   // A region is split once it holds more than this many files, with each of its blocks counted as
   // eight more. Smaller regions let a search skip more, and need more summaries.
-  region_capacity: Size = 1024,
+  region_capacity: Size = 512,
 
   // The share of the disk that's set aside for summaries. If it runs out, regions grow past their
   // capacity, so searches read more and still find the same files.

@@ -4,8 +4,8 @@ import splitmix
 import xxh
 import ./query { has_extension }
 
-// With a summary's two ranges, this makes half of a block.
-const word_count = 252
+// With a summary's two ranges, this makes a quarter of a block.
+const word_count = 124
 
 pub const filter_size = 8 * word_count
 
@@ -13,10 +13,10 @@ const bit_count = 64 * word_count
 
 // Extensions are few and names are many, so each kind has bits of its own. Otherwise the names in
 // a large region would set so many bits that it would seem to have every extension.
-const extension_bits = 1024
+const extension_bits = 512
 
-// A full region of the default size has about 15 bits for each name. Setting five of them makes
-// one false match in 700, and it gets worse slowly if regions have to grow.
+// A full region of the default size has about 14 bits for each name. Setting five of them makes
+// one false match in 500, and it gets worse slowly if regions have to grow.
 const bits_per_key = 5
 
 type Bit = Int where 0 <= it < bit_count

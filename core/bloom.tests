@@ -9,15 +9,15 @@ fn filter_of(count: Int) -> Filter {
 }
 
 test "a full region's filter has all its names, and turns away nearly all others" {
-  filter = filter_of(1024)
-  for i in 0..1024 { expect filter.may_have(name_key("report-{i}.pdf")) }
+  filter = filter_of(512)
+  for i in 0..512 { expect filter.may_have(name_key("report-{i}.pdf")) }
 
   var false_matches = 0
-  for i in 1024..21_024 {
+  for i in 512..20_512 {
     false_matches += Int(filter.may_have(name_key("report-{i}.pdf")))
   }
 
-  expect false_matches < 60  // The theory gives 39.
+  expect false_matches < 60  // The theory gives 42.
 }
 
 test "a filter with far too many names still knows its extensions" {

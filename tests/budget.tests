@@ -25,9 +25,9 @@ test "on a disk that's filled with names, summaries keep to their share and stil
   expect fs.usage().free_bytes == 0
   expect fs.search(Query {}).files.size == count
 
-  // There's room for eight regions, and none has over twice its even share of the 396 blocks.
+  // There's room for 16 regions, and none has over twice its even share of the 396 blocks.
   for number in 0..count by 97 {
     found = fs.search(on_day(number))
-    expect found.files.size == 1 and found.reads <= 2 * 396 / 8
+    expect found.files.size == 1 and found.reads <= 2 * 396 / 16
   }
 }
