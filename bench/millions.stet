@@ -1,0 +1,131 @@
+// Times the package on millions of documents, and fails if a search differs from a full walk or
+// reads too much.
+import random { Rng }
+import skipfs { FileSystem, Query }
+import time { Date }
+
+const documents = 2_000_000
+
+data CheckFailed { what: Text }
+
+CheckFailed is Shown {
+  fn text(self) -> Text { "expected {@what}" }
+}
+
+fn check(holds: Bool, what: Str) {
+  if not holds { fail CheckFailed { what } }
+}
+
+fn timed(label: Str, work: fn() fails skipfs.Error) {
+  start = Clock.monotonic()
+  work()
+  Console.print("{label}: {(Clock.monotonic() - start).ms()} ms")
+}
+
+// Checks that a search finds what a walk does, with at most this percentage of its reads.
+fn compare(edit fs: FileSystem, label: Str, query: Query, max_percent: Int) {
+  start = Clock.monotonic()
+  found = fs.search(query)
+  searched = Clock.monotonic()
+  walked = fs.walk(query)
+  Console.print(
+    "  {label}: {found.files.size} files in {found.reads} reads and {(searched - start).micros()} us"
+      + " (a walk takes {walked.reads} reads and {(Clock.monotonic() - searched).micros()} us)"
+  )
+
+  check(found.files == walked.files, "the same files as a walk for {label}")
+  check(100 * found.reads <= max_percent * walked.reads, "fewer reads for {label}")
+}
+
+const start_of_2017 = Date { year: 2017, month: 1, day: 1 }.start_of_day()
+const kinds: List<Text> = ["pdf", "pdf", "pdf", "docx", "html", "txt", "csv", "xlsx"]
+
+fn document_name(number: Int) -> Text { "filing-{number}.{kinds[number % kinds.size]}" }
+
+// Documents arrive over ten years, each for a random company, and are filed by company and quarter.
+fn receive_documents(edit fs: FileSystem, edit rng: Rng, count: Int) {
+  for number in 0..count {
+    modified = start_of_2017 + 24h * (3652 * number / count)
+    date = time.date(modified)
+    folder = "/companies/{rng.below(count / 2000)}/{date.year}/q{(date.month + 2) / 3}"
+    fs.make_folders(folder)
+    size = 1 + rng.below(1 << rng.between(10, 25))
+    fs.write_placeholder("{folder}/{document_name(number)}", size, modified)
+  }
+}
+
+const large_spring_spreadsheets = Query {
+  extensions: ["xlsx", "csv"],
+  min_size: 10_000_000,
+  changed_since: Date { year: 2024, month: 3, day: 1 }.start_of_day(),
+  changed_before: Date { year: 2024, month: 6, day: 1 }.start_of_day(),
+}
+
+fn filed_by_company(count: Int) {
+  var fs = FileSystem.new(1 << 40), rng = random.new(1)
+  timed("{count} documents, filed by company", () => receive_documents(edit fs, edit rng, count))
+  usage = fs.usage()
+  Console.print(
+    "  {usage.used_bytes >> 20} MiB of folders, {usage.summary_bytes >> 10} KiB of summaries"
+  )
+  compare(edit fs, "large spring spreadsheets", large_spring_spreadsheets, 12)
+  compare(edit fs, "one name", Query { name: document_name(count / 2) }, 1)
+  compare(edit fs, "a kind that's absent", Query { extensions: ["pptx"] }, 0)
+
+  fs.make_folders("/archive")
+  timed("Moving each company's 2024", () => {
+    for company in fs.list("/companies").folders {
+      fs.move("/companies/{company}/2024", "/archive/{company}")
+    }
+  })
+
+  compare(edit fs, "large spring spreadsheets", large_spring_spreadsheets, 12)
+  timed("Rebuilding", () => { fs.rebuild() })
+  compare(edit fs, "large spring spreadsheets", large_spring_spreadsheets, 12)
+
+  timed("Moving all the companies", () => fs.move("/companies", "/archive/companies"))
+  timed("Removing them", () => fs.remove_folder("/archive/companies"))
+  compare(edit fs, "everything left", Query {}, 100)
+}
+
+fn in_one_folder(count: Int, disk_size: skipfs.DiskSize, max_percent: Int) {
+  var fs = FileSystem.new(disk_size)
+  timed("{count} documents in one folder, on a disk of {disk_size >> 20} MiB", () => {
+    for number in 0..count {
+      fs.write_placeholder(document_name(number), 1, start_of_2017 + 1s * number)
+    }
+  })
+
+  check(100 * fs.usage().summary_bytes <= disk_size, "summaries to keep to their share")
+  compare(edit fs, "one name", Query { name: document_name(count / 2) }, max_percent)
+  compare(edit fs, "a kind that's absent", Query { extensions: ["pptx"] }, 0)
+  timed("Removing them one by one", () => {
+    for number in 0..count { fs.remove(document_name(number)) }
+  })
+
+  check(fs.usage().used_bytes == skipfs.block_size, "only the root's block to be left")
+}
+
+fn in_awkward_trees(count: Int) {
+  var fs = FileSystem.new(1 << 40)
+  timed("{count} folders side by side", () => {
+    for number in 0..count {
+      fs.make_folders("/wide/{number}")
+      fs.write_placeholder("/wide/{number}/{document_name(number)}", 1, start_of_2017)
+    }
+  })
+
+  deep = "/deep".repeat(count)
+  timed("{count} folders, one inside another", () => fs.make_folders(deep))
+  fs.write_placeholder("{deep}/bottom.xlsx", 1, start_of_2017)
+  fs.move("/deep", "/wide/0/deep")
+  compare(edit fs, "the deepest file", Query { name: "bottom.xlsx" }, 1)
+  timed("Removing them", () => fs.remove_folder("/wide"))
+}
+
+fn main() {
+  filed_by_company(documents)
+  in_one_folder(documents, 1 << 40, 1)
+  in_one_folder(documents, 100 * documents, 6)  // Here the summaries run out of room.
+  in_awkward_trees(documents / 10)
+}
