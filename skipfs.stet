@@ -69,6 +69,7 @@ pub fn FileSystem.new(disk_size: DiskSize, options: Options = Options {}) -> Fil
   FileSystem { tree, regions, rebuild_after: options.rebuild_after }
 }
 
+// Reports how the disk is used.
 pub fn FileSystem.usage(self) -> Usage {
   claim result.summary_bytes <= result.summary_budget
 
@@ -96,6 +97,7 @@ pub fn FileSystem.make_folders(edit self, path: Str) fails Error {
   }
 }
 
+// Lists what's directly in a folder.
 pub fn FileSystem.list(edit self, path: Str) -> Listing fails Error {
   folder = @tree.folder_at(path)
   var files = List<Text>()
@@ -140,13 +142,15 @@ fn FileSystem.put_entry(edit self, spot: Spot, details: Details) {
   @regions.split_if_crowded(edit @tree, spot.page)
 }
 
-// Returns a file's contents. Like every call that reads the disk, it edits the count of reads.
+// Returns a file's contents. It takes `edit self`, as every call that reads the disk does, because
+// reads are counted.
 pub fn FileSystem.read(edit self, path: Str) -> List<u8> fails Error {
   file = @tree.file_at(path)
   if file.size > 0 and file.contents is none { fail refusal(:no_contents, path) }
   @tree.load_contents(file)
 }
 
+// Returns a file's size and date.
 pub fn FileSystem.stat(edit self, path: Str) -> Stat fails Error {
   file = @tree.file_at(path)
   Stat { size: file.size, modified: file.modified }
@@ -177,7 +181,7 @@ pub fn FileSystem.remove_folder(edit self, path: Str) fails Error {
 }
 
 // Moves or renames a file or a folder. `to` is its whole new path, which mustn't exist yet. Dates
-// don't change, and moving a folder reads at most two regions' blocks, however much is in it.
+// don't change, and moving a folder reads only the regions at its two ends, however large it is.
 pub fn FileSystem.move(edit self, from: Str, to: Str) fails Error {
   match @tree.resolve(from) {
     :folder(folder) => {

@@ -1,4 +1,4 @@
-// A plain file system, written from README.md, that keeps whole paths and looks at every file.
+// A plain file system that keeps whole paths and looks at every file.
 import skipfs { File, Query, Reason }
 
 pub data Stored { size: Size, modified: Moment, contents: Text? }
