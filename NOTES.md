@@ -7,7 +7,22 @@
 ## Rules that must always hold
 1. A search finds exactly the files that a full walk would, whatever was just written, deleted or moved.
 2. A region is skipped only when its summary rules out every match.
-3. Summaries never take more than their share of the disk.
+3. No call leaves the summaries taking more than their share of the disk.
 4. Rebuilding starts with the region that has caused the most wasted reads.
 5. A file reads back as it was written, wherever it has been moved since.
 6. A change that's refused changes nothing, even on a full disk.
+
+## Other rules
+- Every path starts at the root, with or without a leading slash, and extra slashes are ignored. `.` and `..` are refused.
+- A name has at most 1,024 bytes, so that it fits in a block with others. Names are compared byte for byte. Only extensions ignore case, and only for ASCII letters.
+- Searches find files, and never folders. A search under a folder that doesn't exist fails.
+- `write` and `move` don't make missing folders. A move onto its own path is refused, since that exists.
+- The caller gives each file's date, and a move doesn't change it.
+- Reading a placeholder fails, unless its size is 0.
+- Every folder takes at least one block. A block of a large folder is freed only once it's empty.
+- Moving a file can need a new block for its name, so a full disk may refuse it. Moving a folder needs none.
+- A split gives both parts exact summaries at once, and a folder's move does so for the pieces that it takes out of regions. Neither waits its turn by wasted reads.
+- When pages leave a region, its wasted reads stay with what's left. Joined regions add theirs together.
+- Regions that have wasted equally many reads are rebuilt in no promised order.
+- A region of a single block is never split, and one that grew while summaries were short of room is split only when something is next added to it.
+- A search's `reads` leaves out the reads of any rebuild that it sets off. `usage().reads` counts those too.
