@@ -44,11 +44,7 @@ fn packed_extension(bytes: [u8]) -> u64 {
   claim result == packing_of(bytes)
 
   var packed: u64 = 0
-  for at, byte in bytes {
-    invariant packed == packing_of(bytes[..at])
-
-    packed = pack(packed, byte)
-  }
+  for byte in bytes { packed = pack(packed, byte) }
 
   packed
 }
