@@ -47,6 +47,9 @@ pub fn Disk.read(edit self, block: BlockId) -> edit [u8] {
 
 // Replaces the bytes in `from..to` of a block, and shifts those after them to fit.
 pub fn Disk.splice(edit self, block: BlockId, from: Size, to: Size, bytes: [u8]) {
+  require from <= to <= @blocks[block].bytes.size
+  require @blocks[block].bytes.size - (to - from) + bytes.size <= block_size
+
   var contents = replace(edit @blocks[block], Block {}).bytes
   old_size = contents.size
   new_size = old_size - (to - from) + bytes.size
