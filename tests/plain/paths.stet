@@ -1,0 +1,16 @@
+// Reads paths.
+import ./entries { max_name_size }
+import ./errors { refusal }
+
+// Returns the names in a path, from the root down. Extra slashes are ignored.
+pub fn names_in(path: Str) -> List<Str> {
+  var names = List<Str>()
+  for name in path.split('/') {
+    // Callers would expect these two to be followed, and not to be stored as names.
+    if name == "." or name == ".." { fail refusal(:bad_name, path) }
+    if name.size > max_name_size { fail refusal(:name_too_long, path) }
+    if not name.is_empty() { names.push(name) }
+  }
+
+  names
+}
