@@ -5,6 +5,7 @@ pub module
 import ./core/disk
 import ./core/entries { Details, Entry }
 import ./core/errors { refusal }
+import ./core/folders { root }
 import ./core/paths
 import ./core/query as queries
 import ./core/regions { Regions }
@@ -84,6 +85,8 @@ pub fn FileSystem.usage(self) -> Usage {
 
 // Makes a folder and any that are missing above it. It's fine if they all exist.
 pub fn FileSystem.make_folders(edit self, path: Str) fails Error {
+  if @tree.folders.recall(path) is not none { return }
+
   names = paths.names_in(path)
   (deepest, depth) = @tree.descend(names, path)
   @tree.require_room(names.size - depth, path)
@@ -101,11 +104,13 @@ pub fn FileSystem.make_folders(edit self, path: Str) fails Error {
 pub fn FileSystem.list(edit self, path: Str) -> Listing fails Error {
   folder = @tree.folder_at(path)
   var files = List<Text>()
-  for page in copy @tree.folders.at(folder).pages {
+  for position in 0..=@tree.folders.at(folder).later_pages().size {
+    page = @tree.folders.at(folder).page_at(position)
     for entry in entries.all(@tree.read_page(page)) { files.push(entry.name_text()) }
   }
 
-  Listing { folders: @tree.folders.at(folder).subfolders.keys(), files }
+  subfolders = @tree.folders.at(folder).subfolders()
+  Listing { folders: subfolders.map(id => "{@tree.folders.at(id).name()}"), files }
 }
 
 // Creates or replaces a file. Its folder has to exist.
@@ -168,14 +173,14 @@ fn FileSystem.remove_entry(edit self, spot: Spot) {
   @regions.remove_file(spot.page)
   if @tree.is_spare(spot.page) {
     @regions.remove_pages(@tree, spot.page, spot.page)
-    @tree.remove_spare_page(spot.page)
+    @tree.remove_spare_page(spot)
   }
 }
 
 // Removes a folder and everything in it.
 pub fn FileSystem.remove_folder(edit self, path: Str) fails Error {
   folder = @tree.folder_at(path)
-  if folder == @tree.root { fail refusal(:is_root, path) }
+  if folder == root { fail refusal(:is_root, path) }
   @regions.remove_pages(@tree, @tree.first_page(folder), @tree.last_page(folder))
   @tree.remove_folder(folder)
 }

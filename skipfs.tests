@@ -118,7 +118,7 @@ fn check_rebuild(edit fs: FileSystem, max_regions: Size) {
 fn check_regions(edit fs: FileSystem) {
   regions = fs.regions.order.map(id => fs.regions.by_id.at(id))
   expect regions.size == fs.regions.by_id.size()
-  expect regions.flat_map(region => region.pages) == fs.tree.pages_under(fs.tree.root)
+  expect regions.flat_map(region => region.pages) == fs.tree.pages_under(root)
 
   for region in regions {
     var exact = Summary.new(), widened = copy region.summary, file_count = 0

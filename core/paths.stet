@@ -14,3 +14,11 @@ pub fn names_in(path: Str) -> List<Str> {
 
   names
 }
+
+// Cuts a path at its last slash, if a name that `names_in` would accept follows it.
+pub inline fn parent_and_name(path: Str) -> (Str, Str)? {
+  slash = path.bytes.find_last('/') else -1
+  name = path[slash + 1..]
+  if not 0 < name.size <= max_name_size or name == "." or name == ".." { return none }
+  (path[..max(slash, 0)], name)
+}

@@ -4,9 +4,10 @@
 // with all that's below it. That lets a region be part of one huge folder, or many small ones.
 import idmap { Id, IdMap }
 import ./entries { Entry }
+import ./folders { FolderId, root }
 import ./query { Found, Query }
 import ./summary { Probe, Summary, summary_size }
-import ./tree { FolderId, PageId, Tree }
+import ./tree { PageId, Tree }
 
 // Files fill up a region's filter, and pages make it slow to read. So a region's load is its
 // number of files, plus this much for each page.
@@ -59,7 +60,7 @@ pub type Regions {
 pub fn Regions.new(tree: Tree, capacity: Int, budget: Budget) -> Regions {
   claim result.budget == budget and result.fits_budget()
 
-  page = tree.first_page(tree.root)
+  page = tree.first_page(root)
   var by_id = IdMap<Region>.new()
   only = by_id.add(Region { pages: [page] })
   Regions { capacity, budget, by_id, order: [only], homes: Map.of_pairs([(page, only)]) }

@@ -1,22 +1,14 @@
 // The folder tree. Its shape is held in memory, and its files are listed on the disk, in pages.
-import idmap { Id, IdMap }
-import sorted { SortedMap }
 import ./contents
 import ./disk { BlockCount, BlockId, Disk, block_size }
 import ./entries { Details, Entry }
 import ./errors { refusal }
+import ./folders { FolderId, Folders, root }
 import ./paths
 import ./query { File, Query, matches }
+import ./slab { Id, Slab }
 
-pub type FolderId = Id<Folder>
 pub type PageId = Id<Page>
-
-pub data Folder {
-  name: Text,
-  parent: FolderId?,
-  subfolders: SortedMap<Text, FolderId> = SortedMap.new(),
-  pages: List<PageId> = [],  // These are in the order of their names, and there's at least one.
-}
 
 // One block of a folder's entries. A name belongs in the last page whose `lowest_name` isn't above
 // it, or else in the folder's first page.
@@ -31,44 +23,37 @@ pub type Target = folder(FolderId) | spot(Spot)
 
 pub type Tree {
   pub readonly disk: Disk,
-  pub readonly folders: IdMap<Folder>,
-  pub readonly pages: IdMap<Page>,
-  pub readonly root: FolderId,
+  pub readonly folders: Folders,
+  pub readonly pages: Slab<Page>,
 }
 
 pub fn Tree.new(capacity: BlockCount) -> Tree {
   require capacity > 0
 
-  var folders = IdMap<Folder>.new()
-  root = folders.add(Folder { name: "", parent: none })
-  var tree = Tree { disk: Disk.new(capacity), folders, pages: IdMap.new(), root }
-  _ = tree.add_page(root, 0)
-  tree
+  var disk = Disk.new(capacity), pages = Slab<Page>.new()
+  folders = Folders.new(pages.add(Page { folder: root, block: disk.allocate() }))
+  Tree { disk, folders, pages }
 }
 
-fn Tree.add_page(edit self, folder: FolderId, position: Size) -> PageId {
-  page = @pages.add(Page { folder, block: @disk.allocate() })
-  @folders.at(folder).pages.insert(position, page)
-  page
+fn Tree.add_page(edit self, folder: FolderId) -> PageId {
+  @pages.add(Page { folder, block: @disk.allocate() })
 }
 
 pub fn Tree.require_room(self, blocks: Int, path: Str) {
   if blocks > @disk.free_blocks() { fail refusal(:disk_full, path) }
 }
 
-fn Tree.subfolder(self, parent: FolderId, name: Str) -> FolderId? {
-  @folders.at(parent).subfolders.get(name)
-}
-
-// Follows names from the root while they lead to folders. Returns the last folder that it reached,
-// and how many names it followed. It fails if it comes to a file.
+// Follows a path's names while they lead to folders. Returns the last folder that it reached, and
+// how many names it followed. It fails if it comes to a file.
 pub fn Tree.descend(edit self, names: [Str], path: Str) -> (FolderId, Size) {
-  var folder = @root
+  var folder = root
   for depth, name in names {
-    folder = @subfolder(folder, name) else {
+    folder = @folders.subfolder(folder, name) else {
       if @locate(folder, name).file is not none { fail refusal(:not_a_folder, path) }
       return (folder, depth)
     }
+
+    @folders.remember(folder)
   }
 
   (folder, names.size)
@@ -81,15 +66,26 @@ fn Tree.folder_named(edit self, names: [Str], path: Str) -> FolderId {
 }
 
 pub fn Tree.folder_at(edit self, path: Str) -> FolderId {
-  @folder_named(paths.names_in(path), path)
+  @folders.recall(path) else @folder_named(paths.names_in(path), path)
 }
 
 // The path's last name needn't exist, but the folders above it have to.
-pub fn Tree.resolve(edit self, path: Str) -> Target {
+pub inline fn Tree.resolve(edit self, path: Str) -> Target {
+  if paths.parent_and_name(path) is some((above, name)) and @folders.recall(above) is some(parent) {
+    return @child(parent, name)
+  }
+
+  @resolve_by_names(path)
+}
+
+fn Tree.resolve_by_names(edit self, path: Str) -> Target {
   names = paths.names_in(path)
-  name = names.last() else return :folder(@root)
-  parent = @folder_named(names[..names.size - 1], path)
-  if @subfolder(parent, name) is some(folder) { return :folder(folder) }
+  name = names.last() else return :folder(root)
+  @child(@folder_named(names[..names.size - 1], path), name)
+}
+
+inline fn Tree.child(edit self, parent: FolderId, name: Str) -> Target {
+  if @folders.subfolder(parent, name) is some(folder) { return :folder(folder) }
   :spot(@locate(parent, name))
 }
 
@@ -109,11 +105,13 @@ pub fn Tree.file_at(edit self, path: Str) -> Details {
 
 // Returns which of a folder's pages a name belongs in.
 fn Tree.page_position(self, folder: FolderId, name: [u8]) -> Size {
-  @folders.at(folder).pages[1..].partition_point(page => not name.less(@pages.at(page).lowest_name))
+  @folders.at(folder)
+    .later_pages()
+    .partition_point(page => not name.less(@pages.at(page).lowest_name))
 }
 
 fn Tree.locate(edit self, folder: FolderId, name: Str) -> Spot {
-  page = @folders.at(folder).pages[@page_position(folder, name)]
+  page = @folders.at(folder).page_at(@page_position(folder, name))
   block = @read_page(page)
   (offset, file) = entries.all(block).seek(name)
   Spot { name, page, offset, free_bytes: block_size - block.size, file }
@@ -123,9 +121,9 @@ pub fn Tree.read_page(edit self, page: PageId) -> edit [u8] { @disk.read(@pages.
 
 // The name mustn't be in use, and the disk has to have a free block.
 pub fn Tree.add_folder(edit self, parent: FolderId, name: Str) -> FolderId {
-  folder = @folders.add(Folder { name, parent })
-  _ = @folders.at(parent).subfolders.put(name, folder)
-  _ = @add_page(folder, 0)
+  page = @add_page(parent)
+  folder = @folders.add(parent, name, page)
+  @pages.at(page).folder = folder
   folder
 }
 
@@ -154,10 +152,11 @@ fn Tree.split_page(edit self, spot: Spot, entry: [u8]) -> PageId {
   var lower = concat([block[..spot.offset], entry, block[spot.offset..]])
 
   // Names often arrive in order, and halving each page would then leave them all half empty.
-  is_last_name = spot.offset == block.size and position == @folders.at(folder).pages.size - 1
+  is_last_name = spot.offset == block.size and position == @folders.at(folder).later_pages().size
   upper = lower.split_off(if is_last_name { spot.offset } else { entries.all(lower).middle() })
 
-  added = @add_page(folder, position + 1)
+  added = @add_page(folder)
+  @folders.add_page_after(folder, position, added)
   @pages.at(added).lowest_name = entries.decode(upper).name
   @fill_page(spot.page, lower)
   @fill_page(added, upper)
@@ -182,31 +181,34 @@ pub fn Tree.remove_entry(edit self, spot: Spot) {
 // Whether a page is empty, and its folder has another.
 pub fn Tree.is_spare(self, id: PageId) -> Bool {
   page = @pages.at(id)
-  page.file_count == 0 and @folders.at(page.folder).pages.size > 1
+  page.file_count == 0 and not @folders.at(page.folder).later_pages().is_empty()
 }
 
-pub fn Tree.remove_spare_page(edit self, id: PageId) {
-  require @is_spare(id)
+pub fn Tree.remove_spare_page(edit self, spot: Spot) {
+  require @is_spare(spot.page)
 
-  folder = @pages.at(id).folder
-  position = @folders.at(folder).pages.find(id) else panic("a folder lists its pages")
-  @folders.at(folder).pages.remove(position)
-  _ = @release_page(id)
+  folder = @pages.at(spot.page).folder
+  @folders.remove_page(folder, @page_position(folder, spot.name))
+  @release_page(spot.page)
 }
 
-fn Tree.release_page(edit self, id: PageId) -> Page {
-  page = @pages.remove(id) else panic("a page is released only once")
-  @disk.release(page.block)
-  page
+fn Tree.release_page(edit self, id: PageId) {
+  block = @pages.at(id).block
+  @disk.release(block)
+  @pages.remove(id, Page { folder: root, block })
 }
 
 // Removes a folder and all that's below it.
 pub fn Tree.remove_folder(edit self, top: FolderId) {
-  @detach(top)
+  @folders.detach(top)
+  var last_folder = root
   for page in @pages_under(top) {
     chains = entries.all(@read_page(page)).filter_map(entry => entry.details.contents)
     for first in chains { contents.release(edit @disk, first) }
-    _ = @folders.remove(@release_page(page).folder)
+    folder = @pages.at(page).folder
+    if folder != last_folder { @folders.discard(folder) }
+    last_folder = folder
+    @release_page(page)
   }
 }
 
@@ -218,16 +220,7 @@ pub fn Tree.is_within(self, folder: FolderId, top: FolderId) -> Bool {
 
 // Gives a folder a new parent and name, which mustn't be in use. Its pages aren't touched.
 pub fn Tree.move_folder(edit self, id: FolderId, parent: FolderId, name: Str) {
-  @detach(id)
-  @folders.at(id).parent = parent
-  @folders.at(id).name = name
-  _ = @folders.at(parent).subfolders.put(name, id)
-}
-
-fn Tree.detach(edit self, id: FolderId) {
-  parent = @folders.at(id).parent else panic("the root is never moved or removed")
-  name = @folders.at(id).name
-  _ = @folders.at(parent).subfolders.remove(name)
+  @folders.move(id, parent, name)
 }
 
 // Stores a file's new contents in place of its old ones, and returns their first block. If that
@@ -255,25 +248,19 @@ pub fn Tree.load_contents(edit self, file: Details) -> List<u8> {
 
 // In tree order, a folder's own pages come first, and then all that's in each of its subfolders, in
 // the order of their names. This is the first of all those pages.
-pub fn Tree.first_page(self, folder: FolderId) -> PageId { @folders.at(folder).pages[0] }
+pub fn Tree.first_page(self, folder: FolderId) -> PageId { @folders.at(folder).first_page }
 
 // Returns the last page in tree order of a folder and all that's below it.
 pub fn Tree.last_page(self, top: FolderId) -> PageId {
   var folder = top
-  while @folders.at(folder).subfolders.last() is some(child) { folder = child.value }
-  @last_own_page(folder)
-}
-
-fn Tree.last_own_page(self, folder: FolderId) -> PageId {
-  @folders.at(folder).pages.last() else panic("every folder has a page")
+  while @folders.at(folder).last_subfolder() is some(child) { folder = child }
+  @folders.at(folder).last_page()
 }
 
 // Returns the page that comes just before a folder's first, in tree order.
 pub fn Tree.page_before(self, id: FolderId) -> PageId {
-  parent = @folders.at(id).parent else panic("nothing comes before the root")
-  name = @folders.at(id).name
-  var earlier = @folders.at(parent).subfolders.iter().less_than(name).descending()
-  if earlier.next() is some(sibling) { @last_page(sibling.value) } else { @last_own_page(parent) }
+  if @folders.sibling_before(id) is some(sibling) { return @last_page(sibling) }
+  @folders.at(@folders.at(id).parent else panic("nothing comes before the root")).last_page()
 }
 
 // Returns how many steps lead up from a folder to the parent of the next one in tree order.
@@ -289,12 +276,11 @@ pub fn Tree.steps_up_to_parent(self, folder: FolderId, next: FolderId) -> Size {
 
 // Returns the pages of a folder and all that's below it, in tree order.
 pub fn Tree.pages_under(self, top: FolderId) -> List<PageId> {
-  var pages = List<PageId>(), pending: List<FolderId> = [top]
-  while pending.pop() is some(id) {
-    folder = @folders.at(id)
-    pages.extend(folder.pages)
-    for child in folder.subfolders.iter().descending() { pending.push(child.value) }
-  }
+  var pages = List<PageId>()
+  @folders.each_under(top, folder => {
+    pages.push(folder.first_page)
+    pages.extend(folder.later_pages())
+  })
 
   pages
 }
@@ -312,7 +298,11 @@ pub fn Tree.collect_matches(
     var prefix = ""
     for entry in entries.all(@disk.read(page.block)) {
       if not matches(query, entry) { continue }
-      if prefix.is_empty() { prefix = path_prefix(@folders, page.folder) }
+      if prefix.is_empty() {
+        @folders.add_path(page.folder, edit prefix)
+        prefix.add("/")
+      }
+
       path = "{prefix}{entry.name_text()}"
       found.push(File { path, size: entry.details.size, modified: entry.details.modified })
     }
@@ -322,19 +312,7 @@ pub fn Tree.collect_matches(
 }
 
 pub fn Tree.path_of(self, folder: FolderId) -> Text {
-  if folder == @root { "/" } else { path_prefix(@folders, folder).trim_suffix("/") }
-}
-
-// Returns a folder's path, with a slash at its end. Paths aren't stored anywhere, so there are none
-// to update when a folder moves.
-fn path_prefix(folders: IdMap<Folder>, folder: FolderId) -> Text {
-  var names = List<Str>(), at = folder
-  while folders.at(at).parent is some(parent) {
-    names.push(folders.at(at).name)
-    at = parent
-  }
-
-  var path = "/"
-  for name in reverse names { path.add("{name}/") }
-  path
+  var path = ""
+  @folders.add_path(folder, edit path)
+  if folder == root { "/" } else { path }
 }
