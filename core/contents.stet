@@ -1,51 +1,34 @@
-// Stores a file's contents as a chain of blocks, each of which begins with the number of the next.
-import ./disk { BlockId, Disk, block_size }
+// Stores files' contents. On the disk they're a chain of blocks, each of which begins with the
+// number of the next, so freeing them reads them all. In memory they're kept in one piece.
+import ./disk { Disk, block_size }
+import ./slab { Id, Slab }
 
-pub const link_size = 4
-
+const link_size = 4
 const payload_size = block_size - link_size
-const no_block: u32 = 0xffff_ffff
 
-pub fn encode_link(block: BlockId?) -> u32 {
-  if block is some(id) { u32(Int(id)) } else { no_block }
-}
+pub type ContentsId = Id<List<u8>>
 
-pub fn decode_link(link: u32) -> BlockId? {
-  if link == no_block { none } else { BlockId(link) }
-}
+pub type Contents { by_id: Slab<List<u8>> = Slab.new() }
+
+pub fn Contents.new() -> Contents { Contents {} }
 
 pub fn blocks_for(size: Size) -> Size { size.ceil_div(payload_size) }
 
-// Returns the chain's first block, or none if there are no bytes to store.
-pub fn store(edit disk: Disk, bytes: [u8]) -> BlockId? {
-  require disk.free_blocks() >= blocks_for(bytes.size)
-
-  var next: BlockId? = none
-  for index in reverse 0..blocks_for(bytes.size) {
-    payload = bytes[index * payload_size..].first_items(payload_size)
-    block = disk.allocate()
-    disk.write(block, concat([encode_link(next).le_bytes(), payload]))
-    next = block
-  }
-
-  next
+// Returns none if there are no bytes to store.
+pub inline fn Contents.store(edit self, edit disk: Disk, bytes: [u8]) -> ContentsId? {
+  if bytes.is_empty() { return none }
+  disk.take_blocks(blocks_for(bytes.size))
+  @by_id.add(copy bytes)
 }
 
-pub fn load(edit disk: Disk, first: BlockId?) -> List<u8> {
-  var bytes = List<u8>(), next = first
-  while next is some(block) {
-    stored = disk.read(block)
-    bytes.extend(stored[link_size..])
-    next = decode_link(stored.load_le32(0))
-  }
-
+pub fn Contents.load(self, edit disk: Disk, stored: ContentsId?) -> List<u8> {
+  bytes = @by_id.at(stored else return [])
+  disk.count_reads(blocks_for(bytes.size))
   bytes
 }
 
-pub fn release(edit disk: Disk, first: BlockId?) {
-  var next = first
-  while next is some(block) {
-    next = decode_link(disk.read(block).load_le32(0))
-    disk.release(block)
-  }
+pub inline fn Contents.release(edit self, edit disk: Disk, stored: ContentsId?) {
+  blocks = blocks_for(@by_id.remove(stored else return, []).size)
+  disk.count_reads(blocks)
+  disk.give_back(blocks)
 }

@@ -15,14 +15,26 @@ pub type Disk {
   capacity: BlockCount,
   blocks: List<Block> = [],
   released: List<BlockId> = [],
+  taken: Int = 0,
   pub readonly reads: Int = 0,
 }
 
 pub fn Disk.new(capacity: BlockCount) -> Disk { Disk { capacity } }
 
-pub fn Disk.used_blocks(self) -> Int { @blocks.size - @released.size }
+pub fn Disk.used_blocks(self) -> Int { @blocks.size - @released.size + @taken }
 
 pub fn Disk.free_blocks(self) -> Int { @capacity - @used_blocks() }
+
+// Callers check for room first, so that a refused change does nothing.
+pub fn Disk.take_blocks(edit self, count: Size) {
+  require count <= @free_blocks()
+
+  @taken += count
+}
+
+pub fn Disk.give_back(edit self, count: Size) { @taken -= count }
+
+pub fn Disk.count_reads(edit self, count: Size) { @reads += count }
 
 // Returns an empty block. Callers check for room first, so that a refused change does nothing.
 pub fn Disk.allocate(edit self) -> BlockId {

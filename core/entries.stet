@@ -8,15 +8,15 @@
 //       22         the name
 //
 // Only this module's own encoding is ever decoded, since callers can't reach the disk's blocks.
-import ./contents
-import ./disk { BlockId }
+import ./contents { ContentsId }
 
 // An entry has to be well under half of a block, so that a full block can always be split in two.
 pub const max_name_size = 1024
 
 const header_size = 22
+const no_contents: u32 = 0xffff_ffff
 
-pub data Details { size: Size, modified: Moment, contents: BlockId? = none }
+pub data Details { size: Size, modified: Moment, contents: ContentsId? = none }
 
 pub data Entry { name: [u8], details: Details }
 
@@ -32,7 +32,7 @@ pub fn Entry.encode(self) -> List<u8> {
   bytes.put_le16(u16(@name.size))
   bytes.put_le_i64(@details.size)
   bytes.put_le_i64(@details.modified.micros())
-  bytes.put_le32(contents.encode_link(@details.contents))
+  bytes.put_le32(@details.contents?.number else no_contents)
   bytes.extend(@name)
   bytes
 }
@@ -44,10 +44,11 @@ pub inline fn decode(bytes: [u8]) -> Entry {
   modified = Moment.checked_from_micros(Int.wrap(bytes.load_le64(10)))
     else panic("an entry's date was written from a Moment")
 
+  number = bytes.load_le32(18)
   details = Details {
     size: Int(bytes.load_le64(2)),
     modified,
-    contents: contents.decode_link(bytes.load_le32(18)),
+    contents: if number == no_contents { none } else { ContentsId { number } },
   }
 
   Entry { name: first_name(bytes), details }

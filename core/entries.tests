@@ -6,7 +6,7 @@ fn block_of(names: [Str]) -> List<u8> {
 
 test "an entry reads back as it was written" (size: Size, modified: Moment, first: u16?) {
   name = List.filled(each(1, 255, 256, max_name_size), u8('n'))
-  details = Details { size, modified, contents: first.map(number => BlockId(number)) }
+  details = Details { size, modified, contents: first.map(number => ContentsId { number }) }
   bytes = Entry { name, details }.encode()
   expect bytes.size == encoded_size(name)
   expect decode(bytes) == Entry { name, details }

@@ -1,5 +1,5 @@
 // The folder tree. Its shape is held in memory, and its files are listed on the disk, in pages.
-import ./contents
+import ./contents { Contents, ContentsId, blocks_for }
 import ./disk { BlockCount, BlockId, Disk, block_size }
 import ./entries { Details, Entry }
 import ./errors { refusal }
@@ -25,6 +25,7 @@ pub type Tree {
   pub readonly disk: Disk,
   pub readonly folders: Folders,
   pub readonly pages: Slab<Page>,
+  contents: Contents = Contents.new(),
 }
 
 pub fn Tree.new(capacity: BlockCount) -> Tree {
@@ -204,7 +205,7 @@ pub fn Tree.remove_folder(edit self, top: FolderId) {
   var last_folder = root
   for page in @pages_under(top) {
     chains = entries.all(@read_page(page)).filter_map(entry => entry.details.contents)
-    for first in chains { contents.release(edit @disk, first) }
+    for first in chains { @contents.release(edit @disk, first) }
     folder = @pages.at(page).folder
     if folder != last_folder { @folders.discard(folder) }
     last_folder = folder
@@ -223,27 +224,23 @@ pub fn Tree.move_folder(edit self, id: FolderId, parent: FolderId, name: Str) {
   @folders.move(id, parent, name)
 }
 
-// Stores a file's new contents in place of its old ones, and returns their first block. If that
-// wouldn't leave room to list the file, it fails and changes nothing.
-pub fn Tree.replace_contents(edit self, spot: Spot, bytes: [u8], path: Str) -> BlockId? {
+// Stores a file's new contents in place of its old ones. If that wouldn't leave room to list the
+// file, it fails and changes nothing.
+pub fn Tree.replace_contents(edit self, spot: Spot, bytes: [u8], path: Str) -> ContentsId? {
   first = spot.file?.contents
-  freed = if spot.file is some(file) and first is not none {
-    contents.blocks_for(file.size)
-  } else {
-    0
-  }
+  freed = if spot.file is some(file) and first is not none { blocks_for(file.size) } else { 0 }
 
-  @require_room(spot.blocks_needed() + contents.blocks_for(bytes.size) - freed, path)
-  contents.release(edit @disk, first)
-  contents.store(edit @disk, bytes)
+  @require_room(spot.blocks_needed() + blocks_for(bytes.size) - freed, path)
+  @contents.release(edit @disk, first)
+  @contents.store(edit @disk, bytes)
 }
 
 pub fn Tree.release_contents(edit self, file: Details) {
-  contents.release(edit @disk, file.contents)
+  @contents.release(edit @disk, file.contents)
 }
 
 pub fn Tree.load_contents(edit self, file: Details) -> List<u8> {
-  contents.load(edit @disk, file.contents)
+  @contents.load(edit @disk, file.contents)
 }
 
 // In tree order, a folder's own pages come first, and then all that's in each of its subfolders, in
