@@ -5,6 +5,7 @@ pub module
 import ./core/disk
 import ./core/entries { Details, Entry }
 import ./core/errors { refusal }
+import ./core/filtering { Filter }
 import ./core/folders { root }
 import ./core/paths
 import ./core/query as queries
@@ -75,7 +76,7 @@ pub fn FileSystem.usage(self) -> Usage {
   claim result.summary_bytes <= result.summary_budget
 
   Usage {
-    used_bytes: @tree.disk.used_blocks() * block_size,
+    used_bytes: @tree.disk.used_blocks * block_size,
     free_bytes: @tree.disk.free_blocks() * block_size,
     summary_bytes: @regions.summary_bytes(),
     summary_budget: @regions.budget,
@@ -103,12 +104,7 @@ pub fn FileSystem.make_folders(edit self, path: Str) fails Error {
 // Lists what's directly in a folder.
 pub fn FileSystem.list(edit self, path: Str) -> Listing fails Error {
   folder = @tree.folder_at(path)
-  var files = List<Text>()
-  for position in 0..=@tree.folders.at(folder).later_pages().size {
-    page = @tree.folders.at(folder).page_at(position)
-    for entry in entries.all(@tree.read_page(page)) { files.push(entry.name_text()) }
-  }
-
+  files = @tree.file_names(folder)
   subfolders = @tree.folders.at(folder).subfolders()
   Listing { folders: subfolders.map(id => "{@tree.folders.at(id).name()}"), files }
 }
@@ -220,8 +216,10 @@ pub fn FileSystem.search(edit self, query: Query) -> Found fails Error {
 // Finds the same files as `search`, by reading every folder under `query.under`.
 pub fn FileSystem.walk(edit self, query: Query) -> Found fails Error {
   top = @tree.folder_at(query.under)
-  var found = Found {}
-  found.reads = @tree.collect_matches(@tree.pages_under(top), query, edit found.files)
+  pages = @tree.pages_under(top)
+  var found = Found { reads: @tree.reads_for(pages) }
+  _ = @tree.collect_matches(pages, query, Filter.of(query, @tree.kinds), edit found.files)
+  @tree.count_reads(found.reads)
   found
 }
 

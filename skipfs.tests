@@ -123,8 +123,9 @@ fn check_regions(edit fs: FileSystem) {
   for region in regions {
     var exact = Summary.new(), widened = copy region.summary, file_count = 0
     for page in region.pages {
-      for file in entries.all(fs.tree.read_page(page)) {
-        exact.add(file)
+      block = fs.tree.pages.at(page).block
+      for index in 0..block.count {
+        exact.add(block.entry_at(index))
         file_count += 1
       }
     }

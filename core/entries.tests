@@ -1,31 +1,79 @@
-fn block_of(names: [Str]) -> List<u8> {
-  names.flat_map(name => {
-    Entry { name, details: Details { size: name.size, modified: Moment.epoch() } }.encode()
-  })
+import ./bounds { Range }
+
+fn Block.put(edit self, name: Str, size: Size = 1, kind: Kind = 0) {
+  @add(Entry { name, details: Details { size, modified: Moment.epoch() } }, tag_of(name, kind))
 }
 
-test "an entry reads back as it was written" (size: Size, modified: Moment, first: u16?) {
+fn Block.names(self) -> List<Text> { @sorted_slots().map(slot => "{@entry_in(slot).name_text()}") }
+
+fn block_of(names: [Text]) -> Block {
+  var block = Block.new()
+  for name in names { block.put(name) }
+  block
+}
+
+test "an entry reads back as it was written" (size: Size, modified: Moment, id: u32?) {
   name = List.filled(each(1, 255, 256, max_name_size), u8('n'))
-  details = Details { size, modified, contents: first.map(number => ContentsId { number }) }
-  bytes = Entry { name, details }.encode()
-  expect bytes.size == encoded_size(name)
-  expect decode(bytes) == Entry { name, details }
+  details = Details { size, modified, contents: id.map(number => ContentsId { number }) }
+  var block = block_of(["before"])
+  block.add(Entry { name, details }, tag_of(name, 0))
+  block.put("after")
+  expect block.entry_at(1) == Entry { name, details }
 }
 
 test "a block's entries come back in order" {
-  expect all(block_of(["a", "bb", "c"])).map(entry => entry.details.size) == [1, 2, 1]
-  expect all([]).count() == 0
+  expect block_of(["bb", "c", "a", "b"]).names() == ["a", "b", "bb", "c"]
+  expect Block.new().names().is_empty()
 }
 
-test "seek finds a name, or the place where it belongs" {
-  block = block_of(["b", "dd"])
-  expect all(block).seek("a") == (0, none)
-  expect all(block).seek("d") == (23, none)
-  expect all(block).seek("ddd") == (47, none)
-  expect all(block).seek("dd") == (23, Details { size: 2, modified: Moment.epoch() })
+test "find finds each name in a full block, and no other" {
+  names = List.filled_by(163, number => number.zero_pad(3))
+  block = block_of(names)
+  expect not block.has_room_for("new")
+  for index, name in names { expect block.find(name, tag_of(name, 0)) == index }
+  for number in 163..999 { expect block.find("{number}", tag_of("{number}", 0)) is none }
 }
 
-test "the middle of a block is between two entries" {
-  expect all(block_of(["a", "b", "c"])).middle() == 46
-  expect all(block_of(["a", "b", "c", "d"])).middle() == 46
+test "only a block that has entries costs a read" {
+  var block = block_of(["a"])
+  expect block.reads() == 1
+  block.remove(0)
+  expect block.reads() == 0
+}
+
+test "the room that removed entries leave is used again" {
+  var block = block_of(["first", "0"])
+  for number in 1..1000 {
+    block.put("{number}")
+    block.remove(1)
+  }
+
+  expect block.names() == ["999", "first"] and block.bytes.size == group_bytes
+}
+
+test "bounds shrink as entries are removed" {
+  var block = Block.new()
+  for size in 1..=4 { block.put("{size}", size, size % 3) }
+  block.remove(3)
+  expect block.bounds.sizes == Range { low: 1, high: 3 } and block.bounds.kinds == 0b111
+  block.remove(1)
+  expect block.bounds.sizes == Range { low: 1, high: 3 } and block.bounds.kinds == 0b011
+}
+
+test "a sieve passes the kinds and the rough sizes that it's given" {
+  var block = Block.new(), slots = List<Slot>()
+  for number in 0..128 { block.put("{number}", number, number % 64) }
+  wanted = Bounds { sizes: Range { low: 5, high: 70 }, kinds: bit_of(1) | bit_of(4) | bit_of(63) }
+  block.sift(Sieve.new(wanted, none), edit slots)
+  expect slots.map(slot => block.entry_in(slot).details.size) == [4, 63, 65, 68, 127]
+}
+
+test "a full block is split in the middle, unless the new name is the folder's last" {
+  (letter, is_last_block, kept) = each(("a", true, 3), ("z", false, 3), ("z", true, 4))
+  var block = block_of(["e", "b", "d", "c"].map(first => first.repeat(900)))
+  name = letter.repeat(900)
+  entry = Entry { name, details: Details { size: 1, modified: Moment.epoch() } }
+  (upper, lowest_name) = block.split(entry, tag_of(name, 0), is_last_block)
+  expect block.count == kept and upper.count == 5 - kept
+  expect (block.names() + upper.names()).is_sorted() and lowest_name == upper.names()[0].bytes
 }

@@ -1,4 +1,5 @@
 // What a search asks for, and what it finds.
+import ./bounds { Range }
 import ./entries { Entry }
 
 // A file has to meet every condition that's given, so `Query {}` matches them all.
@@ -20,6 +21,15 @@ pub data Query {
   // A file changed exactly at `changed_since` matches, and one at `changed_before` doesn't.
   changed_since: Moment? = none,
   changed_before: Moment? = none,
+}
+
+internal fn Query.sizes(self) -> Range { Range { low: @min_size, high: @max_size } }
+
+internal fn Query.dates(self) -> Range {
+  Range {
+    low: if @changed_since is some(since) { since.micros() } else { Int.min_value() },
+    high: if @changed_before is some(before) { before.micros() - 1 } else { Int.max_value() },
+  }
 }
 
 pub data File { path: Text, size: Size, modified: Moment }

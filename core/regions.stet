@@ -4,6 +4,7 @@
 // with all that's below it. That lets a region be part of one huge folder, or many small ones.
 import idmap { Id, IdMap }
 import ./entries { Entry }
+import ./filtering { Filter }
 import ./folders { FolderId, root }
 import ./query { Found, Query }
 import ./summary { Probe, Summary, summary_size }
@@ -229,7 +230,7 @@ fn split_point(tree: Tree, region: Region) -> Size {
   for at in 1..region.pages.size {
     left = tree.pages.at(region.pages[at - 1])
     right = tree.pages.at(region.pages[at])
-    load += page_load + left.file_count
+    load += page_load + Int(left.block.count)
 
     var boundary_depth = depth
     if right.folder != left.folder {
@@ -251,7 +252,7 @@ fn split_point(tree: Tree, region: Region) -> Size {
 fn Regions.cut(edit self, tree: Tree, id: RegionId, at: Size) -> RegionId {
   edit region = @by_id.at(id)
   pages = region.pages.split_off(at)
-  file_count = pages.sum(page => tree.pages.at(page).file_count)
+  file_count = pages.sum(page => Int(tree.pages.at(page).block.count))
   region.file_count -= file_count
   region.is_vague = true
   summary = region.summary
@@ -290,7 +291,9 @@ fn Regions.rebuild(edit self, edit tree: Tree, id: RegionId) {
   region.is_vague = false
   region.wasted_reads = 0
   for page in region.pages {
-    for file in entries.all(tree.read_page(page)) { region.summary.add(file) }
+    tree.count_read(page)
+    block = tree.pages.at(page).block
+    for index in 0..block.count { region.summary.add(block.entry_at(index)) }
   }
 }
 
@@ -348,6 +351,7 @@ pub fn Regions.report(self, tree: Tree, id: RegionId) -> RegionReport {
 // Finds the matching files in `top` and below it.
 pub fn Regions.search(edit self, edit tree: Tree, top: FolderId, query: Query) -> Found {
   probe = Probe.of(query)
+  filter = Filter.of(query, tree.kinds)
   first = tree.first_page(top)
   last = tree.last_page(top)
   first_region = @homes[first]
@@ -365,7 +369,9 @@ pub fn Regions.search(edit self, edit tree: Tree, top: FolderId, query: Query) -
     from = if id == first_region { region.position_of(first) } else { 0 }
     to = if id == last_region { region.position_of(last) + 1 } else { region.pages.size }
     count_before = found.files.size
-    reads = tree.collect_matches(region.pages[from..to], query, edit found.files)
+    _ = tree.collect_matches(region.pages[from..to], query, filter, edit found.files)
+    reads = tree.reads_for(region.pages[from..to])
+    tree.count_reads(reads)
     found.reads += reads
     found.regions_opened += 1
     if found.files.size == count_before {

@@ -1,22 +1,24 @@
 // The folder tree. Its shape is held in memory, and its files are listed on the disk, in pages.
 import ./contents { Contents, ContentsId, blocks_for }
-import ./disk { BlockCount, BlockId, Disk, block_size }
-import ./entries { Details, Entry }
+import ./disk { BlockCount, Disk }
+import ./entries { Block, Details, Entry, Slot, Tag, kind_in, tag_of }
 import ./errors { refusal }
+import ./filtering { Filter }
 import ./folders { FolderId, Folders, root }
+import ./kinds { Kinds, other_kind }
 import ./paths
-import ./query { File, Query, matches }
+import ./query { File, Query }
 import ./slab { Id, Slab }
 
 pub type PageId = Id<Page>
 
 // One block of a folder's entries. A name belongs in the last page whose `lowest_name` isn't above
 // it, or else in the folder's first page.
-pub data Page { folder: FolderId, block: BlockId, lowest_name: List<u8> = [], file_count: Size = 0 }
+pub data Page { block: Block = Block.new(), folder: FolderId, lowest_name: List<u8> = [] }
 
 // Where a name is or belongs in a folder, and the file that has it, if there is one. Any change to
 // the folder's pages makes a Spot out of date.
-pub data Spot { name: Str, page: PageId, offset: Size, free_bytes: Size, file: Details? }
+pub data Spot { name: Str, page: PageId, tag: Tag, index: Size, file: Details?, needs_block: Bool }
 
 // What a path leads to.
 pub type Target = folder(FolderId) | spot(Spot)
@@ -25,6 +27,7 @@ pub type Tree {
   pub readonly disk: Disk,
   pub readonly folders: Folders,
   pub readonly pages: Slab<Page>,
+  pub readonly kinds: Kinds = Kinds.new(),
   contents: Contents = Contents.new(),
 }
 
@@ -32,12 +35,14 @@ pub fn Tree.new(capacity: BlockCount) -> Tree {
   require capacity > 0
 
   var disk = Disk.new(capacity), pages = Slab<Page>.new()
-  folders = Folders.new(pages.add(Page { folder: root, block: disk.allocate() }))
+  disk.take_blocks(1)
+  folders = Folders.new(pages.add(Page { folder: root }))
   Tree { disk, folders, pages }
 }
 
-fn Tree.add_page(edit self, folder: FolderId) -> PageId {
-  @pages.add(Page { folder, block: @disk.allocate() })
+fn Tree.add_page(edit self, take page: Page) -> PageId {
+  @disk.take_blocks(1)
+  @pages.add(page)
 }
 
 pub fn Tree.require_room(self, blocks: Int, path: Str) {
@@ -111,78 +116,95 @@ fn Tree.page_position(self, folder: FolderId, name: [u8]) -> Size {
     .partition_point(page => not name.less(@pages.at(page).lowest_name))
 }
 
-fn Tree.locate(edit self, folder: FolderId, name: Str) -> Spot {
+inline fn Tree.locate(edit self, folder: FolderId, name: Str) -> Spot {
   page = @folders.at(folder).page_at(@page_position(folder, name))
-  block = @read_page(page)
-  (offset, file) = entries.all(block).seek(name)
-  Spot { name, page, offset, free_bytes: block_size - block.size, file }
+  @count_read(page)
+  tag = tag_of(name, @kinds.kind_of(name))
+  block = @pages.at(page).block
+  if block.find(name, tag) is some(index) {
+    return Spot { name, page, tag, index, file: block.entry_at(index).details, needs_block: false }
+  }
+
+  Spot {
+    name,
+    page,
+    tag,
+    index: block.count,
+    file: none,
+    needs_block: not block.has_room_for(name),
+  }
 }
 
-pub fn Tree.read_page(edit self, page: PageId) -> edit [u8] { @disk.read(@pages.at(page).block) }
+pub fn Tree.count_reads(edit self, count: Size) { @disk.count_reads(count) }
+
+pub inline fn Tree.count_read(edit self, page: PageId) {
+  @disk.count_reads(@pages.at(page).block.reads())
+}
+
+// Returns the names of a folder's files, in order.
+pub fn Tree.file_names(edit self, folder: FolderId) -> List<Text> {
+  var names = List<Text>()
+  for position in 0..=@folders.at(folder).later_pages().size {
+    page = @folders.at(folder).page_at(position)
+    @count_read(page)
+    block = @pages.at(page).block
+    for slot in block.sorted_slots() { names.push(block.entry_in(slot).name_text()) }
+  }
+
+  names
+}
 
 // The name mustn't be in use, and the disk has to have a free block.
 pub fn Tree.add_folder(edit self, parent: FolderId, name: Str) -> FolderId {
-  page = @add_page(parent)
+  page = @add_page(Page { folder: parent })
   folder = @folders.add(parent, name, page)
   @pages.at(page).folder = folder
   folder
 }
 
 // How many more blocks the folder needs to list a file at this spot.
-pub fn Spot.blocks_needed(self) -> Int {
-  Int(@file is none and entries.encoded_size(@name) > @free_bytes)
-}
+pub fn Spot.blocks_needed(self) -> Int { Int(@needs_block) }
 
 // Lists a file at a spot, in place of any that's there. If the page had to be split, this returns
 // the new one, which comes straight after it.
-pub fn Tree.put_entry(edit self, spot: Spot, details: Details) -> PageId? {
-  entry = Entry { name: spot.name, details }.encode()
-  if spot.blocks_needed() > 0 { return @split_page(spot, entry) }
+pub inline fn Tree.put_entry(edit self, spot: Spot, details: Details) -> PageId? {
+  entry = Entry { name: spot.name, details }
+  tag = if kind_in(spot.tag) == other_kind {
+    tag_of(spot.name, @kinds.add(spot.name))
+  } else {
+    spot.tag
+  }
 
-  edit page = @pages.at(spot.page)
-  replaced_size = if spot.file is none { 0 } else { entry.size }
-  @disk.splice(page.block, spot.offset, spot.offset + replaced_size, entry)
-  if spot.file is none { page.file_count += 1 }
+  if spot.needs_block { return @split_page(spot.page, entry, tag) }
+
+  edit block = @pages.at(spot.page).block
+  if spot.file is not none { block.remove(spot.index) }
+  block.add(entry, tag)
   none
 }
 
-fn Tree.split_page(edit self, spot: Spot, entry: [u8]) -> PageId {
-  folder = @pages.at(spot.page).folder
-  position = @page_position(folder, spot.name)
-  block = @read_page(spot.page)
-  var lower = concat([block[..spot.offset], entry, block[spot.offset..]])
-
-  // Names often arrive in order, and halving each page would then leave them all half empty.
-  is_last_name = spot.offset == block.size and position == @folders.at(folder).later_pages().size
-  upper = lower.split_off(if is_last_name { spot.offset } else { entries.all(lower).middle() })
-
-  added = @add_page(folder)
+fn Tree.split_page(edit self, page: PageId, entry: Entry, tag: Tag) -> PageId {
+  folder = @pages.at(page).folder
+  position = @page_position(folder, entry.name)
+  is_last = position == @folders.at(folder).later_pages().size
+  @count_read(page)
+  (block, lowest_name) = @pages.at(page).block.split(entry, tag, is_last)
+  added = @add_page(Page { block, folder, lowest_name })
   @folders.add_page_after(folder, position, added)
-  @pages.at(added).lowest_name = entries.decode(upper).name
-  @fill_page(spot.page, lower)
-  @fill_page(added, upper)
   added
-}
-
-fn Tree.fill_page(edit self, id: PageId, take block: List<u8>) {
-  edit page = @pages.at(id)
-  page.file_count = entries.all(block).count()
-  @disk.write(page.block, block)
 }
 
 // Takes the file at a spot out of its folder, and leaves its contents alone.
 pub fn Tree.remove_entry(edit self, spot: Spot) {
   require spot.file is not none
 
-  edit page = @pages.at(spot.page)
-  @disk.splice(page.block, spot.offset, spot.offset + entries.encoded_size(spot.name), [])
-  page.file_count -= 1
+  @pages.at(spot.page).block.remove(spot.index)
 }
 
 // Whether a page is empty, and its folder has another.
 pub fn Tree.is_spare(self, id: PageId) -> Bool {
   page = @pages.at(id)
-  page.file_count == 0 and not @folders.at(page.folder).later_pages().is_empty()
+  page.block.count == 0 and not @folders.at(page.folder).later_pages().is_empty()
 }
 
 pub fn Tree.remove_spare_page(edit self, spot: Spot) {
@@ -194,9 +216,8 @@ pub fn Tree.remove_spare_page(edit self, spot: Spot) {
 }
 
 fn Tree.release_page(edit self, id: PageId) {
-  block = @pages.at(id).block
-  @disk.release(block)
-  @pages.remove(id, Page { folder: root, block })
+  @disk.give_back(1)
+  @pages.remove(id, Page { folder: root })
 }
 
 // Removes a folder and all that's below it.
@@ -204,8 +225,12 @@ pub fn Tree.remove_folder(edit self, top: FolderId) {
   @folders.detach(top)
   var last_folder = root
   for page in @pages_under(top) {
-    chains = entries.all(@read_page(page)).filter_map(entry => entry.details.contents)
-    for first in chains { @contents.release(edit @disk, first) }
+    @count_read(page)
+    block = @pages.at(page).block
+    for index in 0..block.count {
+      @contents.release(edit @disk, block.entry_at(index).details.contents)
+    }
+
     folder = @pages.at(page).folder
     if folder != last_folder { @folders.discard(folder) }
     last_folder = folder
@@ -282,30 +307,67 @@ pub fn Tree.pages_under(self, top: FolderId) -> List<PageId> {
   pages
 }
 
-// Adds the matching files in these pages to `found`, and returns how many blocks that read.
-pub fn Tree.collect_matches(
-  edit self,
+// Returns how many reads these pages take.
+pub fn Tree.reads_for(self, pages: [PageId]) -> Size {
+  pages.sum(page => @pages.at(page).block.reads())
+}
+
+// How many pages are sifted before their records are read, and how far ahead their slots are
+// fetched. Both keep many fetches from memory under way at once.
+const batch_size = 32
+const look_ahead = 8
+
+// Adds the matching files in these pages to `found`, and returns the pages that had any. The caller
+// counts the reads.
+pub simd fn Tree.collect_matches(
+  self,
   pages: [PageId],
   query: Query,
+  filter: Filter,
   edit found: List<File>,
-) -> Int {
-  reads_before = @disk.reads
-  for id in pages {
-    page = @pages.at(id)
-    var prefix = ""
-    for entry in entries.all(@disk.read(page.block)) {
-      if not matches(query, entry) { continue }
-      if prefix.is_empty() {
-        @folders.add_path(page.folder, edit prefix)
-        prefix.add("/")
+) -> List<PageId> {
+  var fruitful = List<PageId>(), slots = List<Slot>(), ends = [0; batch_size], prefix = ""
+  for id in pages.first_items(look_ahead) { @pages.at(id).block.prefetch_slots() }
+  for first in 0..pages.size by batch_size {
+    batch = pages[first..].first_items(batch_size)
+    slots.clear()
+    for at, id in batch {
+      if pages.get(first + at + look_ahead) is some(next) { @pages.at(next).block.prefetch_slots() }
+      @pages.at(id).block.sift(filter.sieve, edit slots)
+      ends[at] = slots.size
+    }
+
+    var start = 0
+    for at, id in batch {
+      page = @pages.at(id)
+      var kept = start
+      for next in start..ends[at] {
+        slots[kept] = slots[next]
+        kept += Int(filter.confirms(query, page.block.entry_in(slots[next])))
       }
 
-      path = "{prefix}{entry.name_text()}"
-      found.push(File { path, size: entry.details.size, modified: entry.details.modified })
+      if kept > start {
+        fruitful.push(id)
+        prefix.clear()
+        @folders.add_path(page.folder, edit prefix)
+        prefix.push('/')
+        page.block.sort(edit slots[start..kept])
+        for slot in slots[start..kept] { found.push(file_of(prefix, page.block.entry_in(slot))) }
+      }
+
+      start = ends[at]
     }
   }
 
-  @disk.reads - reads_before
+  fruitful
+}
+
+inline fn file_of(prefix: Str, entry: Entry) -> File {
+  File {
+    path: "{prefix}{entry.name_text()}",
+    size: entry.details.size,
+    modified: entry.details.modified,
+  }
 }
 
 pub fn Tree.path_of(self, folder: FolderId) -> Text {
