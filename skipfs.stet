@@ -42,7 +42,7 @@ pub data Options {
   rebuild_after: Size? = 32,
 }
 
-pub type FileSystem { tree: Tree, regions: Regions, rebuild_after: Size? }
+pub type FileSystem { tree: Tree, regions: Regions }
   claim @regions.fits_budget()
   claim every pub method { @regions.budget == old @regions.budget }
 
@@ -67,8 +67,9 @@ pub fn FileSystem.new(disk_size: DiskSize, options: Options = Options {}) -> Fil
   blocks = disk_size / block_size
   summary_blocks = blocks * options.summary_percent / 100
   tree = Tree.new(blocks - summary_blocks)
-  regions = Regions.new(tree, options.region_capacity, summary_blocks * block_size)
-  FileSystem { tree, regions, rebuild_after: options.rebuild_after }
+  regions =
+    Regions.new(tree, options.region_capacity, summary_blocks * block_size, options.rebuild_after)
+  FileSystem { tree, regions }
 }
 
 // Reports how the disk is used.
@@ -96,7 +97,7 @@ pub fn FileSystem.make_folders(edit self, path: Str) fails Error {
   for name in names[depth..] {
     folder = @tree.add_folder(folder, name)
     previous = @tree.page_before(folder)
-    @regions.add_page(@tree.first_page(folder), previous)
+    @regions.add_page(@tree, @tree.first_page(folder), previous)
     @regions.split_if_crowded(edit @tree, previous)
   }
 }
@@ -131,11 +132,11 @@ fn FileSystem.put_file(edit self, path: Str, contents: [u8], size: Size, modifie
 }
 
 fn FileSystem.put_entry(edit self, spot: Spot, details: Details) {
-  if @tree.put_entry(spot, details) is some(added) { @regions.add_page(added, spot.page) }
+  if @tree.put_entry(spot, details) is some(added) { @regions.add_page(@tree, added, spot.page) }
 
   file = Entry { name: spot.name, details }
   if spot.file is none {
-    @regions.add_file(spot.page, file)
+    @regions.add_file(spot, file)
   } else {
     @regions.replace_file(spot.page, file)
   }
@@ -166,7 +167,7 @@ pub fn FileSystem.remove(edit self, path: Str) fails Error {
 
 fn FileSystem.remove_entry(edit self, spot: Spot) {
   @tree.remove_entry(spot)
-  @regions.remove_file(spot.page)
+  @regions.remove_file(@tree, spot.page)
   if @tree.is_spare(spot.page) {
     @regions.remove_pages(@tree, spot.page, spot.page)
     @tree.remove_spare_page(spot)
@@ -205,12 +206,7 @@ pub fn FileSystem.move(edit self, from: Str, to: Str) fails Error {
 // Finds the files that match, and reads only the regions whose summaries allow for a match.
 pub fn FileSystem.search(edit self, query: Query) -> Found fails Error {
   top = @tree.folder_at(query.under)
-  found = @regions.search(edit @tree, top, query)
-  if found.wasted_reads > 0 and @rebuild_after is some(min_waste) {
-    _ = @regions.rebuild_worst(edit @tree, min_waste, @regions.order.size)
-  }
-
-  found
+  @regions.search(edit @tree, top, query)
 }
 
 // Finds the same files as `search`, by reading every folder under `query.under`.
@@ -227,7 +223,7 @@ pub fn FileSystem.walk(edit self, query: Query) -> Found fails Error {
 // does them all, unless `max_regions` is given. It returns those regions in the order it did them,
 // as they were before.
 pub fn FileSystem.rebuild(edit self, max_regions: Size? = none) -> ignorable List<RegionReport> {
-  @regions.rebuild_worst(edit @tree, 0, max_regions else @regions.order.size)
+  @regions.rebuild_worst(edit @tree, max_regions else @regions.order.size)
 }
 
 // Describes each region, in the order that a search goes through them.

@@ -132,6 +132,7 @@ fn check_regions(edit fs: FileSystem) {
 
     widened.add_all(exact)
     expect widened == region.summary and file_count == region.file_count
+    expect region.read_count == fs.tree.reads_for(region.pages)
     expect region.is_vague or (region.summary == exact and region.wasted_reads == 0)
   }
 }

@@ -2,13 +2,14 @@
 //
 // If all of the pages are laid out in tree order, a region is one stretch of them. So is a folder
 // with all that's below it. That lets a region be part of one huge folder, or many small ones.
-import idmap { Id, IdMap }
+import ./bounds { Bounds }
 import ./entries { Entry }
 import ./filtering { Filter }
 import ./folders { FolderId, root }
 import ./query { Found, Query }
+import ./slab { Id, Slab }
 import ./summary { Probe, Summary, summary_size }
-import ./tree { PageId, Tree }
+import ./tree { PageId, Spot, Tree }
 
 // Files fill up a region's filter, and pages make it slow to read. So a region's load is its
 // number of files, plus this much for each page.
@@ -17,8 +18,10 @@ const page_load = 8
 pub type RegionId = Id<Region>
 
 pub data Region {
-  pages: List<PageId>,  // These are in tree order, and there's at least one.
+  pages: List<PageId> = [],  // These are in tree order, and there's at least one.
   file_count: Size = 0,
+  read_count: Size = 0,  // What it takes to read them all, which is how many aren't empty.
+  roster_position: u32 = 0,
   summary: Summary = Summary.new(),  // It covers every file in the pages.
   is_vague: Bool = false,  // Whether the summary may also cover files that aren't there any more.
 
@@ -48,59 +51,95 @@ pub type Budget = Int where it >= summary_size
 pub type Regions {
   capacity: Int,
   pub readonly budget: Budget,
+  rebuild_after: Size?,
   total_load: Int = page_load,
-  pub readonly by_id: IdMap<Region>,
+  pub readonly by_id: Slab<Region>,
   pub readonly order: List<RegionId>,
-  homes: Map<PageId, RegionId>,
+  roster: List<RegionId>,  // The same regions, in the order that breaks ties in a rebuild.
+  homes: List<RegionId>,   // For each page, by its number.
+
+  // Whether a region may be due for a rebuild that no search has just charged.
+  has_overdue: Bool = false,
 }
   claim every pub method {
     @budget == old @budget and if (old self).fits_budget() { @fits_budget() }
   }
 
-// The tree has to be new.
-pub fn Regions.new(tree: Tree, capacity: Int, budget: Budget) -> Regions {
+// Returns the regions of a new tree, which has one page.
+pub fn Regions.new(tree: Tree, capacity: Int, budget: Budget, rebuild_after: Size?) -> Regions {
   claim result.budget == budget and result.fits_budget()
 
-  page = tree.first_page(root)
-  var by_id = IdMap<Region>.new()
-  only = by_id.add(Region { pages: [page] })
-  Regions { capacity, budget, by_id, order: [only], homes: Map.of_pairs([(page, only)]) }
+  var by_id = Slab<Region>.new()
+  only = by_id.add(Region { pages: [tree.first_page(root)] })
+  Regions { capacity, budget, rebuild_after, by_id, order: [only], roster: [only], homes: [only] }
 }
 
-pub fn Regions.summary_bytes(self) -> Int { @by_id.size() * summary_size }
+pub fn Regions.summary_bytes(self) -> Int { @roster.size * summary_size }
 
 pub fn Regions.fits_budget(self) -> Bool { @summary_bytes() <= @budget }
 
-fn Regions.position_of(self, id: RegionId) -> Size {
-  @order.find(id) else panic("every region is in the order")
+simd fn Regions.position_of(self, id: RegionId) -> Size {
+  var first = 0
+  while first + 64 <= @order.size {
+    group = @order[first..][..64]
+    var is_here: u32 = 0
+    for other in group { is_here |= u32(other.number == id.number) }
+    if is_here != 0 { break }
+    first += 64
+  }
+
+  first + (@order[first..].find(id) else panic("every region is in the order"))
+}
+
+inline fn Regions.home_of(self, page: PageId) -> RegionId { @homes[page.number] }
+
+// Adds a region, and leaves it out of the order.
+fn Regions.enroll(edit self, take region: Region) -> RegionId {
+  region.roster_position = u32(@roster.size)
+  id = @by_id.add(region)
+  @roster.push(id)
+  for page in @by_id.at(id).pages { @homes[page.number] = id }
+  id
+}
+
+// Removes a region, and leaves the order to the caller.
+fn Regions.dismiss(edit self, id: RegionId) -> Region {
+  at = @by_id.at(id).roster_position
+  @roster.swap_remove(at)
+  if @roster.get(at) is some(moved) { @by_id.at(moved).roster_position = at }
+  @by_id.remove(id, Region {})
 }
 
 // Puts a new page in the region of the page before it. Any files in it came from that page.
-pub fn Regions.add_page(edit self, page: PageId, after: PageId) {
-  id = @homes[after]
+pub fn Regions.add_page(edit self, tree: Tree, page: PageId, after: PageId) {
+  id = @home_of(after)
   edit region = @by_id.at(id)
   region.pages.insert(region.position_of(after) + 1, page)
-  @homes[page] = id
+  region.read_count += tree.pages.at(page).block.reads()
+  @homes.grow_to(Int(page.number) + 1, id)
+  @homes[page.number] = id
   @total_load += page_load
 }
 
-pub fn Regions.add_file(edit self, page: PageId, file: Entry) {
-  edit region = @by_id.at(@homes[page])
+pub inline fn Regions.add_file(edit self, spot: Spot, file: Entry) {
+  edit region = @by_id.at(@home_of(spot.page))
   region.file_count += 1
+  region.read_count += Int(spot.index == 0)
   region.summary.add(file)
   @total_load += 1
 }
 
 pub fn Regions.replace_file(edit self, page: PageId, file: Entry) {
-  edit region = @by_id.at(@homes[page])
+  edit region = @by_id.at(@home_of(page))
   region.summary.add(file)
   region.is_vague = true
 }
 
 // A summary can't forget one file, so it stays as it is until it's rebuilt.
-pub fn Regions.remove_file(edit self, page: PageId) {
-  edit region = @by_id.at(@homes[page])
+pub fn Regions.remove_file(edit self, tree: Tree, page: PageId) {
+  edit region = @by_id.at(@home_of(page))
   region.file_count -= 1
+  region.read_count -= 1 - tree.pages.at(page).block.reads()
   region.is_vague = true
   @total_load -= 1
 }
@@ -109,12 +148,7 @@ pub fn Regions.remove_file(edit self, page: PageId) {
 pub fn Regions.remove_pages(edit self, tree: Tree, first: PageId, last: PageId) {
   from = @cut_before(tree, first)
   to = @cut_after(tree, last)
-  for id in @order[from..to] {
-    region = @by_id.remove(id) else panic("the order has only live regions")
-    for page in region.pages { @homes.swap_remove(page) }
-    @total_load -= region.load()
-  }
-
+  for at in from..to { @total_load -= @dismiss(@order[at]).load() }
   @order.remove_range(from, to)
   @mend_seam(from - 1)
   @keep_to_budget()
@@ -126,8 +160,8 @@ pub fn Regions.remove_pages(edit self, tree: Tree, first: PageId, last: PageId) 
 pub fn Regions.follow_move(edit self, edit tree: Tree, folder: FolderId) {
   first = tree.first_page(folder)
   last = tree.last_page(folder)
-  shares_start = @by_id.at(@homes[first]).pages.first() != first
-  shares_end = @by_id.at(@homes[last]).pages.last() != last
+  shares_start = @by_id.at(@home_of(first)).pages.first() != first
+  shares_end = @by_id.at(@home_of(last)).pages.last() != last
   from = @cut_before(tree, first)
   to = @cut_after(tree, last)
   moved = copy @order[from..to]
@@ -136,7 +170,7 @@ pub fn Regions.follow_move(edit self, edit tree: Tree, folder: FolderId) {
 
   // Otherwise these pieces would bring along the summary of all that they left behind.
   for id in moved {
-    if (shares_start and id == @homes[first]) or (shares_end and id == @homes[last]) {
+    if (shares_start and id == @home_of(first)) or (shares_end and id == @home_of(last)) {
       @rebuild(edit tree, id)
     }
   }
@@ -144,8 +178,8 @@ pub fn Regions.follow_move(edit self, edit tree: Tree, folder: FolderId) {
   previous = tree.page_before(folder)
   at = @cut_after(tree, previous)
   @order.replace_range(at, at, moved)
-  @mend_seam(@position_of(@homes[last]))
-  if @homes[previous] != @homes[first] { @mend_seam(at - 1) }
+  @mend_seam(@position_of(@home_of(last)))
+  if @home_of(previous) != @home_of(first) { @mend_seam(at - 1) }
   @keep_to_budget()
 }
 
@@ -155,16 +189,20 @@ fn Regions.load_limit(self) -> Int {
   max(@capacity, (2 * @total_load).ceil_div(@budget / summary_size))
 }
 
-fn Regions.is_crowded(self, id: RegionId) -> Bool {
+inline fn Regions.is_crowded(self, id: RegionId) -> Bool {
   region = @by_id.at(id)
-  region.load() > @load_limit() and region.pages.size > 1
+
+  // The first test spares most writes the division in `load_limit`.
+  region.load() > @capacity and region.pages.size > 1 and region.load() > @load_limit()
 }
 
 // Splits the page's region until no part of it is crowded, and gives each part an exact summary.
-pub fn Regions.split_if_crowded(edit self, edit tree: Tree, page: PageId) {
-  if not @is_crowded(@homes[page]) { return }
+pub inline fn Regions.split_if_crowded(edit self, edit tree: Tree, page: PageId) {
+  if @is_crowded(@home_of(page)) { @split(edit tree, @home_of(page)) }
+}
 
-  var parts: List<RegionId> = [@homes[page]]
+fn Regions.split(edit self, edit tree: Tree, whole: RegionId) {
+  var parts: List<RegionId> = [whole]
   while parts.pop() is some(id) {
     if @is_crowded(id) {
       parts.extend([id, @cut(tree, id, split_point(tree, @by_id.at(id)))])
@@ -195,15 +233,17 @@ fn Regions.load_with_next(self, at: Size) -> Int {
 // Makes one region of those at `at` and `at + 1` in the order. This reads nothing.
 fn Regions.join_with_next(edit self, at: Size) {
   id = @order[at]
-  next = @by_id.remove(@order.remove(at + 1)) else panic("the order has only live regions")
-  for page in next.pages { @homes[page] = id }
+  next = @dismiss(@order.remove(at + 1))
+  for page in next.pages { @homes[page.number] = id }
 
   edit region = @by_id.at(id)
   region.pages.extend(next.pages)
   region.file_count += next.file_count
+  region.read_count += next.read_count
   region.summary.add_all(next.summary)
   region.is_vague = region.is_vague or next.is_vague
   region.wasted_reads += next.wasted_reads
+  if @rebuild_after is some(min_waste) and region.is_due(min_waste) { @has_overdue = true }
 }
 
 // Tidies up after a cut between the region at `at` and the next, so that cuts don't leave ever more
@@ -253,26 +293,27 @@ fn Regions.cut(edit self, tree: Tree, id: RegionId, at: Size) -> RegionId {
   edit region = @by_id.at(id)
   pages = region.pages.split_off(at)
   file_count = pages.sum(page => Int(tree.pages.at(page).block.count))
+  read_count = tree.reads_for(pages)
   region.file_count -= file_count
+  region.read_count -= read_count
   region.is_vague = true
   summary = region.summary
 
-  added = @by_id.add(Region { pages, file_count, summary, is_vague: true })
-  for page in @by_id.at(added).pages { @homes[page] = added }
+  added = @enroll(Region { pages, file_count, read_count, summary, is_vague: true })
   @order.insert(@position_of(id) + 1, added)
   added
 }
 
 // Makes a region begin at this page, and returns where that region is in the order.
 fn Regions.cut_before(edit self, tree: Tree, page: PageId) -> Size {
-  id = @homes[page]
+  id = @home_of(page)
   at = @by_id.at(id).position_of(page)
   @position_of(if at > 0 { @cut(tree, id, at) } else { id })
 }
 
 // Makes a region end with this page, and returns the place in the order just after that region.
 fn Regions.cut_after(edit self, tree: Tree, page: PageId) -> Size {
-  id = @homes[page]
+  id = @home_of(page)
   at = @by_id.at(id).position_of(page) + 1
   if at < @by_id.at(id).pages.size {
     // When pages are cut out of a region, its wasted reads have to stay with the part that's left.
@@ -297,44 +338,46 @@ fn Regions.rebuild(edit self, edit tree: Tree, id: RegionId) {
   }
 }
 
-// Returns the vague regions that have wasted at least `min_waste` reads, with the worst first.
-fn Regions.rebuilding_order(self, min_waste: Int) -> List<Size> {
-  spec regions = @by_id.values
-
-  claim every at in result { at < regions.size and regions[at].is_due(min_waste) }
-  claim every at, region in regions {
-    if region.is_due(min_waste) { result.has(at) }
+// Returns those of the candidates that are vague and have wasted at least `min_waste` reads, with
+// the worst first.
+fn Regions.rebuilding_order(self, candidates: [RegionId], min_waste: Int) -> List<RegionId> {
+  tested claim every id in result { candidates.has(id) and @by_id.at(id).is_due(min_waste) }
+  tested claim every id in candidates {
+    if @by_id.at(id).is_due(min_waste) { result.has(id) }
   }
 
-  claim every i in 0..result.size {
+  tested claim every i in 0..result.size {
     every j in 0..i {
-      regions[result[j]].wasted_reads >= regions[result[i]].wasted_reads
+      @by_id.at(result[j]).wasted_reads >= @by_id.at(result[i]).wasted_reads
     }
   }
 
-  var due = List<Size>()
-  for at, region in @by_id.values {
-    if region.is_due(min_waste) { due.push(at) }
+  var due = List<RegionId>()
+  for id in candidates {
+    if @by_id.at(id).is_due(min_waste) { due.push(id) }
   }
 
-  due.sorted_by(at => -@by_id.values[at].wasted_reads)
+  due.sort_by_int(id => -@by_id.at(id).wasted_reads)
+  due
 }
 
-// Rebuilds up to `max_regions` of those, and returns their reports from just before.
-pub fn Regions.rebuild_worst(
-  edit self,
-  edit tree: Tree,
-  min_waste: Int,
-  max_regions: Size,
-) -> List<RegionReport> {
+// Rebuilds up to `max_regions` vague regions, and returns their reports from just before.
+pub fn Regions.rebuild_worst(edit self, edit tree: Tree, max_regions: Size) -> List<RegionReport> {
   var reports = List<RegionReport>()
-  for at in @rebuilding_order(min_waste).first_items(max_regions) {
-    id = @by_id.id_at(at)
+  for id in @rebuilding_order(@roster, 0).first_items(max_regions) {
     reports.push(@report(tree, id))
     @rebuild(edit tree, id)
   }
 
   reports
+}
+
+// Rebuilds each region that has wasted enough reads. A search has just charged those in `charged`.
+fn Regions.rebuild_overdue(edit self, edit tree: Tree, charged: [RegionId]) {
+  min_waste = @rebuild_after else return
+  candidates = if @has_overdue or min_waste == 0 { @roster[..] } else { charged }
+  for id in @rebuilding_order(candidates, min_waste) { @rebuild(edit tree, id) }
+  @has_overdue = false
 }
 
 pub fn Regions.report(self, tree: Tree, id: RegionId) -> RegionReport {
@@ -348,39 +391,77 @@ pub fn Regions.report(self, tree: Tree, id: RegionId) -> RegionReport {
   }
 }
 
-// Finds the matching files in `top` and below it.
-pub fn Regions.search(edit self, edit tree: Tree, top: FolderId, query: Query) -> Found {
-  probe = Probe.of(query)
-  filter = Filter.of(query, tree.kinds)
-  first = tree.first_page(top)
-  last = tree.last_page(top)
-  first_region = @homes[first]
-  last_region = @homes[last]
+// The stretch of pages that a search covers. The regions at its two ends may have others too.
+data Scope { first: PageId, last: PageId, first_region: RegionId, last_region: RegionId }
 
-  var found = Found {}
-  for id in @order[@position_of(first_region)..@position_of(last_region) + 1] {
-    edit region = @by_id.at(id)
-    if region.summary.rules_out(probe) {
-      found.regions_skipped += 1
-      continue
-    }
+inline fn Scope.is_end(self, id: RegionId) -> Bool { (id == @first_region) | (id == @last_region) }
 
-    // The regions at the two ends may have pages that aren't under `top`.
-    from = if id == first_region { region.position_of(first) } else { 0 }
-    to = if id == last_region { region.position_of(last) + 1 } else { region.pages.size }
-    count_before = found.files.size
-    _ = tree.collect_matches(region.pages[from..to], query, filter, edit found.files)
-    reads = tree.reads_for(region.pages[from..to])
-    tree.count_reads(reads)
-    found.reads += reads
-    found.regions_opened += 1
-    if found.files.size == count_before {
-      found.wasted_reads += reads
+inline fn Regions.pages_in(self, id: RegionId, scope: Scope) -> [PageId] {
+  region = @by_id.at(id)
+  from = if id == scope.first_region { region.position_of(scope.first) } else { 0 }
+  to = if id == scope.last_region { region.position_of(scope.last) + 1 } else { region.pages.size }
+  region.pages[from..to]
+}
 
-      // Rebuilding an exact summary would change nothing, so its region isn't charged.
-      if region.is_vague { region.wasted_reads += reads }
+// Returns the pages of the opened regions whose own bounds allow for a match.
+fn Regions.likely_pages(
+  self,
+  tree: Tree,
+  opened: [RegionId],
+  scope: Scope,
+  wanted: Bounds,
+) -> List<PageId> {
+  var pages = List<PageId>()
+  for id in opened {
+    for page in @pages_in(id, scope) {
+      if tree.pages.at(page).block.bounds.overlaps(wanted) { pages.push(page) }
     }
   }
 
+  pages
+}
+
+// Finds the matching files in `top` and below it. If that wastes reads, it then rebuilds the
+// regions that are due.
+pub fn Regions.search(edit self, edit tree: Tree, top: FolderId, query: Query) -> Found {
+  probe = Probe.of(query)
+  filter = Filter.of(query, tree.kinds)
+  (first, last) = (tree.first_page(top), tree.last_page(top))
+  scope = Scope { first, last, first_region: @home_of(first), last_region: @home_of(last) }
+  (from, to) = (@position_of(scope.first_region), @position_of(scope.last_region) + 1)
+  opened = @order[from..to].filter(id => not @by_id.at(id).summary.rules_out(probe))
+
+  var found = Found { regions_opened: opened.size, regions_skipped: to - from - opened.size }
+  pages = @likely_pages(tree, opened, scope, filter.bounds)
+  var fruitful =
+    tree.collect_matches(pages, query, filter, edit found.files).map(page => @home_of(page))
+  fruitful.dedup()
+
+  var charged = List<RegionId>(), next_fruitful = 0
+  for id in opened {
+    reads = if scope.is_end(id) {
+      tree.reads_for(@pages_in(id, scope))
+    } else {
+      @by_id.at(id).read_count
+    }
+
+    found.reads += reads
+    if fruitful.get(next_fruitful) == id {
+      next_fruitful += 1
+      continue
+    }
+
+    found.wasted_reads += reads
+
+    // Rebuilding an exact summary would change nothing, so its region isn't charged.
+    edit region = @by_id.at(id)
+    if region.is_vague {
+      region.wasted_reads += reads
+      charged.push(id)
+    }
+  }
+
+  tree.count_reads(found.reads)
+  if found.wasted_reads > 0 { @rebuild_overdue(edit tree, charged) }
   found
 }

@@ -17,7 +17,7 @@ pub type PageId = Id<Page>
 pub data Page { block: Block = Block.new(), folder: FolderId, lowest_name: List<u8> = [] }
 
 // Where a name is or belongs in a folder, and the file that has it, if there is one. Any change to
-// the folder's pages makes a Spot out of date.
+// the folder's pages makes a Spot out of date. A new name's `index` is after the page's others.
 pub data Spot { name: Str, page: PageId, tag: Tag, index: Size, file: Details?, needs_block: Bool }
 
 // What a path leads to.
