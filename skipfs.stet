@@ -132,13 +132,14 @@ fn FileSystem.put_file(edit self, path: Str, contents: [u8], size: Size, modifie
 }
 
 fn FileSystem.put_entry(edit self, spot: Spot, details: Details) {
-  if @tree.put_entry(spot, details) is some(added) { @regions.add_page(@tree, added, spot.page) }
-
   file = Entry { name: spot.name, details }
+  kind = @tree.admit(spot)
+  if @tree.put_entry(spot, file, kind) is some(added) { @regions.add_page(@tree, added, spot.page) }
+
   if spot.file is none {
-    @regions.add_file(spot, file)
+    @regions.add_file(spot, file, kind)
   } else {
-    @regions.replace_file(spot.page, file)
+    @regions.replace_file(spot.page, file, kind)
   }
 
   @regions.split_if_crowded(edit @tree, spot.page)
@@ -167,7 +168,7 @@ pub fn FileSystem.remove(edit self, path: Str) fails Error {
 
 fn FileSystem.remove_entry(edit self, spot: Spot) {
   @tree.remove_entry(spot)
-  @regions.remove_file(@tree, spot.page)
+  @regions.remove_file(@tree, spot)
   if @tree.is_spare(spot.page) {
     @regions.remove_pages(@tree, spot.page, spot.page)
     @tree.remove_spare_page(spot)

@@ -1,5 +1,6 @@
 // Makes long runs of random changes to both the file system and a plain model of it.
 import random { Rng }
+import ./core/bloom { NameFilter, name_key }
 import ./core/summary { Summary }
 import ./tests/model { Change, Model, Stored }
 
@@ -120,20 +121,27 @@ fn check_regions(edit fs: FileSystem) {
   expect regions.size == fs.regions.by_id.size()
   expect regions.flat_map(region => region.pages) == fs.tree.pages_under(root)
 
-  for region in regions {
-    var exact = Summary.new(), widened = copy region.summary, file_count = 0
+  for id in fs.regions.order {
+    region = fs.regions.by_id.at(id)
+    var exact = Summary.new(), exact_names = NameFilter {}, file_count = 0
     for page in region.pages {
       block = fs.tree.pages.at(page).block
       for index in 0..block.count {
-        exact.add(block.entry_at(index))
+        file = block.entry_at(index)
+        exact.add(file, fs.tree.kinds.kind_of(file.name))
+        exact_names.add(name_key(file.name))
         file_count += 1
       }
     }
 
+    names = fs.regions.name_filter(fs.tree, id)
+    var widened = copy region.summary, widened_names = copy names
     widened.add_all(exact)
-    expect widened == region.summary and file_count == region.file_count
-    expect region.read_count == fs.tree.reads_for(region.pages)
-    expect region.is_vague or (region.summary == exact and region.wasted_reads == 0)
+    widened_names.add_all(exact_names)
+    expect widened == region.summary and widened_names == names
+    expect file_count == region.file_count and region.read_count == fs.tree.reads_for(region.pages)
+    if region.is_vague { continue }
+    expect region.summary == exact and names == exact_names and region.wasted_reads == 0
   }
 }
 

@@ -1,43 +1,42 @@
-// A Bloom filter of file names and extensions. It may say that it has a key that was never added,
-// but it never forgets one that was.
+// Bloom filters of file names and of extensions. One may say that it has a key that was never
+// added, but it never forgets one that was.
 import splitmix
 import xxh
 import ./query { has_extension }
 
-// With a summary's two ranges, this makes a quarter of a block.
-const word_count = 124
+// Extensions are few and names are many, so each kind has a filter of its own. Otherwise the names
+// in a large region would set so many bits that it would seem to have every extension.
+pub const extension_words = 16
+pub const name_words = 232
 
-pub const filter_size = 8 * word_count
-
-const bit_count = 64 * word_count
-
-// Extensions are few and names are many, so each kind has bits of its own. Otherwise the names in
-// a large region would set so many bits that it would seem to have every extension.
-const extension_bits = 512
+// With a summary's two ranges, the two make a quarter of a block.
+pub const filter_size = 4 * (extension_words + name_words)
 
 // A full region of the default size has about 14 bits for each name. Setting five of them makes
 // one false match in 500, and it gets worse slowly if regions have to grow.
 const bits_per_key = 5
 
-type Bit = Int where 0 <= it < bit_count
+type Bit = Int where 0 <= it < 32 * name_words
 
-// Every filter has the same size, so a search works out a key's bits just once.
-pub type Key { bits: [Bit; bits_per_key] }
+// Every filter of a kind has the same size, so a search works out a key's bits just once.
+pub type Key { pub readonly bits: [Bit; bits_per_key] }
 
-inline fn spread(hash: u64, first_bit: Bit, span: Int) -> Key {
-  require 0 < span <= bit_count - first_bit
+inline fn spread(hash: u64, words: Int) -> Key {
+  require 0 < words <= name_words
 
   var bits = [Bit(0); bits_per_key], state = hash
-  for edit bit in bits { bit = first_bit + Int(splitmix.next(edit state) % u64(span)) }
+  for edit bit in bits { bit = Int(splitmix.next(edit state) % u64(32 * words)) }
   Key { bits }
 }
 
-pub fn name_key(name: [u8]) -> Key {
-  spread(xxh.xxh64(name), extension_bits, bit_count - extension_bits)
-}
+pub inline fn name_hash(name: [u8]) -> u64 { xxh.xxh64(name) }
+
+pub inline fn key_of_hash(hash: u64) -> Key { spread(hash, name_words) }
+
+pub fn name_key(name: [u8]) -> Key { key_of_hash(name_hash(name)) }
 
 // Returns the key for what follows the last dot, or for all of the bytes if there's no dot.
-pub fn extension_key(bytes: [u8]) -> Key { spread(packed_extension(bytes), 0, extension_bits) }
+pub fn extension_key(bytes: [u8]) -> Key { spread(packed_extension(bytes), extension_words) }
 
 // Keeps the extension's last eight bytes, in lower case.
 fn packed_extension(bytes: [u8]) -> u64 {
@@ -78,18 +77,21 @@ proof fn same_packing(name: [u8], extension: [u8]) {
   }
 }
 
-pub type Filter { words: [u64; word_count] }
+pub inline fn mask_of(bit: Bit) -> u32 { u32(1) << (bit % 32) }
 
-pub fn Filter.new() -> Filter { Filter { words: [0; word_count] } }
+pub data Filter<n> { words: [u32; n] = [0; n] }
 
-fn Filter.has_bit(self, bit: Bit) -> Bool { (@words[bit / 64] & (u64(1) << (bit % 64))) != 0 }
+pub type ExtensionFilter = Filter<extension_words>
+pub type NameFilter = Filter<name_words>
+
+fn Filter.has_bit(self, bit: Bit) -> Bool { (@words[bit / 32] & mask_of(bit)) != 0 }
 
 fn Filter.set_bit(edit self, bit: Bit) {
   claim every other: Bit {
     @has_bit(other) == (other == bit or (old self).has_bit(other))
   }
 
-  @words[bit / 64] |= u64(1) << (bit % 64)
+  @words[bit / 32] |= mask_of(bit)
 }
 
 pub fn Filter.may_have(self, key: Key) -> Bool { key.bits.all(bit => @has_bit(bit)) }
@@ -103,10 +105,10 @@ pub fn Filter.add(edit self, key: Key) {
   for bit in key.bits { @set_bit(bit) }
 }
 
-pub fn Filter.add_all(edit self, other: Filter) {
+pub fn Filter.add_all(edit self, other: Filter<n>) {
   claim every key: Key {
     if (old self).may_have(key) or other.may_have(key) { @may_have(key) }
   }
 
-  for at in 0..word_count { @words[at] |= other.words[at] }
+  for at in 0..n { @words[at] |= other.words[at] }
 }

@@ -45,9 +45,9 @@ const has_contents: u16 = 1 << 15
 // What a slot says about a name.
 pub type Tag = u32
 
-pub inline fn tag_of(name: [u8], kind: Kind) -> Tag {
-  ((quick_hash(name) & 127) << 13) | (u32(kind) << 20)
-}
+pub inline fn tag_of(name: [u8], kind: Kind) -> Tag { with_kind(quick_hash(name), kind) }
+
+pub inline fn with_kind(tag: Tag, kind: Kind) -> Tag { (tag & (127 << 13)) | (u32(kind) << 20) }
 
 pub inline fn kind_in(slot: Slot) -> Kind { Int((slot >> 20) & 63) }
 

@@ -1,4 +1,5 @@
 // Numbers the first few dozen extensions that files have, so that a set of them fits in a word.
+import ./bloom { Key, extension_key }
 
 // Two names have the same kind if their extensions differ only in ASCII case.
 pub type Kind = Int where 0 <= it < 64
@@ -36,6 +37,7 @@ inline fn ending_of(name: [u8]) -> u64 {
 pub type Kinds {
   count: Kind = 1,
   endings: [u64; 64] = [0; 64],
+  keys: List<Key> = [],         // From kind 1 on.
   table: [u8; 256] = [0; 256],  // Kinds by the hash of their endings. A vacant place has 0.
 }
 
@@ -64,11 +66,12 @@ pub fn Kinds.add(edit self, name: [u8]) -> Kind {
   if ending != 0 and @count < other_kind and @table[@place_of(ending)] == 0 {
     @table[@place_of(ending)] = u8(@count)
     @endings[@count] = ending
+    @keys.push(extension_key(name))
     @count += 1
   }
 
   @kind_of(name)
 }
 
-// Returns a name that has this kind, which has to be one that `add` numbered.
-pub fn Kinds.example(self, kind: Kind) -> List<u8> { copy @endings[kind].le_bytes()[..] }
+// Returns the key that every name of this kind has. It has to be a kind that `add` numbered.
+pub fn Kinds.key_of(self, kind: Kind) -> Key { @keys[kind - 1] }

@@ -20,7 +20,7 @@ test "names share a kind only if their extensions are the same but for case" {
   var kinds = Kinds.new()
   csv = kinds.add("a.csv")
   expect kinds.kind_of(each(".csv", "long report.tar.CSV")) == csv
-  expect kinds.kind_of(kinds.example(csv)) == csv
+  expect kinds.key_of(csv) == extension_key("b.CSV")
   expect kinds.add(each("csv", "a.", "a.cs", "a.csv\u{0}", "a.\u{0}csv", "a.csv.gz")) != csv
   expect kinds.add("README") == no_extension and kinds.add("a.markdown") == other_kind
 }

@@ -2,8 +2,12 @@
 //
 // If all of the pages are laid out in tree order, a region is one stretch of them. So is a folder
 // with all that's below it. That lets a region be part of one huge folder, or many small ones.
+import ./bloom { Key, NameFilter, name_key }
 import ./bounds { Bounds }
 import ./entries { Entry }
+import ./kinds { Kind }
+import ./name_table { NameTable }
+import ./names { Names }
 import ./filtering { Filter }
 import ./folders { FolderId, root }
 import ./query { Found, Query }
@@ -22,7 +26,8 @@ pub data Region {
   file_count: Size = 0,
   read_count: Size = 0,  // What it takes to read them all, which is how many aren't empty.
   roster_position: u32 = 0,
-  summary: Summary = Summary.new(),  // It covers every file in the pages.
+  summary: Summary = Summary.new(),  // It covers every file in the pages, and so does `names`.
+  names: Names = Names.unbuilt(),
   is_vague: Bool = false,  // Whether the summary may also cover files that aren't there any more.
 
   // The blocks that searches have read here for nothing, since the summary became vague.
@@ -58,6 +63,9 @@ pub type Regions {
   roster: List<RegionId>,  // The same regions, in the order that breaks ties in a rebuild.
   homes: List<RegionId>,   // For each page, by its number.
 
+  name_table: NameTable = NameTable.new(),  // A region's column is its id's number.
+  has_unbuilt: Bool = true,                 // Whether any region's names may be unbuilt.
+
   // Whether a region may be due for a rebuild that no search has just charged.
   has_overdue: Bool = false,
 }
@@ -78,7 +86,11 @@ pub fn Regions.summary_bytes(self) -> Int { @roster.size * summary_size }
 
 pub fn Regions.fits_budget(self) -> Bool { @summary_bytes() <= @budget }
 
-simd fn Regions.position_of(self, id: RegionId) -> Size {
+fn Regions.position_of(self, id: RegionId) -> Size {
+  @find(id) else panic("every region is in the order")
+}
+
+simd fn Regions.find(self, id: RegionId) -> Size? {
   var first = 0
   while first + 64 <= @order.size {
     group = @order[first..][..64]
@@ -88,7 +100,7 @@ simd fn Regions.position_of(self, id: RegionId) -> Size {
     first += 64
   }
 
-  first + (@order[first..].find(id) else panic("every region is in the order"))
+  first + (try @order[first..].find(id))
 }
 
 inline fn Regions.home_of(self, page: PageId) -> RegionId { @homes[page.number] }
@@ -121,27 +133,46 @@ pub fn Regions.add_page(edit self, tree: Tree, page: PageId, after: PageId) {
   @total_load += page_load
 }
 
-pub inline fn Regions.add_file(edit self, spot: Spot, file: Entry) {
-  edit region = @by_id.at(@home_of(spot.page))
+pub inline fn Regions.add_file(edit self, spot: Spot, file: Entry, kind: Kind) {
+  id = @home_of(spot.page)
+  edit region = @by_id.at(id)
   region.file_count += 1
   region.read_count += Int(spot.index == 0)
-  region.summary.add(file)
+  region.summary.add(file, kind)
+  region.names.add(edit @name_table, id.number, file.name)
   @total_load += 1
 }
 
-pub fn Regions.replace_file(edit self, page: PageId, file: Entry) {
+pub fn Regions.replace_file(edit self, page: PageId, file: Entry, kind: Kind) {
   edit region = @by_id.at(@home_of(page))
-  region.summary.add(file)
+  region.summary.add(file, kind)
   region.is_vague = true
 }
 
 // A summary can't forget one file, so it stays as it is until it's rebuilt.
-pub fn Regions.remove_file(edit self, tree: Tree, page: PageId) {
-  edit region = @by_id.at(@home_of(page))
+pub fn Regions.remove_file(edit self, tree: Tree, spot: Spot) {
+  id = @home_of(spot.page)
+  edit region = @by_id.at(id)
   region.file_count -= 1
-  region.read_count -= 1 - tree.pages.at(page).block.reads()
+  region.read_count -= 1 - tree.pages.at(spot.page).block.reads()
   region.is_vague = true
+  region.names.remove(spot.name)
   @total_load -= 1
+  if region.names.has_backlog(region.file_count) { @catch_up(tree, id) }
+}
+
+pub fn Regions.name_filter(self, tree: Tree, id: RegionId) -> NameFilter {
+  region = @by_id.at(id)
+  region.names.filter(@name_table, id.number, tree, region.pages)
+}
+
+fn Regions.set_name_filter(edit self, id: RegionId, filter: NameFilter) {
+  @by_id.at(id).names.set(edit @name_table, id.number, filter)
+}
+
+// Makes a region's column in the table of names current.
+fn Regions.catch_up(edit self, tree: Tree, id: RegionId) {
+  @set_name_filter(id, @name_filter(tree, id))
 }
 
 // Forgets the stretch of pages from `first` to `last`, which the tree has to still have.
@@ -150,8 +181,8 @@ pub fn Regions.remove_pages(edit self, tree: Tree, first: PageId, last: PageId) 
   to = @cut_after(tree, last)
   for at in from..to { @total_load -= @dismiss(@order[at]).load() }
   @order.remove_range(from, to)
-  @mend_seam(from - 1)
-  @keep_to_budget()
+  @mend_seam(tree, from - 1)
+  @keep_to_budget(tree)
 }
 
 // Follows a folder that the tree has just moved. Regions that are wholly inside it go along with
@@ -166,7 +197,7 @@ pub fn Regions.follow_move(edit self, edit tree: Tree, folder: FolderId) {
   to = @cut_after(tree, last)
   moved = copy @order[from..to]
   @order.remove_range(from, to)
-  @mend_seam(from - 1)
+  @mend_seam(tree, from - 1)
 
   // Otherwise these pieces would bring along the summary of all that they left behind.
   for id in moved {
@@ -178,9 +209,9 @@ pub fn Regions.follow_move(edit self, edit tree: Tree, folder: FolderId) {
   previous = tree.page_before(folder)
   at = @cut_after(tree, previous)
   @order.replace_range(at, at, moved)
-  @mend_seam(@position_of(@home_of(last)))
-  if @home_of(previous) != @home_of(first) { @mend_seam(at - 1) }
-  @keep_to_budget()
+  @mend_seam(tree, @position_of(@home_of(last)))
+  if @home_of(previous) != @home_of(first) { @mend_seam(tree, at - 1) }
+  @keep_to_budget(tree)
 }
 
 // The most that a region should hold. As the budget runs out, this grows to twice the average load,
@@ -202,27 +233,31 @@ pub inline fn Regions.split_if_crowded(edit self, edit tree: Tree, page: PageId)
 }
 
 fn Regions.split(edit self, edit tree: Tree, whole: RegionId) {
+  // No part keeps the filter of the whole, so it needn't be built or copied.
+  @by_id.at(whole).names = Names.unbuilt()
+  @has_unbuilt = true
+
   var parts: List<RegionId> = [whole]
   while parts.pop() is some(id) {
     if @is_crowded(id) {
-      parts.extend([id, @cut(tree, id, split_point(tree, @by_id.at(id)))])
+      parts.extend([id, @cut_pages(tree, id, split_point(tree, @by_id.at(id)))])
     } else {
       @rebuild(edit tree, id)
     }
   }
 
-  @keep_to_budget()
+  @keep_to_budget(tree)
 }
 
 // Joins the lightest neighbors until the summaries fit.
-fn Regions.keep_to_budget(edit self) {
+fn Regions.keep_to_budget(edit self, tree: Tree) {
   while not @fits_budget() {
     var lightest = 0
     for at in 1..@order.size - 1 {
       if @load_with_next(at) < @load_with_next(lightest) { lightest = at }
     }
 
-    @join_with_next(lightest)
+    @join_with_next(tree, lightest)
   }
 }
 
@@ -231,9 +266,16 @@ fn Regions.load_with_next(self, at: Size) -> Int {
 }
 
 // Makes one region of those at `at` and `at + 1` in the order. This reads nothing.
-fn Regions.join_with_next(edit self, at: Size) {
-  id = @order[at]
-  next = @dismiss(@order.remove(at + 1))
+fn Regions.join_with_next(edit self, tree: Tree, at: Size) {
+  (id, next_id) = (@order[at], @order.remove(at + 1))
+  next_names = copy @by_id.at(next_id).names
+  if not @by_id.at(id).names.join_unbuilt(next_names) {
+    var filter = @name_filter(tree, id)
+    filter.add_all(@name_filter(tree, next_id))
+    @set_name_filter(id, filter)
+  }
+
+  next = @dismiss(next_id)
   for page in next.pages { @homes[page.number] = id }
 
   edit region = @by_id.at(id)
@@ -249,15 +291,15 @@ fn Regions.join_with_next(edit self, at: Size) {
 // Tidies up after a cut between the region at `at` and the next, so that cuts don't leave ever more
 // fragments. Those two are joined if they fit. Their other neighbors are joined to them only if
 // that leaves room to grow, or the next few writes would split them again.
-fn Regions.mend_seam(edit self, at: Int) {
-  joined = @join_if_within(at, @load_limit())
-  _ = @join_if_within(if joined { at } else { at + 1 }, @load_limit() / 2)
-  _ = @join_if_within(at - 1, @load_limit() / 2)
+fn Regions.mend_seam(edit self, tree: Tree, at: Int) {
+  joined = @join_if_within(tree, at, @load_limit())
+  _ = @join_if_within(tree, if joined { at } else { at + 1 }, @load_limit() / 2)
+  _ = @join_if_within(tree, at - 1, @load_limit() / 2)
 }
 
-fn Regions.join_if_within(edit self, at: Int, limit: Int) -> Bool {
+fn Regions.join_if_within(edit self, tree: Tree, at: Int, limit: Int) -> Bool {
   fits = 0 <= at < @order.size - 1 and @load_with_next(at) <= limit
-  if fits { @join_with_next(at) }
+  if fits { @join_with_next(tree, at) }
   fits
 }
 
@@ -290,6 +332,14 @@ fn split_point(tree: Tree, region: Region) -> Size {
 // Moves a region's pages from `at` on to a new region, which follows it, and returns that. Both
 // start with the summary of the whole, so this reads nothing.
 fn Regions.cut(edit self, tree: Tree, id: RegionId, at: Size) -> RegionId {
+  filter = @name_filter(tree, id)
+  added = @cut_pages(tree, id, at)
+  for part in [id, added] { @set_name_filter(part, filter) }
+  added
+}
+
+// Like `cut`, but leaves the new region's names unbuilt.
+fn Regions.cut_pages(edit self, tree: Tree, id: RegionId, at: Size) -> RegionId {
   edit region = @by_id.at(id)
   pages = region.pages.split_off(at)
   file_count = pages.sum(page => Int(tree.pages.at(page).block.count))
@@ -331,11 +381,12 @@ fn Regions.rebuild(edit self, edit tree: Tree, id: RegionId) {
   region.summary = Summary.new()
   region.is_vague = false
   region.wasted_reads = 0
+  region.names.rebuild()
   for page in region.pages {
-    tree.count_read(page)
-    block = tree.pages.at(page).block
-    for index in 0..block.count { region.summary.add(block.entry_at(index)) }
+    region.summary.add_block(tree.pages.at(page).block, tree.kinds)
   }
+
+  tree.count_reads(region.read_count)
 }
 
 // Returns those of the candidates that are vague and have wasted at least `min_waste` reads, with
@@ -413,6 +464,7 @@ fn Regions.likely_pages(
 ) -> List<PageId> {
   var pages = List<PageId>()
   for id in opened {
+    if not @by_id.at(id).summary.bounds.overlaps(wanted) { continue }
     for page in @pages_in(id, scope) {
       if tree.pages.at(page).block.bounds.overlaps(wanted) { pages.push(page) }
     }
@@ -421,17 +473,69 @@ fn Regions.likely_pages(
   pages
 }
 
+// Returns the regions at these places in the order whose columns may have a name.
+fn Regions.regions_with_name(
+  edit self,
+  tree: Tree,
+  from: Size,
+  to: Size,
+  key: Key,
+) -> List<RegionId> {
+  if @has_unbuilt {
+    @name_table.widen(@roster.size)
+    for id in copy @roster {
+      if @by_id.at(id).names.progress is :unbuilt { @catch_up(tree, id) }
+    }
+
+    @has_unbuilt = false
+  }
+
+  // Trying all the columns at once pays off unless the search is narrow, or so many have the name
+  // that putting them in order would take longer.
+  if 16 * (to - from) > @order.size {
+    columns = @name_table.columns_with(key)
+    if columns.size <= 32 {
+      places =
+        columns.filter_map(number => @find(RegionId { number })).filter(at => from <= at < to)
+      return places.sorted().map(at => @order[at])
+    }
+  }
+
+  @order[from..to].filter(id => @name_table.may_have(id.number, key))
+}
+
+// Whether a region's filter has a name that its column seemed to have.
+fn Regions.confirms_name(edit self, tree: Tree, id: RegionId, key: Key) -> Bool {
+  if @by_id.at(id).names.progress is :loose { @catch_up(tree, id) }
+  @name_table.may_have(id.number, key)
+}
+
+inline fn Regions.not_ruled_out(self, ids: [RegionId], probe: Probe) -> List<RegionId> {
+  var kept = copy ids, count = 0
+  for id in ids {
+    kept[count] = id
+    count += Int(not @by_id.at(id).summary.rules_out(probe))
+  }
+
+  kept.truncate(count)
+  kept
+}
+
 // Finds the matching files in `top` and below it. If that wastes reads, it then rebuilds the
 // regions that are due.
 pub fn Regions.search(edit self, edit tree: Tree, top: FolderId, query: Query) -> Found {
-  probe = Probe.of(query)
   filter = Filter.of(query, tree.kinds)
+  probe = Probe.of(query, filter.bounds.kinds)
+  key = query.name.map(name => name_key(name))
   (first, last) = (tree.first_page(top), tree.last_page(top))
   scope = Scope { first, last, first_region: @home_of(first), last_region: @home_of(last) }
   (from, to) = (@position_of(scope.first_region), @position_of(scope.last_region) + 1)
-  opened = @order[from..to].filter(id => not @by_id.at(id).summary.rules_out(probe))
+  opened = match key {
+    some(name) => @not_ruled_out(@regions_with_name(tree, from, to, name), probe)
+    none => @not_ruled_out(@order[from..to], probe)
+  }
 
-  var found = Found { regions_opened: opened.size, regions_skipped: to - from - opened.size }
+  var found = Found {}
   pages = @likely_pages(tree, opened, scope, filter.bounds)
   var fruitful =
     tree.collect_matches(pages, query, filter, edit found.files).map(page => @home_of(page))
@@ -439,6 +543,10 @@ pub fn Regions.search(edit self, edit tree: Tree, top: FolderId, query: Query) -
 
   var charged = List<RegionId>(), next_fruitful = 0
   for id in opened {
+    is_fruitful = fruitful.get(next_fruitful) == id
+    if not is_fruitful and key is some(name) and not @confirms_name(tree, id, name) { continue }
+
+    found.regions_opened += 1
     reads = if scope.is_end(id) {
       tree.reads_for(@pages_in(id, scope))
     } else {
@@ -446,7 +554,7 @@ pub fn Regions.search(edit self, edit tree: Tree, top: FolderId, query: Query) -
     }
 
     found.reads += reads
-    if fruitful.get(next_fruitful) == id {
+    if is_fruitful {
       next_fruitful += 1
       continue
     }
@@ -461,6 +569,7 @@ pub fn Regions.search(edit self, edit tree: Tree, top: FolderId, query: Query) -
     }
   }
 
+  found.regions_skipped = to - from - found.regions_opened
   tree.count_reads(found.reads)
   if found.wasted_reads > 0 { @rebuild_overdue(edit tree, charged) }
   found

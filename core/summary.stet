@@ -1,50 +1,56 @@
-// What's known about a region's files without reading them.
-import ./bloom { Filter, Key, extension_key, name_key }
-import ./entries { Entry }
+// What's known about a region's files without reading them, apart from its filter of names.
+import ./bloom { ExtensionFilter, Key, extension_key }
+import ./bounds { Bounds }
+import ./entries { Block, Entry, kind_in }
+import ./kinds { Kind, Kinds, bit_of, no_extension, other_kind }
 import ./query { Query, has_extension, matches, without_dot }
 
-// The bytes that one summary takes: two ranges of two numbers each, and the filter.
+// The bytes that one summary takes on the disk: two ranges of two numbers each, and the filters.
 pub const summary_size = 32 + bloom.filter_size
 
-// It has both of its ends, and is empty if `low` is above `high`.
-data Range { low: Int, high: Int }
-
-const empty_range = Range { low: Int.max_value(), high: Int.min_value() }
-
-spec fn Range.has(self, value: Int) -> Bool { @low <= value <= @high }
-
-fn Range.widen(edit self, low: Int, high: Int) {
-  @low = min(@low, low)
-  @high = max(@high, high)
+// The ranges and the filter decide which regions are skipped. The bounds' kinds and periods only
+// save work, and the filter has the key of each of those kinds.
+pub type Summary {
+  pub readonly bounds: Bounds = Bounds {},
+  extensions: ExtensionFilter = ExtensionFilter {},
 }
-
-fn Range.overlaps(self, other: Range) -> Bool { max(@low, other.low) <= min(@high, other.high) }
-
-pub type Summary { sizes: Range, dates: Range, filter: Filter }
 
 // Returns the summary of no files.
-pub fn Summary.new() -> Summary {
-  Summary { sizes: empty_range, dates: empty_range, filter: Filter.new() }
-}
+pub fn Summary.new() -> Summary { Summary {} }
+
+// The kinds that stand for just one key.
+const numbered_kinds = ~(bit_of(no_extension) | bit_of(other_kind))
 
 // Whether the summary allows for this file.
 pub spec fn Summary.covers(self, file: Entry) -> Bool {
-  @sizes.has(file.details.size)
-    and @dates.has(file.details.modified.micros())
-    and @filter.may_have(name_key(file.name))
-    and (not file.name.has('.') or @filter.may_have(extension_key(file.name)))
+  @bounds.sizes.has(file.details.size)
+    and @bounds.dates.has(file.details.modified.micros())
+    and (not file.name.has('.') or @extensions.may_have(extension_key(file.name)))
 }
 
-pub fn Summary.add(edit self, file: Entry) {
-  claim @covers(file)
-  claim every other: Entry {
-    if (old self).covers(other) { @covers(other) }
+pub inline fn Summary.add(edit self, file: Entry, kind: Kind) {
+  if (@bounds.kinds & numbered_kinds & bit_of(kind)) == 0 { @add_extension(file.name) }
+  @bounds.add(file.details.size, file.details.modified, kind)
+}
+
+fn Summary.add_extension(edit self, name: [u8]) {
+  if name.has('.') { @extensions.add(extension_key(name)) }
+}
+
+// Adds all of a block's files, and looks at only those whose extensions have no number.
+pub inline fn Summary.add_block(edit self, block: Block, kinds: Kinds) {
+  var added = block.bounds.kinds & numbered_kinds & ~@bounds.kinds
+  while added != 0 {
+    @extensions.add(kinds.key_of(added.trailing_zeros()))
+    added &= added - 1
   }
 
-  @sizes.widen(file.details.size, file.details.size)
-  @dates.widen(file.details.modified.micros(), file.details.modified.micros())
-  @filter.add(name_key(file.name))
-  if file.name.has('.') { @filter.add(extension_key(file.name)) }
+  @bounds.add_all(block.bounds)
+  if (block.bounds.kinds & bit_of(other_kind)) == 0 { return }
+  for index in 0..block.count {
+    slot = block.slot_at(index)
+    if kind_in(slot) == other_kind { @add_extension(block.name_in(slot)) }
+  }
 }
 
 pub fn Summary.add_all(edit self, other: Summary) {
@@ -52,39 +58,36 @@ pub fn Summary.add_all(edit self, other: Summary) {
     if (old self).covers(file) or other.covers(file) { @covers(file) }
   }
 
-  @sizes.widen(other.sizes.low, other.sizes.high)
-  @dates.widen(other.dates.low, other.dates.high)
-  @filter.add_all(other.filter)
+  @bounds.add_all(other.bounds)
+  @extensions.add_all(other.extensions)
 }
 
 // A query with its hashing done, so that it's quick to try on many summaries.
-pub type Probe { sizes: Range, dates: Range, name: Key?, extensions: List<Key>? }
+pub type Probe { bounds: Bounds, extensions: List<Key>? }
 
-pub fn Probe.of(query: Query) -> Probe {
-  dates = Range {
-    low: if query.changed_since is some(since) { since.micros() } else { Int.min_value() },
-    high: if query.changed_before is some(before) { before.micros() - 1 } else { Int.max_value() },
-  }
-
+// A summary that has one of `kinds` is let through without a look at its filter.
+pub fn Probe.of(query: Query, kinds: u64) -> Probe {
   Probe {
-    sizes: Range { low: query.min_size, high: query.max_size },
-    dates,
-    name: query.name.map(name => name_key(name)),
+    bounds: Bounds { sizes: query.sizes(), dates: query.dates(), kinds: kinds & numbered_kinds },
     extensions: query.extensions.map(all => all.map(each => extension_key(without_dot(each)))),
   }
 }
 
-pub fn Summary.rules_out(self, probe: Probe) -> Bool {
-  if not @sizes.overlaps(probe.sizes) or not @dates.overlaps(probe.dates) { return true }
-  if probe.name is some(key) and not @filter.may_have(key) { return true }
-  probe.extensions is some(keys) and not keys.any(key => @filter.may_have(key))
+pub inline fn Summary.rules_out(self, probe: Probe) -> Bool {
+  (not @bounds.ranges_overlap(probe.bounds)) | @lacks_extensions(probe)
+}
+
+inline fn Summary.lacks_extensions(self, probe: Probe) -> Bool {
+  (@bounds.kinds & probe.bounds.kinds) == 0
+    and probe.extensions is some(keys)
+    and not keys.any(key => @extensions.may_have(key))
 }
 
 // No summary rules out a query that one of its files matches.
-pub proof fn match_is_never_ruled_out(summary: Summary, file: Entry, query: Query) {
+pub proof fn match_is_never_ruled_out(summary: Summary, file: Entry, query: Query, kinds: u64) {
   require summary.covers(file), matches(query, file)
 
-  claim not summary.rules_out(Probe.of(query))
+  claim not summary.rules_out(Probe.of(query, kinds))
 
   if query.extensions is some(extensions) {
     prove every extension in extensions {

@@ -2,15 +2,15 @@ import ./entries { Details }
 
 const noon = Moment.epoch() + 12h
 
-fn summary_of(name: Str, size: Size, modified: Moment) -> Summary {
+fn summary_of(name: Str, size: Size, modified: Moment, kind: Kind) -> Summary {
   var summary = Summary.new()
-  summary.add(Entry { name, details: Details { size, modified } })
+  summary.add(Entry { name, details: Details { size, modified } }, kind)
   summary
 }
 
 fn two_files() -> Summary {
-  var summary = summary_of("a.csv", 10, noon)
-  summary.add_all(summary_of("b.PDF", 20, noon + 1h))
+  var summary = summary_of("a.csv", 10, noon, 1)
+  summary.add_all(summary_of("b.PDF", 20, noon + 1h, other_kind))
   summary
 }
 
@@ -22,12 +22,11 @@ test "any one condition is enough to rule a region out" {
     Query { min_size: 16, max_size: 15 },
     Query { changed_before: noon },
     Query { changed_since: noon + 1h + 1us },
-    Query { name: "c.csv" },
     Query { extensions: ["xlsx", "txt"] },
     Query { extensions: [] },
   )
 
-  expect two_files().rules_out(Probe.of(query))
+  expect two_files().rules_out(Probe.of(query, 0))
 }
 
 test "a match at the very edge of a summary isn't ruled out" {
@@ -36,11 +35,21 @@ test "a match at the very edge of a summary isn't ruled out" {
     Query { min_size: 20 },
     Query { changed_before: noon + 1us },
     Query { changed_since: noon + 1h },
-    Query { name: "b.PDF" },
     Query { extensions: ["xlsx", ".pdf"] },
   )
 
-  expect not two_files().rules_out(Probe.of(query))
+  expect not two_files().rules_out(Probe.of(query, 0))
 }
 
-expect Summary.new().rules_out(Probe.of(Query {}))
+expect Summary.new().rules_out(Probe.of(Query {}, 0))
+
+test "a summary of far too many names still knows its extensions" {
+  var summary = Summary.new()
+  details = Details { size: 1, modified: noon }
+  for i in 0..20_000 {
+    summary.add(Entry { name: "report-{i}.pdf", details }, other_kind)
+  }
+
+  expect not summary.rules_out(Probe.of(Query { extensions: ["PDF"] }, 0))
+  expect summary.rules_out(Probe.of(Query { extensions: ["xlsx", "csv", "docx", "pd"] }, 0))
+}

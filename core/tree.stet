@@ -1,11 +1,11 @@
 // The folder tree. Its shape is held in memory, and its files are listed on the disk, in pages.
 import ./contents { Contents, ContentsId, blocks_for }
 import ./disk { BlockCount, Disk }
-import ./entries { Block, Details, Entry, Slot, Tag, kind_in, tag_of }
+import ./entries { Block, Details, Entry, Slot, Tag, kind_in, tag_of, with_kind }
 import ./errors { refusal }
 import ./filtering { Filter }
 import ./folders { FolderId, Folders, root }
-import ./kinds { Kinds, other_kind }
+import ./kinds { Kind, Kinds, other_kind }
 import ./paths
 import ./query { File, Query }
 import ./slab { Id, Slab }
@@ -165,16 +165,15 @@ pub fn Tree.add_folder(edit self, parent: FolderId, name: Str) -> FolderId {
 // How many more blocks the folder needs to list a file at this spot.
 pub fn Spot.blocks_needed(self) -> Int { Int(@needs_block) }
 
+// Returns the kind of a file that's about to be listed at a spot.
+pub inline fn Tree.admit(edit self, spot: Spot) -> Kind {
+  if kind_in(spot.tag) == other_kind { @kinds.add(spot.name) } else { kind_in(spot.tag) }
+}
+
 // Lists a file at a spot, in place of any that's there. If the page had to be split, this returns
 // the new one, which comes straight after it.
-pub inline fn Tree.put_entry(edit self, spot: Spot, details: Details) -> PageId? {
-  entry = Entry { name: spot.name, details }
-  tag = if kind_in(spot.tag) == other_kind {
-    tag_of(spot.name, @kinds.add(spot.name))
-  } else {
-    spot.tag
-  }
-
+pub inline fn Tree.put_entry(edit self, spot: Spot, entry: Entry, kind: Kind) -> PageId? {
+  tag = with_kind(spot.tag, kind)
   if spot.needs_block { return @split_page(spot.page, entry, tag) }
 
   edit block = @pages.at(spot.page).block
