@@ -10,7 +10,7 @@ import ./core/folders { root }
 import ./core/paths
 import ./core/query as queries
 import ./core/regions { Regions }
-import ./core/tree { Spot, Tree }
+import ./core/tree { Spot, Target, Tree }
 
 pub type Error = errors.Error
 pub type Reason = errors.Reason
@@ -85,9 +85,34 @@ pub fn FileSystem.usage(self) -> Usage {
   }
 }
 
+// The path's last name needn't exist, but the folders above it have to.
+inline fn FileSystem.resolve(edit self, path: Str) -> Target {
+  (parent, name) = @tree.parent_and_name(path) else return :folder(root)
+  @regions.prefetch_home(@tree.first_page(parent))
+  @tree.child(parent, name)
+}
+
+inline fn FileSystem.spot_at(edit self, path: Str) -> Spot {
+  :spot(spot) = @resolve(path) else fail refusal(:is_a_folder, path)
+  spot
+}
+
+fn FileSystem.vacant_spot_at(edit self, path: Str) -> Spot {
+  if @resolve(path) is :spot(spot) and spot.file is none { return spot }
+  fail refusal(:exists, path)
+}
+
+fn FileSystem.file_at(edit self, path: Str) -> Details {
+  @spot_at(path).file else fail refusal(:missing, path)
+}
+
 // Makes a folder and any that are missing above it. It's fine if they all exist.
 pub fn FileSystem.make_folders(edit self, path: Str) fails Error {
-  if @tree.folders.recall(path) is not none { return }
+  if @tree.recall(path) is some(folder) {
+    // A write usually comes next.
+    @regions.prefetch_home(@tree.first_page(folder))
+    return @tree.pages.at(@tree.first_page(folder)).block.prefetch_slots()
+  }
 
   names = paths.names_in(path)
   (deepest, depth) = @tree.descend(names, path)
@@ -123,7 +148,7 @@ pub fn FileSystem.write_placeholder(edit self, path: Str, size: Size, modified: 
 }
 
 fn FileSystem.put_file(edit self, path: Str, contents: [u8], size: Size, modified: Moment) {
-  spot = @tree.spot_at(path)
+  spot = @spot_at(path)
   @put_entry(spot, Details {
     size,
     modified,
@@ -131,7 +156,7 @@ fn FileSystem.put_file(edit self, path: Str, contents: [u8], size: Size, modifie
   })
 }
 
-fn FileSystem.put_entry(edit self, spot: Spot, details: Details) {
+inline fn FileSystem.put_entry(edit self, spot: Spot, details: Details) {
   file = Entry { name: spot.name, details }
   kind = @tree.admit(spot)
   if @tree.put_entry(spot, file, kind) is some(added) { @regions.add_page(@tree, added, spot.page) }
@@ -148,27 +173,27 @@ fn FileSystem.put_entry(edit self, spot: Spot, details: Details) {
 // Returns a file's contents. It takes `edit self`, as every call that reads the disk does, because
 // reads are counted.
 pub fn FileSystem.read(edit self, path: Str) -> List<u8> fails Error {
-  file = @tree.file_at(path)
+  file = @file_at(path)
   if file.size > 0 and file.contents is none { fail refusal(:no_contents, path) }
   @tree.load_contents(file)
 }
 
 // Returns a file's size and date.
 pub fn FileSystem.stat(edit self, path: Str) -> Stat fails Error {
-  file = @tree.file_at(path)
+  file = @file_at(path)
   Stat { size: file.size, modified: file.modified }
 }
 
 // Removes a file.
 pub fn FileSystem.remove(edit self, path: Str) fails Error {
-  spot = @tree.spot_at(path)
+  spot = @spot_at(path)
   @tree.release_contents(spot.file else fail refusal(:missing, path))
   @remove_entry(spot)
 }
 
 fn FileSystem.remove_entry(edit self, spot: Spot) {
-  @tree.remove_entry(spot)
-  @regions.remove_file(@tree, spot)
+  has_page_shrunk = @tree.remove_entry(spot)
+  @regions.remove_file(@tree, spot, has_page_shrunk)
   if @tree.is_spare(spot.page) {
     @regions.remove_pages(@tree, spot.page, spot.page)
     @tree.remove_spare_page(spot)
@@ -186,9 +211,9 @@ pub fn FileSystem.remove_folder(edit self, path: Str) fails Error {
 // Moves or renames a file or a folder. `to` is its whole new path, which mustn't exist yet. Dates
 // don't change, and moving a folder reads only the regions at its two ends, however large it is.
 pub fn FileSystem.move(edit self, from: Str, to: Str) fails Error {
-  match @tree.resolve(from) {
+  match @resolve(from) {
     :folder(folder) => {
-      destination = @tree.vacant_spot_at(to)
+      destination = @vacant_spot_at(to)
       parent = @tree.pages.at(destination.page).folder
       if @tree.is_within(parent, folder) { fail refusal(:inside_itself, to) }
       @tree.move_folder(folder, parent, destination.name)
@@ -196,10 +221,10 @@ pub fn FileSystem.move(edit self, from: Str, to: Str) fails Error {
     }
     :spot(source) => {
       details = source.file else fail refusal(:missing, from)
-      destination = @tree.vacant_spot_at(to)
+      destination = @vacant_spot_at(to)
       @tree.require_room(destination.blocks_needed(), to)
       @put_entry(destination, details)
-      @remove_entry(@tree.spot_at(from))  // The new entry may have shifted the old one.
+      @remove_entry(@spot_at(from))  // The new entry may have shifted the old one.
     }
   }
 }
@@ -213,9 +238,10 @@ pub fn FileSystem.search(edit self, query: Query) -> Found fails Error {
 // Finds the same files as `search`, by reading every folder under `query.under`.
 pub fn FileSystem.walk(edit self, query: Query) -> Found fails Error {
   top = @tree.folder_at(query.under)
+  filter = Filter.of(query, @tree.kinds)
   pages = @tree.pages_under(top)
   var found = Found { reads: @tree.reads_for(pages) }
-  _ = @tree.collect_matches(pages, query, Filter.of(query, @tree.kinds), edit found.files)
+  _ = @tree.collect_matches(pages, query, filter, edit found.files)
   @tree.count_reads(found.reads)
   found
 }

@@ -17,9 +17,9 @@ pub inline fn Range.overlaps(self, other: Range) -> Bool {
   max(@low, other.low) <= min(@high, other.high)
 }
 
-// Time is cut into periods of about 100 days, which share 64 bits between them. One rewritten file
+// Time is cut into periods of about 50 days, which share 64 bits between them. One rewritten file
 // stretches a range of dates over years, but adds only one period.
-inline fn period_of(micros: Int) -> Int { micros >> 43 }
+inline fn period_of(micros: Int) -> Int { micros >> 42 }
 
 pub fn periods_in(dates: Range) -> u64 {
   (first, last) = (period_of(dates.low), period_of(dates.high))

@@ -22,7 +22,7 @@ import ./bounds { Bounds }
 import ./contents { ContentsId }
 import ./disk { block_size }
 import ./hashing { quick_hash }
-import ./kinds { Kind, bit_of }
+import ./kinds { Kind, bit_of, other_kind }
 
 // An entry has to be well under half of a block, so that a full block can always be split in two.
 pub const max_name_size = 1024
@@ -137,6 +137,7 @@ inline fn Block.test_group(self, first: Int, passes: fn(Slot) -> Bool) -> u64 {
 
 // Returns the index of the entry with this name.
 pub simd fn Block.find(self, name: [u8], tag: Tag) -> Size? {
+  @prefetch_slots()
   for first in 0..Int(@count) by group_size {
     var passed = @test_group(first, slot => (slot & tag_bits) == tag)
     while passed != 0 {
@@ -169,6 +170,10 @@ pub inline fn Block.sift(self, sieve: Sieve, edit slots: List<Slot>) {
 
 pub inline fn Block.prefetch_slots(self) {
   for line in 0..4 { @bytes.prefetch(64 * line) }
+}
+
+pub inline fn Block.prefetch_records(self) {
+  for at in @bytes.size - @records_size..@bytes.size by 64 { @bytes.prefetch(at) }
 }
 
 // Returns every slot, in the order of their names.
@@ -208,15 +213,21 @@ pub inline fn Block.add(edit self, entry: Entry, tag: Tag) {
   @bounds.add(details.size, details.modified, kind_in(slot))
 }
 
-// Moves the entries to new bytes with room for `more`, and closes their gaps. Blocks grow in small
-// steps, since they take most of the memory and are quick to copy.
+// Small blocks double, so that they're seldom copied. Large ones take most of the memory, and grow
+// in short steps.
+fn capacity_for(needed: Int) -> Int {
+  if needed <= group_bytes { return group_bytes }
+  if needed > 2048 { needed.round_up(256) } else { max(256, 1 << (needed - 1).bit_width()) }
+}
+
+// Moves the entries to new bytes with room for `more`, and closes their gaps.
 fn Block.make_room(edit self, more: Int) {
   slots_size = slot_size * Int(@count)
   if @has_gaps { @close_gaps() }
   needed = slots_size + @records_size + more
   if needed <= @bytes.size { return }
 
-  size = needed.round_up(if needed <= group_bytes { group_bytes } else { 256 })
+  size = capacity_for(needed)
   var bytes = List<u8>()
   bytes.reserve_exact(size)
   bytes.extend(@bytes[..slots_size])
@@ -227,6 +238,7 @@ fn Block.make_room(edit self, more: Int) {
 
 // Slots stay in the order that their records were added, so each record only moves toward the end.
 fn Block.close_gaps(edit self) {
+  @prefetch_records()
   var depth = 0
   for index in 0..Int(@count) {
     slot = @slot_at(index)
@@ -239,14 +251,15 @@ fn Block.close_gaps(edit self) {
   (@records_size, @has_gaps) = (u16(depth), false)
 }
 
-pub fn Block.remove(edit self, index: Size) {
+// Returns whether the bounds or the set of extensions may have shrunk.
+pub fn Block.remove(edit self, index: Size) -> ignorable Bool {
   slot = @slot_at(index)
   details = @entry_in(slot).details
   @size_on_disk -= u16(size_on_disk(@name_in(slot)))
   @count -= 1
   if @count == 0 {
     self = Block {}
-    return
+    return true
   }
 
   @bytes.copy_items(slot_size * (index + 1), slot_size * index, slot_size * (@count - index))
@@ -255,7 +268,11 @@ pub fn Block.remove(edit self, index: Size) {
     @measure()
   } else if not @has_kind(kind_in(slot)) {
     @bounds.kinds &= ~bit_of(kind_in(slot))
+  } else {
+    return kind_in(slot) == other_kind
   }
+
+  true
 }
 
 simd fn Block.has_kind(self, kind: Kind) -> Bool {
@@ -267,6 +284,7 @@ simd fn Block.has_kind(self, kind: Kind) -> Bool {
 }
 
 fn Block.measure(edit self) {
+  @prefetch_records()
   var bounds = Bounds {}
   for index in 0..Int(@count) {
     slot = @slot_at(index)

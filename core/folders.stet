@@ -55,8 +55,9 @@ fn Folder.open_branches(edit self) -> edit Branches {
   branches.value
 }
 
-// A folder that once had a path with this hash. Hints are never removed, only overwritten.
-data Hint { hash: u32 = 0, folder: FolderId = root }
+// A folder that once had a path with this hash. Hints are never removed, only overwritten. `page`
+// was its first page, which can be fetched from memory while the folder is.
+data Hint { hash: u32 = 0, folder: FolderId = root, page: PageId = Id { number: 0 } }
 
 // A hint is within this many places of where its hash points.
 const hint_reach = 8
@@ -80,8 +81,9 @@ pub fn Folders.size(self) -> Int { @by_id.size() }
 pub inline fn Folders.at(self, id: FolderId) -> read Folder { @by_id.at(id) }
 
 // Returns the folder that remembers this path, if it's quick to find. The path has to be spelled
-// with one slash before each name, or without the first of those.
-pub inline fn Folders.recall(self, path: Str) -> FolderId? {
+// with one slash before each name, or without the first of those. `expect_page` is told which page
+// is likely to be needed next.
+pub inline fn Folders.recall(self, path: Str, expect_page: fn(PageId)) -> FolderId? {
   names = if path.get(0) == '/' { path.bytes[1..] } else { path.bytes }
   if names.is_empty() { return root }
 
@@ -90,6 +92,7 @@ pub inline fn Folders.recall(self, path: Str) -> FolderId? {
     hint = @hints[(Int(hash) + step) & (@hints.size - 1)]
     if hint.folder == root { break }
     if hint.hash != hash { continue }
+    expect_page(hint.page)
     folder = @at(hint.folder)
     if folder.knows_path and folder.text.bytes[1..] == names { return hint.folder }
   }
@@ -118,7 +121,11 @@ pub fn Folders.remember(edit self, id: FolderId) {
     }
   }
 
-  @add_hint(Hint { hash: quick_hash(@at(id).text.bytes[1..]), folder: id })
+  @add_hint(Hint {
+    hash: quick_hash(@at(id).text.bytes[1..]),
+    folder: id,
+    page: @at(id).first_page,
+  })
 }
 
 fn Folders.add_hint(edit self, hint: Hint) {
@@ -219,6 +226,10 @@ pub fn Folders.remove_page(edit self, id: FolderId, position: Size) {
   removed = folder.open_branches().later_pages.remove(max(position - 1, 0))
   if position == 0 { folder.first_page = removed }
 }
+
+pub inline fn Folders.prefetch(self, id: FolderId) { @by_id.prefetch(id) }
+
+pub inline fn Folders.prefetch_path(self, id: FolderId) { @at(id).text.bytes.prefetch(0) }
 
 // Appends a folder's path, which for the root is empty.
 pub inline fn Folders.add_path(self, id: FolderId, edit path: Text) {

@@ -2,6 +2,10 @@ import random
 
 const page: PageId = Id { number: 0 }
 
+fn Folders.find(self, path: Str) -> FolderId? {
+  @recall(path, _ => {})
+}
+
 fn path_of(folders: Folders, id: FolderId) -> Text {
   var path = ""
   folders.add_path(id, edit path)
@@ -27,17 +31,17 @@ test "a path is recalled only while it's true" {
   var folders = Folders.new(page)
   outer = folders.add(root, "a", page)
   inner = folders.add(outer, "b", page)
-  expect folders.recall(each("/a/b", "a/b")) == inner
+  expect folders.find(each("/a/b", "a/b")) == inner
 
   folders.move(outer, root, "c")
-  expect folders.recall("/a") is none and folders.recall("/a/b") is none
+  expect folders.find("/a") is none and folders.find("/a/b") is none
   expect path_of(folders, inner) == "/c/b"
   folders.remember(inner)
-  expect folders.recall("/c/b") == inner
+  expect folders.find("/c/b") == inner
 
   folders.detach(inner)
   folders.discard(inner)
-  expect folders.recall("/c/b") is none
+  expect folders.find("/c/b") is none
 }
 
 test "a path that's too long to remember is still spelled out" {
@@ -52,6 +56,6 @@ test "a folder that's renamed again and again is still recalled" {
   id = folders.add(root, "start", page)
   for number in 0..100 {
     folders.move(id, root, "{number}")
-    expect folders.recall("/{number}") == id and folders.recall("/{number - 1}") is none
+    expect folders.find("/{number}") == id and folders.find("/{number - 1}") is none
   }
 }

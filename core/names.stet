@@ -51,6 +51,12 @@ pub fn Names.filter(
 ) -> NameFilter {
   if @progress is :current { return table.filter_at(column) }
 
+  for page in pages { tree.pages.prefetch(page) }
+  for page in pages.first_items(8) {
+    tree.pages.at(page).block.prefetch_slots()
+    tree.pages.at(page).block.prefetch_records()
+  }
+
   var filter = NameFilter {}
   for hash in @departed { filter.add(key_of_hash(hash)) }
   for page in pages {

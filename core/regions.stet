@@ -13,7 +13,7 @@ import ./folders { FolderId, root }
 import ./query { Found, Query }
 import ./slab { Id, Slab }
 import ./summary { Probe, Summary, summary_size }
-import ./tree { PageId, Spot, Tree }
+import ./tree { PageId, Spot, Tree, look_ahead }
 
 // Files fill up a region's filter, and pages make it slow to read. So a region's load is its
 // number of files, plus this much for each page.
@@ -24,11 +24,12 @@ pub type RegionId = Id<Region>
 pub data Region {
   pages: List<PageId> = [],  // These are in tree order, and there's at least one.
   file_count: Size = 0,
-  read_count: Size = 0,  // What it takes to read them all, which is how many aren't empty.
+  read_count: u32 = 0,  // What it takes to read them all, which is how many aren't empty.
   roster_position: u32 = 0,
   summary: Summary = Summary.new(),  // It covers every file in the pages, and so does `names`.
   names: Names = Names.unbuilt(),
-  is_vague: Bool = false,  // Whether the summary may also cover files that aren't there any more.
+  is_vague: Bool = false,   // Whether the summary may also cover files that aren't there any more.
+  has_slack: Bool = false,  // Whether a rebuild could change `summary`, and not just `names`.
 
   // The blocks that searches have read here for nothing, since the summary became vague.
   wasted_reads: Size = 0,
@@ -105,6 +106,8 @@ simd fn Regions.find(self, id: RegionId) -> Size? {
 
 inline fn Regions.home_of(self, page: PageId) -> RegionId { @homes[page.number] }
 
+pub inline fn Regions.prefetch_home(self, page: PageId) { @by_id.prefetch(@home_of(page)) }
+
 // Adds a region, and leaves it out of the order.
 fn Regions.enroll(edit self, take region: Region) -> RegionId {
   region.roster_position = u32(@roster.size)
@@ -127,7 +130,7 @@ pub fn Regions.add_page(edit self, tree: Tree, page: PageId, after: PageId) {
   id = @home_of(after)
   edit region = @by_id.at(id)
   region.pages.insert(region.position_of(after) + 1, page)
-  region.read_count += tree.pages.at(page).block.reads()
+  region.read_count += u32(tree.pages.at(page).block.reads())
   @homes.grow_to(Int(page.number) + 1, id)
   @homes[page.number] = id
   @total_load += page_load
@@ -137,7 +140,7 @@ pub inline fn Regions.add_file(edit self, spot: Spot, file: Entry, kind: Kind) {
   id = @home_of(spot.page)
   edit region = @by_id.at(id)
   region.file_count += 1
-  region.read_count += Int(spot.index == 0)
+  region.read_count += u32(spot.index == 0)
   region.summary.add(file, kind)
   region.names.add(edit @name_table, id.number, file.name)
   @total_load += 1
@@ -146,16 +149,17 @@ pub inline fn Regions.add_file(edit self, spot: Spot, file: Entry, kind: Kind) {
 pub fn Regions.replace_file(edit self, page: PageId, file: Entry, kind: Kind) {
   edit region = @by_id.at(@home_of(page))
   region.summary.add(file, kind)
-  region.is_vague = true
+  (region.is_vague, region.has_slack) = (true, true)
 }
 
 // A summary can't forget one file, so it stays as it is until it's rebuilt.
-pub fn Regions.remove_file(edit self, tree: Tree, spot: Spot) {
+pub inline fn Regions.remove_file(edit self, tree: Tree, spot: Spot, has_page_shrunk: Bool) {
   id = @home_of(spot.page)
   edit region = @by_id.at(id)
   region.file_count -= 1
-  region.read_count -= 1 - tree.pages.at(spot.page).block.reads()
+  region.read_count -= u32(tree.pages.at(spot.page).block.count == 0)
   region.is_vague = true
+  region.has_slack = region.has_slack or has_page_shrunk
   region.names.remove(spot.name)
   @total_load -= 1
   if region.names.has_backlog(region.file_count) { @catch_up(tree, id) }
@@ -284,6 +288,7 @@ fn Regions.join_with_next(edit self, tree: Tree, at: Size) {
   region.read_count += next.read_count
   region.summary.add_all(next.summary)
   region.is_vague = region.is_vague or next.is_vague
+  region.has_slack = region.has_slack or next.has_slack
   region.wasted_reads += next.wasted_reads
   if @rebuild_after is some(min_waste) and region.is_due(min_waste) { @has_overdue = true }
 }
@@ -343,13 +348,14 @@ fn Regions.cut_pages(edit self, tree: Tree, id: RegionId, at: Size) -> RegionId 
   edit region = @by_id.at(id)
   pages = region.pages.split_off(at)
   file_count = pages.sum(page => Int(tree.pages.at(page).block.count))
-  read_count = tree.reads_for(pages)
+  read_count = u32(tree.reads_for(pages))
   region.file_count -= file_count
   region.read_count -= read_count
-  region.is_vague = true
+  (region.is_vague, region.has_slack) = (true, true)
   summary = region.summary
 
-  added = @enroll(Region { pages, file_count, read_count, summary, is_vague: true })
+  added =
+    @enroll(Region { pages, file_count, read_count, summary, is_vague: true, has_slack: true })
   @order.insert(@position_of(id) + 1, added)
   added
 }
@@ -378,15 +384,17 @@ fn Regions.cut_after(edit self, tree: Tree, page: PageId) -> Size {
 // Reads a region, and makes its summary exact.
 fn Regions.rebuild(edit self, edit tree: Tree, id: RegionId) {
   edit region = @by_id.at(id)
-  region.summary = Summary.new()
+  tree.count_reads(region.read_count)
   region.is_vague = false
   region.wasted_reads = 0
   region.names.rebuild()
+  if not replace(edit region.has_slack, false) { return }
+
+  for page in region.pages { tree.pages.prefetch(page) }
+  region.summary = Summary.new()
   for page in region.pages {
     region.summary.add_block(tree.pages.at(page).block, tree.kinds)
   }
-
-  tree.count_reads(region.read_count)
 }
 
 // Returns those of the candidates that are vague and have wasted at least `min_waste` reads, with
@@ -462,14 +470,14 @@ fn Regions.likely_pages(
   scope: Scope,
   wanted: Bounds,
 ) -> List<PageId> {
+  likely = opened.filter(id => @by_id.at(id).summary.bounds.overlaps(wanted))
   var pages = List<PageId>()
-  for id in opened {
-    if not @by_id.at(id).summary.bounds.overlaps(wanted) { continue }
-    for page in @pages_in(id, scope) {
-      if tree.pages.at(page).block.bounds.overlaps(wanted) { pages.push(page) }
-    }
+  for at, id in likely {
+    if likely.get(at + look_ahead) is some(later) { @by_id.at(later).pages.prefetch(0) }
+    pages.extend(@pages_in(id, scope))
   }
 
+  tree.keep_likely(edit pages, wanted)
   pages
 }
 
@@ -512,7 +520,8 @@ fn Regions.confirms_name(edit self, tree: Tree, id: RegionId, key: Key) -> Bool 
 
 inline fn Regions.not_ruled_out(self, ids: [RegionId], probe: Probe) -> List<RegionId> {
   var kept = copy ids, count = 0
-  for id in ids {
+  for at, id in ids {
+    if ids.get(at + 2 * look_ahead) is some(later) { @by_id.prefetch(later) }
     kept[count] = id
     count += Int(not @by_id.at(id).summary.rules_out(probe))
   }
@@ -550,7 +559,7 @@ pub fn Regions.search(edit self, edit tree: Tree, top: FolderId, query: Query) -
     reads = if scope.is_end(id) {
       tree.reads_for(@pages_in(id, scope))
     } else {
-      @by_id.at(id).read_count
+      Int(@by_id.at(id).read_count)
     }
 
     found.reads += reads

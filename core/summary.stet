@@ -12,7 +12,7 @@ pub const summary_size = 32 + bloom.filter_size
 // save work, and the filter has the key of each of those kinds.
 pub type Summary {
   pub readonly bounds: Bounds = Bounds {},
-  extensions: ExtensionFilter = ExtensionFilter {},
+  extensions: Box<ExtensionFilter> = Box.of(ExtensionFilter {}),  // Most searches never look at it.
 }
 
 // Returns the summary of no files.
@@ -59,7 +59,7 @@ pub fn Summary.add_all(edit self, other: Summary) {
   }
 
   @bounds.add_all(other.bounds)
-  @extensions.add_all(other.extensions)
+  @extensions.add_all(other.extensions.value)
 }
 
 // A query with its hashing done, so that it's quick to try on many summaries.

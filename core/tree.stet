@@ -1,4 +1,5 @@
 // The folder tree. Its shape is held in memory, and its files are listed on the disk, in pages.
+import ./bounds { Bounds }
 import ./contents { Contents, ContentsId, blocks_for }
 import ./disk { BlockCount, Disk }
 import ./entries { Block, Details, Entry, Slot, Tag, kind_in, tag_of, with_kind }
@@ -27,6 +28,11 @@ pub type Tree {
   pub readonly disk: Disk,
   pub readonly folders: Folders,
   pub readonly pages: Slab<Page>,
+
+  // For each page by its number, at least the periods of its bounds. A search by date tries many
+  // pages, and these are far quicker to read than the pages are.
+  periods: List<u64> = [0],
+
   pub readonly kinds: Kinds = Kinds.new(),
   contents: Contents = Contents.new(),
 }
@@ -42,7 +48,11 @@ pub fn Tree.new(capacity: BlockCount) -> Tree {
 
 fn Tree.add_page(edit self, take page: Page) -> PageId {
   @disk.take_blocks(1)
-  @pages.add(page)
+  periods = page.block.bounds.periods
+  id = @pages.add(page)
+  @periods.grow_to(Int(id.number) + 1, 0)
+  @periods[id.number] = periods
+  id
 }
 
 pub fn Tree.require_room(self, blocks: Int, path: Str) {
@@ -71,46 +81,33 @@ fn Tree.folder_named(edit self, names: [Str], path: Str) -> FolderId {
   folder
 }
 
-pub fn Tree.folder_at(edit self, path: Str) -> FolderId {
-  @folders.recall(path) else @folder_named(paths.names_in(path), path)
+pub inline fn Tree.recall(self, path: Str) -> FolderId? {
+  @folders.recall(path, page => @pages.prefetch(page))
 }
 
-// The path's last name needn't exist, but the folders above it have to.
-pub inline fn Tree.resolve(edit self, path: Str) -> Target {
-  if paths.parent_and_name(path) is some((above, name)) and @folders.recall(above) is some(parent) {
-    return @child(parent, name)
+pub fn Tree.folder_at(edit self, path: Str) -> FolderId {
+  @recall(path) else @folder_named(paths.names_in(path), path)
+}
+
+// Returns the folder that a path's last name is in or would be in, and that name. Returns none for
+// the root.
+pub inline fn Tree.parent_and_name(edit self, path: Str) -> (FolderId, Str)? {
+  if paths.parent_and_name(path) is some((above, name)) and @recall(above) is some(parent) {
+    return (parent, name)
   }
 
-  @resolve_by_names(path)
-}
-
-fn Tree.resolve_by_names(edit self, path: Str) -> Target {
   names = paths.names_in(path)
-  name = names.last() else return :folder(root)
-  @child(@folder_named(names[..names.size - 1], path), name)
+  name = try names.last()
+  (@folder_named(names[..names.size - 1], path), name)
 }
 
-inline fn Tree.child(edit self, parent: FolderId, name: Str) -> Target {
+pub inline fn Tree.child(edit self, parent: FolderId, name: Str) -> Target {
   if @folders.subfolder(parent, name) is some(folder) { return :folder(folder) }
   :spot(@locate(parent, name))
 }
 
-pub fn Tree.spot_at(edit self, path: Str) -> Spot {
-  :spot(spot) = @resolve(path) else fail refusal(:is_a_folder, path)
-  spot
-}
-
-pub fn Tree.vacant_spot_at(edit self, path: Str) -> Spot {
-  if @resolve(path) is :spot(spot) and spot.file is none { return spot }
-  fail refusal(:exists, path)
-}
-
-pub fn Tree.file_at(edit self, path: Str) -> Details {
-  @spot_at(path).file else fail refusal(:missing, path)
-}
-
 // Returns which of a folder's pages a name belongs in.
-fn Tree.page_position(self, folder: FolderId, name: [u8]) -> Size {
+inline fn Tree.page_position(self, folder: FolderId, name: [u8]) -> Size {
   @folders.at(folder)
     .later_pages()
     .partition_point(page => not name.less(@pages.at(page).lowest_name))
@@ -179,6 +176,7 @@ pub inline fn Tree.put_entry(edit self, spot: Spot, entry: Entry, kind: Kind) ->
   edit block = @pages.at(spot.page).block
   if spot.file is not none { block.remove(spot.index) }
   block.add(entry, tag)
+  @periods[spot.page.number] = block.bounds.periods
   none
 }
 
@@ -188,13 +186,15 @@ fn Tree.split_page(edit self, page: PageId, entry: Entry, tag: Tag) -> PageId {
   is_last = position == @folders.at(folder).later_pages().size
   @count_read(page)
   (block, lowest_name) = @pages.at(page).block.split(entry, tag, is_last)
+  @periods[page.number] = @pages.at(page).block.bounds.periods
   added = @add_page(Page { block, folder, lowest_name })
   @folders.add_page_after(folder, position, added)
   added
 }
 
-// Takes the file at a spot out of its folder, and leaves its contents alone.
-pub fn Tree.remove_entry(edit self, spot: Spot) {
+// Takes the file at a spot out of its folder, and leaves its contents alone. Returns whether the
+// page's bounds or extensions may have shrunk.
+pub inline fn Tree.remove_entry(edit self, spot: Spot) -> Bool {
   require spot.file is not none
 
   @pages.at(spot.page).block.remove(spot.index)
@@ -311,10 +311,29 @@ pub fn Tree.reads_for(self, pages: [PageId]) -> Size {
   pages.sum(page => @pages.at(page).block.reads())
 }
 
-// How many pages are sifted before their records are read, and how far ahead their slots are
-// fetched. Both keep many fetches from memory under way at once.
+// Nearly all that a search reads is out of the processor's caches. So it goes through the pages in
+// stages, and each stage starts fetching what a later one will need.
+pub const look_ahead = 16
 const batch_size = 32
-const look_ahead = 8
+
+// Keeps the pages whose bounds allow for a match.
+pub fn Tree.keep_likely(self, edit pages: List<PageId>, wanted: Bounds) {
+  var kept = 0
+  for at in 0..pages.size {
+    pages[kept] = pages[at]
+    kept += Int((@periods[pages[at].number] & wanted.periods) != 0)
+  }
+
+  pages.truncate(kept)
+  kept = 0
+  for at in 0..pages.size {
+    if pages.get(at + look_ahead) is some(later) { @pages.prefetch(later) }
+    pages[kept] = pages[at]
+    kept += Int(@pages.at(pages[at]).block.bounds.overlaps(wanted))
+  }
+
+  pages.truncate(kept)
+}
 
 // Adds the matching files in these pages to `found`, and returns the pages that had any. The caller
 // counts the reads.
@@ -326,34 +345,43 @@ pub simd fn Tree.collect_matches(
   edit found: List<File>,
 ) -> List<PageId> {
   var fruitful = List<PageId>(), slots = List<Slot>(), ends = [0; batch_size], prefix = ""
-  for id in pages.first_items(look_ahead) { @pages.at(id).block.prefetch_slots() }
+  for id in pages.first_items(look_ahead / 2) { @pages.at(id).block.prefetch_slots() }
   for first in 0..pages.size by batch_size {
     batch = pages[first..].first_items(batch_size)
     slots.clear()
     for at, id in batch {
-      if pages.get(first + at + look_ahead) is some(next) { @pages.at(next).block.prefetch_slots() }
+      if pages.get(first + at + look_ahead / 2) is some(later) {
+        @pages.at(later).block.prefetch_slots()
+      }
+
+      @folders.prefetch(@pages.at(id).folder)
       @pages.at(id).block.sift(filter.sieve, edit slots)
       ends[at] = slots.size
     }
 
-    var start = 0
+    var start = 0, kept = 0
     for at, id in batch {
       page = @pages.at(id)
-      var kept = start
+      @folders.prefetch_path(page.folder)
       for next in start..ends[at] {
-        slots[kept] = slots[next]
-        kept += Int(filter.confirms(query, page.block.entry_in(slots[next])))
+        slot = slots[next]
+        slots[kept] = slot
+        kept += Int(filter.confirms(query, page.block.entry_in(slot)))
       }
 
-      if kept > start {
-        fruitful.push(id)
-        prefix.clear()
-        @folders.add_path(page.folder, edit prefix)
-        prefix.push('/')
-        page.block.sort(edit slots[start..kept])
-        for slot in slots[start..kept] { found.push(file_of(prefix, page.block.entry_in(slot))) }
-      }
+      (start, ends[at]) = (ends[at], kept)
+    }
 
+    start = 0
+    for at, id in batch {
+      if ends[at] == start { continue }
+      page = @pages.at(id)
+      fruitful.push(id)
+      prefix.clear()
+      @folders.add_path(page.folder, edit prefix)
+      prefix.push('/')
+      page.block.sort(edit slots[start..ends[at]])
+      for slot in slots[start..ends[at]] { found.push(file_of(prefix, page.block.entry_in(slot))) }
       start = ends[at]
     }
   }
