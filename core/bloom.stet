@@ -21,6 +21,8 @@ type Bit = Int where 0 <= it < 32 * name_words
 // Every filter of a kind has the same size, so a search works out a key's bits just once.
 pub type Key { pub readonly bits: [Bit; bits_per_key] }
 
+pub inline fn Key.shares_a_bit(self, other: Key) -> Bool { @bits.any(bit => other.bits.has(bit)) }
+
 inline fn spread(hash: u64, words: Int) -> Key {
   require 0 < words <= name_words
 

@@ -172,8 +172,8 @@ pub inline fn Block.prefetch_slots(self) {
   for line in 0..4 { @bytes.prefetch(64 * line) }
 }
 
-pub inline fn Block.prefetch_records(self) {
-  for at in @bytes.size - @records_size..@bytes.size by 64 { @bytes.prefetch(at) }
+pub inline fn Block.prefetch_all(self) {
+  for at in 0..@bytes.size by 64 { @bytes.prefetch(at) }
 }
 
 // Returns every slot, in the order of their names.
@@ -238,7 +238,7 @@ fn Block.make_room(edit self, more: Int) {
 
 // Slots stay in the order that their records were added, so each record only moves toward the end.
 fn Block.close_gaps(edit self) {
-  @prefetch_records()
+  @prefetch_all()
   var depth = 0
   for index in 0..Int(@count) {
     slot = @slot_at(index)
@@ -284,7 +284,7 @@ simd fn Block.has_kind(self, kind: Kind) -> Bool {
 }
 
 fn Block.measure(edit self) {
-  @prefetch_records()
+  @prefetch_all()
   var bounds = Bounds {}
   for index in 0..Int(@count) {
     slot = @slot_at(index)

@@ -47,9 +47,10 @@ pub inline fn NameTable.may_have(self, column: Column, key: Key) -> Bool {
 
 // Returns every column that may have the key. There has to be a filter in the table.
 pub simd fn NameTable.columns_with(self, key: Key) -> List<Column> {
-  [first_bit, second_bit, ..] = key.bits
+  [first_bit, second_bit, third_bit, ..] = key.bits
   (first_row, second_row) = (@rows[first_bit / 32][..], @rows[second_bit / 32][..])
   (first_mask, second_mask) = (mask_of(first_bit), mask_of(second_bit))
+  third_row = @rows[third_bit / 32][..]
   var columns = List<Column>()
   for start in 0..first_row.size by group_size {
     (firsts, seconds) = (first_row[start..][..group_size], second_row[start..][..group_size])
@@ -57,7 +58,9 @@ pub simd fn NameTable.columns_with(self, key: Key) -> List<Column> {
       masks.bitmask_x16(k => ((firsts[k] & first_mask) != 0) & ((seconds[k] & second_mask) != 0))
     )
     while passed != 0 {
-      columns.push(u32(start + masks.first_set_bit(passed)))
+      column = start + masks.first_set_bit(passed)
+      third_row.prefetch(column)
+      columns.push(u32(column))
       passed = masks.clear_first_set_bit(passed)
     }
   }

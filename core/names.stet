@@ -1,43 +1,58 @@
 // Keeps each region's filter of names, and puts off the hashing until an answer depends on it.
 //
 // A filter should have the names in its region, and those that have left since its last rebuild.
-// Most rebuilds change no search's answer, so a rebuild only notes that the filter is behind. It
-// catches up when a search would otherwise open the region for nothing. So searches open and skip
-// just the regions that they would if every rebuild did its hashing at once.
+// Most rebuilds change no search's answer, so a rebuild only notes which names to forget. The
+// filter catches up when one of those might make a search open the region for nothing. So searches
+// open and skip just the regions that they would if every rebuild did its hashing at once.
 import ./bloom { Key, NameFilter, key_of_hash, name_hash, name_key }
 import ./name_table { Column, NameTable }
 import ./tree { PageId, Tree }
 
-// How a region's column in the table stands to the filter that it should be.
-pub type Progress =
-  | current  // It's that filter.
-  | loose    // It has all of that filter's bits, and may have others.
-  | unbuilt  // It means nothing.
+// What's in a region's column of the table.
+type State =
+  | unbuilt  // Nothing of use.
+  | listed   // The names in the region, and all of those in `departed`.
+  | blended  // Just the filter that it should be, which may have names that are listed nowhere.
+  | loose    // All of that filter, and an unknown amount more.
 
 pub type Names {
-  pub readonly progress: Progress = :unbuilt,
+  state: State = :unbuilt,
 
-  // Unless it's current, the hashes of the names that have left since the last rebuild.
+  // The hashes of names that have left, unless it's blended. The first `forgotten` of them left
+  // before the last rebuild, and the filter should have the rest.
   departed: List<u64> = [],
+  forgotten: Size = 0,
 }
 
 pub fn Names.unbuilt() -> Names { Names {} }
 
+pub fn Names.is_unbuilt(self) -> Bool { @state is :unbuilt }
+
 pub inline fn Names.add(self, edit table: NameTable, column: Column, name: [u8]) {
-  if @progress is not :unbuilt { table.add(column, name_key(name)) }
+  if @state is not :unbuilt { table.add(column, name_key(name)) }
 }
 
 pub inline fn Names.remove(edit self, name: [u8]) {
-  if @progress is not :current { @departed.push(name_hash(name)) }
+  if @state is not :blended { @departed.push(name_hash(name)) }
 }
 
-// Whether the hashes have piled up so far that catching up is worth its cost, to be rid of them.
+// Whether the hashes have piled up so far that it's worth building the filter to be rid of them.
 pub inline fn Names.has_backlog(self, file_count: Size) -> Bool { @departed.size > 64 + file_count }
 
 // Forgets the names that have left.
 pub inline fn Names.rebuild(edit self) {
-  if @progress is :current { @progress = :loose }
+  if @state is :listed {
+    @forgotten = @departed.size
+    return
+  }
+
+  if @state is :blended { @state = :loose }
   @departed.clear()
+}
+
+// Whether the column might have this key only because of names that should be forgotten.
+pub fn Names.is_in_doubt(self, key: Key) -> Bool {
+  @state is :loose or @departed[..@forgotten].any(hash => key_of_hash(hash).shares_a_bit(key))
 }
 
 // Returns the filter that the region with these pages should have. The rebuild that this finishes
@@ -49,17 +64,16 @@ pub fn Names.filter(
   tree: Tree,
   pages: [PageId],
 ) -> NameFilter {
-  if @progress is :current { return table.filter_at(column) }
-
-  for page in pages { tree.pages.prefetch(page) }
-  for page in pages.first_items(8) {
-    tree.pages.at(page).block.prefetch_slots()
-    tree.pages.at(page).block.prefetch_records()
+  if @state is :blended or (@state is :listed and @forgotten == 0) {
+    return table.filter_at(column)
   }
 
   var filter = NameFilter {}
-  for hash in @departed { filter.add(key_of_hash(hash)) }
-  for page in pages {
+  for page in pages { tree.pages.prefetch(page) }
+  for hash in @departed[@forgotten..] { filter.add(key_of_hash(hash)) }
+  for page in pages.first_items(2) { tree.pages.at(page).block.prefetch_all() }
+  for at, page in pages {
+    if pages.get(at + 2) is some(later) { tree.pages.at(later).block.prefetch_all() }
     block = tree.pages.at(page).block
     for index in 0..block.count {
       filter.add(key_of_hash(name_hash(block.name_in(block.slot_at(index)))))
@@ -69,14 +83,30 @@ pub fn Names.filter(
   filter
 }
 
-pub fn Names.set(edit self, edit table: NameTable, column: Column, filter: NameFilter) {
-  table.put(column, filter)
-  self = Names { progress: :current }
+// Makes the column just what it should be. It has to be unbuilt or in doubt.
+pub fn Names.catch_up(
+  edit self,
+  edit table: NameTable,
+  column: Column,
+  tree: Tree,
+  pages: [PageId],
+) {
+  require @state is not :blended
+
+  table.put(column, @filter(table, column, tree, pages))
+  @departed.remove_range(0, @forgotten)
+  (@state, @forgotten) = (:listed, 0)
 }
 
-// Takes in the names of a region that's joined to this one, if neither has a filter to lose.
+// Gives the region this filter, whatever names it has.
+pub fn Names.set(edit self, edit table: NameTable, column: Column, filter: NameFilter) {
+  table.put(column, filter)
+  self = Names { state: :blended }
+}
+
+// Takes in the names of a region that's joined to this one, if neither has a filter yet.
 pub fn Names.join_unbuilt(edit self, other: Names) -> Bool {
-  if @progress is not :unbuilt or other.progress is not :unbuilt { return false }
+  if not @is_unbuilt() or not other.is_unbuilt() { return false }
   @departed.extend(other.departed)
   true
 }

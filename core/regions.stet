@@ -162,7 +162,7 @@ pub inline fn Regions.remove_file(edit self, tree: Tree, spot: Spot, has_page_sh
   region.has_slack = region.has_slack or has_page_shrunk
   region.names.remove(spot.name)
   @total_load -= 1
-  if region.names.has_backlog(region.file_count) { @catch_up(tree, id) }
+  if region.names.has_backlog(region.file_count) { @set_name_filter(id, @name_filter(tree, id)) }
 }
 
 pub fn Regions.name_filter(self, tree: Tree, id: RegionId) -> NameFilter {
@@ -174,9 +174,9 @@ fn Regions.set_name_filter(edit self, id: RegionId, filter: NameFilter) {
   @by_id.at(id).names.set(edit @name_table, id.number, filter)
 }
 
-// Makes a region's column in the table of names current.
 fn Regions.catch_up(edit self, tree: Tree, id: RegionId) {
-  @set_name_filter(id, @name_filter(tree, id))
+  edit region = @by_id.at(id)
+  region.names.catch_up(edit @name_table, id.number, tree, region.pages)
 }
 
 // Forgets the stretch of pages from `first` to `last`, which the tree has to still have.
@@ -492,7 +492,7 @@ fn Regions.regions_with_name(
   if @has_unbuilt {
     @name_table.widen(@roster.size)
     for id in copy @roster {
-      if @by_id.at(id).names.progress is :unbuilt { @catch_up(tree, id) }
+      if @by_id.at(id).names.is_unbuilt() { @catch_up(tree, id) }
     }
 
     @has_unbuilt = false
@@ -514,7 +514,7 @@ fn Regions.regions_with_name(
 
 // Whether a region's filter has a name that its column seemed to have.
 fn Regions.confirms_name(edit self, tree: Tree, id: RegionId, key: Key) -> Bool {
-  if @by_id.at(id).names.progress is :loose { @catch_up(tree, id) }
+  if @by_id.at(id).names.is_in_doubt(key) { @catch_up(tree, id) }
   @name_table.may_have(id.number, key)
 }
 
