@@ -14,7 +14,7 @@ pub const filter_size = 4 * (extension_words + name_words)
 
 // A full region of the default size has about 14 bits for each name. Setting five of them makes
 // one false match in 500, and it gets worse slowly if regions have to grow.
-const bits_per_key = 5
+pub const bits_per_key = 5
 
 type Bit = Int where 0 <= it < 32 * name_words
 

@@ -5,6 +5,7 @@
 // filter catches up when one of those might make a search open the region for nothing. So searches
 // open and skip just the regions that they would if every rebuild did its hashing at once.
 import ./bloom { Key, NameFilter, key_of_hash, name_hash, name_key }
+import ./filter_builder { FilterBuilder }
 import ./name_table { Column, NameTable }
 import ./tree { PageId, Tree }
 
@@ -72,15 +73,14 @@ pub fn Names.filter(
   for page in pages { tree.pages.prefetch(page) }
   for hash in @departed[@forgotten..] { filter.add(key_of_hash(hash)) }
   for page in pages.first_items(2) { tree.pages.at(page).block.prefetch_all() }
+  var builder = FilterBuilder.new(filter)
   for at, page in pages {
     if pages.get(at + 2) is some(later) { tree.pages.at(later).block.prefetch_all() }
     block = tree.pages.at(page).block
-    for index in 0..block.count {
-      filter.add(key_of_hash(name_hash(block.name_in(block.slot_at(index)))))
-    }
+    for index in 0..block.count { builder.add(block.name_in(block.slot_at(index))) }
   }
 
-  filter
+  builder.finish()
 }
 
 // Makes the column just what it should be. It has to be unbuilt or in doubt.
