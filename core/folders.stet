@@ -3,6 +3,7 @@
 // Most folders also remember their whole path, so that one hash finds them. That's only a shortcut.
 // A folder forgets its path when it moves, and learns the new one when it's next looked up by name.
 import ./hashing { quick_hash }
+import ./short_text { ShortText }
 import ./slab { Id, Slab }
 import ./tree { PageId }
 
@@ -17,7 +18,7 @@ const max_run_size = 256
 pub type Folder {
   // It's the folder's name from `name_start` on. If `knows_path`, all of it is the folder's path,
   // which for the root is empty. A folder knows its path only if its parent does.
-  text: Text = "",
+  text: ShortText = ShortText.of(""),
   name_start: u8 = 0,
   knows_path: Bool = false,
   pub readonly parent: FolderId? = none,
@@ -28,7 +29,7 @@ pub type Folder {
 // What most folders don't have. Both lists are in the order of names, and no run is empty.
 type Branches { later_pages: List<PageId> = [], subfolders: List<List<FolderId>> = [] }
 
-pub fn Folder.name(self) -> Str { @text[@name_start..] }
+pub inline fn Folder.name(self) -> Str { @text.str()[@name_start..] }
 
 // Returns the pages after the first.
 pub inline fn Folder.later_pages(self) -> [PageId] {
@@ -94,7 +95,7 @@ pub inline fn Folders.recall(self, path: Str, expect_page: fn(PageId)) -> Folder
     if hint.hash != hash { continue }
     expect_page(hint.page)
     folder = @at(hint.folder)
-    if folder.knows_path and folder.text.bytes[1..] == names { return hint.folder }
+    if folder.knows_path and folder.text.str().bytes[1..] == names { return hint.folder }
   }
 
   none
@@ -105,12 +106,10 @@ pub fn Folders.remember(edit self, id: FolderId) {
   if not @at(id).knows_path {
     parent = @at(@at(id).parent else panic("the root knows its path"))
     name = @at(id).name()
-    name_start = parent.text.size + 1
+    name_start = parent.text.str().size + 1
     if not parent.knows_path or name_start + name.size > max_remembered_size { return }
 
-    var path = ""
-    path.reserve(name_start + name.size)
-    path.add("{parent.text}/{name}")
+    path = ShortText.of("{parent.text.str()}/{name}")
     edit folder = @by_id.at(id)
     (folder.text, folder.name_start, folder.knows_path) = (path, u8(name_start), true)
   }
@@ -122,7 +121,7 @@ pub fn Folders.remember(edit self, id: FolderId) {
   }
 
   @add_hint(Hint {
-    hash: quick_hash(@at(id).text.bytes[1..]),
+    hash: quick_hash(@at(id).text.str().bytes[1..]),
     folder: id,
     page: @at(id).first_page,
   })
@@ -172,7 +171,7 @@ pub fn Folders.add(edit self, parent: FolderId, name: Str, first_page: PageId) -
 
 fn Folders.attach(edit self, id: FolderId, parent: FolderId, name: Str) {
   edit folder = @by_id.at(id)
-  (folder.text, folder.name_start, folder.parent) = (name, 0, parent)
+  (folder.text, folder.name_start, folder.parent) = (ShortText.of(name), 0, parent)
   @remember(id)
   if @at(parent).runs().is_empty() {
     return @by_id.at(parent).open_branches().subfolders.push([id])
@@ -229,11 +228,9 @@ pub fn Folders.remove_page(edit self, id: FolderId, position: Size) {
 
 pub inline fn Folders.prefetch(self, id: FolderId) { @by_id.prefetch(id) }
 
-pub inline fn Folders.prefetch_path(self, id: FolderId) { @at(id).text.bytes.prefetch(0) }
-
 // Appends a folder's path, which for the root is empty.
 pub inline fn Folders.add_path(self, id: FolderId, edit path: Text) {
-  if @at(id).knows_path { path.add(@at(id).text) } else { @add_forgotten_path(id, edit path) }
+  if @at(id).knows_path { path.add(@at(id).text.str()) } else { @add_forgotten_path(id, edit path) }
 }
 
 fn Folders.add_forgotten_path(self, id: FolderId, edit path: Text) {
@@ -243,7 +240,7 @@ fn Folders.add_forgotten_path(self, id: FolderId, edit path: Text) {
     at = @at(at).parent else panic("the root knows its path")
   }
 
-  path.add(@at(at).text)
+  path.add(@at(at).text.str())
   for name in reverse names { path.add("/{name}") }
 }
 

@@ -354,15 +354,15 @@ pub simd fn Tree.collect_matches(
         @pages.at(later).block.prefetch_slots()
       }
 
-      @folders.prefetch(@pages.at(id).folder)
+      count_before = slots.size
       @pages.at(id).block.sift(filter.sieve, edit slots)
+      if slots.size > count_before { @folders.prefetch(@pages.at(id).folder) }
       ends[at] = slots.size
     }
 
     var start = 0, kept = 0
     for at, id in batch {
       page = @pages.at(id)
-      @folders.prefetch_path(page.folder)
       for next in start..ends[at] {
         slot = slots[next]
         slots[kept] = slot
@@ -372,6 +372,7 @@ pub simd fn Tree.collect_matches(
       (start, ends[at]) = (ends[at], kept)
     }
 
+    found.reserve(kept)
     start = 0
     for at, id in batch {
       if ends[at] == start { continue }
@@ -390,11 +391,11 @@ pub simd fn Tree.collect_matches(
 }
 
 inline fn file_of(prefix: Str, entry: Entry) -> File {
-  File {
-    path: "{prefix}{entry.name_text()}",
-    size: entry.details.size,
-    modified: entry.details.modified,
-  }
+  var path = ""
+  path.reserve(prefix.size + entry.name.size)
+  path.add(prefix)
+  path.add(entry.name_text())
+  File { path, size: entry.details.size, modified: entry.details.modified }
 }
 
 pub fn Tree.path_of(self, folder: FolderId) -> Text {
