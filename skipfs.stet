@@ -6,7 +6,7 @@ import ./core/disk
 import ./core/entries { Details, Entry }
 import ./core/errors { refusal }
 import ./core/filtering { Filter }
-import ./core/folders { root }
+import ./core/folders { FolderId, root }
 import ./core/paths
 import ./core/query as queries
 import ./core/regions { Regions }
@@ -114,12 +114,27 @@ pub fn FileSystem.make_folders(edit self, path: Str) fails Error {
     return @tree.pages.at(@tree.first_page(folder)).block.prefetch_slots()
   }
 
+  @make_missing_folders(path)
+}
+
+fn FileSystem.make_missing_folders(edit self, path: Str) {
+  if @tree.recall_parent(path) is some((parent, name))
+      and @tree.folders.subfolder(parent, name) is none {
+    @tree.require_no_file(parent, name, path)
+    return @add_folders(parent, [name], path)
+  }
+
   names = paths.names_in(path)
   (deepest, depth) = @tree.descend(names, path)
-  @tree.require_room(names.size - depth, path)
+  @add_folders(deepest, names[depth..], path)
+}
 
-  var folder = deepest
-  for name in names[depth..] {
+// Adds a folder for each name, each inside the one before.
+fn FileSystem.add_folders(edit self, parent: FolderId, names: [Str], path: Str) {
+  @tree.require_room(names.size, path)
+
+  var folder = parent
+  for name in names {
     folder = @tree.add_folder(folder, name)
     previous = @tree.page_before(folder)
     @regions.add_page(@tree, @tree.first_page(folder), previous)

@@ -16,7 +16,7 @@ pub const filter_size = 4 * (extension_words + name_words)
 // one false match in 500, and it gets worse slowly if regions have to grow.
 pub const bits_per_key = 5
 
-type Bit = Int where 0 <= it < 32 * name_words
+pub type Bit = Int where 0 <= it < 32 * name_words
 
 // Every filter of a kind has the same size, so a search works out a key's bits just once.
 pub type Key { pub readonly bits: [Bit; bits_per_key] }

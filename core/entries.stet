@@ -296,8 +296,8 @@ fn Block.measure(edit self) {
 }
 
 // Adds an entry that there's no room for, and moves the later names to a new block. Returns that,
-// and its lowest name.
-pub fn Block.split(edit self, entry: Entry, tag: Tag, is_last_block: Bool) -> (Block, List<u8>) {
+// with its lowest name first.
+pub fn Block.split(edit self, entry: Entry, tag: Tag, is_last_block: Bool) -> Block {
   var lower = Block {}, upper = Block {}
   slots = @sorted_slots()
   place = slots.partition_point(slot => @name_in(slot).less(entry.name))
@@ -305,7 +305,7 @@ pub fn Block.split(edit self, entry: Entry, tag: Tag, is_last_block: Bool) -> (B
   // Names often arrive in order, and halving each block would then leave them all half empty.
   if is_last_block and place == slots.size {
     upper.add(entry, tag)
-    return (upper, copy entry.name)
+    return upper
   }
 
   total = Int(@size_on_disk) + size_on_disk(entry.name)
@@ -317,6 +317,5 @@ pub fn Block.split(edit self, entry: Entry, tag: Tag, is_last_block: Bool) -> (B
   }
 
   self = lower
-  lowest_name = copy upper.entry_at(0).name
-  (upper, lowest_name)
+  upper
 }

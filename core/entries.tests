@@ -73,7 +73,8 @@ test "a full block is split in the middle, unless the new name is the folder's l
   var block = block_of(["e", "b", "d", "c"].map(first => first.repeat(900)))
   name = letter.repeat(900)
   entry = Entry { name, details: Details { size: 1, modified: Moment.epoch() } }
-  (upper, lowest_name) = block.split(entry, tag_of(name, 0), is_last_block)
+  upper = block.split(entry, tag_of(name, 0), is_last_block)
   expect block.count == kept and upper.count == 5 - kept
-  expect (block.names() + upper.names()).is_sorted() and lowest_name == upper.names()[0].bytes
+  expect (block.names() + upper.names()).is_sorted()
+    and upper.entry_at(0).name_text() == upper.names()[0]
 }

@@ -20,7 +20,7 @@ pub type Folder {
   // which for the root is empty. A folder knows its path only if its parent does.
   text: ShortText = ShortText.of(""),
   name_start: u8 = 0,
-  knows_path: Bool = false,
+  pub readonly knows_path: Bool = false,
   pub readonly parent: FolderId? = none,
   pub readonly first_page: PageId,
   branches: Box<Branches>? = none,
@@ -174,7 +174,8 @@ fn Folders.attach(edit self, id: FolderId, parent: FolderId, name: Str) {
   (folder.text, folder.name_start, folder.parent) = (ShortText.of(name), 0, parent)
   @remember(id)
   if @at(parent).runs().is_empty() {
-    return @by_id.at(parent).open_branches().subfolders.push([id])
+    @by_id.at(parent).open_branches().subfolders = [[id]]
+    return
   }
 
   (run, at) = @place_of(@at(parent).runs(), name)

@@ -1,12 +1,14 @@
 // Every region's filter of names, side by side. Each filter is a column, and each row has the same
-// word of them all, so a search for a name reads two rows, and not a little of every filter.
+// word of them all, so a search for a name reads three rows, and not a little of every filter.
 import masks
-import ./bloom { Key, NameFilter, mask_of, name_words }
+import ./bloom { Bit, Key, NameFilter, mask_of, name_words }
 
 // Columns are tested this many at a time, and a row is always a whole number of such groups.
 const group_size = 16
 
 pub type Column = u32
+
+inline fn has(word: u32, bit: Bit) -> Bool { (word & mask_of(bit)) != 0 }
 
 // It has no rows until a filter is stored.
 pub type NameTable { rows: List<List<u32>> = [] }
@@ -42,39 +44,35 @@ pub fn NameTable.add(edit self, column: Column, key: Key) {
 }
 
 pub inline fn NameTable.may_have(self, column: Column, key: Key) -> Bool {
-  key.bits.all(bit => (@rows[bit / 32][column] & mask_of(bit)) != 0)
+  key.bits.all(bit => has(@rows[bit / 32][column], bit))
 }
 
 // Returns every column that may have the key. There has to be a filter in the table.
 pub simd fn NameTable.columns_with(self, key: Key) -> List<Column> {
-  [first_bit, second_bit, third_bit, ..] = key.bits
-  (first_row, second_row) = (@rows[first_bit / 32][..], @rows[second_bit / 32][..])
-  (first_mask, second_mask) = (mask_of(first_bit), mask_of(second_bit))
-  third_row = @rows[third_bit / 32][..]
+  [a, b, c, d, e] = key.bits
+  (row_a, row_b, row_c) = (@rows[a / 32][..], @rows[b / 32][..], @rows[c / 32][..])
+  (row_d, row_e) = (@rows[d / 32][..], @rows[e / 32][..])
   var columns = List<Column>()
-  for start in 0..first_row.size by group_size {
-    (firsts, seconds) = (first_row[start..][..group_size], second_row[start..][..group_size])
-    var passed = u64(
-      masks.bitmask_x16(k => ((firsts[k] & first_mask) != 0) & ((seconds[k] & second_mask) != 0))
-    )
+  for start in 0..row_a.size by 4 * group_size {
+    var passed: u64 = 0
+    for offset in 0..min(row_a.size - start, 4 * group_size) by group_size {
+      at = start + offset
+      (in_a, in_b, in_c) =
+        (row_a[at..][..group_size], row_b[at..][..group_size], row_c[at..][..group_size])
+      passed |= u64(masks.bitmask_x16(k => has(in_a[k], a) & has(in_b[k], b) & has(in_c[k], c)))
+        <<% offset
+    }
+
     while passed != 0 {
       column = start + masks.first_set_bit(passed)
-      third_row.prefetch(column)
+      row_d.prefetch(column)
+      row_e.prefetch(column)
       columns.push(u32(column))
       passed = masks.clear_first_set_bit(passed)
     }
   }
 
   // Few are left, so the other rows are read only where it matters.
-  for bit in key.bits[2..] {
-    var kept = 0
-    for at in 0..columns.size {
-      columns[kept] = columns[at]
-      kept += Int((@rows[bit / 32][columns[at]] & mask_of(bit)) != 0)
-    }
-
-    columns.truncate(kept)
-  }
-
+  columns.retain(column => has(row_d[column], d) & has(row_e[column], e))
   columns
 }

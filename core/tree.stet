@@ -9,13 +9,18 @@ import ./folders { FolderId, Folders, root }
 import ./kinds { Kind, Kinds, other_kind }
 import ./paths
 import ./query { File, Query }
+import ./short_text { ShortText }
 import ./slab { Id, Slab }
 
 pub type PageId = Id<Page>
 
 // One block of a folder's entries. A name belongs in the last page whose `lowest_name` isn't above
-// it, or else in the folder's first page.
-pub data Page { block: Block = Block.new(), folder: FolderId, lowest_name: List<u8> = [] }
+// it, or else in the folder's first page, which needs none.
+pub data Page { block: Block = Block.new(), folder: FolderId, lowest_name: Box<ShortText>? = none }
+
+inline fn Page.starts_after(self, name: [u8]) -> Bool {
+  @lowest_name is some(lowest) and name.less(lowest.str())
+}
 
 // Where a name is or belongs in a folder, and the file that has it, if there is one. Any change to
 // the folder's pages makes a Spot out of date. A new name's `index` is after the page's others.
@@ -65,20 +70,32 @@ pub fn Tree.descend(edit self, names: [Str], path: Str) -> (FolderId, Size) {
   var folder = root
   for depth, name in names {
     folder = @folders.subfolder(folder, name) else {
-      if @locate(folder, name).file is not none { fail refusal(:not_a_folder, path) }
+      @require_no_file(folder, name, path)
       return (folder, depth)
     }
 
-    @folders.remember(folder)
+    if depth == names.size - 1 or not @folders.at(folder).knows_path { @folders.remember(folder) }
   }
 
   (folder, names.size)
+}
+
+pub fn Tree.require_no_file(edit self, folder: FolderId, name: Str, path: Str) {
+  if @locate(folder, name).file is not none { fail refusal(:not_a_folder, path) }
 }
 
 fn Tree.folder_named(edit self, names: [Str], path: Str) -> FolderId {
   (folder, depth) = @descend(names, path)
   if depth < names.size { fail refusal(:missing, path) }
   folder
+}
+
+// Returns a path's parent and last name, if that parent is quick to find.
+pub inline fn Tree.recall_parent(self, path: Str) -> (FolderId, Str)? {
+  from path
+
+  (above, name) = try paths.parent_and_name(path)
+  (try @recall(above), name)
 }
 
 pub inline fn Tree.recall(self, path: Str) -> FolderId? {
@@ -92,9 +109,7 @@ pub fn Tree.folder_at(edit self, path: Str) -> FolderId {
 // Returns the folder that a path's last name is in or would be in, and that name. Returns none for
 // the root.
 pub inline fn Tree.parent_and_name(edit self, path: Str) -> (FolderId, Str)? {
-  if paths.parent_and_name(path) is some((above, name)) and @recall(above) is some(parent) {
-    return (parent, name)
-  }
+  if @recall_parent(path) is some(recalled) { return recalled }
 
   names = paths.names_in(path)
   name = try names.last()
@@ -108,9 +123,7 @@ pub inline fn Tree.child(edit self, parent: FolderId, name: Str) -> Target {
 
 // Returns which of a folder's pages a name belongs in.
 inline fn Tree.page_position(self, folder: FolderId, name: [u8]) -> Size {
-  @folders.at(folder)
-    .later_pages()
-    .partition_point(page => not name.less(@pages.at(page).lowest_name))
+  @folders.at(folder).later_pages().partition_point(page => not @pages.at(page).starts_after(name))
 }
 
 inline fn Tree.locate(edit self, folder: FolderId, name: Str) -> Spot {
@@ -185,7 +198,8 @@ fn Tree.split_page(edit self, page: PageId, entry: Entry, tag: Tag) -> PageId {
   position = @page_position(folder, entry.name)
   is_last = position == @folders.at(folder).later_pages().size
   @count_read(page)
-  (block, lowest_name) = @pages.at(page).block.split(entry, tag, is_last)
+  block = @pages.at(page).block.split(entry, tag, is_last)
+  lowest_name = Box.of(ShortText.of(block.entry_at(0).name_text()))
   @periods[page.number] = @pages.at(page).block.bounds.periods
   added = @add_page(Page { block, folder, lowest_name })
   @folders.add_page_after(folder, position, added)
