@@ -22,7 +22,7 @@ import ./bounds { Bounds }
 import ./contents { ContentsId }
 import ./disk { block_size }
 import ./hashing { quick_hash }
-import ./kinds { Kind, bit_of, other_kind }
+import ./kinds { Kind, other_kind }
 
 // An entry has to be well under half of a block, so that a full block can always be split in two.
 pub const max_name_size = 1024
@@ -83,12 +83,13 @@ inline fn Sieve.passes(self, slot: Slot) -> Bool {
 }
 
 pub type Block {
-  pub readonly bounds: Bounds = Bounds {},  // They're exact, apart from the periods.
+  pub readonly bounds: Bounds = Bounds {},  // They cover every entry.
   bytes: List<u8> = [],
   pub readonly count: u16 = 0,
   size_on_disk: u16 = 0,
   records_size: u16 = 0,  // This includes the gaps that removed records have left.
   has_gaps: Bool = false,
+  has_slack: Bool = false,  // Whether the bounds' ranges or kinds may be wider than they need be.
 }
 
 pub fn Block.new() -> Block { Block {} }
@@ -251,7 +252,7 @@ fn Block.close_gaps(edit self) {
   (@records_size, @has_gaps) = (u16(depth), false)
 }
 
-// Returns whether the bounds or the set of extensions may have shrunk.
+// Returns whether exact bounds, or the set of extensions, may now be smaller.
 pub fn Block.remove(edit self, index: Size) -> ignorable Bool {
   slot = @slot_at(index)
   details = @entry_in(slot).details
@@ -264,15 +265,12 @@ pub fn Block.remove(edit self, index: Size) -> ignorable Bool {
 
   @bytes.copy_items(slot_size * (index + 1), slot_size * index, slot_size * (@count - index))
   @has_gaps = true
-  if @bounds.sizes.ends_at(details.size) or @bounds.dates.ends_at(details.modified.micros()) {
-    @measure()
-  } else if not @has_kind(kind_in(slot)) {
-    @bounds.kinds &= ~bit_of(kind_in(slot))
-  } else {
-    return kind_in(slot) == other_kind
-  }
+  @has_slack = @has_slack
+    or @bounds.sizes.ends_at(details.size)
+    or @bounds.dates.ends_at(details.modified.micros())
+    or not @has_kind(kind_in(slot))
 
-  true
+  @has_slack or kind_in(slot) == other_kind
 }
 
 simd fn Block.has_kind(self, kind: Kind) -> Bool {
@@ -281,6 +279,11 @@ simd fn Block.has_kind(self, kind: Kind) -> Bool {
   }
 
   false
+}
+
+// Makes the bounds' ranges and kinds exact.
+pub inline fn Block.tighten(edit self) {
+  if replace(edit @has_slack, false) { @measure() }
 }
 
 fn Block.measure(edit self) {

@@ -1,4 +1,5 @@
 import ./bounds { Range }
+import ./kinds { bit_of }
 
 fn Block.put(edit self, name: Str, size: Size = 1, kind: Kind = 0) {
   @add(Entry { name, details: Details { size, modified: Moment.epoch() } }, tag_of(name, kind))
@@ -51,12 +52,14 @@ test "the room that removed entries leave is used again" {
   expect block.names() == ["999", "first"] and block.bytes.size == group_bytes
 }
 
-test "bounds shrink as entries are removed" {
+test "bounds can be tightened after entries are removed" {
   var block = Block.new()
   for size in 1..=4 { block.put("{size}", size, size % 3) }
   block.remove(3)
+  block.tighten()
   expect block.bounds.sizes == Range { low: 1, high: 3 } and block.bounds.kinds == 0b111
   block.remove(1)
+  block.tighten()
   expect block.bounds.sizes == Range { low: 1, high: 3 } and block.bounds.kinds == 0b011
 }
 

@@ -393,6 +393,7 @@ fn Regions.rebuild(edit self, edit tree: Tree, id: RegionId) {
   for page in region.pages { tree.pages.prefetch(page) }
   region.summary = Summary.new()
   for page in region.pages {
+    tree.tighten(page)
     region.summary.add_block(tree.pages.at(page).block, tree.kinds)
   }
 }

@@ -1,8 +1,8 @@
 // Text that's held in place if it's short and ASCII, which saves an allocation, and a fetch from
 // memory each time that it's read.
 
-// This makes a Folder 64 bytes, which is a line of the processor's cache.
-const capacity = 38
+// With the size, this makes five words.
+const capacity = 39
 
 type InPlace { bytes: [Ascii; capacity], size: u8 } where size <= capacity
 

@@ -214,6 +214,8 @@ pub inline fn Tree.remove_entry(edit self, spot: Spot) -> Bool {
   @pages.at(spot.page).block.remove(spot.index)
 }
 
+pub inline fn Tree.tighten(edit self, page: PageId) { @pages.at(page).block.tighten() }
+
 // Whether a page is empty, and its folder has another.
 pub fn Tree.is_spare(self, id: PageId) -> Bool {
   page = @pages.at(id)
