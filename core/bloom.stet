@@ -19,26 +19,34 @@ pub const bits_per_key = 5
 pub type Bit = Int where 0 <= it < 32 * name_words
 
 // Every filter of a kind has the same size, so a search works out a key's bits just once.
-pub type Key { pub readonly bits: [Bit; bits_per_key] }
+// This is a key for filters of n words.
+pub type Key<n> { pub readonly bits: [Bit; bits_per_key] } where every bit in bits { bit < 32 * n }
 
-pub inline fn Key.shares_a_bit(self, other: Key) -> Bool { @bits.any(bit => other.bits.has(bit)) }
+pub type ExtensionKey = Key<extension_words>
+pub type NameKey = Key<name_words>
 
-inline fn spread(hash: u64, words: Int) -> Key {
-  require 0 < words <= name_words
+pub inline fn Key.shares_a_bit(self, other: Key<n>) -> Bool {
+  @bits.any(bit => other.bits.has(bit))
+}
+
+inline fn spread<n>(hash: u64) -> Key<n> {
+  require 0 < n <= name_words
 
   var bits = [Bit(0); bits_per_key], state = hash
-  for edit bit in bits { bit = Int(splitmix.next(edit state) % u64(32 * words)) }
+  for edit bit in bits { bit = Int(splitmix.next(edit state) % u64(32 * n)) }
   Key { bits }
 }
 
 pub inline fn name_hash(name: [u8]) -> u64 { xxh.xxh64(name) }
 
-pub inline fn key_of_hash(hash: u64) -> Key { spread(hash, name_words) }
+pub inline fn key_of_hash(hash: u64) -> NameKey { spread<name_words>(hash) }
 
-pub fn name_key(name: [u8]) -> Key { key_of_hash(name_hash(name)) }
+pub fn name_key(name: [u8]) -> NameKey { key_of_hash(name_hash(name)) }
 
 // Returns the key for what follows the last dot, or for all of the bytes if there's no dot.
-pub fn extension_key(bytes: [u8]) -> Key { spread(packed_extension(bytes), extension_words) }
+pub fn extension_key(bytes: [u8]) -> ExtensionKey {
+  spread<extension_words>(packed_extension(bytes))
+}
 
 // Keeps the extension's last eight bytes, in lower case.
 fn packed_extension(bytes: [u8]) -> u64 {
@@ -86,21 +94,27 @@ pub data Filter<n> { words: [u32; n] = [0; n] }
 pub type ExtensionFilter = Filter<extension_words>
 pub type NameFilter = Filter<name_words>
 
-fn Filter.has_bit(self, bit: Bit) -> Bool { (@words[bit / 32] & mask_of(bit)) != 0 }
+fn Filter.has_bit(self, bit: Bit) -> Bool {
+  require bit < 32 * n
+
+  (@words[bit / 32] & mask_of(bit)) != 0
+}
 
 fn Filter.set_bit(edit self, bit: Bit) {
-  claim every other: Bit {
+  require bit < 32 * n
+
+  claim every other in 0..32 * n {
     @has_bit(other) == (other == bit or (old self).has_bit(other))
   }
 
   @words[bit / 32] |= mask_of(bit)
 }
 
-pub fn Filter.may_have(self, key: Key) -> Bool { key.bits.all(bit => @has_bit(bit)) }
+pub fn Filter.may_have(self, key: Key<n>) -> Bool { key.bits.all(bit => @has_bit(bit)) }
 
-pub fn Filter.add(edit self, key: Key) {
+pub fn Filter.add(edit self, key: Key<n>) {
   claim @may_have(key)
-  claim every other: Key {
+  claim every other: Key<n> {
     if (old self).may_have(other) { @may_have(other) }
   }
 
@@ -108,7 +122,7 @@ pub fn Filter.add(edit self, key: Key) {
 }
 
 pub fn Filter.add_all(edit self, other: Filter<n>) {
-  claim every key: Key {
+  claim every key: Key<n> {
     if (old self).may_have(key) or other.may_have(key) { @may_have(key) }
   }
 

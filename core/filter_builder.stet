@@ -92,7 +92,7 @@ inline fn FilterBuilder.hash_at(self, lane: Int) -> u64 {
 // Vectors can't divide. A filter has 29 * 256 bits, and 2^28 leaves 1 when it's divided by 29, so
 // adding two halves leaves a number that's small enough to divide by multiplying.
 inline fn bit_for(random: u64) -> u64 {
-  tested claim result == random % (32 * name_words)
+  claim result == random % (32 * name_words)
 
   folded = ((random >> 8) & ((1 << 28) - 1)) + (random >> 36)
   ((folded -% 29 * ((folded * 592_409_283) >> 34)) <<% 8) | (random & 255)

@@ -1,5 +1,5 @@
 // Numbers the first few dozen extensions that files have, so that a set of them fits in a word.
-import ./bloom { Key, extension_key }
+import ./bloom { ExtensionKey, extension_key }
 
 // Two names have the same kind if their extensions differ only in ASCII case.
 pub type Kind = Int where 0 <= it < 64
@@ -37,8 +37,8 @@ inline fn ending_of(name: [u8]) -> u64 {
 pub type Kinds {
   count: Kind = 1,
   endings: [u64; 64] = [0; 64],
-  keys: List<Key> = [],         // From kind 1 on.
-  table: [u8; 256] = [0; 256],  // Kinds by the hash of their endings. A vacant place has 0.
+  keys: List<ExtensionKey> = [],  // From kind 1 on.
+  table: [u8; 256] = [0; 256],    // Kinds by the hash of their endings. A vacant place has 0.
 }
 
 pub fn Kinds.new() -> Kinds { Kinds {} }
@@ -74,4 +74,4 @@ pub fn Kinds.add(edit self, name: [u8]) -> Kind {
 }
 
 // Returns the key that every name of this kind has. It has to be a kind that `add` numbered.
-pub fn Kinds.key_of(self, kind: Kind) -> Key { @keys[kind - 1] }
+pub fn Kinds.key_of(self, kind: Kind) -> ExtensionKey { @keys[kind - 1] }

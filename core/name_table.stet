@@ -1,7 +1,7 @@
 // Every region's filter of names, side by side. Each filter is a column, and each row has the same
 // word of them all, so a search for a name reads three rows, and not a little of every filter.
 import masks
-import ./bloom { Bit, Key, NameFilter, mask_of, name_words }
+import ./bloom { Bit, NameKey, NameFilter, mask_of, name_words }
 
 // Columns are tested this many at a time, and a row is always a whole number of such groups.
 const group_size = 16
@@ -39,16 +39,16 @@ pub fn NameTable.put(edit self, column: Column, filter: NameFilter) {
   for at, edit row in @rows { row[column] = filter.words[at] }
 }
 
-pub fn NameTable.add(edit self, column: Column, key: Key) {
+pub fn NameTable.add(edit self, column: Column, key: NameKey) {
   for bit in key.bits { @rows[bit / 32][column] |= mask_of(bit) }
 }
 
-pub inline fn NameTable.may_have(self, column: Column, key: Key) -> Bool {
+pub inline fn NameTable.may_have(self, column: Column, key: NameKey) -> Bool {
   key.bits.all(bit => has(@rows[bit / 32][column], bit))
 }
 
 // Returns every column that may have the key. There has to be a filter in the table.
-pub simd fn NameTable.columns_with(self, key: Key) -> List<Column> {
+pub simd fn NameTable.columns_with(self, key: NameKey) -> List<Column> {
   [a, b, c, d, e] = key.bits
   (row_a, row_b, row_c) = (@rows[a / 32][..], @rows[b / 32][..], @rows[c / 32][..])
   (row_d, row_e) = (@rows[d / 32][..], @rows[e / 32][..])

@@ -4,7 +4,7 @@
 // Most rebuilds change no search's answer, so a rebuild only notes which names to forget. The
 // filter catches up when one of those might make a search open the region for nothing. So searches
 // open and skip just the regions that they would if every rebuild did its hashing at once.
-import ./bloom { Key, NameFilter, key_of_hash, name_hash, name_key }
+import ./bloom { NameKey, NameFilter, key_of_hash, name_hash, name_key }
 import ./filter_builder { FilterBuilder }
 import ./name_table { Column, NameTable }
 import ./tree { PageId, Tree }
@@ -52,7 +52,7 @@ pub inline fn Names.rebuild(edit self) {
 }
 
 // Whether the column might have this key only because of names that should be forgotten.
-pub fn Names.is_in_doubt(self, key: Key) -> Bool {
+pub fn Names.is_in_doubt(self, key: NameKey) -> Bool {
   @state is :loose or @departed[..@forgotten].any(hash => key_of_hash(hash).shares_a_bit(key))
 }
 

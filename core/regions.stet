@@ -2,7 +2,7 @@
 //
 // If all of the pages are laid out in tree order, a region is one stretch of them. So is a folder
 // with all that's below it. That lets a region be part of one huge folder, or many small ones.
-import ./bloom { Key, NameFilter, name_key }
+import ./bloom { NameKey, NameFilter, name_key }
 import ./bounds { Bounds }
 import ./entries { Entry }
 import ./kinds { Kind }
@@ -401,12 +401,12 @@ fn Regions.rebuild(edit self, edit tree: Tree, id: RegionId) {
 // Returns those of the candidates that are vague and have wasted at least `min_waste` reads, with
 // the worst first.
 fn Regions.rebuilding_order(self, candidates: [RegionId], min_waste: Int) -> List<RegionId> {
-  tested claim every id in result { candidates.has(id) and @by_id.at(id).is_due(min_waste) }
-  tested claim every id in candidates {
+  claim every id in result { candidates.has(id) and @by_id.at(id).is_due(min_waste) }
+  claim every id in candidates {
     if @by_id.at(id).is_due(min_waste) { result.has(id) }
   }
 
-  tested claim every i in 0..result.size {
+  claim every i in 0..result.size {
     every j in 0..i {
       @by_id.at(result[j]).wasted_reads >= @by_id.at(result[i]).wasted_reads
     }
@@ -488,7 +488,7 @@ fn Regions.regions_with_name(
   tree: Tree,
   from: Size,
   to: Size,
-  key: Key,
+  key: NameKey,
 ) -> List<RegionId> {
   if @has_unbuilt {
     @name_table.widen(@roster.size)
@@ -514,7 +514,7 @@ fn Regions.regions_with_name(
 }
 
 // Whether a region's filter has a name that its column seemed to have.
-fn Regions.confirms_name(edit self, tree: Tree, id: RegionId, key: Key) -> Bool {
+fn Regions.confirms_name(edit self, tree: Tree, id: RegionId, key: NameKey) -> Bool {
   if @by_id.at(id).names.is_in_doubt(key) { @catch_up(tree, id) }
   @name_table.may_have(id.number, key)
 }

@@ -1,5 +1,5 @@
 // What's known about a region's files without reading them, apart from its filter of names.
-import ./bloom { ExtensionFilter, Key, extension_key }
+import ./bloom { ExtensionFilter, ExtensionKey, extension_key }
 import ./bounds { Bounds }
 import ./entries { Block, Entry, kind_in }
 import ./kinds { Kind, Kinds, bit_of, no_extension, other_kind }
@@ -28,12 +28,26 @@ pub spec fn Summary.covers(self, file: Entry) -> Bool {
     and (not file.name.has('.') or @extensions.may_have(extension_key(file.name)))
 }
 
+inline fn Summary.has_key_of(self, kind: Kind) -> Bool {
+  (@bounds.kinds & numbered_kinds & bit_of(kind)) != 0
+}
+
 pub inline fn Summary.add(edit self, file: Entry, kind: Kind) {
-  if (@bounds.kinds & numbered_kinds & bit_of(kind)) == 0 { @add_extension(file.name) }
+  // It trusts that a kind which it has seen stands for a key that it has.
+  claim if not (old self).has_key_of(kind)
+      or (old self).extensions.may_have(extension_key(file.name)) {
+    @covers(file)
+  }
+
+  claim every other: Entry {
+    if (old self).covers(other) { @covers(other) }
+  }
+
+  if not @has_key_of(kind) { @add_extension(file.name) }
   @bounds.add(file.details.size, file.details.modified, kind)
 }
 
-fn Summary.add_extension(edit self, name: [u8]) {
+inline fn Summary.add_extension(edit self, name: [u8]) {
   if name.has('.') { @extensions.add(extension_key(name)) }
 }
 
@@ -63,7 +77,7 @@ pub fn Summary.add_all(edit self, other: Summary) {
 }
 
 // A query with its hashing done, so that it's quick to try on many summaries.
-pub type Probe { bounds: Bounds, extensions: List<Key>? }
+pub type Probe { bounds: Bounds, extensions: List<ExtensionKey>? }
 
 // A summary that has one of `kinds` is let through without a look at its filter.
 pub fn Probe.of(query: Query, kinds: u64) -> Probe {
