@@ -69,6 +69,7 @@ fn filed_by_company(count: Int) {
     "  {usage.used_bytes >> 20} MiB of folders, {usage.summary_bytes >> 10} KiB of summaries"
   )
   compare(edit fs, "large spring spreadsheets", large_spring_spreadsheets, 12)
+  compare(edit fs, "a first name", Query { name: document_name(count / 3) }, 1)
   compare(edit fs, "one name", Query { name: document_name(count / 2) }, 1)
   compare(edit fs, "a kind that's absent", Query { extensions: ["pptx"] }, 0)
 
@@ -123,7 +124,23 @@ fn in_awkward_trees(count: Int) {
   timed("Removing them", () => fs.remove_folder("/wide"))
 }
 
+fn in_tiny_file_systems(count: Int) {
+  var found = 0
+  timed("{count} file systems of three files", () => {
+    for _ in 0..count {
+      var fs = FileSystem.new(1 << 20)
+      fs.make_folders("/inbox")
+      for name in ["a.txt", "b.csv", "c.pdf"] { fs.write("/inbox/{name}", name, start_of_2017) }
+      found += fs.search(Query { extensions: ["csv"] }).files.size
+      found += fs.search(Query { name: "c.pdf" }).files.size
+    }
+  })
+
+  check(found == 2 * count, "one file from each search")
+}
+
 fn main() {
+  in_tiny_file_systems(100_000)
   filed_by_company(documents)
   in_one_folder(documents, 1 << 40, 1)
   in_one_folder(documents, 100 * documents, 6)  // Here the summaries run out of room.

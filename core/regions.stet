@@ -2,14 +2,14 @@
 //
 // If all of the pages are laid out in tree order, a region is one stretch of them. So is a folder
 // with all that's below it. That lets a region be part of one huge folder, or many small ones.
-import ./bloom { NameKey, NameFilter, name_key }
+import ./bloom { NameFilter, NameKey, name_key }
 import ./bounds { Bounds }
 import ./entries { Entry }
+import ./filtering { Filter }
+import ./folders { FolderId, root }
 import ./kinds { Kind }
 import ./name_table { NameTable }
 import ./names { Names }
-import ./filtering { Filter }
-import ./folders { FolderId, root }
 import ./query { Found, Query }
 import ./slab { Id, Slab }
 import ./summary { Probe, Summary, summary_size }

@@ -84,6 +84,8 @@ type Caller {
   extension_count: Int,
   long_name_chance: F64,
   folder_chance: F64,
+  name_search_chance: F64,  // Filters of names are built late if it's low.
+  doomed: List<Text> = [],  // Files to remove one after another.
   folders: List<Text> = [""],
   files: List<Text> = ["/absent"],
   clock: Moment = Moment.epoch(),
@@ -139,7 +141,7 @@ fn Caller.query(edit self) -> Query {
     query.under = if @rng.chance(0.9) { @folder() } else { @anything() }
   }
 
-  if @rng.chance(0.6) {
+  if @rng.chance(@name_search_chance) {
     query.name = if @rng.chance(0.7) { @file().cut_last('/').1 } else { @name() }
   }
 
@@ -155,6 +157,9 @@ fn Caller.query(edit self) -> Query {
 }
 
 fn Caller.call(edit self) -> Call {
+  if @rng.chance(0.0005) { @doomed = copy @files.last_items(@rng.below(1500)) }
+  if @doomed.pop() is some(file) { return :remove(file) }
+
   @clock += 24h * @rng.below(2)
   if @rng.chance(@folder_chance) {
     return match @rng.below(20) {
@@ -215,6 +220,7 @@ pub fn run(seed: Int, steps: Int) {
     extension_count: one_of(edit rng, [2, 40, 1000]),
     long_name_chance: one_of(edit rng, [0.0, 0.02, 0.5]),
     folder_chance: one_of(edit rng, [0.002, 0.03, 0.2]),
+    name_search_chance: one_of(edit rng, [0.6, 0.6, 0.02]),
     rng,
   }
 

@@ -1,4 +1,4 @@
-import skipfs { FileSystem, Options, Query }
+import skipfs { FileSystem, Options, Query, block_size }
 import ./archive { archive, day, on_day }
 
 const by_hand = Options { region_capacity: 100, rebuild_after: none }
@@ -73,4 +73,32 @@ test "a region's wasted reads are still on its record after a folder leaves it" 
   folder = each("/days/03", "/days/04", "/days/04/empty", "/days/05")
   if each(true, false) { fs.remove_folder(folder) } else { fs.move(folder, "/elsewhere") }
   expect fs.region_reports().sum(region => region.wasted_reads) == 20
+}
+
+test "a region allows for every name that has left it, however many, until it's rebuilt" {
+  var fs = archive(by_hand)
+  if each(true, false) { expect not is_skipped(edit fs, 4) }
+  for number in 0..300 {
+    fs.write_placeholder("/days/04/draft-{number}", 1, day(4))
+    fs.remove("/days/04/draft-{number}")
+  }
+
+  query = Query { name: "draft-{each(0, 150, 299)}" }
+  expect fs.search(query).regions_opened == 1 and not is_skipped(edit fs, 4)
+  fs.rebuild()
+  expect fs.search(query).regions_opened == 0 and not is_skipped(edit fs, 4)
+}
+
+test "a region still allows for a name that has left it after it's joined to another" {
+  // There's room for four summaries, so the last folders' splits make the first ones join.
+  var fs = FileSystem.new(100 * block_size, Options { region_capacity: 20, rebuild_after: none })
+  for number in 0..40 {
+    folder = "/{number.zero_pad(2)}"
+    fs.make_folders(folder)
+    for file in 0..10 { fs.write_placeholder("{folder}/{number}-{file}", 1, day(0)) }
+    if number == 3 { fs.remove("/01/1-0") }
+  }
+
+  expect fs.region_reports()[0].blocks > 4
+  expect fs.search(Query { name: "1-0" }).regions_opened == 1
 }
