@@ -10,48 +10,55 @@ pub type Column = u32
 
 inline fn has(word: u32, bit: Bit) -> Bool { (word & mask_of(bit)) != 0 }
 
-// It has no rows until a filter is stored.
-pub type NameTable { rows: List<List<u32>> = [] }
+// The rows come one after another, and have no columns until a filter is stored.
+pub type NameTable { words: List<u32> = [], width: Size = 0 }
 
 pub fn NameTable.new() -> NameTable { NameTable {} }
 
+inline fn NameTable.row_of(self, bit: Bit) -> edit [u32] { @words[bit / 32 * @width..][..@width] }
+
 // Makes room for at least this many columns.
 pub fn NameTable.widen(edit self, columns: Size) {
-  @rows.grow_to(name_words, [])
-  width = @rows[0].size
-  if columns <= width { return }
+  if columns <= @width { return }
 
-  wider = (columns + columns / 8).round_up(group_size)
-  for edit row in @rows {
-    row.reserve_exact(wider - width)
-    row.grow_to(wider, 0)
+  // With an odd number of groups, a column's words don't compete for the same places in a cache.
+  width = ((columns + columns / 16).ceil_div(group_size) | 1) * group_size
+  @words.reserve_exact(name_words * (width - @width))
+  @words.grow_to(name_words * width, 0)
+  if @width > 0 {
+    for row in reverse 0..name_words {
+      @words.copy_items(row * @width, row * width, @width)
+      @words[row * width..][@width..width].fill(0)
+    }
   }
+
+  @width = width
 }
 
 pub fn NameTable.filter_at(self, column: Column) -> NameFilter {
   var filter = NameFilter {}
-  for at, row in @rows { filter.words[at] = row[column] }
+  for row in 0..name_words { filter.words[row] = @words[row * @width + column] }
   filter
 }
 
 pub fn NameTable.put(edit self, column: Column, filter: NameFilter) {
   @widen(Int(column) + 1)
-  for at, edit row in @rows { row[column] = filter.words[at] }
+  for row in 0..name_words { @words[row * @width + column] = filter.words[row] }
 }
 
 pub fn NameTable.add(edit self, column: Column, key: NameKey) {
-  for bit in key.bits { @rows[bit / 32][column] |= mask_of(bit) }
+  for bit in key.bits { @row_of(bit)[column] |= mask_of(bit) }
 }
 
 pub inline fn NameTable.may_have(self, column: Column, key: NameKey) -> Bool {
-  key.bits.all(bit => has(@rows[bit / 32][column], bit))
+  key.bits.all(bit => has(@row_of(bit)[column], bit))
 }
 
-// Returns every column that may have the key. There has to be a filter in the table.
+// Returns every column that may have the key.
 pub simd fn NameTable.columns_with(self, key: NameKey) -> List<Column> {
   [a, b, c, d, e] = key.bits
-  (row_a, row_b, row_c) = (@rows[a / 32][..], @rows[b / 32][..], @rows[c / 32][..])
-  (row_d, row_e) = (@rows[d / 32][..], @rows[e / 32][..])
+  (row_a, row_b, row_c) = (@row_of(a), @row_of(b), @row_of(c))
+  (row_d, row_e) = (@row_of(d), @row_of(e))
   var columns = List<Column>()
   for start in 0..row_a.size by 4 * group_size {
     var passed: u64 = 0
