@@ -3,6 +3,7 @@
 ## Open questions
 - **Which reads count as wasted?** SPEC.md doesn't say. Here they're the blocks that a search read in a region where it then found nothing. A region is only charged for them while its summary is vague, since rebuilding an exact summary would give the same summary again.
 - **How small is "a small share" of the disk?** Here it's 1%, unless the caller chooses another share.
+- **Does a rebuild have to do its work at once?** SPEC.md doesn't say. Here it counts its reads at once, and every later search skips what it would have, but names are hashed only when a search needs them.
 
 ## Rules that must always hold
 1. A search finds exactly the files that a full walk would, whatever was just written, deleted or moved.
@@ -11,6 +12,7 @@
 4. Rebuilding starts with the region that has caused the most wasted reads.
 5. A file reads back as it was written, wherever it has been moved since.
 6. A change that's refused changes nothing, even on a full disk.
+7. A shortcut changes no answer and no count. They're all the same as those of tests/plain, so a change to a rule is made there too.
 
 ## Other rules
 - Every path starts at the root, with or without a leading slash, and extra slashes are ignored. `.` and `..` are refused.
@@ -19,6 +21,7 @@
 - `write` and `move` don't make missing folders. A move onto its own path is refused, since that exists.
 - The caller gives each file's date, and a move doesn't change it.
 - Reading a placeholder fails, unless its size is 0.
+- A file takes 22 bytes and its name in its folder's block, and 4,092 bytes of its contents fit in a block.
 - Every folder takes at least one block. A block of a large folder is freed only once it's empty.
 - Moving a file can need a new block for its name, so a full disk may refuse it. Moving a folder needs none.
 - A split gives both parts exact summaries at once, and a folder's move does so for the pieces that it takes out of regions. Neither waits its turn by wasted reads.

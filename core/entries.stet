@@ -1,8 +1,8 @@
 // One block of a folder's entries.
 //
 // On the disk, an entry takes 22 bytes and its name, and that decides when a block is full. In
-// memory it's smaller. A block's bytes begin with a 32-bit slot for each entry, in no special
-// order:
+// memory it's smaller. A block's bytes begin with a 32-bit slot for each entry, in the order that
+// they were added:
 //
 //   bits  0..13  how far the entry's record is from the end of the bytes
 //        13..20  a hash of its name
@@ -237,7 +237,7 @@ fn Block.make_room(edit self, more: Int) {
   @bytes = bytes
 }
 
-// Slots stay in the order that their records were added, so each record only moves toward the end.
+// Slots are in the order of their records, so each record only moves toward the end.
 fn Block.close_gaps(edit self) {
   @prefetch_all()
   var depth = 0
