@@ -13,7 +13,7 @@
 @./core/bounds
 =periods_in#1a208fe9 d009f012 8192 24d780000001944980
 @./core/contents
-=blocks_for#a0123db5 cc51e421 1048576 cb1080cb1080cb1080baff801b7401a0d001dbd301000080
+=blocks_for#a0123db5 cc51e421 2097152 cb1080cb1080cb1080baff801b7401a0d001dbd301000080
 @./core/disk
 =Disk_count_reads#30537c8d ea0621ff 2097152 b2a980
 =Disk_free_blocks#cf45e0e7 b8fe6473 2097152 42c980
@@ -145,7 +145,7 @@
 =Tree_path_of#b504b90c 2bd54cc3 65536 5c3f80647980c93b80000101000180000001585b013e8080000065000080
 =Tree_reads_for#8899a0a9 c9d8694f 16384 0001801b74861aff86000080
 =Tree_release_contents#81137b9d 1e84201d 131072 10dd80412e73000180000080
-=Tree_replace_contents#736366c7 6ebfc118 1048576 10dd8010dd7300016600018010dd8010dd73585b663c098010dd80412e6600018010dd8000018006da73000080000001
+=Tree_replace_contents#736366c7 9d66316f 1048576 10dd8010dd7300016600018010dd8010dd73585b663c098010dd80412e660001804bf180000180ba8a73000080000001
 =Tree_require_no_file#5b8dd078 750d70f6 32768 af29800001800001610001801b7480317f01000301c93b01000101585b01000001000101fb2201377601000101fc2080f08061b32280bd2f80000180a7e30110dd80abc380000101000180e048015f7b01be76014ee301cad901000101c93b011b7480d50a80c93b6154c8613b6301df9861d7438090b401cb100100010100010110dd01cb10017cbf01000101cb1001cdcb01000001000001567d8010dd802a3201000080
 =Tree_require_room#e737b2ba 39d0faba 1048576 1216802a3201000080
 =Tree_steps_up_to_parent#f8d373a9 bdcb5639 65536 0001806e5782585b82000282cb1080b782800000016e578081eb80000001

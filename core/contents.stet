@@ -16,6 +16,8 @@ pub fn blocks_for(size: Size) -> Size { size.ceil_div(payload_size) }
 
 // Returns none if there are no bytes to store.
 pub inline fn Contents.store(edit self, edit disk: Disk, bytes: [u8]) -> ContentsId? {
+  require disk.free_blocks() >= blocks_for(bytes.size)
+
   if bytes.is_empty() { return none }
   disk.take_blocks(blocks_for(bytes.size))
   @by_id.add(copy bytes)
