@@ -1,44 +1,24 @@
 // Makes long runs of random changes to both the file system and a plain model of it.
 import random { Rng }
 import ./core/bloom { NameFilter, name_key }
+import ./core/bounds { Bounds }
+import ./core/kinds { other_kind }
 import ./core/summary { Summary }
-import ./tests/model { Change, Model, Stored }
+import ./tests/inputs { Variety, pick, random_file, random_name, random_query }
+import ./tests/model { Change, Model }
 
-const extensions: List<Text> = ["csv", "CSV", ".xlsx", "tar.gz", "gz", ""]
-
-// Files and folders draw on the same few names, so they often clash. Only four of the long ones fit
-// in a block, so pages are often split and emptied.
-fn random_name(edit rng: Rng) -> Text {
-  stem = rng.below(30).zero_pad(if rng.chance(0.5) { 900 } else { 1 })
-  if rng.chance(0.3) { stem } else { "{stem}.{pick(edit rng, extensions)}" }
-}
-
-fn pick(edit rng: Rng, choices: [Text]) -> Text { rng.choice(choices) else "/absent" }
-
-fn random_moment(edit rng: Rng) -> Moment { Moment.from_seconds(rng.below(40) - 20) }
-
-fn random_file(edit rng: Rng) -> Stored {
-  modified = random_moment(edit rng)
-  if rng.chance(0.7) {
-    return Stored { size: 1 + rng.below(40), modified, contents: none }
-  }
-
-  contents = "{rng.next()}".repeat(rng.below(3) * 170)
-  Stored { size: contents.size, modified, contents }
-}
-
-fn random_change(edit rng: Rng, model: Model) -> Change {
+fn random_change(edit rng: Rng, model: Model, variety: Variety) -> Change {
   folders = model.folders.keys()
   folder = pick(edit rng, folders)
   file = pick(edit rng, model.files.keys())
   parent = pick(edit rng, if rng.chance(0.5) { folders.first_items(2) } else { folders })
-  fresh = "{parent}/{random_name(edit rng)}"
+  fresh = "{parent}/{random_name(edit rng, variety)}"
   anything = pick(edit rng, [folder, file, fresh, "{file}/x", "{fresh}/x"])
   match rng.below(100) {
     0..=11 => :make_folders("{parent}/{rng.below(30)}")
     12..=14 => :make_folders(anything)
-    15..=54 => :write(fresh, random_file(edit rng))
-    55..=61 => :write(anything, random_file(edit rng))
+    15..=54 => :write(fresh, random_file(edit rng, variety))
+    55..=61 => :write(anything, random_file(edit rng, variety))
     62..=70 => :remove(file)
     71..=72 => :remove(anything)
     73..=75 => :remove_folder(if rng.chance(0.5) { folder } else { anything })
@@ -47,23 +27,6 @@ fn random_change(edit rng: Rng, model: Model) -> Change {
     95..=96 => :move(anything, fresh)
     else => :move(folder, anything)
   }
-}
-
-fn random_query(edit rng: Rng, model: Model) -> Query {
-  var query = Query {
-    under: if rng.chance(0.5) { "" } else { pick(edit rng, model.folders.keys()) },
-  }
-
-  if rng.chance(0.2) {
-    query.name = pick(edit rng, model.files.keys()).cut_last('/').1
-  }
-
-  if rng.chance(0.3) { query.extensions = rng.sample(extensions, rng.below(3)) }
-  if rng.chance(0.3) { query.min_size = rng.below(45) }
-  if rng.chance(0.3) { query.max_size = rng.below(45) }
-  if rng.chance(0.3) { query.changed_since = random_moment(edit rng) }
-  if rng.chance(0.3) { query.changed_before = random_moment(edit rng) }
-  query
 }
 
 fn attempt(edit fs: FileSystem, change: Change) -> Reason? {
@@ -104,7 +67,7 @@ fn check_search(edit fs: FileSystem, model: Model, query: Query) {
   found = fs.search(query)
   walked = fs.walk(query)
   expect found.files == walked.files and found.reads <= walked.reads
-  expect found.files.sorted_by(file => file.path) == model.search(query)
+  expect found.files == model.search(query)
 }
 
 fn check_rebuild(edit fs: FileSystem, max_regions: Size) {
@@ -141,7 +104,11 @@ fn check_regions(edit fs: FileSystem) {
     expect widened == region.summary and widened_names == names
     expect file_count == region.file_count and region.read_count == fs.tree.reads_for(region.pages)
     if region.is_vague { continue }
-    expect region.summary == exact and names == exact_names and region.wasted_reads == 0
+
+    // A rebuild may leave a period that no file has. It's never a reason to open a region.
+    expect Bounds { ..region.summary.bounds, periods: exact.bounds.periods } == exact.bounds
+    expect region.summary.extensions == exact.extensions
+    expect names == exact_names and region.wasted_reads == 0
   }
 }
 
@@ -158,11 +125,10 @@ fn check_contents(edit fs: FileSystem, model: Model) {
   expect fs.usage().used_bytes == block_size * (fs.tree.pages.size() + content_blocks)
 }
 
-fn run(seed: u32, blocks: Int, options: Options, steps: Int) {
-  var rng = random.new(seed), model = Model {}, fs = FileSystem.new(blocks * block_size, options)
+fn take_steps(edit fs: FileSystem, edit model: Model, edit rng: Rng, variety: Variety, steps: Int) {
   for step in 1..=steps {
-    check_change(edit fs, edit model, random_change(edit rng, model))
-    check_search(edit fs, model, random_query(edit rng, model))
+    check_change(edit fs, edit model, random_change(edit rng, model, variety))
+    check_search(edit fs, model, random_query(edit rng, model, variety))
     if step % 5 == 0 { check_regions(edit fs) }
     if step % 30 == 0 { check_rebuild(edit fs, rng.below(4)) }
   }
@@ -171,19 +137,45 @@ fn run(seed: u32, blocks: Int, options: Options, steps: Int) {
   check_contents(edit fs, model)
 }
 
+fn run(seed: u32, blocks: Int, options: Options, variety: Variety) {
+  var rng = random.new(seed), model = Model {}, fs = FileSystem.new(blocks * block_size, options)
+  take_steps(edit fs, edit model, edit rng, variety, 200)
+}
+
 type Capacity = Int where 0 <= it <= 120
 
 test "it agrees with the model on a roomy disk" (seed: u32, capacity: Capacity) {
   set_time_limit(120s)
-  run(seed, 1 << 20, Options { region_capacity: capacity, rebuild_after: 4 }, 200)
+  run(seed, 1 << 20, Options { region_capacity: capacity, rebuild_after: 4 }, each(Variety.all))
 }
 
 test "it agrees with the model when there's room for only a few summaries" (seed: u32) {
   set_time_limit(120s)
-  run(seed, 300, Options { region_capacity: 10, rebuild_after: none }, 200)
+  run(seed, 300, Options { region_capacity: 10, rebuild_after: none }, each(Variety.all))
 }
 
 test "it agrees with the model on a disk that fills up" (seed: u32) {
   set_time_limit(120s)
-  run(seed, 100, Options { region_capacity: 30, summary_percent: 80 }, 200)
+  run(seed, 100, Options { region_capacity: 30, summary_percent: 80 }, each(Variety.all))
+}
+
+// It starts with blocks of over 64 entries, over 64 regions, and more extensions than there are
+// kinds, each of which has code of its own.
+test "it agrees with the model on a crowded tree" (seed: u32) {
+  set_time_limit(120s)
+  var rng = random.new(seed), model = Model {}
+  var fs = FileSystem.new(1 << 32, Options { region_capacity: 12, rebuild_after: 2 })
+  for folder in 0..70 {
+    model.apply(:make_folders("/{folder}"))
+    fs.make_folders("/{folder}")
+    for number in 0..if folder == 0 { 300 } else { 3 } {
+      name = "{number}{random_name(edit rng, :wide).last_bytes(12)}"
+      check_change(edit fs, edit model, :write("/{folder}/{name}", random_file(edit rng, :wide)))
+    }
+  }
+
+  var kinds = copy fs.tree.kinds
+  expect fs.regions.order.size > 64 and kinds.add("a.late") == other_kind
+  expect fs.tree.pages_under(root).any(page => fs.tree.pages.at(page).block.count > 64)
+  take_steps(edit fs, edit model, edit rng, :wide, 60)
 }

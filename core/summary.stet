@@ -12,7 +12,9 @@ pub const summary_size = 32 + bloom.filter_size
 // save work, and the filter has the key of each of those kinds.
 pub type Summary {
   pub readonly bounds: Bounds = Bounds {},
-  extensions: Box<ExtensionFilter> = Box.of(ExtensionFilter {}),  // Most searches never look at it.
+
+  // It's in a box because most searches never look at it.
+  pub readonly extensions: Box<ExtensionFilter> = Box.of(ExtensionFilter {}),
 }
 
 // Returns the summary of no files.

@@ -69,7 +69,12 @@ pub fn Model.apply(edit self, change: Change) {
   }
 }
 
-// Returns the matching files, in the order of their paths.
+// A folder's own files come first, and then each of its subfolders', all in the order of names.
+fn place_in_walk(path: Str) -> (List<Text>, Text) {
+  (parent_of(path).split('/').map(name => "{name}"), path)
+}
+
+// Returns the matching files, in the order of a walk.
 pub fn Model.search(self, query: Query) -> List<File> {
   var found = List<File>()
   for path, file in @files {
@@ -86,5 +91,5 @@ pub fn Model.search(self, query: Query) -> List<File> {
     found.push(File { path, size: file.size, modified: file.modified })
   }
 
-  found.sorted_by(file => file.path)
+  found.sorted_by(file => place_in_walk(file.path))
 }
