@@ -21,10 +21,32 @@ pub inline fn Range.overlaps(self, other: Range) -> Bool {
 // stretches a range of dates over years, but adds only one period.
 inline fn period_of(micros: Int) -> Int { micros >> 42 }
 
+pub spec fn has_period(periods: u64, date: Moment) -> Bool {
+  has_bit(periods, period_of(date.micros()) & 63)
+}
+
 pub fn periods_in(dates: Range) -> u64 {
+  claim every date: Moment {
+    if dates.has(date.micros()) { has_period(result, date) }
+  }
+
   (first, last) = (period_of(dates.low), period_of(dates.high))
   if last < first { return 0 }
-  (u64.max_value() >> (63 - min(last - first, 63))).rotate_left(first & 63)
+
+  prove every period in first..=last {
+    ((period & 63) - (first & 63) + 64) % 64 <= min(last - first, 63)
+  }
+
+  run_of_bits(first & 63, min(last - first, 63))
+}
+
+// Sets the bit at `start` and the `more` after it, going round at the end.
+inline fn run_of_bits(start: Int, more: Int) -> u64 {
+  require 0 <= start < 64, 0 <= more < 64
+
+  claim every bit in 0..64 { has_bit(result, bit) == ((bit - start + 64) % 64 <= more) } by bits
+
+  (u64.max_value() >> (63 - more)).rotate_left(start)
 }
 
 // Dates are in microseconds since 1970.
@@ -35,7 +57,30 @@ pub data Bounds {
   periods: u64 = 0,
 }
 
+// Whether a file with this size, date and kind is within the bounds.
+pub spec fn Bounds.has(self, size: Int, modified: Moment, kind: Kind) -> Bool {
+  @sizes.has(size)
+    and @dates.has(modified.micros())
+    and has_bit(@kinds, kind)
+    and has_period(@periods, modified)
+}
+
+pub spec fn Bounds.includes(self, other: Bounds) -> Bool {
+  every size: Int {
+    every modified: Moment {
+      every kind: Kind {
+        if other.has(size, modified, kind) { @has(size, modified, kind) }
+      }
+    }
+  }
+}
+
 pub inline fn Bounds.add(edit self, size: Int, modified: Moment, kind: Kind) {
+  claim @has(size, modified, kind) and @includes(old self)
+  claim every other: Kind {
+    has_bit(@kinds, other) == (other == kind or has_bit(old @kinds, other))
+  }
+
   @sizes.widen(size, size)
   @dates.widen(modified.micros(), modified.micros())
   @kinds |= bit_of(kind)
@@ -43,6 +88,11 @@ pub inline fn Bounds.add(edit self, size: Int, modified: Moment, kind: Kind) {
 }
 
 pub inline fn Bounds.add_all(edit self, other: Bounds) {
+  claim @includes(old self) and @includes(other)
+  claim every kind: Kind {
+    has_bit(@kinds, kind) == (has_bit(old @kinds, kind) or has_bit(other.kinds, kind))
+  }
+
   @sizes.widen(other.sizes.low, other.sizes.high)
   @dates.widen(other.dates.low, other.dates.high)
   @kinds |= other.kinds
@@ -55,5 +105,13 @@ pub inline fn Bounds.ranges_overlap(self, other: Bounds) -> Bool {
 
 // Whether a file could be within both.
 pub inline fn Bounds.overlaps(self, other: Bounds) -> Bool {
+  claim every size: Int {
+    every modified: Moment {
+      every kind: Kind {
+        if @has(size, modified, kind) and other.has(size, modified, kind) { result }
+      }
+    }
+  }
+
   @ranges_overlap(other) & ((@kinds & other.kinds) != 0) & ((@periods & other.periods) != 0)
 }

@@ -1,5 +1,7 @@
 // Numbers the first few dozen extensions that files have, so that a set of them fits in a word.
 import ./bloom { ExtensionKey, extension_key }
+import ./endings { ending_of }
+import ./query { has_extension }
 
 // Two names have the same kind if their extensions differ only in ASCII case.
 pub type Kind = Int where 0 <= it < 64
@@ -12,45 +14,96 @@ pub const other_kind: Kind = 63
 
 pub inline fn bit_of(kind: Kind) -> u64 { u64(1) << kind }
 
-const each_byte: u64 = 0x0101_0101_0101_0101
-const low_bits: u64 = 0x7f *% each_byte
-
-// Returns a name's last dot and what follows it, in lower case and in the top bytes of a word. If
-// there's no dot in its last eight bytes, this returns 0.
-inline fn ending_of(name: [u8]) -> u64 {
-  word = if name.size >= 8 {
-    name.load_le64(name.size - 8)
-  } else {
-    name.load_le64_padded() <<% (8 * (8 - max(name.size, 1)))
-  }
-
-  // Each of these has the top bit of the bytes that it names.
-  undotted = word ^ (u64('.') * each_byte)
-  dots = ~(((undotted & low_bits) +% low_bits) | undotted | low_bits)
-  from_a = (word & low_bits) +% (0x80 - u64('A')) * each_byte
-  after_z = (word & low_bits) +% (0x7f - u64('Z')) * each_byte
-  capitals = from_a & ~(after_z | word | low_bits)
-  if dots == 0 { return 0 }
-  (word | (capitals >> 2)) & (u64.max_value() <<% (dots.bit_width() - 8))
-}
+pub spec fn is_numbered(kind: Kind) -> Bool { kind != no_extension and kind != other_kind }
 
 pub type Kinds {
   count: Kind = 1,
   endings: [u64; 64] = [0; 64],
-  keys: List<ExtensionKey> = [],  // From kind 1 on.
-  table: [u8; 256] = [0; 256],    // Kinds by the hash of their endings. A vacant place has 0.
+  pub readonly keys: List<ExtensionKey> = [],  // From kind 1 on.
+  table: [u8; 256] = [0; 256],  // Kinds by the hash of their endings. A vacant place has 0.
+}
+  claim @keys.size == @count - 1 and every at in 0..256 { @table[at] < @count }
+  claim every kind in 1..@count { is_in_table(@table, @endings, kind) }
+  claim every kind in 1..@count { is_key_of(@keys[kind - 1], @endings[kind]) }
+
+spec fn is_key_of(key: ExtensionKey, ending: u64) -> Bool {
+  opaque
+  ending != 0 and every name: [u8] {
+    if ending_of(name) == ending { name.has('.') and extension_key(name) == key }
+  }
+}
+
+inline fn first_place(ending: u64) -> u8 {
+  u8(((ending ^ (ending >> 32)) *% 0x9e37_79b9_7f4a_7c15) >> 56)
+}
+
+// Whether a look for this ending gets as far as `place`.
+spec fn reaches(table: [u8; 256], endings: [u64; 64], ending: u64, place: Int) -> Bool {
+  first = first_place(ending)
+  every at in 0..256 {
+    if (if first <= place { first <= at < place } else { at >= first or at < place }) {
+      0 < table[at] < 64 and endings[table[at]] != ending
+    }
+  }
+}
+
+spec fn is_in_table(table: [u8; 256], endings: [u64; 64], kind: Int) -> Bool {
+  0 <= kind < 64 and any place in 0..256 {
+    table[place] == kind and reaches(table, endings, endings[kind], place)
+  }
 }
 
 pub fn Kinds.new() -> Kinds { Kinds {} }
 
+// Whether this is the name's kind for now.
+pub spec fn Kinds.gives(self, name: [u8], kind: Kind) -> Bool {
+  opaque
+  ending = ending_of(name)
+  if ending == 0 {
+    return kind == if name.has('.') { other_kind } else { no_extension }
+  }
+
+  if kind == other_kind {
+    return every other in 1..@count { @endings[other] != ending }
+  }
+
+  1 <= kind < @count and @endings[kind] == ending
+}
+
+// Whether this is the name's kind for good.
+pub spec fn Kinds.has_settled(self, name: [u8], kind: Kind) -> Bool {
+  @gives(name, kind) and (kind != other_kind or ending_of(name) == 0 or @count == other_kind)
+}
+
+pub spec fn Kinds.follows(self, earlier: Kinds) -> Bool {
+  earlier.keys.is_prefix_of(@keys) and every name: [u8] {
+    every kind: Kind {
+      if earlier.has_settled(name, kind) { @has_settled(name, kind) }
+    }
+  }
+}
+
 // Returns where an ending is or belongs in the table, which is never over a quarter full.
 inline fn Kinds.place_of(self, ending: u64) -> u8 {
-  var at = u8(((ending ^ (ending >> 32)) *% 0x9e37_79b9_7f4a_7c15) >> 56)
-  while @table[at] != 0 and @endings[@table[at]] != ending { at +%= 1 }
+  claim @table[result] == 0 or @endings[@table[result]] == ending
+  claim reaches(@table, @endings, ending, result)
+  claim every kind in 1..@count {
+    if @endings[kind] == ending { @table[result] == kind }
+  }
+
+  var at = first_place(ending)
+  while @table[at] != 0 and @endings[@table[at]] != ending {
+    invariant reaches(@table, @endings, ending, at)
+
+    at +%= 1
+  }
+
   at
 }
 
 pub inline fn Kinds.kind_of(self, name: [u8]) -> Kind {
+  claim every kind: Kind { @gives(name, kind) == (kind == result) }
+
   ending = ending_of(name)
   if ending == 0 {
     return if name.has('.') { other_kind } else { no_extension }
@@ -62,8 +115,20 @@ pub inline fn Kinds.kind_of(self, name: [u8]) -> Kind {
 
 // Like `kind_of`, but numbers a new extension if it can. A name's kind never changes after this.
 pub fn Kinds.add(edit self, name: [u8]) -> Kind {
+  claim @has_settled(name, result) and @follows(old self)
+
   ending = ending_of(name)
   if ending != 0 and @count < other_kind and @table[@place_of(ending)] == 0 {
+    prove is_key_of(extension_key(name), ending) by {
+      prove every other: [u8] {
+        if ending_of(other) == ending {
+          other.has('.') and extension_key(other) == extension_key(name)
+        }
+      } by {
+        endings.same_ending_same_key(other, name)
+      }
+    }
+
     @table[@place_of(ending)] = u8(@count)
     @endings[@count] = ending
     @keys.push(extension_key(name))
@@ -75,3 +140,34 @@ pub fn Kinds.add(edit self, name: [u8]) -> Kind {
 
 // Returns the key that every name of this kind has. It has to be a kind that `add` numbered.
 pub fn Kinds.key_of(self, kind: Kind) -> ExtensionKey { @keys[kind - 1] }
+
+// A kind stands for the key of every name that has it.
+pub proof fn kind_stands_for_key(kinds: Kinds, name: [u8], kind: Kind) {
+  require kinds.gives(name, kind)
+  claim if kind == no_extension { not name.has('.') }
+  claim if is_numbered(kind) {
+    name.has('.') and kind <= kinds.keys.size and kinds.keys[kind - 1] == extension_key(name)
+  }
+}
+
+// Names that have the same extension have the same kind.
+pub proof fn same_extension_same_kind(kinds: Kinds, a: [u8], b: [u8], extension: [u8], kind: Kind) {
+  require kinds.gives(a, kind), has_extension(a, extension), has_extension(b, extension)
+  claim kinds.gives(b, kind)
+
+  endings.same_extension_same_ending(a, b, extension)
+}
+
+// Names of one kind have the same last extension, unless it's `other_kind`.
+pub proof fn same_kind_same_extension(kinds: Kinds, a: [u8], b: [u8], extension: [u8], kind: Kind) {
+  require kinds.gives(a, kind), kinds.gives(b, kind), kind != other_kind
+  require has_extension(a, extension), not extension.has('.')
+  claim has_extension(b, extension)
+
+  endings.same_ending_same_extension(a, b, extension)
+}
+
+pub proof fn name_has_one_kind(kinds: Kinds, name: [u8], kind: Kind, other: Kind) {
+  require kinds.gives(name, kind), kinds.gives(name, other)
+  claim kind == other
+}

@@ -1,3 +1,5 @@
+import ./endings { ending_of }
+
 fn plain_ending(name: [u8]) -> u64 {
   extension = name.last_items(8).cut_last('.').1 else return 0
   concat([List.filled(7 - extension.size, u8(0)), ".", extension.lower_ascii()]).load_le64(0)
