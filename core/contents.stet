@@ -12,11 +12,17 @@ pub type Contents { by_id: Slab<List<u8>> = Slab.new() }
 
 pub fn Contents.new() -> Contents { Contents {} }
 
-pub fn blocks_for(size: Size) -> Size { size.ceil_div(payload_size) }
+pub fn blocks_for(size: Size) -> Size {
+  // With its link, each block's part fits in a block of the disk.
+  claim size + link_size * result <= block_size * result
+
+  size.ceil_div(payload_size)
+}
 
 // Returns none if there are no bytes to store.
 pub inline fn Contents.store(edit self, edit disk: Disk, bytes: [u8]) -> ContentsId? {
   require disk.free_blocks() >= blocks_for(bytes.size)
+  claim disk.used_blocks == old disk.used_blocks + blocks_for(bytes.size)
 
   if bytes.is_empty() { return none }
   disk.take_blocks(blocks_for(bytes.size))

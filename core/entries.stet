@@ -2,27 +2,17 @@
 //
 // On the disk, an entry takes 22 bytes and its name, and that decides when a block is full. In
 // memory it's smaller. A block's bytes begin with a 32-bit slot for each entry, in the order that
-// they were added:
-//
-//   bits  0..13  how far the entry's record is from the end of the bytes
-//        13..20  a hash of its name
-//        20..26  its kind
-//        26..32  the number of bits in its size
-//
-// So the slots alone turn most entries away. The records grow down from the end, to meet them:
-//
-//   bytes  field, little-endian
-//       2  the length of the name, with the top bit set if there are contents
-//     0-8  the file's size, in as few bytes as its slot allows
-//       8  when it was modified, in microseconds since 1970
-//          the name
-//     0/4  the id of its contents
+// they were added, and the slots alone turn most entries away. The entries' records grow down from
+// the end, to meet them. records.stet has the layout of both.
 import masks
 import ./bounds { Bounds }
 import ./contents { ContentsId }
 import ./disk { block_size }
-import ./hashing { quick_hash }
 import ./kinds { Kind, other_kind }
+import ./records {
+  Depth, Slot, Tag, depth_in, describes, kind_in, leads_to, record_of, record_size, record_start,
+  slot_for, tag_bits, tag_of, with_depth, write_record,
+}
 
 // An entry has to be well under half of a block, so that a full block can always be split in two.
 pub const max_name_size = 1024
@@ -35,27 +25,17 @@ pub fn Entry.name_text(self) -> Str { @name.utf8() else panic("a name was writte
 
 pub fn size_on_disk(name: [u8]) -> Int { 22 + name.size }
 
-pub type Slot = u32
+// A file in a block, as proofs see it.
+pub spec data Listed { file: Entry, kind: Kind }
+
+pub spec fn Listed.is_within(self, bounds: Bounds) -> Bool {
+  bounds.has(@file.details.size, @file.details.modified, @kind)
+}
+
+// The bytes of the disk that these entries take.
+pub spec fn bytes_on_disk(listed: [Listed]) -> Int { listed.sum(each => 22 + each.file.name.size) }
 
 const slot_size = 4
-const depth_bits: Slot = (1 << 13) - 1
-const tag_bits: Slot = ((1 << 13) - 1) << 13
-const has_contents: u16 = 1 << 15
-
-// What a slot says about a name.
-pub type Tag = u32
-
-pub inline fn tag_of(name: [u8], kind: Kind) -> Tag { with_kind(quick_hash(name), kind) }
-
-pub inline fn with_kind(tag: Tag, kind: Kind) -> Tag { (tag & (127 << 13)) | (u32(kind) << 20) }
-
-pub inline fn kind_in(slot: Slot) -> Kind { Int((slot >> 20) & 63) }
-
-inline fn size_width(slot: Slot) -> Int { (Int(slot >> 26) + 7) / 8 }
-
-inline fn record_size(slot: Slot, entry: Entry) -> Int {
-  10 + size_width(slot) + entry.name.size + 4 * Int(entry.details.contents is not none)
-}
 
 // Slots are tested this many at a time. The bytes are always a whole number of such groups.
 const group_size = 16
@@ -83,13 +63,42 @@ inline fn Sieve.passes(self, slot: Slot) -> Bool {
 }
 
 pub type Block {
-  pub readonly bounds: Bounds = Bounds {},  // They cover every entry.
+  pub readonly bounds: Bounds = Bounds {},
   bytes: List<u8> = [],
-  pub readonly count: u16 = 0,
+  pub readonly count: u8 = 0,
   size_on_disk: u16 = 0,
-  records_size: u16 = 0,  // This includes the gaps that removed records have left.
+  records_size: Depth = 0,  // This includes the gaps that removed records have left.
   has_gaps: Bool = false,
   has_slack: Bool = false,  // Whether the bounds' ranges or kinds may be wider than they need be.
+  pub readonly listed: ProofOnly<List<Listed>> = proof_only([]),
+}
+  // What's in a block never takes more than a block of the disk.
+  claim bytes_on_disk(@listed) <= block_size
+  claim @size_on_disk == bytes_on_disk(@listed) and @count == @listed.size
+  claim every each in @listed { each.is_within(@bounds) }
+  claim is_laid_out(@bytes, @listed, @records_size)
+
+inline fn slot_in(bytes: [u8], index: Int) -> Slot { bytes.load_le32(slot_size * index) }
+
+spec fn stands_for(bytes: [u8], slot: Slot, each: Listed) -> Bool {
+  describes(slot, each.file, each.kind) and leads_to(bytes, slot, each.file)
+}
+
+// Where a record ends, measured from the end of the bytes.
+spec fn end_depth(slot: Slot, each: Listed) -> Int { depth_in(slot) - record_of(each.file).size }
+
+// The bytes hold these entries, and their records are in order and don't overlap.
+spec fn is_laid_out(bytes: [u8], listed: [Listed], records_size: Int) -> Bool {
+  opaque
+  0 <= records_size <= bytes.size - slot_size * listed.size
+    and (every i, each in listed {
+      stands_for(bytes, slot_in(bytes, i), each) and depth_in(slot_in(bytes, i)) <= records_size
+    })
+    and every i, each in listed {
+      every j in 0..i {
+        depth_in(slot_in(bytes, j)) <= end_depth(slot_in(bytes, i), each)
+      }
+    }
 }
 
 pub fn Block.new() -> Block { Block {} }
@@ -101,33 +110,42 @@ pub inline fn Block.has_room_for(self, name: [u8]) -> Bool {
   size_on_disk(name) <= block_size - Int(@size_on_disk)
 }
 
-pub inline fn Block.slot_at(self, index: Int) -> Slot { @bytes.load_le32(slot_size * index) }
+// Whether a slot leads to this entry of the block.
+pub spec fn Block.has_slot_for(self, slot: Slot, each: Listed) -> Bool {
+  opaque
+  stands_for(@bytes, slot, each)
+}
 
-inline fn Block.record_start(self, slot: Slot) -> Int { @bytes.size - Int(slot & depth_bits) }
+pub inline fn Block.slot_at(self, index: Int) -> Slot {
+  claim if 0 <= index < @count {
+    @has_slot_for(result, @listed[index])
+      and describes(result, @listed[index].file, @listed[index].kind)
+  }
+
+  slot_in(@bytes, index)
+}
 
 pub inline fn Block.name_in(self, slot: Slot) -> [u8] {
-  at = @record_start(slot)
-  @bytes[at + 10 + size_width(slot)..][..@bytes.load_le16(at) & ~has_contents]
+  claim every each in @listed {
+    if @has_slot_for(slot, each) { result == each.file.name }
+  }
+
+  records.name_in(@bytes, slot)
 }
 
 pub inline fn Block.entry_in(self, slot: Slot) -> Entry {
-  at = @record_start(slot)
-  name = @name_in(slot)
-  date_at = at + 2 + size_width(slot)
-  size = Int(@bytes.load_le64(at + 2) & ((u64(1) << Int(slot >> 26)) - 1))
-  modified = Moment.checked_from_micros(Int.wrap(@bytes.load_le64(date_at)))
-    else panic("an entry's date was written from a Moment")
-
-  contents = if @bytes.load_le16(at) >= has_contents {
-    ContentsId { number: @bytes.load_le32(date_at + 8 + name.size) }
-  } else {
-    none
+  claim every each in @listed {
+    if @has_slot_for(slot, each) { result == each.file }
   }
 
-  Entry { name, details: Details { size, modified, contents } }
+  records.entry_in(@bytes, slot)
 }
 
-pub inline fn Block.entry_at(self, index: Int) -> Entry { @entry_in(@slot_at(index)) }
+pub inline fn Block.entry_at(self, index: Int) -> Entry {
+  claim if 0 <= index < @count { result == @listed[index].file }
+
+  @entry_in(@slot_at(index))
+}
 
 // Returns a bit for each slot that passes, in the group that begins at `first`.
 inline fn Block.test_group(self, first: Int, passes: fn(Slot) -> Bool) -> u64 {
@@ -161,8 +179,8 @@ pub inline fn Block.sift(self, sieve: Sieve, edit slots: List<Slot>) {
 
     while passed != 0 {
       slot = @slot_at(first + masks.first_set_bit(passed))
-      @bytes.prefetch(@record_start(slot))
-      @bytes.prefetch(@record_start(slot) + 31)
+      @bytes.prefetch(record_start(@bytes, slot))
+      @bytes.prefetch(record_start(@bytes, slot) + 31)
       slots.push(slot)
       passed = masks.clear_first_set_bit(passed)
     }
@@ -179,6 +197,12 @@ pub inline fn Block.prefetch_all(self) {
 
 // Returns every slot, in the order of their names.
 pub fn Block.sorted_slots(self) -> List<Slot> {
+  claim every slot in result {
+    any each in @listed {
+      @has_slot_for(slot, each) and describes(slot, each.file, each.kind)
+    }
+  }
+
   var slots = List.filled_by(@count, index => @slot_at(index))
   @sort(edit slots)
   slots
@@ -191,38 +215,66 @@ pub fn Block.sort(self, edit slots: [Slot]) {
 // The name mustn't be here already, and there has to be room for it.
 pub inline fn Block.add(edit self, entry: Entry, tag: Tag) {
   require @has_room_for(entry.name), entry.name.size <= max_name_size
+  proved require tag == tag_of(entry.name, kind_in(tag))
+  claim @listed == old @listed + [Listed { file: entry, kind: kind_in(tag) }]
 
-  details = entry.details
-  slot = tag | (u32(u64(details.size).bit_width()) << 26)
+  slot = slot_for(entry, tag)
   size = record_size(slot, entry)
   slots_size = slot_size * Int(@count)
   if slots_size + slot_size + size + @records_size > @bytes.size { @make_room(slot_size + size) }
 
-  @records_size += u16(size)
-  at = @bytes.size - @records_size
-  date_at = at + 2 + size_width(slot)
-  flag = if details.contents is none { 0 } else { has_contents }
-  @bytes.store_le16(at, u16(entry.name.size) | flag)
-  @bytes.store_le64(at + 2, u64(details.size))  // The date overwrites the bytes that it can spare.
-  @bytes.store_le64(date_at, u64.wrap(details.modified.micros()))
-  @bytes[date_at + 8..][..entry.name.size].copy_from(entry.name)
-  if details.contents is some(id) { @bytes.store_le32(date_at + 8 + entry.name.size, id.number) }
+  spec before = @bytes
+  spec added = Listed { file: entry, kind: kind_in(tag) }
+  depth = Depth(@records_size + size)
+  write_record(edit @bytes[@bytes.size - depth..][..size], slot, entry)
+  @bytes.store_le32(slots_size, with_depth(slot, depth))
+  proof adding_keeps_layout(before, @bytes, @listed, @records_size, added)
 
-  @bytes.store_le32(slots_size, slot | @records_size)
+  @records_size = depth
   @count += 1
   @size_on_disk += u16(size_on_disk(entry.name))
-  @bounds.add(details.size, details.modified, kind_in(slot))
+  @bounds.add(entry.details.size, entry.details.modified, kind_in(tag))
+  @listed = proof_only(@listed + [added])
+}
+
+proof fn adding_keeps_layout(
+  before: [u8],
+  after: [u8],
+  listed: [Listed],
+  records_size: Int,
+  added: Listed,
+) {
+  spec depth = records_size + record_of(added.file).size
+
+  require is_laid_out(before, listed, records_size), after.size == before.size
+  require slot_size * (listed.size + 1) + depth <= after.size
+  require every k in 0..after.size {
+    if k < slot_size * listed.size or k >= after.size - records_size { after[k] == before[k] }
+  }
+
+  require stands_for(after, slot_in(after, listed.size), added)
+  require depth_in(slot_in(after, listed.size)) == depth
+
+  claim is_laid_out(after, listed + [added], depth)
+
+  prove every i in 0..listed.size { slot_in(after, i) == slot_in(before, i) }
+  prove every i, each in listed { stands_for(after, slot_in(after, i), each) }
 }
 
 // Small blocks double, so that they're seldom copied. Large ones take most of the memory, and grow
 // in short steps.
 fn capacity_for(needed: Int) -> Int {
+  claim result >= needed
+
   if needed <= group_bytes { return group_bytes }
   if needed > 2048 { needed.round_up(256) } else { max(256, 1 << (needed - 1).bit_width()) }
 }
 
 // Moves the entries to new bytes with room for `more`, and closes their gaps.
-fn Block.make_room(edit self, more: Int) {
+fn Block.make_room(edit self, more: Size) {
+  claim @listed == old @listed and @bounds == old @bounds
+  claim slot_size * @count + @records_size + more <= @bytes.size
+
   slots_size = slot_size * Int(@count)
   if @has_gaps { @close_gaps() }
   needed = slots_size + @records_size + more
@@ -234,36 +286,98 @@ fn Block.make_room(edit self, more: Int) {
   bytes.extend(@bytes[..slots_size])
   bytes.grow_to(size - @records_size, 0)
   bytes.extend(@bytes[@bytes.size - @records_size..])
+  proof growing_keeps_layout(@bytes, bytes, @listed, @records_size)
   @bytes = bytes
+}
+
+proof fn growing_keeps_layout(before: [u8], after: [u8], listed: [Listed], records_size: Int) {
+  require is_laid_out(before, listed, records_size), after.size >= before.size
+  require every k in 0..slot_size * listed.size { after[k] == before[k] }
+  require every k in before.size - records_size..before.size {
+    after[k + after.size - before.size] == before[k]
+  }
+
+  claim is_laid_out(after, listed, records_size)
+
+  prove every i in 0..listed.size { slot_in(after, i) == slot_in(before, i) }
+  prove every i, each in listed { stands_for(after, slot_in(after, i), each) }
 }
 
 // Slots are in the order of their records, so each record only moves toward the end.
 fn Block.close_gaps(edit self) {
+  claim @listed == old @listed and @bounds == old @bounds
+
   @prefetch_all()
-  var depth = 0
+  var depth: Depth = 0
   for index in 0..Int(@count) {
-    slot = @slot_at(index)
-    size = record_size(slot, @entry_in(slot))
-    depth += size
-    @bytes.copy_items(@record_start(slot), @bytes.size - depth, size)
-    @bytes.store_le32(slot_size * index, (slot & ~depth_bits) | u32(depth))
+    invariant is_laid_out(@bytes, @listed, @records_size) and depth <= @records_size
+    invariant depth == if index == 0 { 0 } else { depth_in(slot_in(@bytes, index - 1)) }
+
+    spec before = @bytes
+    slot = slot_in(@bytes, index)
+    prove stands_for(@bytes, slot, @listed[index]) and depth <= end_depth(slot, @listed[index])
+    size = record_size(slot, records.entry_in(@bytes, slot))
+    depth = Depth(depth + size)
+    @bytes.copy_items(record_start(@bytes, slot), @bytes.size - depth, size)
+    @bytes.store_le32(slot_size * index, with_depth(slot, depth))
+    prove every i in 0..Int(@count) { i == index or slot_in(@bytes, i) == slot_in(before, i) }
+    prove stands_for(@bytes, slot_in(@bytes, index), @listed[index])
+    proof sliding_keeps_layout(before, @bytes, @listed, @records_size, index)
   }
 
-  (@records_size, @has_gaps) = (u16(depth), false)
+  (@records_size, @has_gaps) = (depth, false)
+}
+
+proof fn sliding_keeps_layout(
+  before: [u8],
+  after: [u8],
+  listed: [Listed],
+  records_size: Int,
+  index: Int,
+) {
+  require is_laid_out(before, listed, records_size),
+    after.size == before.size,
+    0 <= index < listed.size
+
+  spec slot = slot_in(after, index)
+
+  require every i in 0..listed.size { i == index or slot_in(after, i) == slot_in(before, i) }
+  require stands_for(after, slot, listed[index]), depth_in(slot) <= depth_in(slot_in(before, index))
+  require index == 0 or depth_in(slot_in(before, index - 1)) <= end_depth(slot, listed[index])
+  require every k in after.size - records_size..after.size {
+    if not end_depth(slot, listed[index]) < after.size - k <= depth_in(slot) {
+      after[k] == before[k]
+    }
+  }
+
+  claim is_laid_out(after, listed, records_size)
+
+  prove every j in 0..index {
+    depth_in(slot_in(before, j)) <= end_depth(slot, listed[index])
+  }
+
+  prove every i, each in listed { stands_for(after, slot_in(after, i), each) }
 }
 
 // Returns whether exact bounds, or the set of extensions, may now be smaller.
 pub fn Block.remove(edit self, index: Size) -> ignorable Bool {
+  require index < @count
+  claim @listed == (old @listed).without(index)
+
   slot = @slot_at(index)
-  details = @entry_in(slot).details
-  @size_on_disk -= u16(size_on_disk(@name_in(slot)))
-  @count -= 1
-  if @count == 0 {
+  file = @entry_in(slot)
+  (details, freed) = (file.details, size_on_disk(file.name))
+  if @count == 1 {
     self = Block {}
     return true
   }
 
+  spec before = @bytes
+  @size_on_disk -= u16(freed)
+  @count -= 1
   @bytes.copy_items(slot_size * (index + 1), slot_size * index, slot_size * (@count - index))
+  proof removing_keeps_layout(before, @bytes, @listed, @records_size, index)
+  @listed = proof_only(@listed.without(index))
   @has_gaps = true
   @has_slack = @has_slack
     or @bounds.sizes.ends_at(details.size)
@@ -271,6 +385,32 @@ pub fn Block.remove(edit self, index: Size) -> ignorable Bool {
     or not @has_kind(kind_in(slot))
 
   @has_slack or kind_in(slot) == other_kind
+}
+
+proof fn removing_keeps_layout(
+  before: [u8],
+  after: [u8],
+  listed: [Listed],
+  records_size: Int,
+  index: Int,
+) {
+  require is_laid_out(before, listed, records_size),
+    after.size == before.size,
+    0 <= index < listed.size
+  require every k in 0..after.size {
+    after[k]
+      == before[
+        if slot_size * index <= k < slot_size * (listed.size - 1) { k + slot_size } else { k }
+      ]
+  }
+
+  claim is_laid_out(after, listed.without(index), records_size)
+
+  prove every i in 0..listed.size - 1 {
+    slot_in(after, i) == slot_in(before, if i < index { i } else { i + 1 })
+  }
+
+  prove every i, each in listed.without(index) { stands_for(after, slot_in(after, i), each) }
 }
 
 simd fn Block.has_kind(self, kind: Kind) -> Bool {
@@ -283,6 +423,8 @@ simd fn Block.has_kind(self, kind: Kind) -> Bool {
 
 // Makes the bounds' ranges and kinds exact.
 pub inline fn Block.tighten(edit self) {
+  claim @listed == old @listed
+
   if replace(edit @has_slack, false) { @measure() }
 }
 
@@ -290,6 +432,8 @@ fn Block.measure(edit self) {
   @prefetch_all()
   var bounds = Bounds {}
   for index in 0..Int(@count) {
+    invariant every i in 0..index { @listed[i].is_within(bounds) }
+
     slot = @slot_at(index)
     details = @entry_in(slot).details
     bounds.add(details.size, details.modified, kind_in(slot))
@@ -301,6 +445,11 @@ fn Block.measure(edit self) {
 // Adds an entry that there's no room for, and moves the later names to a new block. Returns that,
 // with its lowest name first.
 pub fn Block.split(edit self, entry: Entry, tag: Tag, is_last_block: Bool) -> Block {
+  spec added = Listed { file: entry, kind: kind_in(tag) }
+  proved require tag == tag_of(entry.name, kind_in(tag))
+  claim every each in @listed { each == added or (old @listed).has(each) }
+  claim every each in result.listed { each == added or (old @listed).has(each) }
+
   var lower = Block {}, upper = Block {}
   slots = @sorted_slots()
   place = slots.partition_point(slot => @name_in(slot).less(entry.name))
@@ -312,7 +461,10 @@ pub fn Block.split(edit self, entry: Entry, tag: Tag, is_last_block: Bool) -> Bl
   }
 
   total = Int(@size_on_disk) + size_on_disk(entry.name)
-  for at in 0..=slots.size {
+  for at in 0..slots.size + 1 {
+    invariant every each in lower.listed { each == added or @listed.has(each) }
+    invariant every each in upper.listed { each == added or @listed.has(each) }
+
     slot = if at == place { tag } else { slots[at - Int(at > place)] }
     next = if at == place { entry } else { @entry_in(slot) }
     edit half = if 2 * Int(lower.size_on_disk) < total { lower } else { upper }

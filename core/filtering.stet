@@ -1,8 +1,9 @@
 // A query in the form that's quickest to try on blocks and their entries.
 import ./bounds { Bounds, Range, periods_in }
-import ./entries { Entry, Sieve, tag_of }
+import ./entries { Entry, Sieve }
 import ./kinds { Kinds, bit_of, other_kind }
 import ./query { Query, matches, without_dot }
+import ./records { tag_of }
 
 pub type Filter {
   pub readonly bounds: Bounds,

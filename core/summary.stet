@@ -1,9 +1,10 @@
 // What's known about a region's files without reading them, apart from its filter of names.
 import ./bloom { ExtensionFilter, ExtensionKey, extension_key }
 import ./bounds { Bounds }
-import ./entries { Block, Entry, kind_in }
+import ./entries { Block, Entry }
 import ./kinds { Kind, Kinds, bit_of, no_extension, other_kind }
 import ./query { Query, has_extension, matches, without_dot }
+import ./records { kind_in }
 
 // The bytes that one summary takes on the disk: two ranges of two numbers each, and the filters.
 pub const summary_size = 32 + bloom.filter_size

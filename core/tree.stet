@@ -2,13 +2,14 @@
 import ./bounds { Bounds }
 import ./contents { Contents, ContentsId, blocks_for }
 import ./disk { BlockCount, Disk }
-import ./entries { Block, Details, Entry, Slot, Tag, kind_in, tag_of, with_kind }
+import ./entries { Block, Details, Entry }
 import ./errors { refusal }
 import ./filtering { Filter }
 import ./folders { FolderId, Folders, root }
 import ./kinds { Kind, Kinds, other_kind }
 import ./paths
 import ./query { File, Query }
+import ./records { Slot, Tag, kind_in, tag_of, with_kind }
 import ./short_text { ShortText }
 import ./slab { Id, Slab }
 
@@ -24,7 +25,15 @@ inline fn Page.starts_after(self, name: [u8]) -> Bool {
 
 // Where a name is or belongs in a folder, and the file that has it, if there is one. Any change to
 // the folder's pages makes a Spot out of date. A new name's `index` is after the page's others.
-pub data Spot { name: Str, page: PageId, tag: Tag, index: Size, file: Details?, needs_block: Bool }
+pub type Spot {
+  pub readonly name: Str,
+  pub readonly page: PageId,
+  pub readonly tag: Tag,
+  pub readonly index: Size,
+  pub readonly file: Details?,
+  pub readonly needs_block: Bool,
+}
+  claim @tag == tag_of(@name, kind_in(@tag))
 
 // What a path leads to.
 pub type Target = folder(FolderId) | spot(Spot)
@@ -183,6 +192,8 @@ pub inline fn Tree.admit(edit self, spot: Spot) -> Kind {
 // Lists a file at a spot, in place of any that's there. If the page had to be split, this returns
 // the new one, which comes straight after it.
 pub inline fn Tree.put_entry(edit self, spot: Spot, entry: Entry, kind: Kind) -> PageId? {
+  proved require entry.name == spot.name
+
   tag = with_kind(spot.tag, kind)
   if spot.needs_block { return @split_page(spot.page, entry, tag) }
 
@@ -194,6 +205,8 @@ pub inline fn Tree.put_entry(edit self, spot: Spot, entry: Entry, kind: Kind) ->
 }
 
 fn Tree.split_page(edit self, page: PageId, entry: Entry, tag: Tag) -> PageId {
+  proved require tag == tag_of(entry.name, kind_in(tag))
+
   folder = @pages.at(page).folder
   position = @page_position(folder, entry.name)
   is_last = position == @folders.at(folder).later_pages().size
