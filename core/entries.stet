@@ -11,7 +11,7 @@ import ./disk { block_size }
 import ./kinds { Kind, other_kind }
 import ./records {
   Depth, Slot, Tag, depth_in, describes, kind_in, leads_to, record_of, record_size, record_start,
-  slot_for, tag_bits, tag_of, with_depth, write_record,
+  slot_for, slots_for_sizes, tag_bits, tag_of, with_depth, write_record,
 }
 
 // An entry has to be well under half of a block, so that a full block can always be split in two.
@@ -32,6 +32,8 @@ pub spec fn Listed.is_within(self, bounds: Bounds) -> Bool {
   bounds.has(@file.details.size, @file.details.modified, @kind)
 }
 
+pub spec fn Listed.has_slot(self, slot: Slot) -> Bool { describes(slot, @file, @kind) }
+
 // The bytes of the disk that these entries take.
 pub spec fn bytes_on_disk(listed: [Listed]) -> Int { listed.sum(each => 22 + each.file.name.size) }
 
@@ -45,21 +47,39 @@ const group_bytes = slot_size * group_size
 pub type Sieve { tag_bits: Slot, tag: Tag, kinds: u64, lowest: Slot, highest: Slot }
 
 pub fn Sieve.new(wanted: Bounds, tag: Tag?) -> Sieve {
+  claim every slot: Slot {
+    if result.passes(slot) { has_bit(wanted.kinds, kind_in(slot)) }
+  }
+
+  claim every slot: Slot {
+    every each: Listed {
+      if each.has_slot(slot)
+          and each.is_within(wanted)
+          and (tag is none or tag == tag_of(each.file.name, each.kind)) {
+        result.passes(slot)
+      }
+    }
+  }
+
+  (lowest, highest) = slots_for_sizes(wanted.sizes)
   Sieve {
     tag_bits: if tag is none { 0 } else { tag_bits },
     tag: tag else 0,
     kinds: wanted.kinds,
-    lowest: u32(u64(max(wanted.sizes.low, 0)).bit_width()) << 26,
-    highest: (u32(u64(max(wanted.sizes.high, 0)).bit_width()) << 26) | ((1 << 26) - 1),
+    lowest,
+    highest,
   }
 }
 
-inline fn Sieve.passes(self, slot: Slot) -> Bool {
-  kinds = if (slot & (32 << 20)) == 0 { u32.wrap(@kinds) } else { u32(@kinds >> 32) }
-  (((kinds >> Int((slot >> 20) & 31)) & 1) != 0)
-    & ((slot & @tag_bits) == @tag)
-    & (@lowest <= slot)
-    & (slot <= @highest)
+inline fn has_kind_of(kinds: u64, slot: Slot) -> Bool {
+  claim result == has_bit(kinds, kind_in(slot))
+
+  half = if (slot & (32 << 20)) == 0 { u32.wrap(kinds) } else { u32(kinds >> 32) }
+  ((half >> Int((slot >> 20) & 31)) & 1) != 0
+}
+
+pub inline fn Sieve.passes(self, slot: Slot) -> Bool {
+  has_kind_of(@kinds, slot) & ((slot & @tag_bits) == @tag) & (@lowest <= slot) & (slot <= @highest)
 }
 
 pub type Block {
@@ -78,10 +98,12 @@ pub type Block {
   claim every each in @listed { each.is_within(@bounds) }
   claim is_laid_out(@bytes, @listed, @records_size)
 
-inline fn slot_in(bytes: [u8], index: Int) -> Slot { bytes.load_le32(slot_size * index) }
+spec fn slot_in(bytes: [u8], index: Int) -> Slot {
+  if 0 <= index < bytes.size / slot_size { bytes.load_le32(slot_size * index) } else { 0 }
+}
 
 spec fn stands_for(bytes: [u8], slot: Slot, each: Listed) -> Bool {
-  describes(slot, each.file, each.kind) and leads_to(bytes, slot, each.file)
+  each.has_slot(slot) and leads_to(bytes, slot, each.file)
 }
 
 // Where a record ends, measured from the end of the bytes.
@@ -113,16 +135,25 @@ pub inline fn Block.has_room_for(self, name: [u8]) -> Bool {
 // Whether a slot leads to this entry of the block.
 pub spec fn Block.has_slot_for(self, slot: Slot, each: Listed) -> Bool {
   opaque
+
+  claim if result { each.has_slot(slot) }
+
   stands_for(@bytes, slot, each)
 }
 
-pub inline fn Block.slot_at(self, index: Int) -> Slot {
-  claim if 0 <= index < @count {
-    @has_slot_for(result, @listed[index])
-      and describes(result, @listed[index].file, @listed[index].kind)
-  }
+pub spec fn Block.slot(self, index: Int) -> Slot {
+  opaque
+
+  claim if 0 <= index < @count { @has_slot_for(result, @listed[index]) }
 
   slot_in(@bytes, index)
+}
+
+pub inline fn Block.slot_at(self, index: Int) -> Slot {
+  claim result == @slot(index)
+  claim if 0 <= index < @count { @has_slot_for(result, @listed[index]) }
+
+  @bytes.load_le32(slot_size * index)
 }
 
 pub inline fn Block.name_in(self, slot: Slot) -> [u8] {
@@ -149,17 +180,45 @@ pub inline fn Block.entry_at(self, index: Int) -> Entry {
 
 // Returns a bit for each slot that passes, in the group that begins at `first`.
 inline fn Block.test_group(self, first: Int, passes: fn(Slot) -> Bool) -> u64 {
+  claim every k in 0..64 {
+    has_bit(result, k) == (k < group_size and first + k < @count and passes(@slot(first + k)))
+  }
+
   group = @bytes[slot_size * first..][..group_bytes]
+  prove every k in 0..group_size { group.load_le32(slot_size * k) == @slot(first + k) }
   passed = u64(masks.bitmask_x16(k => passes(group.load_le32(slot_size * k))))
-  passed & ((u64(1) << min(Int(@count) - first, group_size)) - 1)
+  low_bits(passed, min(Int(@count) - first, group_size))
+}
+
+inline fn low_bits(mask: u64, count: Int) -> u64 {
+  claim every k in 0..64 { has_bit(result, k) == (k < count and has_bit(mask, k)) }
+
+  mask & ((u64(1) << count) - 1)
 }
 
 // Returns the index of the entry with this name.
 pub simd fn Block.find(self, name: [u8], tag: Tag) -> Size? {
+  claim if result is some(index) { index < @count and @listed[index].file.name == name }
+  claim if result is none {
+    every each in @listed { each.file.name != name or tag_of(name, each.kind) != tag }
+  }
+
   @prefetch_slots()
   for first in 0..Int(@count) by group_size {
+    invariant every i in 0..min(first, @count) {
+      @listed[i].file.name != name or (@slot(i) & tag_bits) != tag
+    }
+
     var passed = @test_group(first, slot => (slot & tag_bits) == tag)
     while passed != 0 {
+      invariant every k in 0..64 {
+        if has_bit(passed, k) { first + k < @count }
+      }
+
+      invariant every i in first..min(first + group_size, @count) {
+        has_bit(passed, i - first) or @listed[i].file.name != name or (@slot(i) & tag_bits) != tag
+      }
+
       index = first + masks.first_set_bit(passed)
       if @name_in(@slot_at(index)) == name { return index }
       passed = masks.clear_first_set_bit(passed)
@@ -169,22 +228,81 @@ pub simd fn Block.find(self, name: [u8], tag: Tag) -> Size? {
   none
 }
 
+// Whether these are the slots that pass, of the entries before `end`.
+pub spec fn Block.has_sifted(self, sieve: Sieve, slots: [Slot], end: Int) -> Bool {
+  (every i in 0..min(end, @count) {
+    if sieve.passes(@slot(i)) { slots.has(@slot(i)) }
+  })
+    and every slot in slots {
+      sieve.passes(slot) and any i in 0..Int(@count) { slot == @slot(i) }
+    }
+}
+
 // Appends the slots that pass, and starts fetching their records.
 pub inline fn Block.sift(self, sieve: Sieve, edit slots: List<Slot>) {
-  for first in 0..Int(@count) by 64 {
-    var passed: u64 = 0
-    for offset in 0..min(Int(@count) - first, 64) by group_size {
-      passed |= @test_group(first + offset, slot => sieve.passes(slot)) <<% offset
-    }
+  claim (old slots).is_prefix_of(slots) and @has_sifted(sieve, slots[old slots.size..], @count)
 
+  spec before = slots
+  spec var added = slots[..0]
+  for first in 0..Int(@count) by 64 {
+    invariant slots == before + added and @has_sifted(sieve, added, first)
+
+    var passed = @test_groups(first, sieve)
+    spec var from = 0
     while passed != 0 {
+      invariant 0 <= from <= 64
+        and slots == before + added
+        and @has_sifted(sieve, added, first + from)
+      invariant every k in 0..64 {
+        has_bit(passed, k) == (k >= from and first + k < @count and sieve.passes(@slot(first + k)))
+      }
+
       slot = @slot_at(first + masks.first_set_bit(passed))
       @bytes.prefetch(record_start(@bytes, slot))
       @bytes.prefetch(record_start(@bytes, slot) + 31)
       slots.push(slot)
+      prove every i in first + from..first + masks.first_set_bit(passed) {
+        not has_bit(passed, i - first) and not sieve.passes(@slot(i))
+      }
+
+      spec added = added + [slot]
+      spec from = masks.first_set_bit(passed) + 1
       passed = masks.clear_first_set_bit(passed)
     }
+
+    prove every i in first + from..min(first + 64, @count) {
+      not has_bit(passed, i - first) and not sieve.passes(@slot(i))
+    }
   }
+
+  prove slots[before.size..] == added
+}
+
+// Like `test_group`, for four groups.
+inline fn Block.test_groups(self, first: Int, sieve: Sieve) -> u64 {
+  claim every k in 0..64 {
+    has_bit(result, k) == (first + k < @count and sieve.passes(@slot(first + k)))
+  }
+
+  var passed: u64 = 0
+  for offset in 0..min(Int(@count) - first, 64) by group_size {
+    invariant every k in 0..64 {
+      has_bit(passed, k) == (k < offset and first + k < @count and sieve.passes(@slot(first + k)))
+    }
+
+    passed = with_group(passed, @test_group(first + offset, slot => sieve.passes(slot)), offset)
+  }
+
+  passed
+}
+
+// Puts one group's bits in their place in a mask of several groups.
+pub inline fn with_group(mask: u64, group: u64, offset: Int) -> u64 {
+  claim every k in 0..64 {
+    has_bit(result, k) == (has_bit(mask, k) or has_bit(group, k - offset))
+  }
+
+  mask | (group <<% offset)
 }
 
 pub inline fn Block.prefetch_slots(self) {
@@ -198,9 +316,7 @@ pub inline fn Block.prefetch_all(self) {
 // Returns every slot, in the order of their names.
 pub fn Block.sorted_slots(self) -> List<Slot> {
   claim every slot in result {
-    any each in @listed {
-      @has_slot_for(slot, each) and describes(slot, each.file, each.kind)
-    }
+    any each in @listed { @has_slot_for(slot, each) }
   }
 
   var slots = List.filled_by(@count, index => @slot_at(index))
@@ -209,6 +325,8 @@ pub fn Block.sorted_slots(self) -> List<Slot> {
 }
 
 pub fn Block.sort(self, edit slots: [Slot]) {
+  claim is_permutation(slots, old slots)
+
   slots.sort_with((a, b) => @name_in(a).less(@name_in(b)))
 }
 
@@ -314,7 +432,7 @@ fn Block.close_gaps(edit self) {
     invariant depth == if index == 0 { 0 } else { depth_in(slot_in(@bytes, index - 1)) }
 
     spec before = @bytes
-    slot = slot_in(@bytes, index)
+    slot = @bytes.load_le32(slot_size * index)
     prove stands_for(@bytes, slot, @listed[index]) and depth <= end_depth(slot, @listed[index])
     size = record_size(slot, records.entry_in(@bytes, slot))
     depth = Depth(depth + size)

@@ -1,9 +1,11 @@
 // A query in the form that's quickest to try on blocks and their entries.
 import ./bounds { Bounds, Range, periods_in }
-import ./entries { Entry, Sieve }
-import ./kinds { Kinds, bit_of, other_kind }
-import ./query { Query, matches, without_dot }
-import ./records { tag_of }
+import ./entries { Entry, Listed, Sieve }
+import ./kinds {
+  Kind, Kinds, bit_of, other_kind, same_extension_same_kind, same_kind_same_extension,
+}
+import ./query { Query, has_extension, matches, without_dot }
+import ./records { Slot, tag_of }
 
 pub type Filter {
   pub readonly bounds: Bounds,
@@ -11,27 +13,125 @@ pub type Filter {
   needs_name: Bool,  // Whether an entry's kind is too little to tell if its name matches.
 }
 
-pub fn Filter.of(query: Query, kinds: Kinds) -> Filter {
-  dates = query.dates()
-  var bounds = Bounds {
-    sizes: query.sizes(),
-    dates,
-    kinds: u64.max_value(),
-    periods: periods_in(dates),
+// Whether a file that matches the query is within the bounds, and a file gets past both the sieve
+// and `confirms` exactly if it matches.
+pub spec fn Filter.is_right_about(self, query: Query, each: Listed) -> Bool {
+  is_match = matches(query, each.file)
+  (not is_match or each.is_within(@bounds)) and every slot: Slot {
+    if each.has_slot(slot) {
+      (@sieve.passes(slot) and @confirms(query, each.file)) == is_match
+    }
   }
+}
 
-  var needs_name = query.name is not none
-  if query.extensions is some(extensions) {
-    bounds.kinds = 0
-    for extension in extensions {
-      kind = kinds.kind_of(concat([".", extension]))
-      bounds.kinds |= bit_of(kind)
-      needs_name = needs_name or kind == other_kind or without_dot(extension).has('.')
+// Whether that holds for every file that has one of these kinds.
+pub spec fn Filter.stands_for(self, query: Query, kinds: Kinds) -> Bool {
+  opaque
+  every each: Listed {
+    if kinds.gives(each.file.name, each.kind) { @is_right_about(query, each) }
+  }
+}
+
+pub fn Filter.of(query: Query, kinds: Kinds) -> Filter {
+  claim result.stands_for(query, kinds)
+
+  var wanted = WantedKinds { bits: u64.max_value(), is_exact: true }
+  if query.extensions is some(extensions) { wanted = kinds_with(extensions, kinds) }
+
+  dates = query.dates()
+  bounds = Bounds { sizes: query.sizes(), dates, kinds: wanted.bits, periods: periods_in(dates) }
+  tag = query.name.map(name => tag_of(name, kinds.kind_of(name)))
+  needs_name = query.name is not none or not wanted.is_exact
+  filter = Filter { bounds, sieve: Sieve.new(bounds, tag), needs_name }
+  prove every kind: Kind { has_bit(u64.max_value(), kind) }
+  prove every each: Listed {
+    if kinds.gives(each.file.name, each.kind) and matches(query, each.file) {
+      each.is_within(bounds) and (tag is none or tag == tag_of(each.file.name, each.kind))
     }
   }
 
-  tag = query.name.map(name => tag_of(name, kinds.kind_of(name)))
-  Filter { bounds, sieve: Sieve.new(bounds, tag), needs_name }
+  prove every each: Listed {
+    if kinds.gives(each.file.name, each.kind) { filter.is_right_about(query, each) }
+  }
+
+  filter
+}
+
+// It's exact if every name of these kinds is wanted.
+data WantedKinds { bits: u64, is_exact: Bool }
+
+spec fn has_any(name: [u8], extensions: [Text]) -> Bool {
+  any extension in extensions { has_extension(name, without_dot(extension)) }
+}
+
+spec fn WantedKinds.stands_for(self, extensions: [Text], kinds: Kinds) -> Bool {
+  every name: [u8] {
+    every kind: Kind {
+      if kinds.gives(name, kind) {
+        if has_any(name, extensions) {
+          has_bit(@bits, kind)
+        } else {
+          not (@is_exact and has_bit(@bits, kind))
+        }
+      }
+    }
+  }
+}
+
+// Returns the kinds that a name with one of these extensions could have.
+fn kinds_with(extensions: [Text], kinds: Kinds) -> WantedKinds {
+  claim result.stands_for(extensions, kinds)
+
+  var wanted = WantedKinds { bits: 0, is_exact: true }
+  for at, extension in extensions {
+    invariant wanted.stands_for(extensions[..at], kinds)
+
+    kind = kind_with(extension, kinds)
+    prove every other: Kind {
+      has_bit(wanted.bits | bit_of(kind), other) == (other == kind or has_bit(wanted.bits, other))
+    }
+
+    wanted.bits |= bit_of(kind)
+    if kind == other_kind or without_dot(extension).has('.') { wanted.is_exact = false }
+  }
+
+  wanted
+}
+
+fn kind_with(extension: [u8], kinds: Kinds) -> Kind {
+  spec bare = without_dot(extension)
+  claim every name: [u8] {
+    every kind: Kind {
+      if kinds.gives(name, kind) and has_extension(name, bare) { kind == result }
+    }
+  }
+
+  claim if result != other_kind and not bare.has('.') {
+    every name: [u8] {
+      if kinds.gives(name, result) { has_extension(name, bare) }
+    }
+  }
+
+  sample = concat([".", extension])
+  found = kinds.kind_of(sample)
+  prove has_extension(sample, bare)
+  prove every name: [u8] {
+    every kind: Kind {
+      if kinds.gives(name, kind) and has_extension(name, bare) { kind == found }
+    }
+  } by {
+    same_extension_same_kind(kinds, name, sample, bare, kind)
+  }
+
+  prove every name: [u8] {
+    if found != other_kind and not bare.has('.') and kinds.gives(name, found) {
+      has_extension(name, bare)
+    }
+  } by {
+    same_kind_same_extension(kinds, sample, name, bare, found)
+  }
+
+  found
 }
 
 // Whether an entry that has passed the sieve matches the query that this was made from.

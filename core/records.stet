@@ -12,6 +12,7 @@
 //       8  when it was modified, in microseconds since 1970
 //          the name
 //     0/4  the id of its contents
+import ./bounds { Range }
 import ./contents { ContentsId }
 import ./entries { Details, Entry, max_name_size }
 import ./hashing { quick_hash }
@@ -207,4 +208,20 @@ proof fn low_bytes_hold_size(word: u64, size: u64) {
   }
 
   claim (word & ((u64(1) << size.bit_width()) - 1)) == size by bits
+}
+
+// Returns the lowest and the highest slot that a file of one of these sizes could have.
+pub fn slots_for_sizes(sizes: Range) -> (Slot, Slot) {
+  claim every slot: Slot {
+    every file: Entry {
+      if has_size_of(slot, file) and sizes.has(file.details.size) { result.0 <= slot <= result.1 }
+    }
+  }
+
+  (low, high) = (u64(max(sizes.low, 0)), u64(max(sizes.high, 0)))
+  prove every size: u64 {
+    if low <= size <= high { low.bit_width() <= size.bit_width() <= high.bit_width() }
+  } by bits
+
+  (u32(low.bit_width()) << 26, (u32(high.bit_width()) << 26) | ((1 << 26) - 1))
 }

@@ -4,7 +4,7 @@
 // Every item here takes a block of the disk or a part of one, so 32 bits are enough.
 pub data Id<T> { number: u32 }
 
-pub type Slab<T: Owned> { items: List<T> = [], vacant: List<Id<T>> = [] }
+pub type Slab<T: Owned> { pub readonly items: List<T> = [], vacant: List<Id<T>> = [] }
 
 pub fn Slab.new<T: Owned>() -> Slab<T> { Slab {} }
 
