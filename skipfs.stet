@@ -172,6 +172,8 @@ fn FileSystem.put_file(edit self, path: Str, contents: [u8], size: Size, modifie
 }
 
 inline fn FileSystem.put_entry(edit self, spot: Spot, details: Details) {
+  proved require @tree.agrees_with(spot)
+
   file = Entry { name: spot.name, details }
   kind = @tree.admit(spot)
   if @tree.put_entry(spot, file, kind) is some(added) { @regions.add_page(@tree, added, spot.page) }
@@ -252,6 +254,10 @@ pub fn FileSystem.search(edit self, query: Query) -> Found fails Error {
 
 // Finds the same files as `search`, by reading every folder under `query.under`.
 pub fn FileSystem.walk(edit self, query: Query) -> Found fails Error {
+  claim if succeeds {
+    every file in result.files { @tree.has_match(query, file) }
+  }
+
   top = @tree.folder_at(query.under)
   filter = Filter.of(query, @tree.kinds)
   pages = @tree.pages_under(top)

@@ -25,6 +25,14 @@ pub spec fn has_period(periods: u64, date: Moment) -> Bool {
   has_bit(periods, period_of(date.micros()) & 63)
 }
 
+pub inline fn share_a_period(a: u64, b: u64) -> Bool {
+  claim every date: Moment {
+    if has_period(a, date) and has_period(b, date) { result }
+  }
+
+  (a & b) != 0
+}
+
 pub fn periods_in(dates: Range) -> u64 {
   claim every date: Moment {
     if dates.has(date.micros()) { has_period(result, date) }
@@ -113,5 +121,5 @@ pub inline fn Bounds.overlaps(self, other: Bounds) -> Bool {
     }
   }
 
-  @ranges_overlap(other) & ((@kinds & other.kinds) != 0) & ((@periods & other.periods) != 0)
+  @ranges_overlap(other) & ((@kinds & other.kinds) != 0) & share_a_period(@periods, other.periods)
 }

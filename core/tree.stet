@@ -1,14 +1,14 @@
 // The folder tree. Its shape is held in memory, and its files are listed on the disk, in pages.
-import ./bounds { Bounds }
+import ./bounds { Bounds, has_period, share_a_period }
 import ./contents { Contents, ContentsId, blocks_for }
 import ./disk { BlockCount, Disk }
-import ./entries { Block, Details, Entry }
+import ./entries { Block, Details, Entry, Listed }
 import ./errors { refusal }
 import ./filtering { Filter }
 import ./folders { FolderId, Folders, root }
 import ./kinds { Kind, Kinds, other_kind }
 import ./paths
-import ./query { File, Query }
+import ./query { File, Query, matches }
 import ./records { Slot, Tag, kind_in, tag_of, with_kind }
 import ./short_text { ShortText }
 import ./slab { Id, Slab }
@@ -50,6 +50,32 @@ pub type Tree {
   pub readonly kinds: Kinds = Kinds.new(),
   contents: Contents = Contents.new(),
 }
+  claim @periods.size >= @pages.items.size
+  claim every number, page in @pages.items {
+    has_kinds_of(page.block, @kinds) and has_periods_of(@periods[number], page.block)
+  }
+
+spec fn has_kinds_of(block: Block, kinds: Kinds) -> Bool {
+  every each in block.listed { kinds.has_settled(each.file.name, each.kind) }
+}
+
+spec fn has_periods_of(periods: u64, block: Block) -> Bool {
+  every each in block.listed { has_period(periods, each.file.details.modified) }
+}
+
+// The files that a page lists.
+pub spec fn Tree.listed(self, page: PageId) -> [Listed] {
+  if page.number < @pages.items.size { @pages.items[page.number].block.listed } else { [] }
+}
+
+// Whether each page has only files that it had in an earlier tree, apart from `added`.
+pub spec fn Tree.adds_only_to(self, earlier: Tree, added: [PageId]) -> Bool {
+  earlier.kinds.keys.is_prefix_of(@kinds.keys) and every page: PageId {
+    added.has(page) or every each in @listed(page) { earlier.listed(page).has(each) }
+  }
+}
+
+pub spec fn Tree.adds_nothing_to(self, earlier: Tree) -> Bool { @adds_only_to(earlier, []) }
 
 pub fn Tree.new(capacity: BlockCount) -> Tree {
   require capacity > 0
@@ -61,6 +87,12 @@ pub fn Tree.new(capacity: BlockCount) -> Tree {
 }
 
 fn Tree.add_page(edit self, take page: Page) -> PageId {
+  proved require has_kinds_of(page.block, @kinds)
+  claim @listed(result) == page.block.listed
+  claim every other: PageId {
+    other == result or @listed(other) == (old self).listed(other)
+  }
+
   @disk.take_blocks(1)
   periods = page.block.bounds.periods
   id = @pages.add(page)
@@ -136,6 +168,8 @@ inline fn Tree.page_position(self, folder: FolderId, name: [u8]) -> Size {
 }
 
 inline fn Tree.locate(edit self, folder: FolderId, name: Str) -> Spot {
+  claim @agrees_with(result)
+
   page = @folders.at(folder).page_at(@page_position(folder, name))
   @count_read(page)
   tag = tag_of(name, @kinds.kind_of(name))
@@ -175,6 +209,8 @@ pub fn Tree.file_names(edit self, folder: FolderId) -> List<Text> {
 
 // The name mustn't be in use, and the disk has to have a free block.
 pub fn Tree.add_folder(edit self, parent: FolderId, name: Str) -> FolderId {
+  claim @adds_nothing_to(old self) and @listed(@first_page(result)).is_empty()
+
   page = @add_page(Page { folder: parent })
   folder = @folders.add(parent, name, page)
   @pages.at(page).folder = folder
@@ -184,15 +220,38 @@ pub fn Tree.add_folder(edit self, parent: FolderId, name: Str) -> FolderId {
 // How many more blocks the folder needs to list a file at this spot.
 pub fn Spot.blocks_needed(self) -> Int { Int(@needs_block) }
 
+// Whether a spot has the kind that its name has now.
+pub spec fn Tree.agrees_with(self, spot: Spot) -> Bool {
+  @kinds.gives(spot.name, kind_in(spot.tag))
+}
+
 // Returns the kind of a file that's about to be listed at a spot.
 pub inline fn Tree.admit(edit self, spot: Spot) -> Kind {
+  proved require @agrees_with(spot)
+  claim @kinds.has_settled(spot.name, result) and @adds_nothing_to(old self)
+
   if kind_in(spot.tag) == other_kind { @kinds.add(spot.name) } else { kind_in(spot.tag) }
+}
+
+// Whether the only news since an earlier tree is a file in `page`, which may have shared its files
+// with `other`.
+pub spec fn Tree.only_adds(
+  self,
+  earlier: Tree,
+  added: Listed,
+  page: PageId,
+  other: PageId,
+) -> Bool {
+  @adds_only_to(earlier, [page, other])
+    and (every each in @listed(page) { each == added or earlier.listed(page).has(each) })
+    and every each in @listed(other) { each == added or earlier.listed(page).has(each) }
 }
 
 // Lists a file at a spot, in place of any that's there. If the page had to be split, this returns
 // the new one, which comes straight after it.
 pub inline fn Tree.put_entry(edit self, spot: Spot, entry: Entry, kind: Kind) -> PageId? {
-  proved require entry.name == spot.name
+  proved require entry.name == spot.name and @kinds.has_settled(entry.name, kind)
+  claim @only_adds(old self, Listed { file: entry, kind }, spot.page, result else spot.page)
 
   tag = with_kind(spot.tag, kind)
   if spot.needs_block { return @split_page(spot.page, entry, tag) }
@@ -206,6 +265,8 @@ pub inline fn Tree.put_entry(edit self, spot: Spot, entry: Entry, kind: Kind) ->
 
 fn Tree.split_page(edit self, page: PageId, entry: Entry, tag: Tag) -> PageId {
   proved require tag == tag_of(entry.name, kind_in(tag))
+  proved require @kinds.has_settled(entry.name, kind_in(tag))
+  claim @only_adds(old self, Listed { file: entry, kind: kind_in(tag) }, page, result)
 
   folder = @pages.at(page).folder
   position = @page_position(folder, entry.name)
@@ -223,11 +284,16 @@ fn Tree.split_page(edit self, page: PageId, entry: Entry, tag: Tag) -> PageId {
 // page's bounds or extensions may have shrunk.
 pub inline fn Tree.remove_entry(edit self, spot: Spot) -> Bool {
   require spot.file is not none
+  claim @adds_nothing_to(old self)
 
   @pages.at(spot.page).block.remove(spot.index)
 }
 
-pub inline fn Tree.tighten(edit self, page: PageId) { @pages.at(page).block.tighten() }
+pub inline fn Tree.tighten(edit self, page: PageId) {
+  claim every other: PageId { @listed(other) == (old self).listed(other) }
+
+  @pages.at(page).block.tighten()
+}
 
 // Whether a page is empty, and its folder has another.
 pub fn Tree.is_spare(self, id: PageId) -> Bool {
@@ -237,6 +303,7 @@ pub fn Tree.is_spare(self, id: PageId) -> Bool {
 
 pub fn Tree.remove_spare_page(edit self, spot: Spot) {
   require @is_spare(spot.page)
+  claim @adds_nothing_to(old self)
 
   folder = @pages.at(spot.page).folder
   @folders.remove_page(folder, @page_position(folder, spot.name))
@@ -244,15 +311,21 @@ pub fn Tree.remove_spare_page(edit self, spot: Spot) {
 }
 
 fn Tree.release_page(edit self, id: PageId) {
+  claim @adds_nothing_to(old self)
+
   @disk.give_back(1)
   @pages.remove(id, Page { folder: root })
 }
 
 // Removes a folder and all that's below it.
 pub fn Tree.remove_folder(edit self, top: FolderId) {
+  claim @adds_nothing_to(old self)
+
   @folders.detach(top)
   var last_folder = root
   for page in @pages_under(top) {
+    invariant @adds_nothing_to(old self)
+
     @count_read(page)
     block = @pages.at(page).block
     for index in 0..block.count {
@@ -345,23 +418,78 @@ pub fn Tree.reads_for(self, pages: [PageId]) -> Size {
 pub const look_ahead = 16
 const batch_size = 32
 
+// Whether a page has a file that's within these bounds.
+pub spec fn Tree.has_any_within(self, page: PageId, wanted: Bounds) -> Bool {
+  any each in @listed(page) { each.is_within(wanted) }
+}
+
+// Whether `kept` has only pages from `all`, and each of them that has a file within the bounds.
+pub spec fn Tree.keeps_likely(self, kept: [PageId], all: [PageId], wanted: Bounds) -> Bool {
+  (every page in kept { all.has(page) }) and every page in all {
+    if @has_any_within(page, wanted) { kept.has(page) }
+  }
+}
+
 // Keeps the pages whose bounds allow for a match.
 pub fn Tree.keep_likely(self, edit pages: List<PageId>, wanted: Bounds) {
+  claim @keeps_likely(pages, old pages, wanted)
+
   var kept = 0
   for at in 0..pages.size {
+    invariant 0 <= kept <= at and pages.size == old pages.size and pages[at..] == (old pages)[at..]
+    invariant @keeps_likely(pages[..kept], (old pages)[..at], wanted)
+
     pages[kept] = pages[at]
-    kept += Int((@periods[pages[at].number] & wanted.periods) != 0)
+    kept += Int(share_a_period(@periods[pages[at].number], wanted.periods))
   }
 
   pages.truncate(kept)
+  spec in_period = pages
   kept = 0
   for at in 0..pages.size {
+    invariant 0 <= kept <= at and pages.size == in_period.size and pages[at..] == in_period[at..]
+    invariant @keeps_likely(pages[..kept], in_period[..at], wanted)
+
     if pages.get(at + look_ahead) is some(later) { @pages.prefetch(later) }
     pages[kept] = pages[at]
     kept += Int(@pages.at(pages[at]).block.bounds.overlaps(wanted))
   }
 
   pages.truncate(kept)
+}
+
+// Whether a search's result stands for an entry. The rest of its path is left to tests.
+spec fn stands_for(file: File, entry: Entry) -> Bool {
+  opaque
+  file.size == entry.details.size
+    and file.modified == entry.details.modified
+    and file.path.bytes.ends_with(['/'] + entry.name)
+}
+
+// Whether each match in a page is one of the files.
+pub spec fn Tree.is_all_found(self, page: PageId, query: Query, files: [File]) -> Bool {
+  every each in @listed(page) {
+    if matches(query, each.file) {
+      any file in files { stands_for(file, each.file) }
+    }
+  }
+}
+
+// Whether a file is one of a page's matches.
+pub spec fn Tree.is_match_in(self, page: PageId, query: Query, file: File) -> Bool {
+  any each in @listed(page) { matches(query, each.file) and stands_for(file, each.file) }
+}
+
+// Whether a file is a match in any page at all.
+pub spec fn Tree.has_match(self, query: Query, file: File) -> Bool {
+  any page: PageId { @is_match_in(page, query, file) }
+}
+
+// Whether the files are the matches in these pages, in any order.
+pub spec fn Tree.are_matches(self, pages: [PageId], query: Query, files: [File]) -> Bool {
+  (every page in pages { @is_all_found(page, query, files) }) and every file in files {
+    any page in pages { @is_match_in(page, query, file) }
+  }
 }
 
 // Adds the matching files in these pages to `found`, and returns the pages that had any. The caller
@@ -373,45 +501,37 @@ pub simd fn Tree.collect_matches(
   filter: Filter,
   edit found: List<File>,
 ) -> List<PageId> {
+  proved require filter.stands_for(query, @kinds) and found.is_empty()
+  claim @are_matches(pages, query, found)
+
   var fruitful = List<PageId>(), slots = List<Slot>(), ends = [0; batch_size], prefix = ""
   for id in pages.first_items(look_ahead / 2) { @pages.at(id).block.prefetch_slots() }
   for first in 0..pages.size by batch_size {
+    invariant @are_matches(pages[..min(first, pages.size)], query, found)
+
     batch = pages[first..].first_items(batch_size)
-    slots.clear()
+    @sift_batch(batch, pages[first..], query, filter, edit slots, edit ends)
+    found.reserve(@confirm_batch(batch, query, filter, edit slots, edit ends))
+
+    spec confirmed = slots
+    var start = 0
     for at, id in batch {
-      if pages.get(first + at + look_ahead / 2) is some(later) {
-        @pages.at(later).block.prefetch_slots()
+      invariant start == start_of(ends, at) and slots.size == confirmed.size
+      invariant 0 <= start <= slots.size and slots[start..] == confirmed[start..]
+      invariant @are_matches(pages[..first + at], query, found)
+
+      prove @leads_to_matches(id, query, slots[start..ends[at]]) by {
+        prove slots[start..ends[at]] == confirmed[start..ends[at]]
       }
 
-      count_before = slots.size
-      @pages.at(id).block.sift(filter.sieve, edit slots)
-      if slots.size > count_before { @folders.prefetch(@pages.at(id).folder) }
-      ends[at] = slots.size
-    }
-
-    var start = 0, kept = 0
-    for at, id in batch {
-      page = @pages.at(id)
-      for next in start..ends[at] {
-        slot = slots[next]
-        slots[kept] = slot
-        kept += Int(filter.confirms(query, page.block.entry_in(slot)))
+      spec before = found
+      if ends[at] > start {
+        fruitful.push(id)
+        @add_files(id, query, edit slots[start..ends[at]], edit prefix, edit found)
       }
 
-      (start, ends[at]) = (ends[at], kept)
-    }
-
-    found.reserve(kept)
-    start = 0
-    for at, id in batch {
-      if ends[at] == start { continue }
-      page = @pages.at(id)
-      fruitful.push(id)
-      prefix.clear()
-      @folders.add_path(page.folder, edit prefix)
-      prefix.push('/')
-      page.block.sort(edit slots[start..ends[at]])
-      for slot in slots[start..ends[at]] { found.push(file_of(prefix, page.block.entry_in(slot))) }
+      proof one_more_page(self, pages[..first + at], id, query, before, found)
+      prove pages[..first + at + 1] == pages[..first + at] + [id]
       start = ends[at]
     }
   }
@@ -419,7 +539,249 @@ pub simd fn Tree.collect_matches(
   fruitful
 }
 
+proof fn one_more_page(
+  tree: Tree,
+  done: [PageId],
+  page: PageId,
+  query: Query,
+  before: [File],
+  after: [File],
+) {
+  require tree.are_matches(done, query, before), before.is_prefix_of(after)
+  require tree.is_all_found(page, query, after)
+  require every at in before.size..after.size { tree.is_match_in(page, query, after[at]) }
+  claim tree.are_matches(done + [page], query, after)
+}
+
+// A batch's slots are in one list, and this has where each page's slots end.
+type Ends = [Int; batch_size]
+
+spec fn start_of(ends: Ends, at: Int) -> Int {
+  if 0 < at <= batch_size { ends[at - 1] } else { 0 }
+}
+
+// Whether the slots lead to all of a page's matches, and to no other file that would be confirmed.
+spec fn Tree.leads_to_candidates(
+  self,
+  page: PageId,
+  query: Query,
+  filter: Filter,
+  slots: [Slot],
+) -> Bool {
+  opaque
+  page.number < @pages.items.size and {
+    block = @pages.items[page.number].block
+    has_every_match(block, query, slots) and every slot in slots {
+      any each in block.listed {
+        block.has_slot_for(slot, each)
+          and filter.confirms(query, each.file) == matches(query, each.file)
+      }
+    }
+  }
+}
+
+// Whether the slots lead to all of a page's matches, and to nothing else.
+spec fn Tree.leads_to_matches(self, page: PageId, query: Query, slots: [Slot]) -> Bool {
+  opaque
+  page.number < @pages.items.size and {
+    block = @pages.items[page.number].block
+    has_every_match(block, query, slots) and has_only_matches(block, query, slots)
+  }
+}
+
+spec fn has_every_match(block: Block, query: Query, slots: [Slot]) -> Bool {
+  every each in block.listed {
+    if matches(query, each.file) {
+      any slot in slots { block.has_slot_for(slot, each) }
+    }
+  }
+}
+
+spec fn has_only_matches(block: Block, query: Query, slots: [Slot]) -> Bool {
+  every slot in slots {
+    any each in block.listed { block.has_slot_for(slot, each) and matches(query, each.file) }
+  }
+}
+
+proof fn sifting_leaves_candidates(
+  tree: Tree,
+  page: PageId,
+  query: Query,
+  filter: Filter,
+  slots: [Slot],
+) {
+  require page.number < tree.pages.items.size, filter.stands_for(query, tree.kinds)
+
+  spec block = tree.pages.items[page.number].block
+
+  require block.has_sifted(filter.sieve, slots, block.count)
+
+  claim tree.leads_to_candidates(page, query, filter, slots)
+
+  prove every i, each in block.listed {
+    filter.is_right_about(query, each) and block.has_slot_for(block.slot(i), each)
+  }
+}
+
+// Fills `slots` with those that pass the sieve. `upcoming` is the batch and the pages after it.
+inline fn Tree.sift_batch(
+  self,
+  batch: [PageId],
+  upcoming: [PageId],
+  query: Query,
+  filter: Filter,
+  edit slots: List<Slot>,
+  edit ends: Ends,
+) {
+  proved require filter.stands_for(query, @kinds) and batch.size <= batch_size
+  claim every at, id in batch {
+    0 <= start_of(ends, at) <= ends[at] <= slots.size
+      and @leads_to_candidates(id, query, filter, slots[start_of(ends, at)..ends[at]])
+  }
+
+  slots.clear()
+  for at, id in batch {
+    invariant slots.size == start_of(ends, at)
+    invariant every i in 0..at {
+      0 <= start_of(ends, i) <= ends[i] <= slots.size
+        and @leads_to_candidates(batch[i], query, filter, slots[start_of(ends, i)..ends[i]])
+    }
+
+    if upcoming.get(at + look_ahead / 2) is some(later) { @pages.at(later).block.prefetch_slots() }
+
+    spec before = slots
+    count_before = slots.size
+    @pages.at(id).block.sift(filter.sieve, edit slots)
+    if slots.size > count_before { @folders.prefetch(@pages.at(id).folder) }
+    proof sifting_leaves_candidates(self, id, query, filter, slots[count_before..])
+    prove every i in 0..at {
+      slots[start_of(ends, i)..ends[i]] == before[start_of(ends, i)..ends[i]]
+    }
+
+    ends[at] = slots.size
+  }
+}
+
+// Moves the slots of the files that match to the front, and returns how many there are.
+inline fn Tree.confirm_batch(
+  self,
+  batch: [PageId],
+  query: Query,
+  filter: Filter,
+  edit slots: [Slot],
+  edit ends: Ends,
+) -> Int {
+  proved require batch.size <= batch_size
+  proved require every at, id in batch {
+    0 <= start_of(ends, at) <= ends[at] <= slots.size
+      and @leads_to_candidates(id, query, filter, slots[start_of(ends, at)..ends[at]])
+  }
+
+  claim every at, id in batch {
+    0 <= start_of(ends, at) <= ends[at] <= slots.size
+      and @leads_to_matches(id, query, slots[start_of(ends, at)..ends[at]])
+  }
+
+  var start = 0, kept = 0
+  for at, id in batch {
+    invariant start == start_of(old ends, at) and kept == start_of(ends, at)
+    invariant 0 <= kept <= start <= slots.size and slots[start..] == (old slots)[start..]
+    invariant every i in at..batch_size { ends[i] == (old ends)[i] }
+    invariant every i in 0..at {
+      0 <= start_of(ends, i) <= ends[i] <= kept
+        and @leads_to_matches(batch[i], query, slots[start_of(ends, i)..ends[i]])
+    }
+
+    spec before = slots
+    prove slots[start..ends[at]] == (old slots)[start..ends[at]]
+    kept = @confirm_page(id, query, filter, edit slots, kept, start, ends[at])
+    prove every i in 0..at {
+      slots[start_of(ends, i)..ends[i]] == before[start_of(ends, i)..ends[i]]
+    }
+
+    (start, ends[at]) = (ends[at], kept)
+  }
+
+  kept
+}
+
+// Moves the matches' slots from `start..end` down to `to`, and returns where they now end.
+inline fn Tree.confirm_page(
+  self,
+  id: PageId,
+  query: Query,
+  filter: Filter,
+  edit slots: [Slot],
+  to: Int,
+  start: Int,
+  end: Int,
+) -> Int {
+  proved require 0 <= to <= start <= end <= slots.size
+  proved require @leads_to_candidates(id, query, filter, slots[start..end])
+  claim to <= result <= end and @leads_to_matches(id, query, slots[to..result])
+  claim slots[..to] == (old slots)[..to] and slots[end..] == (old slots)[end..]
+
+  block = @pages.at(id).block
+  var kept = to
+  for next in start..end {
+    invariant to <= kept <= next and has_only_matches(block, query, slots[to..kept])
+    invariant slots[..to] == (old slots)[..to] and slots[next..] == (old slots)[next..]
+    invariant every each in block.listed {
+      every slot in (old slots)[start..next] {
+        if matches(query, each.file) and block.has_slot_for(slot, each) {
+          slots[to..kept].has(slot)
+        }
+      }
+    }
+
+    slot = slots[next]
+    prove slot == (old slots)[start..end][next - start]
+    slots[kept] = slot
+    kept += Int(filter.confirms(query, block.entry_in(slot)))
+  }
+
+  kept
+}
+
+// Adds a page's matches to `found`, in the order of their names. `prefix` is scratch space.
+inline fn Tree.add_files(
+  self,
+  id: PageId,
+  query: Query,
+  edit slots: [Slot],
+  edit prefix: Text,
+  edit found: List<File>,
+) {
+  proved require @leads_to_matches(id, query, slots)
+  claim (old found).is_prefix_of(found) and @is_all_found(id, query, found)
+  claim every at in old found.size..found.size { @is_match_in(id, query, found[at]) }
+
+  page = @pages.at(id)
+  prefix.clear()
+  @folders.add_path(page.folder, edit prefix)
+  prefix.push('/')
+  page.block.sort(edit slots)
+  prove has_every_match(page.block, query, slots) and has_only_matches(page.block, query, slots)
+  for at, slot in slots {
+    invariant (old found).is_prefix_of(found) and found.size == old found.size + at
+    invariant every i in 0..at {
+      every each in page.block.listed {
+        if page.block.has_slot_for(slots[i], each) {
+          stands_for(found[old found.size + i], each.file)
+        }
+      }
+    }
+
+    invariant every i in old found.size..found.size { @is_match_in(id, query, found[i]) }
+
+    found.push(file_of(prefix, page.block.entry_in(slot)))
+  }
+}
+
 inline fn file_of(prefix: Str, entry: Entry) -> File {
+  proved require prefix.bytes.last() == '/'
+  claim stands_for(result, entry)
+
   var path = ""
   path.reserve(prefix.size + entry.name.size)
   path.add(prefix)
