@@ -179,9 +179,9 @@ inline fn FileSystem.put_entry(edit self, spot: Spot, details: Details) {
   if @tree.put_entry(spot, file, kind) is some(added) { @regions.add_page(@tree, added, spot.page) }
 
   if spot.file is none {
-    @regions.add_file(spot, file, kind)
+    @regions.add_file(@tree, spot, file, kind)
   } else {
-    @regions.replace_file(spot.page, file, kind)
+    @regions.replace_file(@tree, spot.page, file, kind)
   }
 
   @regions.split_if_crowded(edit @tree, spot.page)

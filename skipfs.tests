@@ -91,7 +91,7 @@ fn check_regions(edit fs: FileSystem) {
       block = fs.tree.pages.at(page).block
       for index in 0..block.count {
         file = block.entry_at(index)
-        exact.add(file, fs.tree.kinds.kind_of(file.name))
+        exact.add(file, fs.tree.kinds.kind_of(file.name), fs.tree.kinds)
         exact_names.add(name_key(file.name))
         file_count += 1
       }

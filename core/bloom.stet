@@ -94,7 +94,7 @@ pub data Filter<n> { words: [u32; n] = [0; n] }
 pub type ExtensionFilter = Filter<extension_words>
 pub type NameFilter = Filter<name_words>
 
-fn Filter.has_bit(self, bit: Bit) -> Bool {
+pub fn Filter.has_bit(self, bit: Bit) -> Bool {
   require bit < 32 * n
 
   (@words[bit / 32] & mask_of(bit)) != 0

@@ -14,6 +14,12 @@ pub const other_kind: Kind = 63
 
 pub inline fn bit_of(kind: Kind) -> u64 { u64(1) << kind }
 
+pub inline fn has_kind(kinds: u64, kind: Kind) -> Bool {
+  claim result == has_bit(kinds, kind)
+
+  (kinds & bit_of(kind)) != 0
+}
+
 pub spec fn is_numbered(kind: Kind) -> Bool { kind != no_extension and kind != other_kind }
 
 pub type Kinds {

@@ -136,19 +136,19 @@ pub fn Regions.add_page(edit self, tree: Tree, page: PageId, after: PageId) {
   @total_load += page_load
 }
 
-pub inline fn Regions.add_file(edit self, spot: Spot, file: Entry, kind: Kind) {
+pub inline fn Regions.add_file(edit self, tree: Tree, spot: Spot, file: Entry, kind: Kind) {
   id = @home_of(spot.page)
   edit region = @by_id.at(id)
   region.file_count += 1
   region.read_count += u32(spot.index == 0)
-  region.summary.add(file, kind)
+  region.summary.add(file, kind, tree.kinds)
   region.names.add(edit @name_table, id.number, file.name)
   @total_load += 1
 }
 
-pub fn Regions.replace_file(edit self, page: PageId, file: Entry, kind: Kind) {
+pub fn Regions.replace_file(edit self, tree: Tree, page: PageId, file: Entry, kind: Kind) {
   edit region = @by_id.at(@home_of(page))
-  region.summary.add(file, kind)
+  region.summary.add(file, kind, tree.kinds)
   (region.is_vague, region.has_slack) = (true, true)
 }
 

@@ -1,8 +1,11 @@
 // What's known about a region's files without reading them, apart from its filter of names.
+import masks
 import ./bloom { ExtensionFilter, ExtensionKey, extension_key }
 import ./bounds { Bounds }
-import ./entries { Block, Entry }
-import ./kinds { Kind, Kinds, bit_of, no_extension, other_kind }
+import ./entries { Block, Entry, Listed }
+import ./kinds {
+  Kind, Kinds, bit_of, has_kind, is_numbered, kind_stands_for_key, no_extension, other_kind,
+}
 import ./query { Query, has_extension, matches, without_dot }
 import ./records { kind_in }
 
@@ -19,60 +22,119 @@ pub type Summary {
 }
 
 // Returns the summary of no files.
-pub fn Summary.new() -> Summary { Summary {} }
+pub fn Summary.new() -> Summary {
+  claim every keys: [ExtensionKey] { result.has_keys(keys) }
+
+  Summary {}
+}
 
 // The kinds that stand for just one key.
 const numbered_kinds = ~(bit_of(no_extension) | bit_of(other_kind))
 
-// Whether the summary allows for this file.
-pub spec fn Summary.covers(self, file: Entry) -> Bool {
-  @bounds.sizes.has(file.details.size)
-    and @bounds.dates.has(file.details.modified.micros())
-    and (not file.name.has('.') or @extensions.may_have(extension_key(file.name)))
+// Whether the summary allows for this file, whatever its name is before the extension.
+pub spec fn Summary.covers(self, each: Listed) -> Bool {
+  each.is_within(@bounds) and @allows_extension_of(each.file.name)
 }
 
-inline fn Summary.has_key_of(self, kind: Kind) -> Bool {
-  (@bounds.kinds & numbered_kinds & bit_of(kind)) != 0
+spec fn Summary.allows_extension_of(self, name: [u8]) -> Bool {
+  not name.has('.') or @extensions.may_have(extension_key(name))
 }
 
-pub inline fn Summary.add(edit self, file: Entry, kind: Kind) {
-  // It trusts that a kind which it has seen stands for a key that it has.
-  claim if not (old self).has_key_of(kind)
-      or (old self).extensions.may_have(extension_key(file.name)) {
-    @covers(file)
+// Whether it covers all that another summary does.
+pub spec fn Summary.includes(self, other: Summary) -> Bool {
+  every each: Listed {
+    if other.covers(each) { @covers(each) }
+  }
+}
+
+// Whether the filter has the key of each kind that the summary has seen. `keys` are a tree's.
+pub spec fn Summary.has_keys(self, keys: [ExtensionKey]) -> Bool {
+  every kind in 1..other_kind {
+    if has_bit(@bounds.kinds, kind) { kind <= keys.size and @extensions.may_have(keys[kind - 1]) }
+  }
+}
+
+inline fn numbered_in(kinds: u64) -> u64 {
+  claim every kind: Kind {
+    has_bit(result, kind) == (is_numbered(kind) and has_bit(kinds, kind))
   }
 
-  claim every other: Entry {
-    if (old self).covers(other) { @covers(other) }
-  }
+  kinds & numbered_kinds
+}
 
-  if not @has_key_of(kind) { @add_extension(file.name) }
+pub inline fn Summary.add(edit self, file: Entry, kind: Kind, kinds: Kinds) {
+  proved require @has_keys(kinds.keys) and kinds.gives(file.name, kind)
+  claim @covers(Listed { file, kind }) and @includes(old self) and @has_keys(kinds.keys)
+
+  proof kind_stands_for_key(kinds, file.name, kind)
+  if not has_kind(numbered_in(@bounds.kinds), kind) { @add_extension(file.name) }
   @bounds.add(file.details.size, file.details.modified, kind)
 }
 
 inline fn Summary.add_extension(edit self, name: [u8]) {
+  claim @allows_extension_of(name)
+  claim every key: ExtensionKey {
+    if (old @extensions).may_have(key) { @extensions.may_have(key) }
+  }
+
   if name.has('.') { @extensions.add(extension_key(name)) }
 }
 
 // Adds all of a block's files, and looks at only those whose extensions have no number.
 pub inline fn Summary.add_block(edit self, block: Block, kinds: Kinds) {
-  var added = block.bounds.kinds & numbered_kinds & ~@bounds.kinds
-  while added != 0 {
-    @extensions.add(kinds.key_of(added.trailing_zeros()))
-    added &= added - 1
+  proved require @has_keys(kinds.keys)
+  proved require every each in block.listed { kinds.gives(each.file.name, each.kind) }
+  claim every each in block.listed { @covers(each) }
+  claim @includes(old self) and @has_keys(kinds.keys)
+
+  @add_bounds(block.bounds, kinds)
+  prove every each in block.listed { each.kind == other_kind or @covers(each) } by {
+    kind_stands_for_key(kinds, each.file.name, each.kind)
   }
 
-  @bounds.add_all(block.bounds)
-  if (block.bounds.kinds & bit_of(other_kind)) == 0 { return }
+  if not has_kind(block.bounds.kinds, other_kind) { return }
+  spec before = self
   for index in 0..block.count {
+    invariant every i in 0..index { @allows_extension_of(block.listed[i].file.name) }
+    invariant every key: ExtensionKey {
+      if before.extensions.may_have(key) { @extensions.may_have(key) }
+    }
+
     slot = block.slot_at(index)
     if kind_in(slot) == other_kind { @add_extension(block.name_in(slot)) }
   }
 }
 
+// Takes in some bounds, and the key of each of their kinds.
+inline fn Summary.add_bounds(edit self, bounds: Bounds, kinds: Kinds) {
+  proved require @has_keys(kinds.keys)
+  claim @bounds.includes(bounds) and @includes(old self) and @has_keys(kinds.keys)
+
+  var added = numbered_in(bounds.kinds) & ~@bounds.kinds
+  while added != 0 {
+    invariant every kind in 1..other_kind {
+      if has_bit(bounds.kinds, kind)
+          and not has_bit(@bounds.kinds, kind)
+          and not has_bit(added, kind) {
+        kind <= kinds.keys.size and @extensions.may_have(kinds.keys[kind - 1])
+      }
+    }
+
+    invariant every key: ExtensionKey {
+      if (old @extensions).may_have(key) { @extensions.may_have(key) }
+    }
+
+    @extensions.add(kinds.key_of(masks.first_set_bit(added)))
+    added = masks.clear_first_set_bit(added)
+  }
+
+  @bounds.add_all(bounds)
+}
+
 pub fn Summary.add_all(edit self, other: Summary) {
-  claim every file: Entry {
-    if (old self).covers(file) or other.covers(file) { @covers(file) }
+  claim @includes(old self) and @includes(other)
+  claim every keys: [ExtensionKey] {
+    if (old self).has_keys(keys) and other.has_keys(keys) { @has_keys(keys) }
   }
 
   @bounds.add_all(other.bounds)
@@ -85,7 +147,7 @@ pub type Probe { bounds: Bounds, extensions: List<ExtensionKey>? }
 // A summary that has one of `kinds` is let through without a look at its filter.
 pub fn Probe.of(query: Query, kinds: u64) -> Probe {
   Probe {
-    bounds: Bounds { sizes: query.sizes(), dates: query.dates(), kinds: kinds & numbered_kinds },
+    bounds: Bounds { sizes: query.sizes(), dates: query.dates(), kinds: numbered_in(kinds) },
     extensions: query.extensions.map(all => all.map(each => extension_key(without_dot(each)))),
   }
 }
@@ -101,8 +163,10 @@ inline fn Summary.lacks_extensions(self, probe: Probe) -> Bool {
 }
 
 // No summary rules out a query that one of its files matches.
-pub proof fn match_is_never_ruled_out(summary: Summary, file: Entry, query: Query, kinds: u64) {
-  require summary.covers(file), matches(query, file)
+pub proof fn match_is_never_ruled_out(summary: Summary, each: Listed, query: Query, kinds: u64) {
+  spec file = each.file
+
+  require summary.covers(each), matches(query, file)
 
   claim not summary.rules_out(Probe.of(query, kinds))
 

@@ -2,15 +2,17 @@ import ./entries { Details }
 
 const noon = Moment.epoch() + 12h
 
-fn summary_of(name: Str, size: Size, modified: Moment, kind: Kind) -> Summary {
+fn summary_of(name: Str, size: Size, modified: Moment, edit kinds: Kinds) -> Summary {
   var summary = Summary.new()
-  summary.add(Entry { name, details: Details { size, modified } }, kind)
+  kind = kinds.add(name)
+  summary.add(Entry { name, details: Details { size, modified } }, kind, kinds)
   summary
 }
 
 fn two_files() -> Summary {
-  var summary = summary_of("a.csv", 10, noon, 1)
-  summary.add_all(summary_of("b.PDF", 20, noon + 1h, other_kind))
+  var kinds = Kinds.new()
+  var summary = summary_of("a.csv", 10, noon, edit kinds)
+  summary.add_all(summary_of("b.PDF", 20, noon + 1h, edit kinds))
   summary
 }
 
@@ -45,9 +47,10 @@ expect Summary.new().rules_out(Probe.of(Query {}, 0))
 
 test "a summary of far too many names still knows its extensions" {
   var summary = Summary.new()
+  kinds = Kinds.new()  // It hasn't numbered any extension.
   details = Details { size: 1, modified: noon }
   for i in 0..20_000 {
-    summary.add(Entry { name: "report-{i}.pdf", details }, other_kind)
+    summary.add(Entry { name: "report-{i}.pdf", details }, other_kind, kinds)
   }
 
   expect not summary.rules_out(Probe.of(Query { extensions: ["PDF"] }, 0))
