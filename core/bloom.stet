@@ -1,7 +1,7 @@
 // Bloom filters of file names and of extensions. One may say that it has a key that was never
 // added, but it never forgets one that was.
 import splitmix
-import xxh
+import ./name_hashing { name_hash }
 import ./query { has_extension }
 
 // Extensions are few and names are many, so each kind has a filter of its own. Otherwise the names
@@ -36,8 +36,6 @@ inline fn spread<n>(hash: u64) -> Key<n> {
   for edit bit in bits { bit = Int(splitmix.next(edit state) % u64(32 * n)) }
   Key { bits }
 }
-
-pub inline fn name_hash(name: [u8]) -> u64 { xxh.xxh64(name) }
 
 pub inline fn key_of_hash(hash: u64) -> NameKey { spread<name_words>(hash) }
 
@@ -100,7 +98,13 @@ pub fn Filter.has_bit(self, bit: Bit) -> Bool {
   (@words[bit / 32] & mask_of(bit)) != 0
 }
 
-fn Filter.set_bit(edit self, bit: Bit) {
+pub spec fn Filter.has_bits_of(self, other: Filter<n>) -> Bool {
+  every bit in 0..32 * n {
+    if other.has_bit(bit) { @has_bit(bit) }
+  }
+}
+
+pub inline fn Filter.set_bit(edit self, bit: Bit) {
   require bit < 32 * n
 
   claim every other in 0..32 * n {

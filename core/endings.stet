@@ -44,7 +44,8 @@ pub inline fn ending_of(name: [u8]) -> u64 {
   ending_in(last_word(name), proof_only(short_extension_size(name)))
 }
 
-inline fn last_word(name: [u8]) -> u64 {
+// Returns a name's last eight bytes, with zeros before them if it's shorter.
+pub inline fn last_word(name: [u8]) -> u64 {
   claim every back in 0..8 { from_top(result, back) == from_end(name, back) }
 
   if name.size >= 8 { return name.load_le64(name.size - 8) }

@@ -1,19 +1,13 @@
 // Builds a filter of many names, with a vector lane for each. It sets the bits that bloom.stet's
-// `name_key` would, so it spells out that function's XXH64 and SplitMix64.
+// `name_key` would, so it spells out that function's SplitMix64.
 import splitmix
 import cpu/simd512
-import ./bloom { NameFilter, bits_per_key, name_key, name_words }
+import ./bloom { NameFilter, NameKey, bits_per_key, key_of_hash, name_key, name_words }
+import ./endings { last_word }
+import ./entries { Block }
+import ./name_hashing { long_name_size, name_hash, short_hash, word_of }
 
 const batch_size = 64
-
-// XXH64 takes another route from this size on.
-const long_name_size = 32
-
-const prime_1: u64 = 0x9e37_79b1_85eb_ca87
-const prime_2: u64 = 0xc2b2_ae3d_27d4_eb4f
-const prime_3: u64 = 0x1656_67b1_9e37_79f9
-const prime_4: u64 = 0x85eb_ca77_c2b2_ae63
-const prime_5: u64 = 0x27d4_eb2f_1656_67c5
 
 type Lanes = [u64; batch_size]
 type Count = Int where 0 <= it <= batch_size
@@ -28,65 +22,70 @@ pub type FilterBuilder {
   ends: Lanes = [0; batch_size],
 }
 
+// Whether the finished filter is sure to have a key.
+pub spec fn FilterBuilder.will_have(self, key: NameKey) -> Bool {
+  opaque
+  @filter.may_have(key) or any lane in 0..@count { key_of_hash(@hash_at(lane)) == key }
+}
+
 pub fn FilterBuilder.new(filter: NameFilter) -> FilterBuilder { FilterBuilder { filter } }
 
 pub inline fn FilterBuilder.add(edit self, name: [u8]) {
+  claim @will_have(name_key(name))
+  claim every key: NameKey {
+    if (old self).will_have(key) { @will_have(key) }
+  }
+
   if name.size >= long_name_size { return @filter.add(name_key(name)) }
   if @count == batch_size { @flush() }
+  @add_lane(name)
+}
+
+pub inline fn FilterBuilder.add_block(edit self, block: Block) {
+  claim every each in block.listed { @will_have(name_key(each.file.name)) }
+  claim every key: NameKey {
+    if (old self).will_have(key) { @will_have(key) }
+  }
+
+  for index in 0..block.count {
+    invariant every i in 0..index { @will_have(name_key(block.listed[i].file.name)) }
+    invariant every key: NameKey {
+      if (old self).will_have(key) { @will_have(key) }
+    }
+
+    @add(block.name_in(block.slot_at(index)))
+  }
+}
+
+inline fn FilterBuilder.add_lane(edit self, name: [u8]) {
+  require name.size < long_name_size, @count < batch_size
+
+  claim @count == old @count + 1 and @hash_at(old @count) == name_hash(name)
+  claim every lane in 0..old @count { @hash_at(lane) == (old self).hash_at(lane) }
 
   lane = @count
   @count += 1
   @sizes[lane] = u64(name.size)
-  if name.size < 8 {
-    @ends[lane] = name.load_le64_padded() <<% (8 * (8 - max(name.size, 1)))
-    return
-  }
+  @ends[lane] = last_word(name)
 
-  // A word that the name is too short for is never used, so any bytes will do.
-  for at in 0..3 {
-    @words[at][lane] = name.load_le64(min(8 * at, name.size - 8))
-  }
-
-  @ends[lane] = name.load_le64(name.size - 8)
+  @words[0][lane] = word_of(name, 0)
+  @words[1][lane] = word_of(name, 1)
+  @words[2][lane] = word_of(name, 2)
 }
 
 pub fn FilterBuilder.finish(edit self) -> NameFilter {
+  claim every key: NameKey {
+    if (old self).will_have(key) { result.may_have(key) }
+  }
+
   @flush()
   @filter
-}
-
-inline fn with_word(hash: u64, word: u64, is_used: Bool) -> u64 {
-  next =
-    (hash ^ ((word *% prime_2).rotate_left(31) *% prime_1)).rotate_left(27) *% prime_1 +% prime_4
-  if is_used { next } else { hash }
-}
-
-inline fn with_byte(hash: u64, bytes: u64, is_used: Bool) -> u64 {
-  next = (hash ^ ((bytes & 255) *% prime_5)).rotate_left(11) *% prime_1
-  if is_used { next } else { hash }
 }
 
 inline fn FilterBuilder.hash_at(self, lane: Int) -> u64 {
   require 0 <= lane < batch_size
 
-  size = @sizes[lane]
-  var hash = prime_5 +% size
-  hash = with_word(hash, @words[0][lane], size >= 8)
-  hash = with_word(hash, @words[1][lane], size >= 16)
-  hash = with_word(hash, @words[2][lane], size >= 24)
-
-  // These are the bytes after the last whole word, if there are any.
-  var rest = @ends[lane] >> Int((0 -% (size <<% 3)) & 63)
-  with_half = (hash ^ ((rest & 0xffff_ffff) *% prime_1)).rotate_left(23) *% prime_2 +% prime_3
-  hash = if (size & 4) != 0 { with_half } else { hash }
-  rest = if (size & 4) != 0 { rest >> 32 } else { rest }
-  hash = with_byte(hash, rest, (size & 3) > 0)
-  hash = with_byte(hash, rest >> 8, (size & 3) > 1)
-  hash = with_byte(hash, rest >> 16, (size & 3) > 2)
-
-  hash = (hash ^ (hash >> 33)) *% prime_2
-  hash = (hash ^ (hash >> 29)) *% prime_3
-  hash ^ (hash >> 32)
+  short_hash(@sizes[lane], @words[0][lane], @words[1][lane], @words[2][lane], @ends[lane])
 }
 
 // Vectors can't divide. A filter has 29 * 256 bits, and 2^28 leaves 1 when it's divided by 29, so
@@ -99,17 +98,63 @@ inline fn bit_for(random: u64) -> u64 {
 }
 
 simd fn FilterBuilder.flush(edit self) {
+  claim @count == 0
+  claim every key: NameKey {
+    if (old self).will_have(key) { @filter.may_have(key) }
+  }
+
   simd512.enable()
   var hashes = [u64(0); batch_size], bits = [u64(0); batch_size]
   for lane in 0..batch_size { hashes[lane] = @hash_at(lane) }
-  for _ in 0..bits_per_key {
-    for lane in 0..batch_size {
-      hashes[lane] +%= splitmix.increment
-      bits[lane] = bit_for(splitmix.mix(hashes[lane]))
+  spec seeds = hashes
+  prove every lane in 0..batch_size { seeds[lane] == (old self).hash_at(lane) }
+  for round in 0..bits_per_key {
+    invariant @filter.has_bits_of(old @filter)
+    invariant every lane in 0..batch_size { hashes[lane] == state_after(seeds[lane], round) }
+    invariant every lane in 0..@count {
+      every done in 0..round { @filter.has_bit(key_of_hash(seeds[lane]).bits[done]) }
     }
 
-    for bit in bits[..@count] { @filter.words[Int(bit >> 5)] |= u32(1) << Int(bit & 31) }
+    for lane in 0..batch_size {
+      invariant every i in 0..batch_size {
+        hashes[i] == state_after(seeds[i], round + Int(i < lane))
+      }
+
+      invariant every i in 0..lane { bits[i] == key_of_hash(seeds[i]).bits[round] }
+
+      hashes[lane] +%= splitmix.increment
+      bits[lane] = bit_for(splitmix.mix(hashes[lane]))
+      proof bit_of_round(seeds[lane], round)
+    }
+
+    set_bits(edit @filter, bits[..@count])
+    prove every lane in 0..@count { bits[..@count][lane] == key_of_hash(seeds[lane]).bits[round] }
   }
 
   @count = 0
+}
+
+// SplitMix64's state after some rounds.
+spec fn state_after(seed: u64, rounds: Int) -> u64 {
+  if rounds <= 0 { seed } else { state_after(seed, rounds - 1) +% splitmix.increment }
+}
+
+proof fn bit_of_round(seed: u64, round: Int) {
+  require 0 <= round < bits_per_key
+  claim key_of_hash(seed).bits[round]
+      == splitmix.mix(state_after(seed, round + 1)) % (32 * name_words) by {
+    cases round
+  }
+}
+
+inline fn set_bits(edit filter: NameFilter, bits: [u64]) {
+  claim filter.has_bits_of(old filter)
+  claim every bit in bits { bit < 32 * name_words and filter.has_bit(Int(bit)) }
+
+  for at, bit in bits {
+    invariant filter.has_bits_of(old filter)
+    invariant every i in 0..at { bits[i] < 32 * name_words and filter.has_bit(Int(bits[i])) }
+
+    filter.set_bit(Int(bit))
+  }
 }

@@ -4,8 +4,9 @@
 // Most rebuilds change no search's answer, so a rebuild only notes which names to forget. The
 // filter catches up when one of those might make a search open the region for nothing. So searches
 // open and skip just the regions that they would if every rebuild did its hashing at once.
-import ./bloom { NameKey, NameFilter, key_of_hash, name_hash, name_key }
+import ./bloom { NameKey, NameFilter, key_of_hash, name_key }
 import ./filter_builder { FilterBuilder }
+import ./name_hashing { name_hash }
 import ./name_table { Column, NameTable }
 import ./tree { PageId, Tree }
 
@@ -25,11 +26,38 @@ pub type Names {
   forgotten: Size = 0,
 }
 
+// Whether a region with these names allows for a key. One that's unbuilt allows for any, since its
+// filter is made from its pages before it's consulted.
+pub spec fn Names.allows(self, table: NameTable, column: Column, key: NameKey) -> Bool {
+  @state is :unbuilt or table.allows(column, key)
+}
+
+// Whether they allow for every file in these pages.
+pub spec fn Names.cover(
+  self,
+  table: NameTable,
+  column: Column,
+  tree: Tree,
+  pages: [PageId],
+) -> Bool {
+  every page in pages {
+    every each in tree.listed(page) { @allows(table, column, name_key(each.file.name)) }
+  }
+}
+
+pub spec fn has_names_in(filter: NameFilter, tree: Tree, pages: [PageId]) -> Bool {
+  every page in pages {
+    every each in tree.listed(page) { filter.may_have(name_key(each.file.name)) }
+  }
+}
+
 pub fn Names.unbuilt() -> Names { Names {} }
 
 pub fn Names.is_unbuilt(self) -> Bool { @state is :unbuilt }
 
 pub inline fn Names.add(self, edit table: NameTable, column: Column, name: [u8]) {
+  claim @allows(table, column, name_key(name)) and table.keeps_all(old table)
+
   if @state is not :unbuilt { table.add(column, name_key(name)) }
 }
 
@@ -42,6 +70,8 @@ pub inline fn Names.has_backlog(self, file_count: Size) -> Bool { @departed.size
 
 // Forgets the names that have left.
 pub inline fn Names.rebuild(edit self) {
+  claim @is_unbuilt() == (old self).is_unbuilt()
+
   if @state is :listed {
     @forgotten = @departed.size
     return
@@ -65,6 +95,8 @@ pub fn Names.filter(
   tree: Tree,
   pages: [PageId],
 ) -> NameFilter {
+  claim if @cover(table, column, tree, pages) { has_names_in(result, tree, pages) }
+
   if @state is :blended or (@state is :listed and @forgotten == 0) {
     return table.filter_at(column)
   }
@@ -75,9 +107,12 @@ pub fn Names.filter(
   for page in pages.first_items(2) { tree.pages.at(page).block.prefetch_all() }
   var builder = FilterBuilder.new(filter)
   for at, page in pages {
+    invariant every done in pages[..at] {
+      every each in tree.listed(done) { builder.will_have(name_key(each.file.name)) }
+    }
+
     if pages.get(at + 2) is some(later) { tree.pages.at(later).block.prefetch_all() }
-    block = tree.pages.at(page).block
-    for index in 0..block.count { builder.add(block.name_in(block.slot_at(index))) }
+    builder.add_block(tree.pages.at(page).block)
   }
 
   builder.finish()
@@ -92,6 +127,8 @@ pub fn Names.catch_up(
   pages: [PageId],
 ) {
   require @state is not :blended
+  claim not @is_unbuilt() and table.keeps_all_but(old table, column)
+  claim if (old self).cover(old table, column, tree, pages) { @cover(table, column, tree, pages) }
 
   table.put(column, @filter(table, column, tree, pages))
   @departed.remove_range(0, @forgotten)
@@ -100,6 +137,9 @@ pub fn Names.catch_up(
 
 // Gives the region this filter, whatever names it has.
 pub fn Names.set(edit self, edit table: NameTable, column: Column, filter: NameFilter) {
+  claim not @is_unbuilt() and table.keeps_all_but(old table, column)
+  claim every key: NameKey { table.allows(column, key) == filter.may_have(key) }
+
   table.put(column, filter)
   self = Names { state: :blended }
 }
