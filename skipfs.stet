@@ -43,7 +43,7 @@ pub data Options {
 }
 
 pub type FileSystem { tree: Tree, regions: Regions }
-  claim @regions.fits_budget()
+  claim @regions.fits_budget() and @regions.aside.is_empty()
   claim every pub method { @regions.budget == old @regions.budget }
 
 // What's directly in a folder, in the order of the names' bytes.

@@ -35,12 +35,30 @@ pub data Region {
   wasted_reads: Size = 0,
 }
 
+// Whether they differ only in where they are in the roster.
+spec fn Region.is_like(self, other: Region) -> Bool {
+  identical(self, Region { ..other, roster_position: @roster_position })
+}
+
 fn Region.load(self) -> Int { @file_count + page_load * @pages.size }
 
 fn Region.is_due(self, min_waste: Int) -> Bool { @is_vague and @wasted_reads >= min_waste }
 
 fn Region.position_of(self, page: PageId) -> Size {
+  claim result < @pages.size and @pages[result] == page
+
   @pages.find(page) else panic("a page is in the region that's its home")
+}
+
+// Takes in all of the next region but its names.
+inline fn Region.absorb(edit self, next: Region) {
+  @pages.extend(next.pages)
+  @file_count += next.file_count
+  @read_count += next.read_count
+  @summary.add_all(next.summary)
+  @is_vague = @is_vague or next.is_vague
+  @has_slack = @has_slack or next.has_slack
+  @wasted_reads += next.wasted_reads
 }
 
 pub data RegionReport {
@@ -69,34 +87,97 @@ pub type Regions {
 
   // Whether a region may be due for a rebuild that no search has just charged.
   has_overdue: Bool = false,
+
+  // The regions that are out of the order, partway through a change.
+  pub readonly aside: ProofOnly<List<RegionId>> = proof_only([]),
 }
+  claim is_roster_of(@roster, @by_id)
+  claim is_permutation(@aside + @order, @roster)
+  claim are_homes_of(@homes, @by_id)
+  claim every method except [set_aside, put_back, dismiss] { @aside == old @aside }
   claim every pub method {
     @budget == old @budget and if (old self).fits_budget() { @fits_budget() }
   }
 
+spec fn has_no_repeats<T: Exact>(items: [T]) -> Bool {
+  every j in 0..items.size {
+    every i in 0..j { not identical(items[i], items[j]) }
+  }
+}
+
+// The roster has each region that exists, at the position that the region remembers.
+spec fn is_roster_of(roster: [RegionId], by_id: Slab<Region>) -> Bool {
+  roster.size == by_id.size()
+    and has_no_repeats(by_id.vacant)
+    and (every id in by_id.vacant {
+      id.number < by_id.items.size and by_id.at(id).pages.is_empty()
+    })
+    and (every at, id in roster { by_id.has(id) and by_id.at(id).roster_position == at })
+    and every id: RegionId {
+      if by_id.has(id) { roster.get(by_id.at(id).roster_position) == id }
+    }
+}
+
+// A page is in at most one region, at most once, and that region is its home.
+spec fn are_homes_of(homes: [RegionId], by_id: Slab<Region>) -> Bool {
+  every id: RegionId {
+    if by_id.has(id) {
+      has_no_repeats(by_id.at(id).pages)
+        and every page in by_id.at(id).pages { homes.get(page.number) == id }
+    }
+  }
+}
+
+// With those that are aside, the order has each region that exists, once.
+proof fn order_has_each_region_once(regions: Regions) {
+  claim has_no_repeats(regions.aside + regions.order)
+  claim regions.aside.size + regions.order.size == regions.by_id.size()
+  claim every id: RegionId {
+    regions.by_id.has(id) == (regions.order.has(id) or regions.aside.has(id))
+  }
+
+  prove has_no_repeats(regions.roster)
+}
+
 // Returns the regions of a new tree, which has one page.
 pub fn Regions.new(tree: Tree, capacity: Int, budget: Budget, rebuild_after: Size?) -> Regions {
-  claim result.budget == budget and result.fits_budget()
+  claim result.budget == budget and result.fits_budget() and result.aside.is_empty()
 
   var by_id = Slab<Region>.new()
   only = by_id.add(Region { pages: [tree.first_page(root)] })
-  Regions { capacity, budget, rebuild_after, by_id, order: [only], roster: [only], homes: [only] }
+  homes = List.filled(Int(tree.first_page(root).number) + 1, only)
+  Regions { capacity, budget, rebuild_after, by_id, order: [only], roster: [only], homes }
 }
 
-pub fn Regions.summary_bytes(self) -> Int { @roster.size * summary_size }
+pub fn Regions.summary_bytes(self) -> Int {
+  claim result == @by_id.size() * summary_size
+
+  @roster.size * summary_size
+}
 
 pub fn Regions.fits_budget(self) -> Bool { @summary_bytes() <= @budget }
 
 fn Regions.position_of(self, id: RegionId) -> Size {
+  claim result < @order.size and @order[result] == id
+
   @find(id) else panic("every region is in the order")
 }
 
 simd fn Regions.find(self, id: RegionId) -> Size? {
+  claim if result is some(at) { at < @order.size and @order[at] == id } else { not @order.has(id) }
+
   var first = 0
   while first + 64 <= @order.size {
+    invariant every at in 0..first { @order[at] != id }
+
     group = @order[first..][..64]
     var is_here: u32 = 0
-    for other in group { is_here |= u32(other.number == id.number) }
+    for at, other in group {
+      invariant is_here <= 1 and (is_here == 0) == every i in 0..at { group[i] != id }
+
+      is_here |= u32(other.number == id.number)
+    }
+
     if is_here != 0 { break }
     first += 64
   }
@@ -108,25 +189,87 @@ inline fn Regions.home_of(self, page: PageId) -> RegionId { @homes[page.number] 
 
 pub inline fn Regions.prefetch_home(self, page: PageId) { @by_id.prefetch(@home_of(page)) }
 
-// Adds a region, and leaves it out of the order.
-fn Regions.enroll(edit self, take region: Region) -> RegionId {
+// Whether a region has the page.
+spec fn Regions.has_page(self, page: PageId) -> Bool {
+  any id: RegionId { @by_id.has(id) and @by_id.at(id).pages.has(page) }
+}
+
+// Whether the regions of an earlier state are still here as they were, apart from `changed`.
+spec fn Regions.keeps_all_but(self, earlier: Regions, changed: RegionId) -> Bool {
+  every id: RegionId {
+    if id != changed {
+      @by_id.has(id) == earlier.by_id.has(id)
+        and if @by_id.has(id) { @by_id.at(id).is_like(earlier.by_id.at(id)) }
+    }
+  }
+}
+
+// Adds a region at a place in the order.
+fn Regions.enroll(edit self, take region: Region, at: Size) -> RegionId {
+  proved require has_no_repeats(region.pages) and every page in region.pages { not @has_page(page) }
+  claim not (old self).by_id.has(result) and @by_id.has(result)
+  claim @by_id.at(result).is_like(region) and @keeps_all_but(old self, result)
+  claim @order == (old @order)[..at] + [result] + (old @order)[at..]
+
   region.roster_position = u32(@roster.size)
   id = @by_id.add(region)
   @roster.push(id)
-  for page in @by_id.at(id).pages { @homes[page.number] = id }
+  @order.insert(at, id)
+  rehome(edit @homes, @by_id.at(id).pages, id)
   id
 }
 
-// Removes a region, and leaves the order to the caller.
+inline fn rehome(edit homes: [RegionId], pages: [PageId], home: RegionId) {
+  claim every page in pages { homes.get(page.number) == home }
+  claim every page: PageId {
+    pages.has(page) or homes.get(page.number) == (old homes).get(page.number)
+  }
+
+  for page in pages { homes[page.number] = home }
+}
+
+// Takes the regions at these places out of the order, to be dismissed or put back.
+fn Regions.set_aside(edit self, from: Size, to: Size) -> List<RegionId> {
+  claim @aside == result + old @aside
+
+  ids = copy @order[from..to]
+  prove @order == @order[..from] + ids + @order[to..]
+  @order.remove_range(from, to)
+  @aside = proof_only(ids + @aside)
+  ids
+}
+
+fn Regions.put_back(edit self, at: Size, take ids: List<RegionId>) {
+  require at <= @order.size
+  proved require ids.is_prefix_of(@aside)
+  claim @aside == (old @aside)[ids.size..]
+
+  prove @aside == ids + @aside[ids.size..] and @order == @order[..at] + @order[at..]
+  @aside = proof_only(@aside[ids.size..])
+  @order.replace_range(at, at, ids)
+}
+
+// Removes the region that was set aside last.
 fn Regions.dismiss(edit self, id: RegionId) -> Region {
+  proved require @aside.first() == id
+  claim @aside == (old @aside)[1..] and @roster.size == old @roster.size - 1
+  claim (old self).by_id.has(id) and result.is_like((old self).by_id.at(id))
+  claim not @by_id.has(id) and @keeps_all_but(old self, id)
+
+  proof order_has_each_region_once(self)
   at = @by_id.at(id).roster_position
+  prove @aside == [id] + @aside[1..]
   @roster.swap_remove(at)
+  @aside = proof_only(@aside[1..])
   if @roster.get(at) is some(moved) { @by_id.at(moved).roster_position = at }
   @by_id.remove(id, Region {})
 }
 
 // Puts a new page in the region of the page before it. Any files in it came from that page.
 pub fn Regions.add_page(edit self, tree: Tree, page: PageId, after: PageId) {
+  // Pages' numbers are used again, and `homes` may still have the last home of this one's.
+  require not (@homes.get(page.number) is some(last) and @by_id.at(last).pages.has(page))
+
   id = @home_of(after)
   edit region = @by_id.at(id)
   region.pages.insert(region.position_of(after) + 1, page)
@@ -183,8 +326,13 @@ fn Regions.catch_up(edit self, tree: Tree, id: RegionId) {
 pub fn Regions.remove_pages(edit self, tree: Tree, first: PageId, last: PageId) {
   from = @cut_before(tree, first)
   to = @cut_after(tree, last)
-  for at in from..to { @total_load -= @dismiss(@order[at]).load() }
-  @order.remove_range(from, to)
+  removed = @set_aside(from, to)
+  for at, id in removed {
+    invariant @aside == removed[at..] + old @aside
+
+    @total_load -= @dismiss(id).load()
+  }
+
   @mend_seam(tree, from - 1)
   @keep_to_budget(tree)
 }
@@ -199,8 +347,7 @@ pub fn Regions.follow_move(edit self, edit tree: Tree, folder: FolderId) {
   shares_end = @by_id.at(@home_of(last)).pages.last() != last
   from = @cut_before(tree, first)
   to = @cut_after(tree, last)
-  moved = copy @order[from..to]
-  @order.remove_range(from, to)
+  moved = @set_aside(from, to)
   @mend_seam(tree, from - 1)
 
   // Otherwise these pieces would bring along the summary of all that they left behind.
@@ -212,7 +359,7 @@ pub fn Regions.follow_move(edit self, edit tree: Tree, folder: FolderId) {
 
   previous = tree.page_before(folder)
   at = @cut_after(tree, previous)
-  @order.replace_range(at, at, moved)
+  @put_back(at, moved)
   @mend_seam(tree, @position_of(@home_of(last)))
   if @home_of(previous) != @home_of(first) { @mend_seam(tree, at - 1) }
   @keep_to_budget(tree)
@@ -255,6 +402,8 @@ fn Regions.split(edit self, edit tree: Tree, whole: RegionId) {
 
 // Joins the lightest neighbors until the summaries fit.
 fn Regions.keep_to_budget(edit self, tree: Tree) {
+  claim @fits_budget()
+
   while not @fits_budget() {
     var lightest = 0
     for at in 1..@order.size - 1 {
@@ -271,26 +420,31 @@ fn Regions.load_with_next(self, at: Size) -> Int {
 
 // Makes one region of those at `at` and `at + 1` in the order. This reads nothing.
 fn Regions.join_with_next(edit self, tree: Tree, at: Size) {
-  (id, next_id) = (@order[at], @order.remove(at + 1))
-  next_names = copy @by_id.at(next_id).names
-  if not @by_id.at(id).names.join_unbuilt(next_names) {
-    var filter = @name_filter(tree, id)
-    filter.add_all(@name_filter(tree, next_id))
-    @set_name_filter(id, filter)
-  }
+  claim @roster.size == old @roster.size - 1
 
+  (id, next_id) = (@order[at], @order[at + 1])
+  proof order_has_each_region_once(self)
+  prove (@aside + @order)[@aside.size + at] != (@aside + @order)[@aside.size + at + 1]
+  @join_names(tree, id, next_id)
+
+  @aside = proof_only([next_id] + @aside)
+  @order.remove(at + 1)
   next = @dismiss(next_id)
-  for page in next.pages { @homes[page.number] = id }
+  rehome(edit @homes, next.pages, id)
 
   edit region = @by_id.at(id)
-  region.pages.extend(next.pages)
-  region.file_count += next.file_count
-  region.read_count += next.read_count
-  region.summary.add_all(next.summary)
-  region.is_vague = region.is_vague or next.is_vague
-  region.has_slack = region.has_slack or next.has_slack
-  region.wasted_reads += next.wasted_reads
+  region.absorb(next)
   if @rebuild_after is some(min_waste) and region.is_due(min_waste) { @has_overdue = true }
+}
+
+// Gives a region the names of another too.
+fn Regions.join_names(edit self, tree: Tree, id: RegionId, other: RegionId) {
+  other_names = copy @by_id.at(other).names
+  if @by_id.at(id).names.join_unbuilt(other_names) { return }
+
+  var filter = @name_filter(tree, id)
+  filter.add_all(@name_filter(tree, other))
+  @set_name_filter(id, filter)
 }
 
 // Tidies up after a cut between the region at `at` and the next, so that cuts don't leave ever more
@@ -354,10 +508,8 @@ fn Regions.cut_pages(edit self, tree: Tree, id: RegionId, at: Size) -> RegionId 
   (region.is_vague, region.has_slack) = (true, true)
   summary = region.summary
 
-  added =
-    @enroll(Region { pages, file_count, read_count, summary, is_vague: true, has_slack: true })
-  @order.insert(@position_of(id) + 1, added)
-  added
+  added = Region { pages, file_count, read_count, summary, is_vague: true, has_slack: true }
+  @enroll(added, @position_of(id) + 1)
 }
 
 // Makes a region begin at this page, and returns where that region is in the order.

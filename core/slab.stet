@@ -4,11 +4,13 @@
 // Every item here takes a block of the disk or a part of one, so 32 bits are enough.
 pub data Id<T> { number: u32 }
 
-pub type Slab<T: Owned> { pub readonly items: List<T> = [], vacant: List<Id<T>> = [] }
+pub type Slab<T: Owned> { pub readonly items: List<T> = [], pub readonly vacant: List<Id<T>> = [] }
 
 pub fn Slab.new<T: Owned>() -> Slab<T> { Slab {} }
 
 pub fn Slab.size(self) -> Int { @items.size - @vacant.size }
+
+pub spec fn Slab.has(self, id: Id<T>) -> Bool { id.number < @items.size and not @vacant.has(id) }
 
 pub inline fn Slab.at(self, id: Id<T>) -> edit T { @items[id.number] }
 
