@@ -3,7 +3,7 @@
 pub module
 
 import ./core/disk
-import ./core/entries { Details, Entry }
+import ./core/entries { Details, Entry, Listed }
 import ./core/errors { refusal }
 import ./core/filtering { Filter }
 import ./core/folders { FolderId, root }
@@ -44,6 +44,7 @@ pub data Options {
 
 pub type FileSystem { tree: Tree, regions: Regions }
   claim @regions.fits_budget() and @regions.aside.is_empty()
+  claim @regions.cover(@tree)
   claim every pub method { @regions.budget == old @regions.budget }
 
 // What's directly in a folder, in the order of the names' bytes.
@@ -176,14 +177,22 @@ inline fn FileSystem.put_entry(edit self, spot: Spot, details: Details) {
 
   file = Entry { name: spot.name, details }
   kind = @tree.admit(spot)
-  if @tree.put_entry(spot, file, kind) is some(added) { @regions.add_page(@tree, added, spot.page) }
 
+  // The summary goes first, so that there's never a file that it doesn't cover.
   if spot.file is none {
     @regions.add_file(@tree, spot, file, kind)
   } else {
     @regions.replace_file(@tree, spot.page, file, kind)
   }
 
+  spec earlier = @tree
+  added = @tree.put_entry(spot, file, kind)
+  spec other = added else spot.page
+  proof if other == spot.page or not @regions.has_page(other) {
+    regions.cover_new_file(@regions, earlier, @tree, Listed { file, kind }, spot.page, other)
+  }
+
+  if added is some(page) { @regions.add_page(@tree, page, spot.page) }
   @regions.split_if_crowded(edit @tree, spot.page)
 }
 

@@ -4,12 +4,12 @@
 // with all that's below it. That lets a region be part of one huge folder, or many small ones.
 import ./bloom { NameFilter, NameKey, name_key }
 import ./bounds { Bounds }
-import ./entries { Entry }
+import ./entries { Entry, Listed }
 import ./filtering { Filter }
 import ./folders { FolderId, root }
 import ./kinds { Kind }
 import ./name_table { NameTable }
-import ./names { Names }
+import ./names { Names, has_names_in }
 import ./query { Found, Query }
 import ./slab { Id, Slab }
 import ./summary { Probe, Summary, summary_size }
@@ -99,6 +99,42 @@ pub type Regions {
     @budget == old @budget and if (old self).fits_budget() { @fits_budget() }
   }
 
+// Whether each region's summary and filter of names allow for every file in its pages.
+pub spec fn Regions.cover(self, tree: Tree) -> Bool {
+  every id: RegionId {
+    if @by_id.has(id) { @covers(id, tree, @by_id.at(id).pages) }
+  }
+}
+
+// Whether one region's summary and filter of names allow for every file in these pages.
+spec fn Regions.covers(self, id: RegionId, tree: Tree, pages: [PageId]) -> Bool {
+  @by_id.has(id)
+    and summary_covers(@by_id.at(id).summary, tree, pages)
+    and @by_id.at(id).names.cover(@name_table, id.number, tree, pages)
+}
+
+spec fn summary_covers(summary: Summary, tree: Tree, pages: [PageId]) -> Bool {
+  summary.has_keys(tree.kinds.keys) and every page in pages {
+    every each in tree.listed(page) { summary.covers(each) }
+  }
+}
+
+// Whether a page's region allows for a file.
+pub spec fn Regions.allows(self, page: PageId, each: Listed) -> Bool {
+  every id: RegionId {
+    if @by_id.has(id) and @by_id.at(id).pages.has(page) {
+      @by_id.at(id).summary.covers(each)
+        and @by_id.at(id).names.allows(@name_table, id.number, name_key(each.file.name))
+    }
+  }
+}
+
+// The regions still cover a tree that has gained no files.
+pub proof fn still_cover(regions: Regions, earlier: Tree, tree: Tree) {
+  require regions.cover(earlier), tree.adds_nothing_to(earlier)
+  claim regions.cover(tree)
+}
+
 spec fn has_no_repeats<T: Exact>(items: [T]) -> Bool {
   every j in 0..items.size {
     every i in 0..j { not identical(items[i], items[j]) }
@@ -128,6 +164,38 @@ spec fn are_homes_of(homes: [RegionId], by_id: Slab<Region>) -> Bool {
   }
 }
 
+// Whether the regions would cover the tree with `page` in the region of `after`.
+pub spec fn Regions.is_ready_for(self, tree: Tree, page: PageId, after: PageId) -> Bool {
+  @cover(tree) and every each in tree.listed(page) { @allows(after, each) }
+}
+
+// They still cover a tree that has gained a file that they allow for, in a page that may have
+// split.
+pub proof fn cover_new_file(
+  regions: Regions,
+  earlier: Tree,
+  tree: Tree,
+  added: Listed,
+  page: PageId,
+  other: PageId,
+) {
+  require regions.cover(earlier), regions.allows(page, added)
+  require tree.only_adds(earlier, added, page, other), other == page or not regions.has_page(other)
+  claim regions.is_ready_for(tree, other, page)
+
+  prove every each in earlier.listed(page) { regions.allows(page, each) }
+  prove every id: RegionId {
+    if regions.by_id.has(id) { regions.covers(id, tree, regions.by_id.at(id).pages) }
+  } by {
+    prove regions.covers(id, earlier, regions.by_id.at(id).pages)
+    prove every held in regions.by_id.at(id).pages {
+      every each in tree.listed(held) {
+        earlier.listed(held).has(each) or (held == page and each == added)
+      }
+    }
+  }
+}
+
 // With those that are aside, the order has each region that exists, once.
 proof fn order_has_each_region_once(regions: Regions) {
   claim has_no_repeats(regions.aside + regions.order)
@@ -142,6 +210,7 @@ proof fn order_has_each_region_once(regions: Regions) {
 // Returns the regions of a new tree, which has one page.
 pub fn Regions.new(tree: Tree, capacity: Int, budget: Budget, rebuild_after: Size?) -> Regions {
   claim result.budget == budget and result.fits_budget() and result.aside.is_empty()
+  claim if tree.listed(tree.first_page(root)).is_empty() { result.cover(tree) }
 
   var by_id = Slab<Region>.new()
   only = by_id.add(Region { pages: [tree.first_page(root)] })
@@ -187,10 +256,19 @@ simd fn Regions.find(self, id: RegionId) -> Size? {
 
 inline fn Regions.home_of(self, page: PageId) -> RegionId { @homes[page.number] }
 
+// Like `home_of`, and checks that the region hasn't been dismissed.
+inline fn Regions.live_home_of(self, page: PageId) -> RegionId {
+  claim @by_id.has(result) and @homes.get(page.number) == result
+
+  id = @home_of(page)
+  if @by_id.at(id).pages.is_empty() { panic("each of the tree's pages is in a region") }
+  id
+}
+
 pub inline fn Regions.prefetch_home(self, page: PageId) { @by_id.prefetch(@home_of(page)) }
 
 // Whether a region has the page.
-spec fn Regions.has_page(self, page: PageId) -> Bool {
+pub spec fn Regions.has_page(self, page: PageId) -> Bool {
   any id: RegionId { @by_id.has(id) and @by_id.at(id).pages.has(page) }
 }
 
@@ -202,6 +280,20 @@ spec fn Regions.keeps_all_but(self, earlier: Regions, changed: RegionId) -> Bool
         and if @by_id.has(id) { @by_id.at(id).is_like(earlier.by_id.at(id)) }
     }
   }
+}
+
+// Whether all that's new since an earlier state is one region's names.
+spec fn Regions.only_changes_names(self, earlier: Regions, id: RegionId) -> Bool {
+  id.number < earlier.by_id.items.size
+    and @by_id.items.size == earlier.by_id.items.size
+    and @by_id.vacant == earlier.by_id.vacant
+    and every number, region in @by_id.items {
+      before = earlier.by_id.items[number]
+      identical(
+        region,
+        if number == id.number { Region { ..before, names: region.names } } else { before },
+      )
+    }
 }
 
 // Adds a region at a place in the order.
@@ -267,8 +359,13 @@ fn Regions.dismiss(edit self, id: RegionId) -> Region {
 
 // Puts a new page in the region of the page before it. Any files in it came from that page.
 pub fn Regions.add_page(edit self, tree: Tree, page: PageId, after: PageId) {
-  // Pages' numbers are used again, and `homes` may still have the last home of this one's.
-  require not (@homes.get(page.number) is some(last) and @by_id.at(last).pages.has(page))
+  proved require @has_page(page) or @is_ready_for(tree, page, after)
+  claim @cover(tree)
+
+  // Pages' numbers are used again, so `homes` may still have the last home of this one's.
+  if @homes.get(page.number) is some(last) and @by_id.at(last).pages.has(page) {
+    panic("the tree frees a page only once it has left its region")
+  }
 
   id = @home_of(after)
   edit region = @by_id.at(id)
@@ -280,7 +377,10 @@ pub fn Regions.add_page(edit self, tree: Tree, page: PageId, after: PageId) {
 }
 
 pub inline fn Regions.add_file(edit self, tree: Tree, spot: Spot, file: Entry, kind: Kind) {
-  id = @home_of(spot.page)
+  proved require @cover(tree) and tree.kinds.gives(file.name, kind)
+  claim @cover(tree) and @allows(spot.page, Listed { file, kind })
+
+  id = @live_home_of(spot.page)
   edit region = @by_id.at(id)
   region.file_count += 1
   region.read_count += u32(spot.index == 0)
@@ -290,13 +390,19 @@ pub inline fn Regions.add_file(edit self, tree: Tree, spot: Spot, file: Entry, k
 }
 
 pub fn Regions.replace_file(edit self, tree: Tree, page: PageId, file: Entry, kind: Kind) {
-  edit region = @by_id.at(@home_of(page))
+  proved require @cover(tree) and tree.kinds.gives(file.name, kind)
+  proved require tree.has_name(page, file.name)
+  claim @cover(tree) and @allows(page, Listed { file, kind })
+
+  edit region = @by_id.at(@live_home_of(page))
   region.summary.add(file, kind, tree.kinds)
   (region.is_vague, region.has_slack) = (true, true)
 }
 
 // A summary can't forget one file, so it stays as it is until it's rebuilt.
 pub inline fn Regions.remove_file(edit self, tree: Tree, spot: Spot, has_page_shrunk: Bool) {
+  claim if (old self).cover(tree) { @cover(tree) }
+
   id = @home_of(spot.page)
   edit region = @by_id.at(id)
   region.file_count -= 1
@@ -309,21 +415,35 @@ pub inline fn Regions.remove_file(edit self, tree: Tree, spot: Spot, has_page_sh
 }
 
 pub fn Regions.name_filter(self, tree: Tree, id: RegionId) -> NameFilter {
+  claim if @cover(tree) and @by_id.has(id) { has_names_in(result, tree, @by_id.at(id).pages) }
+
   region = @by_id.at(id)
   region.names.filter(@name_table, id.number, tree, region.pages)
 }
 
 fn Regions.set_name_filter(edit self, id: RegionId, filter: NameFilter) {
+  claim every tree: Tree {
+    if (old self).cover(tree) and has_names_in(filter, tree, @by_id.at(id).pages) { @cover(tree) }
+  }
+
+  claim @only_changes_names(old self, id) and @name_table.keeps_all_but(old @name_table, id.number)
+  claim not @by_id.at(id).names.is_unbuilt()
+  claim every key: NameKey { @name_table.allows(id.number, key) == filter.may_have(key) }
+
   @by_id.at(id).names.set(edit @name_table, id.number, filter)
 }
 
 fn Regions.catch_up(edit self, tree: Tree, id: RegionId) {
+  claim if (old self).cover(tree) { @cover(tree) }
+
   edit region = @by_id.at(id)
   region.names.catch_up(edit @name_table, id.number, tree, region.pages)
 }
 
 // Forgets the stretch of pages from `first` to `last`, which the tree has to still have.
 pub fn Regions.remove_pages(edit self, tree: Tree, first: PageId, last: PageId) {
+  claim if (old self).cover(tree) { @cover(tree) }
+
   from = @cut_before(tree, first)
   to = @cut_after(tree, last)
   removed = @set_aside(from, to)
@@ -341,6 +461,8 @@ pub fn Regions.remove_pages(edit self, tree: Tree, first: PageId, last: PageId) 
 // their summaries, which say nothing of paths. So however large the folder is, this reads only the
 // pages that it shared with other regions at its two ends.
 pub fn Regions.follow_move(edit self, edit tree: Tree, folder: FolderId) {
+  claim if (old self).cover(old tree) { @cover(tree) }
+
   first = tree.first_page(folder)
   last = tree.last_page(folder)
   shares_start = @by_id.at(@home_of(first)).pages.first() != first
@@ -380,10 +502,14 @@ inline fn Regions.is_crowded(self, id: RegionId) -> Bool {
 
 // Splits the page's region until no part of it is crowded, and gives each part an exact summary.
 pub inline fn Regions.split_if_crowded(edit self, edit tree: Tree, page: PageId) {
+  claim if (old self).cover(old tree) { @cover(tree) }
+
   if @is_crowded(@home_of(page)) { @split(edit tree, @home_of(page)) }
 }
 
 fn Regions.split(edit self, edit tree: Tree, whole: RegionId) {
+  claim if (old self).cover(old tree) { @cover(tree) }
+
   // No part keeps the filter of the whole, so it needn't be built or copied.
   @by_id.at(whole).names = Names.unbuilt()
   @has_unbuilt = true
@@ -402,6 +528,8 @@ fn Regions.split(edit self, edit tree: Tree, whole: RegionId) {
 
 // Joins the lightest neighbors until the summaries fit.
 fn Regions.keep_to_budget(edit self, tree: Tree) {
+  claim if (old self).cover(tree) { @cover(tree) }
+
   claim @fits_budget()
 
   while not @fits_budget() {
@@ -420,6 +548,8 @@ fn Regions.load_with_next(self, at: Size) -> Int {
 
 // Makes one region of those at `at` and `at + 1` in the order. This reads nothing.
 fn Regions.join_with_next(edit self, tree: Tree, at: Size) {
+  claim if (old self).cover(tree) { @cover(tree) }
+
   claim @roster.size == old @roster.size - 1
 
   (id, next_id) = (@order[at], @order[at + 1])
@@ -439,6 +569,11 @@ fn Regions.join_with_next(edit self, tree: Tree, at: Size) {
 
 // Gives a region the names of another too.
 fn Regions.join_names(edit self, tree: Tree, id: RegionId, other: RegionId) {
+  claim @only_changes_names(old self, id)
+  claim if (old self).cover(tree) and @by_id.has(id) and @by_id.has(other) {
+    @cover(tree) and @by_id.at(id).names.cover(@name_table, id.number, tree, @by_id.at(other).pages)
+  }
+
   other_names = copy @by_id.at(other).names
   if @by_id.at(id).names.join_unbuilt(other_names) { return }
 
@@ -451,12 +586,16 @@ fn Regions.join_names(edit self, tree: Tree, id: RegionId, other: RegionId) {
 // fragments. Those two are joined if they fit. Their other neighbors are joined to them only if
 // that leaves room to grow, or the next few writes would split them again.
 fn Regions.mend_seam(edit self, tree: Tree, at: Int) {
+  claim if (old self).cover(tree) { @cover(tree) }
+
   joined = @join_if_within(tree, at, @load_limit())
   _ = @join_if_within(tree, if joined { at } else { at + 1 }, @load_limit() / 2)
   _ = @join_if_within(tree, at - 1, @load_limit() / 2)
 }
 
 fn Regions.join_if_within(edit self, tree: Tree, at: Int, limit: Int) -> Bool {
+  claim if (old self).cover(tree) { @cover(tree) }
+
   fits = 0 <= at < @order.size - 1 and @load_with_next(at) <= limit
   if fits { @join_with_next(tree, at) }
   fits
@@ -491,14 +630,32 @@ fn split_point(tree: Tree, region: Region) -> Size {
 // Moves a region's pages from `at` on to a new region, which follows it, and returns that. Both
 // start with the summary of the whole, so this reads nothing.
 fn Regions.cut(edit self, tree: Tree, id: RegionId, at: Size) -> RegionId {
+  proved require @by_id.has(id)
+
+  claim if (old self).cover(tree) { @cover(tree) }
+
   filter = @name_filter(tree, id)
   added = @cut_pages(tree, id, at)
-  for part in [id, added] { @set_name_filter(part, filter) }
+  prove if (old self).cover(tree) {
+    has_names_in(filter, tree, @by_id.at(id).pages)
+      and has_names_in(filter, tree, @by_id.at(added).pages)
+  }
+
+  @set_name_filter(id, filter)
+  @set_name_filter(added, filter)
   added
 }
 
 // Like `cut`, but leaves the new region's names unbuilt.
 fn Regions.cut_pages(edit self, tree: Tree, id: RegionId, at: Size) -> RegionId {
+  claim if (old self).by_id.has(id) {
+    @by_id.has(id)
+      and @by_id.has(result)
+      and @by_id.at(id).pages + @by_id.at(result).pages == (old self).by_id.at(id).pages
+  }
+
+  claim if (old self).cover(tree) { @cover(tree) }
+
   edit region = @by_id.at(id)
   pages = region.pages.split_off(at)
   file_count = pages.sum(page => Int(tree.pages.at(page).block.count))
@@ -514,6 +671,8 @@ fn Regions.cut_pages(edit self, tree: Tree, id: RegionId, at: Size) -> RegionId 
 
 // Makes a region begin at this page, and returns where that region is in the order.
 fn Regions.cut_before(edit self, tree: Tree, page: PageId) -> Size {
+  claim if (old self).cover(tree) { @cover(tree) }
+
   id = @home_of(page)
   at = @by_id.at(id).position_of(page)
   @position_of(if at > 0 { @cut(tree, id, at) } else { id })
@@ -521,6 +680,8 @@ fn Regions.cut_before(edit self, tree: Tree, page: PageId) -> Size {
 
 // Makes a region end with this page, and returns the place in the order just after that region.
 fn Regions.cut_after(edit self, tree: Tree, page: PageId) -> Size {
+  claim if (old self).cover(tree) { @cover(tree) }
+
   id = @home_of(page)
   at = @by_id.at(id).position_of(page) + 1
   if at < @by_id.at(id).pages.size {
@@ -535,6 +696,8 @@ fn Regions.cut_after(edit self, tree: Tree, page: PageId) -> Size {
 
 // Reads a region, and makes its summary exact.
 fn Regions.rebuild(edit self, edit tree: Tree, id: RegionId) {
+  claim if (old self).cover(old tree) { @cover(tree) }
+
   edit region = @by_id.at(id)
   tree.count_reads(region.read_count)
   region.is_vague = false
@@ -542,12 +705,29 @@ fn Regions.rebuild(edit self, edit tree: Tree, id: RegionId) {
   region.names.rebuild()
   if not replace(edit region.has_slack, false) { return }
 
+  spec (before, earlier) = (self, tree)
   for page in region.pages { tree.pages.prefetch(page) }
-  region.summary = Summary.new()
-  for page in region.pages {
-    tree.tighten(page)
-    region.summary.add_block(tree.pages.at(page).block, tree.kinds)
+  region.summary = summarize(edit tree, region.pages)
+  prove if (old self).cover(earlier) { @cover(tree) } by {
+    prove before.cover(earlier)
+    still_cover(before, earlier, tree)
   }
+}
+
+inline fn summarize(edit tree: Tree, pages: [PageId]) -> Summary {
+  claim every page: PageId { tree.listed(page) == (old tree).listed(page) }
+  claim summary_covers(result, tree, pages)
+
+  var summary = Summary.new()
+  for at, page in pages {
+    invariant every other: PageId { tree.listed(other) == (old tree).listed(other) }
+    invariant summary_covers(summary, tree, pages[..at])
+
+    tree.tighten(page)
+    summary.add_block(tree.pages.at(page).block, tree.kinds)
+  }
+
+  summary
 }
 
 // Returns those of the candidates that are vague and have wasted at least `min_waste` reads, with
@@ -575,6 +755,8 @@ fn Regions.rebuilding_order(self, candidates: [RegionId], min_waste: Int) -> Lis
 
 // Rebuilds up to `max_regions` vague regions, and returns their reports from just before.
 pub fn Regions.rebuild_worst(edit self, edit tree: Tree, max_regions: Size) -> List<RegionReport> {
+  claim if (old self).cover(old tree) { @cover(tree) }
+
   var reports = List<RegionReport>()
   for id in @rebuilding_order(@roster, 0).first_items(max_regions) {
     reports.push(@report(tree, id))
@@ -586,6 +768,8 @@ pub fn Regions.rebuild_worst(edit self, edit tree: Tree, max_regions: Size) -> L
 
 // Rebuilds each region that has wasted enough reads. A search has just charged those in `charged`.
 fn Regions.rebuild_overdue(edit self, edit tree: Tree, charged: [RegionId]) {
+  claim if (old self).cover(old tree) { @cover(tree) }
+
   min_waste = @rebuild_after else return
   candidates = if @has_overdue or min_waste == 0 { @roster[..] } else { charged }
   for id in @rebuilding_order(candidates, min_waste) { @rebuild(edit tree, id) }
@@ -642,6 +826,8 @@ fn Regions.regions_with_name(
   to: Size,
   key: NameKey,
 ) -> List<RegionId> {
+  claim if (old self).cover(tree) { @cover(tree) }
+
   if @has_unbuilt {
     @name_table.widen(@roster.size)
     for id in copy @roster {
@@ -667,6 +853,8 @@ fn Regions.regions_with_name(
 
 // Whether a region's filter has a name that its column seemed to have.
 fn Regions.confirms_name(edit self, tree: Tree, id: RegionId, key: NameKey) -> Bool {
+  claim if (old self).cover(tree) { @cover(tree) }
+
   if @by_id.at(id).names.is_in_doubt(key) { @catch_up(tree, id) }
   @name_table.may_have(id.number, key)
 }
@@ -686,6 +874,8 @@ inline fn Regions.not_ruled_out(self, ids: [RegionId], probe: Probe) -> List<Reg
 // Finds the matching files in `top` and below it. If that wastes reads, it then rebuilds the
 // regions that are due.
 pub fn Regions.search(edit self, edit tree: Tree, top: FolderId, query: Query) -> Found {
+  claim if (old self).cover(old tree) { @cover(tree) }
+
   filter = Filter.of(query, tree.kinds)
   probe = Probe.of(query, filter.bounds.kinds)
   key = query.name.map(name => name_key(name))

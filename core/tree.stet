@@ -79,6 +79,7 @@ pub spec fn Tree.adds_nothing_to(self, earlier: Tree) -> Bool { @adds_only_to(ea
 
 pub fn Tree.new(capacity: BlockCount) -> Tree {
   require capacity > 0
+  claim every page: PageId { result.listed(page).is_empty() }
 
   var disk = Disk.new(capacity), pages = Slab<Page>.new()
   disk.take_blocks(1)
@@ -220,9 +221,14 @@ pub fn Tree.add_folder(edit self, parent: FolderId, name: Str) -> FolderId {
 // How many more blocks the folder needs to list a file at this spot.
 pub fn Spot.blocks_needed(self) -> Int { Int(@needs_block) }
 
-// Whether a spot has the kind that its name has now.
+// Whether a spot is up to date about its name's kind, and about the file that it has found.
 pub spec fn Tree.agrees_with(self, spot: Spot) -> Bool {
   @kinds.gives(spot.name, kind_in(spot.tag))
+    and (spot.file is none or @has_name(spot.page, spot.name))
+}
+
+pub spec fn Tree.has_name(self, page: PageId, name: [u8]) -> Bool {
+  any each in @listed(page) { each.file.name == name }
 }
 
 // Returns the kind of a file that's about to be listed at a spot.
