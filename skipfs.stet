@@ -9,7 +9,7 @@ import ./core/filtering { Filter }
 import ./core/folders { FolderId, root }
 import ./core/paths
 import ./core/query as queries
-import ./core/regions { Regions }
+import ./core/regions { RegionId, Regions }
 import ./core/tree { Spot, Target, Tree }
 
 pub type Error = errors.Error
@@ -45,6 +45,7 @@ pub data Options {
 pub type FileSystem { tree: Tree, regions: Regions }
   claim @regions.fits_budget() and @regions.aside.is_empty()
   claim @regions.cover(@tree)
+  claim @regions.has_due_only_in([])
   claim every pub method { @regions.budget == old @regions.budget }
 
 // What's directly in a folder, in the order of the names' bytes.
@@ -257,6 +258,8 @@ pub fn FileSystem.move(edit self, from: Str, to: Str) fails Error {
 
 // Finds the files that match, and reads only the regions whose summaries allow for a match.
 pub fn FileSystem.search(edit self, query: Query) -> Found fails Error {
+  claim if succeeds and result.wasted_reads > 0 { @regions.has_none_due() }
+
   top = @tree.folder_at(query.under)
   @regions.search(edit @tree, top, query)
 }
@@ -280,6 +283,11 @@ pub fn FileSystem.walk(edit self, query: Query) -> Found fails Error {
 // does them all, unless `max_regions` is given. It returns those regions in the order it did them,
 // as they were before.
 pub fn FileSystem.rebuild(edit self, max_regions: Size? = none) -> ignorable List<RegionReport> {
+  claim @regions.has_rebuilt_worst(old @regions, result, max_regions else old @regions.by_id.size())
+  claim if max_regions is none {
+    every id: RegionId { not @regions.is_due(id, 0) }
+  }
+
   @regions.rebuild_worst(edit @tree, max_regions else @regions.order.size)
 }
 

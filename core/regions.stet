@@ -40,6 +40,10 @@ spec fn Region.is_like(self, other: Region) -> Bool {
   identical(self, Region { ..other, roster_position: @roster_position })
 }
 
+spec fn Region.is_rebuilt_from(self, earlier: Region) -> Bool {
+  not @is_vague and @wasted_reads == 0 and @pages == earlier.pages
+}
+
 fn Region.load(self) -> Int { @file_count + page_load * @pages.size }
 
 fn Region.is_due(self, min_waste: Int) -> Bool { @is_vague and @wasted_reads >= min_waste }
@@ -94,6 +98,10 @@ pub type Regions {
   claim is_roster_of(@roster, @by_id)
   claim is_permutation(@aside + @order, @roster)
   claim are_homes_of(@homes, @by_id)
+  claim every region in @by_id.items { region.is_vague or region.wasted_reads == 0 }
+  claim every method except [enroll, count_costs] {
+    if (old self).has_due_only_in([]) { @has_due_only_in([]) }
+  }
   claim every method except [set_aside, put_back, dismiss] { @aside == old @aside }
   claim every pub method {
     @budget == old @budget and if (old self).fits_budget() { @fits_budget() }
@@ -196,6 +204,15 @@ pub proof fn cover_new_file(
   }
 }
 
+// Whether a search could find the regions that are due among `charged`, unless it has been told to
+// look at them all.
+pub spec fn Regions.has_due_only_in(self, charged: [RegionId]) -> Bool {
+  min_waste = @rebuild_after else return true
+  @has_overdue or min_waste == 0 or every id: RegionId {
+    if @by_id.has(id) and @by_id.at(id).wasted_reads >= min_waste { charged.has(id) }
+  }
+}
+
 // With those that are aside, the order has each region that exists, once.
 proof fn order_has_each_region_once(regions: Regions) {
   claim has_no_repeats(regions.aside + regions.order)
@@ -210,6 +227,7 @@ proof fn order_has_each_region_once(regions: Regions) {
 // Returns the regions of a new tree, which has one page.
 pub fn Regions.new(tree: Tree, capacity: Int, budget: Budget, rebuild_after: Size?) -> Regions {
   claim result.budget == budget and result.fits_budget() and result.aside.is_empty()
+  claim result.has_due_only_in([])
   claim if tree.listed(tree.first_page(root)).is_empty() { result.cover(tree) }
 
   var by_id = Slab<Region>.new()
@@ -299,6 +317,8 @@ spec fn Regions.only_changes_names(self, earlier: Regions, id: RegionId) -> Bool
 // Adds a region at a place in the order.
 fn Regions.enroll(edit self, take region: Region, at: Size) -> RegionId {
   proved require has_no_repeats(region.pages) and every page in region.pages { not @has_page(page) }
+  proved require region.is_vague or region.wasted_reads == 0
+
   claim not (old self).by_id.has(result) and @by_id.has(result)
   claim @by_id.at(result).is_like(region) and @keeps_all_but(old self, result)
   claim @order == (old @order)[..at] + [result] + (old @order)[at..]
@@ -434,6 +454,8 @@ fn Regions.set_name_filter(edit self, id: RegionId, filter: NameFilter) {
 }
 
 fn Regions.catch_up(edit self, tree: Tree, id: RegionId) {
+  claim @only_changes_names(old self, id)
+
   claim if (old self).cover(tree) { @cover(tree) }
 
   edit region = @by_id.at(id)
@@ -631,6 +653,7 @@ fn split_point(tree: Tree, region: Region) -> Size {
 // start with the summary of the whole, so this reads nothing.
 fn Regions.cut(edit self, tree: Tree, id: RegionId, at: Size) -> RegionId {
   proved require @by_id.has(id)
+  claim @by_id.has(result) and @by_id.at(result).is_vague
 
   claim if (old self).cover(tree) { @cover(tree) }
 
@@ -648,6 +671,8 @@ fn Regions.cut(edit self, tree: Tree, id: RegionId, at: Size) -> RegionId {
 
 // Like `cut`, but leaves the new region's names unbuilt.
 fn Regions.cut_pages(edit self, tree: Tree, id: RegionId, at: Size) -> RegionId {
+  claim @by_id.has(result) and @by_id.at(result).is_vague
+
   claim if (old self).by_id.has(id) {
     @by_id.has(id)
       and @by_id.has(result)
@@ -696,6 +721,9 @@ fn Regions.cut_after(edit self, tree: Tree, page: PageId) -> Size {
 
 // Reads a region, and makes its summary exact.
 fn Regions.rebuild(edit self, edit tree: Tree, id: RegionId) {
+  claim @keeps_all_but(old self, id) and @by_id.has(id) == (old self).by_id.has(id)
+  claim if @by_id.has(id) { @by_id.at(id).is_rebuilt_from((old self).by_id.at(id)) }
+
   claim if (old self).cover(old tree) { @cover(tree) }
 
   edit region = @by_id.at(id)
@@ -730,53 +758,134 @@ inline fn summarize(edit tree: Tree, pages: [PageId]) -> Summary {
   summary
 }
 
-// Returns those of the candidates that are vague and have wasted at least `min_waste` reads, with
-// the worst first.
+// Whether a region exists, is vague, and has wasted at least this many reads.
+pub spec fn Regions.is_due(self, id: RegionId, min_waste: Int) -> Bool {
+  @by_id.has(id) and @by_id.at(id).is_vague and @by_id.at(id).wasted_reads >= min_waste
+}
+
+spec fn Regions.waste_of(self, id: RegionId) -> Int {
+  if @by_id.has(id) { @by_id.at(id).wasted_reads } else { 0 }
+}
+
+spec fn Regions.is_worst_first(self, ids: [RegionId]) -> Bool {
+  every j in 0..ids.size {
+    every i in 0..j { @waste_of(ids[i]) >= @waste_of(ids[j]) }
+  }
+}
+
+// Whether these regions have been rebuilt since an earlier state, and no others have changed.
+spec fn Regions.has_rebuilt(self, earlier: Regions, ids: [RegionId]) -> Bool {
+  every id: RegionId {
+    @by_id.has(id) == earlier.by_id.has(id)
+      and if @by_id.has(id) {
+        (region, before) = (@by_id.at(id), earlier.by_id.at(id))
+        if ids.has(id) { region.is_rebuilt_from(before) } else { region.is_like(before) }
+      }
+  }
+}
+
+// Returns every region that's vague and has wasted at least `min_waste` reads, with the worst
+// first. It saves time by looking only at the candidates.
 fn Regions.rebuilding_order(self, candidates: [RegionId], min_waste: Int) -> List<RegionId> {
-  claim every id in result { candidates.has(id) and @by_id.at(id).is_due(min_waste) }
-  claim every id in candidates {
-    if @by_id.at(id).is_due(min_waste) { result.has(id) }
+  proved require every id in candidates { @by_id.has(id) }
+  proved require every id: RegionId {
+    if @is_due(id, min_waste) { candidates.has(id) }
   }
 
-  claim every i in 0..result.size {
-    every j in 0..i {
-      @by_id.at(result[j]).wasted_reads >= @by_id.at(result[i]).wasted_reads
-    }
-  }
+  claim every id: RegionId { result.has(id) == @is_due(id, min_waste) }
+  claim @is_worst_first(result) and result.size <= candidates.size
+  claim if has_no_repeats(candidates) { has_no_repeats(result) }
 
-  var due = List<RegionId>()
-  for id in candidates {
-    if @by_id.at(id).is_due(min_waste) { due.push(id) }
-  }
-
+  var due = candidates.filter(id => @by_id.at(id).is_due(min_waste))
   due.sort_by_int(id => -@by_id.at(id).wasted_reads)
   due
 }
 
+// Whether, since an earlier state, the vague regions that had wasted the most reads were rebuilt,
+// and no others, and the reports are theirs in that order. It stops short of them all only at the
+// limit.
+pub spec fn Regions.has_rebuilt_worst(
+  self,
+  earlier: Regions,
+  reports: [RegionReport],
+  limit: Int,
+) -> Bool {
+  any ids: [RegionId] {
+    @has_rebuilt(earlier, ids) and earlier.are_worst(ids, reports, limit)
+  }
+}
+
+spec fn Regions.are_worst(self, ids: [RegionId], reports: [RegionReport], limit: Int) -> Bool {
+  ids.size == reports.size
+    and ids.size <= limit
+    and has_no_repeats(ids)
+    and @is_worst_first(ids)
+    and (every at, id in ids { @is_due(id, 0) and reports[at].describes(@by_id.at(id)) })
+    and every other: RegionId {
+      if @is_due(other, 0) and not ids.has(other) {
+        ids.size == limit and every id in ids { @waste_of(id) >= @waste_of(other) }
+      }
+    }
+}
+
+spec fn RegionReport.describes(self, region: Region) -> Bool {
+  @wasted_reads == region.wasted_reads
+    and @is_vague == region.is_vague
+    and @files == region.file_count
+    and @blocks == region.pages.size
+}
+
 // Rebuilds up to `max_regions` vague regions, and returns their reports from just before.
 pub fn Regions.rebuild_worst(edit self, edit tree: Tree, max_regions: Size) -> List<RegionReport> {
+  claim @has_rebuilt_worst(old self, result, max_regions)
+  claim if max_regions >= @by_id.size() {
+    every id: RegionId { not @is_due(id, 0) }
+  }
+
   claim if (old self).cover(old tree) { @cover(tree) }
 
+  due = @rebuilding_order(@roster, 0)
+  worst = due.first_items(max_regions)
   var reports = List<RegionReport>()
-  for id in @rebuilding_order(@roster, 0).first_items(max_regions) {
+  for at, id in worst {
+    invariant @has_rebuilt(old self, worst[..at]) and reports.size == at
+    invariant every i in 0..at { reports[i].describes((old self).by_id.at(worst[i])) }
+
     reports.push(@report(tree, id))
     @rebuild(edit tree, id)
   }
 
+  prove @has_rebuilt(old self, worst) and (old self).are_worst(worst, reports, max_regions)
   reports
 }
 
 // Rebuilds each region that has wasted enough reads. A search has just charged those in `charged`.
 fn Regions.rebuild_overdue(edit self, edit tree: Tree, charged: [RegionId]) {
+  proved require @has_due_only_in(charged) and every id in charged { @by_id.has(id) }
+  claim @has_due_only_in([]) and @has_none_due()
   claim if (old self).cover(old tree) { @cover(tree) }
 
   min_waste = @rebuild_after else return
   candidates = if @has_overdue or min_waste == 0 { @roster[..] } else { charged }
-  for id in @rebuilding_order(candidates, min_waste) { @rebuild(edit tree, id) }
+  due = @rebuilding_order(candidates, min_waste)
+  for at, id in due {
+    invariant @has_rebuilt(old self, due[..at])
+
+    @rebuild(edit tree, id)
+  }
+
   @has_overdue = false
 }
 
+// Whether no vague region has wasted as many reads as `rebuild_after`.
+pub spec fn Regions.has_none_due(self) -> Bool {
+  min_waste = @rebuild_after else return true
+  every id: RegionId { not @is_due(id, min_waste) }
+}
+
 pub fn Regions.report(self, tree: Tree, id: RegionId) -> RegionReport {
+  claim if @by_id.has(id) { result.describes(@by_id.at(id)) }
+
   region = @by_id.at(id)
   RegionReport {
     first_folder: tree.path_of(tree.pages.at(region.pages[0]).folder),
@@ -826,6 +935,9 @@ fn Regions.regions_with_name(
   to: Size,
   key: NameKey,
 ) -> List<RegionId> {
+  claim @by_id.vacant == old @by_id.vacant and @by_id.items.size == old @by_id.items.size
+  claim every id in result { @order.has(id) }
+
   claim if (old self).cover(tree) { @cover(tree) }
 
   if @has_unbuilt {
@@ -853,6 +965,8 @@ fn Regions.regions_with_name(
 
 // Whether a region's filter has a name that its column seemed to have.
 fn Regions.confirms_name(edit self, tree: Tree, id: RegionId, key: NameKey) -> Bool {
+  claim @only_changes_names(old self, id) or identical(@by_id, old @by_id)
+
   claim if (old self).cover(tree) { @cover(tree) }
 
   if @by_id.at(id).names.is_in_doubt(key) { @catch_up(tree, id) }
@@ -860,8 +974,22 @@ fn Regions.confirms_name(edit self, tree: Tree, id: RegionId, key: NameKey) -> B
 }
 
 inline fn Regions.not_ruled_out(self, ids: [RegionId], probe: Probe) -> List<RegionId> {
+  claim every id in result { ids.has(id) }
+  claim every id in ids {
+    if @by_id.has(id) and not @by_id.at(id).summary.rules_out(probe) { result.has(id) }
+  }
+
   var kept = copy ids, count = 0
   for at, id in ids {
+    invariant 0 <= count <= at
+      and kept.size == ids.size
+      and every i in 0..count { ids.has(kept[i]) }
+    invariant every done in ids[..at] {
+      if @by_id.has(done) and not @by_id.at(done).summary.rules_out(probe) {
+        kept[..count].has(done)
+      }
+    }
+
     if ids.get(at + 2 * look_ahead) is some(later) { @by_id.prefetch(later) }
     kept[count] = id
     count += Int(not @by_id.at(id).summary.rules_out(probe))
@@ -874,6 +1002,9 @@ inline fn Regions.not_ruled_out(self, ids: [RegionId], probe: Probe) -> List<Reg
 // Finds the matching files in `top` and below it. If that wastes reads, it then rebuilds the
 // regions that are due.
 pub fn Regions.search(edit self, edit tree: Tree, top: FolderId, query: Query) -> Found {
+  proved require @has_due_only_in([])
+  claim if result.wasted_reads > 0 { @has_none_due() }
+
   claim if (old self).cover(old tree) { @cover(tree) }
 
   filter = Filter.of(query, tree.kinds)
@@ -893,8 +1024,37 @@ pub fn Regions.search(edit self, edit tree: Tree, top: FolderId, query: Query) -
     tree.collect_matches(pages, query, filter, edit found.files).map(page => @home_of(page))
   fruitful.dedup()
 
+  charged = @count_costs(tree, opened, fruitful, key, scope, edit found)
+  found.regions_skipped = to - from - found.regions_opened
+  tree.count_reads(found.reads)
+  if found.wasted_reads > 0 { @rebuild_overdue(edit tree, charged) }
+  found
+}
+
+// Counts what a search has read and wasted in the regions that it opened. `fruitful` has those that
+// had a match, in the same order. Returns the regions that it charged for wasted reads.
+inline fn Regions.count_costs(
+  edit self,
+  tree: Tree,
+  opened: [RegionId],
+  fruitful: [RegionId],
+  key: NameKey?,
+  scope: Scope,
+  edit found: Found,
+) -> List<RegionId> {
+  proved require @has_due_only_in([]) and found.wasted_reads == 0
+  proved require every id in opened { @by_id.has(id) }
+  claim @has_due_only_in(result) and every id in result { @by_id.has(id) }
+  claim found.wasted_reads > 0 or @has_due_only_in([])
+  claim if (old self).cover(tree) { @cover(tree) }
+
   var charged = List<RegionId>(), next_fruitful = 0
   for id in opened {
+    invariant @by_id.vacant == old @by_id.vacant and @by_id.items.size == old @by_id.items.size
+    invariant @has_due_only_in(charged) and every each in charged { @by_id.has(each) }
+    invariant found.wasted_reads > 0 or (found.wasted_reads == 0 and @has_due_only_in([]))
+    invariant if (old self).cover(tree) { @cover(tree) }
+
     is_fruitful = fruitful.get(next_fruitful) == id
     if not is_fruitful and key is some(name) and not @confirms_name(tree, id, name) { continue }
 
@@ -921,8 +1081,5 @@ pub fn Regions.search(edit self, edit tree: Tree, top: FolderId, query: Query) -
     }
   }
 
-  found.regions_skipped = to - from - found.regions_opened
-  tree.count_reads(found.reads)
-  if found.wasted_reads > 0 { @rebuild_overdue(edit tree, charged) }
-  found
+  charged
 }
