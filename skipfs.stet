@@ -46,7 +46,9 @@ pub type FileSystem { tree: Tree, regions: Regions }
   claim @regions.fits_budget() and @regions.aside.is_empty()
   claim @regions.cover(@tree)
   claim @regions.has_due_only_in([])
-  claim every pub method { @regions.budget == old @regions.budget }
+  claim every pub method {
+    @regions.budget == old @regions.budget and @tree.disk.capacity == old @tree.disk.capacity
+  }
 
 // What's directly in a folder, in the order of the names' bytes.
 pub data Listing { folders: List<Text>, files: List<Text> }
@@ -65,6 +67,7 @@ pub data Usage {
 // Returns a file system that has only its root folder. A disk takes memory only as it fills.
 pub fn FileSystem.new(disk_size: DiskSize, options: Options = Options {}) -> FileSystem {
   claim 100 * result.regions.budget <= options.summary_percent * disk_size
+  claim result.regions.budget + block_size * result.tree.disk.capacity <= disk_size
 
   blocks = disk_size / block_size
   summary_blocks = blocks * options.summary_percent / 100
@@ -76,6 +79,7 @@ pub fn FileSystem.new(disk_size: DiskSize, options: Options = Options {}) -> Fil
 
 // Reports how the disk is used.
 pub fn FileSystem.usage(self) -> Usage {
+  claim result.summary_bytes == @regions.stored_size() and result.summary_budget == @regions.budget
   claim result.summary_bytes <= result.summary_budget
 
   Usage {

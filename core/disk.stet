@@ -9,10 +9,11 @@ pub const block_size = 4096
 pub type BlockCount = Int where 0 <= it <= 0xffff_ffff
 
 pub type Disk {
-  capacity: BlockCount,
+  pub readonly capacity: BlockCount,
   pub readonly used_blocks: BlockCount = 0,
   pub readonly reads: Int = 0,
 }
+  claim @used_blocks <= @capacity
 
 pub fn Disk.new(capacity: BlockCount) -> Disk { Disk { capacity } }
 

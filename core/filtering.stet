@@ -1,8 +1,10 @@
 // A query in the form that's quickest to try on blocks and their entries.
+import ./bloom { extension_has_same_key, extension_key }
 import ./bounds { Bounds, Range, periods_in }
 import ./entries { Entry, Listed, Sieve }
 import ./kinds {
-  Kind, Kinds, bit_of, other_kind, same_extension_same_kind, same_kind_same_extension,
+  Kind, Kinds, bit_of, is_numbered, kind_stands_for_key, other_kind, same_extension_same_kind,
+  same_kind_same_extension,
 }
 import ./query { Query, has_extension, matches, without_dot }
 import ./records { Slot, tag_of }
@@ -32,8 +34,24 @@ pub spec fn Filter.stands_for(self, query: Query, kinds: Kinds) -> Bool {
   }
 }
 
+// Whether each numbered kind that it asks for has the key of one of the query's extensions.
+pub spec fn Filter.has_only_kinds_for(self, query: Query, kinds: Kinds) -> Bool {
+  extensions = query.extensions else return true
+  are_kinds_for(@bounds.kinds, extensions, kinds)
+}
+
+spec fn are_kinds_for(bits: u64, extensions: [Text], kinds: Kinds) -> Bool {
+  every kind in 1..other_kind {
+    if has_bit(bits, kind) {
+      any extension in extensions {
+        kinds.keys.get(kind - 1) == extension_key(without_dot(extension))
+      }
+    }
+  }
+}
+
 pub fn Filter.of(query: Query, kinds: Kinds) -> Filter {
-  claim result.stands_for(query, kinds)
+  claim result.stands_for(query, kinds) and result.has_only_kinds_for(query, kinds)
 
   var wanted = WantedKinds { bits: u64.max_value(), is_exact: true }
   if query.extensions is some(extensions) { wanted = kinds_with(extensions, kinds) }
@@ -80,11 +98,12 @@ spec fn WantedKinds.stands_for(self, extensions: [Text], kinds: Kinds) -> Bool {
 
 // Returns the kinds that a name with one of these extensions could have.
 fn kinds_with(extensions: [Text], kinds: Kinds) -> WantedKinds {
-  claim result.stands_for(extensions, kinds)
+  claim result.stands_for(extensions, kinds) and are_kinds_for(result.bits, extensions, kinds)
 
   var wanted = WantedKinds { bits: 0, is_exact: true }
   for at, extension in extensions {
     invariant wanted.stands_for(extensions[..at], kinds)
+    invariant are_kinds_for(wanted.bits, extensions, kinds)
 
     kind = kind_with(extension, kinds)
     prove every other: Kind {
@@ -100,6 +119,7 @@ fn kinds_with(extensions: [Text], kinds: Kinds) -> WantedKinds {
 
 fn kind_with(extension: [u8], kinds: Kinds) -> Kind {
   spec bare = without_dot(extension)
+  claim if is_numbered(result) { kinds.keys.get(result - 1) == extension_key(bare) }
   claim every name: [u8] {
     every kind: Kind {
       if kinds.gives(name, kind) and has_extension(name, bare) { kind == result }
@@ -115,6 +135,8 @@ fn kind_with(extension: [u8], kinds: Kinds) -> Kind {
   sample = concat([".", extension])
   found = kinds.kind_of(sample)
   prove has_extension(sample, bare)
+  proof kind_stands_for_key(kinds, sample, found)
+  proof extension_has_same_key(sample, bare)
   prove every name: [u8] {
     every kind: Kind {
       if kinds.gives(name, kind) and has_extension(name, bare) { kind == found }

@@ -239,9 +239,21 @@ pub fn Regions.new(tree: Tree, capacity: Int, budget: Budget, rebuild_after: Siz
   Regions { capacity, budget, rebuild_after, by_id, order: [only], roster: [only], homes }
 }
 
+// What the summaries of all the regions that exist take on the disk. A filter of names has the same
+// size whatever is in it.
+pub spec fn Regions.stored_size(self) -> Int {
+  @order.sum(id => if @by_id.has(id) {
+    @by_id.at(id).summary.stored(NameFilter {}).size()
+  } else {
+    0
+  })
+}
+
 pub fn Regions.summary_bytes(self) -> Int {
   claim result == @by_id.size() * summary_size
+  claim if @aside.is_empty() { result == @stored_size() }
 
+  proof order_has_each_region_once(self)
   @roster.size * summary_size
 }
 

@@ -1,8 +1,9 @@
 // What's known about a region's files without reading them, apart from its filter of names.
 import masks
-import ./bloom { ExtensionFilter, ExtensionKey, extension_key }
+import ./bloom { ExtensionFilter, ExtensionKey, NameFilter, extension_key }
 import ./bounds { Bounds }
 import ./entries { Block, Entry, Listed }
+import ./filtering { Filter }
 import ./kinds {
   Kind, Kinds, bit_of, has_kind, is_numbered, kind_stands_for_key, no_extension, other_kind,
 }
@@ -19,6 +20,20 @@ pub type Summary {
 
   // It's in a box because most searches never look at it.
   pub readonly extensions: Box<ExtensionFilter> = Box.of(ExtensionFilter {}),
+}
+
+// What the disk keeps of a summary. A number takes eight bytes, and a word four.
+pub spec data Stored { numbers: [Int], words: [u32] }
+
+pub spec fn Stored.size(self) -> Int { 8 * @numbers.size + 4 * @words.size }
+
+pub spec fn Summary.stored(self, names: NameFilter) -> Stored {
+  claim result.size() == summary_size
+
+  Stored {
+    numbers: [@bounds.sizes.low, @bounds.sizes.high, @bounds.dates.low, @bounds.dates.high],
+    words: @extensions.words[..] + names.words[..],
+  }
 }
 
 // Returns the summary of no files.
@@ -178,5 +193,44 @@ pub proof fn match_is_never_ruled_out(summary: Summary, each: Listed, query: Que
     } by {
       bloom.extension_has_same_key(file.name, without_dot(extension))
     }
+  }
+}
+
+// What's stored is all that decides a skip, so nothing that's kept beside it needs a share of the
+// disk.
+pub proof fn stored_decides(
+  a: Summary,
+  b: Summary,
+  names: NameFilter,
+  query: Query,
+  filter: Filter,
+  kinds: Kinds,
+) {
+  require a.stored(names) == b.stored(names), a.has_keys(kinds.keys), b.has_keys(kinds.keys)
+  require filter.has_only_kinds_for(query, kinds)
+
+  spec probe = Probe.of(query, filter.bounds.kinds)
+  claim a.rules_out(probe) == b.rules_out(probe)
+
+  prove every at in 0..bloom.extension_words { a.extensions.words[at] == a.stored(names).words[at] }
+  prove a.extensions.value == b.extensions.value
+  kinds_decide_nothing(a, query, filter, kinds)
+  kinds_decide_nothing(b, query, filter, kinds)
+}
+
+proof fn kinds_decide_nothing(summary: Summary, query: Query, filter: Filter, kinds: Kinds) {
+  require summary.has_keys(kinds.keys), filter.has_only_kinds_for(query, kinds)
+
+  spec probe = Probe.of(query, filter.bounds.kinds)
+  claim summary.lacks_extensions(probe)
+    == (probe.extensions is some(keys) and not keys.any(key => summary.extensions.may_have(key)))
+
+  both = summary.bounds.kinds & probe.bounds.kinds
+  if both != 0 {
+    kind = masks.first_set_bit(both)
+    prove has_bit(both, kind)
+      and has_bit(summary.bounds.kinds, kind)
+      and has_bit(probe.bounds.kinds, kind)
+    prove is_numbered(kind) and has_bit(filter.bounds.kinds, kind)
   }
 }
