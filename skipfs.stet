@@ -43,12 +43,23 @@ pub data Options {
 }
 
 pub type FileSystem { tree: Tree, regions: Regions }
+  // The summaries keep to their share of the disk.
   claim @regions.fits_budget() and @regions.aside.is_empty()
-  claim @regions.cover(@tree)
-  claim @regions.has_due_only_in([])
-  claim every pub method {
+  claim every method {
     @regions.budget == old @regions.budget and @tree.disk.capacity == old @tree.disk.capacity
   }
+
+  // Each region's summary covers its files, and a search can find every region that's due.
+  claim @regions.cover(@tree) and @regions.has_due_only_in([])
+
+  // A call that's refused changes nothing.
+  claim every pub method except [rebuild] {
+    if fails { @is_unchanged_from(old self) }
+  }
+
+spec fn FileSystem.is_unchanged_from(self, earlier: FileSystem) -> Bool {
+  @tree.is_unchanged_from(earlier.tree) and identical(@regions, earlier.regions)
+}
 
 // What's directly in a folder, in the order of the names' bytes.
 pub data Listing { folders: List<Text>, files: List<Text> }
@@ -93,6 +104,9 @@ pub fn FileSystem.usage(self) -> Usage {
 
 // The path's last name needn't exist, but the folders above it have to.
 inline fn FileSystem.resolve(edit self, path: Str) -> Target {
+  claim @is_unchanged_from(old self)
+  claim if succeeds and result is :spot(spot) { @tree.agrees_with(spot) }
+
   (parent, name) = @tree.parent_and_name(path) else return :folder(root)
   @regions.prefetch_home(@tree.first_page(parent))
   @tree.child(parent, name)
@@ -104,6 +118,9 @@ inline fn FileSystem.spot_at(edit self, path: Str) -> Spot {
 }
 
 fn FileSystem.vacant_spot_at(edit self, path: Str) -> Spot {
+  claim @is_unchanged_from(old self)
+  claim if succeeds { @tree.agrees_with(result) }
+
   if @resolve(path) is :spot(spot) and spot.file is none { return spot }
   fail refusal(:exists, path)
 }
@@ -124,6 +141,8 @@ pub fn FileSystem.make_folders(edit self, path: Str) fails Error {
 }
 
 fn FileSystem.make_missing_folders(edit self, path: Str) {
+  claim if fails { @is_unchanged_from(old self) }
+
   if @tree.recall_parent(path) is some((parent, name))
       and @tree.folders.subfolder(parent, name) is none {
     @tree.require_no_file(parent, name, path)
@@ -137,6 +156,8 @@ fn FileSystem.make_missing_folders(edit self, path: Str) {
 
 // Adds a folder for each name, each inside the one before.
 fn FileSystem.add_folders(edit self, parent: FolderId, names: [Str], path: Str) {
+  claim if fails { @is_unchanged_from(old self) }
+
   @tree.require_room(names.size, path)
 
   var folder = parent
@@ -255,7 +276,9 @@ pub fn FileSystem.move(edit self, from: Str, to: Str) fails Error {
       destination = @vacant_spot_at(to)
       @tree.require_room(destination.blocks_needed(), to)
       @put_entry(destination, details)
-      @remove_entry(@spot_at(from))  // The new entry may have shifted the old one.
+
+      // The new entry may have shifted the old one.
+      @remove_entry(@spot_at(from) catch _ { panic("the file was there a moment ago") })
     }
   }
 }

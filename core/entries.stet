@@ -315,11 +315,16 @@ pub inline fn Block.prefetch_all(self) {
 
 // Returns every slot, in the order of their names.
 pub fn Block.sorted_slots(self) -> List<Slot> {
+  claim every each in @listed {
+    any slot in result { @has_slot_for(slot, each) }
+  }
+
   claim every slot in result {
     any each in @listed { @has_slot_for(slot, each) }
   }
 
   var slots = List.filled_by(@count, index => @slot_at(index))
+  prove every i, each in @listed { @has_slot_for(slots[i], each) }
   @sort(edit slots)
   slots
 }
@@ -568,6 +573,10 @@ pub fn Block.split(edit self, entry: Entry, tag: Tag, is_last_block: Bool) -> Bl
   claim every each in @listed { each == added or (old @listed).has(each) }
   claim every each in result.listed { each == added or (old @listed).has(each) }
 
+  // No entry is lost.
+  claim @listed.has(added) or result.listed.has(added)
+  claim every each in old @listed { @listed.has(each) or result.listed.has(each) }
+
   var lower = Block {}, upper = Block {}
   slots = @sorted_slots()
   place = slots.partition_point(slot => @name_in(slot).less(entry.name))
@@ -582,6 +591,12 @@ pub fn Block.split(edit self, entry: Entry, tag: Tag, is_last_block: Bool) -> Bl
   for at in 0..slots.size + 1 {
     invariant every each in lower.listed { each == added or @listed.has(each) }
     invariant every each in upper.listed { each == added or @listed.has(each) }
+    invariant at <= place or lower.listed.has(added) or upper.listed.has(added)
+    invariant every i in 0..at - Int(at > place) {
+      every each in @listed {
+        if @has_slot_for(slots[i], each) { lower.listed.has(each) or upper.listed.has(each) }
+      }
+    }
 
     slot = if at == place { tag } else { slots[at - Int(at > place)] }
     next = if at == place { entry } else { @entry_in(slot) }

@@ -77,6 +77,25 @@ pub fn Folders.new(root_page: PageId) -> Folders {
   Folders { by_id }
 }
 
+// Whether each folder has the name, parent, subfolders and pages that it had earlier.
+pub spec fn Folders.has_same_shape(self, earlier: Folders) -> Bool {
+  @by_id.vacant == earlier.by_id.vacant
+    and @by_id.items.size == earlier.by_id.items.size
+    and every number, folder in @by_id.items { folder.is_like(earlier.by_id.items[number]) }
+}
+
+spec fn Folder.is_like(self, other: Folder) -> Bool {
+  @name_bytes() == other.name_bytes()
+    and @parent == other.parent
+    and @first_page == other.first_page
+    and identical(@branches, other.branches)
+}
+
+spec fn Folder.name_bytes(self) -> [u8] {
+  text = @text.str().bytes
+  text[min(@name_start, text.size)..]
+}
+
 pub fn Folders.size(self) -> Int { @by_id.size() }
 
 pub inline fn Folders.at(self, id: FolderId) -> read Folder { @by_id.at(id) }
@@ -103,6 +122,8 @@ pub inline fn Folders.recall(self, path: Str, expect_page: fn(PageId)) -> Folder
 
 // Has a folder remember its path, if its parent does.
 pub fn Folders.remember(edit self, id: FolderId) {
+  claim @has_same_shape(old self)
+
   if not @at(id).knows_path {
     parent = @at(@at(id).parent else panic("the root knows its path"))
     name = @at(id).name()

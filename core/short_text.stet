@@ -9,6 +9,8 @@ type InPlace { bytes: [Ascii; capacity], size: u8 } where size <= capacity
 pub type ShortText = in_place(InPlace) | allocated(Text)
 
 pub fn ShortText.of(text: Str) -> ShortText {
+  claim result.str() == text
+
   if text.size > capacity { return :allocated(text) }
   ascii = text.bytes.ascii() else return :allocated(text)
   var bytes = [Ascii(0); capacity]

@@ -77,6 +77,16 @@ pub spec fn Tree.adds_only_to(self, earlier: Tree, added: [PageId]) -> Bool {
 
 pub spec fn Tree.adds_nothing_to(self, earlier: Tree) -> Bool { @adds_only_to(earlier, []) }
 
+// Whether it has the folders, files, contents and room that it had earlier. Only the count of reads
+// and the shortcuts to folders may differ.
+pub spec fn Tree.is_unchanged_from(self, earlier: Tree) -> Bool {
+  @folders.has_same_shape(earlier.folders)
+    and identical(@pages, earlier.pages)
+    and identical(@kinds, earlier.kinds)
+    and identical(@contents, earlier.contents)
+    and @disk.used_blocks == earlier.disk.used_blocks
+}
+
 pub fn Tree.new(capacity: BlockCount) -> Tree {
   require capacity > 0
   claim every page: PageId { result.listed(page).is_empty() }
@@ -109,8 +119,12 @@ pub fn Tree.require_room(self, blocks: Int, path: Str) {
 // Follows a path's names while they lead to folders. Returns the last folder that it reached, and
 // how many names it followed. It fails if it comes to a file.
 pub fn Tree.descend(edit self, names: [Str], path: Str) -> (FolderId, Size) {
+  claim @is_unchanged_from(old self)
+
   var folder = root
   for depth, name in names {
+    invariant @is_unchanged_from(old self)
+
     folder = @folders.subfolder(folder, name) else {
       @require_no_file(folder, name, path)
       return (folder, depth)
@@ -127,6 +141,8 @@ pub fn Tree.require_no_file(edit self, folder: FolderId, name: Str, path: Str) {
 }
 
 fn Tree.folder_named(edit self, names: [Str], path: Str) -> FolderId {
+  claim @is_unchanged_from(old self)
+
   (folder, depth) = @descend(names, path)
   if depth < names.size { fail refusal(:missing, path) }
   folder
@@ -359,6 +375,8 @@ pub fn Tree.move_folder(edit self, id: FolderId, parent: FolderId, name: Str) {
 // Stores a file's new contents in place of its old ones. If that wouldn't leave room to list the
 // file, it fails and changes nothing.
 pub fn Tree.replace_contents(edit self, spot: Spot, bytes: [u8], path: Str) -> ContentsId? {
+  claim if fails { identical(self, old self) }
+
   first = spot.file?.contents
   freed = if spot.file is some(file) and first is not none { blocks_for(file.size) } else { 0 }
 
