@@ -1,9 +1,11 @@
 // Makes long runs of random changes to both the file system and a plain model of it.
 import random { Rng }
-import ./core/bloom { NameFilter, name_key }
+import ./core/bloom { NameFilter, extension_key, name_key }
 import ./core/bounds { Bounds }
 import ./core/kinds { other_kind }
+import ./core/query { matches }
 import ./core/summary { Summary }
+import ./core/tree { PageId }
 import ./tests/inputs { Variety, pick, random_file, random_name, random_query }
 import ./tests/model { Change, Model }
 
@@ -63,11 +65,64 @@ fn check_change(edit fs: FileSystem, edit model: Model, change: Change) {
   expect fs.usage().free_bytes == free_bytes and fs.region_reports() == regions
 }
 
+// Whether a region's ranges and filters allow for a match, with none of the shortcuts.
+fn allows_for(fs: FileSystem, id: RegionId, query: Query) -> Bool {
+  summary = fs.regions.by_id.at(id).summary
+  (sizes, dates) = (summary.bounds.sizes, summary.bounds.dates)
+  since = query.changed_since?.micros() else Int.min_value()
+  before = query.changed_before?.micros() else Int.max_value()
+  if max(sizes.low, query.min_size) > min(sizes.high, query.max_size) { return false }
+  if max(dates.low, since) > min(dates.high, before - 1) { return false }
+  if query.name is some(name) and not fs.regions.name_filter(fs.tree, id).may_have(name_key(name)) {
+    return false
+  }
+
+  wanted = query.extensions else return true
+  wanted.any(extension => summary.extensions.may_have(extension_key(extension)))
+}
+
+fn has_match(fs: FileSystem, page: PageId, query: Query) -> Bool {
+  block = fs.tree.pages.at(page).block
+  any index in 0..block.count { matches(query, block.entry_at(index)) }
+}
+
+// Works out from NOTES.md's rules what a search should cost, and each region's record after it.
+fn expected_costs(fs: FileSystem, top: FolderId, query: Query) -> (Found, List<RegionReport>) {
+  scope = Set.of(fs.tree.pages_under(top).map(page => page.number))
+  var costs = Found {}, reports = fs.region_reports()
+  for at, id in fs.regions.order {
+    pages = fs.regions.by_id.at(id).pages.filter(page => scope.has(page.number))
+    if pages.is_empty() { continue }
+    if not allows_for(fs, id, query) {
+      costs.regions_skipped += 1
+      continue
+    }
+
+    reads = pages.count(page => fs.tree.pages.at(page).block.count > 0)
+    costs.regions_opened += 1
+    costs.reads += reads
+    if pages.any(page => has_match(fs, page, query)) { continue }
+    costs.wasted_reads += reads
+    if reports[at].is_vague { reports[at].wasted_reads += reads }
+  }
+
+  if costs.wasted_reads > 0 and fs.regions.rebuild_after is some(limit) {
+    for edit report in reports {
+      if report.wasted_reads >= limit { (report.is_vague, report.wasted_reads) = (false, 0) }
+    }
+  }
+
+  (costs, reports)
+}
+
 fn check_search(edit fs: FileSystem, model: Model, query: Query) {
+  top = fs.tree.folder_at(query.under)
+  (costs, reports) = expected_costs(fs, top, query)
   found = fs.search(query)
   walked = fs.walk(query)
   expect found.files == walked.files and found.reads <= walked.reads
   expect found.files == model.search(query)
+  expect Found { ..found, files: [] } == costs and fs.region_reports() == reports
 }
 
 fn check_rebuild(edit fs: FileSystem, max_regions: Size) {
@@ -82,6 +137,7 @@ fn check_rebuild(edit fs: FileSystem, max_regions: Size) {
 fn check_regions(edit fs: FileSystem) {
   regions = fs.regions.order.map(id => fs.regions.by_id.at(id))
   expect regions.size == fs.regions.by_id.size()
+  expect fs.usage().summary_bytes == 1024 * regions.size
   expect regions.flat_map(region => region.pages) == fs.tree.pages_under(root)
 
   for id in fs.regions.order {
@@ -164,7 +220,7 @@ test "it agrees with the model on a disk that fills up" (seed: u32) {
 test "it agrees with the model on a crowded tree" (seed: u32) {
   set_time_limit(120s)
   var rng = random.new(seed), model = Model {}
-  var fs = FileSystem.new(1 << 32, Options { region_capacity: 12, rebuild_after: 2 })
+  var fs = FileSystem.new(1 << 32, Options { region_capacity: 12, rebuild_after: each(0, 2) })
   for folder in 0..70 {
     model.apply(:make_folders("/{folder}"))
     fs.make_folders("/{folder}")

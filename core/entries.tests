@@ -81,3 +81,26 @@ test "a full block is split in the middle, unless the new name is the folder's l
   expect (block.names() + upper.names()).is_sorted()
     and upper.entry_at(0).name_text() == upper.names()[0]
 }
+
+test "entries fill a block to its last byte, and no further" {
+  var block = block_of(["a", "b", "c"].map(letter => letter.repeat(1002)))
+  expect block.has_room_for("d".repeat(1002)) and not block.has_room_for("d".repeat(1003))
+  block.put("d".repeat(1002))
+  expect not block.has_room_for("")
+}
+
+// That a record's depth fits in its slot is checked at run time, and these are the deepest.
+test "a block that's full of the largest records can be rewritten again and again" {
+  size = each(1, 2, 40, max_name_size)
+  details = Details { size: 1 << 56, modified: Moment.epoch(), contents: ContentsId { number: 7 } }
+  names = List.filled_by(block_size / (22 + size), at => List.filled(size, u8(at)))
+  var block = Block.new()
+  for round in 0..5 {
+    for name in names {
+      if round > 0 { block.remove(0) }
+      block.add(Entry { name, details }, tag_of(name, 0))
+    }
+  }
+
+  for index, name in names { expect block.entry_at(index) == Entry { name, details } }
+}

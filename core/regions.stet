@@ -79,7 +79,7 @@ pub type Budget = Int where it >= summary_size
 pub type Regions {
   capacity: Int,
   pub readonly budget: Budget,
-  rebuild_after: Size?,
+  pub readonly rebuild_after: Size?,
   total_load: Int = page_load,
   pub readonly by_id: Slab<Region>,
   pub readonly order: List<RegionId>,
