@@ -235,3 +235,28 @@ test "it agrees with the model on a crowded tree" (seed: u32) {
   expect fs.tree.pages_under(root).any(page => fs.tree.pages.at(page).block.count > 64)
   take_steps(edit fs, edit model, edit rng, :wide, 60)
 }
+
+// Subfolders are kept in runs of up to 256, and paths of over 255 bytes aren't remembered.
+test "it agrees with the model on a tree that's wide and deep" (seed: u32) {
+  set_time_limit(120s)
+  var rng = random.new(seed), model = Model {}, fs = FileSystem.new(1 << 32)
+  var folders = List.filled_by(400, number => "/wide/{number}"), deep = "/wide/0"
+  for _ in 0..12 {
+    deep.add("/{"é".repeat(rng.between(10, 20))}")
+    folders.push(deep)
+  }
+
+  rng.shuffle(edit folders)
+  for folder in folders {
+    file = Change.write("{folder}/file", random_file(edit rng, :wide))
+    for change in [Change.make_folders(folder), file] {
+      expect attempt(edit fs, change) is none
+      model.apply(change)
+    }
+  }
+
+  check_change(edit fs, edit model, :move("/wide", "/moved"))
+  for folder in folders { expect fs.list(folder) fails Error { reason: :missing, .. } }
+  check_search(edit fs, model, Query { under: "/moved" })
+  take_steps(edit fs, edit model, edit rng, :wide, 20)
+}

@@ -8,5 +8,5 @@ test "contents of any length read back, and give back all their blocks" {
   expect contents.load(edit disk, stored) == bytes and disk.reads == blocks
 
   contents.release(edit disk, stored)
-  expect disk.free_blocks() == blocks
+  expect disk.free_blocks() == blocks and disk.reads == 2 * blocks
 }

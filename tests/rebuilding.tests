@@ -102,3 +102,28 @@ test "a region still allows for a name that has left it after it's joined to ano
   expect fs.region_reports()[0].blocks > 4
   expect fs.search(Query { name: "1-0" }).regions_opened == 1
 }
+
+test "regions that are joined add their wasted reads together" {
+  var fs = FileSystem.new(1 << 24, by_hand)
+  for (folder, files) in [("a", 20), ("b", 200), ("c", 20)] {
+    fs.make_folders("/{folder}")
+    for file in 0..files { fs.write_placeholder("/{folder}/{folder}{file}", 1, day(0)) }
+  }
+
+  for folder in ["a", "c"] {
+    fs.remove("/{folder}/{folder}0")
+    for _ in 0..3 {
+      expect fs.search(Query { name: "{folder}0" }).wasted_reads == 1
+    }
+  }
+
+  fs.remove_folder("/b")
+  expect fs.region_reports().map(region => region.wasted_reads) == [6]
+}
+
+test "a rebuild's reads are in the disk's count, and not in the search's that set it off" {
+  var fs = archive(Options { region_capacity: 100, rebuild_after: 2 })
+  fs.remove("/days/04/4-0.pdf")
+  before = fs.usage().reads
+  expect fs.search(Query { name: "4-0.pdf" }).reads == 2 and fs.usage().reads == before + 4
+}
