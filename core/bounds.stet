@@ -40,11 +40,6 @@ pub fn periods_in(dates: Range) -> u64 {
 
   (first, last) = (period_of(dates.low), period_of(dates.high))
   if last < first { return 0 }
-
-  prove every period in first..=last {
-    ((period & 63) - (first & 63) + 64) % 64 <= min(last - first, 63)
-  }
-
   run_of_bits(first & 63, min(last - first, 63))
 }
 

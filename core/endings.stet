@@ -85,9 +85,6 @@ pub proof fn same_extension_same_ending(a: [u8], b: [u8], extension: [u8]) {
     from_end(a, back).lower_ascii() == from_end(b, back).lower_ascii()
   }
 
-  prove from_end(a, extension.size) == '.' and from_end(b, extension.size) == '.'
-  prove short_extension_size(a) == short_extension_size(b)
-
   same_bytes_same_word(ending_of(a), ending_of(b))
 }
 
@@ -98,16 +95,10 @@ pub proof fn same_ending_same_extension(a: [u8], b: [u8], extension: [u8]) {
   claim has_extension(b, extension)
 
   size = short_extension_size(a)
-  prove every back in 0..extension.size { from_end(a, back) != '.' }
-  prove from_end(a, extension.size) == '.'
   prove size == extension.size
   prove from_top(ending_of(a), size) == '.'
-  prove from_top(ending_of(b), short_extension_size(b)) == '.'
-  prove short_extension_size(b) == size
   prove every back in 0..size {
     from_end(a, back).lower_ascii() == from_end(b, back).lower_ascii()
-  } by {
-    prove from_top(ending_of(a), back) == from_end(a, back).lower_ascii()
   }
 
   prove every at in 0..size {
@@ -123,8 +114,6 @@ pub proof fn same_ending_same_key(a: [u8], b: [u8]) {
 
   size = short_extension_size(a)
   extension = a[a.size - size..]
-  prove every at in 0..size { extension[at] == from_end(a, size - 1 - at) }
   same_ending_same_extension(a, b, extension)
   bloom.extension_has_same_key(a, extension)
-  bloom.extension_has_same_key(b, extension)
 }

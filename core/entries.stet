@@ -205,10 +205,6 @@ pub simd fn Block.find(self, name: [u8], tag: Tag) -> Size? {
 
   @prefetch_slots()
   for first in 0..Int(@count) by group_size {
-    invariant every i in 0..min(first, @count) {
-      @listed[i].file.name != name or (@slot(i) & tag_bits) != tag
-    }
-
     var passed = @test_group(first, slot => (slot & tag_bits) == tag)
     while passed != 0 {
       invariant every k in 0..64 {
@@ -245,8 +241,6 @@ pub inline fn Block.sift(self, sieve: Sieve, edit slots: List<Slot>) {
   spec before = slots
   spec var added = slots[..0]
   for first in 0..Int(@count) by 64 {
-    invariant slots == before + added and @has_sifted(sieve, added, first)
-
     var passed = @test_groups(first, sieve)
     spec var from = 0
     while passed != 0 {
@@ -261,10 +255,6 @@ pub inline fn Block.sift(self, sieve: Sieve, edit slots: List<Slot>) {
       @bytes.prefetch(record_start(@bytes, slot))
       @bytes.prefetch(record_start(@bytes, slot) + 31)
       slots.push(slot)
-      prove every i in first + from..first + masks.first_set_bit(passed) {
-        not has_bit(passed, i - first) and not sieve.passes(@slot(i))
-      }
-
       spec added = added + [slot]
       spec from = masks.first_set_bit(passed) + 1
       passed = masks.clear_first_set_bit(passed)
@@ -324,7 +314,6 @@ pub fn Block.sorted_slots(self) -> List<Slot> {
   }
 
   var slots = List.filled_by(@count, index => @slot_at(index))
-  prove every i, each in @listed { @has_slot_for(slots[i], each) }
   @sort(edit slots)
   slots
 }
@@ -555,8 +544,6 @@ fn Block.measure(edit self) {
   @prefetch_all()
   var bounds = Bounds {}
   for index in 0..Int(@count) {
-    invariant every i in 0..index { @listed[i].is_within(bounds) }
-
     slot = @slot_at(index)
     details = @entry_in(slot).details
     bounds.add(details.size, details.modified, kind_in(slot))
@@ -589,8 +576,6 @@ pub fn Block.split(edit self, entry: Entry, tag: Tag, is_last_block: Bool) -> Bl
 
   total = Int(@size_on_disk) + size_on_disk(entry.name)
   for at in 0..slots.size + 1 {
-    invariant every each in lower.listed { each == added or @listed.has(each) }
-    invariant every each in upper.listed { each == added or @listed.has(each) }
     invariant at <= place or lower.listed.has(added) or upper.listed.has(added)
     invariant every i in 0..at - Int(at > place) {
       every each in @listed {

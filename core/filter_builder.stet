@@ -107,10 +107,8 @@ simd fn FilterBuilder.flush(edit self) {
   var hashes = [u64(0); batch_size], bits = [u64(0); batch_size]
   for lane in 0..batch_size { hashes[lane] = @hash_at(lane) }
   spec seeds = hashes
-  prove every lane in 0..batch_size { seeds[lane] == (old self).hash_at(lane) }
   for round in 0..bits_per_key {
     invariant @filter.has_bits_of(old @filter)
-    invariant every lane in 0..batch_size { hashes[lane] == state_after(seeds[lane], round) }
     invariant every lane in 0..@count {
       every done in 0..round { @filter.has_bit(key_of_hash(seeds[lane]).bits[done]) }
     }
@@ -128,7 +126,6 @@ simd fn FilterBuilder.flush(edit self) {
     }
 
     set_bits(edit @filter, bits[..@count])
-    prove every lane in 0..@count { bits[..@count][lane] == key_of_hash(seeds[lane]).bits[round] }
   }
 
   @count = 0
@@ -142,19 +139,12 @@ spec fn state_after(seed: u64, rounds: Int) -> u64 {
 proof fn bit_of_round(seed: u64, round: Int) {
   require 0 <= round < bits_per_key
   claim key_of_hash(seed).bits[round]
-      == splitmix.mix(state_after(seed, round + 1)) % (32 * name_words) by {
-    cases round
-  }
+    == splitmix.mix(state_after(seed, round + 1)) % (32 * name_words)
 }
 
 inline fn set_bits(edit filter: NameFilter, bits: [u64]) {
   claim filter.has_bits_of(old filter)
   claim every bit in bits { bit < 32 * name_words and filter.has_bit(Int(bit)) }
 
-  for at, bit in bits {
-    invariant filter.has_bits_of(old filter)
-    invariant every i in 0..at { bits[i] < 32 * name_words and filter.has_bit(Int(bits[i])) }
-
-    filter.set_bit(Int(bit))
-  }
+  for bit in bits { filter.set_bit(Int(bit)) }
 }

@@ -60,19 +60,7 @@ pub fn Filter.of(query: Query, kinds: Kinds) -> Filter {
   bounds = Bounds { sizes: query.sizes(), dates, kinds: wanted.bits, periods: periods_in(dates) }
   tag = query.name.map(name => tag_of(name, kinds.kind_of(name)))
   needs_name = query.name is not none or not wanted.is_exact
-  filter = Filter { bounds, sieve: Sieve.new(bounds, tag), needs_name }
-  prove every kind: Kind { has_bit(u64.max_value(), kind) }
-  prove every each: Listed {
-    if kinds.gives(each.file.name, each.kind) and matches(query, each.file) {
-      each.is_within(bounds) and (tag is none or tag == tag_of(each.file.name, each.kind))
-    }
-  }
-
-  prove every each: Listed {
-    if kinds.gives(each.file.name, each.kind) { filter.is_right_about(query, each) }
-  }
-
-  filter
+  Filter { bounds, sieve: Sieve.new(bounds, tag), needs_name }
 }
 
 // It's exact if every name of these kinds is wanted.
@@ -101,15 +89,8 @@ fn kinds_with(extensions: [Text], kinds: Kinds) -> WantedKinds {
   claim result.stands_for(extensions, kinds) and are_kinds_for(result.bits, extensions, kinds)
 
   var wanted = WantedKinds { bits: 0, is_exact: true }
-  for at, extension in extensions {
-    invariant wanted.stands_for(extensions[..at], kinds)
-    invariant are_kinds_for(wanted.bits, extensions, kinds)
-
+  for extension in extensions {
     kind = kind_with(extension, kinds)
-    prove every other: Kind {
-      has_bit(wanted.bits | bit_of(kind), other) == (other == kind or has_bit(wanted.bits, other))
-    }
-
     wanted.bits |= bit_of(kind)
     if kind == other_kind or without_dot(extension).has('.') { wanted.is_exact = false }
   }

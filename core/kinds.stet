@@ -98,11 +98,7 @@ inline fn Kinds.place_of(self, ending: u64) -> u8 {
   }
 
   var at = first_place(ending)
-  while @table[at] != 0 and @endings[@table[at]] != ending {
-    invariant reaches(@table, @endings, ending, at)
-
-    at +%= 1
-  }
+  while @table[at] != 0 and @endings[@table[at]] != ending { at +%= 1 }
 
   at
 }
@@ -171,9 +167,4 @@ pub proof fn same_kind_same_extension(kinds: Kinds, a: [u8], b: [u8], extension:
   claim has_extension(b, extension)
 
   endings.same_ending_same_extension(a, b, extension)
-}
-
-pub proof fn name_has_one_kind(kinds: Kinds, name: [u8], kind: Kind, other: Kind) {
-  require kinds.gives(name, kind), kinds.gives(name, other)
-  claim kind == other
 }

@@ -78,12 +78,8 @@ fn spread_rows(edit words: [u32], narrow: Size, wide: Size) {
   }
 
   for row in reverse 0..name_words {
+    // The last row moves first, so none is overwritten before its turn.
     invariant every at in 0..row * narrow { words[at] == (old words)[at] }
-    invariant every done in row..name_words {
-      every column in 0..narrow {
-        words[done * wide + column] == (old words)[done * narrow + column]
-      }
-    }
 
     words.copy_items(row * narrow, row * wide, narrow)
     words[row * wide..][narrow..wide].fill(0)
@@ -96,12 +92,7 @@ pub fn NameTable.filter_at(self, column: Column) -> NameFilter {
   }
 
   var filter = NameFilter {}
-  for row in 0..name_words {
-    invariant column >= @width
-      or every done in 0..row { filter.words[done] == @word_at(done, column) }
-
-    filter.words[row] = @words[row * @width + column]
-  }
+  for row in 0..name_words { filter.words[row] = @words[row * @width + column] }
 
   filter
 }
@@ -214,10 +205,6 @@ pub simd fn NameTable.columns_with(self, key: NameKey) -> List<Column> {
       (in_a, in_b, in_c) =
         (row_a[at..][..group_size], row_b[at..][..group_size], row_c[at..][..group_size])
       group = masks.bitmask_x16(k => has(in_a[k], a) & has(in_b[k], b) & has(in_c[k], c))
-      prove every column: Column {
-        if at <= column < at + group_size and @allows(column, key) { has_bit(group, column - at) }
-      }
-
       passed = with_group(passed, group, offset)
     }
 

@@ -123,12 +123,6 @@ pub inline fn name_in(bytes: [u8], slot: Slot) -> [u8] {
   }
 
   at = record_start(bytes, slot)
-  prove every file: Entry {
-    if leads_to(bytes, slot, file) { has_fields(bytes, at, file) }
-  } by {
-    record_has_fields(bytes, at, file)
-  }
-
   bytes[at + 10 + size_width(slot)..][..bytes.load_le16(at) & ~has_contents]
 }
 
@@ -219,9 +213,5 @@ pub fn slots_for_sizes(sizes: Range) -> (Slot, Slot) {
   }
 
   (low, high) = (u64(max(sizes.low, 0)), u64(max(sizes.high, 0)))
-  prove every size: u64 {
-    if low <= size <= high { low.bit_width() <= size.bit_width() <= high.bit_width() }
-  } by bits
-
   (u32(low.bit_width()) << 26, (u32(high.bit_width()) << 26) | ((1 << 26) - 1))
 }

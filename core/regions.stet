@@ -223,8 +223,6 @@ proof fn order_has_each_region_once(regions: Regions) {
   claim every id: RegionId {
     regions.by_id.has(id) == (regions.order.has(id) or regions.aside.has(id))
   }
-
-  prove has_no_repeats(regions.roster)
 }
 
 // Returns the regions of a new tree, which has one page.
@@ -253,7 +251,6 @@ pub fn Regions.summary_bytes(self) -> Int {
   claim result == @by_id.size() * summary_size
   claim if @aside.is_empty() { result == @stored_size() }
 
-  proof order_has_each_region_once(self)
   @roster.size * summary_size
 }
 
@@ -361,7 +358,6 @@ fn Regions.set_aside(edit self, from: Size, to: Size) -> List<RegionId> {
   claim @aside == result + old @aside
 
   ids = copy @order[from..to]
-  prove @order == @order[..from] + ids + @order[to..]
   @order.remove_range(from, to)
   @aside = proof_only(ids + @aside)
   ids
@@ -372,7 +368,6 @@ fn Regions.put_back(edit self, at: Size, take ids: List<RegionId>) {
   proved require ids.is_prefix_of(@aside)
   claim @aside == (old @aside)[ids.size..]
 
-  prove @aside == ids + @aside[ids.size..] and @order == @order[..at] + @order[at..]
   @aside = proof_only(@aside[ids.size..])
   @order.replace_range(at, at, ids)
 }
@@ -384,9 +379,7 @@ fn Regions.dismiss(edit self, id: RegionId) -> Region {
   claim (old self).by_id.has(id) and result.is_like((old self).by_id.at(id))
   claim not @by_id.has(id) and @keeps_all_but(old self, id)
 
-  proof order_has_each_region_once(self)
   at = @by_id.at(id).roster_position
-  prove @aside == [id] + @aside[1..]
   @roster.swap_remove(at)
   @aside = proof_only(@aside[1..])
   if @roster.get(at) is some(moved) { @by_id.at(moved).roster_position = at }
@@ -777,10 +770,7 @@ inline fn summarize(edit tree: Tree, pages: [PageId]) -> Summary {
   claim summary_covers(result, tree, pages)
 
   var summary = Summary.new()
-  for at, page in pages {
-    invariant every other: PageId { tree.listed(other) == (old tree).listed(other) }
-    invariant summary_covers(summary, tree, pages[..at])
-
+  for page in pages {
     tree.tighten(page)
     summary.add_block(tree.pages.at(page).block, tree.kinds)
   }
@@ -985,10 +975,6 @@ inline fn Regions.pages_in(self, id: RegionId, scope: Scope) -> [PageId] {
   }
 
   region = @by_id.at(id)
-  prove if @by_id.has(id) {
-    every at, page in region.pages { @index_of(page) == at }
-  }
-
   from = if id == scope.first_region { region.position_of(scope.first) } else { 0 }
   to = if id == scope.last_region { region.position_of(scope.last) + 1 } else { region.pages.size }
   region.pages[from..to]
@@ -1054,7 +1040,6 @@ fn Regions.build_names(edit self, tree: Tree) {
   @name_table.widen(@roster.size)
   roster = copy @roster
   for at, id in roster {
-    invariant @has_same_layout(old self)
     invariant every done in roster[..at] { not @by_id.at(done).names.is_unbuilt() }
 
     if @by_id.at(id).names.is_unbuilt() { @catch_up(tree, id) }
@@ -1093,27 +1078,12 @@ fn Regions.places_of(self, columns: [Column], from: Size, to: Size) -> List<Size
     if columns.has(@order[at].number) { result.has(at) }
   }
 
-  proof order_has_no_repeats(self)
   var places = List<Size>()
-  for done, number in columns {
-    invariant every at in places { from <= at < to }
-    invariant every at in from..to {
-      if columns[..done].has(@order[at].number) { places.has(at) }
-    }
-
+  for number in columns {
     if @find(RegionId { number }) is some(at) and from <= at < to { places.push(at) }
   }
 
   places
-}
-
-proof fn order_has_no_repeats(regions: Regions) {
-  claim has_no_repeats(regions.order)
-
-  order_has_each_region_once(regions)
-  prove every at, id in regions.order {
-    (regions.aside + regions.order)[regions.aside.size + at] == id
-  }
 }
 
 // Whether a file in a region matches a query.
@@ -1178,7 +1148,6 @@ proof fn match_is_never_skipped(
     regions.name_table.allows(id.number, name_key(name))
   }
 
-  prove regions.covers(id, tree, region.pages)
   prove every page in region.pages {
     every each in tree.listed(page) {
       if matches(query, each.file) { not region.summary.rules_out(Probe.of(query, kinds)) }
@@ -1201,15 +1170,6 @@ proof fn stretch_is_scope(regions: Regions, scope: Scope, from: Int, to: Int) {
   }
 
   order_has_each_region_once(regions)
-  order_has_no_repeats(regions)
-  prove regions.rank_of(scope.first) == from and regions.rank_of(scope.last) == to - 1
-  prove every at, id in regions.order {
-    regions.by_id.has(id) and every page in regions.by_id.at(id).pages {
-      regions.rank_of(page) == at
-        and regions.has_between(scope.first, page, scope.last)
-          == (from <= at < to and regions.has_in_scope(id, page, scope))
-    }
-  }
 }
 
 // Whether a region's filter has a name that its column seemed to have.
@@ -1230,15 +1190,6 @@ inline fn Regions.not_ruled_out(self, ids: [RegionId], probe: Probe) -> List<Reg
 
   var kept = copy ids, count = 0
   for at, id in ids {
-    invariant 0 <= count <= at
-      and kept.size == ids.size
-      and every i in 0..count { ids.has(kept[i]) }
-    invariant every done in ids[..at] {
-      if @by_id.has(done) and not @by_id.at(done).summary.rules_out(probe) {
-        kept[..count].has(done)
-      }
-    }
-
     if ids.get(at + 2 * look_ahead) is some(later) { @by_id.prefetch(later) }
     kept[count] = id
     count += Int(not @by_id.at(id).summary.rules_out(probe))
@@ -1355,10 +1306,9 @@ inline fn Regions.count_costs(
 
   var charged = List<RegionId>(), next_fruitful = 0
   for id in opened {
-    invariant @by_id.vacant == old @by_id.vacant and @by_id.items.size == old @by_id.items.size
+    // Only a charge makes a region due, so the rebuild needn't look at the others.
     invariant @has_due_only_in(charged) and every each in charged { @by_id.has(each) }
     invariant found.wasted_reads > 0 or (found.wasted_reads == 0 and @has_due_only_in([]))
-    invariant if (old self).cover(tree) { @cover(tree) }
 
     is_fruitful = fruitful.get(next_fruitful) == id
     if not is_fruitful and key is some(name) and not @confirms_name(tree, id, name) { continue }

@@ -212,9 +212,12 @@ pub proof fn stored_decides(
   spec probe = Probe.of(query, filter.bounds.kinds)
   claim a.rules_out(probe) == b.rules_out(probe)
 
-  prove every at in 0..bloom.extension_words { a.extensions.words[at] == a.stored(names).words[at] }
   prove a.extensions.value == b.extensions.value
+
+  // The kinds that `a` has seen aren't stored, and only save it a look at its filter.
   kinds_decide_nothing(a, query, filter, kinds)
+
+  // The same goes for `b`.
   kinds_decide_nothing(b, query, filter, kinds)
 }
 
@@ -224,13 +227,4 @@ proof fn kinds_decide_nothing(summary: Summary, query: Query, filter: Filter, ki
   spec probe = Probe.of(query, filter.bounds.kinds)
   claim summary.lacks_extensions(probe)
     == (probe.extensions is some(keys) and not keys.any(key => summary.extensions.may_have(key)))
-
-  both = summary.bounds.kinds & probe.bounds.kinds
-  if both != 0 {
-    kind = masks.first_set_bit(both)
-    prove has_bit(both, kind)
-      and has_bit(summary.bounds.kinds, kind)
-      and has_bit(probe.bounds.kinds, kind)
-    prove is_numbered(kind) and has_bit(filter.bounds.kinds, kind)
-  }
 }

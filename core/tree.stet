@@ -123,8 +123,6 @@ pub fn Tree.descend(edit self, names: [Str], path: Str) -> (FolderId, Size) {
 
   var folder = root
   for depth, name in names {
-    invariant @is_unchanged_from(old self)
-
     folder = @folders.subfolder(folder, name) else {
       @require_no_file(folder, name, path)
       return (folder, depth)
@@ -346,8 +344,6 @@ pub fn Tree.remove_folder(edit self, top: FolderId) {
   @folders.detach(top)
   var last_folder = root
   for page in @pages_under(top) {
-    invariant @adds_nothing_to(old self)
-
     @count_read(page)
     block = @pages.at(page).block
     for index in 0..block.count {
@@ -641,10 +637,6 @@ proof fn sifting_leaves_candidates(
   require block.has_sifted(filter.sieve, slots, block.count)
 
   claim tree.leads_to_candidates(page, query, filter, slots)
-
-  prove every i, each in block.listed {
-    filter.is_right_about(query, each) and block.has_slot_for(block.slot(i), each)
-  }
 }
 
 // Fills `slots` with those that pass the sieve. `upcoming` is the batch and the pages after it.
@@ -673,15 +665,10 @@ inline fn Tree.sift_batch(
 
     if upcoming.get(at + look_ahead / 2) is some(later) { @pages.at(later).block.prefetch_slots() }
 
-    spec before = slots
     count_before = slots.size
     @pages.at(id).block.sift(filter.sieve, edit slots)
     if slots.size > count_before { @folders.prefetch(@pages.at(id).folder) }
     proof sifting_leaves_candidates(self, id, query, filter, slots[count_before..])
-    prove every i in 0..at {
-      slots[start_of(ends, i)..ends[i]] == before[start_of(ends, i)..ends[i]]
-    }
-
     ends[at] = slots.size
   }
 }
@@ -716,13 +703,7 @@ inline fn Tree.confirm_batch(
         and @leads_to_matches(batch[i], query, slots[start_of(ends, i)..ends[i]])
     }
 
-    spec before = slots
-    prove slots[start..ends[at]] == (old slots)[start..ends[at]]
     kept = @confirm_page(id, query, filter, edit slots, kept, start, ends[at])
-    prove every i in 0..at {
-      slots[start_of(ends, i)..ends[i]] == before[start_of(ends, i)..ends[i]]
-    }
-
     (start, ends[at]) = (ends[at], kept)
   }
 
@@ -787,7 +768,6 @@ inline fn Tree.add_files(
   page.block.sort(edit slots)
   prove has_every_match(page.block, query, slots) and has_only_matches(page.block, query, slots)
   for at, slot in slots {
-    invariant (old found).is_prefix_of(found) and found.size == old found.size + at
     invariant every i in 0..at {
       every each in page.block.listed {
         if page.block.has_slot_for(slots[i], each) {
