@@ -1,0 +1,176 @@
+// Makes vague summaries exact again, starting with the region that has wasted the most reads.
+part of regions
+
+// Reads a region, and makes its summary exact.
+fn Regions.rebuild(edit self, edit tree: Tree, id: RegionId) {
+  claim @keeps_all_but(old self, id) and @by_id.has(id) == (old self).by_id.has(id)
+  claim if @by_id.has(id) { @by_id.at(id).is_rebuilt_from((old self).by_id.at(id)) }
+
+  claim if (old self).cover(old tree) { @cover(tree) }
+
+  edit region = @by_id.at(id)
+  tree.count_reads(region.read_count)
+  region.is_vague = false
+  region.wasted_reads = 0
+  region.names.rebuild()
+  if not replace(edit region.has_slack, false) { return }
+
+  spec (before, earlier) = (self, tree)
+  for page in region.pages { tree.pages.prefetch(page) }
+  region.summary = summarize(edit tree, region.pages)
+  prove if (old self).cover(earlier) { @cover(tree) } by {
+    prove before.cover(earlier)
+    still_cover(before, earlier, tree)
+  }
+}
+
+inline fn summarize(edit tree: Tree, pages: [PageId]) -> Summary {
+  claim every page: PageId { tree.listed(page) == (old tree).listed(page) }
+  claim summary_covers(result, tree, pages)
+
+  var summary = Summary.new()
+  for page in pages {
+    tree.tighten(page)
+    summary.add_block(tree.pages.at(page).block, tree.kinds)
+  }
+
+  summary
+}
+
+// Whether a region exists, is vague, and has wasted at least this many reads.
+pub spec fn Regions.is_due(self, id: RegionId, min_waste: Int) -> Bool {
+  @by_id.has(id) and @by_id.at(id).is_vague and @by_id.at(id).wasted_reads >= min_waste
+}
+
+spec fn Regions.waste_of(self, id: RegionId) -> Int {
+  if @by_id.has(id) { @by_id.at(id).wasted_reads } else { 0 }
+}
+
+spec fn Regions.is_worst_first(self, ids: [RegionId]) -> Bool {
+  every j in 0..ids.size {
+    every i in 0..j { @waste_of(ids[i]) >= @waste_of(ids[j]) }
+  }
+}
+
+// Whether these regions have been rebuilt since an earlier state, and no others have changed.
+spec fn Regions.has_rebuilt(self, earlier: Regions, ids: [RegionId]) -> Bool {
+  every id: RegionId {
+    @by_id.has(id) == earlier.by_id.has(id)
+      and if @by_id.has(id) {
+        (region, before) = (@by_id.at(id), earlier.by_id.at(id))
+        if ids.has(id) { region.is_rebuilt_from(before) } else { region.is_like(before) }
+      }
+  }
+}
+
+// Returns every region that's vague and has wasted at least `min_waste` reads, with the worst
+// first. It saves time by looking only at the candidates.
+fn Regions.rebuilding_order(self, candidates: [RegionId], min_waste: Int) -> List<RegionId> {
+  proved require every id in candidates { @by_id.has(id) }
+  proved require every id: RegionId {
+    if @is_due(id, min_waste) { candidates.has(id) }
+  }
+
+  claim every id: RegionId { result.has(id) == @is_due(id, min_waste) }
+  claim @is_worst_first(result) and result.size <= candidates.size
+  claim if has_no_repeats(candidates) { has_no_repeats(result) }
+
+  var due = candidates.filter(id => @by_id.at(id).is_due(min_waste))
+  due.sort_by_int(id => -@by_id.at(id).wasted_reads)
+  due
+}
+
+// Whether, since an earlier state, the vague regions that had wasted the most reads were rebuilt,
+// and no others, and the reports are theirs in that order. It stops short of them all only at the
+// limit.
+pub spec fn Regions.has_rebuilt_worst(
+  self,
+  earlier: Regions,
+  reports: [RegionReport],
+  limit: Int,
+) -> Bool {
+  any ids: [RegionId] {
+    @has_rebuilt(earlier, ids) and earlier.are_worst(ids, reports, limit)
+  }
+}
+
+spec fn Regions.are_worst(self, ids: [RegionId], reports: [RegionReport], limit: Int) -> Bool {
+  ids.size == reports.size
+    and ids.size <= limit
+    and has_no_repeats(ids)
+    and @is_worst_first(ids)
+    and (every at, id in ids { @is_due(id, 0) and reports[at].describes(@by_id.at(id)) })
+    and every other: RegionId {
+      if @is_due(other, 0) and not ids.has(other) {
+        ids.size == limit and every id in ids { @waste_of(id) >= @waste_of(other) }
+      }
+    }
+}
+
+spec fn RegionReport.describes(self, region: Region) -> Bool {
+  @wasted_reads == region.wasted_reads
+    and @is_vague == region.is_vague
+    and @files == region.file_count
+    and @blocks == region.pages.size
+}
+
+// Rebuilds up to `max_regions` vague regions, and returns their reports from just before.
+pub fn Regions.rebuild_worst(edit self, edit tree: Tree, max_regions: Size) -> List<RegionReport> {
+  claim @has_rebuilt_worst(old self, result, max_regions)
+  claim if max_regions >= @by_id.size() {
+    every id: RegionId { not @is_due(id, 0) }
+  }
+
+  claim if (old self).cover(old tree) { @cover(tree) }
+
+  due = @rebuilding_order(@roster, 0)
+  worst = due.first_items(max_regions)
+  var reports = List<RegionReport>()
+  for at, id in worst {
+    invariant @has_rebuilt(old self, worst[..at]) and reports.size == at
+    invariant every i in 0..at { reports[i].describes((old self).by_id.at(worst[i])) }
+
+    reports.push(@report(tree, id))
+    @rebuild(edit tree, id)
+  }
+
+  prove @has_rebuilt(old self, worst) and (old self).are_worst(worst, reports, max_regions)
+  reports
+}
+
+// Rebuilds each region that has wasted enough reads. A search has just charged those in `charged`.
+fn Regions.rebuild_overdue(edit self, edit tree: Tree, charged: [RegionId]) {
+  proved require @has_due_only_in(charged) and every id in charged { @by_id.has(id) }
+  claim @has_due_only_in([]) and @has_none_due()
+  claim if (old self).cover(old tree) { @cover(tree) }
+
+  min_waste = @rebuild_after else return
+  candidates = if @has_overdue or min_waste == 0 { @roster[..] } else { charged }
+  due = @rebuilding_order(candidates, min_waste)
+  for at, id in due {
+    invariant @has_rebuilt(old self, due[..at])
+
+    @rebuild(edit tree, id)
+  }
+
+  @has_overdue = false
+}
+
+// Whether no vague region has wasted as many reads as `rebuild_after`.
+pub spec fn Regions.has_none_due(self) -> Bool {
+  min_waste = @rebuild_after else return true
+  every id: RegionId { not @is_due(id, min_waste) }
+}
+
+pub fn Regions.report(self, tree: Tree, id: RegionId) -> RegionReport {
+  claim if @by_id.has(id) { result.describes(@by_id.at(id)) }
+
+  region = @by_id.at(id)
+  RegionReport {
+    first_folder: tree.path_of(tree.pages.at(region.pages[0]).folder),
+    files: region.file_count,
+    blocks: region.pages.size,
+    is_vague: region.is_vague,
+    wasted_reads: region.wasted_reads,
+  }
+}

@@ -1,0 +1,271 @@
+// Cuts, splits and joins regions, as pages come, go and move.
+part of regions
+
+// Forgets the stretch of pages from `first` to `last`, which the tree has to still have.
+pub fn Regions.remove_pages(edit self, tree: Tree, first: PageId, last: PageId) {
+  claim if (old self).cover(tree) { @cover(tree) }
+
+  from = @cut_before(tree, first)
+  to = @cut_after(tree, last)
+  removed = @set_aside(from, to)
+  for at, id in removed {
+    invariant @aside == removed[at..] + old @aside
+
+    @total_load -= @dismiss(id).load()
+  }
+
+  @mend_seam(tree, from - 1)
+  @keep_to_budget(tree)
+}
+
+// Follows a folder that the tree has just moved. Regions that are wholly inside it go along with
+// their summaries, which say nothing of paths. So however large the folder is, this reads only the
+// pages that it shared with other regions at its two ends.
+pub fn Regions.follow_move(edit self, edit tree: Tree, folder: FolderId) {
+  claim if (old self).cover(old tree) { @cover(tree) }
+
+  first = tree.first_page(folder)
+  last = tree.last_page(folder)
+  shares_start = @by_id.at(@home_of(first)).pages.first() != first
+  shares_end = @by_id.at(@home_of(last)).pages.last() != last
+  from = @cut_before(tree, first)
+  to = @cut_after(tree, last)
+  moved = @set_aside(from, to)
+  @mend_seam(tree, from - 1)
+
+  // Otherwise these pieces would bring along the summary of all that they left behind.
+  for id in moved {
+    if (shares_start and id == @home_of(first)) or (shares_end and id == @home_of(last)) {
+      @rebuild(edit tree, id)
+    }
+  }
+
+  previous = tree.page_before(folder)
+  at = @cut_after(tree, previous)
+  @put_back(at, moved)
+  @mend_seam(tree, @position_of(@home_of(last)))
+  if @home_of(previous) != @home_of(first) { @mend_seam(tree, at - 1) }
+  @keep_to_budget(tree)
+}
+
+// The most that a region should hold. As the budget runs out, this grows to twice the average load,
+// so there are always two neighbors that can be joined without becoming crowded.
+fn Regions.load_limit(self) -> Int {
+  max(@capacity, (2 * @total_load).ceil_div(@budget / summary_size))
+}
+
+inline fn Regions.is_crowded(self, id: RegionId) -> Bool {
+  region = @by_id.at(id)
+
+  // The first test spares most writes the division in `load_limit`.
+  region.load() > @capacity and region.pages.size > 1 and region.load() > @load_limit()
+}
+
+// Splits the page's region until no part of it is crowded, and gives each part an exact summary.
+pub inline fn Regions.split_if_crowded(edit self, edit tree: Tree, page: PageId) {
+  claim if (old self).cover(old tree) { @cover(tree) }
+
+  if @is_crowded(@home_of(page)) { @split(edit tree, @home_of(page)) }
+}
+
+fn Regions.split(edit self, edit tree: Tree, whole: RegionId) {
+  claim if (old self).cover(old tree) { @cover(tree) }
+
+  // No part keeps the filter of the whole, so it needn't be built or copied.
+  @by_id.at(whole).names = Names.unbuilt()
+  @has_unbuilt = true
+
+  var parts: List<RegionId> = [whole]
+  while parts.pop() is some(id) {
+    if @is_crowded(id) {
+      parts.extend([id, @cut_pages(tree, id, split_point(tree, @by_id.at(id)))])
+    } else {
+      @rebuild(edit tree, id)
+    }
+  }
+
+  @keep_to_budget(tree)
+}
+
+// Joins the lightest neighbors until the summaries fit.
+fn Regions.keep_to_budget(edit self, tree: Tree) {
+  claim if (old self).cover(tree) { @cover(tree) }
+
+  claim @fits_budget()
+
+  while not @fits_budget() {
+    var lightest = 0
+    for at in 1..@order.size - 1 {
+      if @load_with_next(at) < @load_with_next(lightest) { lightest = at }
+    }
+
+    @join_with_next(tree, lightest)
+  }
+}
+
+fn Regions.load_with_next(self, at: Size) -> Int {
+  @by_id.at(@order[at]).load() + @by_id.at(@order[at + 1]).load()
+}
+
+// Makes one region of those at `at` and `at + 1` in the order. This reads nothing.
+fn Regions.join_with_next(edit self, tree: Tree, at: Size) {
+  claim if (old self).cover(tree) { @cover(tree) }
+
+  claim @roster.size == old @roster.size - 1
+
+  (id, next_id) = (@order[at], @order[at + 1])
+  proof order_has_each_region_once(self)
+  prove (@aside + @order)[@aside.size + at] != (@aside + @order)[@aside.size + at + 1]
+  @join_names(tree, id, next_id)
+
+  @aside = proof_only([next_id] + @aside)
+  @order.remove(at + 1)
+  next = @dismiss(next_id)
+  rehome(edit @homes, next.pages, id)
+
+  edit region = @by_id.at(id)
+  region.absorb(next)
+  if @rebuild_after is some(min_waste) and region.is_due(min_waste) { @has_overdue = true }
+}
+
+// Gives a region the names of another too.
+fn Regions.join_names(edit self, tree: Tree, id: RegionId, other: RegionId) {
+  claim @only_changes_names(old self, id)
+  claim if (old self).cover(tree) and @by_id.has(id) and @by_id.has(other) {
+    @cover(tree) and @by_id.at(id).names.cover(@name_table, id.number, tree, @by_id.at(other).pages)
+  }
+
+  other_names = copy @by_id.at(other).names
+  if @by_id.at(id).names.join_unbuilt(other_names) { return }
+
+  var filter = @name_filter(tree, id)
+  filter.add_all(@name_filter(tree, other))
+  @set_name_filter(id, filter)
+}
+
+// Tidies up after a cut between the region at `at` and the next, so that cuts don't leave ever more
+// fragments. Those two are joined if they fit. Their other neighbors are joined to them only if
+// that leaves room to grow, or the next few writes would split them again.
+fn Regions.mend_seam(edit self, tree: Tree, at: Int) {
+  claim if (old self).cover(tree) { @cover(tree) }
+
+  joined = @join_if_within(tree, at, @load_limit())
+  _ = @join_if_within(tree, if joined { at } else { at + 1 }, @load_limit() / 2)
+  _ = @join_if_within(tree, at - 1, @load_limit() / 2)
+}
+
+fn Regions.join_if_within(edit self, tree: Tree, at: Int, limit: Int) -> Bool {
+  claim if (old self).cover(tree) { @cover(tree) }
+
+  fits = 0 <= at < @order.size - 1 and @load_with_next(at) <= limit
+  if fits { @join_with_next(tree, at) }
+  fits
+}
+
+// Returns how many of a region's pages go in its first part. Files in one subtree tend to be alike,
+// so this takes the boundary that's highest in the tree, of those that aren't too lopsided, and
+// otherwise the one nearest the middle.
+fn split_point(tree: Tree, region: Region) -> Size {
+  var best = 1, best_rank = (Int.max_value(), Int.max_value()), load = 0
+  var depth = 0  // This is measured from the region's first folder.
+  for at in 1..region.pages.size {
+    left = tree.pages.at(region.pages[at - 1])
+    right = tree.pages.at(region.pages[at])
+    load += page_load + Int(left.block.count)
+
+    var boundary_depth = depth
+    if right.folder != left.folder {
+      boundary_depth -= tree.steps_up_to_parent(left.folder, right.folder)
+      depth = boundary_depth + 1
+    }
+
+    imbalance = (2 * load - region.load()).abs()
+    is_lopsided = 2 * imbalance > region.load()  // One part would have under a quarter.
+    rank = (if is_lopsided { Int.max_value() } else { boundary_depth }, imbalance)
+    if rank < best_rank { (best, best_rank) = (at, rank) }
+  }
+
+  best
+}
+
+// Moves a region's pages from `at` on to a new region, which follows it, and returns that. Both
+// start with the summary of the whole, so this reads nothing.
+fn Regions.cut(edit self, tree: Tree, id: RegionId, at: Size) -> RegionId {
+  proved require @by_id.has(id)
+  claim @by_id.has(result) and @by_id.at(result).is_vague
+
+  claim if (old self).cover(tree) { @cover(tree) }
+
+  filter = @name_filter(tree, id)
+
+  // The new region's names are unbuilt for a moment.
+  had_unbuilt = replace(edit @has_unbuilt, true)
+  added = @cut_pages(tree, id, at)
+  prove if (old self).cover(tree) {
+    has_names_in(filter, tree, @by_id.at(id).pages)
+      and has_names_in(filter, tree, @by_id.at(added).pages)
+  }
+
+  @set_name_filter(id, filter)
+  @set_name_filter(added, filter)
+  @has_unbuilt = had_unbuilt
+  added
+}
+
+// Like `cut`, but leaves the new region's names unbuilt.
+fn Regions.cut_pages(edit self, tree: Tree, id: RegionId, at: Size) -> RegionId {
+  proved require @has_unbuilt
+  claim every other: RegionId {
+    if other != result and @by_id.has(other) {
+      (old self).by_id.has(other)
+        and identical(@by_id.at(other).names, (old self).by_id.at(other).names)
+    }
+  }
+
+  claim @by_id.has(result) and @by_id.at(result).is_vague
+
+  claim if (old self).by_id.has(id) {
+    @by_id.has(id)
+      and @by_id.has(result)
+      and @by_id.at(id).pages + @by_id.at(result).pages == (old self).by_id.at(id).pages
+  }
+
+  claim if (old self).cover(tree) { @cover(tree) }
+
+  edit region = @by_id.at(id)
+  pages = region.pages.split_off(at)
+  file_count = pages.sum(page => Int(tree.pages.at(page).block.count))
+  read_count = u32(tree.reads_for(pages))
+  region.file_count -= file_count
+  region.read_count -= read_count
+  (region.is_vague, region.has_slack) = (true, true)
+  summary = region.summary
+
+  added = Region { pages, file_count, read_count, summary, is_vague: true, has_slack: true }
+  @enroll(added, @position_of(id) + 1)
+}
+
+// Makes a region begin at this page, and returns where that region is in the order.
+fn Regions.cut_before(edit self, tree: Tree, page: PageId) -> Size {
+  claim if (old self).cover(tree) { @cover(tree) }
+
+  id = @home_of(page)
+  at = @by_id.at(id).position_of(page)
+  @position_of(if at > 0 { @cut(tree, id, at) } else { id })
+}
+
+// Makes a region end with this page, and returns the place in the order just after that region.
+fn Regions.cut_after(edit self, tree: Tree, page: PageId) -> Size {
+  claim if (old self).cover(tree) { @cover(tree) }
+
+  id = @home_of(page)
+  at = @by_id.at(id).position_of(page) + 1
+  if at < @by_id.at(id).pages.size {
+    // When pages are cut out of a region, its wasted reads have to stay with the part that's left.
+    rest = @cut(tree, id, at)
+    wasted_reads = replace(edit @by_id.at(id).wasted_reads, 0)
+    @by_id.at(rest).wasted_reads = wasted_reads
+  }
+
+  @position_of(id) + 1
+}
