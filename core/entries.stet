@@ -126,6 +126,18 @@ pub spec fn Block.slot(self, index: Int) -> Slot {
   slot_in(@bytes, index)
 }
 
+// The bytes of the disk that a slot's entry takes.
+spec fn Block.size_for(self, slot: Slot) -> Int {
+  opaque
+
+  claim result >= 0
+  claim every each in @listed {
+    if @has_slot_for(slot, each) { result == 22 + each.file.name.size <= 22 + max_name_size }
+  }
+
+  22 + records.name_size_in(@bytes, slot)
+}
+
 pub inline fn Block.slot_at(self, index: Int) -> Slot {
   claim result == @slot(index)
   claim if 0 <= index < @count { @has_slot_for(result, @listed[index]) }
@@ -282,6 +294,8 @@ pub inline fn Block.prefetch_all(self) {
 
 // Returns every slot, in the order of their names.
 pub fn Block.sorted_slots(self) -> List<Slot> {
+  claim result.sum(slot => @size_for(slot)) == bytes_on_disk(@listed)
+
   claim every each in @listed {
     any slot in result { @has_slot_for(slot, each) }
   }
@@ -291,6 +305,8 @@ pub fn Block.sorted_slots(self) -> List<Slot> {
   }
 
   var slots = List.filled_by(@count, index => @slot_at(index))
+  prove every i, each in @listed { @size_for(slots[i]) == 22 + each.file.name.size }
+  prove slots.sum(slot => @size_for(slot)) == bytes_on_disk(@listed)
   @sort(edit slots)
   slots
 }
@@ -303,7 +319,8 @@ pub fn Block.sort(self, edit slots: [Slot]) {
 
 // The name mustn't be here already, and there has to be room for it.
 pub inline fn Block.add(edit self, entry: Entry, tag: Tag) {
-  require @has_room_for(entry.name), entry.name.size <= max_name_size
+  require entry.name.size <= max_name_size
+  proved require @has_room_for(entry.name)
   proved require tag == tag_of(entry.name, kind_in(tag))
   claim @listed == old @listed + [Listed { file: entry, kind: kind_in(tag) }]
 
@@ -438,6 +455,7 @@ fn Block.measure(edit self) {
 // Adds an entry that there's no room for, and moves the later names to a new block. Returns that,
 // with its lowest name first.
 pub fn Block.split(edit self, entry: Entry, tag: Tag, is_last_block: Bool) -> Block {
+  require entry.name.size <= max_name_size
   spec added = Listed { file: entry, kind: kind_in(tag) }
   proved require tag == tag_of(entry.name, kind_in(tag))
   claim every each in @listed { each == added or (old @listed).has(each) }
@@ -459,6 +477,10 @@ pub fn Block.split(edit self, entry: Entry, tag: Tag, is_last_block: Bool) -> Bl
 
   total = Int(@size_on_disk) + size_on_disk(entry.name)
   for at in 0..slots.size + 1 {
+    // The lower half stops within one entry of the middle, and the upper has only what's left.
+    invariant lower.size_on_disk + upper.size_on_disk
+      == slots[..at - Int(at > place)].sum(slot => @size_for(slot))
+        + Int(at > place) * (22 + entry.name.size)
     invariant at <= place or lower.listed.has(added) or upper.listed.has(added)
     invariant every i in 0..at - Int(at > place) {
       every each in @listed {

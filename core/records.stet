@@ -117,6 +117,20 @@ pub inline fn write_record(edit record: [u8], slot: Slot, file: Entry) {
 
 pub inline fn record_start(bytes: [u8], slot: Slot) -> Int { bytes.size - depth_in(slot) }
 
+pub spec fn name_size_in(bytes: [u8], slot: Slot) -> Int {
+  opaque
+
+  claim result >= 0
+  claim every file: Entry {
+    if leads_to(bytes, slot, file) { result == file.name.size }
+  } by {
+    record_has_fields(bytes, bytes.size - depth_in(slot), file)
+  }
+
+  at = bytes.size - depth_in(slot)
+  if 0 <= at <= bytes.size - 2 { bytes.load_le16(at) & ~has_contents } else { 0 }
+}
+
 pub inline fn name_in(bytes: [u8], slot: Slot) -> [u8] {
   claim every file: Entry {
     if leads_to(bytes, slot, file) { result == file.name }

@@ -3,8 +3,8 @@ part tree/collecting
 
 import ./bounds { Bounds, has_period, share_a_period }
 import ./contents { Contents, ContentsId, blocks_for }
-import ./disk { BlockCount, Disk }
-import ./entries { Block, Details, Entry, Listed }
+import ./disk { BlockCount, Disk, block_size }
+import ./entries { Block, Details, Entry, Listed, bytes_on_disk }
 import ./errors { refusal }
 import ./filtering { Filter }
 import ./folders { FolderId, Folders, root }
@@ -237,10 +237,18 @@ pub fn Tree.add_folder(edit self, parent: FolderId, name: Str) -> FolderId {
 // How many more blocks the folder needs to list a file at this spot.
 pub fn Spot.blocks_needed(self) -> Int { Int(@needs_block) }
 
-// Whether a spot is up to date about its name's kind, and about the file that it has found.
+// Whether a spot is up to date about its name's kind, and about its file or the room for one.
 pub spec fn Tree.agrees_with(self, spot: Spot) -> Bool {
-  @kinds.gives(spot.name, kind_in(spot.tag))
-    and (spot.file is none or @has_name(spot.page, spot.name))
+  @kinds.gives(spot.name, kind_in(spot.tag)) and @has_place_for(spot)
+}
+
+spec fn Tree.has_place_for(self, spot: Spot) -> Bool {
+  listed = @listed(spot.page)
+  if spot.file is none {
+    spot.needs_block or bytes_on_disk(listed) + 22 + spot.name.size <= block_size
+  } else {
+    spot.index < listed.size and listed[spot.index].file.name == spot.name
+  }
 }
 
 pub spec fn Tree.has_name(self, page: PageId, name: [u8]) -> Bool {
@@ -273,6 +281,7 @@ pub spec fn Tree.only_adds(
 // the new one, which comes straight after it.
 pub inline fn Tree.put_entry(edit self, spot: Spot, entry: Entry, kind: Kind) -> PageId? {
   proved require entry.name == spot.name and @kinds.has_settled(entry.name, kind)
+  proved require @has_place_for(spot)
   claim @only_adds(old self, Listed { file: entry, kind }, spot.page, result else spot.page)
 
   tag = with_kind(spot.tag, kind)
