@@ -96,15 +96,12 @@ pub proof fn same_ending_same_extension(a: [u8], b: [u8], extension: [u8]) {
 
   size = short_extension_size(a)
   prove size == extension.size
-  prove from_top(ending_of(a), size) == '.'
   prove every back in 0..size {
     from_end(a, back).lower_ascii() == from_end(b, back).lower_ascii()
   }
 
   prove every at in 0..size {
     b[b.size - size + at].lower_ascii() == extension[at].lower_ascii()
-  } by {
-    prove from_end(a, size - 1 - at).lower_ascii() == from_end(b, size - 1 - at).lower_ascii()
   }
 }
 

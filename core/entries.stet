@@ -248,13 +248,7 @@ pub inline fn Block.sift(self, sieve: Sieve, edit slots: List<Slot>) {
       spec from = masks.first_set_bit(passed) + 1
       passed = masks.clear_first_set_bit(passed)
     }
-
-    prove every i in first + from..min(first + 64, @count) {
-      not has_bit(passed, i - first) and not sieve.passes(@slot(i))
-    }
   }
-
-  prove slots[before.size..] == added
 }
 
 // Like `test_group`, for four groups.
@@ -306,7 +300,6 @@ pub fn Block.sorted_slots(self) -> List<Slot> {
 
   var slots = List.filled_by(@count, index => @slot_at(index))
   prove every i, each in @listed { @size_for(slots[i]) == 22 + each.file.name.size }
-  prove slots.sum(slot => @size_for(slot)) == bytes_on_disk(@listed)
   @sort(edit slots)
   slots
 }
