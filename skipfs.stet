@@ -285,6 +285,21 @@ pub fn FileSystem.move(edit self, from: Str, to: Str) fails Error {
 
 // Finds the files that match, and reads only the regions whose summaries allow for a match.
 pub fn FileSystem.search(edit self, query: Query) -> Found fails Error {
+  // It returns the matches in some folder's stretch of pages. That it's the folder at `under` is
+  // left to tests, except for the root.
+  claim if succeeds {
+    any top: FolderId {
+      (query.under != "/" or top == root)
+        and (old @regions).are_matches(
+          old @tree,
+          @tree.first_page(top),
+          @tree.last_page(top),
+          query,
+          result.files,
+        )
+    }
+  }
+
   claim if succeeds and result.wasted_reads > 0 { @regions.has_none_due() }
 
   top = @tree.folder_at(query.under)
@@ -294,7 +309,10 @@ pub fn FileSystem.search(edit self, query: Query) -> Found fails Error {
 // Finds the same files as `search`, by reading every folder under `query.under`.
 pub fn FileSystem.walk(edit self, query: Query) -> Found fails Error {
   claim if succeeds {
-    every file in result.files { @tree.has_match(query, file) }
+    any top: FolderId {
+      (query.under != "/" or top == root)
+        and @tree.are_matches(@tree.pages_under(top), query, result.files)
+    }
   }
 
   top = @tree.folder_at(query.under)

@@ -68,11 +68,6 @@ pub spec fn Tree.is_match_in(self, page: PageId, query: Query, file: File) -> Bo
   any each in @listed(page) { matches(query, each.file) and stands_for(file, each.file) }
 }
 
-// Whether a file is a match in any page at all.
-pub spec fn Tree.has_match(self, query: Query, file: File) -> Bool {
-  any page: PageId { @is_match_in(page, query, file) }
-}
-
 // Whether the files are the matches in these pages, in any order.
 pub spec fn Tree.are_matches(self, pages: [PageId], query: Query, files: [File]) -> Bool {
   (every page in pages { @is_all_found(page, query, files) }) and every file in files {
