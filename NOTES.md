@@ -3,6 +3,7 @@
 ## Open questions
 - **Which reads count as wasted?** SPEC.md doesn't say. Here they're the blocks that a search read in a region where it then found nothing. A region is only charged for them while its summary is vague, since rebuilding an exact summary would give the same summary again.
 - **How small is "a small share" of the disk?** Here it's 1%, unless the caller chooses another share.
+- **What counts toward that share?** Here it's each region's two ranges and two filters, 1 KiB in all. What's kept in memory only to save time doesn't count, such as a block's own ranges and the hashes of names that have left a region.
 - **Does a rebuild have to do its work at once?** SPEC.md doesn't say. Here it counts its reads at once, and every later search skips what it would have, but names are hashed only when a search needs them.
 
 ## Rules that must always hold
@@ -13,6 +14,7 @@
 5. A file reads back as it was written, wherever it has been moved since.
 6. A change that's refused changes nothing, even on a full disk.
 7. A shortcut changes no answer and no count. They're all the same as those of tests/plain, so a change to a rule is made there too.
+8. What's in a block never takes more than 4,096 bytes of the disk.
 
 ## Other rules
 - Every path starts at the root, with or without a leading slash, and extra slashes are ignored. `.` and `..` are refused.
