@@ -103,13 +103,27 @@ test "a region still allows for a name that has left it after it's joined to ano
   expect fs.search(Query { name: "1-0" }).regions_opened == 1
 }
 
-test "regions that are joined add their wasted reads together" {
-  var fs = FileSystem.new(1 << 24, by_hand)
-  for (folder, files) in [("a", 20), ("b", 200), ("c", 20)] {
+// Makes folders in this order. Each has so many files, which are named after it.
+fn fill(edit fs: FileSystem, folders: [(Str, Int)]) {
+  for (folder, files) in folders {
     fs.make_folders("/{folder}")
     for file in 0..files { fs.write_placeholder("/{folder}/{folder}{file}", 1, day(0)) }
   }
+}
 
+// Removes the first file that `fill` put in a folder, and then searches for it in vain.
+fn waste_reads_in(edit fs: FileSystem, folder: Str, searches: Int) {
+  fs.remove("/{folder}/{folder}0")
+  for _ in 0..searches { _ = fs.search(Query { name: "{folder}0" }) }
+}
+
+fn recorded_waste(fs: FileSystem) -> List<Int> {
+  fs.region_reports().filter_map(region => if region.is_vague { region.wasted_reads } else { none })
+}
+
+test "regions that are joined add their wasted reads together" {
+  var fs = FileSystem.new(1 << 24, by_hand)
+  fill(edit fs, [("a", 20), ("b", 200), ("c", 20)])
   for folder in ["a", "c"] {
     fs.remove("/{folder}/{folder}0")
     for _ in 0..3 {
@@ -119,6 +133,42 @@ test "regions that are joined add their wasted reads together" {
 
   fs.remove_folder("/b")
   expect fs.region_reports().map(region => region.wasted_reads) == [6]
+}
+
+test "renaming a folder doesn't pass one neighbor's wasted reads to the other" {
+  var fs = FileSystem.new(1 << 24, by_hand)
+  fill(edit fs, [("a", 20), ("b", 400), ("c", 20)])
+  waste_reads_in(edit fs, "a", 10)
+  before = recorded_waste(fs)
+  fs.move("/b", "/b2")
+  expect before == [10] and recorded_waste(fs) == before
+
+  fs.rebuild(max_regions: 1)
+  expect fs.search(Query { name: "a0" }).reads == 0
+}
+
+test "a region that a folder moves into is still rebuilt first, if it has wasted the most reads" {
+  var fs = FileSystem.new(1 << 30, Options { rebuild_after: none })
+  fill(edit fs, [("a", 200), ("c", 0), ("x", 1500), ("z", 400)])
+  waste_reads_in(edit fs, "a", 10)
+  waste_reads_in(edit fs, "z", 1)
+
+  // It lands between /a and /c, which share a region. Only /a has anything to read.
+  fs.move("/x", "/b")
+  expect fs.rebuild(max_regions: 1).map(region => region.wasted_reads) == [20]
+  expect fs.search(Query { under: "/a", name: "a0" }).reads == 0
+}
+
+test "if a removal leaves a region in two parts, its wasted reads go with the blocks that were read" {
+  // With room for four summaries, the first region grows to what's too much once /z has gone.
+  var fs = FileSystem.new(100 * block_size, Options { region_capacity: 20, rebuild_after: none })
+  fill(edit fs, [("z", 5000), ("a", 0), ("b", 0), ("c", 100)])
+  fs.remove_folder("/z")
+  waste_reads_in(edit fs, "c", 10)
+  expect recorded_waste(fs) == [10]
+
+  fs.remove_folder("/b")
+  expect recorded_waste(fs) == [0, 10]
 }
 
 test "a rebuild's reads are in the disk's count, and not in the search's that set it off" {
