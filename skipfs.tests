@@ -260,3 +260,87 @@ test "it agrees with the model on a tree that's wide and deep" (seed: u32) {
   check_search(edit fs, model, Query { under: "/moved" })
   take_steps(edit fs, edit model, edit rng, :wide, 20)
 }
+
+// The reads that searches have wasted on each page while it was in a vague region.
+type Tally = Map<PageId, Int>
+
+// Removes some files, and searches the whole tree for them.
+fn waste_reads(edit fs: FileSystem, edit rng: Rng) -> Tally {
+  paths = fs.walk(Query {}).files.map(file => file.path)
+  removed = Set.of(List.filled_by(min(paths.size, 4), _ => pick(edit rng, paths))).keys()
+  for path in removed { fs.remove(path) }
+
+  var tally = Tally()
+  for _ in 0..5 * removed.size {
+    query = Query { name: pick(edit rng, removed).cut_last('/').1 }
+    for id in fs.regions.order {
+      region = fs.regions.by_id.at(id)
+      if not region.is_vague or not allows_for(fs, id, query) { continue }
+      for page in region.pages { tally.get_or_insert(page, 0) += fs.tree.reads_for([page]) }
+    }
+
+    expect fs.search(query).files.is_empty()
+  }
+
+  tally
+}
+
+// A move rebuilds the pages that it takes out of a region, which clears their record.
+fn forgive_moved_pieces(edit tally: Tally, fs: FileSystem, folder: FolderId) {
+  moved = fs.tree.pages_under(folder)
+  for id in fs.regions.order {
+    pages = fs.regions.by_id.at(id).pages
+    if pages.all(page => moved.has(page)) { continue }
+    tally.retain((page, _) => not (pages.has(page) and moved.has(page)))
+  }
+}
+
+fn recorded_waste(fs: FileSystem) -> Int { fs.region_reports().sum(region => region.wasted_reads) }
+
+// With no more on record than before, a region can't be blamed for reads that another has wasted.
+test "however a change cuts and joins regions, each answers for the reads wasted on its blocks" (
+  seed: u32,
+  capacity: Capacity,
+) {
+  set_time_limit(120s)
+  var rng = random.new(seed), folders: List<Text> = [""]
+  options = Options { region_capacity: capacity, rebuild_after: none }
+  var fs = FileSystem.new(each(300, 1 << 20) * block_size, options)
+  for number in 0..40 {
+    folder = "{pick(edit rng, folders.first_items(1 + rng.below(40)))}/{rng.below(100)}-{number}"
+    folders.push(folder)
+    fs.make_folders(folder)
+    for file in 0..rng.below(3) * rng.below(12) {
+      fs.write_placeholder("{folder}/{number}-{file.zero_pad(rng.below(900))}", 1, Moment.epoch())
+    }
+  }
+
+  for round in 0..20 {
+    fs.rebuild()
+    var tally = waste_reads(edit fs, edit rng)
+    recorded = recorded_waste(fs)
+    expect recorded == tally.values().sum()
+
+    folders = fs.tree.pages_under(root).map(page => fs.tree.path_of(fs.tree.pages.at(page).folder))
+    folder = pick(edit rng, folders)
+    file = pick(edit rng, fs.walk(Query {}).files.map(file => file.path))
+    change: Change = match rng.below(6) {
+      0 => :remove(file)
+      1 => :remove_folder(folder)
+      2 => :move(folder, "{folder}{round}")
+      else => :move(folder, "{pick(edit rng, folders)}/{rng.below(100)}")
+    }
+
+    if change is :move(_, _) {
+      top = fs.tree.folder_at(folder)
+      forgive_moved_pieces(edit tally, fs, top)
+    }
+
+    _ = attempt(edit fs, change)
+    expect recorded_waste(fs) <= recorded
+    for id in fs.regions.order {
+      region = fs.regions.by_id.at(id)
+      expect region.wasted_reads >= region.pages.sum(page => tally.get(page) else 0)
+    }
+  }
+}
