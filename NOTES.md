@@ -28,6 +28,7 @@
 - Moving a file can need a new block for its name, so a full disk may refuse it. Moving a folder needs none.
 - A split gives both parts exact summaries at once, and a folder's move does so for the pieces that it takes out of regions. Neither waits its turn by wasted reads.
 - When pages leave a region, its wasted reads stay with what's left. Joined regions add theirs together.
+- If a move or a removal leaves a region in two parts, both keep its summary and are vague. They share its wasted reads by how many blocks each has to read.
 - Regions that have wasted equally many reads are rebuilt in no promised order.
 - A region of a single block is never split, and one that grew while summaries were short of room is split only when something is next added to it.
 - A search's `reads` leaves out the reads of any rebuild that it sets off. `usage().reads` counts those too.

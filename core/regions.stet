@@ -107,7 +107,7 @@ pub type Regions {
   claim every method except [enroll, count_costs] {
     if (old self).has_due_only_in([]) { @has_due_only_in([]) }
   }
-  claim every method except [set_aside, put_back, dismiss] { @aside == old @aside }
+  claim every method except [cut_out, set_aside, put_back, dismiss] { @aside == old @aside }
   claim every pub method {
     @budget == old @budget and if (old self).fits_budget() { @fits_budget() }
   }

@@ -5,9 +5,7 @@ part of regions
 pub fn Regions.remove_pages(edit self, tree: Tree, first: PageId, last: PageId) {
   claim if (old self).cover(tree) { @cover(tree) }
 
-  from = @cut_before(tree, first)
-  to = @cut_after(tree, last)
-  removed = @set_aside(from, to)
+  (from, removed) = @cut_out(tree, first, last)
   for at, id in removed {
     invariant @aside == removed[at..] + old @aside
 
@@ -26,12 +24,9 @@ pub fn Regions.follow_move(edit self, edit tree: Tree, folder: FolderId) {
 
   first = tree.first_page(folder)
   last = tree.last_page(folder)
-  shares_start = @by_id.at(@home_of(first)).pages.first() != first
-  shares_end = @by_id.at(@home_of(last)).pages.last() != last
-  from = @cut_before(tree, first)
-  to = @cut_after(tree, last)
-  moved = @set_aside(from, to)
-  @mend_seam(tree, from - 1)
+  (shares_start, shares_end) = (not @begins_region(first), not @ends_region(last))
+  (from, moved) = @cut_out(tree, first, last)
+  left_behind = @by_id.at(@order[from - 1]).pages.last() else panic("a region has a page")
 
   // Otherwise these pieces would bring along the summary of all that they left behind.
   for id in moved {
@@ -41,11 +36,58 @@ pub fn Regions.follow_move(edit self, edit tree: Tree, folder: FolderId) {
   }
 
   previous = tree.page_before(folder)
+  parts_a_region = not @ends_region(previous)
   at = @cut_after(tree, previous)
+  if parts_a_region { @share_waste(@order[at], @order[at - 1]) }
   @put_back(at, moved)
-  @mend_seam(tree, @position_of(@home_of(last)))
-  if @home_of(previous) != @home_of(first) { @mend_seam(tree, at - 1) }
+
+  // The joins come last. Two regions that were joined and then cut again would have mixed their
+  // summaries and their wasted reads.
+  for page in [left_behind, last, previous] {
+    if @ends_region(page) { @mend_seam(tree, @position_of(@home_of(page))) }
+  }
+
   @keep_to_budget(tree)
+}
+
+fn Regions.begins_region(self, page: PageId) -> Bool {
+  @by_id.at(@home_of(page)).pages.first() == page
+}
+
+fn Regions.ends_region(self, page: PageId) -> Bool {
+  @by_id.at(@home_of(page)).pages.last() == page
+}
+
+// Sets aside the stretch of pages from `first` to `last`. Returns where it was in the order, and
+// its regions.
+fn Regions.cut_out(edit self, tree: Tree, first: PageId, last: PageId) -> (Size, List<RegionId>) {
+  claim @aside == result.1 + old @aside
+  claim if (old self).cover(tree) { @cover(tree) }
+
+  parts_a_region =
+    @home_of(first) == @home_of(last) and not @begins_region(first) and not @ends_region(last)
+  from = @cut_before(tree, first)
+  to = @cut_after(tree, last)
+  if parts_a_region { @share_waste(@order[from - 1], @order[to]) }
+  (from, @set_aside(from, to))
+}
+
+// A region has been cut in two parts that both stay, and `holder` has all of its wasted reads. A
+// search that opens a region reads each of its blocks, so this shares them out by those.
+fn Regions.share_waste(edit self, holder: RegionId, other: RegionId) {
+  require @by_id.at(other).is_vague and @by_id.at(other).wasted_reads == 0
+  proved require @by_id.has(holder)
+  claim every tree: Tree {
+    if (old self).cover(tree) { @cover(tree) }
+  }
+
+  reads = Int(@by_id.at(other).read_count)
+  if reads == 0 { return }
+
+  edit region = @by_id.at(holder)
+  share = region.wasted_reads.mul_div(reads, reads + region.read_count, :floor) else never
+  region.wasted_reads -= share
+  @by_id.at(other).wasted_reads = share
 }
 
 // The most that a region should hold. As the budget runs out, this grows to twice the average load,

@@ -92,8 +92,7 @@ pub fn Regions.remove_file(edit self, page: PageId) {
 
 // Forgets the stretch of pages from `first` to `last`, which the tree has to still have.
 pub fn Regions.remove_pages(edit self, tree: Tree, first: PageId, last: PageId) {
-  from = @cut_before(tree, first)
-  to = @cut_after(tree, last)
+  (from, to) = @cut_around(tree, first, last)
   for id in @order[from..to] {
     region = @by_id.remove(id) else panic("the order has only live regions")
     for page in region.pages { @homes.swap_remove(page) }
@@ -113,11 +112,10 @@ pub fn Regions.follow_move(edit self, edit tree: Tree, folder: FolderId) {
   last = tree.last_page(folder)
   shares_start = @by_id.at(@homes[first]).pages.first() != first
   shares_end = @by_id.at(@homes[last]).pages.last() != last
-  from = @cut_before(tree, first)
-  to = @cut_after(tree, last)
+  (from, to) = @cut_around(tree, first, last)
   moved = copy @order[from..to]
   @order.remove_range(from, to)
-  @mend_seam(from - 1)
+  left_behind = @by_id.at(@order[from - 1]).pages.last() else panic("a region has a page")
 
   // Otherwise these pieces would bring along the summary of all that they left behind.
   for id in moved {
@@ -127,11 +125,35 @@ pub fn Regions.follow_move(edit self, edit tree: Tree, folder: FolderId) {
   }
 
   previous = tree.page_before(folder)
+  count = @order.size
   at = @cut_after(tree, previous)
+  if @order.size > count { @share_waste(tree, @order[at], @order[at - 1]) }
   @order.replace_range(at, at, moved)
-  @mend_seam(@position_of(@homes[last]))
-  if @homes[previous] != @homes[first] { @mend_seam(at - 1) }
+  for page in [left_behind, last, previous] {
+    id = @homes[page]
+    if @by_id.at(id).pages.last() == page { @mend_seam(@position_of(id)) }
+  }
+
   @keep_to_budget()
+}
+
+// Makes a stretch of pages into whole regions, and returns their places in the order.
+fn Regions.cut_around(edit self, tree: Tree, first: PageId, last: PageId) -> (Size, Size) {
+  (count, is_in_one) = (@order.size, @homes[first] == @homes[last])
+  from = @cut_before(tree, first)
+  to = @cut_after(tree, last)
+  if is_in_one and @order.size == count + 2 { @share_waste(tree, @order[from - 1], @order[to]) }
+  (from, to)
+}
+
+// Shares a cut region's wasted reads between its two parts, by the blocks that each has to read.
+fn Regions.share_waste(edit self, tree: Tree, holder: RegionId, other: RegionId) {
+  held = @by_id.at(holder).pages.count(page => tree.pages.at(page).file_count > 0)
+  blocks = @by_id.at(other).pages.count(page => tree.pages.at(page).file_count > 0)
+  if blocks == 0 { return }
+  share = @by_id.at(holder).wasted_reads * blocks / (held + blocks)
+  @by_id.at(holder).wasted_reads -= share
+  @by_id.at(other).wasted_reads += share
 }
 
 // The most that a region should hold. As the budget runs out, this grows to twice the average load,
