@@ -1,10 +1,14 @@
 # Notes
 
 ## Open questions
+- **Should regions that grew while summaries were short of room be split once there's room again?** Here one is split only when something is next added to it, so a finished archive stays coarse. After a 200 MiB disk was filled with 4.8 million files and 92% were removed, a search for an absent name read 1,012 of 3,496 blocks, even after `rebuild`. With the same files on a new disk it read under one. `rebuild` could split them, at the cost of reading them once.
 - **Which reads count as wasted?** SPEC.md doesn't say. Here they're the blocks that a search read in a region where it then found nothing. A region is only charged for them while its summary is vague, since rebuilding an exact summary would give the same summary again.
+- **Which part of a cut region caused its wasted reads?** Only the region's total is kept, so the parts share it by their blocks. That's an estimate if searches read only one part, or if the parts were once separate regions. A count for each block would be exact, and would slow searches.
 - **How small is "a small share" of the disk?** Here it's 1%, unless the caller chooses another share.
 - **What counts toward that share?** Here it's each region's two ranges and two filters, 1 KiB in all. What's kept in memory only to save time doesn't count, such as a block's own ranges and the hashes of names that have left a region.
 - **Does a rebuild have to do its work at once?** SPEC.md doesn't say. Here it counts its reads at once, and every later search skips what it would have, but names are hashed only when a search needs them.
+- **Should a large folder's blocks be joined as they empty?** Here they aren't. Removing 99 of every 100 files from a folder of 834 blocks freed one, and a walk still read the rest.
+- **Should a full disk always allow a rename?** Here the new name is listed before the old one goes, so a rename in a full block is refused even if the two are the same length.
 
 ## Rules that must always hold
 1. A search finds exactly the files that a full walk would, whatever was just written, deleted or moved.
