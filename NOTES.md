@@ -2,13 +2,7 @@
 
 ## Open questions
 - **Should regions that grew while summaries were short of room be split once there's room again?** Here one is split only when something is next added to it, so a finished archive stays coarse. After a 200 MiB disk was filled with 4.8 million files and 92% were removed, a search for an absent name read 1,012 of 3,496 blocks, even after `rebuild`. With the same files on a new disk it read under one. `rebuild` could split them, at the cost of reading them once.
-- **Which reads count as wasted?** SPEC.md doesn't say. Here they're the blocks that a search read in a region where it then found nothing. A region is only charged for them while its summary is vague, since rebuilding an exact summary would give the same summary again.
-- **Which part of a cut region caused its wasted reads?** Only the region's total is kept, so the parts share it by their blocks. That's an estimate if searches read only one part, or if the parts were once separate regions. A count for each block would be exact, and would slow searches.
-- **How small is "a small share" of the disk?** Here it's 1%, unless the caller chooses another share.
-- **What counts toward that share?** Here it's each region's two ranges and two filters, 1 KiB in all. What's kept in memory only to save time doesn't count, such as a block's own ranges and the hashes of names that have left a region.
-- **Does a rebuild have to do its work at once?** SPEC.md doesn't say. Here it counts its reads at once, and every later search skips what it would have, but names are hashed only when a search needs them.
 - **Should a large folder's blocks be joined as they empty?** Here they aren't. Removing 99 of every 100 files from a folder of 834 blocks freed one, and a walk still read the rest.
-- **Should a full disk always allow a rename?** Here the new name is listed before the old one goes, so a rename in a full block is refused even if the two are the same length.
 
 ## Rules that must always hold
 1. A search finds exactly the files that a full walk would, whatever was just written, deleted or moved.
@@ -29,10 +23,13 @@
 - Reading a placeholder fails, unless its size is 0.
 - A file takes 22 bytes and its name in its folder's block, and 4,092 bytes of its contents fit in a block.
 - Every folder takes at least one block. A block of a large folder is freed only once it's empty.
-- Moving a file can need a new block for its name, so a full disk may refuse it. Moving a folder needs none.
+- Moving or renaming a file can need a new block for its name, so a full disk may refuse it. The new name is listed before the old one goes. Moving a folder needs no block.
+- The summaries' share is 1% of the disk, unless the caller chooses another. Each region's two ranges and two filters count toward it, 1 KiB in all. What's kept in memory only to save time doesn't, so long as it lowers no count of reads.
+- A read is wasted if a search makes it in a region where it then finds nothing. A region that needs no rebuilding isn't charged for it.
+- A rebuild may put off hashing names, so long as no answer or count changes.
 - A split gives both parts exact summaries at once, and a folder's move does so for the pieces that it takes out of regions. Neither waits its turn by wasted reads.
 - When pages leave a region, its wasted reads stay with what's left. Joined regions add theirs together.
-- If a move or a removal leaves a region in two parts, both keep its summary and are vague. They share its wasted reads by how many blocks each has to read.
+- If a move or a removal leaves a region in two parts, both keep its summary and are vague. They share its wasted reads by how many blocks each has to read, which is an estimate.
 - Regions that have wasted equally many reads are rebuilt in no promised order.
 - A region of a single block is never split, and one that grew while summaries were short of room is split only when something is next added to it.
 - A search's `reads` leaves out the reads of any rebuild that it sets off. `usage().reads` counts those too.
