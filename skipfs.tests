@@ -7,7 +7,7 @@ import ./core/query { matches }
 import ./core/summary { Summary }
 import ./core/tree { PageId }
 import ./tests/inputs { Variety, pick, random_file, random_name, random_query }
-import ./tests/model { Change, Model }
+import ./tests/model { Change, Model, Stored }
 
 fn random_change(edit rng: Rng, model: Model, variety: Variety) -> Change {
   folders = model.folders.keys()
@@ -50,6 +50,19 @@ fn attempt(edit fs: FileSystem, change: Change) -> Reason? {
   none
 }
 
+// No folder's list takes more than one block, and one for each whole 1,024 bytes of its entries.
+fn check_room(fs: FileSystem) {
+  fs.tree.folders.each_under(root, folder => {
+    var bytes = 0
+    for position in 0..=folder.later_pages().size {
+      block = fs.tree.pages.at(folder.page_at(position)).block
+      for index in 0..block.count { bytes += 22 + block.entry_at(index).name.size }
+    }
+
+    expect 1 + folder.later_pages().size <= 1 + bytes / 1024
+  })
+}
+
 fn check_change(edit fs: FileSystem, edit model: Model, change: Change) {
   free_bytes = fs.usage().free_bytes
   regions = fs.region_reports()
@@ -61,6 +74,7 @@ fn check_change(edit fs: FileSystem, edit model: Model, change: Change) {
     expect refusal == model.refusal(change)
   }
 
+  check_room(fs)
   if refusal is none { return model.apply(change) }
   expect fs.usage().free_bytes == free_bytes and fs.region_reports() == regions
 }
@@ -343,4 +357,71 @@ test "however a change cuts and joins regions, each answers for the reads wasted
       expect region.wasted_reads >= region.pages.sum(page => tally.get(page) else 0)
     }
   }
+}
+
+// For each region, its wasted reads and the paths of its files.
+fn records_and_files(edit fs: FileSystem) -> List<(Int, List<Text>)> {
+  paths = fs.walk(Query {}).files.map(file => file.path)
+  var regions = List<(Int, List<Text>)>(), first = 0
+  for report in fs.region_reports() {
+    regions.push((report.wasted_reads, copy paths[first..][..report.files]))
+    first += report.files
+  }
+
+  regions
+}
+
+// Removes a file, and checks that each region's wasted reads are still with its other files.
+fn check_removal(edit fs: FileSystem, edit model: Model, path: Text) {
+  (before, recorded) = (records_and_files(edit fs), recorded_waste(fs))
+  check_change(edit fs, edit model, :remove(path))
+  expect not model.files.has(path) and recorded_waste(fs) <= recorded
+
+  after = records_and_files(edit fs)
+  for (wasted_reads, paths) in before {
+    if wasted_reads == 0 or paths == [path] { continue }
+    heirs = after.filter(((_, held)) => paths.any(each => held.has(each)))
+    expect heirs.sum(heir => heir.0) >= wasted_reads
+  }
+}
+
+test "however a folder is cleared out, it gives its blocks back and keeps its other files" (
+  seed: u32,
+  capacity: Capacity,
+) {
+  set_time_limit(120s)
+  var rng = random.new(seed), model = Model {}
+  options = Options { region_capacity: capacity, rebuild_after: none }
+  var fs = FileSystem.new(each(100, 1 << 20) * block_size, options)
+  for folder in ["/in", "/out"] { check_change(edit fs, edit model, :make_folders(folder)) }
+
+  longest = [200, 500, 1020][rng.below(3)]
+  var paths = List.filled_by(80, at => "/in/{at.zero_pad(4)}{"n".repeat(rng.below(longest + 1))}")
+  if rng.chance(0.5) { rng.shuffle(edit paths) }
+  for path in paths {
+    file = Stored { ..random_file(edit rng, :wide), size: 1 + rng.below(40), contents: none }
+    check_change(edit fs, edit model, :write(path, file))
+  }
+
+  // It goes through them in passes, from either end or in no order, and each pass leaves a few.
+  while not paths.is_empty() {
+    if rng.chance(0.5) { paths.reverse() }
+    var left = List<Text>()
+    for path in paths {
+      match rng.below(4) {
+        0 => left.push(path)
+        1 => check_change(edit fs, edit model, :move(path, path.replace("/in/", "/out/")))
+        else => check_removal(edit fs, edit model, path)
+      }
+
+      check_search(edit fs, model, Query { under: "", name: path.cut_last('/').1 })
+      check_search(edit fs, model, random_query(edit rng, model, :wide))
+      check_regions(edit fs)
+      if rng.chance(0.1) { check_rebuild(edit fs, rng.below(4)) }
+    }
+
+    paths = left
+  }
+
+  check_contents(edit fs, model)
 }
