@@ -2,7 +2,6 @@
 
 ## Open questions
 - **Should regions that grew while summaries were short of room be split once there's room again?** Here one is split only when something is next added to it, so a finished archive stays coarse. After a 200 MiB disk was filled with 4.8 million files and 92% were removed, a search for an absent name read 1,012 of 3,496 blocks, even after `rebuild`. With the same files on a new disk it read under one. `rebuild` could split them, at the cost of reading them once.
-- **Should a large folder's blocks be joined as they empty?** Here they aren't. Removing 99 of every 100 files from a folder of 834 blocks freed one, and a walk still read the rest.
 
 ## Rules that must always hold
 1. A search finds exactly the files that a full walk would, whatever was just written, deleted or moved.
@@ -13,6 +12,7 @@
 6. A change that's refused changes nothing, even on a full disk.
 7. A shortcut changes no answer and no count. They're all the same as those of tests/plain, so a change to a rule is made there too.
 8. What's in a block never takes more than 4,096 bytes of the disk.
+9. After every call, a folder's list of files takes at most one block, plus one for each whole 1,024 bytes of its entries.
 
 ## Other rules
 - Every path starts at the root, with or without a leading slash, and extra slashes are ignored. `.` and `..` are refused.
@@ -22,12 +22,13 @@
 - The caller gives each file's date, and a move doesn't change it.
 - Reading a placeholder fails, unless its size is 0.
 - A file takes 22 bytes and its name in its folder's block, and 4,092 bytes of its contents fit in a block.
-- Every folder takes at least one block. A block of a large folder is freed only once it's empty.
+- Every folder takes at least one block. When a file is removed or moved away, its block is freed if it's empty, or joined to a neighbor if the two hold 2,048 bytes at most. A join reads both. The freed block is free at once, and a full disk never refuses a removal.
+- The files of joined blocks end up in the region of the earlier one. If that leaves the later one's region with no block, its wasted reads go with its files. A removal never splits the region that gains them.
 - Moving or renaming a file can need a new block for its name, so a full disk may refuse it. The new name is listed before the old one goes. Moving a folder needs no block.
 - The summaries' share is 1% of the disk, unless the caller chooses another. Each region's two ranges and two filters count toward it, 1 KiB in all. What's kept in memory only to save time doesn't, so long as it lowers no count of reads.
 - A read is wasted if a search makes it in a region where it then finds nothing. A region that needs no rebuilding isn't charged for it.
 - A rebuild may put off hashing names, so long as no answer or count changes.
-- A split gives both parts exact summaries at once, and a folder's move does so for the pieces that it takes out of regions. Neither waits its turn by wasted reads.
+- A split gives both parts exact summaries at once, and a folder's move or a join of blocks does so for the pieces that it takes out of regions. None of those waits its turn by wasted reads.
 - When pages leave a region, its wasted reads stay with what's left. Joined regions add theirs together.
 - If a move or a removal leaves a region in two parts, both keep its summary and are vague. They share its wasted reads by how many blocks each has to read, which is an estimate.
 - Regions that have wasted equally many reads are rebuilt in no promised order.

@@ -244,12 +244,22 @@ pub fn FileSystem.remove(edit self, path: Str) fails Error {
 }
 
 fn FileSystem.remove_entry(edit self, spot: Spot) {
+  folder = @tree.pages.at(spot.page).folder
   has_page_shrunk = @tree.remove_entry(spot)
   @regions.remove_file(@tree, spot, has_page_shrunk)
   if @tree.is_spare(spot.page) {
     @regions.remove_pages(@tree, spot.page, spot.page)
     @tree.remove_spare_page(spot)
   }
+
+  @join_if_thin(folder, spot.position)
+  @join_if_thin(folder, spot.position - 1)
+}
+
+// Makes one page of a folder's at `position` and the next, if they hold little enough.
+inline fn FileSystem.join_if_thin(edit self, folder: FolderId, position: Int) {
+  (lower, upper) = @tree.thin_pair(folder, position) else return
+  @regions.join_pages(edit @tree, lower, upper, position)
 }
 
 // Removes a folder and everything in it.

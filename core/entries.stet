@@ -490,3 +490,22 @@ pub fn Block.split(edit self, entry: Entry, tag: Tag, is_last_block: Bool) -> Bl
   self = lower
   upper
 }
+
+// Whether two neighbors hold so little that they should be one block. That's at most half full, so
+// the next few writes don't split it again.
+pub inline fn Block.should_join(self, next: Block) -> Bool {
+  Int(@size_on_disk) + next.size_on_disk <= block_size / 2
+}
+
+// Adds all of another block's entries.
+pub fn Block.absorb(edit self, other: Block) {
+  require @should_join(other)
+  claim @listed == old @listed + other.listed
+
+  for index in 0..Int(other.count) {
+    invariant @listed == old @listed + other.listed[..index]
+
+    slot = other.slot_at(index)
+    @add(other.entry_in(slot), slot & tag_bits)
+  }
+}

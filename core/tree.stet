@@ -30,6 +30,7 @@ inline fn Page.starts_after(self, name: [u8]) -> Bool {
 pub type Spot {
   pub readonly name: Str,
   pub readonly page: PageId,
+  pub readonly position: Size,  // Which of its folder's pages that is.
   pub readonly tag: Tag,
   pub readonly index: Size,
   pub readonly file: Details?,
@@ -187,17 +188,20 @@ inline fn Tree.page_position(self, folder: FolderId, name: [u8]) -> Size {
 inline fn Tree.locate(edit self, folder: FolderId, name: Str) -> Spot {
   claim @agrees_with(result)
 
-  page = @folders.at(folder).page_at(@page_position(folder, name))
+  position = @page_position(folder, name)
+  page = @folders.at(folder).page_at(position)
   @count_read(page)
   tag = tag_of(name, @kinds.kind_of(name))
   block = @pages.at(page).block
   if block.find(name, tag) is some(index) {
-    return Spot { name, page, tag, index, file: block.entry_at(index).details, needs_block: false }
+    file = block.entry_at(index).details
+    return Spot { name, page, position, tag, index, file, needs_block: false }
   }
 
   Spot {
     name,
     page,
+    position,
     tag,
     index: block.count,
     file: none,
@@ -285,7 +289,7 @@ pub inline fn Tree.put_entry(edit self, spot: Spot, entry: Entry, kind: Kind) ->
   claim @only_adds(old self, Listed { file: entry, kind }, spot.page, result else spot.page)
 
   tag = with_kind(spot.tag, kind)
-  if spot.needs_block { return @split_page(spot.page, entry, tag) }
+  if spot.needs_block { return @split_page(spot.page, spot.position, entry, tag) }
 
   edit block = @pages.at(spot.page).block
   if spot.file is not none { block.remove(spot.index) }
@@ -294,13 +298,12 @@ pub inline fn Tree.put_entry(edit self, spot: Spot, entry: Entry, kind: Kind) ->
   none
 }
 
-fn Tree.split_page(edit self, page: PageId, entry: Entry, tag: Tag) -> PageId {
+fn Tree.split_page(edit self, page: PageId, position: Size, entry: Entry, tag: Tag) -> PageId {
   proved require tag == tag_of(entry.name, kind_in(tag))
   proved require @kinds.has_settled(entry.name, kind_in(tag))
   claim @only_adds(old self, Listed { file: entry, kind: kind_in(tag) }, page, result)
 
   folder = @pages.at(page).folder
-  position = @page_position(folder, entry.name)
   is_last = position == @folders.at(folder).later_pages().size
   @count_read(page)
   block = @pages.at(page).block.split(entry, tag, is_last)
@@ -336,9 +339,30 @@ pub fn Tree.remove_spare_page(edit self, spot: Spot) {
   require @is_spare(spot.page)
   claim @adds_nothing_to(old self)
 
-  folder = @pages.at(spot.page).folder
-  @folders.remove_page(folder, @page_position(folder, spot.name))
+  @folders.remove_page(@pages.at(spot.page).folder, spot.position)
   @release_page(spot.page)
+}
+
+// Returns a folder's page at `position` and the next, if it has both and they should be joined.
+pub inline fn Tree.thin_pair(self, folder: FolderId, position: Int) -> (PageId, PageId)? {
+  upper = try @folders.at(folder).later_pages().get(position)
+  lower = @folders.at(folder).page_at(position)
+  if @pages.at(lower).block.should_join(@pages.at(upper).block) { (lower, upper) } else { none }
+}
+
+// Moves the files of `upper` to the page before it, which is at `position` in their folder, and
+// frees its block.
+pub fn Tree.join_pages(edit self, lower: PageId, upper: PageId, position: Size) {
+  require lower != upper
+  claim @listed(lower) == (old self).listed(lower) + (old self).listed(upper)
+  claim @adds_only_to(old self, [lower])
+
+  @count_reads(@reads_for([lower, upper]))
+  block = copy @pages.at(upper).block
+  @pages.at(lower).block.absorb(block)
+  @periods[lower.number] = @pages.at(lower).block.bounds.periods
+  @folders.remove_page(@pages.at(lower).folder, position + 1)
+  @release_page(upper)
 }
 
 fn Tree.release_page(edit self, id: PageId) {

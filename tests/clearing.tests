@@ -1,5 +1,5 @@
 // What an archive gets back when it's cleared out.
-import skipfs { File, FileSystem, Query }
+import skipfs { File, FileSystem, Options, Query }
 
 const epoch = Moment.epoch()
 
@@ -67,4 +67,21 @@ test "files that move away give their room back too" {
   expect found.files.size == 1000 and found.reads <= 36
   files = fs.search(Query {}).files
   expect files.size == 100_000 and files == fs.walk(Query {}).files
+}
+
+test "a region whose only block is joined to another's passes its wasted reads on" {
+  // Each block is a region, and has 113 documents.
+  var fs = FileSystem.new(1 << 24, Options { region_capacity: 0, rebuild_after: none })
+  for number in 0..339 { fs.write_placeholder(document(number), 1, epoch) }
+  for number in 1..113 { fs.remove(document(number)) }
+  fs.rebuild()
+
+  for number in 113..170 { fs.remove(document(number)) }
+  for _ in 0..5 { _ = fs.search(Query { name: document(113) }) }
+  expect fs.region_reports().map(region => region.wasted_reads) == [0, 5, 0]
+
+  fs.remove(document(170))
+  expect fs.region_reports().map(region => (region.files, region.wasted_reads))
+    == [(56, 5), (113, 0)]
+  expect fs.rebuild(max_regions: 1).map(region => region.wasted_reads) == [5]
 }

@@ -16,6 +16,44 @@ pub fn Regions.remove_pages(edit self, tree: Tree, first: PageId, last: PageId) 
   @keep_to_budget(tree)
 }
 
+// Has the tree join two pages of a folder, of which `lower` is at `position`. All of their files
+// end up in the region of that one.
+pub fn Regions.join_pages(
+  edit self,
+  edit tree: Tree,
+  lower: PageId,
+  upper: PageId,
+  position: Size,
+) {
+  claim if (old self).cover(old tree) { @cover(tree) }
+
+  if @begins_region(upper) { @hand_back(edit tree, upper) }
+
+  id = @live_home_of(lower)
+  edit region = @by_id.at(id)
+  region.pages.remove(region.position_of(upper))
+  region.read_count -= 1  // Neither was empty.
+  @total_load -= page_load
+  tree.join_pages(lower, upper, position)
+
+  at = @position_of(id)
+  _ = @join_if_within(tree, at, @load_limit() / 2)
+  _ = @join_if_within(tree, at - 1, @load_limit() / 2)
+}
+
+// Moves a region's first page to the region before it. The wasted reads go along only if that was
+// its only page.
+fn Regions.hand_back(edit self, edit tree: Tree, page: PageId) {
+  claim if (old self).cover(old tree) { @cover(tree) }
+
+  is_shared = not @ends_region(page)
+  at = @cut_after(tree, page) - 1
+
+  // Otherwise it would bring along the summary of all that it left behind.
+  if is_shared { @rebuild(edit tree, @order[at]) }
+  @join_with_next(tree, at - 1)
+}
+
 // Follows a folder that the tree has just moved. Regions that are wholly inside it go along with
 // their summaries, which say nothing of paths. So however large the folder is, this reads only the
 // pages that it shared with other regions at its two ends.

@@ -38,6 +38,9 @@ pub fn Disk.release(edit self, block: BlockId) {
   @released.push(block)
 }
 
+// How full a block is can be known without a read.
+pub fn Disk.size_of(self, block: BlockId) -> Size { @blocks[block].bytes.size }
+
 // This is the only way to see a block's bytes, so no read goes uncounted. An empty block is known
 // to be empty, and costs no read.
 pub fn Disk.read(edit self, block: BlockId) -> edit [u8] {

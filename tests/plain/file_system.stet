@@ -113,11 +113,20 @@ pub fn FileSystem.remove(edit self, path: Str) fails Error {
 }
 
 fn FileSystem.remove_entry(edit self, spot: Spot) {
+  folder = @tree.pages.at(spot.page).folder
+  position = @tree.folders.at(folder).pages.find(spot.page) else panic("a folder lists its pages")
   @tree.remove_entry(spot)
   @regions.remove_file(spot.page)
   if @tree.is_spare(spot.page) {
     @regions.remove_pages(@tree, spot.page, spot.page)
     @tree.remove_spare_page(spot.page)
+  }
+
+  for at in [position, position - 1] {
+    lower = @tree.folders.at(folder).pages.get(at) else continue
+    upper = @tree.folders.at(folder).pages.get(at + 1) else continue
+    if @tree.bytes_in(lower) + @tree.bytes_in(upper) > 2048 { continue }
+    @regions.join_pages(edit @tree, lower, upper)
   }
 }
 

@@ -104,6 +104,26 @@ pub fn Regions.remove_pages(edit self, tree: Tree, first: PageId, last: PageId) 
   @keep_to_budget()
 }
 
+// Has the tree join two pages of a folder. All of their files end up in the region of `lower`.
+pub fn Regions.join_pages(edit self, edit tree: Tree, lower: PageId, upper: PageId) {
+  (id, other) = (@homes[lower], @homes[upper])
+  if other != id {
+    if @by_id.at(other).pages.size > 1 {
+      _ = @cut_after(tree, upper)
+      @rebuild(edit tree, other)
+    }
+
+    @join_with_next(@position_of(id))
+  }
+
+  tree.join_pages(lower, upper)
+  @by_id.at(id).pages.retain(page => page != upper)
+  @homes.swap_remove(upper)
+  @total_load -= page_load
+  _ = @join_if_within(@position_of(id), @load_limit() / 2)
+  _ = @join_if_within(@position_of(id) - 1, @load_limit() / 2)
+}
+
 // Follows a folder that the tree has just moved. Regions that are wholly inside it go along with
 // their summaries, which say nothing of paths. So however large the folder is, this reads only the
 // pages that it shared with other regions at its two ends.

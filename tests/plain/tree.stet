@@ -195,6 +195,17 @@ pub fn Tree.remove_spare_page(edit self, id: PageId) {
   _ = @release_page(id)
 }
 
+pub fn Tree.bytes_in(self, page: PageId) -> Size { @disk.size_of(@pages.at(page).block) }
+
+// Moves the files of `upper` to the page before it, and frees its block.
+pub fn Tree.join_pages(edit self, lower: PageId, upper: PageId) {
+  var block = copy @read_page(lower)
+  block.extend(@read_page(upper))
+  @fill_page(lower, block)
+  @fill_page(upper, [])
+  @remove_spare_page(upper)
+}
+
 fn Tree.release_page(edit self, id: PageId) -> Page {
   page = @pages.remove(id) else panic("a page is released only once")
   @disk.release(page.block)
