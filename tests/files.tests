@@ -57,3 +57,17 @@ test "a write that doesn't fit keeps the old contents, and one that fits in thei
   expect fs.read("/a").into_text() == "a".repeat(380_000)
   expect fs.write("/a", "c".repeat(390_000), epoch) succeeds
 }
+
+test "long names that split one block again and again don't leave it in too many pieces" {
+  // Each of the later names overflows the first block by a byte, and sorts last in it.
+  names = ["a".repeat(1002), "b".repeat(1002), "c".repeat(1024)]
+    + List.filled_by(200, at => "d{(999 - at).zero_pad(980)}")
+  var fs = FileSystem.new(1 << 24), bytes = 0
+  for name in names {
+    fs.write_placeholder(name, 1, epoch)
+    bytes += 22 + name.size
+    expect fs.usage().used_bytes / block_size <= 1 + bytes / 1024
+  }
+
+  expect fs.list("/").files == names.sorted()
+}
