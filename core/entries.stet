@@ -19,6 +19,11 @@ import ./records {
 // An entry has to be well under half of a block, so that a full block can always be split in two.
 pub const max_name_size = 1024
 
+// A folder may take one block, and another for each time that its entries have this many bytes.
+// That holds because a block that has fewer is the folder's last, or has twice this with the next
+// one.
+pub const min_fill = 1024
+
 pub data Details { size: Size, modified: Moment, contents: ContentsId? = none }
 
 pub data Entry { name: [u8], details: Details }
@@ -458,6 +463,12 @@ pub fn Block.split(edit self, entry: Entry, tag: Tag, is_last_block: Bool) -> Bl
   claim @listed.has(added) or result.listed.has(added)
   claim every each in old @listed { @listed.has(each) or result.listed.has(each) }
 
+  // Neither half is too thin. The lower makes up for any thin block before it, which has an entry.
+  claim if not (old self).has_room_for(entry.name) {
+    22 + bytes_on_disk(@listed) >= 2 * min_fill
+      and (is_last_block or bytes_on_disk(result.listed) >= min_fill)
+  }
+
   var lower = Block {}, upper = Block {}
   slots = @sorted_slots()
   place = slots.partition_point(slot => @name_in(slot).less(entry.name))
@@ -494,7 +505,7 @@ pub fn Block.split(edit self, entry: Entry, tag: Tag, is_last_block: Bool) -> Bl
 // Whether two neighbors hold so little that they should be one block. That's at most half full, so
 // the next few writes don't split it again.
 pub inline fn Block.should_join(self, next: Block) -> Bool {
-  Int(@size_on_disk) + next.size_on_disk <= block_size / 2
+  Int(@size_on_disk) + next.size_on_disk <= 2 * min_fill
 }
 
 // Adds all of another block's entries.

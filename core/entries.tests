@@ -1,3 +1,4 @@
+import random
 import ./bounds { Range }
 import ./kinds { bit_of }
 
@@ -103,4 +104,26 @@ test "a block that's full of the largest records can be rewritten again and agai
   }
 
   for index, name in names { expect block.entry_at(index) == Entry { name, details } }
+}
+
+// Sizes near these put the middle of a block at the very edge of an entry.
+const awkward_sizes: List<Int> = [2, 490, 980, 1002, max_name_size]
+
+test "a split keeps the names in order, and leaves neither half too thin" (seed: u32) {
+  var rng = random.new(seed), block = Block.new()
+  for _ in 0..500 {
+    size = (awkward_sizes[rng.below(5)] + rng.between(-2, 2)).clamp(2, max_name_size)
+    name = "{rng.below(100).zero_pad(2)}{"n".repeat(size - 2)}"
+    if block.find(name, tag_of(name, 0)) is not none { continue }
+    if block.has_room_for(name) {
+      block.put(name)
+      continue
+    }
+
+    names = (block.names() + [name]).sorted()
+    entry = Entry { name, details: Details { size: 1, modified: Moment.epoch() } }
+    upper = block.split(entry, tag_of(name, 0), is_last_block: false)
+    expect block.names() + upper.names() == names
+    expect 22 + block.size_on_disk >= 2048 and upper.size_on_disk >= 1024
+  }
 }
