@@ -485,6 +485,10 @@ pub fn Block.split(edit self, entry: Entry, tag: Tag, is_last_block: Bool) -> Bl
     invariant lower.size_on_disk + upper.size_on_disk
       == slots[..at - Int(at > place)].sum(slot => @size_for(slot))
         + Int(at > place) * (22 + entry.name.size)
+    invariant total - lower.size_on_disk >= min(total, min_fill)
+    invariant upper.count == 0
+      or 2 * lower.size_on_disk >= total
+      or total - lower.size_on_disk < min_fill + 22 + max_name_size
     invariant at <= place or lower.listed.has(added) or upper.listed.has(added)
     invariant every i in 0..at - Int(at > place) {
       every each in @listed {
@@ -494,7 +498,9 @@ pub fn Block.split(edit self, entry: Entry, tag: Tag, is_last_block: Bool) -> Bl
 
     slot = if at == place { tag } else { slots[at - Int(at > place)] }
     next = if at == place { entry } else { @entry_in(slot) }
-    edit half = if 2 * Int(lower.size_on_disk) < total { lower } else { upper }
+    leaves_enough = total - lower.size_on_disk - size_on_disk(next.name) >= min_fill
+    goes_low = upper.count == 0 and 2 * Int(lower.size_on_disk) < total and leaves_enough
+    edit half = if goes_low { lower } else { upper }
     half.add(next, slot & tag_bits)
   }
 

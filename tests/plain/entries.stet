@@ -81,9 +81,15 @@ pub fn Entries.seek(self, name: [u8]) -> (Size, Details?) {
   (at, none)
 }
 
-// Returns the offset of the first entry that begins in the second half of the bytes.
+// Returns the offset of the first entry that begins in the second half of the bytes, or of the one
+// before it if that would leave under 1,024.
 pub fn Entries.middle(self) -> Size {
   var at = 0
-  while 2 * at < @rest.size { at += encoded_size(first_name(@rest[at..])) }
+  while 2 * at < @rest.size {
+    next = at + encoded_size(first_name(@rest[at..]))
+    if @rest.size - next < 1024 { break }
+    at = next
+  }
+
   at
 }
