@@ -1,5 +1,5 @@
 // What an archive gets back when it's cleared out.
-import skipfs { File, FileSystem, Options, Query }
+import skipfs { File, FileSystem, Options, Query, RegionReport }
 
 const epoch = Moment.epoch()
 
@@ -84,4 +84,82 @@ test "a region whose only block is joined to another's passes its wasted reads o
   expect fs.region_reports().map(region => (region.files, region.wasted_reads))
     == [(56, 5), (113, 0)]
   expect fs.rebuild(max_regions: 1).map(region => region.wasted_reads) == [5]
+}
+
+fn folder(number: Int) -> Text { "/d{number.zero_pad(3)}" }
+
+// A million documents in 1,000 folders, on a disk whose summaries' share runs out.
+fn full_archive(options: Options = Options {}) -> FileSystem {
+  var fs = FileSystem.new(40 << 20, options)
+  for number in 0..1_000_000 {
+    if number % 1000 == 0 { fs.make_folders(folder(number / 1000)) }
+    size = if number % 2 == 0 { 100 } else { 300 }
+    fs.write_placeholder("{folder(number / 1000)}/{document(number)}", size, epoch)
+  }
+
+  fs
+}
+
+// Only the last 50 folders are left.
+fn cleared_archive(options: Options = Options {}) -> FileSystem {
+  var fs = full_archive(options)
+  for number in 0..950 { fs.remove_folder(folder(number)) }
+  fs
+}
+
+fn is_within_capacity(region: RegionReport) -> Bool { region.files + 8 * region.blocks <= 512 }
+
+// Returns the regions that hold one of a cleared archive's folders' files.
+fn regions_of(fs: FileSystem, number: Int) -> List<RegionReport> {
+  first = 1000 * (number - 950)
+  var regions = List<RegionReport>(), passed = 0
+  for region in fs.region_reports() {
+    if passed < first + 1000 and passed + region.files > first { regions.push(region) }
+    passed += region.files
+  }
+
+  regions
+}
+
+// Every region's range of sizes allows for it, and no file has it.
+const between_sizes = Query { min_size: 200, max_size: 200 }
+
+test "rebuilding a full archive keeps the summaries to their share" {
+  set_time_limit(120s)
+  var fs = full_archive()
+  fs.rebuild()
+  expect fs.usage().summary_bytes <= fs.usage().summary_budget
+  files = fs.search(Query {}).files
+  expect files.size == 1_000_000 and files == fs.walk(Query {}).files
+  expect fs.rebuild().is_empty()
+}
+
+test "rebuilding splits the regions that a clear-out has left crowded" {
+  set_time_limit(120s)
+  var fs = cleared_archive()
+  fs.rebuild()
+  expect fs.region_reports().all(region => not region.is_vague and is_within_capacity(region))
+  expect List.filled_by(100, at => fs.search(Query { name: "absent-{at}.pdf" }).reads).sum() < 200
+
+  reads = fs.usage().reads
+  expect fs.rebuild().is_empty() and fs.usage().reads == reads
+}
+
+test "searches split the crowded regions that waste their reads" {
+  set_time_limit(120s)
+  var fs = cleared_archive()
+  for _ in 0..32 { expect fs.search(between_sizes).files.is_empty() }
+  expect fs.region_reports().all(is_within_capacity)
+}
+
+test "a crowded region that has wasted reads comes before a vague one that hasn't" {
+  set_time_limit(120s)
+  var fs = cleared_archive(Options { rebuild_after: none })
+  found = fs.search(Query { ..between_sizes, under: "/d990" })
+  expect found.files.is_empty() and found.wasted_reads == 9
+
+  (worst, others) = (regions_of(fs, 990), regions_of(fs, 960))
+  expect worst.map(region => region.wasted_reads) == [9]
+  expect fs.rebuild(1) == worst
+  expect regions_of(fs, 990).all(is_within_capacity) and regions_of(fs, 960) == others
 }
