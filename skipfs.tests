@@ -100,10 +100,31 @@ fn has_match(fs: FileSystem, page: PageId, query: Query) -> Bool {
   any index in 0..block.count { matches(query, block.entry_at(index)) }
 }
 
+// A region as it was at some moment.
+data Seen { report: RegionReport, pages: List<PageId>, is_crowded: Bool }
+
+fn Seen.needs_rebuilding(self) -> Bool { @report.is_vague or @is_crowded }
+
+fn Seen.is_fresh(self) -> Bool { not @needs_rebuilding() and @report.wasted_reads == 0 }
+
+fn Seen.is_due(self, limit: Int) -> Bool { @needs_rebuilding() and @report.wasted_reads >= limit }
+
+// Returns the regions in order, and works out from NOTES.md's rule which are crowded.
+fn survey(fs: FileSystem) -> List<Seen> {
+  reports = fs.region_reports()
+  loads = reports.map(report => report.files + 8 * report.blocks)
+  limit = max(fs.regions.capacity, (2 * loads.sum()).ceil_div(fs.usage().summary_budget / 1024))
+  List.filled_by(reports.size, at => Seen {
+    report: reports[at],
+    pages: fs.regions.by_id.at(fs.regions.order[at]).pages,
+    is_crowded: reports[at].blocks > 1 and loads[at] > limit,
+  })
+}
+
 // Works out from NOTES.md's rules what a search should cost, and each region's record after it.
-fn expected_costs(fs: FileSystem, top: FolderId, query: Query) -> (Found, List<RegionReport>) {
+fn expected_costs(fs: FileSystem, top: FolderId, query: Query) -> (Found, List<Seen>) {
   scope = Set.of(fs.tree.pages_under(top).map(page => page.number))
-  var costs = Found {}, reports = fs.region_reports()
+  var costs = Found {}, regions = survey(fs)
   for at, id in fs.regions.order {
     pages = fs.regions.by_id.at(id).pages.filter(page => scope.has(page.number))
     if pages.is_empty() { continue }
@@ -117,34 +138,72 @@ fn expected_costs(fs: FileSystem, top: FolderId, query: Query) -> (Found, List<R
     costs.reads += reads
     if pages.any(page => has_match(fs, page, query)) { continue }
     costs.wasted_reads += reads
-    if reports[at].is_vague { reports[at].wasted_reads += reads }
+    if regions[at].needs_rebuilding() { regions[at].report.wasted_reads += reads }
   }
 
-  if costs.wasted_reads > 0 and fs.regions.rebuild_after is some(limit) {
-    for edit report in reports {
-      if report.wasted_reads >= limit { (report.is_vague, report.wasted_reads) = (false, 0) }
+  (costs, regions)
+}
+
+// Checks that the regions with these reports have been rebuilt. No others may have changed, unless
+// they were joined to make room for the parts of a crowded one.
+fn check_rebuilt(fs: FileSystem, before: [Seen], reports: [RegionReport]) {
+  (after, usage) = (survey(fs), fs.usage())
+  expect usage.summary_bytes <= usage.summary_budget
+  may_have_joined = usage.summary_bytes == usage.summary_budget
+    and before.any(region => region.is_crowded and reports.has(region.report))
+  if reports.is_empty() {
+    expect after == before
+    return
+  }
+
+  var pending = copy reports
+  for region in before {
+    heirs = after.filter(heir => heir.pages.any(page => region.pages.has(page)))
+    if not region.is_crowded { expect heirs.size == 1 }
+    if region.needs_rebuilding()
+        and heirs.all(heir => heir.is_fresh())
+        and pending.find(region.report) is some(at) {
+      pending.remove(at)
+      expect may_have_joined or heirs.flat_map(heir => heir.pages) == region.pages
+    } else {
+      expect heirs == [region] or (may_have_joined and heirs.all(heir => not heir.is_crowded))
     }
   }
 
-  (costs, reports)
+  expect pending.is_empty()
 }
 
 fn check_search(edit fs: FileSystem, model: Model, query: Query) {
   top = fs.tree.folder_at(query.under)
-  (costs, reports) = expected_costs(fs, top, query)
+  (costs, charged) = expected_costs(fs, top, query)
   found = fs.search(query)
   walked = fs.walk(query)
   expect found.files == walked.files and found.reads <= walked.reads
   expect found.files == model.search(query)
-  expect Found { ..found, files: [] } == costs and fs.region_reports() == reports
+  expect Found { ..found, files: [] } == costs
+
+  var due = List<Seen>()
+  if costs.wasted_reads > 0 and fs.regions.rebuild_after is some(limit) {
+    due = charged.filter(region => region.is_due(limit))
+    expect not survey(fs).any(region => region.is_due(limit))
+  }
+
+  check_rebuilt(fs, charged, due.map(region => region.report))
 }
 
-fn check_rebuild(edit fs: FileSystem, max_regions: Size) {
-  vague = fs.region_reports().filter(region => region.is_vague)
-  worst = vague.map(region => region.wasted_reads).sorted().reversed()
-  expect fs.rebuild(max_regions).map(region => region.wasted_reads)
-    == worst.first_items(max_regions)
-  expect fs.region_reports().count(region => region.is_vague) == max(vague.size - max_regions, 0)
+fn check_rebuild(edit fs: FileSystem, max_regions: Size?) {
+  before = survey(fs)
+  needy = before.filter(region => region.needs_rebuilding())
+  worst = needy.map(region => region.report.wasted_reads).sorted().reversed()
+  reports = fs.rebuild(max_regions)
+  expect reports.map(report => report.wasted_reads)
+    == worst.first_items(max_regions else worst.size)
+  check_rebuilt(fs, before, reports)
+  if max_regions is not none { return }
+
+  reads = fs.usage().reads
+  expect not survey(fs).any(region => region.needs_rebuilding())
+  expect fs.rebuild().is_empty() and fs.usage().reads == reads
 }
 
 // A fault in the regions might take a rare query to show, so this looks at them directly.
@@ -178,7 +237,7 @@ fn check_regions(edit fs: FileSystem) {
     // A rebuild may leave a period that no file has. It's never a reason to open a region.
     expect Bounds { ..region.summary.bounds, periods: exact.bounds.periods } == exact.bounds
     expect region.summary.extensions == exact.extensions
-    expect names == exact_names and region.wasted_reads == 0
+    expect names == exact_names
   }
 }
 
@@ -203,6 +262,7 @@ fn take_steps(edit fs: FileSystem, edit model: Model, edit rng: Rng, variety: Va
     if step % 30 == 0 { check_rebuild(edit fs, rng.below(4)) }
   }
 
+  check_rebuild(edit fs, none)
   check_search(edit fs, model, Query { under: "" })
   check_contents(edit fs, model)
 }
@@ -275,7 +335,7 @@ test "it agrees with the model on a tree that's wide and deep" (seed: u32) {
   take_steps(edit fs, edit model, edit rng, :wide, 20)
 }
 
-// The reads that searches have wasted on each page while it was in a vague region.
+// The reads that searches have wasted on each page while its region needed rebuilding.
 type Tally = Map<PageId, Int>
 
 // Removes some files, and searches the whole tree for them.
@@ -287,9 +347,11 @@ fn waste_reads(edit fs: FileSystem, edit rng: Rng) -> Tally {
   var tally = Tally()
   for _ in 0..5 * removed.size {
     query = Query { name: pick(edit rng, removed).cut_last('/').1 }
-    for id in fs.regions.order {
-      region = fs.regions.by_id.at(id)
-      if not region.is_vague or not allows_for(fs, id, query) { continue }
+    for at, region in survey(fs) {
+      if not region.needs_rebuilding() or not allows_for(fs, fs.regions.order[at], query) {
+        continue
+      }
+
       for page in region.pages { tally.get_or_insert(page, 0) += fs.tree.reads_for([page]) }
     }
 
@@ -424,4 +486,39 @@ test "however a folder is cleared out, it gives its blocks back and keeps its ot
   }
 
   check_contents(edit fs, model)
+}
+
+// The share has room for 4 to 12 summaries, so what counts as crowded rises and falls with the
+// load.
+test "however an archive grows and shrinks, its crowded regions are rebuilt like vague ones" (
+  seed: u32,
+) {
+  set_time_limit(120s)
+  var rng = random.new(seed), model = Model {}
+  options = Options { region_capacity: rng.below(40), rebuild_after: each(none, 0, 6) }
+  var fs = FileSystem.new(100 * rng.between(1, 3) * block_size, options)
+  for round in 0..8 {
+    for _ in 0..if round % 2 == 0 { 40 } else { 3 } {
+      folder = "/{rng.below(8)}/{rng.below(10)}"
+      check_change(edit fs, edit model, :make_folders(folder))
+      for _ in 0..rng.below(3) {
+        file = Stored { ..random_file(edit rng, :narrow), size: 1 + rng.below(40), contents: none }
+        check_change(edit fs, edit model, :write("{folder}/{rng.below(30)}", file))
+      }
+    }
+
+    for _ in 0..rng.below(6) {
+      check_change(edit fs, edit model, :remove_folder("/{rng.below(8)}"))
+      check_change(edit fs, edit model, :remove(pick(edit rng, model.files.keys())))
+      for _ in 0..3 {
+        check_search(edit fs, model, random_query(edit rng, model, :narrow))
+      }
+
+      if rng.chance(0.4) {
+        check_rebuild(edit fs, if rng.chance(0.2) { none } else { 1 })
+      }
+
+      check_regions(edit fs)
+    }
+  }
 }

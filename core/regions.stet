@@ -79,7 +79,7 @@ pub data RegionReport {
 pub type Budget = Int where it >= summary_size
 
 pub type Regions {
-  capacity: Int,
+  pub readonly capacity: Int,
   pub readonly budget: Budget,
   pub readonly rebuild_after: Size?,
   total_load: Int = page_load,
