@@ -1,7 +1,8 @@
 # Notes
 
 ## Open questions
-- **Should regions that grew while summaries were short of room be split once there's room again?** Here one is split only when something is next added to it, so a finished archive stays coarse. After a 200 MiB disk was filled with 4.8 million files and 92% were removed, a search for an absent name read 1,012 of 3,496 blocks, even after `rebuild`. With the same files on a new disk it read under one. `rebuild` could split them, at the cost of reading them once.
+- **May a limited rebuild touch other regions when the summaries' share is full?** A crowded region's parts need room, so neighbors have to be joined. Here they're chosen so that the parts stay exact. If the only neighbors that fit together are a part and a region that's vague or has wasted reads, the two are joined and rebuilt as one. That other region isn't reported, and doesn't count toward `max_regions`. The alternative is to leave the part vague.
+- **Should a region keep its wasted reads when it stops being crowded?** That can happen as files are added elsewhere. Here it keeps them, and is neither charged nor rebuilt until it needs rebuilding again.
 
 ## Rules that must always hold
 1. A search finds exactly the files that a full walk would, whatever was just written, deleted or moved.
@@ -32,5 +33,8 @@
 - When pages leave a region, its wasted reads stay with what's left. Joined regions add theirs together.
 - If a move or a removal leaves a region in two parts, both keep its summary and are vague. They share its wasted reads by how many blocks each has to read, which is an estimate.
 - Regions that have wasted equally many reads are rebuilt in no promised order.
-- A region of a single block is never split, and one that grew while summaries were short of room is split only when something is next added to it.
+- A region's load is its files, and eight for each block. It's crowded if it has several blocks, and its load is over both `region_capacity` and twice the whole tree's load divided by how many summaries the share has room for. It's split when something is next added to it, or when it's rebuilt.
+- A region needs rebuilding if it's vague or crowded. Searches charge both kinds, and `rebuild` and `rebuild_after` take them in one order.
+- Rebuilding a crowded region splits it until no part is crowded. Each part has an exact summary, and no wasted reads on record. It counts as one region, and is reported once, as it was before.
+- After `rebuild` with no limit, no region is vague or crowded, so a second one returns nothing and reads nothing.
 - A search's `reads` leaves out the reads of any rebuild that it sets off. `usage().reads` counts those too.

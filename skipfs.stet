@@ -37,8 +37,8 @@ pub data Options {
   // capacity, so searches read more and still find the same files.
   summary_percent: Percent = 1,
 
-  // A search that wastes reads ends by rebuilding each vague region that has now wasted this many,
-  // worst first. With none, only `rebuild` does that.
+  // A search that wastes reads ends by rebuilding each vague or crowded region that has now wasted
+  // this many, worst first. With none, only `rebuild` does that.
   rebuild_after: Size? = 32,
 }
 
@@ -334,9 +334,9 @@ pub fn FileSystem.walk(edit self, query: Query) -> Found fails Error {
   found
 }
 
-// Makes vague summaries exact again, starting with the region that has wasted the most reads. It
-// does them all, unless `max_regions` is given. It returns those regions in the order it did them,
-// as they were before.
+// Makes vague summaries exact again and splits crowded regions, starting with the region that has
+// wasted the most reads. It does them all, unless `max_regions` is given. It returns those regions
+// in the order it did them, as they were before.
 pub fn FileSystem.rebuild(edit self, max_regions: Size? = none) -> ignorable List<RegionReport> {
   claim @regions.has_rebuilt_worst(old @regions, result, max_regions else old @regions.by_id.size())
   claim if max_regions is none {

@@ -33,7 +33,7 @@ pub data Region {
   is_vague: Bool = false,   // Whether the summary may also cover files that aren't there any more.
   has_slack: Bool = false,  // Whether a rebuild could change `summary`, and not just `names`.
 
-  // The blocks that searches have read here for nothing, since the summary became vague.
+  // The blocks that searches have read here for nothing, while it needed rebuilding.
   wasted_reads: Size = 0,
 }
 
@@ -42,13 +42,13 @@ spec fn Region.is_like(self, other: Region) -> Bool {
   identical(self, Region { ..other, roster_position: @roster_position })
 }
 
+fn Region.is_clean(self) -> Bool { not @is_vague and @wasted_reads == 0 }
+
 spec fn Region.is_rebuilt_from(self, earlier: Region) -> Bool {
-  not @is_vague and @wasted_reads == 0 and @pages == earlier.pages
+  @is_clean() and @pages == earlier.pages and @file_count == earlier.file_count
 }
 
 fn Region.load(self) -> Int { @file_count + page_load * @pages.size }
-
-fn Region.is_due(self, min_waste: Int) -> Bool { @is_vague and @wasted_reads >= min_waste }
 
 fn Region.position_of(self, page: PageId) -> Size {
   claim result < @pages.size and @pages[result] == page
@@ -72,7 +72,7 @@ pub data RegionReport {
   files: Int,
   blocks: Int,
   is_vague: Bool,  // Whether a deletion, a move or a rewrite has touched it since it was rebuilt.
-  wasted_reads: Int,  // The blocks that searches have read in it for nothing, while it was vague.
+  wasted_reads: Int,  // The blocks that searches read in it for nothing, while vague or crowded.
 }
 
 // A number of bytes, with room for at least one summary.
@@ -82,7 +82,7 @@ pub type Regions {
   pub readonly capacity: Int,
   pub readonly budget: Budget,
   pub readonly rebuild_after: Size?,
-  total_load: Int = page_load,
+  total_load: Size = page_load,
   pub readonly by_id: Slab<Region>,
   pub readonly order: List<RegionId>,
   roster: List<RegionId>,  // The same regions, in the order that breaks ties in a rebuild.
@@ -103,7 +103,6 @@ pub type Regions {
   claim @has_unbuilt or every id: RegionId {
     if @by_id.has(id) { not @by_id.at(id).names.is_unbuilt() }
   }
-  claim every region in @by_id.items { region.is_vague or region.wasted_reads == 0 }
   claim every method except [enroll, count_costs] {
     if (old self).has_due_only_in([]) { @has_due_only_in([]) }
   }
@@ -331,7 +330,6 @@ spec fn Regions.only_changes_names(self, earlier: Regions, id: RegionId) -> Bool
 // Adds a region at a place in the order.
 fn Regions.enroll(edit self, take region: Region, at: Size) -> RegionId {
   proved require has_no_repeats(region.pages) and every page in region.pages { not @has_page(page) }
-  proved require region.is_vague or region.wasted_reads == 0
   proved require @has_unbuilt
 
   claim not (old self).by_id.has(result) and @by_id.has(result)

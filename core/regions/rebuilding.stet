@@ -1,4 +1,5 @@
-// Makes vague summaries exact again, starting with the region that has wasted the most reads.
+// Makes vague summaries exact again and splits crowded regions, starting with the region that has
+// wasted the most reads.
 part of regions
 
 // Reads a region, and makes its summary exact.
@@ -37,9 +38,13 @@ inline fn summarize(edit tree: Tree, pages: [PageId]) -> Summary {
   summary
 }
 
-// Whether a region exists, is vague, and has wasted at least this many reads.
+inline fn Regions.needs_rebuilding(self, id: RegionId) -> Bool {
+  @by_id.at(id).is_vague or @is_crowded(id)
+}
+
+// Whether a region exists, needs rebuilding, and has wasted at least this many reads.
 pub spec fn Regions.is_due(self, id: RegionId, min_waste: Int) -> Bool {
-  @by_id.has(id) and @by_id.at(id).is_vague and @by_id.at(id).wasted_reads >= min_waste
+  @by_id.has(id) and @needs_rebuilding(id) and @by_id.at(id).wasted_reads >= min_waste
 }
 
 spec fn Regions.waste_of(self, id: RegionId) -> Int {
@@ -63,8 +68,8 @@ spec fn Regions.has_rebuilt(self, earlier: Regions, ids: [RegionId]) -> Bool {
   }
 }
 
-// Returns every region that's vague and has wasted at least `min_waste` reads, with the worst
-// first. It saves time by looking only at the candidates.
+// Returns every region that needs rebuilding and has wasted at least `min_waste` reads, with the
+// worst first. It saves time by looking only at the candidates.
 fn Regions.rebuilding_order(self, candidates: [RegionId], min_waste: Int) -> List<RegionId> {
   proved require every id in candidates { @by_id.has(id) }
   proved require every id: RegionId {
@@ -75,13 +80,14 @@ fn Regions.rebuilding_order(self, candidates: [RegionId], min_waste: Int) -> Lis
   claim @is_worst_first(result) and result.size <= candidates.size
   claim if has_no_repeats(candidates) { has_no_repeats(result) }
 
-  var due = candidates.filter(id => @by_id.at(id).is_due(min_waste))
+  var due =
+    candidates.filter(id => @needs_rebuilding(id) and @by_id.at(id).wasted_reads >= min_waste)
   due.sort_by_int(id => -@by_id.at(id).wasted_reads)
   due
 }
 
-// Whether, since an earlier state, the vague regions that had wasted the most reads were rebuilt,
-// and no others, and the reports are theirs in that order. It stops short of them all only at the
+// Whether, since an earlier state, the regions that needed it and had wasted the most reads were
+// rebuilt, and the reports are theirs in that order. It stops short of them all only at the
 // limit.
 pub spec fn Regions.has_rebuilt_worst(
   self,
@@ -114,7 +120,46 @@ spec fn RegionReport.describes(self, region: Region) -> Bool {
     and @blocks == region.pages.size
 }
 
-// Rebuilds up to `max_regions` vague regions, and returns their reports from just before.
+// Rebuilds these regions in turn, and splits those that are crowded. Returns whether it then had to
+// join any.
+fn Regions.rebuild_each(edit self, edit tree: Tree, ids: [RegionId]) -> Bool {
+  claim if (old self).cover(old tree) { @cover(tree) }
+
+  var rebuilt = copy ids
+  for id in ids {
+    if @is_crowded(id) { rebuilt.extend(@split(edit tree, id)) } else { @rebuild(edit tree, id) }
+  }
+
+  // The joins come last, so that no region is joined before its turn.
+  if @fits_budget() { return false }
+  @make_room_for(edit tree, Set.of(rebuilt))
+  true
+}
+
+// Like `keep_to_budget`, but the regions that were just rebuilt stay clean. If one has to be joined
+// to a neighbor that isn't, the two are rebuilt together.
+fn Regions.make_room_for(edit self, edit tree: Tree, take rebuilt: Set<RegionId>) {
+  claim @fits_budget()
+  claim if (old self).cover(old tree) { @cover(tree) }
+
+  while not @fits_budget() {
+    at = @lightest_pair_where(at => not @would_spoil(rebuilt, at)) else @lightest_pair()
+    (id, is_spoiled) = (@order[at], @would_spoil(rebuilt, at))
+    if rebuilt.has(@order[at + 1]) { rebuilt.add(id) }
+    @join_with_next(tree, at)
+    if is_spoiled { @rebuild(edit tree, id) }
+  }
+}
+
+// Whether joining the regions at `at` and `at + 1` in the order would undo the rebuilding of one.
+fn Regions.would_spoil(self, rebuilt: Set<RegionId>, at: Size) -> Bool {
+  (id, next) = (@order[at], @order[at + 1])
+  (rebuilt.has(id) or rebuilt.has(next))
+    and not (@by_id.at(id).is_clean() and @by_id.at(next).is_clean())
+}
+
+// Rebuilds up to `max_regions` of the regions that need it, and returns their reports from just
+// before.
 pub fn Regions.rebuild_worst(edit self, edit tree: Tree, max_regions: Size) -> List<RegionReport> {
   claim @has_rebuilt_worst(old self, result, max_regions)
   claim if max_regions >= @by_id.size() {
@@ -125,15 +170,8 @@ pub fn Regions.rebuild_worst(edit self, edit tree: Tree, max_regions: Size) -> L
 
   due = @rebuilding_order(@roster, 0)
   worst = due.first_items(max_regions)
-  var reports = List<RegionReport>()
-  for at, id in worst {
-    invariant @has_rebuilt(old self, worst[..at]) and reports.size == at
-    invariant every i in 0..at { reports[i].describes((old self).by_id.at(worst[i])) }
-
-    reports.push(@report(tree, id))
-    @rebuild(edit tree, id)
-  }
-
+  reports = worst.map(id => @report(tree, id))
+  _ = @rebuild_each(edit tree, worst)
   prove @has_rebuilt(old self, worst) and (old self).are_worst(worst, reports, max_regions)
   reports
 }
@@ -146,17 +184,19 @@ fn Regions.rebuild_overdue(edit self, edit tree: Tree, charged: [RegionId]) {
 
   min_waste = @rebuild_after else return
   candidates = if @has_overdue or min_waste == 0 { @roster[..] } else { charged }
-  due = @rebuilding_order(candidates, min_waste)
-  for at, id in due {
-    invariant @has_rebuilt(old self, due[..at])
+  var due = @rebuilding_order(candidates, min_waste)
 
-    @rebuild(edit tree, id)
-  }
+  // A region keeps its record when it stops being crowded, and is due once it needs rebuilding
+  // again.
+  @has_overdue =
+    candidates.any(id => @by_id.at(id).wasted_reads >= min_waste and not @needs_rebuilding(id))
 
-  @has_overdue = false
+  // Joined regions add their wasted reads together, which can make them due. They're never crowded,
+  // so a second round joins none.
+  while @rebuild_each(edit tree, due) { due = @rebuilding_order(@roster, min_waste) }
 }
 
-// Whether no vague region has wasted as many reads as `rebuild_after`.
+// Whether no region that needs rebuilding has wasted as many reads as `rebuild_after`.
 pub spec fn Regions.has_none_due(self) -> Bool {
   min_waste = @rebuild_after else return true
   every id: RegionId { not @is_due(id, min_waste) }

@@ -113,7 +113,7 @@ fn Regions.cut_out(edit self, tree: Tree, first: PageId, last: PageId) -> (Size,
 // A region has been cut in two parts that both stay, and `holder` has all of its wasted reads. A
 // search that opens a region reads each of its blocks, so this shares them out by those.
 fn Regions.share_waste(edit self, holder: RegionId, other: RegionId) {
-  require @by_id.at(other).is_vague and @by_id.at(other).wasted_reads == 0
+  require @by_id.at(other).wasted_reads == 0
   proved require @by_id.has(holder)
   claim every tree: Tree {
     if (old self).cover(tree) { @cover(tree) }
@@ -145,26 +145,31 @@ inline fn Regions.is_crowded(self, id: RegionId) -> Bool {
 pub inline fn Regions.split_if_crowded(edit self, edit tree: Tree, page: PageId) {
   claim if (old self).cover(old tree) { @cover(tree) }
 
-  if @is_crowded(@home_of(page)) { @split(edit tree, @home_of(page)) }
+  if @is_crowded(@home_of(page)) {
+    _ = @split(edit tree, @home_of(page))
+    @keep_to_budget(tree)
+  }
 }
 
-fn Regions.split(edit self, edit tree: Tree, whole: RegionId) {
+// Returns the parts, whose summaries may not fit in the budget.
+fn Regions.split(edit self, edit tree: Tree, whole: RegionId) -> List<RegionId> {
   claim if (old self).cover(old tree) { @cover(tree) }
 
   // No part keeps the filter of the whole, so it needn't be built or copied.
   @by_id.at(whole).names = Names.unbuilt()
   @has_unbuilt = true
 
-  var parts: List<RegionId> = [whole]
-  while parts.pop() is some(id) {
+  var pending: List<RegionId> = [whole], parts = List<RegionId>()
+  while pending.pop() is some(id) {
     if @is_crowded(id) {
-      parts.extend([id, @cut_pages(tree, id, split_point(tree, @by_id.at(id)))])
+      pending.extend([id, @cut_pages(tree, id, split_point(tree, @by_id.at(id)))])
     } else {
       @rebuild(edit tree, id)
+      parts.push(id)
     }
   }
 
-  @keep_to_budget(tree)
+  parts
 }
 
 // Joins the lightest neighbors until the summaries fit.
@@ -173,14 +178,23 @@ fn Regions.keep_to_budget(edit self, tree: Tree) {
 
   claim @fits_budget()
 
-  while not @fits_budget() {
-    var lightest = 0
-    for at in 1..@order.size - 1 {
-      if @load_with_next(at) < @load_with_next(lightest) { lightest = at }
-    }
+  while not @fits_budget() { @join_with_next(tree, @lightest_pair()) }
+}
 
-    @join_with_next(tree, lightest)
+// Returns where the lightest two neighbors are in the order. The summaries mustn't fit.
+fn Regions.lightest_pair(self) -> Size {
+  @lightest_pair_where(_ => true) else panic("the limit is twice what an average region would hold")
+}
+
+// Likewise, of the neighbors that are allowed and wouldn't be crowded together.
+inline fn Regions.lightest_pair_where(self, is_allowed: fn(Size) -> Bool) -> Size? {
+  var lightest: Size? = none, limit = @load_limit()
+  for at in 0..@order.size - 1 {
+    load = @load_with_next(at)
+    if load <= limit and is_allowed(at) { (lightest, limit) = (at, load - 1) }
   }
+
+  lightest
 }
 
 fn Regions.load_with_next(self, at: Size) -> Int {
@@ -205,7 +219,7 @@ fn Regions.join_with_next(edit self, tree: Tree, at: Size) {
 
   edit region = @by_id.at(id)
   region.absorb(next)
-  if @rebuild_after is some(min_waste) and region.is_due(min_waste) { @has_overdue = true }
+  if @rebuild_after is some(min_waste) and region.wasted_reads >= min_waste { @has_overdue = true }
 }
 
 // Gives a region the names of another too.

@@ -413,10 +413,9 @@ inline fn Regions.count_costs(
 
     found.wasted_reads += reads
 
-    // Rebuilding an exact summary would change nothing, so its region isn't charged.
-    edit region = @by_id.at(id)
-    if region.is_vague {
-      region.wasted_reads += reads
+    // A region isn't charged if rebuilding it would change nothing.
+    if @needs_rebuilding(id) {
+      @by_id.at(id).wasted_reads += reads
       charged.push(id)
     }
   }

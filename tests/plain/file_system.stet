@@ -164,7 +164,7 @@ pub fn FileSystem.search(edit self, query: Query) -> Found fails Error {
   top = @tree.folder_at(query.under)
   found = @regions.search(edit @tree, top, query)
   if found.wasted_reads > 0 and @rebuild_after is some(min_waste) {
-    _ = @regions.rebuild_worst(edit @tree, min_waste, @regions.order.size)
+    while not @regions.rebuild_worst(edit @tree, min_waste, @regions.order.size).is_empty() {}
   }
 
   found
@@ -178,9 +178,9 @@ pub fn FileSystem.walk(edit self, query: Query) -> Found fails Error {
   found
 }
 
-// Makes vague summaries exact again, starting with the region that has wasted the most reads. It
-// does them all, unless `max_regions` is given. It returns those regions in the order it did them,
-// as they were before.
+// Makes vague summaries exact again and splits crowded regions, starting with the region that has
+// wasted the most reads. It does them all, unless `max_regions` is given. It returns those regions
+// in the order it did them, as they were before.
 pub fn FileSystem.rebuild(edit self, max_regions: Size? = none) -> ignorable List<RegionReport> {
   @regions.rebuild_worst(edit @tree, 0, max_regions else @regions.order.size)
 }

@@ -20,13 +20,11 @@ pub data Region {
   summary: Summary = Summary.new(),  // It covers every file in the pages.
   is_vague: Bool = false,  // Whether the summary may also cover files that aren't there any more.
 
-  // The blocks that searches have read here for nothing, since the summary became vague.
+  // The blocks that searches have read here for nothing, while it needed rebuilding.
   wasted_reads: Size = 0,
 }
 
 fn Region.load(self) -> Int { @file_count + page_load * @pages.size }
-
-fn Region.is_due(self, min_waste: Int) -> Bool { @is_vague and @wasted_reads >= min_waste }
 
 fn Region.position_of(self, page: PageId) -> Size {
   @pages.find(page) else panic("a page is in the region that's its home")
@@ -191,7 +189,13 @@ fn Regions.is_crowded(self, id: RegionId) -> Bool {
 pub fn Regions.split_if_crowded(edit self, edit tree: Tree, page: PageId) {
   if not @is_crowded(@homes[page]) { return }
 
-  var parts: List<RegionId> = [@homes[page]]
+  @split(edit tree, @homes[page])
+  @keep_to_budget()
+}
+
+// Rebuilds a region, in as many parts as it takes for none to be crowded.
+fn Regions.split(edit self, edit tree: Tree, whole: RegionId) {
+  var parts: List<RegionId> = [whole]
   while parts.pop() is some(id) {
     if @is_crowded(id) {
       parts.extend([id, @cut(tree, id, split_point(tree, @by_id.at(id)))])
@@ -199,8 +203,6 @@ pub fn Regions.split_if_crowded(edit self, edit tree: Tree, page: PageId) {
       @rebuild(edit tree, id)
     }
   }
-
-  @keep_to_budget()
 }
 
 // Joins the lightest neighbors until the summaries fit.
@@ -322,14 +324,16 @@ fn Regions.rebuild(edit self, edit tree: Tree, id: RegionId) {
   }
 }
 
-// Returns the vague regions that have wasted at least `min_waste` reads, with the worst first.
-fn Regions.rebuilding_order(self, min_waste: Int) -> List<Size> {
-  var due = List<Size>()
-  for at, region in @by_id.values {
-    if region.is_due(min_waste) { due.push(at) }
-  }
+fn Regions.needs_rebuilding(self, id: RegionId) -> Bool {
+  @by_id.at(id).is_vague or @is_crowded(id)
+}
 
-  due.sorted_by(at => -@by_id.values[at].wasted_reads)
+// Returns the regions that need rebuilding and have wasted at least `min_waste` reads, with the
+// worst first.
+fn Regions.rebuilding_order(self, min_waste: Int) -> List<RegionId> {
+  ids = List.filled_by(@by_id.size(), at => @by_id.id_at(at))
+  due = ids.filter(id => @needs_rebuilding(id) and @by_id.at(id).wasted_reads >= min_waste)
+  due.sorted_by(id => -@by_id.at(id).wasted_reads)
 }
 
 // Rebuilds up to `max_regions` of those, and returns their reports from just before.
@@ -339,14 +343,32 @@ pub fn Regions.rebuild_worst(
   min_waste: Int,
   max_regions: Size,
 ) -> List<RegionReport> {
-  var reports = List<RegionReport>()
-  for at in @rebuilding_order(min_waste).first_items(max_regions) {
-    id = @by_id.id_at(at)
+  var reports = List<RegionReport>(), rebuilt = Set<PageId>()
+  for id in @rebuilding_order(min_waste).first_items(max_regions) {
     reports.push(@report(tree, id))
-    @rebuild(edit tree, id)
+    rebuilt.extend(@by_id.at(id).pages)
+    @split(edit tree, id)
+  }
+
+  // What was rebuilt stays exact, with nothing on record, whichever regions have to be joined.
+  while not @fits_budget() {
+    pairs = List.filled_by(@order.size - 1, at => at)
+    fitting = pairs.filter(at => @load_with_next(at) <= @load_limit())
+    at = fitting.min_by(at => (@would_spoil(rebuilt, at), @load_with_next(at)))
+      else panic("two neighbors always fit")
+
+    is_spoiled = @would_spoil(rebuilt, at)
+    @join_with_next(at)
+    if is_spoiled { @rebuild(edit tree, @order[at]) }
   }
 
   reports
+}
+
+fn Regions.would_spoil(self, rebuilt: Set<PageId>, at: Size) -> Bool {
+  pair = @order[at..at + 2].map(id => @by_id.at(id))
+  pair.any(region => region.pages.any(page => rebuilt.has(page)))
+    and pair.any(region => region.is_vague or region.wasted_reads > 0)
 }
 
 pub fn Regions.report(self, tree: Tree, id: RegionId) -> RegionReport {
@@ -370,6 +392,7 @@ pub fn Regions.search(edit self, edit tree: Tree, top: FolderId, query: Query) -
 
   var found = Found {}
   for id in @order[@position_of(first_region)..@position_of(last_region) + 1] {
+    needs_rebuilding = @needs_rebuilding(id)
     edit region = @by_id.at(id)
     if region.summary.rules_out(probe) {
       found.regions_skipped += 1
@@ -386,8 +409,8 @@ pub fn Regions.search(edit self, edit tree: Tree, top: FolderId, query: Query) -
     if found.files.size == count_before {
       found.wasted_reads += reads
 
-      // Rebuilding an exact summary would change nothing, so its region isn't charged.
-      if region.is_vague { region.wasted_reads += reads }
+      // A region isn't charged if rebuilding it would change nothing.
+      if needs_rebuilding { region.wasted_reads += reads }
     }
   }
 
