@@ -174,12 +174,16 @@ fn check_rebuilt(fs: FileSystem, before: [Seen], reports: [RegionReport]) {
 }
 
 fn check_search(edit fs: FileSystem, model: Model, query: Query) {
+  expect checked_search(edit fs, query) == model.search(query)
+}
+
+// Returns what a search finds, and checks it against a walk and the rules for its costs.
+fn checked_search(edit fs: FileSystem, query: Query) -> List<File> {
   top = fs.tree.folder_at(query.under)
   (costs, charged) = expected_costs(fs, top, query)
   found = fs.search(query)
   walked = fs.walk(query)
   expect found.files == walked.files and found.reads <= walked.reads
-  expect found.files == model.search(query)
   expect Found { ..found, files: [] } == costs
 
   var due = List<Seen>()
@@ -189,6 +193,7 @@ fn check_search(edit fs: FileSystem, model: Model, query: Query) {
   }
 
   check_rebuilt(fs, charged, due.map(region => region.report))
+  found.files
 }
 
 fn check_rebuild(edit fs: FileSystem, max_regions: Size?) {
@@ -520,5 +525,41 @@ test "however an archive grows and shrinks, its crowded regions are rebuilt like
 
       check_regions(edit fs)
     }
+  }
+}
+
+// Emptying one-block folders lowers the limit and frees no summary, so a split has to join others.
+test "a crowded region's parts stay exact when the summaries' share has no room for them" (
+  seed: u32,
+) {
+  set_time_limit(120s)
+  var rng = random.new(seed)
+  options = Options { region_capacity: 0, rebuild_after: each(none, 12, 25) }
+  var fs = FileSystem.new(100 * rng.between(1, 2) * block_size, options)
+  for round in 0..6 {
+    fs.remove_folder("/top") catch Error { reason: :missing, .. } {}
+    folders = List.filled_by(rng.between(8, 24), at => "/top/{at.zero_pad(2)}")
+    for folder in folders {
+      fs.make_folders(folder)
+      for file in 0..100 {
+        fs.write_placeholder("{folder}/{file}", file % 2 * 2, Moment.epoch())
+      }
+    }
+
+    first_kept = rng.below(folders.size)
+    kept = folders[first_kept..].first_items(rng.between(2, 6))
+    for folder in folders {
+      if kept.has(folder) { continue }
+      for file in 2..100 { fs.remove("{folder}/{file}") }
+    }
+
+    // Each summary allows for this size, and no file has it.
+    for _ in 0..30 {
+      under = pick(edit rng, if rng.chance(0.5) { kept } else { folders + ["/"] })
+      expect checked_search(edit fs, Query { under, min_size: 1, max_size: 1 }).is_empty()
+    }
+
+    check_rebuild(edit fs, if round % 3 == 0 { none } else { 1 })
+    check_regions(edit fs)
   }
 }
