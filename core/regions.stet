@@ -208,6 +208,30 @@ pub proof fn cover_new_file(
   }
 }
 
+// They still cover a tree in which one page has taken in another's files, if they allowed for that.
+proof fn cover_joined_pages(
+  regions: Regions,
+  earlier: Tree,
+  tree: Tree,
+  lower: PageId,
+  upper: PageId,
+) {
+  require regions.is_ready_for(earlier, upper, lower), tree.adds_only_to(earlier, [lower])
+  require tree.listed(lower) == earlier.listed(lower) + earlier.listed(upper)
+  claim regions.cover(tree)
+
+  prove every id: RegionId {
+    if regions.by_id.has(id) { regions.covers(id, tree, regions.by_id.at(id).pages) }
+  } by {
+    prove regions.covers(id, earlier, regions.by_id.at(id).pages)
+    prove every held in regions.by_id.at(id).pages {
+      every each in tree.listed(held) {
+        earlier.listed(held).has(each) or (held == lower and earlier.listed(upper).has(each))
+      }
+    }
+  }
+}
+
 // Whether a search could find the regions that are due among `charged`, unless it has been told to
 // look at them all.
 pub spec fn Regions.has_due_only_in(self, charged: [RegionId]) -> Bool {

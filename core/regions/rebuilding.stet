@@ -57,16 +57,46 @@ spec fn Regions.is_worst_first(self, ids: [RegionId]) -> Bool {
   }
 }
 
-// Whether these regions have been rebuilt since an earlier state, and no others have changed.
+// Whether a region exists, needs no rebuilding, and has no wasted reads on record.
+spec fn Regions.is_fresh(self, id: RegionId) -> Bool {
+  @by_id.has(id) and @by_id.at(id).is_clean() and not @is_crowded(id)
+}
+
+spec fn Regions.holds(self, id: RegionId, page: PageId) -> Bool {
+  @by_id.has(id) and @by_id.at(id).pages.has(page)
+}
+
+// Whether the pages of these regions of an earlier state are all in fresh ones now.
 spec fn Regions.has_rebuilt(self, earlier: Regions, ids: [RegionId]) -> Bool {
-  every id: RegionId {
-    @by_id.has(id) == earlier.by_id.has(id)
-      and if @by_id.has(id) {
-        (region, before) = (@by_id.at(id), earlier.by_id.at(id))
-        if ids.has(id) { region.is_rebuilt_from(before) } else { region.is_like(before) }
+  every id in ids {
+    every page: PageId {
+      if earlier.holds(id, page) {
+        any part: RegionId { @holds(part, page) and @is_fresh(part) }
       }
+    }
   }
 }
+
+spec fn Regions.has_crowded(self, ids: [RegionId]) -> Bool {
+  any id in ids { @by_id.has(id) and @is_crowded(id) }
+}
+
+// Whether no other region has changed since then, and these were split only if they were crowded.
+spec fn Regions.has_only_rebuilt(self, earlier: Regions, ids: [RegionId]) -> Bool {
+  every id: RegionId {
+    if not earlier.by_id.has(id) {
+      not @by_id.has(id) or (@is_fresh(id) and earlier.has_crowded(ids))
+    } else if ids.has(id) {
+      @is_fresh(id)
+        and (earlier.is_crowded(id) or @by_id.at(id).is_rebuilt_from(earlier.by_id.at(id)))
+    } else {
+      @by_id.has(id) and @by_id.at(id).is_like(earlier.by_id.at(id))
+    }
+  }
+}
+
+// Whether the budget has no room for another summary.
+spec fn Regions.is_full(self) -> Bool { (@by_id.size() + 1) * summary_size > @budget }
 
 // Returns every region that needs rebuilding and has wasted at least `min_waste` reads, with the
 // worst first. It saves time by looking only at the candidates.
@@ -88,7 +118,7 @@ fn Regions.rebuilding_order(self, candidates: [RegionId], min_waste: Int) -> Lis
 
 // Whether, since an earlier state, the regions that needed it and had wasted the most reads were
 // rebuilt, and the reports are theirs in that order. It stops short of them all only at the
-// limit.
+// limit, and changes others only if a split has filled the budget.
 pub spec fn Regions.has_rebuilt_worst(
   self,
   earlier: Regions,
@@ -96,7 +126,9 @@ pub spec fn Regions.has_rebuilt_worst(
   limit: Int,
 ) -> Bool {
   any ids: [RegionId] {
-    @has_rebuilt(earlier, ids) and earlier.are_worst(ids, reports, limit)
+    earlier.are_worst(ids, reports, limit)
+      and @has_rebuilt(earlier, ids)
+      and (@has_only_rebuilt(earlier, ids) or (earlier.has_crowded(ids) and @is_full()))
   }
 }
 
@@ -120,29 +152,91 @@ spec fn RegionReport.describes(self, region: Region) -> Bool {
     and @blocks == region.pages.size
 }
 
-// Rebuilds these regions in turn, and splits those that are crowded. Returns whether it then had to
-// join any.
+// Rebuilds these regions in turn, and returns whether it then had to join any.
 fn Regions.rebuild_each(edit self, edit tree: Tree, ids: [RegionId]) -> Bool {
+  proved require every id in ids { @by_id.has(id) }
+  claim @has_rebuilt(old self, ids) and @fits_budget()
+  claim if result { @is_full() } else { @has_only_rebuilt(old self, ids) }
+  claim if result and (old self).fits_budget() { (old self).has_crowded(ids) }
+  claim if (every id: RegionId { ids.has(id) or not (old self).is_due(id, 0) }) {
+    every id: RegionId { not @is_due(id, 0) }
+  }
+
+  claim if (old self).has_due_only_in(ids) { @has_due_only_in([]) }
   claim if (old self).cover(old tree) { @cover(tree) }
 
-  var rebuilt = copy ids
-  for id in ids {
-    if @is_crowded(id) { rebuilt.extend(@split(edit tree, id)) } else { @rebuild(edit tree, id) }
-  }
+  parts = @rebuild_in_parts(edit tree, ids)
 
   // The joins come last, so that no region is joined before its turn.
   if @fits_budget() { return false }
-  @make_room_for(edit tree, Set.of(rebuilt))
+  @make_room_for(edit tree, Set.of(parts))
   true
+}
+
+// Rebuilds these regions, and splits those that are crowded. Returns all that they've become.
+fn Regions.rebuild_in_parts(edit self, edit tree: Tree, ids: [RegionId]) -> List<RegionId> {
+  proved require every id in ids { @by_id.has(id) }
+  claim @has_only_rebuilt(old self, ids) and @are_parts_of(old self, result, ids)
+  claim (old self).has_crowded(ids) or @roster.size == old @roster.size
+  claim if (old self).cover(old tree) { @cover(tree) }
+
+  var parts = List<RegionId>()
+  for at, id in ids {
+    invariant @has_only_rebuilt(old self, ids[..at]) and @are_parts_of(old self, parts, ids[..at])
+    invariant (old self).has_crowded(ids[..at]) or @roster.size == old @roster.size
+
+    if @is_crowded(id) {
+      parts.extend(@split(edit tree, id))
+    } else {
+      @rebuild(edit tree, id)
+      parts.push(id)
+    }
+  }
+
+  parts
+}
+
+// Whether the parts are fresh, and have all the pages of these regions of an earlier state.
+spec fn Regions.are_parts_of(self, earlier: Regions, parts: [RegionId], ids: [RegionId]) -> Bool {
+  (every part in parts { @is_fresh(part) }) and every id in ids {
+    every page: PageId {
+      if earlier.holds(id, page) {
+        any part in parts { @holds(part, page) }
+      }
+    }
+  }
 }
 
 // Like `keep_to_budget`, but the regions that were just rebuilt stay clean. If one has to be joined
 // to a neighbor that isn't, the two are rebuilt together.
 fn Regions.make_room_for(edit self, edit tree: Tree, take rebuilt: Set<RegionId>) {
-  claim @fits_budget()
+  proved require not @fits_budget() and every id in rebuilt { @is_fresh(id) }
+  claim @fits_budget() and @is_full()
+  claim every page: PageId {
+    if (any id in old rebuilt { (old self).holds(id, page) }) {
+      any id: RegionId { @holds(id, page) and @is_fresh(id) }
+    }
+  }
+
+  claim if (every id: RegionId { not (old self).is_due(id, 0) }) {
+    every id: RegionId { not @is_due(id, 0) }
+  }
+
   claim if (old self).cover(old tree) { @cover(tree) }
 
   while not @fits_budget() {
+    invariant @is_full()
+    invariant every id in rebuilt { @is_fresh(id) or not @by_id.has(id) }
+    invariant every page: PageId {
+      if (any id in old rebuilt { (old self).holds(id, page) }) {
+        any id in rebuilt { @holds(id, page) }
+      }
+    }
+
+    invariant if (every id: RegionId { not (old self).is_due(id, 0) }) {
+      every id: RegionId { not @is_due(id, 0) }
+    }
+
     at = @lightest_pair_where(at => not @would_spoil(rebuilt, at)) else @lightest_pair()
     (id, is_spoiled) = (@order[at], @would_spoil(rebuilt, at))
     if rebuilt.has(@order[at + 1]) { rebuilt.add(id) }
@@ -161,8 +255,9 @@ fn Regions.would_spoil(self, rebuilt: Set<RegionId>, at: Size) -> Bool {
 // Rebuilds up to `max_regions` of the regions that need it, and returns their reports from just
 // before.
 pub fn Regions.rebuild_worst(edit self, edit tree: Tree, max_regions: Size) -> List<RegionReport> {
+  proved require @fits_budget()
   claim @has_rebuilt_worst(old self, result, max_regions)
-  claim if max_regions >= @by_id.size() {
+  claim if max_regions >= old @by_id.size() {
     every id: RegionId { not @is_due(id, 0) }
   }
 
@@ -180,6 +275,7 @@ pub fn Regions.rebuild_worst(edit self, edit tree: Tree, max_regions: Size) -> L
 fn Regions.rebuild_overdue(edit self, edit tree: Tree, charged: [RegionId]) {
   proved require @has_due_only_in(charged) and every id in charged { @by_id.has(id) }
   claim @has_due_only_in([]) and @has_none_due()
+  claim if (old self).fits_budget() { @fits_budget() }
   claim if (old self).cover(old tree) { @cover(tree) }
 
   min_waste = @rebuild_after else return
@@ -193,7 +289,15 @@ fn Regions.rebuild_overdue(edit self, edit tree: Tree, charged: [RegionId]) {
 
   // Joined regions add their wasted reads together, which can make them due. They're never crowded,
   // so a second round joins none.
-  while @rebuild_each(edit tree, due) { due = @rebuilding_order(@roster, min_waste) }
+  loop {
+    invariant @has_due_only_in(due) and every id in due { @by_id.has(id) }
+    invariant every id: RegionId {
+      if @is_due(id, min_waste) { due.has(id) }
+    }
+
+    if not @rebuild_each(edit tree, due) { return }
+    due = @rebuilding_order(@roster, min_waste)
+  }
 }
 
 // Whether no region that needs rebuilding has wasted as many reads as `rebuild_after`.

@@ -29,22 +29,33 @@ pub fn Regions.join_pages(
 
   if @begins_region(upper) { @hand_back(edit tree, upper) }
 
-  id = @live_home_of(lower)
-  edit region = @by_id.at(id)
-  region.pages.remove(region.position_of(upper))
-  region.read_count -= 1  // Neither was empty.
-  @total_load -= page_load
+  @drop_page(tree, upper, lower)
+  spec earlier = tree
   tree.join_pages(lower, upper, position)
+  proof if (old self).cover(old tree) { cover_joined_pages(self, earlier, tree, lower, upper) }
 
-  at = @position_of(id)
+  at = @position_of(@home_of(lower))
   _ = @join_if_within(tree, at, @load_limit() / 2)
   _ = @join_if_within(tree, at - 1, @load_limit() / 2)
+}
+
+// Forgets a page whose files are about to go to `heir`, which is in the same region. Neither is
+// empty.
+fn Regions.drop_page(edit self, tree: Tree, page: PageId, heir: PageId) {
+  claim if (old self).cover(tree) { @is_ready_for(tree, page, heir) }
+
+  edit region = @by_id.at(@live_home_of(heir))
+  region.pages.remove(region.position_of(page))
+  region.read_count -= 1
+  @total_load -= page_load
 }
 
 // Moves a region's first page to the region before it. The wasted reads go along only if that was
 // its only page.
 fn Regions.hand_back(edit self, edit tree: Tree, page: PageId) {
   claim if (old self).cover(old tree) { @cover(tree) }
+
+  claim @roster.size <= old @roster.size
 
   is_shared = not @ends_region(page)
   at = @cut_after(tree, page) - 1
@@ -153,6 +164,10 @@ pub inline fn Regions.split_if_crowded(edit self, edit tree: Tree, page: PageId)
 
 // Returns the parts, whose summaries may not fit in the budget.
 fn Regions.split(edit self, edit tree: Tree, whole: RegionId) -> List<RegionId> {
+  claim if (old self).by_id.has(whole) {
+    @has_split(old self, whole, result) and every part in result { @is_fresh(part) }
+  }
+
   claim if (old self).cover(old tree) { @cover(tree) }
 
   // No part keeps the filter of the whole, so it needn't be built or copied.
@@ -161,6 +176,10 @@ fn Regions.split(edit self, edit tree: Tree, whole: RegionId) -> List<RegionId> 
 
   var pending: List<RegionId> = [whole], parts = List<RegionId>()
   while pending.pop() is some(id) {
+    invariant if (old self).by_id.has(whole) {
+      @has_split(old self, whole, parts + pending) and every part in parts { @is_fresh(part) }
+    }
+
     if @is_crowded(id) {
       pending.extend([id, @cut_pages(tree, id, split_point(tree, @by_id.at(id)))])
     } else {
@@ -170,6 +189,24 @@ fn Regions.split(edit self, edit tree: Tree, whole: RegionId) -> List<RegionId> 
   }
 
   parts
+}
+
+// Whether all that's new since an earlier state is that a region has become these parts.
+spec fn Regions.has_split(self, earlier: Regions, whole: RegionId, parts: [RegionId]) -> Bool {
+  parts.has(whole)
+    and (every id: RegionId {
+      if parts.has(id) {
+        @by_id.has(id) and (id == whole or not earlier.by_id.has(id))
+      } else {
+        @by_id.has(id) == earlier.by_id.has(id)
+          and if @by_id.has(id) { @by_id.at(id).is_like(earlier.by_id.at(id)) }
+      }
+    })
+    and every page: PageId {
+      if earlier.holds(whole, page) {
+        any part in parts { @holds(part, page) }
+      }
+    }
 }
 
 // Joins the lightest neighbors until the summaries fit.
@@ -183,18 +220,31 @@ fn Regions.keep_to_budget(edit self, tree: Tree) {
 
 // Returns where the lightest two neighbors are in the order. The summaries mustn't fit.
 fn Regions.lightest_pair(self) -> Size {
+  claim @fits_with_next(result)
+
   @lightest_pair_where(_ => true) else panic("the limit is twice what an average region would hold")
 }
 
 // Likewise, of the neighbors that are allowed and wouldn't be crowded together.
 inline fn Regions.lightest_pair_where(self, is_allowed: fn(Size) -> Bool) -> Size? {
+  claim if result is some(at) { @fits_with_next(at) }
+
   var lightest: Size? = none, limit = @load_limit()
   for at in 0..@order.size - 1 {
+    invariant limit <= @load_limit() and if lightest is some(best) { @fits_with_next(best) }
+
     load = @load_with_next(at)
     if load <= limit and is_allowed(at) { (lightest, limit) = (at, load - 1) }
   }
 
   lightest
+}
+
+spec fn Regions.fits_with_next(self, at: Size) -> Bool {
+  at + 1 < @order.size
+    and @by_id.has(@order[at])
+    and @by_id.has(@order[at + 1])
+    and @by_id.at(@order[at]).load() + @by_id.at(@order[at + 1]).load() <= @load_limit()
 }
 
 fn Regions.load_with_next(self, at: Size) -> Int {
@@ -206,6 +256,7 @@ fn Regions.join_with_next(edit self, tree: Tree, at: Size) {
   claim if (old self).cover(tree) { @cover(tree) }
 
   claim @roster.size == old @roster.size - 1
+  claim @has_joined(old self, (old @order)[at], (old @order)[at + 1])
 
   (id, next_id) = (@order[at], @order[at + 1])
   proof order_has_each_region_once(self)
@@ -220,6 +271,28 @@ fn Regions.join_with_next(edit self, tree: Tree, at: Size) {
   edit region = @by_id.at(id)
   region.absorb(next)
   if @rebuild_after is some(min_waste) and region.wasted_reads >= min_waste { @has_overdue = true }
+}
+
+// Whether all that's new since an earlier state is that a region has taken in another.
+spec fn Regions.has_joined(self, earlier: Regions, id: RegionId, next: RegionId) -> Bool {
+  earlier.by_id.has(id)
+    and earlier.by_id.has(next)
+    and @by_id.has(id)
+    and not @by_id.has(next)
+    and @by_id.at(id).is_sum_of(earlier.by_id.at(id), earlier.by_id.at(next))
+    and every other: RegionId {
+      if other != id and other != next {
+        @by_id.has(other) == earlier.by_id.has(other)
+          and if @by_id.has(other) { @by_id.at(other).is_like(earlier.by_id.at(other)) }
+      }
+    }
+}
+
+spec fn Region.is_sum_of(self, first: Region, next: Region) -> Bool {
+  @pages == first.pages + next.pages
+    and @file_count == first.file_count + next.file_count
+    and @is_vague == (first.is_vague or next.is_vague)
+    and @wasted_reads == first.wasted_reads + next.wasted_reads
 }
 
 // Gives a region the names of another too.
@@ -316,6 +389,12 @@ fn Regions.cut_pages(edit self, tree: Tree, id: RegionId, at: Size) -> RegionId 
     }
   }
 
+  claim not (old self).by_id.has(result) and every other: RegionId {
+    if other != id and (old self).by_id.has(other) {
+      @by_id.has(other) and @by_id.at(other).is_like((old self).by_id.at(other))
+    }
+  }
+
   claim @by_id.has(result) and @by_id.at(result).is_vague
 
   claim if (old self).by_id.has(id) {
@@ -351,6 +430,8 @@ fn Regions.cut_before(edit self, tree: Tree, page: PageId) -> Size {
 // Makes a region end with this page, and returns the place in the order just after that region.
 fn Regions.cut_after(edit self, tree: Tree, page: PageId) -> Size {
   claim if (old self).cover(tree) { @cover(tree) }
+
+  claim @roster.size <= old @roster.size + 1
 
   id = @home_of(page)
   at = @by_id.at(id).position_of(page) + 1

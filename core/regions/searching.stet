@@ -387,12 +387,21 @@ inline fn Regions.count_costs(
   proved require every id in opened { @by_id.has(id) }
   claim @has_due_only_in(result) and every id in result { @by_id.has(id) }
   claim found.wasted_reads > 0 or @has_due_only_in([])
+  claim every id: RegionId {
+    (old self).is_due(id, 0) or @waste_of(id) == (old self).waste_of(id)
+  }
+
   claim if (old self).cover(tree) { @cover(tree) }
 
   var charged = List<RegionId>(), next_fruitful = 0
   for id in opened {
     // Only a charge makes a region due, so the rebuild needn't look at the others.
     invariant @has_due_only_in(charged) and every each in charged { @by_id.has(each) }
+    invariant every each: RegionId {
+      @is_due(each, 0) == (old self).is_due(each, 0)
+        and (@is_due(each, 0) or @waste_of(each) == (old self).waste_of(each))
+    }
+
     invariant found.wasted_reads > 0 or (found.wasted_reads == 0 and @has_due_only_in([]))
 
     is_fruitful = fruitful.get(next_fruitful) == id
