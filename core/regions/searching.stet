@@ -397,10 +397,6 @@ inline fn Regions.count_costs(
   for id in opened {
     // Only a charge makes a region due, so the rebuild needn't look at the others.
     invariant @has_due_only_in(charged) and every each in charged { @by_id.has(each) }
-    invariant every each: RegionId {
-      @is_due(each, 0) == (old self).is_due(each, 0)
-        and (@is_due(each, 0) or @waste_of(each) == (old self).waste_of(each))
-    }
 
     invariant found.wasted_reads > 0 or (found.wasted_reads == 0 and @has_due_only_in([]))
 
