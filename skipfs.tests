@@ -109,15 +109,20 @@ fn Seen.is_fresh(self) -> Bool { not @needs_rebuilding() and @report.wasted_read
 
 fn Seen.is_due(self, limit: Int) -> Bool { @needs_rebuilding() and @report.wasted_reads >= limit }
 
-// Returns the regions in order, and works out from NOTES.md's rule which are crowded.
+fn load_of(report: RegionReport) -> Int { report.files + 8 * report.blocks }
+
+// Works out from NOTES.md's rule how much a region can hold and not be crowded.
+fn load_limit(fs: FileSystem) -> Int {
+  total = fs.region_reports().sum(load_of)
+  max(fs.regions.capacity, (2 * total).ceil_div(fs.usage().summary_budget / 1024))
+}
+
 fn survey(fs: FileSystem) -> List<Seen> {
-  reports = fs.region_reports()
-  loads = reports.map(report => report.files + 8 * report.blocks)
-  limit = max(fs.regions.capacity, (2 * loads.sum()).ceil_div(fs.usage().summary_budget / 1024))
+  (reports, limit) = (fs.region_reports(), load_limit(fs))
   List.filled_by(reports.size, at => Seen {
     report: reports[at],
     pages: fs.regions.by_id.at(fs.regions.order[at]).pages,
-    is_crowded: reports[at].blocks > 1 and loads[at] > limit,
+    is_crowded: reports[at].blocks > 1 and load_of(reports[at]) > limit,
   })
 }
 
@@ -197,13 +202,23 @@ fn checked_search(edit fs: FileSystem, query: Query) -> List<File> {
 }
 
 fn check_rebuild(edit fs: FileSystem, max_regions: Size?) {
-  before = survey(fs)
+  (before, recorded) = (survey(fs), recorded_waste(fs))
   needy = before.filter(region => region.needs_rebuilding())
   worst = needy.map(region => region.report.wasted_reads).sorted().reversed()
   reports = fs.rebuild(max_regions)
   expect reports.map(report => report.wasted_reads)
     == worst.first_items(max_regions else worst.size)
   check_rebuilt(fs, before, reports)
+
+  // Another region is rebuilt along with a part only if there were no two others to join.
+  if recorded_waste(fs) != recorded - reports.sum(report => report.wasted_reads) {
+    after = survey(fs)
+    for at in 1..after.size {
+      if not before.has(after[at - 1]) or not before.has(after[at]) { continue }
+      expect load_of(after[at - 1].report) + load_of(after[at].report) > load_limit(fs)
+    }
+  }
+
   if max_regions is not none { return }
 
   reads = fs.usage().reads

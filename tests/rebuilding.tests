@@ -177,3 +177,19 @@ test "a rebuild's reads are in the disk's count, and not in the search's that se
   before = fs.usage().reads
   expect fs.search(Query { name: "4-0.pdf" }).reads == 2 and fs.usage().reads == before + 4
 }
+
+test "a region that stops being crowded keeps its record, but isn't charged or rebuilt" {
+  // There's room for four summaries, and the last region has just under half of the load.
+  var fs = FileSystem.new(100 * block_size, Options { region_capacity: 0, rebuild_after: none })
+  fill(edit fs, "a b c d e f g h i j k l m n o p".words().map(folder => (folder, 100)))
+  fs.write_placeholder("/p/p100", 3, day(0))
+  in_vain = Query { under: "/p", min_size: 2, max_size: 2 }
+
+  for file in 0..50 { fs.remove("/a/a{file}") }
+  expect fs.search(in_vain).wasted_reads == 1
+  fill(edit fs, [("a", 50)])
+  expect fs.search(in_vain).wasted_reads == 1
+
+  expect fs.rebuild().map(region => region.first_folder) == ["/"]
+  expect fs.region_reports().map(region => region.wasted_reads) == [0, 0, 0, 1]
+}
