@@ -107,6 +107,24 @@ fn in_one_folder(count: Int, disk_size: skipfs.DiskSize, max_percent: Int) {
   check(fs.usage().used_bytes == skipfs.block_size, "only the root's block to be left")
 }
 
+// The summaries' share runs out, and then 99 of every 100 documents are removed, apart from the
+// last tenth.
+fn cleared_out(count: Int) {
+  var fs = FileSystem.new(50 * count)
+  for number in 0..count { fs.write_placeholder(number.zero_pad(10), 1, start_of_2017) }
+  timed("Thinning out most of {count} documents", () => {
+    for number in 0..count * 9 / 10 {
+      if number % 100 != 0 { fs.remove(number.zero_pad(10)) }
+    }
+  })
+
+  left = fs.walk(Query {})
+  check(left.reads <= 1 + 32 * left.files.size / 1024, "the folder to have given its blocks back")
+  timed("Rebuilding", () => { fs.rebuild() })
+  check(fs.rebuild().is_empty(), "a second rebuild to have nothing to do")
+  compare(edit fs, "one name", Query { name: (count - 1).zero_pad(10) }, 1)
+}
+
 fn in_awkward_trees(count: Int) {
   var fs = FileSystem.new(1 << 40)
   timed("{count} folders side by side", () => {
@@ -144,5 +162,6 @@ fn main() {
   filed_by_company(documents)
   in_one_folder(documents, 1 << 40, 1)
   in_one_folder(documents, 100 * documents, 6)  // Here the summaries run out of room.
+  cleared_out(documents)
   in_awkward_trees(documents / 10)
 }
