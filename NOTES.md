@@ -1,19 +1,19 @@
 # Notes
 
 ## Open questions
-- **May a limited rebuild touch other regions when the summaries' share is full?** A crowded region's parts need room, so neighbors have to be joined. Here they're chosen so that the parts stay exact. If the only neighbors that fit together are a part and a region that's vague or has wasted reads, the two are joined and rebuilt as one. That other region isn't reported, and doesn't count toward `max_regions`. The alternative is to leave the part vague.
-- **Should a region keep its wasted reads when it stops being crowded?** That can happen as files are added elsewhere. Here it keeps them, and is neither charged nor rebuilt until it needs rebuilding again.
+There are none.
 
 ## Rules that must always hold
-1. A search finds exactly the files that a full walk would, whatever was just written, deleted or moved.
+1. A search finds exactly the files that a full walk would, in the same order, whatever was just written, deleted, renamed, moved, split or joined. That holds with detailed summaries too.
 2. A region is skipped only when its summary rules out every match.
-3. No call leaves the summaries taking more than their share of the disk.
+3. No call leaves the summaries taking more than their share of the disk, and nothing outside a summary's 1 KiB, or a detailed one's 2 KiB, decides a skip.
 4. Rebuilding starts with the region that has caused the most wasted reads.
 5. A file reads back as it was written, wherever it has been moved since.
 6. A change that's refused changes nothing, even on a full disk.
 7. A shortcut changes no answer and no count. They're all the same as those of tests/plain, so a change to a rule is made there too.
 8. What's in a block never takes more than 4,096 bytes of the disk.
 9. After every call, a folder's list of files takes at most one block, plus one for each whole 1,024 bytes of its entries.
+10. A detailed summary never opens a region that a basic summary of it would skip.
 
 ## Other rules
 - Every path starts at the root, with or without a leading slash, and extra slashes are ignored. `.` and `..` are refused.
@@ -26,7 +26,12 @@
 - Every folder takes at least one block. When a file is removed or moved away, its block is freed if it's empty, or joined to a neighbor if the two hold 2,048 bytes at most. A join reads both. The freed block is free at once, and a full disk never refuses a removal.
 - The files of joined blocks end up in the region of the earlier one. If that leaves the later one's region with no block, its wasted reads go with its files. A removal never splits the region that gains them.
 - Moving or renaming a file can need a new block for its name, so a full disk may refuse it. The new name is listed before the old one goes. Moving a folder needs no block.
-- The summaries' share is 1% of the disk, unless the caller chooses another. Each region's two ranges and two filters count toward it, 1 KiB in all. What's kept in memory only to save time doesn't, so long as it lowers no count of reads.
+- The summaries' share is 1% of the disk, unless the caller chooses another. Each region's two ranges and two filters count toward it, 1 KiB in all, and its detail is 1 KiB more. What's kept in memory only to save time doesn't, so long as it lowers no count of reads.
+- `detailed_summaries` is chosen when a file system is made, and is off unless it's given. With it on, the share has room for half as many summaries, and the rules for crowded regions and for a share that runs out go by that number.
+- A detailed summary rules out a search unless one file comes near to meeting its `extensions`, `min_size` and dates at once, or those of them that it gives. Near is within a month or two, and a factor of two in size. Like a filter, it may now and then allow for what isn't there.
+- Like the filter of extensions, the detail goes by the last eight bytes after the last dot. So it takes a search for tar.gz as one for gz.
+- The detail allows for a file as soon as it's written, moved or renamed. It turns vague and exact along with the rest of its summary, and costs no reads of its own. When it's exact, it allows for nothing on account of files that have gone or changed.
+- A region that the detail rules out is skipped like any other, so it's neither read nor charged.
 - A read is wasted if a search makes it in a region where it then finds nothing. A region that needs no rebuilding isn't charged for it.
 - A rebuild may put off hashing names, so long as no answer or count changes.
 - A split gives both parts exact summaries at once, and a folder's move or a join of blocks does so for the pieces that it takes out of regions. None of those waits its turn by wasted reads.
@@ -35,6 +40,8 @@
 - Regions that have wasted equally many reads are rebuilt in no promised order.
 - A region's load is its files, and eight for each block. It's crowded if it has several blocks, and its load is over both `region_capacity` and twice the whole tree's load divided by how many summaries the share has room for. It's split when something is next added to it, or when it's rebuilt.
 - A region needs rebuilding if it's vague or crowded. Searches charge both kinds, and `rebuild` and `rebuild_after` take them in one order.
+- A region that stops being crowded keeps its wasted reads. It's neither charged nor rebuilt until it needs rebuilding again.
 - Rebuilding a crowded region splits it until no part is crowded. Each part has an exact summary, and no wasted reads on record. It counts as one region, and is reported once, as it was before.
+- When the share is full, neighbors are joined to make room for those parts, and are chosen so that the parts stay exact. If the only ones that fit together are a part and a region that's vague or has wasted reads, the two are rebuilt as one. That other region isn't reported, and doesn't count toward `max_regions`.
 - After `rebuild` with no limit, no region is vague or crowded, so a second one returns nothing and reads nothing.
 - A search's `reads` leaves out the reads of any rebuild that it sets off. `usage().reads` counts those too.
