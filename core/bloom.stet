@@ -25,6 +25,9 @@ pub type Key<n> { pub readonly bits: [Bit; bits_per_key] } where every bit in bi
 pub type ExtensionKey = Key<extension_words>
 pub type NameKey = Key<name_words>
 
+// A detailed summary has every file under this key, as well as under its extension's.
+pub const any_extension = ExtensionKey { bits: [0; bits_per_key] }
+
 pub inline fn Key.shares_a_bit(self, other: Key<n>) -> Bool {
   @bits.any(bit => other.bits.has(bit))
 }
