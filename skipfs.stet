@@ -40,6 +40,11 @@ pub data Options {
   // A search that wastes reads ends by rebuilding each vague or crowded region that has now wasted
   // this many, worst first. With none, only `rebuild` does that.
   rebuild_after: Size? = 32,
+
+  // Whether a summary also knows roughly when its files of each extension were changed, and how
+  // large the largest were. Searches by those then skip far more. Each summary takes 2 KiB of the
+  // share and not 1, and writes and rebuilds take longer.
+  detailed_summaries: Bool = false,
 }
 
 pub type FileSystem { tree: Tree, regions: Regions }
@@ -83,8 +88,13 @@ pub fn FileSystem.new(disk_size: DiskSize, options: Options = Options {}) -> Fil
   blocks = disk_size / block_size
   summary_blocks = blocks * options.summary_percent / 100
   tree = Tree.new(blocks - summary_blocks)
-  regions =
-    Regions.new(tree, options.region_capacity, summary_blocks * block_size, options.rebuild_after)
+  regions = Regions.new(
+    tree,
+    options.region_capacity,
+    summary_blocks * block_size,
+    options.rebuild_after,
+    options.detailed_summaries,
+  )
   FileSystem { tree, regions }
 }
 

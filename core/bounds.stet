@@ -17,6 +17,10 @@ pub inline fn Range.overlaps(self, other: Range) -> Bool {
   max(@low, other.low) <= min(@high, other.high)
 }
 
+pub inline fn Range.shared_with(self, other: Range) -> Range {
+  Range { low: max(@low, other.low), high: min(@high, other.high) }
+}
+
 // Time is cut into periods of about 50 days, which share 64 bits between them. One rewritten file
 // stretches a range of dates over years, but adds only one period.
 inline fn period_of(micros: Int) -> Int { micros >> 42 }

@@ -75,13 +75,14 @@ pub data RegionReport {
   wasted_reads: Int,  // The blocks that searches read in it for nothing, while vague or crowded.
 }
 
-// A number of bytes, with room for at least one summary.
-pub type Budget = Int where it >= summary_size
+// A number of bytes, with room for at least one summary of either kind.
+pub type Budget = Int where it >= summary_size(true)
 
 pub type Regions {
   pub readonly capacity: Int,
   pub readonly budget: Budget,
   pub readonly rebuild_after: Size?,
+  pub readonly is_detailed: Bool,  // Whether the summaries are.
   total_load: Size = page_load,
   pub readonly by_id: Slab<Region>,
   pub readonly order: List<RegionId>,
@@ -251,15 +252,30 @@ proof fn order_has_each_region_once(regions: Regions) {
 }
 
 // Returns the regions of a new tree, which has one page.
-pub fn Regions.new(tree: Tree, capacity: Int, budget: Budget, rebuild_after: Size?) -> Regions {
+pub fn Regions.new(
+  tree: Tree,
+  capacity: Int,
+  budget: Budget,
+  rebuild_after: Size?,
+  is_detailed: Bool,
+) -> Regions {
   claim result.budget == budget and result.fits_budget() and result.aside.is_empty()
   claim result.has_due_only_in([])
   claim if tree.listed(tree.first_page(root)).is_empty() { result.cover(tree) }
 
   var by_id = Slab<Region>.new()
-  only = by_id.add(Region { pages: [tree.first_page(root)] })
+  only = by_id.add(Region { pages: [tree.first_page(root)], summary: Summary.new(is_detailed) })
   homes = List.filled(Int(tree.first_page(root).number) + 1, only)
-  Regions { capacity, budget, rebuild_after, by_id, order: [only], roster: [only], homes }
+  Regions {
+    capacity,
+    budget,
+    rebuild_after,
+    is_detailed,
+    by_id,
+    order: [only],
+    roster: [only],
+    homes,
+  }
 }
 
 // What the summaries of all the regions that exist take on the disk. A filter of names has the same
@@ -273,10 +289,10 @@ pub spec fn Regions.stored_size(self) -> Int {
 }
 
 pub fn Regions.summary_bytes(self) -> Int {
-  claim result == @by_id.size() * summary_size
+  claim result == @by_id.size() * summary_size(@is_detailed)
   claim if @aside.is_empty() { result == @stored_size() }
 
-  @roster.size * summary_size
+  @roster.size * summary_size(@is_detailed)
 }
 
 pub fn Regions.fits_budget(self) -> Bool { @summary_bytes() <= @budget }
@@ -461,7 +477,9 @@ pub inline fn Regions.remove_file(edit self, tree: Tree, spot: Spot, has_page_sh
   region.file_count -= 1
   region.read_count -= u32(tree.pages.at(spot.page).block.count == 0)
   region.is_vague = true
-  region.has_slack = region.has_slack or has_page_shrunk
+
+  // Any file can have a mark of its own in the detail, even from well inside its page's bounds.
+  region.has_slack = region.has_slack or has_page_shrunk or @is_detailed
   region.names.remove(spot.name)
   @total_load -= 1
   if region.names.has_backlog(region.file_count) { @set_name_filter(id, @name_filter(tree, id)) }

@@ -1,7 +1,8 @@
 // What's known about a region's files without reading them, apart from its filter of names.
 import masks
-import ./bloom { ExtensionFilter, ExtensionKey, NameFilter, extension_key }
-import ./bounds { Bounds }
+import ./bloom { ExtensionFilter, ExtensionKey, NameFilter, any_extension, extension_key }
+import ./bounds { Bounds, Range }
+import ./detail { Detail, detail_size, grade_of }
 import ./entries { Block, Entry, Listed }
 import ./filtering { Filter }
 import ./kinds {
@@ -10,37 +11,45 @@ import ./kinds {
 import ./query { Query, has_extension, matches, without_dot }
 import ./records { kind_in }
 
-// The bytes that one summary takes on the disk: two ranges of two numbers each, and the filters.
-pub const summary_size = 32 + bloom.filter_size
+// The bytes that one summary takes on the disk: two ranges of two numbers each, the filters, and
+// any detail.
+pub inline fn summary_size(is_detailed: Bool) -> Int {
+  32 + bloom.filter_size + if is_detailed { detail_size } else { 0 }
+}
 
-// The ranges and the filter decide which regions are skipped. The bounds' kinds and periods only
-// save work, and the filter has the key of each of those kinds.
+// The ranges, the filter and the detail decide which regions are skipped. The bounds' kinds and
+// periods only save work, and the filter has the key of each of those kinds.
 pub type Summary {
   pub readonly bounds: Bounds = Bounds {},
 
   // It's in a box because most searches never look at it.
   pub readonly extensions: Box<ExtensionFilter> = Box.of(ExtensionFilter {}),
+
+  pub readonly detail: Box<Detail>? = none,
 }
 
-// What the disk keeps of a summary. A number takes eight bytes, and a word four.
-pub spec data Stored { numbers: [Int], words: [u32] }
+pub inline fn Summary.is_detailed(self) -> Bool { @detail is not none }
 
-pub spec fn Stored.size(self) -> Int { 8 * @numbers.size + 4 * @words.size }
+// What the disk keeps of a summary. A number takes eight bytes, and a word four.
+pub spec data Stored { numbers: [Int], words: [u32], bytes: [u8] }
+
+pub spec fn Stored.size(self) -> Int { 8 * @numbers.size + 4 * @words.size + @bytes.size }
 
 pub spec fn Summary.stored(self, names: NameFilter) -> Stored {
-  claim result.size() == summary_size
+  claim result.size() == summary_size(@is_detailed())
 
   Stored {
     numbers: [@bounds.sizes.low, @bounds.sizes.high, @bounds.dates.low, @bounds.dates.high],
     words: @extensions.words[..] + names.words[..],
+    bytes: if @detail is some(detail) { detail.bits[..] + detail.grades[..] } else { [] },
   }
 }
 
 // Returns the summary of no files.
-pub fn Summary.new() -> Summary {
+pub fn Summary.new(is_detailed: Bool = false) -> Summary {
   claim every keys: [ExtensionKey] { result.has_keys(keys) }
 
-  Summary {}
+  Summary { detail: if is_detailed { Box.of(Detail {}) } else { none } }
 }
 
 // The kinds that stand for just one key.
@@ -84,6 +93,24 @@ pub inline fn Summary.add(edit self, file: Entry, kind: Kind, kinds: Kinds) {
   proof kind_stands_for_key(kinds, file.name, kind)
   if not has_kind(numbered_in(@bounds.kinds), kind) { @add_extension(file.name) }
   @bounds.add(file.details.size, file.details.modified, kind)
+  if edit @detail is some(detail) { add_to_detail(edit detail.value, file, kind, kinds) }
+}
+
+inline fn key_in_detail(name: [u8], kind: Kind, kinds: Kinds) -> ExtensionKey {
+  if kind == no_extension { return any_extension }
+  if kind == other_kind { extension_key(name) } else { kinds.key_of(kind) }
+}
+
+fn add_to_detail(edit detail: Detail, file: Entry, kind: Kind, kinds: Kinds) {
+  key = key_in_detail(file.name, kind, kinds)
+  detail.add(key, grade_of(file.details.size), file.details.modified.micros())
+}
+
+fn add_block_to_detail(edit detail: Detail, block: Block, kinds: Kinds) {
+  for index in 0..block.count {
+    slot = block.slot_at(index)
+    add_to_detail(edit detail, block.entry_in(slot), kind_in(slot), kinds)
+  }
 }
 
 inline fn Summary.add_extension(edit self, name: [u8]) {
@@ -95,13 +122,15 @@ inline fn Summary.add_extension(edit self, name: [u8]) {
   if name.has('.') { @extensions.add(extension_key(name)) }
 }
 
-// Adds all of a block's files, and looks at only those whose extensions have no number.
+// Adds all of a block's files. Unless it's detailed, it looks at only those whose extensions have
+// no number.
 pub inline fn Summary.add_block(edit self, block: Block, kinds: Kinds) {
   proved require @has_keys(kinds.keys)
   proved require every each in block.listed { kinds.gives(each.file.name, each.kind) }
   claim every each in block.listed { @covers(each) }
   claim @includes(old self) and @has_keys(kinds.keys)
 
+  if edit @detail is some(detail) { add_block_to_detail(edit detail.value, block, kinds) }
   @add_bounds(block.bounds, kinds)
   prove every each in block.listed { each.kind == other_kind or @covers(each) } by {
     kind_stands_for_key(kinds, each.file.name, each.kind)
@@ -147,6 +176,7 @@ inline fn Summary.add_bounds(edit self, bounds: Bounds, kinds: Kinds) {
 }
 
 pub fn Summary.add_all(edit self, other: Summary) {
+  proved require @is_detailed() == other.is_detailed()
   claim @includes(old self) and @includes(other)
   claim every keys: [ExtensionKey] {
     if (old self).has_keys(keys) and other.has_keys(keys) { @has_keys(keys) }
@@ -154,6 +184,7 @@ pub fn Summary.add_all(edit self, other: Summary) {
 
   @bounds.add_all(other.bounds)
   @extensions.add_all(other.extensions.value)
+  if edit @detail is some(detail) and other.detail is some(more) { detail.add_all(more.value) }
 }
 
 // A query with its hashing done, so that it's quick to try on many summaries.
@@ -168,7 +199,16 @@ pub fn Probe.of(query: Query, kinds: u64) -> Probe {
 }
 
 pub inline fn Summary.rules_out(self, probe: Probe) -> Bool {
-  (not @bounds.ranges_overlap(probe.bounds)) | @lacks_extensions(probe)
+  is_ruled_out = (not @bounds.ranges_overlap(probe.bounds)) | @lacks_extensions(probe)
+  detail = @detail else return is_ruled_out
+  is_ruled_out or not probe.may_match(detail.value, @bounds.dates)
+}
+
+// Whether a detail allows for a match, among files that were changed on these dates.
+fn Probe.may_match(self, detail: Detail, dates: Range) -> Bool {
+  (wanted, grade) = (dates.shared_with(@bounds.dates), grade_of(max(@bounds.sizes.low, 0)))
+  keys = @extensions else return detail.may_have(any_extension, grade, wanted)
+  keys.any(key => detail.may_have(key, grade, wanted))
 }
 
 inline fn Summary.lacks_extensions(self, probe: Probe) -> Bool {

@@ -18,18 +18,18 @@ fn Regions.rebuild(edit self, edit tree: Tree, id: RegionId) {
 
   spec (before, earlier) = (self, tree)
   for page in region.pages { tree.pages.prefetch(page) }
-  region.summary = summarize(edit tree, region.pages)
+  region.summary = summarize(edit tree, region.pages, @is_detailed)
   prove if (old self).cover(earlier) { @cover(tree) } by {
     prove before.cover(earlier)
     still_cover(before, earlier, tree)
   }
 }
 
-inline fn summarize(edit tree: Tree, pages: [PageId]) -> Summary {
+inline fn summarize(edit tree: Tree, pages: [PageId], is_detailed: Bool) -> Summary {
   claim every page: PageId { tree.listed(page) == (old tree).listed(page) }
   claim summary_covers(result, tree, pages)
 
-  var summary = Summary.new()
+  var summary = Summary.new(is_detailed)
   for page in pages {
     tree.tighten(page)
     summary.add_block(tree.pages.at(page).block, tree.kinds)
@@ -96,7 +96,7 @@ spec fn Regions.has_only_rebuilt(self, earlier: Regions, ids: [RegionId]) -> Boo
 }
 
 // Whether the budget has no room for another summary.
-spec fn Regions.is_full(self) -> Bool { (@by_id.size() + 1) * summary_size > @budget }
+spec fn Regions.is_full(self) -> Bool { (@by_id.size() + 1) * summary_size(@is_detailed) > @budget }
 
 // Returns every region that needs rebuilding and has wasted at least `min_waste` reads, with the
 // worst first. It saves time by looking only at the candidates.

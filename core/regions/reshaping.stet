@@ -142,7 +142,7 @@ fn Regions.share_waste(edit self, holder: RegionId, other: RegionId) {
 // The most that a region should hold. As the budget runs out, this grows to twice the average load,
 // so there are always two neighbors that can be joined without becoming crowded.
 fn Regions.load_limit(self) -> Int {
-  max(@capacity, (2 * @total_load).ceil_div(@budget / summary_size))
+  max(@capacity, (2 * @total_load).ceil_div(@budget / summary_size(@is_detailed)))
 }
 
 inline fn Regions.is_crowded(self, id: RegionId) -> Bool {
