@@ -4,10 +4,12 @@ import random { Rng }
 import skipfs { DiskSize, Error, FileSystem, Options, Query, block_size }
 import ./plain/file_system as plain
 
-pub data Mismatch { seed: Int, step: Int, call: Text }
+pub data Mismatch { seed: Int, detailed_summaries: Bool, step: Int, call: Text }
 
 Mismatch is Shown {
-  fn text(self) -> Text { "with seed {@seed}, step {@step} differs: {@call}" }
+  fn text(self) -> Text {
+    "with seed {@seed} and detailed_summaries {@detailed_summaries}, step {@step} differs: {@call}"
+  }
 }
 
 type Call =
@@ -206,13 +208,14 @@ fn Caller.remember(edit self, call: Call) {
 fn one_of<T: Copy + Owned>(edit rng: Rng, choices: [T]) -> T { choices[rng.below(choices.size)] }
 
 // The seed also chooses the disk, the options, and what the names and the tree are like.
-pub fn run(seed: Int, steps: Int) {
+pub fn run(seed: Int, steps: Int, detailed_summaries: Bool) {
   var rng = random.new(seed)
   disk_size: DiskSize = block_size * one_of(edit rng, [100, 400, 2000, 1 << 20, 1 << 20])
   options = Options {
     region_capacity: one_of(edit rng, [0, 20, 100, 512, 3000]),
     summary_percent: one_of(edit rng, [1, 1, 50]),
     rebuild_after: if rng.chance(0.2) { none } else { one_of(edit rng, [0, 1, 4, 32]) },
+    detailed_summaries,
   }
 
   var caller = Caller {
@@ -230,15 +233,17 @@ pub fn run(seed: Int, steps: Int) {
     answer = fast_answer(edit fast, call) catch error { Answer.refused(error) }
     expected = plain_answer(edit slow, call) catch error { Answer.refused(error) }
     if answer != expected or fast.usage() != slow.usage() {
-      fail Mismatch { seed, step, call: "{call}" }
+      fail Mismatch { seed, detailed_summaries, step, call: "{call}" }
     }
 
     if answer is :done { caller.remember(call) }
   }
 }
 
-// Makes as many long runs as the argument says.
+// Makes as many long runs as the argument says, with each kind of summary.
 fn main() {
   runs = Env.args().first()?.to_int() else panic("give the number of runs")
-  for seed in 0..runs { run(seed, 20_000) }
+  for seed in 0..runs {
+    for detailed_summaries in [false, true] { run(seed, 20_000, detailed_summaries) }
+  }
 }

@@ -21,7 +21,7 @@ const bits_per_key = 5
 type Bit = Int where 0 <= it < bit_count
 
 // Every filter has the same size, so a search works out a key's bits just once.
-pub type Key { bits: [Bit; bits_per_key] }
+pub type Key { pub readonly bits: [Bit; bits_per_key] }
 
 inline fn spread(hash: u64, first_bit: Bit, span: Int) -> Key {
   require 0 < span <= bit_count - first_bit

@@ -16,7 +16,12 @@ pub fn FileSystem.new(disk_size: DiskSize, options: Options = Options {}) -> Fil
   blocks = disk_size / block_size
   summary_blocks = blocks * options.summary_percent / 100
   tree = Tree.new(blocks - summary_blocks)
-  regions = Regions.new(tree, options.region_capacity, summary_blocks * block_size)
+  regions = Regions.new(
+    tree,
+    options.region_capacity,
+    summary_blocks * block_size,
+    options.detailed_summaries,
+  )
   FileSystem { tree, regions, rebuild_after: options.rebuild_after }
 }
 

@@ -17,7 +17,7 @@ pub type RegionId = Id<Region>
 pub data Region {
   pages: List<PageId>,  // These are in tree order, and there's at least one.
   file_count: Size = 0,
-  summary: Summary = Summary.new(),  // It covers every file in the pages.
+  summary: Summary,        // It covers every file in the pages.
   is_vague: Bool = false,  // Whether the summary may also cover files that aren't there any more.
 
   // The blocks that searches have read here for nothing, while it needed rebuilding.
@@ -31,11 +31,12 @@ fn Region.position_of(self, page: PageId) -> Size {
 }
 
 // A number of bytes, with room for at least one summary.
-pub type Budget = Int where it >= summary_size
+pub type Budget = Int where it >= summary_size(true)
 
 pub type Regions {
   capacity: Int,
   pub readonly budget: Budget,
+  is_detailed: Bool,
   total_load: Int = page_load,
   pub readonly by_id: IdMap<Region>,
   pub readonly order: List<RegionId>,
@@ -43,14 +44,21 @@ pub type Regions {
 }
 
 // The tree has to be new.
-pub fn Regions.new(tree: Tree, capacity: Int, budget: Budget) -> Regions {
+pub fn Regions.new(tree: Tree, capacity: Int, budget: Budget, is_detailed: Bool) -> Regions {
   page = tree.first_page(tree.root)
   var by_id = IdMap<Region>.new()
-  only = by_id.add(Region { pages: [page] })
-  Regions { capacity, budget, by_id, order: [only], homes: Map.of_pairs([(page, only)]) }
+  only = by_id.add(Region { pages: [page], summary: Summary.new(is_detailed) })
+  Regions {
+    capacity,
+    budget,
+    is_detailed,
+    by_id,
+    order: [only],
+    homes: Map.of_pairs([(page, only)]),
+  }
 }
 
-pub fn Regions.summary_bytes(self) -> Int { @by_id.size() * summary_size }
+pub fn Regions.summary_bytes(self) -> Int { @by_id.size() * summary_size(@is_detailed) }
 
 pub fn Regions.fits_budget(self) -> Bool { @summary_bytes() <= @budget }
 
@@ -177,7 +185,7 @@ fn Regions.share_waste(edit self, tree: Tree, holder: RegionId, other: RegionId)
 // The most that a region should hold. As the budget runs out, this grows to twice the average load,
 // so there are always two neighbors that can be joined without becoming crowded.
 fn Regions.load_limit(self) -> Int {
-  max(@capacity, (2 * @total_load).ceil_div(@budget / summary_size))
+  max(@capacity, (2 * @total_load).ceil_div(@budget / summary_size(@is_detailed)))
 }
 
 fn Regions.is_crowded(self, id: RegionId) -> Bool {
@@ -316,7 +324,7 @@ fn Regions.cut_after(edit self, tree: Tree, page: PageId) -> Size {
 // Reads a region, and makes its summary exact.
 fn Regions.rebuild(edit self, edit tree: Tree, id: RegionId) {
   edit region = @by_id.at(id)
-  region.summary = Summary.new()
+  region.summary = Summary.new(@is_detailed)
   region.is_vague = false
   region.wasted_reads = 0
   for page in region.pages {
