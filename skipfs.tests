@@ -1,7 +1,8 @@
 // Makes long runs of random changes to both the file system and a plain model of it.
 import random { Rng }
-import ./core/bloom { NameFilter, extension_key, name_key }
-import ./core/bounds { Bounds }
+import ./core/bloom { NameFilter, any_extension, extension_key, name_key }
+import ./core/bounds { Bounds, Range }
+import ./core/detail { grade_of }
 import ./core/kinds { other_kind }
 import ./core/query { matches }
 import ./core/summary { Summary }
@@ -79,7 +80,7 @@ fn check_change(edit fs: FileSystem, edit model: Model, change: Change) {
   expect fs.usage().free_bytes == free_bytes and fs.region_reports() == regions
 }
 
-// Whether a region's ranges and filters allow for a match, with none of the shortcuts.
+// Whether a region's ranges, filters and detail allow for a match, with none of the shortcuts.
 fn allows_for(fs: FileSystem, id: RegionId, query: Query) -> Bool {
   summary = fs.regions.by_id.at(id).summary
   (sizes, dates) = (summary.bounds.sizes, summary.bounds.dates)
@@ -91,8 +92,20 @@ fn allows_for(fs: FileSystem, id: RegionId, query: Query) -> Bool {
     return false
   }
 
-  wanted = query.extensions else return true
-  wanted.any(extension => summary.extensions.may_have(extension_key(extension)))
+  keys = query.extensions.map(wanted => wanted.map(extension => extension_key(extension)))
+  if keys is some(wanted) and not wanted.any(key => summary.extensions.may_have(key)) {
+    return false
+  }
+
+  detail = summary.detail else return true
+  shared = Range { low: max(dates.low, since), high: min(dates.high, before - 1) }
+  grade = grade_of(max(query.min_size, 0))
+  wanted = keys else return detail.may_have(any_extension, grade, shared)
+  wanted.any(key => detail.may_have(key, grade, shared))
+}
+
+fn bytes_per_summary(fs: FileSystem) -> Int {
+  if fs.regions.is_detailed { 2048 } else { 1024 }
 }
 
 fn has_match(fs: FileSystem, page: PageId, query: Query) -> Bool {
@@ -114,7 +127,7 @@ fn load_of(report: RegionReport) -> Int { report.files + 8 * report.blocks }
 // Works out from NOTES.md's rule how much a region can hold and not be crowded.
 fn load_limit(fs: FileSystem) -> Int {
   total = fs.region_reports().sum(load_of)
-  max(fs.regions.capacity, (2 * total).ceil_div(fs.usage().summary_budget / 1024))
+  max(fs.regions.capacity, (2 * total).ceil_div(fs.usage().summary_budget / bytes_per_summary(fs)))
 }
 
 fn survey(fs: FileSystem) -> List<Seen> {
@@ -230,12 +243,12 @@ fn check_rebuild(edit fs: FileSystem, max_regions: Size?) {
 fn check_regions(edit fs: FileSystem) {
   regions = fs.regions.order.map(id => fs.regions.by_id.at(id))
   expect regions.size == fs.regions.by_id.size()
-  expect fs.usage().summary_bytes == 1024 * regions.size
+  expect fs.usage().summary_bytes == bytes_per_summary(fs) * regions.size
   expect regions.flat_map(region => region.pages) == fs.tree.pages_under(root)
 
   for id in fs.regions.order {
     region = fs.regions.by_id.at(id)
-    var exact = Summary.new(), exact_names = NameFilter {}, file_count = 0
+    var exact = Summary.new(fs.regions.is_detailed), exact_names = NameFilter {}, file_count = 0
     for page in region.pages {
       block = fs.tree.pages.at(page).block
       for index in 0..block.count {
@@ -256,7 +269,7 @@ fn check_regions(edit fs: FileSystem) {
 
     // A rebuild may leave a period that no file has. It's never a reason to open a region.
     expect Bounds { ..region.summary.bounds, periods: exact.bounds.periods } == exact.bounds
-    expect region.summary.extensions == exact.extensions
+    expect region.summary.extensions == exact.extensions and region.summary.detail == exact.detail
     expect names == exact_names
   }
 }
@@ -287,8 +300,13 @@ fn take_steps(edit fs: FileSystem, edit model: Model, edit rng: Rng, variety: Va
   check_contents(edit fs, model)
 }
 
+// Every run is made with both kinds of summary.
+fn new_file_system(disk_size: DiskSize, options: Options = Options {}) -> FileSystem {
+  FileSystem.new(disk_size, Options { ..options, detailed_summaries: each(false, true) })
+}
+
 fn run(seed: u32, blocks: Int, options: Options, variety: Variety) {
-  var rng = random.new(seed), model = Model {}, fs = FileSystem.new(blocks * block_size, options)
+  var rng = random.new(seed), model = Model {}, fs = new_file_system(blocks * block_size, options)
   take_steps(edit fs, edit model, edit rng, variety, 200)
 }
 
@@ -314,7 +332,7 @@ test "it agrees with the model on a disk that fills up" (seed: u32) {
 test "it agrees with the model on a crowded tree" (seed: u32) {
   set_time_limit(120s)
   var rng = random.new(seed), model = Model {}
-  var fs = FileSystem.new(1 << 32, Options { region_capacity: 12, rebuild_after: each(0, 2) })
+  var fs = new_file_system(1 << 32, Options { region_capacity: 12, rebuild_after: each(0, 2) })
   for folder in 0..70 {
     model.apply(:make_folders("/{folder}"))
     fs.make_folders("/{folder}")
@@ -333,7 +351,7 @@ test "it agrees with the model on a crowded tree" (seed: u32) {
 // Subfolders are kept in runs of up to 256, and paths of over 255 bytes aren't remembered.
 test "it agrees with the model on a tree that's wide and deep" (seed: u32) {
   set_time_limit(120s)
-  var rng = random.new(seed), model = Model {}, fs = FileSystem.new(1 << 32)
+  var rng = random.new(seed), model = Model {}, fs = new_file_system(1 << 32)
   var folders = List.filled_by(400, number => "/wide/{number}"), deep = "/wide/0"
   for _ in 0..12 {
     deep.add("/{"é".repeat(rng.between(10, 20))}")
@@ -401,7 +419,7 @@ test "however a change cuts and joins regions, each answers for the reads wasted
   set_time_limit(120s)
   var rng = random.new(seed), folders: List<Text> = [""]
   options = Options { region_capacity: capacity, rebuild_after: none }
-  var fs = FileSystem.new(each(300, 1 << 20) * block_size, options)
+  var fs = new_file_system(each(300, 1 << 20) * block_size, options)
   for number in 0..40 {
     folder = "{pick(edit rng, folders.first_items(1 + rng.below(40)))}/{rng.below(100)}-{number}"
     folders.push(folder)
@@ -474,7 +492,7 @@ test "however a folder is cleared out, it gives its blocks back and keeps its ot
   set_time_limit(120s)
   var rng = random.new(seed), model = Model {}
   options = Options { region_capacity: capacity, rebuild_after: none }
-  var fs = FileSystem.new(each(100, 1 << 20) * block_size, options)
+  var fs = new_file_system(each(100, 1 << 20) * block_size, options)
   for folder in ["/in", "/out"] { check_change(edit fs, edit model, :make_folders(folder)) }
 
   longest = [200, 500, 1020][rng.below(3)]
@@ -516,7 +534,7 @@ test "however an archive grows and shrinks, its crowded regions are rebuilt like
   set_time_limit(120s)
   var rng = random.new(seed), model = Model {}
   options = Options { region_capacity: rng.below(40), rebuild_after: each(none, 0, 6) }
-  var fs = FileSystem.new(100 * rng.between(1, 3) * block_size, options)
+  var fs = new_file_system(100 * rng.between(1, 3) * block_size, options)
   for round in 0..8 {
     for _ in 0..if round % 2 == 0 { 40 } else { 3 } {
       folder = "/{rng.below(8)}/{rng.below(10)}"
@@ -550,7 +568,7 @@ test "a crowded region's parts stay exact when the summaries' share has no room 
   set_time_limit(120s)
   var rng = random.new(seed)
   options = Options { region_capacity: 0, rebuild_after: each(none, 12, 25) }
-  var fs = FileSystem.new(100 * rng.between(1, 2) * block_size, options)
+  var fs = new_file_system(100 * rng.between(1, 2) * block_size, options)
   for round in 0..6 {
     fs.remove_folder("/top") catch Error { reason: :missing, .. } {}
     folders = List.filled_by(rng.between(8, 24), at => "/top/{at.zero_pad(2)}")
@@ -576,5 +594,40 @@ test "a crowded region's parts stay exact when the summaries' share has no room 
 
     check_rebuild(edit fs, if round % 3 == 0 { none } else { 1 })
     check_regions(edit fs)
+  }
+}
+
+// The two disks have room for equally many blocks and summaries, so their regions are the same.
+test "detailed summaries cost no reads to keep, and only ever save a search some" (
+  seed: u32,
+  capacity: Capacity,
+) {
+  set_time_limit(120s)
+  (scale, variety) = (each(1, 49), each(Variety.all))
+  options = Options { region_capacity: capacity, rebuild_after: none }
+  var rng = random.new(seed), model = Model {}
+  var basic = FileSystem.new(100 * scale * block_size, options)
+  var detailed = FileSystem.new(101 * scale * block_size, Options {
+    ..options,
+    summary_percent: 2,
+    detailed_summaries: true,
+  })
+
+  for step in 1..=200 {
+    change = random_change(edit rng, model, variety)
+    refusal = attempt(edit basic, change)
+    expect attempt(edit detailed, change) == refusal
+    if refusal is none { model.apply(change) }
+    if step % 30 == 0 { expect detailed.rebuild() == basic.rebuild() }
+    expect detailed.region_reports() == basic.region_reports()
+    expect detailed.usage().reads == basic.usage().reads
+
+    // A search would charge the two differently, so it's made on copies.
+    var basic_copy = copy basic, detailed_copy = copy detailed
+    query = random_query(edit rng, model, variety)
+    (before, after) = (basic_copy.search(query), detailed_copy.search(query))
+    expect after.files == before.files and after.regions_opened <= before.regions_opened
+    expect after.reads - after.wasted_reads == before.reads - before.wasted_reads
+    expect after.wasted_reads <= before.wasted_reads
   }
 }
