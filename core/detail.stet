@@ -85,6 +85,13 @@ pub fn Detail.add_all(edit self, other: Detail) {
   }
 }
 
+pub inline fn Detail.prefetch(self) {
+  for cell in 0..cell_count by 64 {
+    @bits.prefetch(cell)
+    @grades.prefetch(cell)
+  }
+}
+
 // Returns the first round that rules out such a file, which has the longest period that does.
 inline fn Detail.round_against(self, key: ExtensionKey, grade: Grade, micros: Int) -> Round? {
   for round in 0..bits_per_key {

@@ -1,7 +1,7 @@
 // What's known about a region's files without reading them, apart from its filter of names.
 import masks
 import ./bloom { ExtensionFilter, ExtensionKey, NameFilter, any_extension, extension_key }
-import ./bounds { Bounds, Range }
+import ./bounds { Bounds }
 import ./detail { Detail, detail_size, grade_of }
 import ./entries { Block, Entry, Listed }
 import ./filtering { Filter }
@@ -198,17 +198,21 @@ pub fn Probe.of(query: Query, kinds: u64) -> Probe {
   }
 }
 
+// Whether the ranges or the filter rule out a match. The detail has its turn after them.
 pub inline fn Summary.rules_out(self, probe: Probe) -> Bool {
-  is_ruled_out = (not @bounds.ranges_overlap(probe.bounds)) | @lacks_extensions(probe)
-  detail = @detail else return is_ruled_out
-  is_ruled_out or not probe.may_match(detail.value, @bounds.dates)
+  (not @bounds.ranges_overlap(probe.bounds)) | @lacks_extensions(probe)
 }
 
-// Whether a detail allows for a match, among files that were changed on these dates.
-fn Probe.may_match(self, detail: Detail, dates: Range) -> Bool {
-  (wanted, grade) = (dates.shared_with(@bounds.dates), grade_of(max(@bounds.sizes.low, 0)))
-  keys = @extensions else return detail.may_have(any_extension, grade, wanted)
-  keys.any(key => detail.may_have(key, grade, wanted))
+pub fn Summary.detail_rules_out(self, probe: Probe) -> Bool {
+  detail = @detail else return false
+  dates = @bounds.dates.shared_with(probe.bounds.dates)
+  grade = grade_of(max(probe.bounds.sizes.low, 0))
+  keys = probe.extensions else return not detail.may_have(any_extension, grade, dates)
+  not keys.any(key => detail.may_have(key, grade, dates))
+}
+
+pub inline fn Summary.prefetch_detail(self) {
+  if @detail is some(detail) { detail.prefetch() }
 }
 
 inline fn Summary.lacks_extensions(self, probe: Probe) -> Bool {
@@ -224,6 +228,7 @@ pub proof fn match_is_never_ruled_out(summary: Summary, each: Listed, query: Que
   require summary.covers(each), matches(query, file)
 
   claim not summary.rules_out(Probe.of(query, kinds))
+  claim not summary.detail_rules_out(Probe.of(query, kinds))
 
   if query.extensions is some(extensions) {
     prove every extension in extensions {

@@ -30,7 +30,9 @@ inline fn summarize(edit tree: Tree, pages: [PageId], is_detailed: Bool) -> Summ
   claim summary_covers(result, tree, pages)
 
   var summary = Summary.new(is_detailed)
-  for page in pages {
+  for at, page in pages {
+    // The detail takes a look at every file.
+    if is_detailed and pages.get(at + 1) is some(next) { tree.pages.at(next).block.prefetch_all() }
     tree.tighten(page)
     summary.add_block(tree.pages.at(page).block, tree.kinds)
   }

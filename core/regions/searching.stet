@@ -211,10 +211,12 @@ inline fn Regions.regions_to_open(
     match_is_never_skipped(self, tree, id, query, kinds)
   }
 
-  match key {
+  allowed = match key {
     some(name) => @not_ruled_out(@regions_with_name(from, to, name), probe)
     none => @not_ruled_out(@order[from..to], probe)
   }
+
+  if @is_detailed { @not_ruled_out_by_detail(allowed, probe) } else { allowed }
 }
 
 // Neither its summary nor the table of names rules out a region that has a match.
@@ -281,6 +283,16 @@ inline fn Regions.not_ruled_out(self, ids: [RegionId], probe: Probe) -> List<Reg
   }
 
   kept.truncate(count)
+  kept
+}
+
+fn Regions.not_ruled_out_by_detail(self, ids: [RegionId], probe: Probe) -> List<RegionId> {
+  var kept = List<RegionId>()
+  for at, id in ids {
+    if ids.get(at + 2) is some(later) { @by_id.at(later).summary.prefetch_detail() }
+    if not @by_id.at(id).summary.detail_rules_out(probe) { kept.push(id) }
+  }
+
   kept
 }
 
