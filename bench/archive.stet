@@ -1,7 +1,8 @@
 // Times an analysts' archive: two million documents arrive, and then it's searched and changed.
 // The answers go to standard output, so two builds can be compared, and the times to the log.
+// With the argument `detailed`, it turns detailed summaries on.
 import random { Rng }
-import skipfs { FileSystem, Found, Query }
+import skipfs { FileSystem, Found, Options, Query }
 import splitmix
 import time { Date }
 
@@ -31,7 +32,7 @@ table Task      | times: Int {
 data Place { company: u16, quarter: u8, is_removed: Bool = false }
 
 type Archive {
-  fs: FileSystem = FileSystem.new(1 << 40),
+  fs: FileSystem,
   rng: Rng = random.new(1),
   places: List<Place> = [],
   is_archived: List<Bool> = List.filled(companies * years, false),  // For each company's year.
@@ -154,7 +155,8 @@ fn Archive.perform(edit self, task: Task, now: Moment) {
 }
 
 fn main() {
-  var archive = Archive {}
+  options = Options { detailed_summaries: Env.args().any(arg => arg == "detailed") }
+  var archive = Archive { fs: FileSystem.new(1 << 40, options) }
   start = Clock.monotonic()
   archive.receive()
   Log.line("receive: {(Clock.monotonic() - start).ms()} ms")

@@ -1,7 +1,7 @@
 // Times the package on millions of documents, and fails if a search differs from a full walk or
 // reads too much.
 import random { Rng }
-import skipfs { FileSystem, Query }
+import skipfs { FileSystem, Options, Query }
 import time { Date }
 
 const documents = 2_000_000
@@ -125,6 +125,44 @@ fn cleared_out(count: Int) {
   compare(edit fs, "one name", Query { name: (count - 1).zero_pad(10) }, 1)
 }
 
+// Each folder has files of every size and date, so the ranges skip nothing.
+fn with_detail(count: Int, disk_size: skipfs.DiskSize, kind_count: Int, max_percent: Int) {
+  var fs = FileSystem.new(disk_size, Options { detailed_summaries: true }), rng = random.new(1)
+  label = "{count} documents of {kind_count} kinds, in detail, on a disk of {disk_size >> 20} MiB"
+  timed(label, () => {
+    for number in 0..count {
+      folder = "/companies/{rng.below(count / 2000)}"
+      kind = rng.below(kind_count)
+      extension = if kind < 2 { ["xlsx", "csv"][kind] } else { "e{kind}" }
+      size = 1 + rng.below(1 << rng.between(10, 25))
+      modified = start_of_2017 + 24h * rng.below(3652)
+      fs.make_folders(folder)
+      fs.write_placeholder("{folder}/{number}.{extension}", size, modified)
+    }
+  })
+
+  check(100 * fs.usage().summary_bytes <= disk_size, "summaries to keep to their share")
+  Console.print("  {count / fs.region_reports().size} files in each region")
+  compare(edit fs, "large spring spreadsheets", large_spring_spreadsheets, max_percent)
+  any_size = Query { ..large_spring_spreadsheets, min_size: 0 }
+  compare(edit fs, "spring spreadsheets of any size", any_size, 100)
+}
+
+// Every region has dates that are thousands of years apart, and the search is open at one end.
+fn with_far_dates(count: Int) {
+  var fs = FileSystem.new(1 << 40, Options { detailed_summaries: true }), rng = random.new(1)
+  timed("{count} documents from 36,000 years, in detail", () => {
+    for number in 0..count {
+      modified = start_of_2017 + 24h * rng.between(-365 * 18_000, 365 * 18_000)
+      size = 1 + rng.below(1 << rng.between(10, 25))
+      fs.write_placeholder("{number.zero_pad(10)}.e{rng.below(200)}", size, modified)
+    }
+  })
+
+  query = Query { extensions: ["e7"], min_size: 10_000_000, changed_since: start_of_2017 }
+  compare(edit fs, "large files of one kind since 2017", query, 6)
+}
+
 fn in_awkward_trees(count: Int) {
   var fs = FileSystem.new(1 << 40)
   timed("{count} folders side by side", () => {
@@ -163,5 +201,9 @@ fn main() {
   in_one_folder(documents, 1 << 40, 1)
   in_one_folder(documents, 100 * documents, 6)  // Here the summaries run out of room.
   cleared_out(documents)
+  with_detail(documents, 1 << 40, 8, 16)
+  with_detail(documents, 1 << 40, 1000, 1)
+  with_detail(documents, 200 * documents, 8, 90)  // Here the summaries run out of room.
+  with_far_dates(documents)
   in_awkward_trees(documents / 10)
 }
