@@ -29,6 +29,7 @@ const multipliers: [u64; bits_per_key] = [
 ]
 
 type Round = Int where 0 <= it < bits_per_key
+type Bit = Int where 0 <= it < 8
 type Cell = Int where 0 <= it < cell_count
 
 // A size, rounded down to its first three bits. A larger size never has a lower grade.
@@ -41,14 +42,28 @@ pub inline fn grade_of(size: Int) -> Grade {
   u8(4 * dropped + (size >> dropped))
 }
 
+pub proof fn grades_rise_with_sizes(smaller: Int, larger: Int) {
+  require 0 <= smaller <= larger
+  claim grade_of(smaller) <= grade_of(larger) by bits
+}
+
+inline fn period_of(micros: Int, round: Round) -> Int { micros >> period_shifts[round] }
+
+// Returns the last microsecond of the period that has this one.
+inline fn end_of_period(micros: Int, round: Round) -> Int {
+  claim result >= micros
+  claim every date in micros..=result { period_of(date, round) == period_of(micros, round) }
+
+  micros | ((1 << period_shifts[round]) - 1)
+}
+
 // Where a period is entered under `any_extension`. Each extension's key moves it to another cell.
-data Place { cell: Cell, bit: u8 }
+data Place { cell: Cell, bit: Bit }
 
 inline fn place_of(micros: Int, round: Round) -> Place {
   // Without the offset, the periods that begin in 1970 would all have the same place.
-  period = u64.wrap(micros >> period_shifts[round]) +% (1 << 32)
-  hash = period *% multipliers[round]
-  Place { cell: Int(hash >> 55), bit: u8(1) << Int((hash >> 52) & 7) }
+  hash = (u64.wrap(period_of(micros, round)) +% (1 << 32)) *% multipliers[round]
+  Place { cell: Int(hash >> 55), bit: Int((hash >> 52) & 7) }
 }
 
 inline fn Place.under(self, key: ExtensionKey, round: Round) -> Place {
@@ -61,17 +76,54 @@ pub data Detail {
 }
 
 inline fn Detail.has(self, place: Place, grade: Grade) -> Bool {
-  ((@bits[place.cell] & place.bit) != 0) & (@grades[place.cell] >= grade)
+  ((@bits[place.cell] & (u8(1) << place.bit)) != 0) & (@grades[place.cell] >= grade)
+}
+
+inline fn Detail.passes(self, round: Round, key: ExtensionKey, grade: Grade, micros: Int) -> Bool {
+  place = place_of(micros, round)
+  @has(place, grade) & @has(place.under(key, round), grade)
+}
+
+// Whether it allows for a file with this key and date, and at least this grade.
+pub spec fn Detail.allows(self, key: ExtensionKey, grade: Grade, micros: Int) -> Bool {
+  every round in 0..bits_per_key { @passes(round, key, grade, micros) }
+}
+
+// A file is allowed for under any extension too, and at any lower grade.
+pub proof fn allows_looser(
+  detail: Detail,
+  key: ExtensionKey,
+  grade: Grade,
+  micros: Int,
+  lower: Grade,
+) {
+  require detail.allows(key, grade, micros), lower <= grade
+  claim detail.allows(key, lower, micros) and detail.allows(any_extension, lower, micros)
+}
+
+// Whether it has all the marks that another does.
+pub spec fn Detail.includes(self, other: Detail) -> Bool {
+  every place: Place {
+    every grade: Grade {
+      if other.has(place, grade) { @has(place, grade) }
+    }
+  }
 }
 
 inline fn Detail.set(edit self, place: Place, grade: Grade) {
-  @bits[place.cell] |= place.bit
+  claim @has(place, grade) and @includes(old self)
+
+  @bits[place.cell] |= u8(1) << place.bit
   @grades[place.cell] = max(@grades[place.cell], grade)
 }
 
 // Adds a file. One that has no extension takes `any_extension` as its key.
 pub inline fn Detail.add(edit self, key: ExtensionKey, grade: Grade, micros: Int) {
+  claim @allows(key, grade, micros) and @includes(old self)
+
   for round in 0..bits_per_key {
+    invariant @includes(old self) and every done in 0..round { @passes(done, key, grade, micros) }
+
     place = place_of(micros, round)
     @set(place, grade)
     @set(place.under(key, round), grade)
@@ -79,6 +131,8 @@ pub inline fn Detail.add(edit self, key: ExtensionKey, grade: Grade, micros: Int
 }
 
 pub fn Detail.add_all(edit self, other: Detail) {
+  claim @includes(old self) and @includes(other)
+
   for cell in 0..cell_count {
     @bits[cell] |= other.bits[cell]
     @grades[cell] = max(@grades[cell], other.grades[cell])
@@ -95,8 +149,7 @@ pub inline fn Detail.prefetch(self) {
 // Returns the first round that rules out such a file, which has the longest period that does.
 inline fn Detail.round_against(self, key: ExtensionKey, grade: Grade, micros: Int) -> Round? {
   for round in 0..bits_per_key {
-    place = place_of(micros, round)
-    if not (@has(place, grade) & @has(place.under(key, round), grade)) { return round }
+    if not @passes(round, key, grade, micros) { return round }
   }
 
   none
@@ -104,12 +157,18 @@ inline fn Detail.round_against(self, key: ExtensionKey, grade: Grade, micros: In
 
 // Whether a file with this key and at least this grade may have been changed on one of the dates.
 pub fn Detail.may_have(self, key: ExtensionKey, grade: Grade, dates: Range) -> Bool {
+  claim result == any date in dates.low..=dates.high { @allows(key, grade, date) }
+
   var micros = dates.low
   while micros <= dates.high {
+    invariant dates.low <= micros
+      and every date in dates.low..micros { not @allows(key, grade, date) }
+
     round = @round_against(key, grade, micros) else return true
-    end_of_period = micros | ((1 << period_shifts[round]) - 1)
-    if end_of_period >= dates.high { break }
-    micros = end_of_period + 1
+    end = end_of_period(micros, round)
+    prove every date in micros..=end { not @passes(round, key, grade, date) }
+    if end >= dates.high { return false }
+    micros = end + 1
   }
 
   false

@@ -146,7 +146,7 @@ pub fn Kinds.key_of(self, kind: Kind) -> ExtensionKey { @keys[kind - 1] }
 // A kind stands for the key of every name that has it.
 pub proof fn kind_stands_for_key(kinds: Kinds, name: [u8], kind: Kind) {
   require kinds.gives(name, kind)
-  claim if kind == no_extension { not name.has('.') }
+  claim (kind == no_extension) == (not name.has('.'))
   claim if is_numbered(kind) {
     name.has('.') and kind <= kinds.keys.size and kinds.keys[kind - 1] == extension_key(name)
   }

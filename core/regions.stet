@@ -58,6 +58,8 @@ fn Region.position_of(self, page: PageId) -> Size {
 
 // Takes in all of the next region but its names.
 inline fn Region.absorb(edit self, next: Region) {
+  proved require @summary.is_detailed() == next.summary.is_detailed()
+
   @pages.extend(next.pages)
   @file_count += next.file_count
   @read_count += next.read_count
@@ -101,6 +103,9 @@ pub type Regions {
   claim is_roster_of(@roster, @by_id)
   claim is_permutation(@aside + @order, @roster)
   claim are_homes_of(@homes, @by_id)
+  claim every id: RegionId {
+    if @by_id.has(id) { @by_id.at(id).summary.is_detailed() == @is_detailed }
+  }
   claim @has_unbuilt or every id: RegionId {
     if @by_id.has(id) { not @by_id.at(id).names.is_unbuilt() }
   }
@@ -370,7 +375,7 @@ spec fn Regions.only_changes_names(self, earlier: Regions, id: RegionId) -> Bool
 // Adds a region at a place in the order.
 fn Regions.enroll(edit self, take region: Region, at: Size) -> RegionId {
   proved require has_no_repeats(region.pages) and every page in region.pages { not @has_page(page) }
-  proved require @has_unbuilt
+  proved require @has_unbuilt and region.summary.is_detailed() == @is_detailed
 
   claim not (old self).by_id.has(result) and @by_id.has(result)
   claim @by_id.at(result).is_like(region) and @keeps_all_but(old self, result)

@@ -2,7 +2,7 @@
 import masks
 import ./bloom { ExtensionFilter, ExtensionKey, NameFilter, any_extension, extension_key }
 import ./bounds { Bounds }
-import ./detail { Detail, detail_size, grade_of }
+import ./detail { Detail, allows_looser, detail_size, grade_of, grades_rise_with_sizes }
 import ./entries { Block, Entry, Listed }
 import ./filtering { Filter }
 import ./kinds {
@@ -47,6 +47,7 @@ pub spec fn Summary.stored(self, names: NameFilter) -> Stored {
 
 // Returns the summary of no files.
 pub fn Summary.new(is_detailed: Bool = false) -> Summary {
+  claim result.is_detailed() == is_detailed
   claim every keys: [ExtensionKey] { result.has_keys(keys) }
 
   Summary { detail: if is_detailed { Box.of(Detail {}) } else { none } }
@@ -57,7 +58,20 @@ const numbered_kinds = ~(bit_of(no_extension) | bit_of(other_kind))
 
 // Whether the summary allows for this file, whatever its name is before the extension.
 pub spec fn Summary.covers(self, each: Listed) -> Bool {
-  each.is_within(@bounds) and @allows_extension_of(each.file.name)
+  each.is_within(@bounds) and @allows_extension_of(each.file.name) and @allows_in_detail(each.file)
+}
+
+spec fn Summary.allows_in_detail(self, file: Entry) -> Bool {
+  detail = @detail else return true
+  is_in_detail(detail.value, file)
+}
+
+spec fn is_in_detail(detail: Detail, file: Entry) -> Bool {
+  detail.allows(key_for(file.name), grade_of(file.details.size), file.details.modified.micros())
+}
+
+spec fn key_for(name: [u8]) -> ExtensionKey {
+  if name.has('.') { extension_key(name) } else { any_extension }
 }
 
 spec fn Summary.allows_extension_of(self, name: [u8]) -> Bool {
@@ -89,6 +103,7 @@ inline fn numbered_in(kinds: u64) -> u64 {
 pub inline fn Summary.add(edit self, file: Entry, kind: Kind, kinds: Kinds) {
   proved require @has_keys(kinds.keys) and kinds.gives(file.name, kind)
   claim @covers(Listed { file, kind }) and @includes(old self) and @has_keys(kinds.keys)
+  claim @is_detailed() == (old self).is_detailed()
 
   proof kind_stands_for_key(kinds, file.name, kind)
   if not has_kind(numbered_in(@bounds.kinds), kind) { @add_extension(file.name) }
@@ -97,17 +112,31 @@ pub inline fn Summary.add(edit self, file: Entry, kind: Kind, kinds: Kinds) {
 }
 
 inline fn key_in_detail(name: [u8], kind: Kind, kinds: Kinds) -> ExtensionKey {
+  proved require kinds.gives(name, kind)
+  claim result == key_for(name)
+
+  proof kind_stands_for_key(kinds, name, kind)
   if kind == no_extension { return any_extension }
   if kind == other_kind { extension_key(name) } else { kinds.key_of(kind) }
 }
 
 fn add_to_detail(edit detail: Detail, file: Entry, kind: Kind, kinds: Kinds) {
+  proved require kinds.gives(file.name, kind)
+  claim is_in_detail(detail, file) and detail.includes(old detail)
+
   key = key_in_detail(file.name, kind, kinds)
   detail.add(key, grade_of(file.details.size), file.details.modified.micros())
 }
 
 fn add_block_to_detail(edit detail: Detail, block: Block, kinds: Kinds) {
+  proved require every each in block.listed { kinds.gives(each.file.name, each.kind) }
+  claim detail.includes(old detail)
+    and every each in block.listed { is_in_detail(detail, each.file) }
+
   for index in 0..block.count {
+    invariant detail.includes(old detail)
+    invariant every i in 0..index { is_in_detail(detail, block.listed[i].file) }
+
     slot = block.slot_at(index)
     add_to_detail(edit detail, block.entry_in(slot), kind_in(slot), kinds)
   }
@@ -129,6 +158,7 @@ pub inline fn Summary.add_block(edit self, block: Block, kinds: Kinds) {
   proved require every each in block.listed { kinds.gives(each.file.name, each.kind) }
   claim every each in block.listed { @covers(each) }
   claim @includes(old self) and @has_keys(kinds.keys)
+  claim @is_detailed() == (old self).is_detailed()
 
   if edit @detail is some(detail) { add_block_to_detail(edit detail.value, block, kinds) }
   @add_bounds(block.bounds, kinds)
@@ -177,7 +207,7 @@ inline fn Summary.add_bounds(edit self, bounds: Bounds, kinds: Kinds) {
 
 pub fn Summary.add_all(edit self, other: Summary) {
   proved require @is_detailed() == other.is_detailed()
-  claim @includes(old self) and @includes(other)
+  claim @includes(old self) and @includes(other) and @is_detailed() == other.is_detailed()
   claim every keys: [ExtensionKey] {
     if (old self).has_keys(keys) and other.has_keys(keys) { @has_keys(keys) }
   }
@@ -230,6 +260,14 @@ pub proof fn match_is_never_ruled_out(summary: Summary, each: Listed, query: Que
   claim not summary.rules_out(Probe.of(query, kinds))
   claim not summary.detail_rules_out(Probe.of(query, kinds))
 
+  if summary.detail is some(detail) {
+    spec (size, min_size) = (file.details.size, max(query.min_size, 0))
+    spec micros = file.details.modified.micros()
+    grades_rise_with_sizes(min_size, size)
+    allows_looser(detail.value, key_for(file.name), grade_of(size), micros, grade_of(min_size))
+    prove summary.bounds.dates.shared_with(query.dates()).has(micros)
+  }
+
   if query.extensions is some(extensions) {
     prove every extension in extensions {
       if has_extension(file.name, without_dot(extension)) {
@@ -256,6 +294,7 @@ pub proof fn stored_decides(
 
   spec probe = Probe.of(query, filter.bounds.kinds)
   claim a.rules_out(probe) == b.rules_out(probe)
+  claim a.detail_rules_out(probe) == b.detail_rules_out(probe)
 
   prove a.extensions.value == b.extensions.value
 

@@ -27,7 +27,7 @@ fn Regions.rebuild(edit self, edit tree: Tree, id: RegionId) {
 
 inline fn summarize(edit tree: Tree, pages: [PageId], is_detailed: Bool) -> Summary {
   claim every page: PageId { tree.listed(page) == (old tree).listed(page) }
-  claim summary_covers(result, tree, pages)
+  claim summary_covers(result, tree, pages) and result.is_detailed() == is_detailed
 
   var summary = Summary.new(is_detailed)
   for at, page in pages {

@@ -201,10 +201,16 @@ inline fn Regions.regions_to_open(
 
   claim every id in result { @order[from..to].has(id) }
 
+  // Whatever the detail says, a region is never opened if the rest of its summary rules it out.
+  claim every id in result {
+    if @by_id.has(id) { not @by_id.at(id).summary.rules_out(Probe.of(query, kinds)) }
+  }
+
   probe = Probe.of(query, kinds)
   prove every id: RegionId {
     if @has_match(tree, id, query) {
       not @by_id.at(id).summary.rules_out(probe)
+        and not @by_id.at(id).summary.detail_rules_out(probe)
         and if key is some(wanted) { @name_table.allows(id.number, wanted) }
     }
   } by {
@@ -230,14 +236,17 @@ proof fn match_is_never_skipped(
   require regions.cover(tree), regions.has_match(tree, id, query)
 
   spec region = regions.by_id.at(id)
-  claim not region.summary.rules_out(Probe.of(query, kinds))
+  spec probe = Probe.of(query, kinds)
+  claim not region.summary.rules_out(probe) and not region.summary.detail_rules_out(probe)
   claim if query.name is some(name) and not regions.has_unbuilt {
     regions.name_table.allows(id.number, name_key(name))
   }
 
   prove every page in region.pages {
     every each in tree.listed(page) {
-      if matches(query, each.file) { not region.summary.rules_out(Probe.of(query, kinds)) }
+      if matches(query, each.file) {
+        not region.summary.rules_out(probe) and not region.summary.detail_rules_out(probe)
+      }
     }
   } by {
     match_is_never_ruled_out(region.summary, each, query, kinds)
@@ -270,7 +279,10 @@ fn Regions.confirms_name(edit self, tree: Tree, id: RegionId, key: NameKey) -> B
 }
 
 inline fn Regions.not_ruled_out(self, ids: [RegionId], probe: Probe) -> List<RegionId> {
-  claim every id in result { ids.has(id) }
+  claim every id in result {
+    ids.has(id) and if @by_id.has(id) { not @by_id.at(id).summary.rules_out(probe) }
+  }
+
   claim every id in ids {
     if @by_id.has(id) and not @by_id.at(id).summary.rules_out(probe) { result.has(id) }
   }
@@ -287,6 +299,11 @@ inline fn Regions.not_ruled_out(self, ids: [RegionId], probe: Probe) -> List<Reg
 }
 
 fn Regions.not_ruled_out_by_detail(self, ids: [RegionId], probe: Probe) -> List<RegionId> {
+  claim every id in result { ids.has(id) }
+  claim every id in ids {
+    if @by_id.has(id) and not @by_id.at(id).summary.detail_rules_out(probe) { result.has(id) }
+  }
+
   var kept = List<RegionId>()
   for at, id in ids {
     if ids.get(at + 2) is some(later) { @by_id.at(later).summary.prefetch_detail() }

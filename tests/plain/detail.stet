@@ -65,10 +65,11 @@ pub fn Detail.may_have(
   for period in first.floor_div(length)..=last.floor_div(length) {
     (cells, bit) = marks(round, period, extension)
     (from, to) = (max(first, period * length), min(last, (period + 1) * length - 1))
-    if cells.all(at => (@cells[at].bits & bit) != 0 and @cells[at].largest >= rounded(min_size))
-        and @may_have(extension, min_size, from, to, round + 1) {
-      return true
-    }
+    is_marked =
+      cells.all(at => (@cells[at].bits & bit) != 0 and @cells[at].largest >= rounded(min_size))
+
+    // allow(may-not-terminate): Each call goes on to the next of the five rounds.
+    if is_marked and @may_have(extension, min_size, from, to, round + 1) { return true }
   }
 
   false
