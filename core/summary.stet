@@ -134,7 +134,6 @@ fn add_block_to_detail(edit detail: Detail, block: Block, kinds: Kinds) {
     and every each in block.listed { is_in_detail(detail, each.file) }
 
   for index in 0..block.count {
-    invariant detail.includes(old detail)
     invariant every i in 0..index { is_in_detail(detail, block.listed[i].file) }
 
     slot = block.slot_at(index)
@@ -192,10 +191,6 @@ inline fn Summary.add_bounds(edit self, bounds: Bounds, kinds: Kinds) {
           and not has_bit(added, kind) {
         kind <= kinds.keys.size and @extensions.may_have(kinds.keys[kind - 1])
       }
-    }
-
-    invariant every key: ExtensionKey {
-      if (old @extensions).may_have(key) { @extensions.may_have(key) }
     }
 
     @extensions.add(kinds.key_of(masks.first_set_bit(added)))
@@ -265,7 +260,6 @@ pub proof fn match_is_never_ruled_out(summary: Summary, each: Listed, query: Que
     spec micros = file.details.modified.micros()
     grades_rise_with_sizes(min_size, size)
     allows_looser(detail.value, key_for(file.name), grade_of(size), micros, grade_of(min_size))
-    prove summary.bounds.dates.shared_with(query.dates()).has(micros)
   }
 
   if query.extensions is some(extensions) {
