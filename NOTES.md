@@ -1,7 +1,7 @@
 # Notes
 
 ## Open questions
-There are none.
+- **What should `set_summary_percent` do when the summaries already take more than the new share?** Its ticket says that the call leaves the regions and their summaries as they are, but that would break rule 3. For now rule 3 wins: on just those calls, neighbors are joined until the summaries fit, as whenever the share runs out, and still no block is read. The other way to keep the rule is to refuse the call, but the ticket refuses only for folders and files, and a caller couldn't then get that room back.
 
 ## Rules that must always hold
 1. A search finds exactly the files that a full walk would, in the same order, whatever was just written, deleted, renamed, moved, split or joined. That holds with detailed summaries too.
@@ -14,6 +14,8 @@ There are none.
 8. What's in a block never takes more than 4,096 bytes of the disk.
 9. After every call, a folder's list of files takes at most one block, plus one for each whole 1,024 bytes of its entries.
 10. A detailed summary never opens a region that a basic summary of it would skip.
+11. After a change of the share, every file reads back as it did, and every search finds the same files in the same order.
+12. The used room, the free room and the share always add up to the disk's whole blocks.
 
 ## Other rules
 - Every path starts at the root, with or without a leading slash, and extra slashes are ignored. `.` and `..` are refused.
@@ -27,6 +29,10 @@ There are none.
 - The files of joined blocks end up in the region of the earlier one. If that leaves the later one's region with no block, its wasted reads go with its files. A removal never splits the region that gains them.
 - Moving or renaming a file can need a new block for its name, so a full disk may refuse it. The new name is listed before the old one goes. Moving a folder needs no block.
 - The summaries' share is 1% of the disk, unless the caller chooses another. Each region's two ranges and two filters count toward it, 1 KiB in all, and its detail is 1 KiB more. What's kept in memory only to save time doesn't, so long as it lowers no count of reads.
+- `set_summary_percent` makes the share what a new file system of that size would have with that percent, from 1 to 99. Room passes between the share and the free blocks at once, and blocks that removals have freed count as free. Setting the percent that it already has changes nothing.
+- That call reads no blocks. If the summaries fit in the new share, even exactly, it leaves them and the regions as they are. If not, it joins the two neighbors with the least load, again and again, until they just fit.
+- The rules for crowded regions and for a share that runs out go by the latest share. So raising it can make large regions crowded, though the call itself splits none.
+- A share that the folders and files wouldn't fit beside is refused with `:disk_full`, and an exact fit is allowed. The error's `path` is empty, and its message says that the disk has no room for that share.
 - `detailed_summaries` is chosen when a file system is made, and is off unless it's given. With it on, the share has room for half as many summaries, and the rules for crowded regions and for a share that runs out go by that number.
 - A detailed summary rules out a search unless one file comes near to meeting its `extensions`, `min_size` and dates at once, or those of them that it gives. Near is within a month or two, and a factor of two in size. Like a filter, it may now and then allow for what isn't there.
 - Like the filter of extensions, the detail goes by the last eight bytes after the last dot. So it takes a search for tar.gz as one for gz.
