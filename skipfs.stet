@@ -34,7 +34,8 @@ pub data Options {
   region_capacity: Size = 512,
 
   // The share of the disk that's set aside for summaries. If it runs out, regions grow past their
-  // capacity, so searches read more and still find the same files.
+  // capacity, so searches read more and still find the same files. `set_summary_percent` changes
+  // it.
   summary_percent: Percent = 1,
 
   // A search that wastes reads ends by rebuilding each vague or crowded region that has now wasted
@@ -47,10 +48,10 @@ pub data Options {
   detailed_summaries: Bool = false,
 }
 
-pub type FileSystem { tree: Tree, regions: Regions }
+pub type FileSystem { blocks: Size, tree: Tree, regions: Regions }
   // The summaries keep to their share of the disk.
   claim @regions.fits_budget() and @regions.aside.is_empty()
-  claim every method {
+  claim every method except [set_summary_percent] {
     @regions.budget == old @regions.budget and @tree.disk.capacity == old @tree.disk.capacity
   }
 
@@ -86,7 +87,7 @@ pub fn FileSystem.new(disk_size: DiskSize, options: Options = Options {}) -> Fil
   claim result.regions.budget + block_size * result.tree.disk.capacity <= disk_size
 
   blocks = disk_size / block_size
-  summary_blocks = blocks * options.summary_percent / 100
+  summary_blocks = share_of(blocks, options.summary_percent)
   tree = Tree.new(blocks - summary_blocks)
   regions = Regions.new(
     tree,
@@ -95,7 +96,20 @@ pub fn FileSystem.new(disk_size: DiskSize, options: Options = Options {}) -> Fil
     options.rebuild_after,
     options.detailed_summaries,
   )
-  FileSystem { tree, regions }
+  FileSystem { blocks, tree, regions }
+}
+
+// How many of a disk's blocks are set aside for summaries.
+fn share_of(blocks: Size, percent: Percent) -> Size { blocks * percent / 100 }
+
+// Gives the summaries the share that they'd have on a new disk with this `summary_percent`. It's
+// refused if the folders and files wouldn't fit beside that. It reads nothing, and leaves the
+// regions as they are, unless their summaries take more than the new share. Then neighbors are
+// joined until they fit. After raising a share that was short, `rebuild` puts the room to use.
+pub fn FileSystem.set_summary_percent(edit self, percent: Percent) fails Error {
+  summary_blocks = share_of(@blocks, percent)
+  @tree.set_capacity(@blocks - summary_blocks)
+  @regions.set_budget(@tree, summary_blocks * block_size)
 }
 
 // Reports how the disk is used.

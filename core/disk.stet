@@ -19,6 +19,12 @@ pub fn Disk.new(capacity: BlockCount) -> Disk { Disk { capacity } }
 
 pub fn Disk.free_blocks(self) -> Int { @capacity - @used_blocks }
 
+pub fn Disk.set_capacity(edit self, capacity: BlockCount) {
+  require capacity >= @used_blocks
+
+  @capacity = capacity
+}
+
 // Callers check for room first, so that a refused change does nothing.
 pub fn Disk.take_blocks(edit self, count: Size) {
   require count <= @free_blocks()

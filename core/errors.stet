@@ -13,7 +13,8 @@ pub type Reason =
   | name_too_long
   | disk_full
 
-// `path` is the argument that the refusal is about, as the caller wrote it.
+// `path` is the argument that the refusal is about, as the caller wrote it. It's empty if
+// that's a share for the summaries.
 pub data Error { reason: Reason, path: Text }
 
 Error is Shown {
@@ -28,6 +29,7 @@ Error is Shown {
       :no_contents => "{@path} is a placeholder, and has no contents here"
       :bad_name => "{@path} has . or .. as a name"
       :name_too_long => "{@path} has a name of more than {max_name_size} bytes"
+      :disk_full if @path.is_empty() => "the disk has no room for that share"
       :disk_full => "the disk has no room for {@path}"
     }
   }

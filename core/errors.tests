@@ -4,3 +4,4 @@ test "a message names the path that was refused" {
 }
 
 expect "{refusal(:is_root, "/")}" == "the root folder can't be removed"
+expect "{refusal(:disk_full, "")}" == "the disk has no room for that share"

@@ -113,8 +113,9 @@ pub type Regions {
     if (old self).has_due_only_in([]) { @has_due_only_in([]) }
   }
   claim every method except [cut_out, set_aside, put_back, dismiss] { @aside == old @aside }
+  claim every pub method except [set_budget] { @budget == old @budget }
   claim every pub method {
-    @budget == old @budget and if (old self).fits_budget() { @fits_budget() }
+    if (old self).fits_budget() { @fits_budget() }
   }
 
 // Whether each region's summary and filter of names allow for every file in its pages.

@@ -119,6 +119,12 @@ pub fn Tree.require_room(self, blocks: Int, path: Str) {
   if blocks > @disk.free_blocks() { fail refusal(:disk_full, path) }
 }
 
+// Sets how many blocks there are for folders and files. It fails if they already take more.
+pub fn Tree.set_capacity(edit self, capacity: BlockCount) {
+  @require_room(@disk.capacity - capacity, "")
+  @disk.set_capacity(capacity)
+}
+
 // Follows a path's names while they lead to folders. Returns the last folder that it reached, and
 // how many names it followed. It fails if it comes to a file.
 pub fn Tree.descend(edit self, names: [Str], path: Str) -> (FolderId, Size) {

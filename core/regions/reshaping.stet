@@ -209,6 +209,13 @@ spec fn Regions.has_split(self, earlier: Regions, whole: RegionId, parts: [Regio
     }
 }
 
+// Changes the budget, and joins regions only if their summaries don't fit in it. This reads
+// nothing.
+pub fn Regions.set_budget(edit self, tree: Tree, budget: Budget) {
+  @budget = budget
+  @keep_to_budget(tree)
+}
+
 // Joins the lightest neighbors until the summaries fit.
 fn Regions.keep_to_budget(edit self, tree: Tree) {
   claim if (old self).cover(tree) { @cover(tree) }
