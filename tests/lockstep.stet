@@ -4,11 +4,14 @@ import random { Rng }
 import skipfs { DiskSize, Error, FileSystem, Options, Query, block_size }
 import ./plain/file_system as plain
 
-pub data Mismatch { seed: Int, detailed_summaries: Bool, step: Int, call: Text }
+// What kind of run to make.
+pub data Setup { detailed_summaries: Bool = false, changes_share: Bool = false }
+
+pub data Mismatch { seed: Int, setup: Setup, step: Int, call: Text }
 
 Mismatch is Shown {
   fn text(self) -> Text {
-    "with seed {@seed} and detailed_summaries {@detailed_summaries}, step {@step} differs: {@call}"
+    "with seed {@seed} and {@setup}, step {@step} differs: {@call}"
   }
 }
 
@@ -19,6 +22,7 @@ type Call =
   | remove(Text)
   | remove_folder(Text)
   | move(Text, Text)
+  | set_summary_percent(skipfs.Percent)
   | read(Text)
   | stat(Text)
   | list(Text)
@@ -44,6 +48,7 @@ fn fast_answer(edit fs: FileSystem, call: Call) -> Answer {
     :remove(path) => fs.remove(path)
     :remove_folder(path) => fs.remove_folder(path)
     :move(from, to) => fs.move(from, to)
+    :set_summary_percent(percent) => fs.set_summary_percent(percent)
     :read(path) => return :contents(fs.read(path))
     :stat(path) => return :stat(fs.stat(path))
     :list(path) => return :listing(fs.list(path))
@@ -64,6 +69,7 @@ fn plain_answer(edit fs: plain.FileSystem, call: Call) -> Answer {
     :remove(path) => fs.remove(path)
     :remove_folder(path) => fs.remove_folder(path)
     :move(from, to) => fs.move(from, to)
+    :set_summary_percent(percent) => fs.set_summary_percent(percent)
     :read(path) => return :contents(fs.read(path))
     :stat(path) => return :stat(fs.stat(path))
     :list(path) => return :listing(fs.list(path))
@@ -86,6 +92,7 @@ type Caller {
   extension_count: Int,
   long_name_chance: F64,
   folder_chance: F64,
+  changes_share: Bool,
   name_search_chance: F64,  // Filters of names are built late if it's low.
   doomed: List<Text> = [],  // Files to remove one after another.
   folders: List<Text> = [""],
@@ -159,6 +166,11 @@ fn Caller.query(edit self) -> Query {
 }
 
 fn Caller.call(edit self) -> Call {
+  // Half are the least there is, which is the likeliest to be less than the summaries take.
+  if @changes_share and @rng.chance(0.01) {
+    return :set_summary_percent(if @rng.chance(0.5) { 1 } else { 1 + @rng.below(99) })
+  }
+
   if @rng.chance(0.0005) { @doomed = copy @files.last_items(@rng.below(1500)) }
   if @doomed.pop() is some(file) { return :remove(file) }
 
@@ -208,14 +220,14 @@ fn Caller.remember(edit self, call: Call) {
 fn one_of<T: Copy + Owned>(edit rng: Rng, choices: [T]) -> T { choices[rng.below(choices.size)] }
 
 // The seed also chooses the disk, the options, and what the names and the tree are like.
-pub fn run(seed: Int, steps: Int, detailed_summaries: Bool) {
+pub fn run(seed: Int, steps: Int, setup: Setup) {
   var rng = random.new(seed)
   disk_size: DiskSize = block_size * one_of(edit rng, [100, 400, 2000, 1 << 20, 1 << 20])
   options = Options {
     region_capacity: one_of(edit rng, [0, 20, 100, 512, 3000]),
     summary_percent: one_of(edit rng, [1, 1, 50]),
     rebuild_after: if rng.chance(0.2) { none } else { one_of(edit rng, [0, 1, 4, 32]) },
-    detailed_summaries,
+    detailed_summaries: setup.detailed_summaries,
   }
 
   var caller = Caller {
@@ -224,6 +236,7 @@ pub fn run(seed: Int, steps: Int, detailed_summaries: Bool) {
     long_name_chance: one_of(edit rng, [0.0, 0.02, 0.5]),
     folder_chance: one_of(edit rng, [0.002, 0.03, 0.2]),
     name_search_chance: one_of(edit rng, [0.6, 0.6, 0.02]),
+    changes_share: setup.changes_share,
     rng,
   }
 
@@ -233,17 +246,21 @@ pub fn run(seed: Int, steps: Int, detailed_summaries: Bool) {
     answer = fast_answer(edit fast, call) catch error { Answer.refused(error) }
     expected = plain_answer(edit slow, call) catch error { Answer.refused(error) }
     if answer != expected or fast.usage() != slow.usage() {
-      fail Mismatch { seed, detailed_summaries, step, call: "{call}" }
+      fail Mismatch { seed, setup, step, call: "{call}" }
     }
 
     if answer is :done { caller.remember(call) }
   }
 }
 
-// Makes as many long runs as the argument says, with each kind of summary.
+// Makes as many long runs as the argument says, with each setup.
 fn main() {
   runs = Env.args().first()?.to_int() else panic("give the number of runs")
   for seed in 0..runs {
-    for detailed_summaries in [false, true] { run(seed, 20_000, detailed_summaries) }
+    for detailed_summaries in [false, true] {
+      for changes_share in [false, true] {
+        run(seed, 20_000, Setup { detailed_summaries, changes_share })
+      }
+    }
   }
 }

@@ -24,6 +24,8 @@ pub fn Disk.used_blocks(self) -> Int { @blocks.size - @released.size }
 
 pub fn Disk.free_blocks(self) -> Int { @capacity - @used_blocks() }
 
+pub fn Disk.set_capacity(edit self, capacity: BlockCount) { @capacity = capacity }
+
 // Returns an empty block. Callers check for room first, so that a refused change does nothing.
 pub fn Disk.allocate(edit self) -> BlockId {
   require @free_blocks() > 0

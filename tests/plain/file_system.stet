@@ -25,6 +25,16 @@ pub fn FileSystem.new(disk_size: DiskSize, options: Options = Options {}) -> Fil
   FileSystem { tree, regions, rebuild_after: options.rebuild_after }
 }
 
+// Gives the summaries the share that a new file system of this size would have.
+pub fn FileSystem.set_summary_percent(edit self, percent: Int) fails Error {
+  usage = @usage()
+  disk_size = usage.used_bytes + usage.free_bytes + usage.summary_budget
+  share = FileSystem.new(disk_size, Options { summary_percent: percent }).usage().summary_budget
+  if usage.used_bytes + share > disk_size { fail refusal(:disk_full, "") }
+  @tree.set_capacity((disk_size - share) / block_size)
+  @regions.set_budget(share)
+}
+
 // Reports how the disk is used.
 pub fn FileSystem.usage(self) -> Usage {
   Usage {

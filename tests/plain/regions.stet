@@ -213,6 +213,11 @@ fn Regions.split(edit self, edit tree: Tree, whole: RegionId) {
   }
 }
 
+pub fn Regions.set_budget(edit self, budget: Budget) {
+  @budget = budget
+  @keep_to_budget()
+}
+
 // Joins the lightest neighbors until the summaries fit.
 fn Regions.keep_to_budget(edit self) {
   while not @fits_budget() {

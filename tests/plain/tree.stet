@@ -47,6 +47,8 @@ pub fn Tree.new(capacity: BlockCount) -> Tree {
   tree
 }
 
+pub fn Tree.set_capacity(edit self, capacity: BlockCount) { @disk.set_capacity(capacity) }
+
 fn Tree.add_page(edit self, folder: FolderId, position: Size) -> PageId {
   page = @pages.add(Page { folder, block: @disk.allocate() })
   @folders.at(folder).pages.insert(position, page)
