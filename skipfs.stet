@@ -33,9 +33,9 @@ pub data Options {
   // eight more. Smaller regions let a search skip more, and need more summaries.
   region_capacity: Size = 512,
 
-  // The share of the disk that's set aside for summaries. If it runs out, regions grow past their
-  // capacity, so searches read more and still find the same files. `set_summary_percent` changes
-  // it.
+  // The share of the disk that's set aside for summaries, until `set_summary_percent` changes it.
+  // If it runs out, regions grow past their capacity, so searches read more and still find the same
+  // files.
   summary_percent: Percent = 1,
 
   // A search that wastes reads ends by rebuilding each vague or crowded region that has now wasted

@@ -125,6 +125,35 @@ fn cleared_out(count: Int) {
   compare(edit fs, "one name", Query { name: (count - 1).zero_pad(10) }, 1)
 }
 
+// The share starts out generous, falls far below what the summaries take, and is raised again.
+fn with_changing_share(count: Int) {
+  var fs = FileSystem.new(100 * count, Options { summary_percent: 20, detailed_summaries: true })
+  for number in 0..count {
+    fs.write_placeholder(number.zero_pad(10), 1, start_of_2017 + 1s * number)
+  }
+
+  query = Query { changed_since: start_of_2017 + 24h, changed_before: start_of_2017 + 25h }
+
+  // At 1%, a filter has 2,000 names, and so allows for nearly a quarter of all others.
+  for (percent, max_for_name) in [(30, 1), (1, 25), (20, 1)] {
+    before = fs.usage()
+    timed("Giving {percent}% to the summaries of {count} documents", () => {
+      fs.set_summary_percent(percent)
+    })
+
+    after = fs.usage()
+    Console.print("  From {before.summary_bytes >> 10} KiB of them to {after.summary_bytes >> 10}")
+    check(after.reads == before.reads, "no reads")
+    check(
+      after.summary_bytes == min(before.summary_bytes, after.summary_budget),
+      "just enough joins",
+    )
+    timed("Rebuilding", () => { fs.rebuild() })
+    compare(edit fs, "one hour", query, 1)
+    compare(edit fs, "one name", Query { name: (count / 2).zero_pad(10) }, max_for_name)
+  }
+}
+
 // Each folder has files of every size and date, so the ranges skip nothing.
 fn with_detail(count: Int, disk_size: skipfs.DiskSize, kind_count: Int, max_percent: Int) {
   var fs = FileSystem.new(disk_size, Options { detailed_summaries: true }), rng = random.new(1)
@@ -201,6 +230,7 @@ fn main() {
   in_one_folder(documents, 1 << 40, 1)
   in_one_folder(documents, 100 * documents, 6)  // Here the summaries run out of room.
   cleared_out(documents)
+  with_changing_share(documents)
   with_detail(documents, 1 << 40, 8, 16)
   with_detail(documents, 1 << 40, 1000, 1)
   with_detail(documents, 200 * documents, 8, 90)  // Here the summaries run out of room.

@@ -9,6 +9,7 @@ import ./bounds { Bounds }
 import ./entries { Entry, Listed }
 import ./filtering { Filter }
 import ./folders { FolderId, root }
+import ./joins
 import ./kinds { Kind }
 import ./name_table { Column, NameTable }
 import ./names { Names, has_names_in }

@@ -209,11 +209,17 @@ spec fn Regions.has_split(self, earlier: Regions, whole: RegionId, parts: [Regio
     }
 }
 
-// Changes the budget, and joins regions only if their summaries don't fit in it. This reads
-// nothing.
+// Changes the budget, and joins regions only if their summaries don't fit. This reads nothing.
 pub fn Regions.set_budget(edit self, tree: Tree, budget: Budget) {
   @budget = budget
-  @keep_to_budget(tree)
+  if @fits_budget() { return }
+
+  // These are the joins that `keep_to_budget` would make, but here there may be very many.
+  ids = copy @order
+  excess = ids.size - budget / summary_size(@is_detailed)
+  for first in joins.lightest_first(ids.map(id => @by_id.at(id).load()), excess) {
+    @join_with_next(tree, @position_of(ids[first]))
+  }
 }
 
 // Joins the lightest neighbors until the summaries fit.
