@@ -55,6 +55,10 @@ pub type FileSystem { blocks: Size, tree: Tree, regions: Regions }
     @regions.budget == old @regions.budget and @tree.disk.capacity == old @tree.disk.capacity
   }
 
+  // That share and the room for folders and files are all of the disk's whole blocks.
+  claim @regions.budget + block_size * @tree.disk.capacity == block_size * @blocks
+  claim every method { @blocks == old @blocks }
+
   // Each region's summary covers its files, and a search can find every region that's due.
   claim @regions.cover(@tree) and @regions.has_due_only_in([])
 
@@ -66,6 +70,9 @@ pub type FileSystem { blocks: Size, tree: Tree, regions: Regions }
 spec fn FileSystem.is_unchanged_from(self, earlier: FileSystem) -> Bool {
   @tree.is_unchanged_from(earlier.tree) and identical(@regions, earlier.regions)
 }
+
+// That percent of the disk's blocks, rounded down, in bytes.
+spec fn FileSystem.share_at(self, percent: Percent) -> Int { @blocks * percent / 100 * block_size }
 
 // What's directly in a folder, in the order of the names' bytes.
 pub data Listing { folders: List<Text>, files: List<Text> }
@@ -85,6 +92,8 @@ pub data Usage {
 pub fn FileSystem.new(disk_size: DiskSize, options: Options = Options {}) -> FileSystem {
   claim 100 * result.regions.budget <= options.summary_percent * disk_size
   claim result.regions.budget + block_size * result.tree.disk.capacity <= disk_size
+  claim result.blocks == disk_size / block_size
+  claim result.regions.budget == result.share_at(options.summary_percent)
 
   blocks = disk_size / block_size
   summary_blocks = share_of(blocks, options.summary_percent)
@@ -107,6 +116,15 @@ fn share_of(blocks: Size, percent: Percent) -> Size { blocks * percent / 100 }
 // regions as they are, unless their summaries take more than the new share. Then neighbors are
 // joined until they fit. After raising a share that was short, `rebuild` puts the room to use.
 pub fn FileSystem.set_summary_percent(edit self, percent: Percent) fails Error {
+  spec share = old @share_at(percent)
+  claim fails == (block_size * old @tree.disk.used_blocks + share > block_size * @blocks)
+  claim if succeeds { @regions.budget == share } else { identical(self, old self) }
+  claim if share == old @regions.budget { identical(self, old self) }
+
+  // No folder or file is read or changed.
+  claim @tree.is_unchanged_from(old @tree) and @tree.disk.reads == old @tree.disk.reads
+  claim if succeeds { @regions.has_joined_just_enough(old @regions) }
+
   summary_blocks = share_of(@blocks, percent)
   @tree.set_capacity(@blocks - summary_blocks)
   @regions.set_budget(@tree, summary_blocks * block_size)
@@ -116,6 +134,8 @@ pub fn FileSystem.set_summary_percent(edit self, percent: Percent) fails Error {
 pub fn FileSystem.usage(self) -> Usage {
   claim result.summary_bytes == @regions.stored_size() and result.summary_budget == @regions.budget
   claim result.summary_bytes <= result.summary_budget
+  claim result.used_bytes + result.free_bytes + result.summary_budget == block_size * @blocks
+  claim result.free_bytes >= 0
 
   Usage {
     used_bytes: @tree.disk.used_blocks * block_size,

@@ -13,6 +13,7 @@ fn is_lighter(a: Pair, b: Pair) -> Bool { (a.load, a.first) < (b.load, b.first) 
 // item of the two is in `loads`.
 pub fn lightest_first(loads: [Int], count: Size) -> List<Size> {
   require count < loads.size
+  claim result.size == count
 
   var runs =
     List.filled_by(loads.size, at => Run { load: loads[at], previous: at - 1, next: at + 1 })

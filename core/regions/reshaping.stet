@@ -211,14 +211,29 @@ spec fn Regions.has_split(self, earlier: Regions, whole: RegionId, parts: [Regio
 
 // Changes the budget, and joins regions only if their summaries don't fit. This reads nothing.
 pub fn Regions.set_budget(edit self, tree: Tree, budget: Budget) {
+  claim @budget == budget and @fits_budget() and @has_joined_just_enough(old self)
+  claim if (old self).cover(tree) { @cover(tree) }
+
   @budget = budget
   if @fits_budget() { return }
 
   // These are the joins that `keep_to_budget` would make, but here there may be very many.
   ids = copy @order
-  excess = ids.size - budget / summary_size(@is_detailed)
-  for first in joins.lightest_first(ids.map(id => @by_id.at(id).load()), excess) {
+  excess = @roster.size - budget / summary_size(@is_detailed)
+  for done, first in joins.lightest_first(ids.map(id => @by_id.at(id).load()), excess) {
+    invariant @roster.size == old @roster.size - done
+
     @join_with_next(tree, @position_of(ids[first]))
+  }
+}
+
+// Whether only the budget is new since an earlier state, if the summaries that it had would fit. If
+// not, there have to be as many as there's room for.
+pub spec fn Regions.has_joined_just_enough(self, earlier: Regions) -> Bool {
+  if earlier.summary_bytes() <= @budget {
+    identical(self, Regions { ..earlier, budget: @budget })
+  } else {
+    @is_full()
   }
 }
 
