@@ -1,5 +1,5 @@
 // What detailed summaries save on ten years of documents, filed in three ways.
-import skipfs { FileSystem, Options, Query }
+import skipfs { DiskSize, FileSystem, Options, Query }
 import time
 import ./detailed { detailed, midnight, spring }
 
@@ -13,8 +13,8 @@ fn draw(edit x: Int) -> Int {
 }
 
 // It has 200,000 documents, of which one in a hundred has since been corrected.
-fn archive(filing: Filing, options: Options) -> FileSystem {
-  var fs = FileSystem.new(64 << 30, options), x = 1, corrected = List<Text>()
+fn archive(filing: Filing, options: Options, disk_size: DiskSize = 64 << 30) -> FileSystem {
+  var fs = FileSystem.new(disk_size, options), x = 1, corrected = List<Text>()
   opening_day = midnight(2017, 1, 1)
   for number in 0..200_000 {
     company = draw(edit x) % 100
@@ -97,4 +97,21 @@ test "filed by company alone, searches by any two of kind, size and date skip mo
   expect reads_for(edit fs, ten_springs(), 881) == 9255
   expect reads_for(edit fs, ten_weeks(20_000_000), 104) == 9669
   expect reads_for(edit fs, [large_workbooks], 618) == 1827
+}
+
+test "on a small disk, raising the share and rebuilding saves most of the reads" {
+  set_time_limit(120s)
+  var fs = archive(:by_company, detailed, 32 << 20)
+  expect reads_for(edit fs, ten_springs(), 881) == 18_132
+
+  fs.set_summary_percent(10)
+  fs.rebuild()
+  expect fs.region_reports().all(region => region.files + 8 * region.blocks <= 512)
+  expect reads_for(edit fs, ten_springs(), 881) == 2511
+
+  // A rebuild stops splitting once no part is crowded, so it leaves fuller regions than filing
+  // does.
+  var refiled = archive(:by_company, Options { ..detailed, summary_percent: 10 }, 32 << 20)
+  expect reads_for(edit refiled, ten_springs(), 881) == 1822
+  expect fs.region_reports().size == 610 and refiled.region_reports().size == 815
 }
