@@ -96,6 +96,8 @@ pub proof fn same_ending_same_extension(a: [u8], b: [u8], extension: [u8]) {
 
   size = short_extension_size(a)
   prove size == extension.size
+
+  // An ending is the last bytes in lower case, so the names share all of the extension's.
   prove every back in 0..size {
     from_end(a, back).lower_ascii() == from_end(b, back).lower_ascii()
   }
