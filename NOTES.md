@@ -2,6 +2,7 @@
 
 ## Open questions
 - **What should `set_summary_percent` do when the summaries already take more than the new share?** Its ticket says that the call leaves the regions and their summaries as they are, but that would break rule 3. For now rule 3 wins: on just those calls, neighbors are joined until the summaries fit, as whenever the share runs out, and still no block is read. The other way to keep the rule is to refuse the call, but the ticket refuses only for folders and files, and a caller couldn't then get that room back.
+- **May the order of tied regions differ from before, in a program that never changes the share?** The same ticket says that such a program keeps its answers. But when one search split several crowded regions that had wasted equally many reads, it took them in another order than tests/plain, which broke rule 7. For now rule 7 wins. Only after such a search can a later `rebuild` take tied regions in a new order, and none was ever promised.
 
 ## Rules that must always hold
 1. A search finds exactly the files that a full walk would, in the same order, whatever was just written, deleted, renamed, moved, split or joined. That holds with detailed summaries too.

@@ -114,6 +114,9 @@ fn Regions.rebuilding_order(self, candidates: [RegionId], min_waste: Int) -> Lis
 
   var due =
     candidates.filter(id => @needs_rebuilding(id) and @by_id.at(id).wasted_reads >= min_waste)
+
+  // Ties go by the roster, whatever order the candidates are in.
+  due.sort_by_int(id => @by_id.at(id).roster_position)
   due.sort_by_int(id => -@by_id.at(id).wasted_reads)
   due
 }
