@@ -116,7 +116,7 @@
 =Regions_rebuild_in_parts#0d1d7809 f96977a4 8192 0001801b748ab362891b74010f0b01000189000289585b01585b89bb3489000080
 =Regions_rebuild_overdue#31e45880 56db5e8e 8192 10dd8000028010dd80000173000180585b801b748fe6608fd260865e8c011b74010f0b0100010100010174798600018f00028f000101bb348f0001800001803e8080585b01000080000001
 =Regions_rebuild_worst#6cb3471e d3472884 32 7478801b7498c641982a3280
-=Regions_rebuilding_order#0a758928 69492f2d 8192 0001801b748f5c3f8f5e8c8c1b74010f0b0100018c00018c00028f043c8e00018c00028f000189bb348f2a3280
+=Regions_rebuilding_order#0a758928 4450aae4 8192 0001801b748f5c3f8f5e8c8c1b74010f0b0100018c00018c00028f043c8e00018c00028f000189bb348f30fd80
 =Regions_regions_with_name#7e39ee15 e2033af9 8192 a74c80d15a8043af801b74849041830000800001010001011b74010001011b7401a3d801bb3401000101000101000201000101bb3401000001
 =Regions_replace_file#ec22c891 8ab42b92 32768 c0d48000000119dc80abc30143af01000101e12680585b7e000080
 =Regions_report#80d904dc 98f1f16c 131072 240e80
