@@ -1,0 +1,46 @@
+// A path that ends with a slash can name only a folder.
+import skipfs { Error, FileSystem, Listing, Query }
+
+const epoch = Moment.epoch()
+
+fn inbox() -> FileSystem {
+  var fs = FileSystem.new(1 << 20)
+  fs.make_folders("/in/sub")
+  fs.write("/in/a.csv", "abc", epoch)
+  fs
+}
+
+test "no file is put at a path that ends with a slash" {
+  var fs = inbox()
+  expect fs.move("/in/a.csv", "/archive/") fails Error { reason: :not_a_folder, path: "/archive/" }
+  expect fs.write("/out/", "abc", epoch) fails Error { reason: :not_a_folder, path: "/out/" }
+  expect fs.write_placeholder("/out//", 3, epoch) fails Error {
+    reason: :not_a_folder,
+    path: "/out//",
+  }
+
+  expect fs.list("/") == Listing { folders: ["in"], files: [] }
+  expect fs.search(Query { extensions: ["csv"] }).files.map(file => file.path) == ["/in/a.csv"]
+}
+
+test "no file is reached by a path that ends with a slash" {
+  var fs = inbox()
+  path = "/in/a.csv/"
+  expect fs.read(path) fails Error { reason: :not_a_folder, path: "/in/a.csv/" }
+  expect fs.stat(path) fails Error { reason: :not_a_folder, path: "/in/a.csv/" }
+  expect fs.write(path, "x", epoch) fails Error { reason: :not_a_folder, path: "/in/a.csv/" }
+  expect fs.remove(path) fails Error { reason: :not_a_folder, path: "/in/a.csv/" }
+  expect fs.move(path, "/in/b.csv") fails Error { reason: :not_a_folder, path: "/in/a.csv/" }
+  expect fs.move("/in/sub", path) fails Error { reason: :not_a_folder, path: "/in/a.csv/" }
+  expect fs.read("//in//a.csv").into_text() == "abc"
+}
+
+test "the slash makes no difference where there's a folder, or nothing" {
+  var fs = inbox()
+  expect fs.read("/in/none/") fails Error { reason: :missing, path: "/in/none/" }
+  expect fs.move("/in/a.csv", "/no/such/") fails Error { reason: :missing, path: "/no/such/" }
+  expect fs.write("/in/sub/", "x", epoch) fails Error { reason: :is_a_folder, path: "/in/sub/" }
+  expect fs.move("/in/a.csv", "/in/sub/") fails Error { reason: :exists, path: "/in/sub/" }
+  fs.move("/in/sub/", "/sub2/")
+  expect fs.list("/") == Listing { folders: ["in", "sub2"], files: [] }
+}
