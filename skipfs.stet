@@ -223,6 +223,8 @@ pub fn FileSystem.list(edit self, path: Str) -> Listing fails Error {
 
 // Creates or replaces a file. Its folder has to exist.
 pub fn FileSystem.write(edit self, path: Str, contents: [u8], modified: Moment) fails Error {
+  claim if path.ends_with("/") { fails }
+
   @put_file(path, contents, contents.size, modified)
 }
 
@@ -230,6 +232,8 @@ pub fn FileSystem.write(edit self, path: Str, contents: [u8], modified: Moment) 
 // to search by, and takes no blocks of its own, so millions of them fit in memory.
 pub fn FileSystem.write_placeholder(edit self, path: Str, size: Size, modified: Moment)
     fails Error {
+  claim if path.ends_with("/") { fails }
+
   @put_file(path, [], size, modified)
 }
 
@@ -269,6 +273,8 @@ inline fn FileSystem.put_entry(edit self, spot: Spot, details: Details) {
 // Returns a file's contents. It takes `edit self`, as every call that reads the disk does, because
 // reads are counted.
 pub fn FileSystem.read(edit self, path: Str) -> List<u8> fails Error {
+  claim if path.ends_with("/") { fails }
+
   file = @file_at(path)
   if file.size > 0 and file.contents is none { fail refusal(:no_contents, path) }
   @tree.load_contents(file)
@@ -276,12 +282,16 @@ pub fn FileSystem.read(edit self, path: Str) -> List<u8> fails Error {
 
 // Returns a file's size and date.
 pub fn FileSystem.stat(edit self, path: Str) -> Stat fails Error {
+  claim if path.ends_with("/") { fails }
+
   file = @file_at(path)
   Stat { size: file.size, modified: file.modified }
 }
 
 // Removes a file.
 pub fn FileSystem.remove(edit self, path: Str) fails Error {
+  claim if path.ends_with("/") { fails }
+
   spot = @spot_at(path)
   @tree.release_contents(spot.file else fail refusal(:missing, path))
   @remove_entry(spot)
@@ -317,6 +327,9 @@ pub fn FileSystem.remove_folder(edit self, path: Str) fails Error {
 // Moves or renames a file or a folder. `to` is its whole new path, which mustn't exist yet. Dates
 // don't change, and moving a folder reads only the regions at its two ends, however large it is.
 pub fn FileSystem.move(edit self, from: Str, to: Str) fails Error {
+  // Only a folder moves from or to a path that ends with a slash, so no file leaves its page.
+  claim if from.ends_with("/") or to.ends_with("/") { @tree.lists_the_same_as(old @tree) }
+
   match @resolve(from) {
     :folder(folder) => {
       destination = @vacant_spot_at(to)

@@ -10,7 +10,22 @@ import ./core/tree { PageId }
 import ./tests/inputs { Variety, pick, random_file, random_name, random_query }
 import ./tests/model { Change, Model, Stored }
 
+// Now and then, adds a slash or two to the end of a path.
+fn spelled(edit rng: Rng, path: Str) -> Text {
+  "{path}{"/".repeat(if rng.chance(0.1) { rng.between(1, 2) } else { 0 })}"
+}
+
 fn random_change(edit rng: Rng, model: Model, variety: Variety) -> Change {
+  match random_bare_change(edit rng, model, variety) {
+    :make_folders(path) => :make_folders(spelled(edit rng, path))
+    :write(path, file) => :write(spelled(edit rng, path), file)
+    :remove(path) => :remove(spelled(edit rng, path))
+    :remove_folder(path) => :remove_folder(spelled(edit rng, path))
+    :move(from, to) => :move(spelled(edit rng, from), spelled(edit rng, to))
+  }
+}
+
+fn random_bare_change(edit rng: Rng, model: Model, variety: Variety) -> Change {
   folders = model.folders.keys()
   folder = pick(edit rng, folders)
   file = pick(edit rng, model.files.keys())

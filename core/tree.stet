@@ -80,6 +80,11 @@ pub spec fn Tree.adds_only_to(self, earlier: Tree, added: [PageId]) -> Bool {
 
 pub spec fn Tree.adds_nothing_to(self, earlier: Tree) -> Bool { @adds_only_to(earlier, []) }
 
+// Whether each page has just the files that it had in an earlier tree.
+pub spec fn Tree.lists_the_same_as(self, earlier: Tree) -> Bool {
+  every page: PageId { @listed(page) == earlier.listed(page) }
+}
+
 // Whether it has the folders, files, contents and room that it had earlier. Only the count of reads
 // and the shortcuts to folders may differ.
 pub spec fn Tree.is_unchanged_from(self, earlier: Tree) -> Bool {
@@ -330,7 +335,7 @@ pub inline fn Tree.remove_entry(edit self, spot: Spot) -> Bool {
 }
 
 pub inline fn Tree.tighten(edit self, page: PageId) {
-  claim every other: PageId { @listed(other) == (old self).listed(other) }
+  claim @lists_the_same_as(old self)
 
   @pages.at(page).block.tighten()
 }

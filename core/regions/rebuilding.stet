@@ -26,7 +26,7 @@ fn Regions.rebuild(edit self, edit tree: Tree, id: RegionId) {
 }
 
 inline fn summarize(edit tree: Tree, pages: [PageId], is_detailed: Bool) -> Summary {
-  claim every page: PageId { tree.listed(page) == (old tree).listed(page) }
+  claim tree.lists_the_same_as(old tree)
   claim summary_covers(result, tree, pages) and result.is_detailed() == is_detailed
 
   var summary = Summary.new(is_detailed)

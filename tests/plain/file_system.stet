@@ -86,6 +86,7 @@ pub fn FileSystem.write_placeholder(edit self, path: Str, size: Size, modified: 
 
 fn FileSystem.put_file(edit self, path: Str, contents: [u8], size: Size, modified: Moment) {
   spot = @tree.spot_at(path)
+  if path.ends_with("/") { fail refusal(:not_a_folder, path) }
   @put_entry(spot, Details {
     size,
     modified,
@@ -167,6 +168,7 @@ pub fn FileSystem.move(edit self, from: Str, to: Str) fails Error {
     :spot(source) => {
       details = source.file else fail refusal(:missing, from)
       destination = @tree.vacant_spot_at(to)
+      if to.ends_with("/") { fail refusal(:not_a_folder, to) }
       @tree.require_room(destination.blocks_needed(), to)
       @put_entry(destination, details)
       @remove_entry(@tree.spot_at(from))  // The new entry may have shifted the old one.

@@ -93,7 +93,9 @@ pub fn Tree.resolve(edit self, path: Str) -> Target {
   name = names.last() else return :folder(@root)
   parent = @folder_named(names[..names.size - 1], path)
   if @subfolder(parent, name) is some(folder) { return :folder(folder) }
-  :spot(@locate(parent, name))
+  spot = @locate(parent, name)
+  if spot.file is not none and path.ends_with("/") { fail refusal(:not_a_folder, path) }
+  :spot(spot)
 }
 
 pub fn Tree.spot_at(edit self, path: Str) -> Spot {
