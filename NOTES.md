@@ -17,9 +17,11 @@
 10. A detailed summary never opens a region that a basic summary of it would skip.
 11. After a change of the share, every file reads back as it did, and every search finds the same files in the same order.
 12. The used room, the free room and the share always add up to the disk's whole blocks.
+13. No call makes, reads, changes or removes a file by a path that ends with a slash.
 
 ## Other rules
-- Every path starts at the root, with or without a leading slash, and extra slashes are ignored. `.` and `..` are refused.
+- Every path starts at the root, with or without a leading slash, and extra slashes are ignored, unless they end it. `.` and `..` are refused.
+- A path that ends with a slash can name only a folder. If a file is at such a path, or the call would put one there, the call is refused with `:not_a_folder` and that path, even on a full disk. A missing folder above it is still `:missing`, and a move's `from` is checked before its `to`.
 - A name has at most 1,024 bytes, so that it fits in a block with others. Names are compared byte for byte. Only extensions ignore case, and only for ASCII letters.
 - Searches find files, and never folders. A search under a folder that doesn't exist fails.
 - `write` and `move` don't make missing folders. A move onto its own path is refused, since that exists.

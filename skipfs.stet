@@ -153,7 +153,9 @@ inline fn FileSystem.resolve(edit self, path: Str) -> Target {
 
   (parent, name) = @tree.parent_and_name(path) else return :folder(root)
   @regions.prefetch_home(@tree.first_page(parent))
-  @tree.child(parent, name)
+  target = @tree.child(parent, name)
+  if target is :spot(spot) and spot.file is not none { paths.require_fit_for_file(path) }
+  target
 }
 
 inline fn FileSystem.spot_at(edit self, path: Str) -> Spot {
@@ -239,6 +241,7 @@ pub fn FileSystem.write_placeholder(edit self, path: Str, size: Size, modified: 
 
 fn FileSystem.put_file(edit self, path: Str, contents: [u8], size: Size, modified: Moment) {
   spot = @spot_at(path)
+  paths.require_fit_for_file(path)
   @put_entry(spot, Details {
     size,
     modified,
@@ -341,6 +344,7 @@ pub fn FileSystem.move(edit self, from: Str, to: Str) fails Error {
     :spot(source) => {
       details = source.file else fail refusal(:missing, from)
       destination = @vacant_spot_at(to)
+      paths.require_fit_for_file(to)
       @tree.require_room(destination.blocks_needed(), to)
       @put_entry(destination, details)
 

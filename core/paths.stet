@@ -15,6 +15,11 @@ pub fn names_in(path: Str) -> List<Str> {
   names
 }
 
+// Refuses a path for a file if it ends with a slash, since only a folder's may.
+pub inline fn require_fit_for_file(path: Str) {
+  if path.ends_with("/") { fail refusal(:not_a_folder, path) }
+}
+
 // Cuts a path at its last slash, if a name that `names_in` would accept follows it.
 pub inline fn parent_and_name(path: Str) -> (Str, Str)? {
   slash = path.bytes.find_last('/') else -1

@@ -1,5 +1,5 @@
 // A path that ends with a slash can name only a folder.
-import skipfs { Error, FileSystem, Listing, Query }
+import skipfs { Error, FileSystem, Listing, Query, block_size }
 
 const epoch = Moment.epoch()
 
@@ -43,4 +43,15 @@ test "the slash makes no difference where there's a folder, or nothing" {
   expect fs.move("/in/a.csv", "/in/sub/") fails Error { reason: :exists, path: "/in/sub/" }
   fs.move("/in/sub/", "/sub2/")
   expect fs.list("/") == Listing { folders: ["in", "sub2"], files: [] }
+}
+
+test "a full disk refuses such a path for its slash, and not for want of room" {
+  var fs = inbox()
+  for number in 0..4 { fs.write(number.zero_pad(990), "", epoch) }
+  fs.make_folders("/filler".repeat(fs.usage().free_bytes / block_size))
+  path = "/{"b".repeat(100)}"
+  expect fs.move("/in/a.csv", path) fails Error { reason: :disk_full, .. }
+  expect fs.move("/in/a.csv", "{path}/") fails Error { reason: :not_a_folder, .. }
+  expect fs.write("{path}/", "x", epoch) fails Error { reason: :not_a_folder, .. }
+  expect fs.write_placeholder("{path}/", 1, epoch) fails Error { reason: :not_a_folder, .. }
 }
