@@ -3,18 +3,9 @@
 import random { Rng }
 import skipfs { FileSystem, Options, Query }
 import time { Date }
+import ./checking { check }
 
 const documents = 2_000_000
-
-data CheckFailed { what: Text }
-
-CheckFailed is Shown {
-  fn text(self) -> Text { "expected {@what}" }
-}
-
-fn check(holds: Bool, what: Str) {
-  if not holds { fail CheckFailed { what } }
-}
 
 fn timed(label: Str, work: fn() fails skipfs.Error) {
   start = Clock.monotonic()

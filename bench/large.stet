@@ -1,0 +1,93 @@
+// Times jobs on archives with very many regions, each beside a job that should take about as long.
+// It fails if one takes far longer, or if a count is wrong. With the argument `full`, the archives
+// are larger, and need 6 GiB of memory.
+import skipfs { DiskSize, FileSystem, Options, Query }
+import time { Date }
+import ./checking { check, check_pace, time_of }
+
+const start_of_2017 = Date { year: 2017, month: 1, day: 1 }.start_of_day()
+
+// Each summary allows for this size, and no file has it.
+const empty_search = Query { min_size: 200, max_size: 200 }
+
+fn folder(number: Int) -> Text { "/d/{number.zero_pad(8)}" }
+
+// The files are numbered from 0, through all of the folders.
+fn path(number: Int, per_folder: Int = 100) -> Text {
+  "{folder(number / per_folder)}/doc-{number}.csv"
+}
+
+fn archive(size: DiskSize, options: Options, folders: Int, per_folder: Int = 100) -> FileSystem {
+  var fs = FileSystem.new(size, options)
+  for number in 0..folders * per_folder {
+    if number % per_folder == 0 { fs.make_folders(folder(number / per_folder)) }
+    modified = start_of_2017 + 1m * number
+    fs.write_placeholder(path(number, per_folder), 100 + number % 2 * 200, modified)
+  }
+
+  fs
+}
+
+// Returns the usage at the end, with a share of 1%.
+fn file_past_the_share(
+  size: DiskSize,
+  capacity: Size,
+  folders: Int,
+  per_folder: Int,
+) -> skipfs.Usage {
+  short = Options { detailed_summaries: true, region_capacity: capacity }
+  ample = Options { ..short, summary_percent: 2 }
+  var usage = FileSystem.new(size).usage()
+  check_pace(
+    "Filing {folders} folders at 1%, against 2%",
+    3,
+    () => (
+      time_of(() => { usage = archive(size, short, folders, per_folder).usage() }),
+      time_of(() => { _ = archive(size, ample, folders, per_folder) }),
+    ),
+  )
+
+  check(usage.summary_bytes == usage.summary_budget, "the share to have run out")
+  usage
+}
+
+// Returns the reads of five searches, and the file system after them.
+fn search_after_a_clear_out(size: DiskSize, folders: Int) -> (List<Int>, FileSystem) {
+  var fs = FileSystem.new(size), reads = List<Int>()
+  check_pace("The slowest search of {folders} folders, against the first", 25, () => {
+    fs = archive(size, Options {}, folders)
+    for number in 0..75 * folders {
+      if number % 100 != 0 { fs.remove(path(number)) }
+    }
+
+    reads.clear()
+    var times = List<Duration>()
+    for _ in 0..5 {
+      times.push(time_of(() => {
+        found = fs.search(empty_search)
+        check(found.files.is_empty(), "the empty search to find nothing")
+        reads.push(found.reads)
+      }))
+    }
+
+    (times.max() else never, times[0])
+  })
+
+  (reads, fs)
+}
+
+fn main() {
+  if Env.args().any(arg => arg == "full") {
+    _ = file_past_the_share(64 << 30, 16, 500_000, 4)
+    _ = file_past_the_share(16 << 30, 512, 3_500_000, 1)
+    _ = search_after_a_clear_out(8 << 30, 800_000)
+    return
+  }
+
+  usage = file_past_the_share(16 << 30, 16, 125_000, 4)
+  check(usage.reads == 571_237 and usage.summary_bytes == 171_798_528, "filing's counts")
+
+  (reads, fs) = search_after_a_clear_out(2 << 30, 200_000)
+  check(reads == [200_000, 200_000, 194_816, 114_513, 50_000], "each search's reads")
+  check(fs.usage().reads == 36_047_243 and fs.region_reports().size == 20_968, "their rebuilds")
+}
