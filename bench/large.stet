@@ -76,11 +76,55 @@ fn search_after_a_clear_out(size: DiskSize, folders: Int) -> (List<Int>, FileSys
   (reads, fs)
 }
 
+// Returns how many calls it took, and the disk's reads by then.
+fn rebuild_one_at_a_time(folders: Int) -> (Int, Int) {
+  var vague = archive(1 << 40, Options {}, folders), calls = 0, reads = 0
+  for number in 0..folders { vague.remove(path(100 * number)) }
+  check_pace("Rebuilding {folders} folders a region at a time, against all at once", 5, () => {
+    var by_one = copy vague, at_once = copy vague
+    calls = 0
+    times = (
+      time_of(() => {
+        while by_one.rebuild(1) is [_] { calls += 1 }
+      }),
+      time_of(() => { at_once.rebuild() }),
+    )
+
+    check(by_one.usage() == at_once.usage(), "both ways to take the same reads")
+    reads = by_one.usage().reads
+    times
+  })
+
+  (calls, reads)
+}
+
+fn search_each_folder(edit fs: FileSystem, folders: Int) {
+  for number in 0..folders {
+    found = fs.search(Query { ..empty_search, under: folder(number) })
+    check(found.files.is_empty() and found.reads == 1, "one read that finds nothing")
+  }
+}
+
+fn search_with_nothing_to_rebuild(folders: Int) {
+  var at_0 = archive(1 << 40, Options { rebuild_after: 0 }, folders)
+  var at_1 = archive(1 << 40, Options { rebuild_after: 1 }, folders)
+  check_pace(
+    "Searching {folders} folders with a rebuild_after of 0, against 1",
+    2,
+    () => (
+      time_of(() => search_each_folder(edit at_0, folders)),
+      time_of(() => search_each_folder(edit at_1, folders)),
+    ),
+  )
+}
+
 fn main() {
   if Env.args().any(arg => arg == "full") {
     _ = file_past_the_share(64 << 30, 16, 500_000, 4)
     _ = file_past_the_share(16 << 30, 512, 3_500_000, 1)
     _ = search_after_a_clear_out(8 << 30, 800_000)
+    _ = rebuild_one_at_a_time(200_000)
+    search_with_nothing_to_rebuild(200_000)
     return
   }
 
@@ -90,4 +134,7 @@ fn main() {
   (reads, fs) = search_after_a_clear_out(2 << 30, 200_000)
   check(reads == [200_000, 200_000, 194_816, 114_513, 50_000], "each search's reads")
   check(fs.usage().reads == 36_047_243 and fs.region_reports().size == 20_968, "their rebuilds")
+
+  check(rebuild_one_at_a_time(50_000) == (24_999, 5_174_990), "the rebuilds' counts")
+  search_with_nothing_to_rebuild(50_000)
 }

@@ -193,3 +193,53 @@ test "a region that stops being crowded keeps its record, but isn't charged or r
   expect fs.rebuild().map(region => region.first_folder) == ["/"]
   expect fs.region_reports().map(region => region.wasted_reads) == [0, 0, 0, 1]
 }
+
+fn numbered(folder: Int) -> Text { "/d/{folder.zero_pad(8)}" }
+
+// Each of its 100 folders has 100 files, of 100 and 300 bytes in turn.
+fn numbered_archive(options: Options) -> FileSystem {
+  var fs = FileSystem.new(1 << 40, options)
+  for number in 0..10_000 {
+    fs.make_folders(numbered(number / 100))
+    path = "{numbered(number / 100)}/doc-{number}.csv"
+    fs.write_placeholder(path, 100 + number % 2 * 200, day(17_167) + 1m * number)
+  }
+
+  fs
+}
+
+fn remove_first_files(edit fs: FileSystem, folders: [Int]) {
+  for folder in folders { fs.remove("{numbered(folder)}/doc-{100 * folder}.csv") }
+}
+
+fn search_in_vain(edit fs: FileSystem, folders: [Int]) {
+  for folder in folders {
+    found = fs.search(Query { under: numbered(folder), min_size: 200, max_size: 200 })
+    expect found.files.is_empty() and found.reads == 1
+  }
+}
+
+fn rebuild_one(edit fs: FileSystem) -> List<(Text, Int)> {
+  fs.rebuild(1).map(region => (region.first_folder, region.wasted_reads))
+}
+
+test "reads that are wasted between two calls of rebuild change which region is next" {
+  var fs = numbered_archive(Options {})
+  remove_first_files(edit fs, [10, 50, 90])
+  search_in_vain(edit fs, [10, 50, 50, 50])
+  expect rebuild_one(edit fs) == [("/d/00000050", 3)]
+  search_in_vain(edit fs, [90, 90])
+  expect rebuild_one(edit fs) == [("/d/00000090", 2)]
+  expect rebuild_one(edit fs) == [("/d/00000010", 1)]
+  expect rebuild_one(edit fs).is_empty()
+}
+
+test "with a rebuild_after of 0, a search that wastes reads also rebuilds what it didn't open" {
+  rebuild_after = each(0, 1)
+  var fs = numbered_archive(Options { rebuild_after })
+  search_in_vain(edit fs, List.filled_by(100, folder => folder))
+  remove_first_files(edit fs, [10, 90])
+  search_in_vain(edit fs, [10])
+  vague = fs.region_reports().filter(region => region.is_vague).map(region => region.first_folder)
+  expect vague == if rebuild_after == 0 { [] } else { ["/d/00000090"] }
+}
