@@ -5,7 +5,13 @@ import skipfs { DiskSize, Error, FileSystem, Options, Query, block_size }
 import ./plain/file_system as plain
 
 // What kind of run to make.
-pub data Setup { detailed_summaries: Bool = false, changes_share: Bool = false }
+pub data Setup {
+  detailed_summaries: Bool = false,
+  changes_share: Bool = false,
+
+  // Whether it starts by filing so much that a share with room for hundreds of summaries runs out.
+  is_large: Bool = false,
+}
 
 pub data Mismatch { seed: Int, setup: Setup, step: Int, call: Text }
 
@@ -94,6 +100,7 @@ type Caller {
   folder_chance: F64,
   changes_share: Bool,
   name_search_chance: F64,  // Filters of names are built late if it's low.
+  planned: List<Call>,      // The calls to start with, from the last.
   doomed: List<Text> = [],  // Files to remove one after another.
   folders: List<Text> = [""],
   files: List<Text> = ["/absent"],
@@ -165,7 +172,24 @@ fn Caller.query(edit self) -> Query {
   query
 }
 
+// Returns calls that file 2,000 folders of a few files, in no order. The last is to be made first.
+fn filing(edit rng: Rng) -> List<Call> {
+  var calls = List<Call>()
+  for _ in 0..2000 {
+    folder = "/{rng.below(1_000_000)}"
+    for file in 0..rng.below(8) {
+      calls.push(:write_placeholder("{folder}/{file}", rng.below(5000), Moment.epoch()))
+    }
+
+    calls.push(:make_folders(folder))
+  }
+
+  calls
+}
+
 fn Caller.call(edit self) -> Call {
+  if @planned.pop() is some(call) { return call }
+
   // Half are the least there is, which is the likeliest to be less than the summaries take.
   if @changes_share and @rng.chance(0.01) {
     return :set_summary_percent(if @rng.chance(0.5) { 1 } else { 1 + @rng.below(99) })
@@ -222,15 +246,21 @@ fn one_of<T: Copy + Owned>(edit rng: Rng, choices: [T]) -> T { choices[rng.below
 // The seed also chooses the disk, the options, and what the names and the tree are like.
 pub fn run(seed: Int, steps: Int, setup: Setup) {
   var rng = random.new(seed)
-  disk_size: DiskSize = block_size * one_of(edit rng, [100, 400, 2000, 1 << 20, 1 << 20])
-  options = Options {
+  var disk_size: DiskSize = block_size * one_of(edit rng, [100, 400, 2000, 1 << 20, 1 << 20])
+  var options = Options {
     region_capacity: one_of(edit rng, [0, 20, 100, 512, 3000]),
     summary_percent: one_of(edit rng, [1, 1, 50]),
     rebuild_after: if rng.chance(0.2) { none } else { one_of(edit rng, [0, 1, 4, 32]) },
     detailed_summaries: setup.detailed_summaries,
   }
 
+  if setup.is_large {
+    disk_size = block_size * 20_000 * if setup.detailed_summaries { 2 } else { 1 }
+    options = Options { ..options, region_capacity: rng.below(20), summary_percent: 1 }
+  }
+
   var caller = Caller {
+    planned: if setup.is_large { filing(edit rng) } else { [] },
     name_count: one_of(edit rng, [30, 1_000_000]),
     extension_count: one_of(edit rng, [2, 40, 1000]),
     long_name_chance: one_of(edit rng, [0.0, 0.02, 0.5]),
@@ -260,6 +290,9 @@ fn main() {
     for detailed_summaries in [false, true] {
       for changes_share in [false, true] {
         run(seed, 20_000, Setup { detailed_summaries, changes_share })
+        if seed % 4 == 0 {
+          run(seed, 20_000, Setup { detailed_summaries, changes_share, is_large: true })
+        }
       }
     }
   }
