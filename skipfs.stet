@@ -404,10 +404,10 @@ pub fn FileSystem.rebuild(edit self, max_regions: Size? = none) -> ignorable Lis
     every id: RegionId { not @regions.is_due(id, 0) }
   }
 
-  @regions.rebuild_worst(edit @tree, max_regions else @regions.order.size)
+  @regions.rebuild_worst(edit @tree, max_regions else @regions.order.size())
 }
 
 // Describes each region, in the order that a search goes through them.
 pub fn FileSystem.region_reports(self) -> List<RegionReport> {
-  @regions.order.map(id => @regions.report(@tree, id))
+  @regions.order.all().map(id => @regions.report(@tree, id))
 }

@@ -149,7 +149,7 @@ fn survey(fs: FileSystem) -> List<Seen> {
   (reports, limit) = (fs.region_reports(), load_limit(fs))
   List.filled_by(reports.size, at => Seen {
     report: reports[at],
-    pages: fs.regions.by_id.at(fs.regions.order[at]).pages,
+    pages: fs.regions.by_id.at(fs.regions.order.at(at)).pages,
     is_crowded: reports[at].blocks > 1 and load_of(reports[at]) > limit,
   })
 }
@@ -158,7 +158,7 @@ fn survey(fs: FileSystem) -> List<Seen> {
 fn expected_costs(fs: FileSystem, top: FolderId, query: Query) -> (Found, List<Seen>) {
   scope = Set.of(fs.tree.pages_under(top).map(page => page.number))
   var costs = Found {}, regions = survey(fs)
-  for at, id in fs.regions.order {
+  for at, id in fs.regions.order.all() {
     pages = fs.regions.by_id.at(id).pages.filter(page => scope.has(page.number))
     if pages.is_empty() { continue }
     if not allows_for(fs, id, query) {
@@ -256,12 +256,12 @@ fn check_rebuild(edit fs: FileSystem, max_regions: Size?) {
 
 // A fault in the regions might take a rare query to show, so this looks at them directly.
 fn check_regions(edit fs: FileSystem) {
-  regions = fs.regions.order.map(id => fs.regions.by_id.at(id))
+  regions = fs.regions.order.all().map(id => fs.regions.by_id.at(id))
   expect regions.size == fs.regions.by_id.size()
   expect fs.usage().summary_bytes == bytes_per_summary(fs) * regions.size
   expect regions.flat_map(region => region.pages) == fs.tree.pages_under(root)
 
-  for id in fs.regions.order {
+  for id in fs.regions.order.all() {
     region = fs.regions.by_id.at(id)
     var exact = Summary.new(fs.regions.is_detailed), exact_names = NameFilter {}, file_count = 0
     for page in region.pages {
@@ -358,7 +358,7 @@ test "it agrees with the model on a crowded tree" (seed: u32) {
   }
 
   var kinds = copy fs.tree.kinds
-  expect fs.regions.order.size > 64 and kinds.add("a.late") == other_kind
+  expect fs.regions.order.size() > 64 and kinds.add("a.late") == other_kind
   expect fs.tree.pages_under(root).any(page => fs.tree.pages.at(page).block.count > 64)
   take_steps(edit fs, edit model, edit rng, :wide, 60)
 }
@@ -401,7 +401,7 @@ fn waste_reads(edit fs: FileSystem, edit rng: Rng) -> Tally {
   for _ in 0..5 * removed.size {
     query = Query { name: pick(edit rng, removed).cut_last('/').1 }
     for at, region in survey(fs) {
-      if not region.needs_rebuilding() or not allows_for(fs, fs.regions.order[at], query) {
+      if not region.needs_rebuilding() or not allows_for(fs, fs.regions.order.at(at), query) {
         continue
       }
 
@@ -417,7 +417,7 @@ fn waste_reads(edit fs: FileSystem, edit rng: Rng) -> Tally {
 // A move rebuilds the pages that it takes out of a region, which clears their record.
 fn forgive_moved_pieces(edit tally: Tally, fs: FileSystem, folder: FolderId) {
   moved = fs.tree.pages_under(folder)
-  for id in fs.regions.order {
+  for id in fs.regions.order.all() {
     pages = fs.regions.by_id.at(id).pages
     if pages.all(page => moved.has(page)) { continue }
     tally.retain((page, _) => not (pages.has(page) and moved.has(page)))
@@ -467,7 +467,7 @@ test "however a change cuts and joins regions, each answers for the reads wasted
 
     _ = attempt(edit fs, change)
     expect recorded_waste(fs) <= recorded
-    for id in fs.regions.order {
+    for id in fs.regions.order.all() {
       region = fs.regions.by_id.at(id)
       expect region.wasted_reads >= region.pages.sum(page => tally.get(page) else 0)
     }

@@ -13,6 +13,7 @@ import ./joins
 import ./kinds { Kind }
 import ./name_table { Column, NameTable }
 import ./names { Names, has_names_in }
+import ./order { Order }
 import ./query { File, Found, Query, matches }
 import ./slab { Id, Slab }
 import ./summary { Probe, Summary, match_is_never_ruled_out, summary_size }
@@ -88,7 +89,7 @@ pub type Regions {
   pub readonly is_detailed: Bool,  // Whether the summaries are.
   total_load: Size = page_load,
   pub readonly by_id: Slab<Region>,
-  pub readonly order: List<RegionId>,
+  pub readonly order: Order,
   roster: List<RegionId>,  // The same regions, in the order that breaks ties in a rebuild.
   homes: List<RegionId>,   // For each page, by its number.
 
@@ -102,7 +103,7 @@ pub type Regions {
   pub readonly aside: ProofOnly<List<RegionId>> = proof_only([]),
 }
   claim is_roster_of(@roster, @by_id)
-  claim is_permutation(@aside + @order, @roster)
+  claim is_permutation(@aside + @order.ids, @roster)
   claim are_homes_of(@homes, @by_id)
   claim every id: RegionId {
     if @by_id.has(id) { @by_id.at(id).summary.is_detailed() == @is_detailed }
@@ -251,10 +252,10 @@ pub spec fn Regions.has_due_only_in(self, charged: [RegionId]) -> Bool {
 
 // With those that are aside, the order has each region that exists, once.
 proof fn order_has_each_region_once(regions: Regions) {
-  claim has_no_repeats(regions.aside + regions.order)
-  claim regions.aside.size + regions.order.size == regions.by_id.size()
+  claim has_no_repeats(regions.aside + regions.order.ids)
+  claim regions.aside.size + regions.order.ids.size == regions.by_id.size()
   claim every id: RegionId {
-    regions.by_id.has(id) == (regions.order.has(id) or regions.aside.has(id))
+    regions.by_id.has(id) == (regions.order.ids.has(id) or regions.aside.has(id))
   }
 }
 
@@ -279,7 +280,7 @@ pub fn Regions.new(
     rebuild_after,
     is_detailed,
     by_id,
-    order: [only],
+    order: Order.of(only),
     roster: [only],
     homes,
   }
@@ -288,7 +289,7 @@ pub fn Regions.new(
 // What the summaries of all the regions that exist take on the disk. A filter of names has the same
 // size whatever is in it.
 pub spec fn Regions.stored_size(self) -> Int {
-  @order.sum(id => if @by_id.has(id) {
+  @order.ids.sum(id => if @by_id.has(id) {
     @by_id.at(id).summary.stored(NameFilter {}).size()
   } else {
     0
@@ -304,32 +305,10 @@ pub fn Regions.summary_bytes(self) -> Int {
 
 pub fn Regions.fits_budget(self) -> Bool { @summary_bytes() <= @budget }
 
-fn Regions.position_of(self, id: RegionId) -> Size {
-  claim result < @order.size and @order[result] == id
+fn Regions.exists(self, id: RegionId) -> Bool {
+  claim result == @by_id.has(id)
 
-  @find(id) else panic("every region is in the order")
-}
-
-simd fn Regions.find(self, id: RegionId) -> Size? {
-  claim if result is some(at) { at < @order.size and @order[at] == id } else { not @order.has(id) }
-
-  var first = 0
-  while first + 64 <= @order.size {
-    invariant every at in 0..first { @order[at] != id }
-
-    group = @order[first..][..64]
-    var is_here: u32 = 0
-    for at, other in group {
-      invariant is_here <= 1 and (is_here == 0) == every i in 0..at { group[i] != id }
-
-      is_here |= u32(other.number == id.number)
-    }
-
-    if is_here != 0 { break }
-    first += 64
-  }
-
-  first + (try @order[first..].find(id))
+  @by_id.items.get(id.number) is some(region) and @roster.get(region.roster_position) == id
 }
 
 inline fn Regions.home_of(self, page: PageId) -> RegionId { @homes[page.number] }
@@ -381,12 +360,12 @@ fn Regions.enroll(edit self, take region: Region, at: Size) -> RegionId {
 
   claim not (old self).by_id.has(result) and @by_id.has(result)
   claim @by_id.at(result).is_like(region) and @keeps_all_but(old self, result)
-  claim @order == (old @order)[..at] + [result] + (old @order)[at..]
+  claim @order.ids == (old @order.ids)[..at] + [result] + (old @order.ids)[at..]
 
   region.roster_position = u32(@roster.size)
   id = @by_id.add(region)
   @roster.push(id)
-  @order.insert(at, id)
+  @order.replace_range(at, at, [id])
   rehome(edit @homes, @by_id.at(id).pages, id)
   id
 }
@@ -404,14 +383,14 @@ inline fn rehome(edit homes: [RegionId], pages: [PageId], home: RegionId) {
 fn Regions.set_aside(edit self, from: Size, to: Size) -> List<RegionId> {
   claim @aside == result + old @aside
 
-  ids = copy @order[from..to]
-  @order.remove_range(from, to)
+  ids = @order.between(from, to)
+  @order.replace_range(from, to, [])
   @aside = proof_only(ids + @aside)
   ids
 }
 
-fn Regions.put_back(edit self, at: Size, take ids: List<RegionId>) {
-  require at <= @order.size
+fn Regions.put_back(edit self, at: Size, ids: [RegionId]) {
+  require at <= @order.size()
   proved require ids.is_prefix_of(@aside)
   claim @aside == (old @aside)[ids.size..]
 

@@ -243,8 +243,8 @@ fn Regions.make_room_for(edit self, edit tree: Tree, take rebuilt: Set<RegionId>
     }
 
     at = @lightest_pair_where(at => not @would_spoil(rebuilt, at)) else @lightest_pair()
-    (id, is_spoiled) = (@order[at], @would_spoil(rebuilt, at))
-    if rebuilt.has(@order[at + 1]) { rebuilt.add(id) }
+    (id, is_spoiled) = (@order.at(at), @would_spoil(rebuilt, at))
+    if rebuilt.has(@order.at(at + 1)) { rebuilt.add(id) }
     @join_with_next(tree, at)
     if is_spoiled { @rebuild(edit tree, id) }
   }
@@ -252,7 +252,7 @@ fn Regions.make_room_for(edit self, edit tree: Tree, take rebuilt: Set<RegionId>
 
 // Whether joining the regions at `at` and `at + 1` in the order would undo the rebuilding of one.
 fn Regions.would_spoil(self, rebuilt: Set<RegionId>, at: Size) -> Bool {
-  (id, next) = (@order[at], @order[at + 1])
+  (id, next) = (@order.at(at), @order.at(at + 1))
   (rebuilt.has(id) or rebuilt.has(next))
     and not (@by_id.at(id).is_clean() and @by_id.at(next).is_clean())
 }

@@ -34,7 +34,7 @@ pub fn Regions.join_pages(
   tree.join_pages(lower, upper, position)
   proof if (old self).cover(old tree) { cover_joined_pages(self, earlier, tree, lower, upper) }
 
-  at = @position_of(@home_of(lower))
+  at = @order.position_of(@home_of(lower))
   _ = @join_if_within(tree, at, @load_limit() / 2)
   _ = @join_if_within(tree, at - 1, @load_limit() / 2)
 }
@@ -61,7 +61,7 @@ fn Regions.hand_back(edit self, edit tree: Tree, page: PageId) {
   at = @cut_after(tree, page) - 1
 
   // Otherwise it would bring along the summary of all that it left behind.
-  if is_shared { @rebuild(edit tree, @order[at]) }
+  if is_shared { @rebuild(edit tree, @order.at(at)) }
   @join_with_next(tree, at - 1)
 }
 
@@ -75,7 +75,7 @@ pub fn Regions.follow_move(edit self, edit tree: Tree, folder: FolderId) {
   last = tree.last_page(folder)
   (shares_start, shares_end) = (not @begins_region(first), not @ends_region(last))
   (from, moved) = @cut_out(tree, first, last)
-  left_behind = @by_id.at(@order[from - 1]).pages.last() else panic("a region has a page")
+  left_behind = @by_id.at(@order.at(from - 1)).pages.last() else panic("a region has a page")
 
   // Otherwise these pieces would bring along the summary of all that they left behind.
   for id in moved {
@@ -87,13 +87,13 @@ pub fn Regions.follow_move(edit self, edit tree: Tree, folder: FolderId) {
   previous = tree.page_before(folder)
   parts_a_region = not @ends_region(previous)
   at = @cut_after(tree, previous)
-  if parts_a_region { @share_waste(@order[at], @order[at - 1]) }
+  if parts_a_region { @share_waste(@order.at(at), @order.at(at - 1)) }
   @put_back(at, moved)
 
   // The joins come last. Two regions that were joined and then cut again would have mixed their
   // summaries and their wasted reads.
   for page in [left_behind, last, previous] {
-    if @ends_region(page) { @mend_seam(tree, @position_of(@home_of(page))) }
+    if @ends_region(page) { @mend_seam(tree, @order.position_of(@home_of(page))) }
   }
 
   @keep_to_budget(tree)
@@ -117,7 +117,7 @@ fn Regions.cut_out(edit self, tree: Tree, first: PageId, last: PageId) -> (Size,
     @home_of(first) == @home_of(last) and not @begins_region(first) and not @ends_region(last)
   from = @cut_before(tree, first)
   to = @cut_after(tree, last)
-  if parts_a_region { @share_waste(@order[from - 1], @order[to]) }
+  if parts_a_region { @share_waste(@order.at(from - 1), @order.at(to)) }
   (from, @set_aside(from, to))
 }
 
@@ -218,12 +218,12 @@ pub fn Regions.set_budget(edit self, tree: Tree, budget: Budget) {
   if @fits_budget() { return }
 
   // These are the joins that `keep_to_budget` would make, but here there may be very many.
-  ids = copy @order
+  ids = @order.all()
   excess = @roster.size - budget / summary_size(@is_detailed)
   for done, first in joins.lightest_first(ids.map(id => @by_id.at(id).load()), excess) {
     invariant @roster.size == old @roster.size - done
 
-    @join_with_next(tree, @position_of(ids[first]))
+    @join_with_next(tree, @order.position_of(ids[first]))
   }
 }
 
@@ -258,7 +258,7 @@ inline fn Regions.lightest_pair_where(self, is_allowed: fn(Size) -> Bool) -> Siz
   claim if result is some(at) { @fits_with_next(at) }
 
   var lightest: Size? = none, limit = @load_limit()
-  for at in 0..@order.size - 1 {
+  for at in 0..@order.size() - 1 {
     invariant limit <= @load_limit() and if lightest is some(best) { @fits_with_next(best) }
 
     load = @load_with_next(at)
@@ -269,14 +269,14 @@ inline fn Regions.lightest_pair_where(self, is_allowed: fn(Size) -> Bool) -> Siz
 }
 
 spec fn Regions.fits_with_next(self, at: Size) -> Bool {
-  at + 1 < @order.size
-    and @by_id.has(@order[at])
-    and @by_id.has(@order[at + 1])
-    and @by_id.at(@order[at]).load() + @by_id.at(@order[at + 1]).load() <= @load_limit()
+  at + 1 < @order.ids.size
+    and @by_id.has(@order.ids[at])
+    and @by_id.has(@order.ids[at + 1])
+    and @by_id.at(@order.ids[at]).load() + @by_id.at(@order.ids[at + 1]).load() <= @load_limit()
 }
 
 fn Regions.load_with_next(self, at: Size) -> Int {
-  @by_id.at(@order[at]).load() + @by_id.at(@order[at + 1]).load()
+  @by_id.at(@order.at(at)).load() + @by_id.at(@order.at(at + 1)).load()
 }
 
 // Makes one region of those at `at` and `at + 1` in the order. This reads nothing.
@@ -284,15 +284,15 @@ fn Regions.join_with_next(edit self, tree: Tree, at: Size) {
   claim if (old self).cover(tree) { @cover(tree) }
 
   claim @roster.size == old @roster.size - 1
-  claim @has_joined(old self, (old @order)[at], (old @order)[at + 1])
+  claim @has_joined(old self, (old @order.ids)[at], (old @order.ids)[at + 1])
 
-  (id, next_id) = (@order[at], @order[at + 1])
+  (id, next_id) = (@order.at(at), @order.at(at + 1))
   proof order_has_each_region_once(self)
-  prove (@aside + @order)[@aside.size + at] != (@aside + @order)[@aside.size + at + 1]
+  prove (@aside + @order.ids)[@aside.size + at] != (@aside + @order.ids)[@aside.size + at + 1]
   @join_names(tree, id, next_id)
 
   @aside = proof_only([next_id] + @aside)
-  @order.remove(at + 1)
+  @order.replace_range(at + 1, at + 2, [])
   next = @dismiss(next_id)
   rehome(edit @homes, next.pages, id)
 
@@ -352,7 +352,7 @@ fn Regions.mend_seam(edit self, tree: Tree, at: Int) {
 fn Regions.join_if_within(edit self, tree: Tree, at: Int, limit: Int) -> Bool {
   claim if (old self).cover(tree) { @cover(tree) }
 
-  fits = 0 <= at < @order.size - 1 and @load_with_next(at) <= limit
+  fits = 0 <= at < @order.size() - 1 and @load_with_next(at) <= limit
   if fits { @join_with_next(tree, at) }
   fits
 }
@@ -443,7 +443,7 @@ fn Regions.cut_pages(edit self, tree: Tree, id: RegionId, at: Size) -> RegionId 
   summary = region.summary
 
   added = Region { pages, file_count, read_count, summary, is_vague: true, has_slack: true }
-  @enroll(added, @position_of(id) + 1)
+  @enroll(added, @order.position_of(id) + 1)
 }
 
 // Makes a region begin at this page, and returns where that region is in the order.
@@ -452,7 +452,7 @@ fn Regions.cut_before(edit self, tree: Tree, page: PageId) -> Size {
 
   id = @home_of(page)
   at = @by_id.at(id).position_of(page)
-  @position_of(if at > 0 { @cut(tree, id, at) } else { id })
+  @order.position_of(if at > 0 { @cut(tree, id, at) } else { id })
 }
 
 // Makes a region end with this page, and returns the place in the order just after that region.
@@ -470,5 +470,5 @@ fn Regions.cut_after(edit self, tree: Tree, page: PageId) -> Size {
     @by_id.at(rest).wasted_reads = wasted_reads
   }
 
-  @position_of(id) + 1
+  @order.position_of(id) + 1
 }

@@ -4,7 +4,7 @@ part of regions
 // Where a page's region is in the order, and where the page is in that region.
 spec fn Regions.rank_of(self, page: PageId) -> Int {
   home = @homes.get(page.number) else return -1
-  @order.find(home) else -1
+  @order.ids.find(home) else -1
 }
 
 spec fn Regions.index_of(self, page: PageId) -> Int {
@@ -109,7 +109,7 @@ fn Regions.likely_pages(
 
 // Whether all that's new since an earlier state is in the regions' names.
 spec fn Regions.has_same_layout(self, earlier: Regions) -> Bool {
-  @order == earlier.order
+  @order.ids == earlier.order.ids
     and @homes == earlier.homes
     and @by_id.vacant == earlier.by_id.vacant
     and @by_id.items.size == earlier.by_id.items.size
@@ -135,37 +135,40 @@ fn Regions.build_names(edit self, tree: Tree) {
 
 // Returns the regions at these places in the order whose columns may have a name.
 fn Regions.regions_with_name(self, from: Size, to: Size, key: NameKey) -> List<RegionId> {
-  require from <= to <= @order.size
+  require from <= to <= @order.size()
 
-  claim every id in result { @order[from..to].has(id) }
-  claim every id in @order[from..to] {
+  claim every id in result { @order.ids[from..to].has(id) }
+  claim every id in @order.ids[from..to] {
     if @name_table.allows(id.number, key) { result.has(id) }
   }
 
   // Trying all the columns at once pays off unless the search is narrow, or so many have the name
   // that putting them in order would take longer.
-  if 16 * (to - from) > @order.size {
+  if 16 * (to - from) > @order.size() {
     columns = @name_table.columns_with(key)
     if columns.size <= 32 {
-      return @places_of(columns, from, to).sorted().map(at => @order[at])
+      return @places_of(columns, from, to).sorted().map(at => @order.at(at))
     }
   }
 
-  @order[from..to].filter(id => @name_table.may_have(id.number, key))
+  @order.between(from, to).filter(id => @name_table.may_have(id.number, key))
 }
 
 // Returns where these columns' regions are in the order, if that's within `from..to`.
 fn Regions.places_of(self, columns: [Column], from: Size, to: Size) -> List<Size> {
-  require to <= @order.size
+  require to <= @order.size()
 
   claim every at in result { from <= at < to }
   claim every at in from..to {
-    if columns.has(@order[at].number) { result.has(at) }
+    if columns.has(@order.ids[at].number) { result.has(at) }
   }
 
   var places = List<Size>()
   for number in columns {
-    if @find(RegionId { number }) is some(at) and from <= at < to { places.push(at) }
+    id = RegionId { number }
+    if not @exists(id) { continue }
+    at = @order.position_of(id)
+    if from <= at < to { places.push(at) }
   }
 
   places
@@ -188,18 +191,18 @@ inline fn Regions.regions_to_open(
   key: NameKey?,
   kinds: u64,
 ) -> List<RegionId> {
-  require from <= to <= @order.size
+  require from <= to <= @order.size()
   proved require @cover(tree)
   proved require if key is some(wanted) {
     not @has_unbuilt and query.name is some(name) and wanted == name_key(name)
   }
 
   // A region is skipped only if it has no match.
-  claim every id in @order[from..to] {
+  claim every id in @order.ids[from..to] {
     if @has_match(tree, id, query) { result.has(id) }
   }
 
-  claim every id in result { @order[from..to].has(id) }
+  claim every id in result { @order.ids[from..to].has(id) }
 
   // Whatever the detail says, a region is never opened if the rest of its summary rules it out.
   claim every id in result {
@@ -219,7 +222,7 @@ inline fn Regions.regions_to_open(
 
   allowed = match key {
     some(name) => @not_ruled_out(@regions_with_name(from, to, name), probe)
-    none => @not_ruled_out(@order[from..to], probe)
+    none => @not_ruled_out(@order.between(from, to), probe)
   }
 
   if @is_detailed { @not_ruled_out_by_detail(allowed, probe) } else { allowed }
@@ -255,14 +258,14 @@ proof fn match_is_never_skipped(
 
 // A stretch's pages are those in scope of the regions from its first to its last.
 proof fn stretch_is_scope(regions: Regions, scope: Scope, from: Int, to: Int) {
-  require regions.aside.is_empty(), 0 <= from < to <= regions.order.size
+  require regions.aside.is_empty(), 0 <= from < to <= regions.order.ids.size
   require regions.homes.get(scope.first.number) == scope.first_region,
-    regions.order[from] == scope.first_region
+    regions.order.ids[from] == scope.first_region
   require regions.homes.get(scope.last.number) == scope.last_region,
-    regions.order[to - 1] == scope.last_region
+    regions.order.ids[to - 1] == scope.last_region
   claim every page: PageId {
     regions.has_between(scope.first, page, scope.last)
-      == any id in regions.order[from..to] { regions.has_in_scope(id, page, scope) }
+      == any id in regions.order.ids[from..to] { regions.has_in_scope(id, page, scope) }
   }
 
   order_has_each_region_once(regions)
@@ -325,12 +328,12 @@ inline fn Regions.find_matches(
   key: NameKey?,
   edit files: List<File>,
 ) -> (List<RegionId>, List<RegionId>) {
-  require from < to <= @order.size
+  require from < to <= @order.size()
   proved require @cover(tree) and @aside.is_empty() and files.is_empty()
   proved require @homes.get(scope.first.number) == scope.first_region
-    and @order[from] == scope.first_region
+    and @order.ids[from] == scope.first_region
   proved require @homes.get(scope.last.number) == scope.last_region
-    and @order[to - 1] == scope.last_region
+    and @order.ids[to - 1] == scope.last_region
   proved require if key is some(wanted) {
     not @has_unbuilt and query.name is some(name) and wanted == name_key(name)
   }
@@ -354,7 +357,7 @@ inline fn Regions.find_matches(
     prove filter.is_right_about(query, each)
   }
 
-  prove every id in @order[from..to] {
+  prove every id in @order.ids[from..to] {
     every page: PageId {
       every each in tree.listed(page) {
         if @has_in_scope(id, page, scope) and matches(query, each.file) { pages.has(page) }
@@ -387,7 +390,7 @@ pub fn Regions.search(edit self, edit tree: Tree, top: FolderId, query: Query) -
 
   (first, last) = (tree.first_page(top), tree.last_page(top))
   scope = Scope { first, last, first_region: @home_of(first), last_region: @home_of(last) }
-  (from, to) = (@position_of(scope.first_region), @position_of(scope.last_region) + 1)
+  (from, to) = (@order.position_of(scope.first_region), @order.position_of(scope.last_region) + 1)
   var found = Found {}
   (opened, fruitful) = @find_matches(tree, scope, from, to, query, key, edit found.files)
   prove every page: PageId {
