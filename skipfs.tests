@@ -254,8 +254,23 @@ fn check_rebuild(edit fs: FileSystem, max_regions: Size?) {
   expect fs.rebuild().is_empty() and fs.usage().reads == reads
 }
 
+// Whatever the order remembers of earlier joins, it still offers neighbors with the lightest first.
+fn check_pairs(fs: FileSystem) {
+  loads = fs.regions.order.all().map(id => {
+    fs.regions.by_id.at(id).file_count + 8 * fs.regions.by_id.at(id).pages.size
+  })
+
+  var order = copy fs.regions.order
+  var pairs = List.filled_by(loads.size - 1, at => loads[at] + loads[at + 1])
+  for at in List.filled_by(pairs.size, at => at).sorted_by(at => pairs[at]) {
+    expect order.best_pair((id, _) => (pairs[fs.regions.order.position_of(id)], 0)) == at
+    pairs[at] = 1 << 60
+  }
+}
+
 // A fault in the regions might take a rare query to show, so this looks at them directly.
 fn check_regions(edit fs: FileSystem) {
+  check_pairs(fs)
   regions = fs.regions.order.all().map(id => fs.regions.by_id.at(id))
   expect regions.size == fs.regions.by_id.size()
   expect fs.usage().summary_bytes == bytes_per_summary(fs) * regions.size

@@ -1,16 +1,27 @@
 // The regions in tree order. They're kept in short runs, so that finding, adding or removing one
-// doesn't go through all the others.
+// doesn't go through all the others. Nor does finding the best two neighbors to join.
 import ./regions { RegionId }
+import ./tournament { Tournament }
 
 // How many regions a new run should have. A change goes through one run and the list of runs, so
 // this keeps both near the square root of the number of regions.
 fn run_size(regions: Size) -> Size { regions.isqrt() / 2 + 1 }
+
+// How poor a choice two neighbors would be to join. It's between these two.
+pub type Rank = (Int, Int)
+
+const unknown: Rank = (Int.min_value(), 0)
+const no_pair: Rank = (Int.max_value(), 0)
 
 pub type Order {
   pub readonly ids: ProofOnly<List<RegionId>>,
   runs: List<List<RegionId>>,
   starts: List<Size>,  // The place where each run begins, and then where the last one ends.
   run_of: List<u32>,   // For each region in the order, by its number.
+
+  // For each run, a rank that none of its regions is below, when it's paired with the next region.
+  floors: Tournament<Rank> = Tournament.new(no_pair),
+  has_ranked: Bool = false,  // Until then, each floor is unknown.
 }
   claim @starts.size == @runs.size + 1 and @runs.size > 0
   claim @starts[0] == 0 and @starts[@runs.size] == @ids.size
@@ -98,6 +109,7 @@ pub fn Order.replace_range(edit self, from: Size, to: Size, ids: [RegionId]) {
   shift(edit @starts[run + 1..], growth)
   assign(edit @run_of, ids, run)
   @ids = proof_only(@ids[..from] + ids + @ids[to..])
+  @forget_floors(run, from == start)
 }
 
 // Replaces the runs from `first` up to `end` with runs of about equal size that have these regions.
@@ -119,6 +131,40 @@ fn Order.replace_runs(edit self, first: Size, end: Size, ids: [RegionId]) {
 
   if first + count != end { renumber(edit @run_of, u32(end), u32(first + count)) }
   for run in first..first + count { assign(edit @run_of, @runs[run], run) }
+
+  var floors = List.filled_by(@runs.size - count + end - first, run => @floors.key(run))
+  floors.replace_range(first, end, List.filled(count, unknown))
+  @floors.reset(floors)
+}
+
+// Notes that a region may now rank lower with either neighbor. A rise needs no note.
+pub inline fn Order.reconsider(edit self, id: RegionId) {
+  if not @has_ranked { return }
+  run = @run_of[id.number]
+  @forget_floors(run, @runs[run][0] == id)
+}
+
+// A run's first region is also in the last pair of the run before.
+fn Order.forget_floors(edit self, run: Size, is_about_first: Bool) {
+  @floors.set(run, unknown)
+  if is_about_first and run > 0 { @floors.set(run - 1, unknown) }
+}
+
+// Returns the place of the first two neighbors that have the lowest rank. There have to be two.
+pub inline fn Order.best_pair(edit self, rank_of: fn(RegionId, RegionId) -> Rank) -> Size {
+  @has_ranked = true
+  loop {
+    run = @floors.least_below(no_pair) else panic("there are two regions")
+    ids = @between(@starts[run], min(@starts[run + 1] + 1, @size()))
+    var best = 0, lowest = no_pair
+    for at in 0..ids.size - 1 {
+      rank = rank_of(ids[at], ids[at + 1])
+      if rank < lowest { (best, lowest) = (at, rank) }
+    }
+
+    if lowest == @floors.key(run) { return @starts[run] + best }
+    @floors.set(run, lowest)
+  }
 }
 
 // Returns the edges of `count` parts of about equal size.

@@ -25,3 +25,31 @@ test "it agrees with a plain list, as regions come, go and move by ones and by h
     expect list.is_empty() or order.runs.all(run => 0 < run.size <= 2 * run_size(1501))
   }
 }
+
+// There are few weights, so that many pairs tie.
+test "it finds the pair that a look through them all would, as regions come, go and change" (
+  seed: u32,
+) {
+  var rng = random.new(seed), order = Order.of(id(0)), weights: List<Int> = [5]
+  for _ in 0..100 {
+    // Each change is at the edge of a run as often as not.
+    edge = order.starts[rng.below(order.starts.size)] - rng.below(2)
+    at = (if rng.chance(0.5) { edge } else { rng.below(order.size()) }).clamp(0, order.size() - 1)
+    most = if rng.chance(0.1) { 400 } else { 1 }
+    if rng.chance(0.5) {
+      added = List.filled_by(rng.between(0, most), number => id(weights.size + number))
+      for _ in added { weights.push(rng.between(3, 9)) }
+      order.replace_range(at, min(at + rng.between(0, most / 2 + 1), order.size() - 1), added)
+    } else {
+      weight = rng.below(10)
+      if weight < replace(edit weights[order.at(at).number], weight) {
+        order.reconsider(order.at(at))
+      }
+    }
+
+    list = order.all().map(each => weights[each.number])
+    pairs = List.filled_by(list.size - 1, first => list[first] + list[first + 1])
+    lightest = pairs.find_min_by(weight => weight) else continue
+    expect order.best_pair((a, b) => (weights[a.number] + weights[b.number], 0)) == lightest
+  }
+}

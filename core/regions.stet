@@ -13,7 +13,7 @@ import ./joins
 import ./kinds { Kind }
 import ./name_table { Column, NameTable }
 import ./names { Names, has_names_in }
-import ./order { Order }
+import ./order { Order, Rank }
 import ./query { File, Found, Query, matches }
 import ./slab { Id, Slab }
 import ./summary { Probe, Summary, match_is_never_ruled_out, summary_size }
@@ -468,6 +468,7 @@ pub inline fn Regions.remove_file(edit self, tree: Tree, spot: Spot, has_page_sh
   region.has_slack = region.has_slack or has_page_shrunk or @is_detailed
   region.names.remove(spot.name)
   @total_load -= 1
+  @order.reconsider(id)
   if region.names.has_backlog(region.file_count) { @set_name_filter(id, @name_filter(tree, id)) }
 }
 

@@ -242,19 +242,30 @@ fn Regions.make_room_for(edit self, edit tree: Tree, take rebuilt: Set<RegionId>
       every id: RegionId { not @is_due(id, 0) }
     }
 
-    at = @lightest_pair_where(at => not @would_spoil(rebuilt, at)) else @lightest_pair()
-    (id, is_spoiled) = (@order.at(at), @would_spoil(rebuilt, at))
-    if rebuilt.has(@order.at(at + 1)) { rebuilt.add(id) }
+    at = @lightest_pair(rebuilt)
+    (id, next) = (@order.at(at), @order.at(at + 1))
+    is_spoiled = would_spoil(@by_id, rebuilt, id, next)
+    if rebuilt.has(next) { rebuilt.add(id) }
     @join_with_next(tree, at)
     if is_spoiled { @rebuild(edit tree, id) }
+    @order.reconsider(id)
+  }
+
+  // Later joins needn't spare these.
+  for id in rebuilt {
+    if @exists(id) { @order.reconsider(id) }
   }
 }
 
-// Whether joining the regions at `at` and `at + 1` in the order would undo the rebuilding of one.
-fn Regions.would_spoil(self, rebuilt: Set<RegionId>, at: Size) -> Bool {
-  (id, next) = (@order.at(at), @order.at(at + 1))
-  (rebuilt.has(id) or rebuilt.has(next))
-    and not (@by_id.at(id).is_clean() and @by_id.at(next).is_clean())
+// Whether joining two regions would undo the rebuilding of one.
+inline fn would_spoil(
+  by_id: Slab<Region>,
+  rebuilt: Set<RegionId>,
+  id: RegionId,
+  next: RegionId,
+) -> Bool {
+  not (by_id.at(id).is_clean() and by_id.at(next).is_clean())
+    and (rebuilt.has(id) or rebuilt.has(next))
 }
 
 // Rebuilds up to `max_regions` of the regions that need it, and returns their reports from just

@@ -44,10 +44,12 @@ pub fn Regions.join_pages(
 fn Regions.drop_page(edit self, tree: Tree, page: PageId, heir: PageId) {
   claim if (old self).cover(tree) { @is_ready_for(tree, page, heir) }
 
-  edit region = @by_id.at(@live_home_of(heir))
+  id = @live_home_of(heir)
+  edit region = @by_id.at(id)
   region.pages.remove(region.position_of(page))
   region.read_count -= 1
   @total_load -= page_load
+  @order.reconsider(id)
 }
 
 // Moves a region's first page to the region before it. The wasted reads go along only if that was
@@ -246,26 +248,23 @@ fn Regions.keep_to_budget(edit self, tree: Tree) {
   while not @fits_budget() { @join_with_next(tree, @lightest_pair()) }
 }
 
-// Returns where the lightest two neighbors are in the order. The summaries mustn't fit.
-fn Regions.lightest_pair(self) -> Size {
+// Returns where the lightest two neighbors are in the order. The summaries mustn't fit. It passes
+// over two that would spoil one of `rebuilt`, unless no others fit together. That's remembered
+// until the order is told to reconsider those regions.
+fn Regions.lightest_pair(edit self, rebuilt: Set<RegionId> = Set()) -> Size {
   claim @fits_with_next(result)
 
-  @lightest_pair_where(_ => true) else panic("the limit is twice what an average region would hold")
-}
+  limit = @load_limit()
+  at = @order.best_pair((id, next) => {
+    load = @by_id.at(id).load() + @by_id.at(next).load()
+    if load <= limit and would_spoil(@by_id, rebuilt, id, next) { (limit, load) } else { (load, 0) }
+  })
 
-// Likewise, of the neighbors that are allowed and wouldn't be crowded together.
-inline fn Regions.lightest_pair_where(self, is_allowed: fn(Size) -> Bool) -> Size? {
-  claim if result is some(at) { @fits_with_next(at) }
-
-  var lightest: Size? = none, limit = @load_limit()
-  for at in 0..@order.size() - 1 {
-    invariant limit <= @load_limit() and if lightest is some(best) { @fits_with_next(best) }
-
-    load = @load_with_next(at)
-    if load <= limit and is_allowed(at) { (lightest, limit) = (at, load - 1) }
+  if @load_with_next(at) > limit {
+    panic("the limit is twice what an average region would hold")
   }
 
-  lightest
+  at
 }
 
 spec fn Regions.fits_with_next(self, at: Size) -> Bool {
@@ -441,6 +440,7 @@ fn Regions.cut_pages(edit self, tree: Tree, id: RegionId, at: Size) -> RegionId 
   region.read_count -= read_count
   (region.is_vague, region.has_slack) = (true, true)
   summary = region.summary
+  @order.reconsider(id)
 
   added = Region { pages, file_count, read_count, summary, is_vague: true, has_slack: true }
   @enroll(added, @order.position_of(id) + 1)
