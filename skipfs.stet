@@ -59,8 +59,8 @@ pub type FileSystem { blocks: Size, tree: Tree, regions: Regions }
   claim @regions.budget + block_size * @tree.disk.capacity == block_size * @blocks
   claim every method { @blocks == old @blocks }
 
-  // Each region's summary covers its files, and a search can find every region that's due.
-  claim @regions.cover(@tree) and @regions.has_due_only_in([])
+  // Each region's summary covers its files.
+  claim @regions.cover(@tree)
 
   // A call that's refused changes nothing.
   claim every pub method except [rebuild] {

@@ -15,6 +15,7 @@ import ./name_table { Column, NameTable }
 import ./names { Names, has_names_in }
 import ./order { Order, Rank }
 import ./query { File, Found, Query, matches }
+import ./queue { Queue, Standing }
 import ./slab { Id, Slab }
 import ./summary { Probe, Summary, match_is_never_ruled_out, summary_size }
 import ./tree { PageId, Spot, Tree, look_ahead }
@@ -83,7 +84,7 @@ pub data RegionReport {
 pub type Budget = Int where it >= summary_size(true)
 
 pub type Regions {
-  pub readonly capacity: Int,
+  pub readonly capacity: Size,
   pub readonly budget: Budget,
   pub readonly rebuild_after: Size?,
   pub readonly is_detailed: Bool,  // Whether the summaries are.
@@ -96,8 +97,7 @@ pub type Regions {
   name_table: NameTable = NameTable.new(),  // A region's column is its id's number.
   has_unbuilt: Bool = true,                 // Whether any region's names may be unbuilt.
 
-  // Whether a region may be due for a rebuild that no search has just charged.
-  has_overdue: Bool = false,
+  queue: Queue,  // It finds the regions that are due for a rebuild.
 
   // The regions that are out of the order, partway through a change.
   pub readonly aside: ProofOnly<List<RegionId>> = proof_only([]),
@@ -111,8 +111,10 @@ pub type Regions {
   claim @has_unbuilt or every id: RegionId {
     if @by_id.has(id) { not @by_id.at(id).names.is_unbuilt() }
   }
-  claim every method except [enroll, count_costs] {
-    if (old self).has_due_only_in([]) { @has_due_only_in([]) }
+  claim every id: RegionId {
+    if @by_id.has(id) {
+      @queue.tracks(@by_id.at(id).roster_position, @by_id.at(id).standing(@capacity))
+    }
   }
   claim every method except [cut_out, set_aside, put_back, dismiss] { @aside == old @aside }
   claim every pub method except [set_budget] { @budget == old @budget }
@@ -241,15 +243,6 @@ proof fn cover_joined_pages(
   }
 }
 
-// Whether a search could find the regions that are due among `charged`, unless it has been told to
-// look at them all.
-pub spec fn Regions.has_due_only_in(self, charged: [RegionId]) -> Bool {
-  min_waste = @rebuild_after else return true
-  @has_overdue or min_waste == 0 or every id: RegionId {
-    if @by_id.has(id) and @by_id.at(id).wasted_reads >= min_waste { charged.has(id) }
-  }
-}
-
 // With those that are aside, the order has each region that exists, once.
 proof fn order_has_each_region_once(regions: Regions) {
   claim has_no_repeats(regions.aside + regions.order.ids)
@@ -262,13 +255,12 @@ proof fn order_has_each_region_once(regions: Regions) {
 // Returns the regions of a new tree, which has one page.
 pub fn Regions.new(
   tree: Tree,
-  capacity: Int,
+  capacity: Size,
   budget: Budget,
   rebuild_after: Size?,
   is_detailed: Bool,
 ) -> Regions {
   claim result.budget == budget and result.fits_budget() and result.aside.is_empty()
-  claim result.has_due_only_in([])
   claim if tree.listed(tree.first_page(root)).is_empty() { result.cover(tree) }
 
   var by_id = Slab<Region>.new()
@@ -283,6 +275,7 @@ pub fn Regions.new(
     order: Order.of(only),
     roster: [only],
     homes,
+    queue: Queue.new(rebuild_after),
   }
 }
 
@@ -363,6 +356,7 @@ fn Regions.enroll(edit self, take region: Region, at: Size) -> RegionId {
   claim @order.ids == (old @order.ids)[..at] + [result] + (old @order.ids)[at..]
 
   region.roster_position = u32(@roster.size)
+  region.requeue(edit @queue)
   id = @by_id.add(region)
   @roster.push(id)
   @order.replace_range(at, at, [id])
@@ -408,7 +402,11 @@ fn Regions.dismiss(edit self, id: RegionId) -> Region {
   at = @by_id.at(id).roster_position
   @roster.swap_remove(at)
   @aside = proof_only(@aside[1..])
-  if @roster.get(at) is some(moved) { @by_id.at(moved).roster_position = at }
+  if @roster.get(at) is some(moved) {
+    @by_id.at(moved).roster_position = at
+    @by_id.at(moved).requeue(edit @queue)
+  }
+
   @by_id.remove(id, Region {})
 }
 
@@ -426,6 +424,7 @@ pub fn Regions.add_page(edit self, tree: Tree, page: PageId, after: PageId) {
   edit region = @by_id.at(id)
   region.pages.insert(region.position_of(after) + 1, page)
   region.read_count += u32(tree.pages.at(page).block.reads())
+  if region.load() > @capacity { region.requeue(edit @queue) }
   @homes.grow_to(Int(page.number) + 1, id)
   @homes[page.number] = id
   @total_load += page_load
@@ -441,6 +440,7 @@ pub inline fn Regions.add_file(edit self, tree: Tree, spot: Spot, file: Entry, k
   region.read_count += u32(spot.index == 0)
   region.summary.add(file, kind, tree.kinds)
   region.names.add(edit @name_table, id.number, file.name)
+  if region.load() > @capacity { region.requeue(edit @queue) }
   @total_load += 1
 }
 
@@ -452,6 +452,7 @@ pub fn Regions.replace_file(edit self, tree: Tree, page: PageId, file: Entry, ki
   edit region = @by_id.at(@live_home_of(page))
   region.summary.add(file, kind, tree.kinds)
   (region.is_vague, region.has_slack) = (true, true)
+  region.requeue(edit @queue)
 }
 
 // A summary can't forget one file, so it stays as it is until it's rebuilt.
@@ -462,7 +463,7 @@ pub inline fn Regions.remove_file(edit self, tree: Tree, spot: Spot, has_page_sh
   edit region = @by_id.at(id)
   region.file_count -= 1
   region.read_count -= u32(tree.pages.at(spot.page).block.count == 0)
-  region.is_vague = true
+  if not replace(edit region.is_vague, true) { region.requeue(edit @queue) }
 
   // Any file can have a mark of its own in the detail, even from well inside its page's bounds.
   region.has_slack = region.has_slack or has_page_shrunk or @is_detailed

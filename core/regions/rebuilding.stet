@@ -13,6 +13,7 @@ fn Regions.rebuild(edit self, edit tree: Tree, id: RegionId) {
   tree.count_reads(region.read_count)
   region.is_vague = false
   region.wasted_reads = 0
+  region.requeue(edit @queue)
   region.names.rebuild()
   if not replace(edit region.has_slack, false) { return }
 
@@ -42,6 +43,36 @@ inline fn summarize(edit tree: Tree, pages: [PageId], is_detailed: Bool) -> Summ
 
 inline fn Regions.needs_rebuilding(self, id: RegionId) -> Bool {
   @by_id.at(id).is_vague or @is_crowded(id)
+}
+
+// What the queue goes by. A region within its capacity is never crowded, whatever the limit is.
+inline fn Region.standing(self, capacity: Size) -> Standing {
+  can_be_crowded = @load() > capacity and @pages.size > 1
+  threshold = if @is_vague { Int.max_value() } else if can_be_crowded { @load() } else { 0 }
+  Standing { wasted_reads: @wasted_reads, threshold }
+}
+
+inline fn standing_at(
+  roster: [RegionId],
+  by_id: Slab<Region>,
+  capacity: Size,
+  at: Size,
+) -> Standing {
+  if roster.get(at) is some(id) and by_id.items.get(id.number) is some(region) {
+    return region.standing(capacity)
+  }
+
+  Standing { wasted_reads: 0, threshold: 0 }
+}
+
+inline fn Region.requeue(self, edit queue: Queue) {
+  queue.reconsider(@roster_position, @wasted_reads)
+}
+
+inline fn Regions.set_waste(edit self, id: RegionId, wasted_reads: Size) {
+  edit region = @by_id.at(id)
+  region.wasted_reads = wasted_reads
+  region.requeue(edit @queue)
 }
 
 // Whether a region exists, needs rebuilding, and has wasted at least this many reads.
@@ -100,25 +131,40 @@ spec fn Regions.has_only_rebuilt(self, earlier: Regions, ids: [RegionId]) -> Boo
 // Whether the budget has no room for another summary.
 spec fn Regions.is_full(self) -> Bool { (@by_id.size() + 1) * summary_size(@is_detailed) > @budget }
 
-// Returns every region that needs rebuilding and has wasted at least `min_waste` reads, with the
-// worst first. It saves time by looking only at the candidates.
-fn Regions.rebuilding_order(self, candidates: [RegionId], min_waste: Int) -> List<RegionId> {
-  proved require every id in candidates { @by_id.has(id) }
-  proved require every id: RegionId {
-    if @is_due(id, min_waste) { candidates.has(id) }
+// Returns up to `count` regions that need rebuilding and have wasted at least `min_waste` reads,
+// with the worst first. Ties go by the roster.
+fn Regions.worst_due(edit self, min_waste: Size, count: Size) -> List<RegionId> {
+  claim identical(self, Regions { ..old self, queue: @queue })
+  claim (old self).are_worst_due(result, min_waste, count)
+  claim if count >= @roster.size {
+    every id: RegionId {
+      if @is_due(id, min_waste) { result.has(id) }
+    }
   }
 
-  claim every id: RegionId { result.has(id) == @is_due(id, min_waste) }
-  claim @is_worst_first(result) and result.size <= candidates.size
-  claim if has_no_repeats(candidates) { has_no_repeats(result) }
+  limit = @load_limit()
+  positions =
+    @queue.worst(limit, min_waste, count, at => standing_at(@roster, @by_id, @capacity, at))
+  proof pigeonhole_in_range(positions, at => at, 0, @roster.size)
+  prove every id: RegionId {
+    if count >= @roster.size and @is_due(id, min_waste) {
+      positions.has(@by_id.at(id).roster_position)
+    }
+  }
 
-  var due =
-    candidates.filter(id => @needs_rebuilding(id) and @by_id.at(id).wasted_reads >= min_waste)
+  positions.map(at => @roster[at])
+}
 
-  // Ties go by the roster, whatever order the candidates are in.
-  due.sort_by_int(id => @by_id.at(id).roster_position)
-  due.sort_by_int(id => -@by_id.at(id).wasted_reads)
-  due
+spec fn Regions.are_worst_due(self, ids: [RegionId], min_waste: Int, limit: Int) -> Bool {
+  ids.size <= limit
+    and has_no_repeats(ids)
+    and @is_worst_first(ids)
+    and (every id in ids { @is_due(id, min_waste) })
+    and every other: RegionId {
+      if @is_due(other, min_waste) and not ids.has(other) {
+        ids.size == limit and every id in ids { @waste_of(id) >= @waste_of(other) }
+      }
+    }
 }
 
 // Whether, since an earlier state, the regions that needed it and had wasted the most reads were
@@ -139,15 +185,8 @@ pub spec fn Regions.has_rebuilt_worst(
 
 spec fn Regions.are_worst(self, ids: [RegionId], reports: [RegionReport], limit: Int) -> Bool {
   ids.size == reports.size
-    and ids.size <= limit
-    and has_no_repeats(ids)
-    and @is_worst_first(ids)
-    and (every at, id in ids { @is_due(id, 0) and reports[at].describes(@by_id.at(id)) })
-    and every other: RegionId {
-      if @is_due(other, 0) and not ids.has(other) {
-        ids.size == limit and every id in ids { @waste_of(id) >= @waste_of(other) }
-      }
-    }
+    and @are_worst_due(ids, 0, limit)
+    and every at, id in ids { reports[at].describes(@by_id.at(id)) }
 }
 
 spec fn RegionReport.describes(self, region: Region) -> Bool {
@@ -167,7 +206,6 @@ fn Regions.rebuild_each(edit self, edit tree: Tree, ids: [RegionId]) -> Bool {
     every id: RegionId { not @is_due(id, 0) }
   }
 
-  claim if (old self).has_due_only_in(ids) { @has_due_only_in([]) }
   claim if (old self).cover(old tree) { @cover(tree) }
 
   parts = @rebuild_in_parts(edit tree, ids)
@@ -279,40 +317,25 @@ pub fn Regions.rebuild_worst(edit self, edit tree: Tree, max_regions: Size) -> L
 
   claim if (old self).cover(old tree) { @cover(tree) }
 
-  due = @rebuilding_order(@roster, 0)
-  worst = due.first_items(max_regions)
+  worst = @worst_due(0, max_regions)
   reports = worst.map(id => @report(tree, id))
   _ = @rebuild_each(edit tree, worst)
-  prove @has_rebuilt(old self, worst) and (old self).are_worst(worst, reports, max_regions)
   reports
 }
 
-// Rebuilds each region that has wasted enough reads. A search has just charged those in `charged`.
-fn Regions.rebuild_overdue(edit self, edit tree: Tree, charged: [RegionId]) {
-  proved require @has_due_only_in(charged) and every id in charged { @by_id.has(id) }
-  claim @has_due_only_in([]) and @has_none_due()
+// Rebuilds each region that has wasted enough reads.
+fn Regions.rebuild_overdue(edit self, edit tree: Tree) {
+  claim @has_none_due()
   claim if (old self).fits_budget() { @fits_budget() }
   claim if (old self).cover(old tree) { @cover(tree) }
 
   min_waste = @rebuild_after else return
-  candidates = if @has_overdue or min_waste == 0 { @roster[..] } else { charged }
-  var due = @rebuilding_order(candidates, min_waste)
-
-  // A region keeps its record when it stops being crowded, and is due once it needs rebuilding
-  // again.
-  @has_overdue =
-    candidates.any(id => @by_id.at(id).wasted_reads >= min_waste and not @needs_rebuilding(id))
 
   // Joined regions add their wasted reads together, which can make them due. They're never crowded,
   // so a second round joins none.
   loop {
-    invariant @has_due_only_in(due) and every id in due { @by_id.has(id) }
-    invariant every id: RegionId {
-      if @is_due(id, min_waste) { due.has(id) }
-    }
-
+    due = @worst_due(min_waste, @roster.size)
     if not @rebuild_each(edit tree, due) { return }
-    due = @rebuilding_order(@roster, min_waste)
   }
 }
 

@@ -135,10 +135,10 @@ fn Regions.share_waste(edit self, holder: RegionId, other: RegionId) {
   reads = Int(@by_id.at(other).read_count)
   if reads == 0 { return }
 
-  edit region = @by_id.at(holder)
+  region = @by_id.at(holder)
   share = region.wasted_reads.mul_div(reads, reads + region.read_count, :floor) else never
-  region.wasted_reads -= share
-  @by_id.at(other).wasted_reads = share
+  @set_waste(holder, region.wasted_reads - share)
+  @set_waste(other, share)
 }
 
 // The most that a region should hold. As the budget runs out, this grows to twice the average load,
@@ -297,7 +297,7 @@ fn Regions.join_with_next(edit self, tree: Tree, at: Size) {
 
   edit region = @by_id.at(id)
   region.absorb(next)
-  if @rebuild_after is some(min_waste) and region.wasted_reads >= min_waste { @has_overdue = true }
+  region.requeue(edit @queue)
 }
 
 // Whether all that's new since an earlier state is that a region has taken in another.
@@ -439,6 +439,7 @@ fn Regions.cut_pages(edit self, tree: Tree, id: RegionId, at: Size) -> RegionId 
   region.file_count -= file_count
   region.read_count -= read_count
   (region.is_vague, region.has_slack) = (true, true)
+  region.requeue(edit @queue)
   summary = region.summary
   @order.reconsider(id)
 
@@ -466,8 +467,8 @@ fn Regions.cut_after(edit self, tree: Tree, page: PageId) -> Size {
   if at < @by_id.at(id).pages.size {
     // When pages are cut out of a region, its wasted reads have to stay with the part that's left.
     rest = @cut(tree, id, at)
-    wasted_reads = replace(edit @by_id.at(id).wasted_reads, 0)
-    @by_id.at(rest).wasted_reads = wasted_reads
+    @set_waste(rest, @by_id.at(id).wasted_reads)
+    @set_waste(id, 0)
   }
 
   @order.position_of(id) + 1

@@ -374,7 +374,7 @@ inline fn Regions.find_matches(
 // Finds the matching files in `top` and below it. If that wastes reads, it then rebuilds the
 // regions that are due.
 pub fn Regions.search(edit self, edit tree: Tree, top: FolderId, query: Query) -> Found {
-  proved require @cover(tree) and @aside.is_empty() and @has_due_only_in([])
+  proved require @cover(tree) and @aside.is_empty()
   claim (old self).are_matches(
     old tree,
     (old tree).first_page(top),
@@ -397,15 +397,15 @@ pub fn Regions.search(edit self, edit tree: Tree, top: FolderId, query: Query) -
     @has_between(first, page, last) == (old self).has_between(first, page, last)
   }
 
-  charged = @count_costs(tree, opened, fruitful, key, scope, edit found)
+  @count_costs(tree, opened, fruitful, key, scope, edit found)
   found.regions_skipped = to - from - found.regions_opened
   tree.count_reads(found.reads)
-  if found.wasted_reads > 0 { @rebuild_overdue(edit tree, charged) }
+  if found.wasted_reads > 0 { @rebuild_overdue(edit tree) }
   found
 }
 
 // Counts what a search has read and wasted in the regions that it opened. `fruitful` has those that
-// had a match, in the same order. Returns the regions that it charged for wasted reads.
+// had a match, in the same order.
 inline fn Regions.count_costs(
   edit self,
   tree: Tree,
@@ -414,24 +414,16 @@ inline fn Regions.count_costs(
   key: NameKey?,
   scope: Scope,
   edit found: Found,
-) -> List<RegionId> {
-  proved require @has_due_only_in([]) and found.wasted_reads == 0
+) {
   proved require every id in opened { @by_id.has(id) }
-  claim @has_due_only_in(result) and every id in result { @by_id.has(id) }
-  claim found.wasted_reads > 0 or @has_due_only_in([])
   claim every id: RegionId {
     (old self).is_due(id, 0) or @waste_of(id) == (old self).waste_of(id)
   }
 
   claim if (old self).cover(tree) { @cover(tree) }
 
-  var charged = List<RegionId>(), next_fruitful = 0
+  var next_fruitful = 0
   for id in opened {
-    // Only a charge makes a region due, so the rebuild needn't look at the others.
-    invariant @has_due_only_in(charged) and every each in charged { @by_id.has(each) }
-
-    invariant found.wasted_reads > 0 or (found.wasted_reads == 0 and @has_due_only_in([]))
-
     is_fruitful = fruitful.get(next_fruitful) == id
     if not is_fruitful and key is some(name) and not @confirms_name(tree, id, name) { continue }
 
@@ -451,11 +443,6 @@ inline fn Regions.count_costs(
     found.wasted_reads += reads
 
     // A region isn't charged if rebuilding it would change nothing.
-    if @needs_rebuilding(id) {
-      @by_id.at(id).wasted_reads += reads
-      charged.push(id)
-    }
+    if @needs_rebuilding(id) { @set_waste(id, @by_id.at(id).wasted_reads + reads) }
   }
-
-  charged
 }
