@@ -19,8 +19,11 @@ pub inline fn Backlog.add(edit self, number: Size) {
   @numbers.push(number)
 }
 
+// Returns the number that `pop` would.
+pub inline fn Backlog.last(self) -> Size? { @numbers.last() }
+
 pub inline fn Backlog.pop(edit self) -> Size? {
-  claim result is not none or @is_empty()
+  claim result == (old self).last() and (result is not none or @is_empty())
   claim every other: Size {
     if (old self).has(other) { @has(other) or result == other }
   }

@@ -4,6 +4,7 @@
 // with all that's below it. That lets a region be part of one huge folder, or many small ones.
 part regions/reshaping, regions/rebuilding, regions/searching
 
+import ./backlog { Backlog }
 import ./bloom { NameFilter, NameKey, name_key }
 import ./bounds { Bounds }
 import ./entries { Entry, Listed }
@@ -95,7 +96,7 @@ pub type Regions {
   homes: List<RegionId>,   // For each page, by its number.
 
   name_table: NameTable = NameTable.new(),  // A region's column is its id's number.
-  has_unbuilt: Bool = true,                 // Whether any region's names may be unbuilt.
+  unbuilt: Backlog,  // The columns of the regions whose names may be unbuilt.
 
   queue: Queue,  // It finds the regions that are due for a rebuild.
 
@@ -108,8 +109,8 @@ pub type Regions {
   claim every id: RegionId {
     if @by_id.has(id) { @by_id.at(id).summary.is_detailed() == @is_detailed }
   }
-  claim @has_unbuilt or every id: RegionId {
-    if @by_id.has(id) { not @by_id.at(id).names.is_unbuilt() }
+  claim every id: RegionId {
+    if @by_id.has(id) and @by_id.at(id).names.is_unbuilt() { @unbuilt.has(id.number) }
   }
   claim every id: RegionId {
     if @by_id.has(id) {
@@ -266,6 +267,8 @@ pub fn Regions.new(
   var by_id = Slab<Region>.new()
   only = by_id.add(Region { pages: [tree.first_page(root)], summary: Summary.new(is_detailed) })
   homes = List.filled(Int(tree.first_page(root).number) + 1, only)
+  var unbuilt = Backlog.new()
+  unbuilt.add(only.number)
   Regions {
     capacity,
     budget,
@@ -275,6 +278,7 @@ pub fn Regions.new(
     order: Order.of(only),
     roster: [only],
     homes,
+    unbuilt,
     queue: Queue.new(rebuild_after),
   }
 }
@@ -349,7 +353,7 @@ spec fn Regions.only_changes_names(self, earlier: Regions, id: RegionId) -> Bool
 // Adds a region at a place in the order.
 fn Regions.enroll(edit self, take region: Region, at: Size) -> RegionId {
   proved require has_no_repeats(region.pages) and every page in region.pages { not @has_page(page) }
-  proved require @has_unbuilt and region.summary.is_detailed() == @is_detailed
+  proved require region.summary.is_detailed() == @is_detailed
 
   claim not (old self).by_id.has(result) and @by_id.has(result)
   claim @by_id.at(result).is_like(region) and @keeps_all_but(old self, result)
@@ -359,6 +363,7 @@ fn Regions.enroll(edit self, take region: Region, at: Size) -> RegionId {
   region.requeue(edit @queue)
   id = @by_id.add(region)
   @roster.push(id)
+  @unbuilt.add(id.number)
   @order.replace_range(at, at, [id])
   rehome(edit @homes, @by_id.at(id).pages, id)
   id

@@ -174,7 +174,7 @@ fn Regions.split(edit self, edit tree: Tree, whole: RegionId) -> List<RegionId> 
 
   // No part keeps the filter of the whole, so it needn't be built or copied.
   @by_id.at(whole).names = Names.unbuilt()
-  @has_unbuilt = true
+  @unbuilt.add(whole.number)
 
   var pending: List<RegionId> = [whole], parts = List<RegionId>()
   while pending.pop() is some(id) {
@@ -391,9 +391,6 @@ fn Regions.cut(edit self, tree: Tree, id: RegionId, at: Size) -> RegionId {
   claim if (old self).cover(tree) { @cover(tree) }
 
   filter = @name_filter(tree, id)
-
-  // The new region's names are unbuilt for a moment.
-  had_unbuilt = replace(edit @has_unbuilt, true)
   added = @cut_pages(tree, id, at)
   prove if (old self).cover(tree) {
     has_names_in(filter, tree, @by_id.at(id).pages)
@@ -402,13 +399,11 @@ fn Regions.cut(edit self, tree: Tree, id: RegionId, at: Size) -> RegionId {
 
   @set_name_filter(id, filter)
   @set_name_filter(added, filter)
-  @has_unbuilt = had_unbuilt
   added
 }
 
 // Like `cut`, but leaves the new region's names unbuilt.
 fn Regions.cut_pages(edit self, tree: Tree, id: RegionId, at: Size) -> RegionId {
-  proved require @has_unbuilt
   claim every other: RegionId {
     if other != result and @by_id.has(other) {
       (old self).by_id.has(other)

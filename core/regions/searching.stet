@@ -118,19 +118,16 @@ spec fn Regions.has_same_layout(self, earlier: Regions) -> Bool {
 
 // Builds the filters of names that were put off.
 fn Regions.build_names(edit self, tree: Tree) {
-  claim not @has_unbuilt and @has_same_layout(old self)
+  claim @unbuilt.is_empty() and @has_same_layout(old self)
   claim if (old self).cover(tree) { @cover(tree) }
 
-  if not @has_unbuilt { return }
+  if @unbuilt.is_empty() { return }
   @name_table.widen(@roster.size)
-  roster = copy @roster
-  for at, id in roster {
-    invariant every done in roster[..at] { not @by_id.at(done).names.is_unbuilt() }
-
-    if @by_id.at(id).names.is_unbuilt() { @catch_up(tree, id) }
+  while @unbuilt.last() is some(number) {
+    id = RegionId { number: u32(number) }
+    if @exists(id) and @by_id.at(id).names.is_unbuilt() { @catch_up(tree, id) }
+    _ = @unbuilt.pop()
   }
-
-  @has_unbuilt = false
 }
 
 // Returns the regions at these places in the order whose columns may have a name.
@@ -194,7 +191,7 @@ inline fn Regions.regions_to_open(
   require from <= to <= @order.size()
   proved require @cover(tree)
   proved require if key is some(wanted) {
-    not @has_unbuilt and query.name is some(name) and wanted == name_key(name)
+    @unbuilt.is_empty() and query.name is some(name) and wanted == name_key(name)
   }
 
   // A region is skipped only if it has no match.
@@ -241,7 +238,7 @@ proof fn match_is_never_skipped(
   spec region = regions.by_id.at(id)
   spec probe = Probe.of(query, kinds)
   claim not region.summary.rules_out(probe) and not region.summary.detail_rules_out(probe)
-  claim if query.name is some(name) and not regions.has_unbuilt {
+  claim if query.name is some(name) and regions.unbuilt.is_empty() {
     regions.name_table.allows(id.number, name_key(name))
   }
 
@@ -335,7 +332,7 @@ inline fn Regions.find_matches(
   proved require @homes.get(scope.last.number) == scope.last_region
     and @order.ids[to - 1] == scope.last_region
   proved require if key is some(wanted) {
-    not @has_unbuilt and query.name is some(name) and wanted == name_key(name)
+    @unbuilt.is_empty() and query.name is some(name) and wanted == name_key(name)
   }
 
   claim @are_matches(tree, scope.first, scope.last, query, files)
