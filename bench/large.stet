@@ -1,6 +1,6 @@
 // Times jobs on archives with very many regions, each beside a job that should take about as long.
 // It fails if one takes far longer, or if a count is wrong. With the argument `full`, the archives
-// are larger, and need 6 GiB of memory.
+// are larger, and need 3 GiB of memory.
 import skipfs { DiskSize, FileSystem, Options, Query }
 import time { Date }
 import ./checking { check, check_pace, time_of }
