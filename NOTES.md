@@ -1,8 +1,7 @@
 # Notes
 
 ## Open questions
-- **What should `set_summary_percent` do when the summaries already take more than the new share?** Its ticket says that the call leaves the regions and their summaries as they are, but that would break rule 3. For now rule 3 wins: on just those calls, neighbors are joined until the summaries fit, as whenever the share runs out, and still no block is read. The other way to keep the rule is to refuse the call, but the ticket refuses only for folders and files, and a caller couldn't then get that room back.
-- **May the order of tied regions differ from before, in a program that never changes the share?** The same ticket says that such a program keeps its answers. But when one search split several crowded regions that had wasted equally many reads, it took them in another order than tests/plain, which broke rule 7. For now rule 7 wins. Only after such a search can a later `rebuild` take tied regions in a new order, and none was ever promised.
+None.
 
 ## Rules that must always hold
 1. A search finds exactly the files that a full walk would, in the same order, whatever was just written, deleted, renamed, moved, split or joined. That holds with detailed summaries too.
@@ -18,6 +17,7 @@
 11. After a change of the share, every file reads back as it did, and every search finds the same files in the same order.
 12. The used room, the free room and the share always add up to the disk's whole blocks.
 13. No call makes, reads, changes or removes a file by a path that ends with a slash.
+14. No call looks through every region in order to split, join, rebuild or search a few.
 
 ## Other rules
 - Every path starts at the root, with or without a leading slash, and extra slashes are ignored, unless they end it. `.` and `..` are refused.
@@ -33,11 +33,11 @@
 - Moving or renaming a file can need a new block for its name, so a full disk may refuse it. The new name is listed before the old one goes. Moving a folder needs no block.
 - The summaries' share is 1% of the disk, unless the caller chooses another. Each region's two ranges and two filters count toward it, 1 KiB in all, and its detail is 1 KiB more. What's kept in memory only to save time doesn't, so long as it lowers no count of reads.
 - `set_summary_percent` makes the share what a new file system of that size would have with that percent, from 1 to 99. Room passes between the share and the free blocks at once, and blocks that removals have freed count as free. Setting the percent that it already has changes nothing.
-- That call reads no blocks. If the summaries fit in the new share, even exactly, it leaves them and the regions as they are. If not, it joins the two neighbors with the least load, again and again, until they just fit.
+- That call reads no blocks. If the summaries fit in the new share, even exactly, it leaves them and the regions as they are. If not, it joins the two neighbors with the least load, again and again, until they just fit. It gives no warning of that.
 - The rules for crowded regions and for a share that runs out go by the latest share. So raising it can make large regions crowded, though the call itself splits none.
 - A share that the folders and files wouldn't fit beside is refused with `:disk_full`, and an exact fit is allowed. The error's `path` is empty, and its message says that the disk has no room for that share.
 - `detailed_summaries` is chosen when a file system is made, and is off unless it's given. With it on, the share has room for half as many summaries, and the rules for crowded regions and for a share that runs out go by that number.
-- A detailed summary rules out a search unless one file comes near to meeting its `extensions`, `min_size` and dates at once, or those of them that it gives. Near is within a month or two, and a factor of two in size. Like a filter, it may now and then allow for what isn't there.
+- A detailed summary rules out a search unless one file comes near to meeting its `extensions`, `min_size` and dates at once, or those of them that it gives. Near is within a month or two, and a factor of two in size. Like a filter, it may allow for what isn't there, and often does once it fills up.
 - Like the filter of extensions, the detail goes by the last eight bytes after the last dot. So it takes a search for tar.gz as one for gz.
 - The detail allows for a file as soon as it's written, moved or renamed. It turns vague and exact along with the rest of its summary, and costs no reads of its own. When it's exact, it allows for nothing on account of files that have gone or changed.
 - A region that the detail rules out is skipped like any other, so it's neither read nor charged.
