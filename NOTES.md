@@ -4,24 +4,21 @@
 None.
 
 ## Rules that must always hold
-1. A search finds exactly the files that a full walk would, in the same order, whatever was just written, deleted, renamed, moved, split or joined. That holds with detailed summaries too.
+1. A search finds exactly the files that a full walk would, in the same order, with either kind of summary, whatever was just written, deleted, renamed, moved, split or joined. A change of the share alters neither those files nor their order.
 2. A region is skipped only when its summary rules out every match.
-3. No call leaves the summaries taking more than their share of the disk, and nothing outside a summary's 1 KiB, or a detailed one's 2 KiB, decides a skip.
-4. Rebuilding starts with the region that has caused the most wasted reads.
-5. A file reads back as it was written, wherever it has been moved since.
-6. A change that's refused changes nothing, even on a full disk.
-7. A shortcut changes no answer and no count. They're all the same as those of tests/plain, so a change to a rule is made there too.
+3. A detailed summary never opens a region that a basic summary of it would skip.
+4. No call leaves the summaries taking more than their share of the disk, and that share, the used room and the free room always add up to the disk's whole blocks. Nothing outside a summary's 1 KiB, or a detailed one's 2 KiB, decides a skip.
+5. Rebuilding starts with the region that has caused the most wasted reads.
+6. A file reads back as it was written, wherever it has been moved and however the share has changed since.
+7. A change that's refused changes nothing, even on a full disk.
 8. What's in a block never takes more than 4,096 bytes of the disk.
 9. After every call, a folder's list of files takes at most one block, plus one for each whole 1,024 bytes of its entries.
-10. A detailed summary never opens a region that a basic summary of it would skip.
-11. After a change of the share, every file reads back as it did, and every search finds the same files in the same order.
-12. The used room, the free room and the share always add up to the disk's whole blocks.
-13. No call makes, reads, changes or removes a file by a path that ends with a slash.
-14. No call looks through every region in order to split, join, rebuild or search a few.
+10. No call makes, reads, changes or removes a file by a path that ends with a slash. If a file is at such a path, or the call would put one there, it's refused with `:not_a_folder` and that path, even on a full disk. A missing folder above it is still `:missing`, and a move's `from` is checked before its `to`.
+11. A shortcut, such as putting off the hashing of names, changes no answer and no count. They're all the same as those of tests/plain, so a change to a rule is made there too.
+12. Calls that split, join, rebuild or search a few regions don't each look through all the others, though one may catch up on work that earlier calls put off. The exception is a `set_summary_percent` that has to join regions, which does go through them all.
 
 ## Other rules
 - Every path starts at the root, with or without a leading slash, and extra slashes are ignored, unless they end it. `.` and `..` are refused.
-- A path that ends with a slash can name only a folder. If a file is at such a path, or the call would put one there, the call is refused with `:not_a_folder` and that path, even on a full disk. A missing folder above it is still `:missing`, and a move's `from` is checked before its `to`.
 - A name has at most 1,024 bytes, so that it fits in a block with others. Names are compared byte for byte. Only extensions ignore case, and only for ASCII letters.
 - Searches find files, and never folders. A search under a folder that doesn't exist fails.
 - `write` and `move` don't make missing folders. A move onto its own path is refused, since that exists.
@@ -42,7 +39,6 @@ None.
 - The detail allows for a file as soon as it's written, moved or renamed. It turns vague and exact along with the rest of its summary, and costs no reads of its own. When it's exact, it allows for nothing on account of files that have gone or changed.
 - A region that the detail rules out is skipped like any other, so it's neither read nor charged.
 - A read is wasted if a search makes it in a region where it then finds nothing. A region that needs no rebuilding isn't charged for it.
-- A rebuild may put off hashing names, so long as no answer or count changes.
 - A split gives both parts exact summaries at once, and a folder's move or a join of blocks does so for the pieces that it takes out of regions. None of those waits its turn by wasted reads.
 - When pages leave a region, its wasted reads stay with what's left. Joined regions add theirs together.
 - If a move or a removal leaves a region in two parts, both keep its summary and are vague. They share its wasted reads by how many blocks each has to read, which is an estimate.
