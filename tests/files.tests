@@ -22,6 +22,20 @@ test "a placeholder has a size, but can't be read" {
   expect fs.read("/huge.xlsx") fails Error { reason: :no_contents, .. }
 }
 
+test "contents take a block for each 4,092 bytes, and a placeholder gives those back" {
+  var fs = FileSystem.new(1 << 20)
+  fs.write("/a", "x".repeat(4092), epoch)
+  expect fs.usage().used_bytes == 8192
+  fs.write("/a", "x".repeat(4093), epoch)
+  expect fs.usage().used_bytes == 12_288
+
+  fs.write_placeholder("/a", 4093, epoch)
+  expect fs.usage().used_bytes == 4096
+  expect fs.read("/a") fails Error { reason: :no_contents, .. }
+  fs.write_placeholder("/a", 0, epoch)
+  expect fs.read("/a").is_empty()
+}
+
 test "a file and a folder are never taken for each other" {
   var fs = FileSystem.new(1 << 20)
   fs.make_folders("/folder")

@@ -178,6 +178,19 @@ test "a rebuild's reads are in the disk's count, and not in the search's that se
   expect fs.search(Query { name: "4-0.pdf" }).reads == 2 and fs.usage().reads == before + 4
 }
 
+test "a rebuild of no regions does nothing, and one of a region takes its reads" {
+  var fs = FileSystem.new(1 << 20)
+  for path in ["/a.csv", "/b.csv"] { fs.write_placeholder(path, 1, day(0)) }
+  fs.remove("/a.csv")
+  expect fs.search(Query { name: "a.csv" }).wasted_reads == 1 and fs.usage().reads == 3
+
+  regions = fs.region_reports()
+  expect regions.map(region => (region.is_vague, region.wasted_reads)) == [(true, 1)]
+  expect fs.rebuild(0).is_empty() and fs.usage().reads == 3 and fs.region_reports() == regions
+  expect fs.rebuild(1) == regions and fs.usage().reads == 4
+  expect fs.search(Query { name: "a.csv" }).reads == 0
+}
+
 test "a region that stops being crowded keeps its record, but isn't charged or rebuilt" {
   // There's room for four summaries, and the last region has just under half of the load.
   var fs = FileSystem.new(100 * block_size, Options { region_capacity: 0, rebuild_after: none })

@@ -50,3 +50,24 @@ test "a crowded region is split between subtrees, even if that's not in its midd
 
   expect fs.region_reports().map(region => region.first_folder) == ["/", "/b"]
 }
+
+fn oddly_named_files() -> FileSystem {
+  var fs = FileSystem.new(1 << 20)
+  for path in ["/a.csv", "/A.CSV", "/.csv", "/csv", "/b."] { fs.write_placeholder(path, 1, day(0)) }
+  fs
+}
+
+test "an extension needs its dot, and may be empty or all that's in a name" {
+  var fs = oddly_named_files()
+  expect fs.search(Query { extensions: ["csv"] }).files.map(file => file.path)
+    == ["/.csv", "/A.CSV", "/a.csv"]
+  expect fs.search(Query { extensions: [""] }).files.map(file => file.path) == ["/b."]
+}
+
+test "a search of no time at all reads nothing, though a walk does" {
+  var fs = oddly_named_files()
+  query = Query { changed_since: day(0), changed_before: day(0) }
+  (found, walked) = (fs.search(query), fs.walk(query))
+  expect found.files.is_empty() and found.reads == 0
+  expect walked.files.is_empty() and walked.reads == 1
+}

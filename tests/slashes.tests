@@ -35,6 +35,23 @@ test "no file is reached by a path that ends with a slash" {
   expect fs.read("//in//a.csv").into_text() == "abc"
 }
 
+test "the calls that want a folder refuse a file's path with a slash, and take a folder's" {
+  var fs = inbox()
+  path = "/in/a.csv/"
+  expect fs.make_folders(path) fails Error { reason: :not_a_folder, .. }
+  expect fs.list(path) fails Error { reason: :not_a_folder, .. }
+  expect fs.remove_folder(path) fails Error { reason: :not_a_folder, .. }
+  expect fs.search(Query { under: path }) fails Error { reason: :not_a_folder, .. }
+  expect fs.search(Query { under: "in//" }).files.map(file => file.path) == ["/in/a.csv"]
+  expect fs.remove_folder("/in/sub/") succeeds
+}
+
+test "a move's source is checked before the slash on its destination" {
+  var fs = inbox()
+  expect fs.move("/in/a.csv", "/in/a.csv/") fails Error { reason: :not_a_folder, .. }
+  expect fs.move("/in/none", "/in/a.csv/") fails Error { reason: :missing, path: "/in/none" }
+}
+
 test "the slash makes no difference where there's a folder, or nothing" {
   var fs = inbox()
   expect fs.read("/in/none/") fails Error { reason: :missing, path: "/in/none/" }
