@@ -9,6 +9,8 @@ fn Block.put(edit self, name: Str, size: Size = 1, kind: Kind = 0) {
 fn Block.names(self) -> List<Text> { @sorted_slots().map(slot => "{@entry_in(slot).name_text()}") }
 
 fn block_of(names: [Text]) -> Block {
+  require names.sum(name => size_on_disk(name)) <= block_size
+
   var block = Block.new()
   for name in names { block.put(name) }
   block
