@@ -5,7 +5,7 @@ pub module
 import ./core/disk
 import ./core/entries { Details, Entry, Listed }
 import ./core/errors { refusal }
-import ./core/filtering { Filter }
+import ./core/matching { Matcher }
 import ./core/folders { FolderId, root }
 import ./core/paths
 import ./core/query as queries
@@ -387,10 +387,10 @@ pub fn FileSystem.walk(edit self, query: Query) -> Found fails Error {
   }
 
   top = @tree.folder_at(query.under)
-  filter = Filter.of(query, @tree.kinds)
+  matcher = Matcher.of(query, @tree.kinds)
   pages = @tree.pages_under(top)
   var found = Found { reads: @tree.reads_for(pages) }
-  _ = @tree.collect_matches(pages, query, filter, edit found.files)
+  _ = @tree.collect_matches(pages, query, matcher, edit found.files)
   @tree.count_reads(found.reads)
   found
 }

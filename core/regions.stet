@@ -8,7 +8,7 @@ import ./backlog { Backlog }
 import ./bloom { NameFilter, NameKey, name_key }
 import ./bounds { Bounds }
 import ./entries { Entry, Listed }
-import ./filtering { Filter }
+import ./matching { Matcher }
 import ./folders { FolderId, root }
 import ./joins
 import ./kinds { Kind }

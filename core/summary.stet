@@ -4,7 +4,7 @@ import ./bloom { ExtensionFilter, ExtensionKey, NameFilter, any_extension, exten
 import ./bounds { Bounds }
 import ./detail { Detail, allows_looser, detail_size, grade_of, grades_rise_with_sizes }
 import ./entries { Block, Entry, Listed }
-import ./filtering { Filter }
+import ./matching { Matcher }
 import ./kinds {
   Kind, Kinds, bit_of, has_kind, is_numbered, kind_stands_for_key, no_extension, other_kind,
 }
@@ -280,29 +280,29 @@ pub proof fn stored_decides(
   b: Summary,
   names: NameFilter,
   query: Query,
-  filter: Filter,
+  matcher: Matcher,
   kinds: Kinds,
 ) {
   require a.stored(names) == b.stored(names), a.has_keys(kinds.keys), b.has_keys(kinds.keys)
-  require filter.has_only_kinds_for(query, kinds)
+  require matcher.has_only_kinds_for(query, kinds)
 
-  spec probe = Probe.of(query, filter.bounds.kinds)
+  spec probe = Probe.of(query, matcher.bounds.kinds)
   claim a.rules_out(probe) == b.rules_out(probe)
   claim a.detail_rules_out(probe) == b.detail_rules_out(probe)
 
   prove a.extensions.value == b.extensions.value
 
   // The kinds that `a` has seen aren't stored, and only save it a look at its filter.
-  kinds_decide_nothing(a, query, filter, kinds)
+  kinds_decide_nothing(a, query, matcher, kinds)
 
   // The same goes for `b`.
-  kinds_decide_nothing(b, query, filter, kinds)
+  kinds_decide_nothing(b, query, matcher, kinds)
 }
 
-proof fn kinds_decide_nothing(summary: Summary, query: Query, filter: Filter, kinds: Kinds) {
-  require summary.has_keys(kinds.keys), filter.has_only_kinds_for(query, kinds)
+proof fn kinds_decide_nothing(summary: Summary, query: Query, matcher: Matcher, kinds: Kinds) {
+  require summary.has_keys(kinds.keys), matcher.has_only_kinds_for(query, kinds)
 
-  spec probe = Probe.of(query, filter.bounds.kinds)
+  spec probe = Probe.of(query, matcher.bounds.kinds)
   claim summary.lacks_extensions(probe)
     == (probe.extensions is some(keys) and not keys.any(key => summary.extensions.may_have(key)))
 }

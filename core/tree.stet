@@ -6,7 +6,7 @@ import ./contents { Contents, ContentsId, blocks_for }
 import ./disk { BlockCount, Disk, block_size }
 import ./entries { Block, Details, Entry, Listed, bytes_on_disk }
 import ./errors { refusal }
-import ./filtering { Filter }
+import ./matching { Matcher }
 import ./folders { FolderId, Folders, root }
 import ./kinds { Kind, Kinds, other_kind }
 import ./paths

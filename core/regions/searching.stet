@@ -339,19 +339,19 @@ inline fn Regions.find_matches(
   claim every id in result.0 { @by_id.has(id) }
 
   proof order_has_each_region_once(self)
-  filter = Filter.of(query, tree.kinds)
-  opened = @regions_to_open(proof_only(tree), from, to, query, key, filter.bounds.kinds)
-  pages = @likely_pages(tree, opened, scope, filter.bounds)
-  var fruitful = tree.collect_matches(pages, query, filter, edit files).map(page => @home_of(page))
+  matcher = Matcher.of(query, tree.kinds)
+  opened = @regions_to_open(proof_only(tree), from, to, query, key, matcher.bounds.kinds)
+  pages = @likely_pages(tree, opened, scope, matcher.bounds)
+  var fruitful = tree.collect_matches(pages, query, matcher, edit files).map(page => @home_of(page))
   fruitful.dedup()
 
   proof stretch_is_scope(self, scope, from, to)
   prove every page: PageId {
     every each in tree.listed(page) {
-      if matches(query, each.file) { each.is_within(filter.bounds) }
+      if matches(query, each.file) { each.is_within(matcher.bounds) }
     }
   } by {
-    prove filter.is_right_about(query, each)
+    prove matcher.is_right_about(query, each)
   }
 
   prove every id in @order.ids[from..to] {
@@ -361,7 +361,7 @@ inline fn Regions.find_matches(
       }
     }
   } by {
-    prove @has_match(tree, id, query) and tree.has_any_within(page, filter.bounds)
+    prove @has_match(tree, id, query) and tree.has_any_within(page, matcher.bounds)
   }
 
   prove every page in pages { @has_between(scope.first, page, scope.last) }

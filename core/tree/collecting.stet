@@ -81,10 +81,10 @@ pub simd fn Tree.collect_matches(
   self,
   pages: [PageId],
   query: Query,
-  filter: Filter,
+  matcher: Matcher,
   edit found: List<File>,
 ) -> List<PageId> {
-  proved require filter.stands_for(query, @kinds) and found.is_empty()
+  proved require matcher.stands_for(query, @kinds) and found.is_empty()
   claim @are_matches(pages, query, found)
 
   var fruitful = List<PageId>(), slots = List<Slot>(), ends = [0; batch_size], prefix = ""
@@ -93,8 +93,8 @@ pub simd fn Tree.collect_matches(
     invariant @are_matches(pages[..min(first, pages.size)], query, found)
 
     batch = pages[first..].first_items(batch_size)
-    @sift_batch(batch, pages[first..], query, filter, edit slots, edit ends)
-    found.reserve(@confirm_batch(batch, query, filter, edit slots, edit ends))
+    @sift_batch(batch, pages[first..], query, matcher, edit slots, edit ends)
+    found.reserve(@confirm_batch(batch, query, matcher, edit slots, edit ends))
 
     spec confirmed = slots
     var start = 0
@@ -148,7 +148,7 @@ spec fn Tree.leads_to_candidates(
   self,
   page: PageId,
   query: Query,
-  filter: Filter,
+  matcher: Matcher,
   slots: [Slot],
 ) -> Bool {
   opaque
@@ -157,7 +157,7 @@ spec fn Tree.leads_to_candidates(
     has_every_match(block, query, slots) and every slot in slots {
       any each in block.listed {
         block.has_slot_for(slot, each)
-          and filter.confirms(query, each.file) == matches(query, each.file)
+          and matcher.confirms(query, each.file) == matches(query, each.file)
       }
     }
   }
@@ -190,16 +190,16 @@ proof fn sifting_leaves_candidates(
   tree: Tree,
   page: PageId,
   query: Query,
-  filter: Filter,
+  matcher: Matcher,
   slots: [Slot],
 ) {
-  require page.number < tree.pages.items.size, filter.stands_for(query, tree.kinds)
+  require page.number < tree.pages.items.size, matcher.stands_for(query, tree.kinds)
 
   spec block = tree.pages.items[page.number].block
 
-  require block.has_sifted(filter.sieve, slots, block.count)
+  require block.has_sifted(matcher.sieve, slots, block.count)
 
-  claim tree.leads_to_candidates(page, query, filter, slots)
+  claim tree.leads_to_candidates(page, query, matcher, slots)
 }
 
 // Fills `slots` with those that pass the sieve. `upcoming` is the batch and the pages after it.
@@ -208,14 +208,14 @@ inline fn Tree.sift_batch(
   batch: [PageId],
   upcoming: [PageId],
   query: Query,
-  filter: Filter,
+  matcher: Matcher,
   edit slots: List<Slot>,
   edit ends: Ends,
 ) {
-  proved require filter.stands_for(query, @kinds) and batch.size <= batch_size
+  proved require matcher.stands_for(query, @kinds) and batch.size <= batch_size
   claim every at, id in batch {
     0 <= start_of(ends, at) <= ends[at] <= slots.size
-      and @leads_to_candidates(id, query, filter, slots[start_of(ends, at)..ends[at]])
+      and @leads_to_candidates(id, query, matcher, slots[start_of(ends, at)..ends[at]])
   }
 
   slots.clear()
@@ -223,15 +223,15 @@ inline fn Tree.sift_batch(
     invariant slots.size == start_of(ends, at)
     invariant every i in 0..at {
       0 <= start_of(ends, i) <= ends[i] <= slots.size
-        and @leads_to_candidates(batch[i], query, filter, slots[start_of(ends, i)..ends[i]])
+        and @leads_to_candidates(batch[i], query, matcher, slots[start_of(ends, i)..ends[i]])
     }
 
     if upcoming.get(at + look_ahead / 2) is some(later) { @pages.at(later).block.prefetch_slots() }
 
     count_before = slots.size
-    @pages.at(id).block.sift(filter.sieve, edit slots)
+    @pages.at(id).block.sift(matcher.sieve, edit slots)
     if slots.size > count_before { @folders.prefetch(@pages.at(id).folder) }
-    proof sifting_leaves_candidates(self, id, query, filter, slots[count_before..])
+    proof sifting_leaves_candidates(self, id, query, matcher, slots[count_before..])
     ends[at] = slots.size
   }
 }
@@ -241,14 +241,14 @@ inline fn Tree.confirm_batch(
   self,
   batch: [PageId],
   query: Query,
-  filter: Filter,
+  matcher: Matcher,
   edit slots: [Slot],
   edit ends: Ends,
 ) -> Int {
   proved require batch.size <= batch_size
   proved require every at, id in batch {
     0 <= start_of(ends, at) <= ends[at] <= slots.size
-      and @leads_to_candidates(id, query, filter, slots[start_of(ends, at)..ends[at]])
+      and @leads_to_candidates(id, query, matcher, slots[start_of(ends, at)..ends[at]])
   }
 
   claim every at, id in batch {
@@ -266,7 +266,7 @@ inline fn Tree.confirm_batch(
         and @leads_to_matches(batch[i], query, slots[start_of(ends, i)..ends[i]])
     }
 
-    kept = @confirm_page(id, query, filter, edit slots, kept, start, ends[at])
+    kept = @confirm_page(id, query, matcher, edit slots, kept, start, ends[at])
     (start, ends[at]) = (ends[at], kept)
   }
 
@@ -278,14 +278,14 @@ inline fn Tree.confirm_page(
   self,
   id: PageId,
   query: Query,
-  filter: Filter,
+  matcher: Matcher,
   edit slots: [Slot],
   to: Int,
   start: Int,
   end: Int,
 ) -> Int {
   proved require 0 <= to <= start <= end <= slots.size
-  proved require @leads_to_candidates(id, query, filter, slots[start..end])
+  proved require @leads_to_candidates(id, query, matcher, slots[start..end])
   claim to <= result <= end and @leads_to_matches(id, query, slots[to..result])
   claim slots[..to] == (old slots)[..to] and slots[end..] == (old slots)[end..]
 
@@ -305,7 +305,7 @@ inline fn Tree.confirm_page(
     slot = slots[next]
     prove slot == (old slots)[start..end][next - start]
     slots[kept] = slot
-    kept += Int(filter.confirms(query, block.entry_in(slot)))
+    kept += Int(matcher.confirms(query, block.entry_in(slot)))
   }
 
   kept

@@ -9,7 +9,7 @@ import ./kinds {
 import ./query { Query, has_extension, matches, without_dot }
 import ./records { Slot, tag_of }
 
-pub type Filter {
+pub type Matcher {
   pub readonly bounds: Bounds,
   pub readonly sieve: Sieve,
   needs_name: Bool,  // Whether an entry's kind is too little to tell if its name matches.
@@ -17,7 +17,7 @@ pub type Filter {
 
 // Whether a file that matches the query is within the bounds, and a file gets past both the sieve
 // and `confirms` exactly if it matches.
-pub spec fn Filter.is_right_about(self, query: Query, each: Listed) -> Bool {
+pub spec fn Matcher.is_right_about(self, query: Query, each: Listed) -> Bool {
   is_match = matches(query, each.file)
   (not is_match or each.is_within(@bounds)) and every slot: Slot {
     if each.has_slot(slot) {
@@ -27,7 +27,7 @@ pub spec fn Filter.is_right_about(self, query: Query, each: Listed) -> Bool {
 }
 
 // Whether that holds for every file that has one of these kinds.
-pub spec fn Filter.stands_for(self, query: Query, kinds: Kinds) -> Bool {
+pub spec fn Matcher.stands_for(self, query: Query, kinds: Kinds) -> Bool {
   opaque
   every each: Listed {
     if kinds.gives(each.file.name, each.kind) { @is_right_about(query, each) }
@@ -35,7 +35,7 @@ pub spec fn Filter.stands_for(self, query: Query, kinds: Kinds) -> Bool {
 }
 
 // Whether each numbered kind that it asks for has the key of one of the query's extensions.
-pub spec fn Filter.has_only_kinds_for(self, query: Query, kinds: Kinds) -> Bool {
+pub spec fn Matcher.has_only_kinds_for(self, query: Query, kinds: Kinds) -> Bool {
   extensions = query.extensions else return true
   are_kinds_for(@bounds.kinds, extensions, kinds)
 }
@@ -50,7 +50,7 @@ spec fn are_kinds_for(bits: u64, extensions: [Text], kinds: Kinds) -> Bool {
   }
 }
 
-pub fn Filter.of(query: Query, kinds: Kinds) -> Filter {
+pub fn Matcher.of(query: Query, kinds: Kinds) -> Matcher {
   claim result.stands_for(query, kinds) and result.has_only_kinds_for(query, kinds)
 
   var wanted = WantedKinds { bits: u64.max_value(), is_exact: true }
@@ -60,7 +60,7 @@ pub fn Filter.of(query: Query, kinds: Kinds) -> Filter {
   bounds = Bounds { sizes: query.sizes(), dates, kinds: wanted.bits, periods: periods_in(dates) }
   tag = query.name.map(name => tag_of(name, kinds.kind_of(name)))
   needs_name = query.name is not none or not wanted.is_exact
-  Filter { bounds, sieve: Sieve.new(bounds, tag), needs_name }
+  Matcher { bounds, sieve: Sieve.new(bounds, tag), needs_name }
 }
 
 // It's exact if every name of these kinds is wanted.
@@ -138,7 +138,7 @@ fn kind_with(extension: [u8], kinds: Kinds) -> Kind {
 }
 
 // Whether an entry that has passed the sieve matches the query that this was made from.
-pub inline fn Filter.confirms(self, query: Query, file: Entry) -> Bool {
+pub inline fn Matcher.confirms(self, query: Query, file: Entry) -> Bool {
   @bounds.sizes.has(file.details.size) & @bounds.dates.has(file.details.modified.micros())
     and (not @needs_name or matches(query, file))
 }
