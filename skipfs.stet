@@ -3,7 +3,7 @@
 pub module
 
 import ./core/disk
-import ./core/entries { Details, Entry, Listed }
+import ./core/entries { Entry, Listed, Metadata }
 import ./core/errors { refusal }
 import ./core/matching { Matcher }
 import ./core/folders { FolderId, root }
@@ -171,7 +171,7 @@ fn FileSystem.vacant_spot_at(edit self, path: Str) -> Spot {
   fail refusal(:exists, path)
 }
 
-fn FileSystem.file_at(edit self, path: Str) -> Details {
+fn FileSystem.file_at(edit self, path: Str) -> Metadata {
   @spot_at(path).file else fail refusal(:missing, path)
 }
 
@@ -242,17 +242,17 @@ pub fn FileSystem.write_placeholder(edit self, path: Str, size: Size, modified: 
 fn FileSystem.put_file(edit self, path: Str, contents: [u8], size: Size, modified: Moment) {
   spot = @spot_at(path)
   paths.require_fit_for_file(path)
-  @put_entry(spot, Details {
+  @put_entry(spot, Metadata {
     size,
     modified,
     contents: @tree.replace_contents(spot, contents, path),
   })
 }
 
-inline fn FileSystem.put_entry(edit self, spot: Spot, details: Details) {
+inline fn FileSystem.put_entry(edit self, spot: Spot, metadata: Metadata) {
   proved require @tree.agrees_with(spot)
 
-  file = Entry { name: spot.name, details }
+  file = Entry { name: spot.name, metadata }
   kind = @tree.admit(spot)
 
   // The summary goes first, so that there's never a file that it doesn't cover.
@@ -342,11 +342,11 @@ pub fn FileSystem.move(edit self, from: Str, to: Str) fails Error {
       @regions.follow_move(edit @tree, folder)
     }
     :spot(source) => {
-      details = source.file else fail refusal(:missing, from)
+      metadata = source.file else fail refusal(:missing, from)
       destination = @vacant_spot_at(to)
       paths.require_fit_for_file(to)
       @tree.require_room(destination.blocks_needed(), to)
-      @put_entry(destination, details)
+      @put_entry(destination, metadata)
 
       // The new entry may have shifted the old one.
       @remove_entry(@spot_at(from) catch _ { panic("the file was there a moment ago") })

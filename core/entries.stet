@@ -24,9 +24,10 @@ pub const max_name_size = 1024
 // one.
 pub const min_fill = 1024
 
-pub data Details { size: Size, modified: Moment, contents: ContentsId? = none }
+// All that a folder's block has about a file, apart from its name.
+pub data Metadata { size: Size, modified: Moment, contents: ContentsId? = none }
 
-pub data Entry { name: [u8], details: Details }
+pub data Entry { name: [u8], metadata: Metadata }
 
 pub fn Entry.name_text(self) -> Str { @name.utf8() else panic("a name was written from a Str") }
 
@@ -36,7 +37,7 @@ pub fn size_on_disk(name: [u8]) -> Int { 22 + name.size }
 pub spec data Listed { file: Entry, kind: Kind }
 
 pub spec fn Listed.is_within(self, bounds: Bounds) -> Bool {
-  bounds.has(@file.details.size, @file.details.modified, @kind)
+  bounds.has(@file.metadata.size, @file.metadata.modified, @kind)
 }
 
 pub spec fn Listed.has_slot(self, slot: Slot) -> Bool { describes(slot, @file, @kind) }
@@ -337,7 +338,7 @@ pub inline fn Block.add(edit self, entry: Entry, tag: Tag) {
   @records_size = depth
   @count += 1
   @size_on_disk += u16(size_on_disk(entry.name))
-  @bounds.add(entry.details.size, entry.details.modified, kind_in(tag))
+  @bounds.add(entry.metadata.size, entry.metadata.modified, kind_in(tag))
   @listed = proof_only(@listed + [added])
 }
 
@@ -402,7 +403,7 @@ pub fn Block.remove(edit self, index: Size) -> ignorable Bool {
 
   slot = @slot_at(index)
   file = @entry_in(slot)
-  (details, freed) = (file.details, size_on_disk(file.name))
+  (metadata, freed) = (file.metadata, size_on_disk(file.name))
   if @count == 1 {
     self = Block {}
     return true
@@ -416,8 +417,8 @@ pub fn Block.remove(edit self, index: Size) -> ignorable Bool {
   @listed = proof_only(@listed.without(index))
   @has_gaps = true
   @has_slack = @has_slack
-    or @bounds.sizes.ends_at(details.size)
-    or @bounds.dates.ends_at(details.modified.micros())
+    or @bounds.sizes.ends_at(metadata.size)
+    or @bounds.dates.ends_at(metadata.modified.micros())
     or not @has_kind(kind_in(slot))
 
   @has_slack or kind_in(slot) == other_kind
@@ -443,8 +444,8 @@ fn Block.measure(edit self) {
   var bounds = Bounds {}
   for index in 0..Int(@count) {
     slot = @slot_at(index)
-    details = @entry_in(slot).details
-    bounds.add(details.size, details.modified, kind_in(slot))
+    metadata = @entry_in(slot).metadata
+    bounds.add(metadata.size, metadata.modified, kind_in(slot))
   }
 
   @bounds = bounds

@@ -3,7 +3,7 @@ import ./bounds { Range }
 import ./kinds { bit_of }
 
 fn Block.put(edit self, name: Str, size: Size = 1, kind: Kind = 0) {
-  @add(Entry { name, details: Details { size, modified: Moment.epoch() } }, tag_of(name, kind))
+  @add(Entry { name, metadata: Metadata { size, modified: Moment.epoch() } }, tag_of(name, kind))
 }
 
 fn Block.names(self) -> List<Text> { @sorted_slots().map(slot => "{@entry_in(slot).name_text()}") }
@@ -18,11 +18,11 @@ fn block_of(names: [Text]) -> Block {
 
 test "an entry reads back as it was written" (size: Size, modified: Moment, id: u32?) {
   name = List.filled(each(1, 255, 256, max_name_size), u8('n'))
-  details = Details { size, modified, contents: id.map(number => ContentsId { number }) }
+  metadata = Metadata { size, modified, contents: id.map(number => ContentsId { number }) }
   var block = block_of(["before"])
-  block.add(Entry { name, details }, tag_of(name, 0))
+  block.add(Entry { name, metadata }, tag_of(name, 0))
   block.put("after")
-  expect block.entry_at(1) == Entry { name, details }
+  expect block.entry_at(1) == Entry { name, metadata }
 }
 
 test "a block's entries come back in order" {
@@ -71,14 +71,14 @@ test "a sieve passes the kinds and the rough sizes that it's given" {
   for number in 0..128 { block.put("{number}", number, number % 64) }
   wanted = Bounds { sizes: Range { low: 5, high: 70 }, kinds: bit_of(1) | bit_of(4) | bit_of(63) }
   block.sift(Sieve.new(wanted, none), edit slots)
-  expect slots.map(slot => block.entry_in(slot).details.size) == [4, 63, 65, 68, 127]
+  expect slots.map(slot => block.entry_in(slot).metadata.size) == [4, 63, 65, 68, 127]
 }
 
 test "a full block is split in the middle, unless the new name is the folder's last" {
   (letter, is_last_block, kept) = each(("a", true, 3), ("z", false, 3), ("z", true, 4))
   var block = block_of(["e", "b", "d", "c"].map(first => first.repeat(900)))
   name = letter.repeat(900)
-  entry = Entry { name, details: Details { size: 1, modified: Moment.epoch() } }
+  entry = Entry { name, metadata: Metadata { size: 1, modified: Moment.epoch() } }
   upper = block.split(entry, tag_of(name, 0), is_last_block)
   expect block.count == kept and upper.count == 5 - kept
   expect (block.names() + upper.names()).is_sorted()
@@ -95,17 +95,22 @@ test "entries fill a block to its last byte, and no further" {
 // That a record's depth fits in its slot is checked at run time, and these are the deepest.
 test "a block that's full of the largest records can be rewritten again and again" {
   size = each(1, 2, 40, max_name_size)
-  details = Details { size: 1 << 56, modified: Moment.epoch(), contents: ContentsId { number: 7 } }
+  metadata = Metadata {
+    size: 1 << 56,
+    modified: Moment.epoch(),
+    contents: ContentsId { number: 7 },
+  }
+
   names = List.filled_by(block_size / (22 + size), at => List.filled(size, u8(at)))
   var block = Block.new()
   for round in 0..5 {
     for name in names {
       if round > 0 { block.remove(0) }
-      block.add(Entry { name, details }, tag_of(name, 0))
+      block.add(Entry { name, metadata }, tag_of(name, 0))
     }
   }
 
-  for index, name in names { expect block.entry_at(index) == Entry { name, details } }
+  for index, name in names { expect block.entry_at(index) == Entry { name, metadata } }
 }
 
 // Sizes near these put the middle of a block at the very edge of an entry.
@@ -123,7 +128,7 @@ test "a split keeps the names in order, and leaves neither half too thin" (seed:
     }
 
     names = (block.names() + [name]).sorted()
-    entry = Entry { name, details: Details { size: 1, modified: Moment.epoch() } }
+    entry = Entry { name, metadata: Metadata { size: 1, modified: Moment.epoch() } }
     upper = block.split(entry, tag_of(name, 0), is_last_block: false)
     expect block.names() + upper.names() == names
     expect 22 + block.size_on_disk >= 2048 and upper.size_on_disk >= 1024

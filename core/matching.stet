@@ -139,6 +139,6 @@ fn kind_with(extension: [u8], kinds: Kinds) -> Kind {
 
 // Whether an entry that has passed the sieve matches the query that this was made from.
 pub inline fn Matcher.confirms(self, query: Query, file: Entry) -> Bool {
-  @bounds.sizes.has(file.details.size) & @bounds.dates.has(file.details.modified.micros())
+  @bounds.sizes.has(file.metadata.size) & @bounds.dates.has(file.metadata.modified.micros())
     and (not @needs_name or matches(query, file))
 }

@@ -1,9 +1,9 @@
-import ./entries { Details }
+import ./entries { Metadata }
 
 const noon = Moment.epoch() + 12h
 
 fn accepts(query: Query, name: Str = "a") -> Bool {
-  matches(query, Entry { name, details: Details { size: 10, modified: noon } })
+  matches(query, Entry { name, metadata: Metadata { size: 10, modified: noon } })
 }
 
 test "both ends of a range of sizes are in it" {

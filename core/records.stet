@@ -14,7 +14,7 @@
 //     0/4  the id of its contents
 import ./bounds { Range }
 import ./contents { ContentsId }
-import ./entries { Details, Entry, max_name_size }
+import ./entries { Entry, Metadata, max_name_size }
 import ./hashing { quick_hash }
 import ./kinds { Kind }
 
@@ -51,7 +51,7 @@ pub spec fn describes(slot: Slot, file: Entry, kind: Kind) -> Bool {
 }
 
 pub spec fn has_size_of(slot: Slot, file: Entry) -> Bool {
-  size_bits(slot) == u64(file.details.size).bit_width()
+  size_bits(slot) == u64(file.metadata.size).bit_width()
 }
 
 // Returns a slot that has no depth yet.
@@ -59,7 +59,7 @@ pub inline fn slot_for(file: Entry, tag: Tag) -> Slot {
   proved require tag == tag_of(file.name, kind_in(tag))
   claim describes(result, file, kind_in(tag))
 
-  tag | (u32(u64(file.details.size).bit_width()) << 26)
+  tag | (u32(u64(file.metadata.size).bit_width()) << 26)
 }
 
 pub inline fn with_depth(slot: Slot, depth: Depth) -> Slot {
@@ -71,28 +71,28 @@ pub inline fn with_depth(slot: Slot, depth: Depth) -> Slot {
 }
 
 inline fn header_of(file: Entry) -> u16 {
-  u16.wrap(file.name.size) | if file.details.contents is none { 0 } else { has_contents }
+  u16.wrap(file.name.size) | if file.metadata.contents is none { 0 } else { has_contents }
 }
 
-spec fn width_of(file: Entry) -> Int { (u64(file.details.size).bit_width() + 7) / 8 }
+spec fn width_of(file: Entry) -> Int { (u64(file.metadata.size).bit_width() + 7) / 8 }
 
 pub spec fn record_of(file: Entry) -> [u8] {
   opaque
 
   claim result.size
-    == 10 + width_of(file) + file.name.size + 4 * Int(file.details.contents is not none)
+    == 10 + width_of(file) + file.name.size + 4 * Int(file.metadata.contents is not none)
 
   header_of(file).le_bytes()[..]
-    + u64(file.details.size).le_bytes()[..width_of(file)]
-    + u64.wrap(file.details.modified.micros()).le_bytes()[..]
+    + u64(file.metadata.size).le_bytes()[..width_of(file)]
+    + u64.wrap(file.metadata.modified.micros()).le_bytes()[..]
     + file.name
-    + if file.details.contents is some(id) { id.number.le_bytes()[..] } else { [] }
+    + if file.metadata.contents is some(id) { id.number.le_bytes()[..] } else { [] }
 }
 
 pub inline fn record_size(slot: Slot, file: Entry) -> Int {
   claim if has_size_of(slot, file) { result == record_of(file).size }
 
-  10 + size_width(slot) + file.name.size + 4 * Int(file.details.contents is not none)
+  10 + size_width(slot) + file.name.size + 4 * Int(file.metadata.contents is not none)
 }
 
 // Whether the bytes have this file's record where the slot says.
@@ -106,13 +106,13 @@ pub inline fn write_record(edit record: [u8], slot: Slot, file: Entry) {
   proved require has_size_of(slot, file) and record.size == record_of(file).size
   claim record == record_of(file)
 
-  details = file.details
+  metadata = file.metadata
   date_at = 2 + size_width(slot)
   record.store_le16(0, header_of(file))
-  record.store_le64(2, u64(details.size))  // The date overwrites the bytes that it can spare.
-  record.store_le64(date_at, u64.wrap(details.modified.micros()))
+  record.store_le64(2, u64(metadata.size))  // The date overwrites the bytes that it can spare.
+  record.store_le64(date_at, u64.wrap(metadata.modified.micros()))
   record[date_at + 8..][..file.name.size].copy_from(file.name)
-  if details.contents is some(id) { record.store_le32(date_at + 8 + file.name.size, id.number) }
+  if metadata.contents is some(id) { record.store_le32(date_at + 8 + file.name.size, id.number) }
 }
 
 pub inline fn record_start(bytes: [u8], slot: Slot) -> Int { bytes.size - depth_in(slot) }
@@ -164,20 +164,20 @@ pub inline fn entry_in(bytes: [u8], slot: Slot) -> Entry {
     none
   }
 
-  Entry { name, details: Details { size, modified, contents } }
+  Entry { name, metadata: Metadata { size, modified, contents } }
 }
 
 spec fn has_fields(bytes: [u8], at: Int, file: Entry) -> Bool {
   name_at = at + 10 + width_of(file)
-  size = u64(file.details.size)
+  size = u64(file.metadata.size)
   0 <= at
     and at + record_of(file).size <= bytes.size
     and (bytes.load_le16(at) & ~has_contents) == file.name.size
-    and (bytes.load_le16(at) >= has_contents) == (file.details.contents is not none)
+    and (bytes.load_le16(at) >= has_contents) == (file.metadata.contents is not none)
     and (bytes.load_le64(at + 2) & ((u64(1) << size.bit_width()) - 1)) == size
-    and Int.wrap(bytes.load_le64(name_at - 8)) == file.details.modified.micros()
+    and Int.wrap(bytes.load_le64(name_at - 8)) == file.metadata.modified.micros()
     and bytes[name_at..name_at + file.name.size] == file.name
-    and if file.details.contents is some(id) {
+    and if file.metadata.contents is some(id) {
       bytes.load_le32(name_at + file.name.size) == id.number
     }
 }
@@ -188,8 +188,8 @@ proof fn record_has_fields(bytes: [u8], at: Int, file: Entry) {
 
   record = record_of(file)
   width = width_of(file)
-  size = u64(file.details.size)
-  date = u64.wrap(file.details.modified.micros())
+  size = u64(file.metadata.size)
+  date = u64.wrap(file.metadata.modified.micros())
   unfold record_of(file)
   prove every k in 0..2 { bytes[at + k] == header_of(file).le_bytes()[k] }
   prove bytes.load_le16(at) == header_of(file)
@@ -202,7 +202,7 @@ proof fn record_has_fields(bytes: [u8], at: Int, file: Entry) {
   prove every k in 0..8 { bytes[at + 2 + width + k] == date.le_bytes()[k] }
   prove bytes.load_le64(at + 2 + width) == date
   prove every k in 0..file.name.size { bytes[at + 10 + width + k] == file.name[k] }
-  if file.details.contents is some(id) {
+  if file.metadata.contents is some(id) {
     prove every k in 0..4 {
       bytes[at + 10 + width + file.name.size + k] == id.number.le_bytes()[k]
     }
@@ -222,7 +222,7 @@ proof fn low_bytes_hold_size(word: u64, size: u64) {
 pub fn slots_for_sizes(sizes: Range) -> (Slot, Slot) {
   claim every slot: Slot {
     every file: Entry {
-      if has_size_of(slot, file) and sizes.has(file.details.size) { result.0 <= slot <= result.1 }
+      if has_size_of(slot, file) and sizes.has(file.metadata.size) { result.0 <= slot <= result.1 }
     }
   }
 

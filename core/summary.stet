@@ -67,7 +67,7 @@ spec fn Summary.allows_in_detail(self, file: Entry) -> Bool {
 }
 
 spec fn is_in_detail(detail: Detail, file: Entry) -> Bool {
-  detail.allows(key_for(file.name), grade_of(file.details.size), file.details.modified.micros())
+  detail.allows(key_for(file.name), grade_of(file.metadata.size), file.metadata.modified.micros())
 }
 
 spec fn key_for(name: [u8]) -> ExtensionKey {
@@ -107,7 +107,7 @@ pub inline fn Summary.add(edit self, file: Entry, kind: Kind, kinds: Kinds) {
 
   proof kind_stands_for_key(kinds, file.name, kind)
   if not has_kind(numbered_in(@bounds.kinds), kind) { @add_extension(file.name) }
-  @bounds.add(file.details.size, file.details.modified, kind)
+  @bounds.add(file.metadata.size, file.metadata.modified, kind)
   if edit @detail is some(detail) { add_to_detail(edit detail.value, file, kind, kinds) }
 }
 
@@ -125,7 +125,7 @@ fn add_to_detail(edit detail: Detail, file: Entry, kind: Kind, kinds: Kinds) {
   claim is_in_detail(detail, file) and detail.includes(old detail)
 
   key = key_in_detail(file.name, kind, kinds)
-  detail.add(key, grade_of(file.details.size), file.details.modified.micros())
+  detail.add(key, grade_of(file.metadata.size), file.metadata.modified.micros())
 }
 
 fn add_block_to_detail(edit detail: Detail, block: Block, kinds: Kinds) {
@@ -256,8 +256,8 @@ pub proof fn match_is_never_ruled_out(summary: Summary, each: Listed, query: Que
   claim not summary.detail_rules_out(Probe.of(query, kinds))
 
   if summary.detail is some(detail) {
-    spec (size, min_size) = (file.details.size, max(query.min_size, 0))
-    spec micros = file.details.modified.micros()
+    spec (size, min_size) = (file.metadata.size, max(query.min_size, 0))
+    spec micros = file.metadata.modified.micros()
     grades_rise_with_sizes(min_size, size)
     allows_looser(detail.value, key_for(file.name), grade_of(size), micros, grade_of(min_size))
   }

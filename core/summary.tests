@@ -1,11 +1,11 @@
-import ./entries { Details }
+import ./entries { Metadata }
 
 const noon = Moment.epoch() + 12h
 
 fn summary_of(name: Str, size: Size, modified: Moment, edit kinds: Kinds) -> Summary {
   var summary = Summary.new()
   kind = kinds.add(name)
-  summary.add(Entry { name, details: Details { size, modified } }, kind, kinds)
+  summary.add(Entry { name, metadata: Metadata { size, modified } }, kind, kinds)
   summary
 }
 
@@ -48,9 +48,9 @@ expect Summary.new().rules_out(Probe.of(Query {}, 0))
 test "a summary of far too many names still knows its extensions" {
   var summary = Summary.new()
   kinds = Kinds.new()  // It hasn't numbered any extension.
-  details = Details { size: 1, modified: noon }
+  metadata = Metadata { size: 1, modified: noon }
   for i in 0..20_000 {
-    summary.add(Entry { name: "report-{i}.pdf", details }, other_kind, kinds)
+    summary.add(Entry { name: "report-{i}.pdf", metadata }, other_kind, kinds)
   }
 
   expect not summary.rules_out(Probe.of(Query { extensions: ["PDF"] }, 0))

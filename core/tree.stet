@@ -4,7 +4,7 @@ part tree/collecting
 import ./bounds { Bounds, has_period, share_a_period }
 import ./contents { Contents, ContentsId, blocks_for }
 import ./disk { BlockCount, Disk, block_size }
-import ./entries { Block, Details, Entry, Listed, bytes_on_disk }
+import ./entries { Block, Entry, Listed, Metadata, bytes_on_disk }
 import ./errors { refusal }
 import ./matching { Matcher }
 import ./folders { FolderId, Folders, root }
@@ -33,7 +33,7 @@ pub type Spot {
   pub readonly position: Size,  // Which of its folder's pages that is.
   pub readonly tag: Tag,
   pub readonly index: Size,
-  pub readonly file: Details?,
+  pub readonly file: Metadata?,
   pub readonly needs_block: Bool,
 }
   claim @tag == tag_of(@name, kind_in(@tag))
@@ -63,7 +63,7 @@ spec fn has_kinds_of(block: Block, kinds: Kinds) -> Bool {
 }
 
 spec fn has_periods_of(periods: u64, block: Block) -> Bool {
-  every each in block.listed { has_period(periods, each.file.details.modified) }
+  every each in block.listed { has_period(periods, each.file.metadata.modified) }
 }
 
 // The files that a page lists.
@@ -205,7 +205,7 @@ inline fn Tree.locate(edit self, folder: FolderId, name: Str) -> Spot {
   tag = tag_of(name, @kinds.kind_of(name))
   block = @pages.at(page).block
   if block.find(name, tag) is some(index) {
-    file = block.entry_at(index).details
+    file = block.entry_at(index).metadata
     return Spot { name, page, position, tag, index, file, needs_block: false }
   }
 
@@ -393,7 +393,7 @@ pub fn Tree.remove_folder(edit self, top: FolderId) {
     @count_read(page)
     block = @pages.at(page).block
     for index in 0..block.count {
-      @contents.release(edit @disk, block.entry_at(index).details.contents)
+      @contents.release(edit @disk, block.entry_at(index).metadata.contents)
     }
 
     folder = @pages.at(page).folder
@@ -427,11 +427,11 @@ pub fn Tree.replace_contents(edit self, spot: Spot, bytes: [u8], path: Str) -> C
   @contents.store(edit @disk, bytes)
 }
 
-pub fn Tree.release_contents(edit self, file: Details) {
+pub fn Tree.release_contents(edit self, file: Metadata) {
   @contents.release(edit @disk, file.contents)
 }
 
-pub fn Tree.load_contents(edit self, file: Details) -> List<u8> {
+pub fn Tree.load_contents(edit self, file: Metadata) -> List<u8> {
   @contents.load(edit @disk, file.contents)
 }
 

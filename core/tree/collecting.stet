@@ -49,8 +49,8 @@ pub fn Tree.keep_likely(self, edit pages: List<PageId>, wanted: Bounds) {
 // Whether a search's result stands for an entry. The rest of its path is left to tests.
 spec fn stands_for(file: File, entry: Entry) -> Bool {
   opaque
-  file.size == entry.details.size
-    and file.modified == entry.details.modified
+  file.size == entry.metadata.size
+    and file.modified == entry.metadata.modified
     and file.path.bytes.ends_with(['/'] + entry.name)
 }
 
@@ -353,5 +353,5 @@ inline fn file_of(prefix: Str, entry: Entry) -> File {
   path.reserve(prefix.size + entry.name.size)
   path.add(prefix)
   path.add(entry.name_text())
-  File { path, size: entry.details.size, modified: entry.details.modified }
+  File { path, size: entry.metadata.size, modified: entry.metadata.modified }
 }

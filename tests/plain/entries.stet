@@ -16,9 +16,9 @@ pub const max_name_size = 1024
 
 const header_size = 22
 
-pub data Details { size: Size, modified: Moment, contents: BlockId? = none }
+pub data Metadata { size: Size, modified: Moment, contents: BlockId? = none }
 
-pub data Entry { name: [u8], details: Details }
+pub data Entry { name: [u8], metadata: Metadata }
 
 pub fn Entry.name_text(self) -> Str { @name.utf8() else panic("a name was written from a Str") }
 
@@ -30,9 +30,9 @@ pub fn Entry.encode(self) -> List<u8> {
   var bytes = List<u8>()
   bytes.reserve(encoded_size(@name))
   bytes.put_le16(u16(@name.size))
-  bytes.put_le_i64(@details.size)
-  bytes.put_le_i64(@details.modified.micros())
-  bytes.put_le32(contents.encode_link(@details.contents))
+  bytes.put_le_i64(@metadata.size)
+  bytes.put_le_i64(@metadata.modified.micros())
+  bytes.put_le32(contents.encode_link(@metadata.contents))
   bytes.extend(@name)
   bytes
 }
@@ -44,13 +44,13 @@ pub inline fn decode(bytes: [u8]) -> Entry {
   modified = Moment.checked_from_micros(Int.wrap(bytes.load_le64(10)))
     else panic("an entry's date was written from a Moment")
 
-  details = Details {
+  metadata = Metadata {
     size: Int(bytes.load_le64(2)),
     modified,
     contents: contents.decode_link(bytes.load_le32(18)),
   }
 
-  Entry { name: first_name(bytes), details }
+  Entry { name: first_name(bytes), metadata }
 }
 
 pub type Entries { rest: [u8] }
@@ -66,13 +66,13 @@ pub Entries is Iterator {
 
 pub fn all(block: [u8]) -> Entries { Entries { rest: block } }
 
-// Returns the offset where the entry with this name is or belongs, and its details if it's there.
-pub fn Entries.seek(self, name: [u8]) -> (Size, Details?) {
+// Returns the offset where the entry with this name is or belongs, and its metadata if it's there.
+pub fn Entries.seek(self, name: [u8]) -> (Size, Metadata?) {
   var at = 0
   while at < @rest.size {
     other = first_name(@rest[at..])
     if not other.less(name) {
-      return (at, if other == name { decode(@rest[at..]).details } else { none })
+      return (at, if other == name { decode(@rest[at..]).metadata } else { none })
     }
 
     at += encoded_size(other)

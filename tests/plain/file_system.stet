@@ -3,7 +3,7 @@
 // only the public data types, and none of the code.
 import skipfs { DiskSize, Error, Found, Listing, Options, Query, RegionReport, Stat, Usage }
 import ./disk { block_size }
-import ./entries { Details, Entry }
+import ./entries { Entry, Metadata }
 import ./errors { refusal }
 import ./paths
 import ./regions { Regions }
@@ -87,17 +87,17 @@ pub fn FileSystem.write_placeholder(edit self, path: Str, size: Size, modified: 
 fn FileSystem.put_file(edit self, path: Str, contents: [u8], size: Size, modified: Moment) {
   spot = @tree.spot_at(path)
   if path.ends_with("/") { fail refusal(:not_a_folder, path) }
-  @put_entry(spot, Details {
+  @put_entry(spot, Metadata {
     size,
     modified,
     contents: @tree.replace_contents(spot, contents, path),
   })
 }
 
-fn FileSystem.put_entry(edit self, spot: Spot, details: Details) {
-  if @tree.put_entry(spot, details) is some(added) { @regions.add_page(added, spot.page) }
+fn FileSystem.put_entry(edit self, spot: Spot, metadata: Metadata) {
+  if @tree.put_entry(spot, metadata) is some(added) { @regions.add_page(added, spot.page) }
 
-  file = Entry { name: spot.name, details }
+  file = Entry { name: spot.name, metadata }
   if spot.file is none {
     @regions.add_file(spot.page, file)
   } else {
@@ -166,11 +166,11 @@ pub fn FileSystem.move(edit self, from: Str, to: Str) fails Error {
       @regions.follow_move(edit @tree, folder)
     }
     :spot(source) => {
-      details = source.file else fail refusal(:missing, from)
+      metadata = source.file else fail refusal(:missing, from)
       destination = @tree.vacant_spot_at(to)
       if to.ends_with("/") { fail refusal(:not_a_folder, to) }
       @tree.require_room(destination.blocks_needed(), to)
-      @put_entry(destination, details)
+      @put_entry(destination, metadata)
       @remove_entry(@tree.spot_at(from))  // The new entry may have shifted the old one.
     }
   }

@@ -4,9 +4,9 @@ import ./entries { Entry }
 
 // Whether a file meets all of the query's conditions but `under`, which its entry can't tell.
 pub inline fn matches(query: Query, file: Entry) -> Bool {
-  if not query.min_size <= file.details.size <= query.max_size { return false }
-  if query.changed_since is some(since) and file.details.modified < since { return false }
-  if query.changed_before is some(before) and file.details.modified >= before { return false }
+  if not query.min_size <= file.metadata.size <= query.max_size { return false }
+  if query.changed_since is some(since) and file.metadata.modified < since { return false }
+  if query.changed_before is some(before) and file.metadata.modified >= before { return false }
   if query.name is some(name) and file.name != name.bytes { return false }
   extensions = query.extensions else return true
   extensions.any(extension => has_extension(file.name, without_dot(extension)))

@@ -31,13 +31,13 @@ pub fn Summary.new(is_detailed: Bool) -> Summary {
 }
 
 pub fn Summary.add(edit self, file: Entry) {
-  @sizes.widen(file.details.size, file.details.size)
-  @dates.widen(file.details.modified.micros(), file.details.modified.micros())
+  @sizes.widen(file.metadata.size, file.metadata.size)
+  @dates.widen(file.metadata.modified.micros(), file.metadata.modified.micros())
   @filter.add(name_key(file.name))
   extension = if file.name.has('.') { extension_key(file.name) } else { none }
   if extension is some(key) { @filter.add(key) }
   if edit @detail is some(detail) {
-    detail.add(extension, file.details.size, file.details.modified.micros())
+    detail.add(extension, file.metadata.size, file.metadata.modified.micros())
   }
 }
 

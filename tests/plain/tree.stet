@@ -4,7 +4,7 @@ import skipfs { File, Query }
 import sorted { SortedMap }
 import ./contents
 import ./disk { BlockCount, BlockId, Disk, block_size }
-import ./entries { Details, Entry }
+import ./entries { Entry, Metadata }
 import ./errors { refusal }
 import ./paths
 import ./query { matches }
@@ -25,7 +25,7 @@ pub data Page { folder: FolderId, block: BlockId, lowest_name: List<u8> = [], fi
 
 // Where a name is or belongs in a folder, and the file that has it, if there is one. Any change to
 // the folder's pages makes a Spot out of date.
-pub data Spot { name: Str, page: PageId, offset: Size, free_bytes: Size, file: Details? }
+pub data Spot { name: Str, page: PageId, offset: Size, free_bytes: Size, file: Metadata? }
 
 // What a path leads to.
 pub type Target = folder(FolderId) | spot(Spot)
@@ -108,7 +108,7 @@ pub fn Tree.vacant_spot_at(edit self, path: Str) -> Spot {
   fail refusal(:exists, path)
 }
 
-pub fn Tree.file_at(edit self, path: Str) -> Details {
+pub fn Tree.file_at(edit self, path: Str) -> Metadata {
   @spot_at(path).file else fail refusal(:missing, path)
 }
 
@@ -141,8 +141,8 @@ pub fn Spot.blocks_needed(self) -> Int {
 
 // Lists a file at a spot, in place of any that's there. If the page had to be split, this returns
 // the new one, which comes straight after it.
-pub fn Tree.put_entry(edit self, spot: Spot, details: Details) -> PageId? {
-  entry = Entry { name: spot.name, details }.encode()
+pub fn Tree.put_entry(edit self, spot: Spot, metadata: Metadata) -> PageId? {
+  entry = Entry { name: spot.name, metadata }.encode()
   if spot.blocks_needed() > 0 { return @split_page(spot, entry) }
 
   edit page = @pages.at(spot.page)
@@ -220,7 +220,7 @@ fn Tree.release_page(edit self, id: PageId) -> Page {
 pub fn Tree.remove_folder(edit self, top: FolderId) {
   @detach(top)
   for page in @pages_under(top) {
-    chains = entries.all(@read_page(page)).filter_map(entry => entry.details.contents)
+    chains = entries.all(@read_page(page)).filter_map(entry => entry.metadata.contents)
     for first in chains { contents.release(edit @disk, first) }
     _ = @folders.remove(@release_page(page).folder)
   }
@@ -261,11 +261,11 @@ pub fn Tree.replace_contents(edit self, spot: Spot, bytes: [u8], path: Str) -> B
   contents.store(edit @disk, bytes)
 }
 
-pub fn Tree.release_contents(edit self, file: Details) {
+pub fn Tree.release_contents(edit self, file: Metadata) {
   contents.release(edit @disk, file.contents)
 }
 
-pub fn Tree.load_contents(edit self, file: Details) -> List<u8> {
+pub fn Tree.load_contents(edit self, file: Metadata) -> List<u8> {
   contents.load(edit @disk, file.contents)
 }
 
@@ -330,7 +330,7 @@ pub fn Tree.collect_matches(
       if not matches(query, entry) { continue }
       if prefix.is_empty() { prefix = path_prefix(@folders, page.folder) }
       path = "{prefix}{entry.name_text()}"
-      found.push(File { path, size: entry.details.size, modified: entry.details.modified })
+      found.push(File { path, size: entry.metadata.size, modified: entry.metadata.modified })
     }
   }
 
