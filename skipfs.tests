@@ -297,8 +297,8 @@ fn check_regions(edit fs: FileSystem) {
     expect file_count == region.file_count and region.read_count == fs.tree.reads_for(region.pages)
     if region.is_vague { continue }
 
-    // A rebuild may leave a period that no file has. It's never a reason to open a region.
-    expect Bounds { ..region.summary.bounds, periods: exact.bounds.periods } == exact.bounds
+    // A rebuild may leave a bucket that no file has. It's never a reason to open a region.
+    expect Bounds { ..region.summary.bounds, buckets: exact.bounds.buckets } == exact.bounds
     expect region.summary.extensions == exact.extensions and region.summary.detail == exact.detail
     expect names == exact_names
   }

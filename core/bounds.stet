@@ -21,28 +21,28 @@ pub inline fn Range.shared_with(self, other: Range) -> Range {
   Range { low: max(@low, other.low), high: min(@high, other.high) }
 }
 
-// Time is cut into periods of about 50 days, which share 64 bits between them. One rewritten file
-// stretches a range of dates over years, but adds only one period.
-inline fn period_of(micros: Int) -> Int { micros >> 42 }
+// Time is cut into buckets of about 50 days, which share 64 bits between them. One rewritten file
+// stretches a range of dates over years, but adds only one bucket.
+inline fn bucket_of(micros: Int) -> Int { micros >> 42 }
 
-pub spec fn has_period(periods: u64, date: Moment) -> Bool {
-  has_bit(periods, period_of(date.micros()) & 63)
+pub spec fn has_bucket(buckets: u64, date: Moment) -> Bool {
+  has_bit(buckets, bucket_of(date.micros()) & 63)
 }
 
-pub inline fn share_a_period(a: u64, b: u64) -> Bool {
+pub inline fn have_a_common_bucket(a: u64, b: u64) -> Bool {
   claim every date: Moment {
-    if has_period(a, date) and has_period(b, date) { result }
+    if has_bucket(a, date) and has_bucket(b, date) { result }
   }
 
   (a & b) != 0
 }
 
-pub fn periods_in(dates: Range) -> u64 {
+pub fn buckets_in(dates: Range) -> u64 {
   claim every date: Moment {
-    if dates.has(date.micros()) { has_period(result, date) }
+    if dates.has(date.micros()) { has_bucket(result, date) }
   }
 
-  (first, last) = (period_of(dates.low), period_of(dates.high))
+  (first, last) = (bucket_of(dates.low), bucket_of(dates.high))
   if last < first { return 0 }
   run_of_bits(first & 63, min(last - first, 63))
 }
@@ -61,7 +61,7 @@ pub data Bounds {
   sizes: Range = Range {},
   dates: Range = Range {},
   kinds: u64 = 0,
-  periods: u64 = 0,
+  buckets: u64 = 0,
 }
 
 // Whether a file with this size, date and kind is within the bounds.
@@ -69,7 +69,7 @@ pub spec fn Bounds.has(self, size: Int, modified: Moment, kind: Kind) -> Bool {
   @sizes.has(size)
     and @dates.has(modified.micros())
     and has_bit(@kinds, kind)
-    and has_period(@periods, modified)
+    and has_bucket(@buckets, modified)
 }
 
 pub spec fn Bounds.includes(self, other: Bounds) -> Bool {
@@ -91,7 +91,7 @@ pub inline fn Bounds.add(edit self, size: Int, modified: Moment, kind: Kind) {
   @sizes.widen(size, size)
   @dates.widen(modified.micros(), modified.micros())
   @kinds |= bit_of(kind)
-  @periods |= u64(1) << (period_of(modified.micros()) & 63)
+  @buckets |= u64(1) << (bucket_of(modified.micros()) & 63)
 }
 
 pub inline fn Bounds.add_all(edit self, other: Bounds) {
@@ -103,7 +103,7 @@ pub inline fn Bounds.add_all(edit self, other: Bounds) {
   @sizes.widen(other.sizes.low, other.sizes.high)
   @dates.widen(other.dates.low, other.dates.high)
   @kinds |= other.kinds
-  @periods |= other.periods
+  @buckets |= other.buckets
 }
 
 pub inline fn Bounds.ranges_overlap(self, other: Bounds) -> Bool {
@@ -120,5 +120,7 @@ pub inline fn Bounds.overlaps(self, other: Bounds) -> Bool {
     }
   }
 
-  @ranges_overlap(other) & ((@kinds & other.kinds) != 0) & share_a_period(@periods, other.periods)
+  @ranges_overlap(other)
+    & ((@kinds & other.kinds) != 0)
+    & have_a_common_bucket(@buckets, other.buckets)
 }

@@ -1,6 +1,6 @@
 // A query in the form that's quickest to try on blocks and their entries.
 import ./bloom { extension_has_same_key, extension_key }
-import ./bounds { Bounds, Range, periods_in }
+import ./bounds { Bounds, Range, buckets_in }
 import ./entries { Entry, Listed, Sieve }
 import ./kinds {
   Kind, Kinds, bit_of, is_numbered, kind_stands_for_key, other_kind, same_extension_same_kind,
@@ -57,7 +57,7 @@ pub fn Matcher.of(query: Query, kinds: Kinds) -> Matcher {
   if query.extensions is some(extensions) { wanted = kinds_with(extensions, kinds) }
 
   dates = query.dates()
-  bounds = Bounds { sizes: query.sizes(), dates, kinds: wanted.bits, periods: periods_in(dates) }
+  bounds = Bounds { sizes: query.sizes(), dates, kinds: wanted.bits, buckets: buckets_in(dates) }
   tag = query.name.map(name => tag_of(name, kinds.kind_of(name)))
   needs_name = query.name is not none or not wanted.is_exact
   Matcher { bounds, sieve: Sieve.new(bounds, tag), needs_name }

@@ -66,7 +66,9 @@ pub inline fn Names.remove(edit self, name: [u8]) {
 }
 
 // Whether the hashes have piled up so far that it's worth building the filter to be rid of them.
-pub inline fn Names.has_backlog(self, file_count: Size) -> Bool { @departed.size > 64 + file_count }
+pub inline fn Names.has_too_many_departed(self, file_count: Size) -> Bool {
+  @departed.size > 64 + file_count
+}
 
 // Forgets the names that have left.
 pub inline fn Names.rebuild(edit self) {

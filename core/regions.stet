@@ -475,7 +475,9 @@ pub inline fn Regions.remove_file(edit self, tree: Tree, spot: Spot, has_page_sh
   region.names.remove(spot.name)
   @total_load -= 1
   @order.reconsider(id)
-  if region.names.has_backlog(region.file_count) { @set_name_filter(id, @name_filter(tree, id)) }
+  if region.names.has_too_many_departed(region.file_count) {
+    @set_name_filter(id, @name_filter(tree, id))
+  }
 }
 
 pub fn Regions.name_filter(self, tree: Tree, id: RegionId) -> NameFilter {

@@ -18,7 +18,7 @@ pub inline fn summary_size(is_detailed: Bool) -> Int {
 }
 
 // The ranges, the filter and the detail decide which regions are skipped. The bounds' kinds and
-// periods only save work, and the filter has the key of each of those kinds.
+// buckets only save work, and the filter has the key of each of those kinds.
 pub type Summary {
   pub readonly bounds: Bounds = Bounds {},
 

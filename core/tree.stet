@@ -1,7 +1,7 @@
 // The folder tree. Its shape is held in memory, and its files are listed on the disk, in pages.
 part tree/collecting
 
-import ./bounds { Bounds, has_period, share_a_period }
+import ./bounds { Bounds, has_bucket, have_a_common_bucket }
 import ./contents { Contents, ContentsId, blocks_for }
 import ./disk { BlockCount, Disk, block_size }
 import ./entries { Block, Entry, Listed, Metadata, bytes_on_disk }
@@ -46,24 +46,24 @@ pub type Tree {
   pub readonly folders: Folders,
   pub readonly pages: Slab<Page>,
 
-  // For each page by its number, at least the periods of its bounds. A search by date tries many
+  // For each page by its number, at least the buckets of its bounds. A search by date tries many
   // pages, and these are far quicker to read than the pages are.
-  periods: List<u64> = [0],
+  buckets: List<u64> = [0],
 
   pub readonly kinds: Kinds = Kinds.new(),
   contents: Contents = Contents.new(),
 }
-  claim @periods.size >= @pages.items.size
+  claim @buckets.size >= @pages.items.size
   claim every number, page in @pages.items {
-    has_kinds_of(page.block, @kinds) and has_periods_of(@periods[number], page.block)
+    has_kinds_of(page.block, @kinds) and has_buckets_of(@buckets[number], page.block)
   }
 
 spec fn has_kinds_of(block: Block, kinds: Kinds) -> Bool {
   every each in block.listed { kinds.has_settled(each.file.name, each.kind) }
 }
 
-spec fn has_periods_of(periods: u64, block: Block) -> Bool {
-  every each in block.listed { has_period(periods, each.file.metadata.modified) }
+spec fn has_buckets_of(buckets: u64, block: Block) -> Bool {
+  every each in block.listed { has_bucket(buckets, each.file.metadata.modified) }
 }
 
 // The files that a page lists.
@@ -113,10 +113,10 @@ fn Tree.add_page(edit self, take page: Page) -> PageId {
   }
 
   @disk.take_blocks(1)
-  periods = page.block.bounds.periods
+  buckets = page.block.bounds.buckets
   id = @pages.add(page)
-  @periods.grow_to(Int(id.number) + 1, 0)
-  @periods[id.number] = periods
+  @buckets.grow_to(Int(id.number) + 1, 0)
+  @buckets[id.number] = buckets
   id
 }
 
@@ -305,7 +305,7 @@ pub inline fn Tree.put_entry(edit self, spot: Spot, entry: Entry, kind: Kind) ->
   edit block = @pages.at(spot.page).block
   if spot.file is not none { block.remove(spot.index) }
   block.add(entry, tag)
-  @periods[spot.page.number] = block.bounds.periods
+  @buckets[spot.page.number] = block.bounds.buckets
   none
 }
 
@@ -319,7 +319,7 @@ fn Tree.split_page(edit self, page: PageId, position: Size, entry: Entry, tag: T
   @count_read(page)
   block = @pages.at(page).block.split(entry, tag, is_last)
   lowest_name = Box.of(ShortText.of(block.entry_at(0).name_text()))
-  @periods[page.number] = @pages.at(page).block.bounds.periods
+  @buckets[page.number] = @pages.at(page).block.bounds.buckets
   added = @add_page(Page { block, folder, lowest_name })
   @folders.add_page_after(folder, position, added)
   added
@@ -371,7 +371,7 @@ pub fn Tree.join_pages(edit self, lower: PageId, upper: PageId, position: Size) 
   @count_reads(@reads_for([lower, upper]))
   block = copy @pages.at(upper).block
   @pages.at(lower).block.absorb(block)
-  @periods[lower.number] = @pages.at(lower).block.bounds.periods
+  @buckets[lower.number] = @pages.at(lower).block.bounds.buckets
   @folders.remove_page(@pages.at(lower).folder, position + 1)
   @release_page(upper)
 }

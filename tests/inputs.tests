@@ -4,7 +4,7 @@ import skipfs { Query }
 import ./model { Model, Stored }
 
 // Narrow inputs draw on so few values that they often tie. Wide ones range over all that a caller
-// could pass, and favor the places where a size gains a bit or a date enters another period.
+// could pass, and favor the places where a size gains a bit or a date enters another bucket.
 pub type Variety = narrow | wide
 
 const extensions: List<Text> = ["csv", "CSV", ".xlsx", "tar.gz", "gz", ""]
@@ -33,7 +33,7 @@ const odd_extensions: List<Text> = [
 const odd_stems: List<Text> = ["", "a.", " ", "\u{0}", "é", "É", "e\u{301}", "報告書", "📈"]
 
 const farthest_micros = 1 << 59
-const period_micros = 1 << 42
+const bucket_micros = 1 << 42
 
 pub fn pick(edit rng: Rng, choices: [Text]) -> Text { rng.choice(choices) else "/absent" }
 
@@ -60,8 +60,8 @@ fn random_moment(edit rng: Rng, variety: Variety) -> Moment {
   if variety == :narrow { return Moment.from_seconds(rng.below(40) - 20) }
   micros = match rng.below(10) {
     0 => rng.between(-farthest_micros, farthest_micros)
-    1..=4 => period_micros * rng.between(-70, 70) + nudge(edit rng)
-    else => rng.between(0, 100 * period_micros)
+    1..=4 => bucket_micros * rng.between(-70, 70) + nudge(edit rng)
+    else => rng.between(0, 100 * bucket_micros)
   }
 
   Moment.epoch() + 1us * micros

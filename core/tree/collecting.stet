@@ -28,15 +28,15 @@ pub fn Tree.keep_likely(self, edit pages: List<PageId>, wanted: Bounds) {
     invariant @keeps_likely(pages[..kept], (old pages)[..at], wanted)
 
     pages[kept] = pages[at]
-    kept += Int(share_a_period(@periods[pages[at].number], wanted.periods))
+    kept += Int(have_a_common_bucket(@buckets[pages[at].number], wanted.buckets))
   }
 
   pages.truncate(kept)
-  spec in_period = pages
+  spec in_bucket = pages
   kept = 0
   for at in 0..pages.size {
-    invariant 0 <= kept <= at and pages.size == in_period.size and pages[at..] == in_period[at..]
-    invariant @keeps_likely(pages[..kept], in_period[..at], wanted)
+    invariant 0 <= kept <= at and pages.size == in_bucket.size and pages[at..] == in_bucket[at..]
+    invariant @keeps_likely(pages[..kept], in_bucket[..at], wanted)
 
     if pages.get(at + look_ahead) is some(later) { @pages.prefetch(later) }
     pages[kept] = pages[at]
