@@ -50,13 +50,13 @@ pub data Options {
 
 pub type FileSystem { blocks: Size, tree: Tree, regions: Regions }
   // The summaries keep to their share of the disk.
-  claim @regions.fits_budget() and @regions.aside.is_empty()
+  claim @regions.fits_share() and @regions.aside.is_empty()
   claim every method except [set_summary_percent] {
-    @regions.budget == old @regions.budget and @tree.disk.capacity == old @tree.disk.capacity
+    @regions.share == old @regions.share and @tree.disk.capacity == old @tree.disk.capacity
   }
 
   // That share and the room for folders and files are all of the disk's whole blocks.
-  claim @regions.budget + block_size * @tree.disk.capacity == block_size * @blocks
+  claim @regions.share + block_size * @tree.disk.capacity == block_size * @blocks
   claim every method { @blocks == old @blocks }
 
   // Each region's summary covers its files.
@@ -90,13 +90,13 @@ pub data Usage {
 
 // Returns a file system that has only its root folder. A disk takes memory only as it fills.
 pub fn FileSystem.new(disk_size: DiskSize, options: Options = Options {}) -> FileSystem {
-  claim 100 * result.regions.budget <= options.summary_percent * disk_size
-  claim result.regions.budget + block_size * result.tree.disk.capacity <= disk_size
+  claim 100 * result.regions.share <= options.summary_percent * disk_size
+  claim result.regions.share + block_size * result.tree.disk.capacity <= disk_size
   claim result.blocks == disk_size / block_size
-  claim result.regions.budget == result.share_at(options.summary_percent)
+  claim result.regions.share == result.share_at(options.summary_percent)
 
   blocks = disk_size / block_size
-  summary_blocks = share_of(blocks, options.summary_percent)
+  summary_blocks = blocks_for_share(blocks, options.summary_percent)
   tree = Tree.new(blocks - summary_blocks)
   regions = Regions.new(
     tree,
@@ -109,7 +109,7 @@ pub fn FileSystem.new(disk_size: DiskSize, options: Options = Options {}) -> Fil
 }
 
 // How many of a disk's blocks are set aside for summaries.
-fn share_of(blocks: Size, percent: Percent) -> Size { blocks * percent / 100 }
+fn blocks_for_share(blocks: Size, percent: Percent) -> Size { blocks * percent / 100 }
 
 // Gives the summaries the share that they'd have on a new disk with this `summary_percent`. It's
 // refused if the folders and files wouldn't fit beside that. It reads nothing, and leaves the
@@ -118,21 +118,21 @@ fn share_of(blocks: Size, percent: Percent) -> Size { blocks * percent / 100 }
 pub fn FileSystem.set_summary_percent(edit self, percent: Percent) fails Error {
   spec share = old @share_at(percent)
   claim fails == (block_size * old @tree.disk.used_blocks + share > block_size * @blocks)
-  claim if succeeds { @regions.budget == share } else { identical(self, old self) }
-  claim if share == old @regions.budget { identical(self, old self) }
+  claim if succeeds { @regions.share == share } else { identical(self, old self) }
+  claim if share == old @regions.share { identical(self, old self) }
 
   // No folder or file is read or changed.
   claim @tree.is_unchanged_from(old @tree) and @tree.disk.reads == old @tree.disk.reads
   claim if succeeds { @regions.has_joined_just_enough(old @regions) }
 
-  summary_blocks = share_of(@blocks, percent)
+  summary_blocks = blocks_for_share(@blocks, percent)
   @tree.set_capacity(@blocks - summary_blocks)
-  @regions.set_budget(@tree, summary_blocks * block_size)
+  @regions.set_share(@tree, summary_blocks * block_size)
 }
 
 // Reports how the disk is used.
 pub fn FileSystem.usage(self) -> Usage {
-  claim result.summary_bytes == @regions.stored_size() and result.summary_budget == @regions.budget
+  claim result.summary_bytes == @regions.stored_size() and result.summary_budget == @regions.share
   claim result.summary_bytes <= result.summary_budget
   claim result.used_bytes + result.free_bytes + result.summary_budget == block_size * @blocks
   claim result.free_bytes >= 0
@@ -141,7 +141,7 @@ pub fn FileSystem.usage(self) -> Usage {
     used_bytes: @tree.disk.used_blocks * block_size,
     free_bytes: @tree.disk.free_blocks() * block_size,
     summary_bytes: @regions.summary_bytes(),
-    summary_budget: @regions.budget,
+    summary_budget: @regions.share,
     reads: @tree.disk.reads,
   }
 }

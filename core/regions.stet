@@ -81,12 +81,13 @@ pub data RegionReport {
   wasted_reads: Int,  // The blocks that searches read in it for nothing, while vague or crowded.
 }
 
-// A number of bytes, with room for at least one summary of either kind.
-pub type Budget = Int where it >= summary_size(true)
+// The bytes of the disk that are set aside for summaries, with room for at least one of either
+// kind. A caller sees it as `Usage.summary_budget`.
+pub type Share = Int where it >= summary_size(true)
 
 pub type Regions {
   pub readonly capacity: Size,
-  pub readonly budget: Budget,
+  pub readonly share: Share,
   pub readonly rebuild_after: Size?,
   pub readonly is_detailed: Bool,  // Whether the summaries are.
   total_load: Size = page_load,
@@ -118,9 +119,9 @@ pub type Regions {
     }
   }
   claim every method except [cut_out, set_aside, put_back, dismiss] { @aside == old @aside }
-  claim every pub method except [set_budget] { @budget == old @budget }
+  claim every pub method except [set_share] { @share == old @share }
   claim every pub method {
-    if (old self).fits_budget() { @fits_budget() }
+    if (old self).fits_share() { @fits_share() }
   }
 
 // Whether each region's summary and filter of names allow for every file in its pages.
@@ -257,11 +258,11 @@ proof fn order_has_each_region_once(regions: Regions) {
 pub fn Regions.new(
   tree: Tree,
   capacity: Size,
-  budget: Budget,
+  share: Share,
   rebuild_after: Size?,
   is_detailed: Bool,
 ) -> Regions {
-  claim result.budget == budget and result.fits_budget() and result.aside.is_empty()
+  claim result.share == share and result.fits_share() and result.aside.is_empty()
   claim if tree.listed(tree.first_page(root)).is_empty() { result.cover(tree) }
 
   var by_id = Slab<Region>.new()
@@ -271,7 +272,7 @@ pub fn Regions.new(
   unbuilt.add(only.number)
   Regions {
     capacity,
-    budget,
+    share,
     rebuild_after,
     is_detailed,
     by_id,
@@ -300,7 +301,7 @@ pub fn Regions.summary_bytes(self) -> Int {
   @roster.size * summary_size(@is_detailed)
 }
 
-pub fn Regions.fits_budget(self) -> Bool { @summary_bytes() <= @budget }
+pub fn Regions.fits_share(self) -> Bool { @summary_bytes() <= @share }
 
 fn Regions.exists(self, id: RegionId) -> Bool {
   claim result == @by_id.has(id)

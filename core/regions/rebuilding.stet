@@ -128,8 +128,8 @@ spec fn Regions.has_only_rebuilt(self, earlier: Regions, ids: [RegionId]) -> Boo
   }
 }
 
-// Whether the budget has no room for another summary.
-spec fn Regions.is_full(self) -> Bool { (@by_id.size() + 1) * summary_size(@is_detailed) > @budget }
+// Whether the share has no room for another summary.
+spec fn Regions.is_full(self) -> Bool { (@by_id.size() + 1) * summary_size(@is_detailed) > @share }
 
 // Returns up to `count` regions that need rebuilding and have wasted at least `min_waste` reads,
 // with the worst first. Ties go by the roster.
@@ -169,7 +169,7 @@ spec fn Regions.are_worst_due(self, ids: [RegionId], min_waste: Int, limit: Int)
 
 // Whether, since an earlier state, the regions that needed it and had wasted the most reads were
 // rebuilt, and the reports are theirs in that order. It stops short of them all only at the
-// limit, and changes others only if a split has filled the budget.
+// limit, and changes others only if a split has filled the share.
 pub spec fn Regions.has_rebuilt_worst(
   self,
   earlier: Regions,
@@ -199,9 +199,9 @@ spec fn RegionReport.describes(self, region: Region) -> Bool {
 // Rebuilds these regions in turn, and returns whether it then had to join any.
 fn Regions.rebuild_each(edit self, edit tree: Tree, ids: [RegionId]) -> Bool {
   proved require every id in ids { @by_id.has(id) }
-  claim @has_rebuilt(old self, ids) and @fits_budget()
+  claim @has_rebuilt(old self, ids) and @fits_share()
   claim if result { @is_full() } else { @has_only_rebuilt(old self, ids) }
-  claim if result and (old self).fits_budget() { (old self).has_crowded(ids) }
+  claim if result and (old self).fits_share() { (old self).has_crowded(ids) }
   claim if (every id: RegionId { ids.has(id) or not (old self).is_due(id, 0) }) {
     every id: RegionId { not @is_due(id, 0) }
   }
@@ -211,7 +211,7 @@ fn Regions.rebuild_each(edit self, edit tree: Tree, ids: [RegionId]) -> Bool {
   parts = @rebuild_in_parts(edit tree, ids)
 
   // The joins come last, so that no region is joined before its turn.
-  if @fits_budget() { return false }
+  if @fits_share() { return false }
   @make_room_for(edit tree, Set.of(parts))
   true
 }
@@ -250,11 +250,11 @@ spec fn Regions.are_parts_of(self, earlier: Regions, parts: [RegionId], ids: [Re
   }
 }
 
-// Like `keep_to_budget`, but the regions that were just rebuilt stay clean. If one has to be joined
+// Like `keep_to_share`, but the regions that were just rebuilt stay clean. If one has to be joined
 // to a neighbor that isn't, the two are rebuilt together.
 fn Regions.make_room_for(edit self, edit tree: Tree, take rebuilt: Set<RegionId>) {
-  proved require not @fits_budget() and every id in rebuilt { @is_fresh(id) }
-  claim @fits_budget() and @is_full()
+  proved require not @fits_share() and every id in rebuilt { @is_fresh(id) }
+  claim @fits_share() and @is_full()
   claim every page: PageId {
     if (any id in old rebuilt { (old self).holds(id, page) }) {
       any id: RegionId { @holds(id, page) and @is_fresh(id) }
@@ -267,7 +267,7 @@ fn Regions.make_room_for(edit self, edit tree: Tree, take rebuilt: Set<RegionId>
 
   claim if (old self).cover(old tree) { @cover(tree) }
 
-  while not @fits_budget() {
+  while not @fits_share() {
     invariant @is_full()
     invariant every id in rebuilt { @is_fresh(id) or not @by_id.has(id) }
     invariant every page: PageId {
@@ -309,7 +309,7 @@ inline fn would_spoil(
 // Rebuilds up to `max_regions` of the regions that need it, and returns their reports from just
 // before.
 pub fn Regions.rebuild_worst(edit self, edit tree: Tree, max_regions: Size) -> List<RegionReport> {
-  proved require @fits_budget()
+  proved require @fits_share()
   claim @has_rebuilt_worst(old self, result, max_regions)
   claim if max_regions >= old @by_id.size() {
     every id: RegionId { not @is_due(id, 0) }
@@ -326,7 +326,7 @@ pub fn Regions.rebuild_worst(edit self, edit tree: Tree, max_regions: Size) -> L
 // Rebuilds each region that has wasted enough reads.
 fn Regions.rebuild_overdue(edit self, edit tree: Tree) {
   claim @has_none_due()
-  claim if (old self).fits_budget() { @fits_budget() }
+  claim if (old self).fits_share() { @fits_share() }
   claim if (old self).cover(old tree) { @cover(tree) }
 
   min_waste = @rebuild_after else return

@@ -13,7 +13,7 @@ pub fn Regions.remove_pages(edit self, tree: Tree, first: PageId, last: PageId) 
   }
 
   @mend_seam(tree, from - 1)
-  @keep_to_budget(tree)
+  @keep_to_share(tree)
 }
 
 // Has the tree join two pages of a folder, of which `lower` is at `position`. All of their files
@@ -89,7 +89,7 @@ pub fn Regions.follow_move(edit self, edit tree: Tree, folder: FolderId) {
   previous = tree.page_before(folder)
   parts_a_region = not @ends_region(previous)
   at = @cut_after(tree, previous)
-  if parts_a_region { @share_waste(@order.at(at), @order.at(at - 1)) }
+  if parts_a_region { @divide_waste(@order.at(at), @order.at(at - 1)) }
   @put_back(at, moved)
 
   // The joins come last. Two regions that were joined and then cut again would have mixed their
@@ -98,7 +98,7 @@ pub fn Regions.follow_move(edit self, edit tree: Tree, folder: FolderId) {
     if @ends_region(page) { @mend_seam(tree, @order.position_of(@home_of(page))) }
   }
 
-  @keep_to_budget(tree)
+  @keep_to_share(tree)
 }
 
 fn Regions.begins_region(self, page: PageId) -> Bool {
@@ -119,13 +119,13 @@ fn Regions.cut_out(edit self, tree: Tree, first: PageId, last: PageId) -> (Size,
     @home_of(first) == @home_of(last) and not @begins_region(first) and not @ends_region(last)
   from = @cut_before(tree, first)
   to = @cut_after(tree, last)
-  if parts_a_region { @share_waste(@order.at(from - 1), @order.at(to)) }
+  if parts_a_region { @divide_waste(@order.at(from - 1), @order.at(to)) }
   (from, @set_aside(from, to))
 }
 
 // A region has been cut in two parts that both stay, and `holder` has all of its wasted reads. A
-// search that opens a region reads each of its blocks, so this shares them out by those.
-fn Regions.share_waste(edit self, holder: RegionId, other: RegionId) {
+// search that opens a region reads each of its blocks, so this divides them by those.
+fn Regions.divide_waste(edit self, holder: RegionId, other: RegionId) {
   require @by_id.at(other).wasted_reads == 0
   proved require @by_id.has(holder)
   claim every tree: Tree {
@@ -136,15 +136,15 @@ fn Regions.share_waste(edit self, holder: RegionId, other: RegionId) {
   if reads == 0 { return }
 
   region = @by_id.at(holder)
-  share = region.wasted_reads.mul_div(reads, reads + region.read_count, :floor) else never
-  @set_waste(holder, region.wasted_reads - share)
-  @set_waste(other, share)
+  portion = region.wasted_reads.mul_div(reads, reads + region.read_count, :floor) else never
+  @set_waste(holder, region.wasted_reads - portion)
+  @set_waste(other, portion)
 }
 
-// The most that a region should hold. As the budget runs out, this grows to twice the average load,
+// The most that a region should hold. As the share runs out, this grows to twice the average load,
 // so there are always two neighbors that can be joined without becoming crowded.
 fn Regions.load_limit(self) -> Int {
-  max(@capacity, (2 * @total_load).ceil_div(@budget / summary_size(@is_detailed)))
+  max(@capacity, (2 * @total_load).ceil_div(@share / summary_size(@is_detailed)))
 }
 
 inline fn Regions.is_crowded(self, id: RegionId) -> Bool {
@@ -160,11 +160,11 @@ pub inline fn Regions.split_if_crowded(edit self, edit tree: Tree, page: PageId)
 
   if @is_crowded(@home_of(page)) {
     _ = @split(edit tree, @home_of(page))
-    @keep_to_budget(tree)
+    @keep_to_share(tree)
   }
 }
 
-// Returns the parts, whose summaries may not fit in the budget.
+// Returns the parts, whose summaries may not fit in the share.
 fn Regions.split(edit self, edit tree: Tree, whole: RegionId) -> List<RegionId> {
   claim if (old self).by_id.has(whole) {
     @has_split(old self, whole, result) and every part in result { @is_fresh(part) }
@@ -211,17 +211,17 @@ spec fn Regions.has_split(self, earlier: Regions, whole: RegionId, parts: [Regio
     }
 }
 
-// Changes the budget, and joins regions only if their summaries don't fit. This reads nothing.
-pub fn Regions.set_budget(edit self, tree: Tree, budget: Budget) {
-  claim @budget == budget and @fits_budget() and @has_joined_just_enough(old self)
+// Changes the share, and joins regions only if their summaries don't fit. This reads nothing.
+pub fn Regions.set_share(edit self, tree: Tree, share: Share) {
+  claim @share == share and @fits_share() and @has_joined_just_enough(old self)
   claim if (old self).cover(tree) { @cover(tree) }
 
-  @budget = budget
-  if @fits_budget() { return }
+  @share = share
+  if @fits_share() { return }
 
-  // These are the joins that `keep_to_budget` would make, but here there may be very many.
+  // These are the joins that `keep_to_share` would make, but here there may be very many.
   ids = @order.all()
-  excess = @roster.size - budget / summary_size(@is_detailed)
+  excess = @roster.size - share / summary_size(@is_detailed)
   for done, first in joins.lightest_first(ids.map(id => @by_id.at(id).load()), excess) {
     invariant @roster.size == old @roster.size - done
 
@@ -229,23 +229,23 @@ pub fn Regions.set_budget(edit self, tree: Tree, budget: Budget) {
   }
 }
 
-// Whether only the budget is new since an earlier state, if the summaries that it had would fit. If
+// Whether only the share is new since an earlier state, if the summaries that it had would fit. If
 // not, there have to be as many as there's room for.
 pub spec fn Regions.has_joined_just_enough(self, earlier: Regions) -> Bool {
-  if earlier.summary_bytes() <= @budget {
-    identical(self, Regions { ..earlier, budget: @budget })
+  if earlier.summary_bytes() <= @share {
+    identical(self, Regions { ..earlier, share: @share })
   } else {
     @is_full()
   }
 }
 
 // Joins the lightest neighbors until the summaries fit.
-fn Regions.keep_to_budget(edit self, tree: Tree) {
+fn Regions.keep_to_share(edit self, tree: Tree) {
   claim if (old self).cover(tree) { @cover(tree) }
 
-  claim @fits_budget()
+  claim @fits_share()
 
-  while not @fits_budget() { @join_with_next(tree, @lightest_pair()) }
+  while not @fits_share() { @join_with_next(tree, @lightest_pair()) }
 }
 
 // Returns where the lightest two neighbors are in the order. The summaries mustn't fit. It passes

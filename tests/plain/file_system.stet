@@ -32,7 +32,7 @@ pub fn FileSystem.set_summary_percent(edit self, percent: Int) fails Error {
   share = FileSystem.new(disk_size, Options { summary_percent: percent }).usage().summary_budget
   if usage.used_bytes + share > disk_size { fail refusal(:disk_full, "") }
   @tree.set_capacity((disk_size - share) / block_size)
-  @regions.set_budget(share)
+  @regions.set_share(share)
 }
 
 // Reports how the disk is used.
@@ -41,7 +41,7 @@ pub fn FileSystem.usage(self) -> Usage {
     used_bytes: @tree.disk.used_blocks() * block_size,
     free_bytes: @tree.disk.free_blocks() * block_size,
     summary_bytes: @regions.summary_bytes(),
-    summary_budget: @regions.budget,
+    summary_budget: @regions.share,
     reads: @tree.disk.reads,
   }
 }

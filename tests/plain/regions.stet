@@ -31,11 +31,11 @@ fn Region.position_of(self, page: PageId) -> Size {
 }
 
 // A number of bytes, with room for at least one summary.
-pub type Budget = Int where it >= summary_size(true)
+pub type Share = Int where it >= summary_size(true)
 
 pub type Regions {
   capacity: Int,
-  pub readonly budget: Budget,
+  pub readonly share: Share,
   is_detailed: Bool,
   total_load: Int = page_load,
   pub readonly by_id: IdMap<Region>,
@@ -44,13 +44,13 @@ pub type Regions {
 }
 
 // The tree has to be new.
-pub fn Regions.new(tree: Tree, capacity: Int, budget: Budget, is_detailed: Bool) -> Regions {
+pub fn Regions.new(tree: Tree, capacity: Int, share: Share, is_detailed: Bool) -> Regions {
   page = tree.first_page(tree.root)
   var by_id = IdMap<Region>.new()
   only = by_id.add(Region { pages: [page], summary: Summary.new(is_detailed) })
   Regions {
     capacity,
-    budget,
+    share,
     is_detailed,
     by_id,
     order: [only],
@@ -60,7 +60,7 @@ pub fn Regions.new(tree: Tree, capacity: Int, budget: Budget, is_detailed: Bool)
 
 pub fn Regions.summary_bytes(self) -> Int { @by_id.size() * summary_size(@is_detailed) }
 
-pub fn Regions.fits_budget(self) -> Bool { @summary_bytes() <= @budget }
+pub fn Regions.fits_share(self) -> Bool { @summary_bytes() <= @share }
 
 fn Regions.position_of(self, id: RegionId) -> Size {
   @order.find(id) else panic("every region is in the order")
@@ -107,7 +107,7 @@ pub fn Regions.remove_pages(edit self, tree: Tree, first: PageId, last: PageId) 
 
   @order.remove_range(from, to)
   @mend_seam(from - 1)
-  @keep_to_budget()
+  @keep_to_share()
 }
 
 // Has the tree join two pages of a folder. All of their files end up in the region of `lower`.
@@ -153,14 +153,14 @@ pub fn Regions.follow_move(edit self, edit tree: Tree, folder: FolderId) {
   previous = tree.page_before(folder)
   count = @order.size
   at = @cut_after(tree, previous)
-  if @order.size > count { @share_waste(tree, @order[at], @order[at - 1]) }
+  if @order.size > count { @divide_waste(tree, @order[at], @order[at - 1]) }
   @order.replace_range(at, at, moved)
   for page in [left_behind, last, previous] {
     id = @homes[page]
     if @by_id.at(id).pages.last() == page { @mend_seam(@position_of(id)) }
   }
 
-  @keep_to_budget()
+  @keep_to_share()
 }
 
 // Makes a stretch of pages into whole regions, and returns their places in the order.
@@ -168,24 +168,24 @@ fn Regions.cut_around(edit self, tree: Tree, first: PageId, last: PageId) -> (Si
   (count, is_in_one) = (@order.size, @homes[first] == @homes[last])
   from = @cut_before(tree, first)
   to = @cut_after(tree, last)
-  if is_in_one and @order.size == count + 2 { @share_waste(tree, @order[from - 1], @order[to]) }
+  if is_in_one and @order.size == count + 2 { @divide_waste(tree, @order[from - 1], @order[to]) }
   (from, to)
 }
 
-// Shares a cut region's wasted reads between its two parts, by the blocks that each has to read.
-fn Regions.share_waste(edit self, tree: Tree, holder: RegionId, other: RegionId) {
+// Divides a cut region's wasted reads between its two parts, by the blocks that each has to read.
+fn Regions.divide_waste(edit self, tree: Tree, holder: RegionId, other: RegionId) {
   held = @by_id.at(holder).pages.count(page => tree.pages.at(page).file_count > 0)
   blocks = @by_id.at(other).pages.count(page => tree.pages.at(page).file_count > 0)
   if blocks == 0 { return }
-  share = @by_id.at(holder).wasted_reads * blocks / (held + blocks)
-  @by_id.at(holder).wasted_reads -= share
-  @by_id.at(other).wasted_reads += share
+  portion = @by_id.at(holder).wasted_reads * blocks / (held + blocks)
+  @by_id.at(holder).wasted_reads -= portion
+  @by_id.at(other).wasted_reads += portion
 }
 
-// The most that a region should hold. As the budget runs out, this grows to twice the average load,
+// The most that a region should hold. As the share runs out, this grows to twice the average load,
 // so there are always two neighbors that can be joined without becoming crowded.
 fn Regions.load_limit(self) -> Int {
-  max(@capacity, (2 * @total_load).ceil_div(@budget / summary_size(@is_detailed)))
+  max(@capacity, (2 * @total_load).ceil_div(@share / summary_size(@is_detailed)))
 }
 
 fn Regions.is_crowded(self, id: RegionId) -> Bool {
@@ -198,7 +198,7 @@ pub fn Regions.split_if_crowded(edit self, edit tree: Tree, page: PageId) {
   if not @is_crowded(@homes[page]) { return }
 
   @split(edit tree, @homes[page])
-  @keep_to_budget()
+  @keep_to_share()
 }
 
 // Rebuilds a region, in as many parts as it takes for none to be crowded.
@@ -213,14 +213,14 @@ fn Regions.split(edit self, edit tree: Tree, whole: RegionId) {
   }
 }
 
-pub fn Regions.set_budget(edit self, budget: Budget) {
-  @budget = budget
-  @keep_to_budget()
+pub fn Regions.set_share(edit self, share: Share) {
+  @share = share
+  @keep_to_share()
 }
 
 // Joins the lightest neighbors until the summaries fit.
-fn Regions.keep_to_budget(edit self) {
-  while not @fits_budget() {
+fn Regions.keep_to_share(edit self) {
+  while not @fits_share() {
     var lightest = 0
     for at in 1..@order.size - 1 {
       if @load_with_next(at) < @load_with_next(lightest) { lightest = at }
@@ -364,7 +364,7 @@ pub fn Regions.rebuild_worst(
   }
 
   // What was rebuilt stays exact, with nothing on record, whichever regions have to be joined.
-  while not @fits_budget() {
+  while not @fits_share() {
     pairs = List.filled_by(@order.size - 1, at => at)
     fitting = pairs.filter(at => @load_with_next(at) <= @load_limit())
     at = fitting.min_by(at => (@would_spoil(rebuilt, at), @load_with_next(at)))
