@@ -1,6 +1,7 @@
-// The package as it was before it was tuned, which decodes every block that it reads and rebuilds
-// every summary on the spot. Tests hold the package to its answers and its counts, so it shares
-// only the public data types, and none of the code.
+// The whole package without its shortcuts. It decodes every block that it reads, rebuilds every
+// summary on the spot, and looks through all the regions to choose one. Tests hold the package to
+// its answers and its counts, so a change to a rule is made here too. It has only the public data
+// types in common with the package, and none of the code.
 import skipfs { DiskSize, Error, Found, Listing, Options, Query, RegionReport, Stat, Usage }
 import ./disk { block_size }
 import ./entries { Entry, Metadata }
