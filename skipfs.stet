@@ -48,6 +48,8 @@ pub data Options {
   detailed_summaries: Bool = false,
 }
 
+// A path that ends with a slash can name only a folder. If a file is at such a path, or a call
+// would put one there, the call is refused with `:not_a_folder`. Other extra slashes are ignored.
 pub type FileSystem { blocks: Size, tree: Tree, regions: Regions }
   // The summaries keep to their share of the disk.
   claim @regions.fits_share() and @regions.aside.is_empty()
@@ -154,7 +156,10 @@ inline fn FileSystem.resolve(edit self, path: Str) -> Target {
   (parent, name) = @tree.parent_and_name(path) else return :folder(root)
   @regions.prefetch_home(@tree.first_page(parent))
   target = @tree.child(parent, name)
-  if target is :spot(spot) and spot.file is not none { paths.require_fit_for_file(path) }
+
+  // This covers a file that exists. Where there's nothing yet, only the caller knows whether it's
+  // going to put a file there, move a folder there or report it missing.
+  if target is :spot(spot) and spot.file is not none { paths.refuse_trailing_slash(path) }
   target
 }
 
@@ -223,7 +228,7 @@ pub fn FileSystem.list(edit self, path: Str) -> Listing fails Error {
   Listing { folders: subfolders.map(id => "{@tree.folders.at(id).name()}"), files }
 }
 
-// Creates or replaces a file. Its folder has to exist.
+// Creates or replaces a file. Its folder has to exist, and its path can't end with a slash.
 pub fn FileSystem.write(edit self, path: Str, contents: [u8], modified: Moment) fails Error {
   claim if path.ends_with("/") { fails }
 
@@ -231,7 +236,8 @@ pub fn FileSystem.write(edit self, path: Str, contents: [u8], modified: Moment) 
 }
 
 // Like `write`, for a file whose contents are kept somewhere else. It has a name, a size and a date
-// to search by, and takes no blocks of its own, so millions of them fit in memory.
+// to search by, and takes no blocks of its own, so millions of them fit in memory. Its path can't
+// end with a slash either.
 pub fn FileSystem.write_placeholder(edit self, path: Str, size: Size, modified: Moment)
     fails Error {
   claim if path.ends_with("/") { fails }
@@ -241,7 +247,9 @@ pub fn FileSystem.write_placeholder(edit self, path: Str, size: Size, modified: 
 
 fn FileSystem.put_file(edit self, path: Str, contents: [u8], size: Size, modified: Moment) {
   spot = @spot_at(path)
-  paths.require_fit_for_file(path)
+
+  // `resolve` lets a slash through if the file is new.
+  paths.refuse_trailing_slash(path)
   @put_entry(spot, Metadata {
     size,
     modified,
@@ -273,8 +281,8 @@ inline fn FileSystem.put_entry(edit self, spot: Spot, metadata: Metadata) {
   @regions.split_if_crowded(edit @tree, spot.page)
 }
 
-// Returns a file's contents. It takes `edit self`, as every call that reads the disk does, because
-// reads are counted.
+// Returns a file's contents. Its path can't end with a slash. This takes `edit self`, as every call
+// that reads the disk does, because reads are counted.
 pub fn FileSystem.read(edit self, path: Str) -> List<u8> fails Error {
   claim if path.ends_with("/") { fails }
 
@@ -283,7 +291,7 @@ pub fn FileSystem.read(edit self, path: Str) -> List<u8> fails Error {
   @tree.load_contents(file)
 }
 
-// Returns a file's size and date.
+// Returns a file's size and date. Its path can't end with a slash.
 pub fn FileSystem.stat(edit self, path: Str) -> Stat fails Error {
   claim if path.ends_with("/") { fails }
 
@@ -291,7 +299,7 @@ pub fn FileSystem.stat(edit self, path: Str) -> Stat fails Error {
   Stat { size: file.size, modified: file.modified }
 }
 
-// Removes a file.
+// Removes a file. Its path can't end with a slash.
 pub fn FileSystem.remove(edit self, path: Str) fails Error {
   claim if path.ends_with("/") { fails }
 
@@ -327,8 +335,9 @@ pub fn FileSystem.remove_folder(edit self, path: Str) fails Error {
   @tree.remove_folder(folder)
 }
 
-// Moves or renames a file or a folder. `to` is its whole new path, which mustn't exist yet. Dates
-// don't change, and moving a folder reads only the regions at its two ends, however large it is.
+// Moves or renames a file or a folder. `to` is its whole new path, which mustn't exist yet. For a
+// file, neither path can end with a slash, so "/archive/" doesn't mean "into /archive". Dates don't
+// change, and moving a folder reads only the regions at its two ends, however large it is.
 pub fn FileSystem.move(edit self, from: Str, to: Str) fails Error {
   // Only a folder moves from or to a path that ends with a slash, so no file leaves its page.
   claim if from.ends_with("/") or to.ends_with("/") { @tree.lists_the_same_as(old @tree) }
@@ -344,7 +353,9 @@ pub fn FileSystem.move(edit self, from: Str, to: Str) fails Error {
     :spot(source) => {
       metadata = source.file else fail refusal(:missing, from)
       destination = @vacant_spot_at(to)
-      paths.require_fit_for_file(to)
+
+      // `resolve` lets a slash through where there's nothing yet, since a folder may move there.
+      paths.refuse_trailing_slash(to)
       @tree.require_room(destination.blocks_needed(), to)
       @put_entry(destination, metadata)
 

@@ -15,8 +15,9 @@ pub fn names_in(path: Str) -> List<Str> {
   names
 }
 
-// Refuses a path for a file if it ends with a slash, since only a folder's may.
-pub inline fn require_fit_for_file(path: Str) {
+// Refuses a file's path if it ends with a slash, since only a folder's may. The path alone doesn't
+// say which it is, so call this on finding a file there, and before putting one there.
+pub inline fn refuse_trailing_slash(path: Str) {
   if path.ends_with("/") { fail refusal(:not_a_folder, path) }
 }
 
