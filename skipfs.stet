@@ -313,7 +313,7 @@ fn FileSystem.remove_entry(edit self, spot: Spot) {
   has_page_shrunk = @tree.remove_entry(spot)
   @regions.remove_file(@tree, spot, has_page_shrunk)
   if @tree.is_spare(spot.page) {
-    @regions.remove_pages(@tree, spot.page, spot.page)
+    @regions.remove_pages(edit @tree, spot.page, spot.page)
     @tree.remove_spare_page(spot)
   }
 
@@ -331,7 +331,7 @@ inline fn FileSystem.join_if_thin(edit self, folder: FolderId, position: Int) {
 pub fn FileSystem.remove_folder(edit self, path: Str) fails Error {
   folder = @tree.folder_at(path)
   if folder == root { fail refusal(:is_root, path) }
-  @regions.remove_pages(@tree, @tree.first_page(folder), @tree.last_page(folder))
+  @regions.remove_pages(edit @tree, @tree.first_page(folder), @tree.last_page(folder))
   @tree.remove_folder(folder)
 }
 

@@ -1,5 +1,6 @@
 // The regions in tree order. They're kept in short runs, so that finding, adding or removing one
-// doesn't go through all the others. Nor does finding the best two neighbors to join.
+// doesn't go through all the others. Nor does finding the two neighbors with the lowest rank.
+// regions/share.stet says how they're ranked.
 import ./regions { RegionId }
 import ./tournament { Tournament }
 
@@ -7,7 +8,8 @@ import ./tournament { Tournament }
 // this keeps both near the square root of the number of regions.
 fn run_size(regions: Size) -> Size { regions.isqrt() / 2 + 1 }
 
-// How poor a choice two neighbors would be to join. It's between these two.
+// How poor a choice two neighbors would be to join, and then a number to break ties. A real rank is
+// between `unknown` and `no_pair`.
 pub type Rank = (Int, Int)
 
 const unknown: Rank = (Int.min_value(), 0)
@@ -151,6 +153,7 @@ fn Order.forget_floors(edit self, run: Size, is_about_first: Bool) {
 }
 
 // Returns the place of the first two neighbors that have the lowest rank. There have to be two.
+// It remembers the ranks, so a region has to be reconsidered whenever one of its own may fall.
 pub inline fn Order.best_pair(edit self, rank_of: fn(RegionId, RegionId) -> Rank) -> Size {
   @has_ranked = true
   loop {

@@ -2,7 +2,7 @@
 //
 // If all of the pages are laid out in tree order, a region is one stretch of them. So is a folder
 // with all that's below it. That lets a region be part of one huge folder, or many small ones.
-part regions/reshaping, regions/rebuilding, regions/searching
+part regions/reshaping, regions/share, regions/rebuilding, regions/searching
 
 import ./backlog { Backlog }
 import ./bloom { NameFilter, NameKey, name_key }
@@ -10,7 +10,6 @@ import ./bounds { Bounds }
 import ./entries { Entry, Listed }
 import ./matching { Matcher }
 import ./folders { FolderId, root }
-import ./joins
 import ./kinds { Kind }
 import ./name_table { Column, NameTable }
 import ./names { Names, has_names_in }
@@ -80,10 +79,6 @@ pub data RegionReport {
   is_vague: Bool,  // Whether a deletion, a move or a rewrite has touched it since it was rebuilt.
   wasted_reads: Int,  // The blocks that searches read in it for nothing, while vague or crowded.
 }
-
-// The bytes of the disk that are set aside for summaries, with room for at least one of either
-// kind. A caller sees it as `Usage.summary_budget`.
-pub type Share = Int where it >= summary_size(true)
 
 pub type Regions {
   pub readonly capacity: Size,
@@ -284,25 +279,6 @@ pub fn Regions.new(
   }
 }
 
-// What the summaries of all the regions that exist take on the disk. A filter of names has the same
-// size whatever is in it.
-pub spec fn Regions.stored_size(self) -> Int {
-  @order.ids.sum(id => if @by_id.has(id) {
-    @by_id.at(id).summary.stored(NameFilter {}).size()
-  } else {
-    0
-  })
-}
-
-pub fn Regions.summary_bytes(self) -> Int {
-  claim result == @by_id.size() * summary_size(@is_detailed)
-  claim if @aside.is_empty() { result == @stored_size() }
-
-  @roster.size * summary_size(@is_detailed)
-}
-
-pub fn Regions.fits_share(self) -> Bool { @summary_bytes() <= @share }
-
 fn Regions.exists(self, id: RegionId) -> Bool {
   claim result == @by_id.has(id)
 
@@ -380,13 +356,12 @@ inline fn rehome(edit homes: [RegionId], pages: [PageId], home: RegionId) {
 }
 
 // Takes the regions at these places out of the order, to be dismissed or put back.
-fn Regions.set_aside(edit self, from: Size, to: Size) -> List<RegionId> {
-  claim @aside == result + old @aside
+fn Regions.set_aside(edit self, from: Size, to: Size) {
+  require from <= to <= @order.size()
+  claim @aside == (old @order.ids)[from..to] + old @aside
 
-  ids = @order.between(from, to)
+  @aside = proof_only(@order.ids[from..to] + @aside)
   @order.replace_range(from, to, [])
-  @aside = proof_only(ids + @aside)
-  ids
 }
 
 fn Regions.put_back(edit self, at: Size, ids: [RegionId]) {

@@ -128,9 +128,6 @@ spec fn Regions.has_only_rebuilt(self, earlier: Regions, ids: [RegionId]) -> Boo
   }
 }
 
-// Whether the share has no room for another summary.
-spec fn Regions.is_full(self) -> Bool { (@by_id.size() + 1) * summary_size(@is_detailed) > @share }
-
 // Returns up to `count` regions that need rebuilding and have wasted at least `min_waste` reads,
 // with the worst first. Ties go by the roster.
 fn Regions.worst_due(edit self, min_waste: Size, count: Size) -> List<RegionId> {
@@ -212,7 +209,7 @@ fn Regions.rebuild_each(edit self, edit tree: Tree, ids: [RegionId]) -> Bool {
 
   // The joins come last, so that no region is joined before its turn.
   if @fits_share() { return false }
-  @make_room_for(edit tree, Set.of(parts))
+  @keep_to_share(edit tree, Set.of(parts))
   true
 }
 
@@ -248,62 +245,6 @@ spec fn Regions.are_parts_of(self, earlier: Regions, parts: [RegionId], ids: [Re
       }
     }
   }
-}
-
-// Like `keep_to_share`, but the regions that were just rebuilt stay clean. If one has to be joined
-// to a neighbor that isn't, the two are rebuilt together.
-fn Regions.make_room_for(edit self, edit tree: Tree, take rebuilt: Set<RegionId>) {
-  proved require not @fits_share() and every id in rebuilt { @is_fresh(id) }
-  claim @fits_share() and @is_full()
-  claim every page: PageId {
-    if (any id in old rebuilt { (old self).holds(id, page) }) {
-      any id: RegionId { @holds(id, page) and @is_fresh(id) }
-    }
-  }
-
-  claim if (every id: RegionId { not (old self).is_due(id, 0) }) {
-    every id: RegionId { not @is_due(id, 0) }
-  }
-
-  claim if (old self).cover(old tree) { @cover(tree) }
-
-  while not @fits_share() {
-    invariant @is_full()
-    invariant every id in rebuilt { @is_fresh(id) or not @by_id.has(id) }
-    invariant every page: PageId {
-      if (any id in old rebuilt { (old self).holds(id, page) }) {
-        any id in rebuilt { @holds(id, page) }
-      }
-    }
-
-    invariant if (every id: RegionId { not (old self).is_due(id, 0) }) {
-      every id: RegionId { not @is_due(id, 0) }
-    }
-
-    at = @lightest_pair(rebuilt)
-    (id, next) = (@order.at(at), @order.at(at + 1))
-    is_spoiled = would_spoil(@by_id, rebuilt, id, next)
-    if rebuilt.has(next) { rebuilt.add(id) }
-    @join_with_next(tree, at)
-    if is_spoiled { @rebuild(edit tree, id) }
-    @order.reconsider(id)
-  }
-
-  // Later joins needn't spare these.
-  for id in rebuilt {
-    if @exists(id) { @order.reconsider(id) }
-  }
-}
-
-// Whether joining two regions would undo the rebuilding of one.
-inline fn would_spoil(
-  by_id: Slab<Region>,
-  rebuilt: Set<RegionId>,
-  id: RegionId,
-  next: RegionId,
-) -> Bool {
-  not (by_id.at(id).is_clean() and by_id.at(next).is_clean())
-    and (rebuilt.has(id) or rebuilt.has(next))
 }
 
 // Rebuilds up to `max_regions` of the regions that need it, and returns their reports from just

@@ -2,7 +2,8 @@
 part of regions
 
 // Forgets the stretch of pages from `first` to `last`, which the tree has to still have.
-pub fn Regions.remove_pages(edit self, tree: Tree, first: PageId, last: PageId) {
+pub fn Regions.remove_pages(edit self, edit tree: Tree, first: PageId, last: PageId) {
+  claim identical(tree, old tree)
   claim if (old self).cover(tree) { @cover(tree) }
 
   (from, removed) = @cut_out(tree, first, last)
@@ -13,7 +14,7 @@ pub fn Regions.remove_pages(edit self, tree: Tree, first: PageId, last: PageId) 
   }
 
   @mend_seam(tree, from - 1)
-  @keep_to_share(tree)
+  @keep_to_share(edit tree)
 }
 
 // Has the tree join two pages of a folder, of which `lower` is at `position`. All of their files
@@ -98,7 +99,7 @@ pub fn Regions.follow_move(edit self, edit tree: Tree, folder: FolderId) {
     if @ends_region(page) { @mend_seam(tree, @order.position_of(@home_of(page))) }
   }
 
-  @keep_to_share(tree)
+  @keep_to_share(edit tree)
 }
 
 fn Regions.begins_region(self, page: PageId) -> Bool {
@@ -120,7 +121,9 @@ fn Regions.cut_out(edit self, tree: Tree, first: PageId, last: PageId) -> (Size,
   from = @cut_before(tree, first)
   to = @cut_after(tree, last)
   if parts_a_region { @divide_waste(@order.at(from - 1), @order.at(to)) }
-  (from, @set_aside(from, to))
+  ids = @order.between(from, to)
+  @set_aside(from, to)
+  (from, ids)
 }
 
 // A region has been cut in two parts that both stay, and `holder` has all of its wasted reads. A
@@ -160,7 +163,7 @@ pub inline fn Regions.split_if_crowded(edit self, edit tree: Tree, page: PageId)
 
   if @is_crowded(@home_of(page)) {
     _ = @split(edit tree, @home_of(page))
-    @keep_to_share(tree)
+    @keep_to_share(edit tree)
   }
 }
 
@@ -211,69 +214,6 @@ spec fn Regions.has_split(self, earlier: Regions, whole: RegionId, parts: [Regio
     }
 }
 
-// Changes the share, and joins regions only if their summaries don't fit. This reads nothing.
-pub fn Regions.set_share(edit self, tree: Tree, share: Share) {
-  claim @share == share and @fits_share() and @has_joined_just_enough(old self)
-  claim if (old self).cover(tree) { @cover(tree) }
-
-  @share = share
-  if @fits_share() { return }
-
-  // These are the joins that `keep_to_share` would make, but here there may be very many.
-  ids = @order.all()
-  excess = @roster.size - share / summary_size(@is_detailed)
-  for done, first in joins.lightest_first(ids.map(id => @by_id.at(id).load()), excess) {
-    invariant @roster.size == old @roster.size - done
-
-    @join_with_next(tree, @order.position_of(ids[first]))
-  }
-}
-
-// Whether only the share is new since an earlier state, if the summaries that it had would fit. If
-// not, there have to be as many as there's room for.
-pub spec fn Regions.has_joined_just_enough(self, earlier: Regions) -> Bool {
-  if earlier.summary_bytes() <= @share {
-    identical(self, Regions { ..earlier, share: @share })
-  } else {
-    @is_full()
-  }
-}
-
-// Joins the lightest neighbors until the summaries fit.
-fn Regions.keep_to_share(edit self, tree: Tree) {
-  claim if (old self).cover(tree) { @cover(tree) }
-
-  claim @fits_share()
-
-  while not @fits_share() { @join_with_next(tree, @lightest_pair()) }
-}
-
-// Returns where the lightest two neighbors are in the order. The summaries mustn't fit. It passes
-// over two that would spoil one of `rebuilt`, unless no others fit together. That's remembered
-// until the order is told to reconsider those regions.
-fn Regions.lightest_pair(edit self, rebuilt: Set<RegionId> = Set()) -> Size {
-  claim @fits_with_next(result)
-
-  limit = @load_limit()
-  at = @order.best_pair((id, next) => {
-    load = @by_id.at(id).load() + @by_id.at(next).load()
-    if load <= limit and would_spoil(@by_id, rebuilt, id, next) { (limit, load) } else { (load, 0) }
-  })
-
-  if @load_with_next(at) > limit {
-    panic("the limit is twice what an average region would hold")
-  }
-
-  at
-}
-
-spec fn Regions.fits_with_next(self, at: Size) -> Bool {
-  at + 1 < @order.ids.size
-    and @by_id.has(@order.ids[at])
-    and @by_id.has(@order.ids[at + 1])
-    and @by_id.at(@order.ids[at]).load() + @by_id.at(@order.ids[at + 1]).load() <= @load_limit()
-}
-
 fn Regions.load_with_next(self, at: Size) -> Int {
   @by_id.at(@order.at(at)).load() + @by_id.at(@order.at(at + 1)).load()
 }
@@ -290,8 +230,7 @@ fn Regions.join_with_next(edit self, tree: Tree, at: Size) {
   prove (@aside + @order.ids)[@aside.size + at] != (@aside + @order.ids)[@aside.size + at + 1]
   @join_names(tree, id, next_id)
 
-  @aside = proof_only([next_id] + @aside)
-  @order.replace_range(at + 1, at + 2, [])
+  @set_aside(at + 1, at + 2)
   next = @dismiss(next_id)
   rehome(edit @homes, next.pages, id)
 
