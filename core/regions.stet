@@ -2,7 +2,7 @@
 //
 // If all of the pages are laid out in tree order, a region is one stretch of them. So is a folder
 // with all that's below it. That lets a region be part of one huge folder, or many small ones.
-part regions/reshaping, regions/share, regions/rebuilding, regions/searching
+part regions/bookkeeping, regions/reshaping, regions/share, regions/rebuilding, regions/searching
 
 import ./backlog { Backlog }
 import ./bloom { NameFilter, NameKey, name_key }
@@ -26,6 +26,7 @@ const page_load = 8
 
 pub type RegionId = Id<Region>
 
+// Once it has been enrolled, change it by `Regions.change`.
 pub data Region {
   pages: List<PageId> = [],  // These are in tree order, and there's at least one.
   file_count: Size = 0,
@@ -85,16 +86,17 @@ pub type Regions {
   pub readonly share: Share,
   pub readonly rebuild_after: Size?,
   pub readonly is_detailed: Bool,  // Whether the summaries are.
-  total_load: Size = page_load,
   pub readonly by_id: Slab<Region>,
   pub readonly order: Order,
   roster: List<RegionId>,  // The same regions, in the order that breaks ties in a rebuild.
   homes: List<RegionId>,   // For each page, by its number.
 
   name_table: NameTable = NameTable.new(),  // A region's column is its id's number.
-  unbuilt: Backlog,  // The columns of the regions whose names may be unbuilt.
 
-  queue: Queue,  // It finds the regions that are due for a rebuild.
+  // These spare a call a look through every region. regions/bookkeeping.stet keeps them up to date.
+  total_load: Size = page_load,
+  unbuilt: Backlog,  // The columns of the regions whose names may be unbuilt.
+  queue: Queue,      // It finds the regions that are due for a rebuild.
 
   // The regions that are out of the order, partway through a change.
   pub readonly aside: ProofOnly<List<RegionId>> = proof_only([]),
@@ -327,70 +329,6 @@ spec fn Regions.only_changes_names(self, earlier: Regions, id: RegionId) -> Bool
     }
 }
 
-// Adds a region at a place in the order.
-fn Regions.enroll(edit self, take region: Region, at: Size) -> RegionId {
-  proved require has_no_repeats(region.pages) and every page in region.pages { not @has_page(page) }
-  proved require region.summary.is_detailed() == @is_detailed
-
-  claim not (old self).by_id.has(result) and @by_id.has(result)
-  claim @by_id.at(result).is_like(region) and @keeps_all_but(old self, result)
-  claim @order.ids == (old @order.ids)[..at] + [result] + (old @order.ids)[at..]
-
-  region.roster_position = u32(@roster.size)
-  region.requeue(edit @queue)
-  id = @by_id.add(region)
-  @roster.push(id)
-  @unbuilt.add(id.number)
-  @order.replace_range(at, at, [id])
-  rehome(edit @homes, @by_id.at(id).pages, id)
-  id
-}
-
-inline fn rehome(edit homes: [RegionId], pages: [PageId], home: RegionId) {
-  claim every page in pages { homes.get(page.number) == home }
-  claim every page: PageId {
-    pages.has(page) or homes.get(page.number) == (old homes).get(page.number)
-  }
-
-  for page in pages { homes[page.number] = home }
-}
-
-// Takes the regions at these places out of the order, to be dismissed or put back.
-fn Regions.set_aside(edit self, from: Size, to: Size) {
-  require from <= to <= @order.size()
-  claim @aside == (old @order.ids)[from..to] + old @aside
-
-  @aside = proof_only(@order.ids[from..to] + @aside)
-  @order.replace_range(from, to, [])
-}
-
-fn Regions.put_back(edit self, at: Size, ids: [RegionId]) {
-  require at <= @order.size()
-  proved require ids.is_prefix_of(@aside)
-  claim @aside == (old @aside)[ids.size..]
-
-  @aside = proof_only(@aside[ids.size..])
-  @order.replace_range(at, at, ids)
-}
-
-// Removes the region that was set aside last.
-fn Regions.dismiss(edit self, id: RegionId) -> Region {
-  proved require @aside.first() == id
-  claim @aside == (old @aside)[1..] and @roster.size == old @roster.size - 1
-  claim (old self).by_id.has(id) and result.is_like((old self).by_id.at(id))
-  claim not @by_id.has(id) and @keeps_all_but(old self, id)
-
-  at = @by_id.at(id).roster_position
-  @roster.swap_remove(at)
-  @aside = proof_only(@aside[1..])
-  if @roster.get(at) is some(moved) {
-    @by_id.at(moved).roster_position = at
-    @by_id.at(moved).requeue(edit @queue)
-  }
-
-  @by_id.remove(id, Region {})
-}
-
 // Puts a new page in the region of the page before it. Any files in it came from that page.
 pub fn Regions.add_page(edit self, tree: Tree, page: PageId, after: PageId) {
   proved require @has_page(page) or @is_ready_for(tree, page, after)
@@ -402,13 +340,12 @@ pub fn Regions.add_page(edit self, tree: Tree, page: PageId, after: PageId) {
   }
 
   id = @home_of(after)
-  edit region = @by_id.at(id)
-  region.pages.insert(region.position_of(after) + 1, page)
-  region.read_count += u32(tree.pages.at(page).block.reads())
-  if region.load() > @capacity { region.requeue(edit @queue) }
   @homes.grow_to(Int(page.number) + 1, id)
   @homes[page.number] = id
-  @total_load += page_load
+  @change(id, region => {
+    region.pages.insert(region.position_of(after) + 1, page)
+    region.read_count += u32(tree.pages.at(page).block.reads())
+  })
 }
 
 pub inline fn Regions.add_file(edit self, tree: Tree, spot: Spot, file: Entry, kind: Kind) {
@@ -416,13 +353,12 @@ pub inline fn Regions.add_file(edit self, tree: Tree, spot: Spot, file: Entry, k
   claim @cover(tree) and @allows(spot.page, Listed { file, kind })
 
   id = @live_home_of(spot.page)
-  edit region = @by_id.at(id)
-  region.file_count += 1
-  region.read_count += u32(spot.index == 0)
-  region.summary.add(file, kind, tree.kinds)
-  region.names.add(edit @name_table, id.number, file.name)
-  if region.load() > @capacity { region.requeue(edit @queue) }
-  @total_load += 1
+  @by_id.at(id).names.add(edit @name_table, id.number, file.name)
+  @change(id, region => {
+    region.file_count += 1
+    region.read_count += u32(spot.index == 0)
+    region.summary.add(file, kind, tree.kinds)
+  })
 }
 
 pub fn Regions.replace_file(edit self, tree: Tree, page: PageId, file: Entry, kind: Kind) {
@@ -430,27 +366,28 @@ pub fn Regions.replace_file(edit self, tree: Tree, page: PageId, file: Entry, ki
   proved require tree.has_name(page, file.name)
   claim @cover(tree) and @allows(page, Listed { file, kind })
 
-  edit region = @by_id.at(@live_home_of(page))
-  region.summary.add(file, kind, tree.kinds)
-  (region.is_vague, region.has_slack) = (true, true)
-  region.requeue(edit @queue)
+  @change(@live_home_of(page), region => {
+    region.summary.add(file, kind, tree.kinds)
+    (region.is_vague, region.has_slack) = (true, true)
+  })
 }
 
 // A summary can't forget one file, so it stays as it is until it's rebuilt.
 pub inline fn Regions.remove_file(edit self, tree: Tree, spot: Spot, has_page_shrunk: Bool) {
   claim if (old self).cover(tree) { @cover(tree) }
 
-  id = @home_of(spot.page)
-  edit region = @by_id.at(id)
-  region.file_count -= 1
-  region.read_count -= u32(tree.pages.at(spot.page).block.count == 0)
-  if not replace(edit region.is_vague, true) { region.requeue(edit @queue) }
-
   // Any file can have a mark of its own in the detail, even from well inside its page's bounds.
-  region.has_slack = region.has_slack or has_page_shrunk or @is_detailed
-  region.names.remove(spot.name)
-  @total_load -= 1
-  @order.reconsider(id)
+  leaves_slack = has_page_shrunk or @is_detailed
+  id = @home_of(spot.page)
+  @change(id, region => {
+    region.file_count -= 1
+    region.read_count -= u32(tree.pages.at(spot.page).block.count == 0)
+    region.is_vague = true
+    region.has_slack = region.has_slack or leaves_slack
+    region.names.remove(spot.name)
+  })
+
+  region = @by_id.at(id)
   if region.names.has_too_many_departed(region.file_count) {
     @set_name_filter(id, @name_filter(tree, id))
   }

@@ -9,21 +9,18 @@ fn Regions.rebuild(edit self, edit tree: Tree, id: RegionId) {
 
   claim if (old self).cover(old tree) { @cover(tree) }
 
-  edit region = @by_id.at(id)
-  tree.count_reads(region.read_count)
-  region.is_vague = false
-  region.wasted_reads = 0
-  region.requeue(edit @queue)
-  region.names.rebuild()
-  if not replace(edit region.has_slack, false) { return }
+  is_detailed = @is_detailed
+  @change(id, region => {
+    tree.count_reads(region.read_count)
+    (region.is_vague, region.wasted_reads) = (false, 0)
+    region.names.rebuild()
+    if replace(edit region.has_slack, false) {
+      for page in region.pages { tree.pages.prefetch(page) }
+      region.summary = summarize(edit tree, region.pages, is_detailed)
+    }
+  })
 
-  spec (before, earlier) = (self, tree)
-  for page in region.pages { tree.pages.prefetch(page) }
-  region.summary = summarize(edit tree, region.pages, @is_detailed)
-  prove if (old self).cover(earlier) { @cover(tree) } by {
-    prove before.cover(earlier)
-    still_cover(before, earlier, tree)
-  }
+  proof if (old self).cover(old tree) { still_cover(old self, old tree, tree) }
 }
 
 inline fn summarize(edit tree: Tree, pages: [PageId], is_detailed: Bool) -> Summary {
@@ -65,14 +62,8 @@ inline fn standing_at(
   Standing { wasted_reads: 0, threshold: 0 }
 }
 
-inline fn Region.requeue(self, edit queue: Queue) {
-  queue.reconsider(@roster_position, @wasted_reads)
-}
-
 inline fn Regions.set_waste(edit self, id: RegionId, wasted_reads: Size) {
-  edit region = @by_id.at(id)
-  region.wasted_reads = wasted_reads
-  region.requeue(edit @queue)
+  @change(id, region => { region.wasted_reads = wasted_reads })
 }
 
 // Whether a region exists, needs rebuilding, and has wasted at least this many reads.

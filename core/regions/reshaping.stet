@@ -10,7 +10,7 @@ pub fn Regions.remove_pages(edit self, edit tree: Tree, first: PageId, last: Pag
   for at, id in removed {
     invariant @aside == removed[at..] + old @aside
 
-    @total_load -= @dismiss(id).load()
+    @dismiss(id)
   }
 
   @mend_seam(tree, from - 1)
@@ -45,12 +45,10 @@ pub fn Regions.join_pages(
 fn Regions.drop_page(edit self, tree: Tree, page: PageId, heir: PageId) {
   claim if (old self).cover(tree) { @is_ready_for(tree, page, heir) }
 
-  id = @live_home_of(heir)
-  edit region = @by_id.at(id)
-  region.pages.remove(region.position_of(page))
-  region.read_count -= 1
-  @total_load -= page_load
-  @order.reconsider(id)
+  @change(@live_home_of(heir), region => {
+    region.pages.remove(region.position_of(page))
+    region.read_count -= 1
+  })
 }
 
 // Moves a region's first page to the region before it. The wasted reads go along only if that was
@@ -176,8 +174,7 @@ fn Regions.split(edit self, edit tree: Tree, whole: RegionId) -> List<RegionId> 
   claim if (old self).cover(old tree) { @cover(tree) }
 
   // No part keeps the filter of the whole, so it needn't be built or copied.
-  @by_id.at(whole).names = Names.unbuilt()
-  @unbuilt.add(whole.number)
+  @change(whole, region => { region.names = Names.unbuilt() })
 
   var pending: List<RegionId> = [whole], parts = List<RegionId>()
   while pending.pop() is some(id) {
@@ -233,10 +230,7 @@ fn Regions.join_with_next(edit self, tree: Tree, at: Size) {
   @set_aside(at + 1, at + 2)
   next = @dismiss(next_id)
   rehome(edit @homes, next.pages, id)
-
-  edit region = @by_id.at(id)
-  region.absorb(next)
-  region.requeue(edit @queue)
+  @change(id, region => region.absorb(next))
 }
 
 // Whether all that's new since an earlier state is that a region has taken in another.
@@ -366,17 +360,17 @@ fn Regions.cut_pages(edit self, tree: Tree, id: RegionId, at: Size) -> RegionId 
 
   claim if (old self).cover(tree) { @cover(tree) }
 
-  edit region = @by_id.at(id)
-  pages = region.pages.split_off(at)
+  pages = copy @by_id.at(id).pages[at..]
   file_count = pages.sum(page => Int(tree.pages.at(page).block.count))
   read_count = u32(tree.reads_for(pages))
-  region.file_count -= file_count
-  region.read_count -= read_count
-  (region.is_vague, region.has_slack) = (true, true)
-  region.requeue(edit @queue)
-  summary = region.summary
-  @order.reconsider(id)
+  @change(id, region => {
+    region.pages.truncate(at)
+    region.file_count -= file_count
+    region.read_count -= read_count
+    (region.is_vague, region.has_slack) = (true, true)
+  })
 
+  summary = @by_id.at(id).summary
   added = Region { pages, file_count, read_count, summary, is_vague: true, has_slack: true }
   @enroll(added, @order.position_of(id) + 1)
 }

@@ -440,6 +440,8 @@ inline fn Regions.count_costs(
     found.wasted_reads += reads
 
     // A region isn't charged if rebuilding it would change nothing.
-    if @needs_rebuilding(id) { @set_waste(id, @by_id.at(id).wasted_reads + reads) }
+    if @needs_rebuilding(id) {
+      @change(id, region => { region.wasted_reads += reads })
+    }
   }
 }
