@@ -115,7 +115,7 @@ pub type Regions {
       @queue.tracks(@by_id.at(id).roster_position, @by_id.at(id).standing(@capacity))
     }
   }
-  claim every method except [cut_out, set_aside, put_back, dismiss] { @aside == old @aside }
+  claim every method except [change, cut_out, set_aside, put_back, dismiss] { @aside == old @aside }
   claim every pub method except [set_share] { @share == old @share }
   claim every pub method {
     if (old self).fits_share() { @fits_share() }

@@ -8,6 +8,8 @@ part of regions
 //
 // Every change goes through here, except those that only build or extend a filter of names. They
 // need the table of names as well as the region, and no record depends on them.
+//
+// It has no claims of its own, so that it's proved as part of each caller, with that one's change.
 inline fn Regions.change(edit self, id: RegionId, apply: fn(edit Region)) {
   edit region = @by_id.at(id)
   (file_count, page_count) = (region.file_count, region.pages.size)
@@ -46,6 +48,7 @@ fn Regions.enroll(edit self, take region: Region, at: Size) -> RegionId {
   claim not (old self).by_id.has(result) and @by_id.has(result)
   claim @by_id.at(result).is_like(region) and @keeps_all_but(old self, result)
   claim @order.ids == (old @order.ids)[..at] + [result] + (old @order.ids)[at..]
+  claim @total_load == old @total_load + region.load()
 
   region.roster_position = u32(@roster.size)
   region.requeue(edit @queue)
@@ -91,6 +94,7 @@ fn Regions.dismiss(edit self, id: RegionId) -> ignorable Region {
   claim @aside == (old @aside)[1..] and @roster.size == old @roster.size - 1
   claim (old self).by_id.has(id) and result.is_like((old self).by_id.at(id))
   claim not @by_id.has(id) and @keeps_all_but(old self, id)
+  claim @total_load == old @total_load - result.load()
 
   at = @by_id.at(id).roster_position
   @roster.swap_remove(at)

@@ -6,7 +6,7 @@ part of regions
 fn Regions.rebuild(edit self, edit tree: Tree, id: RegionId) {
   claim @keeps_all_but(old self, id) and @by_id.has(id) == (old self).by_id.has(id)
   claim if @by_id.has(id) { @by_id.at(id).is_rebuilt_from((old self).by_id.at(id)) }
-
+  claim @total_load == old @total_load
   claim if (old self).cover(old tree) { @cover(tree) }
 
   is_detailed = @is_detailed
@@ -209,10 +209,12 @@ fn Regions.rebuild_in_parts(edit self, edit tree: Tree, ids: [RegionId]) -> List
   proved require every id in ids { @by_id.has(id) }
   claim @has_only_rebuilt(old self, ids) and @are_parts_of(old self, result, ids)
   claim (old self).has_crowded(ids) or @roster.size == old @roster.size
+  claim @total_load == old @total_load
   claim if (old self).cover(old tree) { @cover(tree) }
 
   var parts = List<RegionId>()
   for at, id in ids {
+    invariant @total_load == old @total_load
     invariant @has_only_rebuilt(old self, ids[..at]) and @are_parts_of(old self, parts, ids[..at])
     invariant (old self).has_crowded(ids[..at]) or @roster.size == old @roster.size
 

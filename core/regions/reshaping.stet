@@ -171,6 +171,7 @@ fn Regions.split(edit self, edit tree: Tree, whole: RegionId) -> List<RegionId> 
     @has_split(old self, whole, result) and every part in result { @is_fresh(part) }
   }
 
+  claim @total_load == old @total_load
   claim if (old self).cover(old tree) { @cover(tree) }
 
   // No part keeps the filter of the whole, so it needn't be built or copied.
@@ -219,7 +220,7 @@ fn Regions.load_with_next(self, at: Size) -> Int {
 fn Regions.join_with_next(edit self, tree: Tree, at: Size) {
   claim if (old self).cover(tree) { @cover(tree) }
 
-  claim @roster.size == old @roster.size - 1
+  claim @roster.size == old @roster.size - 1 and @total_load == old @total_load
   claim @has_joined(old self, (old @order.ids)[at], (old @order.ids)[at + 1])
 
   (id, next_id) = (@order.at(at), @order.at(at + 1))
@@ -351,6 +352,7 @@ fn Regions.cut_pages(edit self, tree: Tree, id: RegionId, at: Size) -> RegionId 
   }
 
   claim @by_id.has(result) and @by_id.at(result).is_vague
+  claim @total_load == old @total_load
 
   claim if (old self).by_id.has(id) {
     @by_id.has(id)
