@@ -5,7 +5,7 @@
 // - `keep_to_share` makes the few joins that follow a split or a cut. It asks the order for each
 //   pair, which looks again at just the runs of regions that have changed.
 // - `set_share` may have to join nearly every region, and going through a run for each join would
-//   take several times as long. So it plans them all at once, which starts with a look at every
+//   take nearly twice as long. So it plans them all at once, which starts with a look at every
 //   region.
 part of regions
 
