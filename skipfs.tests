@@ -9,6 +9,7 @@ import ./core/summary { Summary }
 import ./core/tree { PageId }
 import ./tests/inputs { Variety, pick, random_file, random_name, random_query }
 import ./tests/model { Change, Model, Stored }
+import ./tests/numbered { between_sizes, size_of }
 
 // Now and then, adds a slash or two to the end of a path.
 fn spelled(edit rng: Rng, path: Str) -> Text {
@@ -605,7 +606,7 @@ test "a crowded region's parts stay exact when the summaries' share has no room 
     for folder in folders {
       fs.make_folders(folder)
       for file in 0..100 {
-        fs.write_placeholder("{folder}/{file}", file % 2 * 2, Moment.epoch())
+        fs.write_placeholder("{folder}/{file}", size_of(file), Moment.epoch())
       }
     }
 
@@ -616,10 +617,9 @@ test "a crowded region's parts stay exact when the summaries' share has no room 
       for file in 2..100 { fs.remove("{folder}/{file}") }
     }
 
-    // Each summary allows for this size, and no file has it.
     for _ in 0..30 {
       under = pick(edit rng, if rng.chance(0.5) { kept } else { folders + ["/"] })
-      expect checked_search(edit fs, Query { under, min_size: 1, max_size: 1 }).is_empty()
+      expect checked_search(edit fs, Query { ..between_sizes, under }).is_empty()
     }
 
     check_rebuild(edit fs, if round % 3 == 0 { none } else { 1 })

@@ -2,31 +2,10 @@
 // It fails if one takes far longer, or if a count is wrong. With the argument `full`, the archives
 // are larger, and need 3 GiB of memory.
 import skipfs { DiskSize, FileSystem, Options, Query }
-import time { Date }
+import /tests/numbered { Layout, between_sizes }
 import ./checking { check, check_pace, time_of }
 
-const start_of_2017 = Date { year: 2017, month: 1, day: 1 }.start_of_day()
-
-// Each summary allows for this size, and no file has it.
-const empty_search = Query { min_size: 200, max_size: 200 }
-
-fn folder(number: Int) -> Text { "/d/{number.zero_pad(8)}" }
-
-// The files are numbered from 0, through all of the folders.
-fn path(number: Int, per_folder: Int = 100) -> Text {
-  "{folder(number / per_folder)}/doc-{number}.csv"
-}
-
-fn archive(size: DiskSize, options: Options, folders: Int, per_folder: Int = 100) -> FileSystem {
-  var fs = FileSystem.new(size, options)
-  for number in 0..folders * per_folder {
-    if number % per_folder == 0 { fs.make_folders(folder(number / per_folder)) }
-    modified = start_of_2017 + 1m * number
-    fs.write_placeholder(path(number, per_folder), 100 + number % 2 * 200, modified)
-  }
-
-  fs
-}
+const layout = Layout {}
 
 // Returns the usage at the end, with a share of 1%.
 fn file_past_the_share(
@@ -42,8 +21,10 @@ fn file_past_the_share(
     "Filing {folders} folders at 1%, against 2%",
     3,
     () => (
-      time_of(() => { usage = archive(size, short, folders, per_folder).usage() }),
-      time_of(() => { _ = archive(size, ample, folders, per_folder) }),
+      time_of(() => {
+        usage = Layout { per_folder }.archive(folders, size, short).usage()
+      }),
+      time_of(() => { _ = Layout { per_folder }.archive(folders, size, ample) }),
     ),
   )
 
@@ -55,17 +36,17 @@ fn file_past_the_share(
 fn search_after_a_clear_out(size: DiskSize, folders: Int) -> (List<Int>, FileSystem) {
   var fs = FileSystem.new(size), reads = List<Int>()
   check_pace("The slowest search of {folders} folders, against the first", 25, () => {
-    fs = archive(size, Options {}, folders)
+    fs = layout.archive(folders, size, Options {})
     for number in 0..75 * folders {
-      if number % 100 != 0 { fs.remove(path(number)) }
+      if number % 100 != 0 { fs.remove(layout.path(number)) }
     }
 
     reads.clear()
     var times = List<Duration>()
     for _ in 0..5 {
       times.push(time_of(() => {
-        found = fs.search(empty_search)
-        check(found.files.is_empty(), "the empty search to find nothing")
+        found = fs.search(between_sizes)
+        check(found.files.is_empty(), "the search to find nothing")
         reads.push(found.reads)
       }))
     }
@@ -78,8 +59,8 @@ fn search_after_a_clear_out(size: DiskSize, folders: Int) -> (List<Int>, FileSys
 
 // Returns how many calls it took, and the disk's reads by then.
 fn rebuild_one_at_a_time(folders: Int) -> (Int, Int) {
-  var vague = archive(1 << 40, Options {}, folders), calls = 0, reads = 0
-  for number in 0..folders { vague.remove(path(100 * number)) }
+  var vague = layout.archive(folders, 1 << 40, Options {}), calls = 0, reads = 0
+  for number in 0..folders { vague.remove(layout.path(100 * number)) }
   check_pace("Rebuilding {folders} folders a region at a time, against all at once", 5, () => {
     var by_one = copy vague, at_once = copy vague
     calls = 0
@@ -100,14 +81,14 @@ fn rebuild_one_at_a_time(folders: Int) -> (Int, Int) {
 
 fn search_each_folder(edit fs: FileSystem, folders: Int) {
   for number in 0..folders {
-    found = fs.search(Query { ..empty_search, under: folder(number) })
+    found = fs.search(Query { ..between_sizes, under: layout.folder(number) })
     check(found.files.is_empty() and found.reads == 1, "one read that finds nothing")
   }
 }
 
 fn search_with_nothing_to_rebuild(folders: Int) {
-  var at_0 = archive(1 << 40, Options { rebuild_after: 0 }, folders)
-  var at_1 = archive(1 << 40, Options { rebuild_after: 1 }, folders)
+  var at_0 = layout.archive(folders, 1 << 40, Options { rebuild_after: 0 })
+  var at_1 = layout.archive(folders, 1 << 40, Options { rebuild_after: 1 })
   check_pace(
     "Searching {folders} folders with a rebuild_after of 0, against 1",
     2,

@@ -1,34 +1,31 @@
 // Times the package on millions of documents, and fails if a search differs from a full walk or
 // reads too much.
 import random { Rng }
-import skipfs { FileSystem, Options, Query }
+import skipfs { FileSystem, Found, Options, Query }
 import time { Date }
-import ./checking { check }
+import /tests/numbered { start_of_2017 }
+import ./checking { check, time_of }
 
 const documents = 2_000_000
 
-fn timed(label: Str, work: fn() fails skipfs.Error) {
-  start = Clock.monotonic()
-  work()
-  Console.print("{label}: {(Clock.monotonic() - start).ms()} ms")
+fn print_time(label: Str, work: fn() fails skipfs.Error) {
+  Console.print("{label}: {time_of(work).ms()} ms")
 }
 
 // Checks that a search finds what a walk does, with at most this percentage of its reads.
 fn compare(edit fs: FileSystem, label: Str, query: Query, max_percent: Int) {
-  start = Clock.monotonic()
-  found = fs.search(query)
-  searched = Clock.monotonic()
-  walked = fs.walk(query)
+  var found = Found {}, walked = Found {}
+  search_time = time_of(() => { found = fs.search(query) })
+  walk_time = time_of(() => { walked = fs.walk(query) })
   Console.print(
-    "  {label}: {found.files.size} files in {found.reads} reads and {(searched - start).micros()} us"
-      + " (a walk takes {walked.reads} reads and {(Clock.monotonic() - searched).micros()} us)"
+    "  {label}: {found.files.size} files in {found.reads} reads and {search_time.micros()} us"
+      + " (a walk takes {walked.reads} reads and {walk_time.micros()} us)"
   )
 
   check(found.files == walked.files, "the same files as a walk for {label}")
   check(100 * found.reads <= max_percent * walked.reads, "fewer reads for {label}")
 }
 
-const start_of_2017 = Date { year: 2017, month: 1, day: 1 }.start_of_day()
 const kinds: List<Text> = ["pdf", "pdf", "pdf", "docx", "html", "txt", "csv", "xlsx"]
 
 fn document_name(number: Int) -> Text { "filing-{number}.{kinds[number % kinds.size]}" }
@@ -54,7 +51,10 @@ const large_spring_spreadsheets = Query {
 
 fn filed_by_company(count: Int) {
   var fs = FileSystem.new(1 << 40), rng = random.new(1)
-  timed("{count} documents, filed by company", () => receive_documents(edit fs, edit rng, count))
+  print_time(
+    "{count} documents, filed by company",
+    () => receive_documents(edit fs, edit rng, count),
+  )
   usage = fs.usage()
   Console.print(
     "  {usage.used_bytes >> 20} MiB of folders, {usage.summary_bytes >> 10} KiB of summaries"
@@ -65,24 +65,24 @@ fn filed_by_company(count: Int) {
   compare(edit fs, "a kind that's absent", Query { extensions: ["pptx"] }, 0)
 
   fs.make_folders("/archive")
-  timed("Moving each company's 2024", () => {
+  print_time("Moving each company's 2024", () => {
     for company in fs.list("/companies").folders {
       fs.move("/companies/{company}/2024", "/archive/{company}")
     }
   })
 
   compare(edit fs, "large spring spreadsheets", large_spring_spreadsheets, 12)
-  timed("Rebuilding", () => { fs.rebuild() })
+  print_time("Rebuilding", () => { fs.rebuild() })
   compare(edit fs, "large spring spreadsheets", large_spring_spreadsheets, 12)
 
-  timed("Moving all the companies", () => fs.move("/companies", "/archive/companies"))
-  timed("Removing them", () => fs.remove_folder("/archive/companies"))
+  print_time("Moving all the companies", () => fs.move("/companies", "/archive/companies"))
+  print_time("Removing them", () => fs.remove_folder("/archive/companies"))
   compare(edit fs, "everything left", Query {}, 100)
 }
 
 fn in_one_folder(count: Int, disk_size: skipfs.DiskSize, max_percent: Int) {
   var fs = FileSystem.new(disk_size)
-  timed("{count} documents in one folder, on a disk of {disk_size >> 20} MiB", () => {
+  print_time("{count} documents in one folder, on a disk of {disk_size >> 20} MiB", () => {
     for number in 0..count {
       fs.write_placeholder(document_name(number), 1, start_of_2017 + 1s * number)
     }
@@ -91,7 +91,7 @@ fn in_one_folder(count: Int, disk_size: skipfs.DiskSize, max_percent: Int) {
   check(100 * fs.usage().summary_bytes <= disk_size, "summaries to keep to their share")
   compare(edit fs, "one name", Query { name: document_name(count / 2) }, max_percent)
   compare(edit fs, "a kind that's absent", Query { extensions: ["pptx"] }, 0)
-  timed("Removing them one by one", () => {
+  print_time("Removing them one by one", () => {
     for number in 0..count { fs.remove(document_name(number)) }
   })
 
@@ -103,7 +103,7 @@ fn in_one_folder(count: Int, disk_size: skipfs.DiskSize, max_percent: Int) {
 fn cleared_out(count: Int) {
   var fs = FileSystem.new(50 * count)
   for number in 0..count { fs.write_placeholder(number.zero_pad(10), 1, start_of_2017) }
-  timed("Thinning out most of {count} documents", () => {
+  print_time("Thinning out most of {count} documents", () => {
     for number in 0..count * 9 / 10 {
       if number % 100 != 0 { fs.remove(number.zero_pad(10)) }
     }
@@ -111,7 +111,7 @@ fn cleared_out(count: Int) {
 
   left = fs.walk(Query {})
   check(left.reads <= 1 + 32 * left.files.size / 1024, "the folder to have given its blocks back")
-  timed("Rebuilding", () => { fs.rebuild() })
+  print_time("Rebuilding", () => { fs.rebuild() })
   check(fs.rebuild().is_empty(), "a second rebuild to have nothing to do")
   compare(edit fs, "one name", Query { name: (count - 1).zero_pad(10) }, 1)
 }
@@ -128,7 +128,7 @@ fn with_changing_share(count: Int) {
   // At 1%, a filter has 2,000 names, and so allows for nearly a quarter of all others.
   for (percent, max_for_name) in [(30, 1), (1, 25), (20, 1)] {
     before = fs.usage()
-    timed("Giving {percent}% to the summaries of {count} documents", () => {
+    print_time("Giving {percent}% to the summaries of {count} documents", () => {
       fs.set_summary_percent(percent)
     })
 
@@ -139,7 +139,7 @@ fn with_changing_share(count: Int) {
       after.summary_bytes == min(before.summary_bytes, after.summary_budget),
       "just enough joins",
     )
-    timed("Rebuilding", () => { fs.rebuild() })
+    print_time("Rebuilding", () => { fs.rebuild() })
     compare(edit fs, "one hour", query, 1)
     compare(edit fs, "one name", Query { name: (count / 2).zero_pad(10) }, max_for_name)
   }
@@ -149,7 +149,7 @@ fn with_changing_share(count: Int) {
 fn with_detail(count: Int, disk_size: skipfs.DiskSize, kind_count: Int, max_percent: Int) {
   var fs = FileSystem.new(disk_size, Options { detailed_summaries: true }), rng = random.new(1)
   label = "{count} documents of {kind_count} kinds, in detail, on a disk of {disk_size >> 20} MiB"
-  timed(label, () => {
+  print_time(label, () => {
     for number in 0..count {
       folder = "/companies/{rng.below(count / 2000)}"
       kind = rng.below(kind_count)
@@ -171,7 +171,7 @@ fn with_detail(count: Int, disk_size: skipfs.DiskSize, kind_count: Int, max_perc
 // Every region has dates that are thousands of years apart, and the search is open at one end.
 fn with_far_dates(count: Int) {
   var fs = FileSystem.new(1 << 40, Options { detailed_summaries: true }), rng = random.new(1)
-  timed("{count} documents from 36,000 years, in detail", () => {
+  print_time("{count} documents from 36,000 years, in detail", () => {
     for number in 0..count {
       modified = start_of_2017 + 24h * rng.between(-365 * 18_000, 365 * 18_000)
       size = 1 + rng.below(1 << rng.between(10, 25))
@@ -185,7 +185,7 @@ fn with_far_dates(count: Int) {
 
 fn in_awkward_trees(count: Int) {
   var fs = FileSystem.new(1 << 40)
-  timed("{count} folders side by side", () => {
+  print_time("{count} folders side by side", () => {
     for number in 0..count {
       fs.make_folders("/wide/{number}")
       fs.write_placeholder("/wide/{number}/{document_name(number)}", 1, start_of_2017)
@@ -193,16 +193,16 @@ fn in_awkward_trees(count: Int) {
   })
 
   deep = "/deep".repeat(count)
-  timed("{count} folders, one inside another", () => fs.make_folders(deep))
+  print_time("{count} folders, one inside another", () => fs.make_folders(deep))
   fs.write_placeholder("{deep}/bottom.xlsx", 1, start_of_2017)
   fs.move("/deep", "/wide/0/deep")
   compare(edit fs, "the deepest file", Query { name: "bottom.xlsx" }, 1)
-  timed("Removing them", () => fs.remove_folder("/wide"))
+  print_time("Removing them", () => fs.remove_folder("/wide"))
 }
 
 fn in_tiny_file_systems(count: Int) {
   var found = 0
-  timed("{count} file systems of three files", () => {
+  print_time("{count} file systems of three files", () => {
     for _ in 0..count {
       var fs = FileSystem.new(1 << 20)
       fs.make_folders("/inbox")

@@ -3,6 +3,7 @@
 // and histories, and fails if any kind of call is far slower on the large one.
 import random
 import skipfs { FileSystem, Options, Query, block_size }
+import /tests/numbered { between_sizes, size_of }
 import ./checking { check, time_of }
 
 const small = 4000
@@ -32,15 +33,12 @@ type Call =
   | search_name
   | rebuild_one
 
-// Each summary allows for this size, and no file has it.
-const in_vain = Query { min_size: 2, max_size: 2 }
-
 fn folder(number: Int) -> Text { "/{number.zero_pad(8)}" }
 
 fn add_folder(edit fs: FileSystem, path: Str, files: Int = 8) {
   fs.make_folders(path)
   for file in 0..files {
-    fs.write_placeholder("{path}/{file}", 1 + file % 2 * 2, Moment.epoch())
+    fs.write_placeholder("{path}/{file}", size_of(file), Moment.epoch())
   }
 }
 
@@ -58,7 +56,7 @@ fn archive(setup: Setup, folders: Int) -> FileSystem {
     :share_raised_a_bit => fs.set_summary_percent(3)
     :no_longer_crowded => {
       fs.set_summary_percent(20)
-      _ = fs.search(in_vain)
+      _ = fs.search(between_sizes)
       fs.set_summary_percent(2)
     }
   }
@@ -76,7 +74,7 @@ fn make_call(edit fs: FileSystem, call: Call, parent: Str, step: Int) -> Duratio
     :remove_file => fs.remove("{path}/0")
     :remove_folder => fs.remove_folder(path)
     :move_folder => fs.move(path, "{folder(step)}/moved")
-    :search_folder => _ = fs.search(Query { ..in_vain, under: parent })
+    :search_folder => _ = fs.search(Query { ..between_sizes, under: parent })
     :search_name => _ = fs.search(Query { name: "absent", under: parent })
     :rebuild_one => _ = fs.rebuild(1)
   })
@@ -102,7 +100,7 @@ fn time_calls(edit fs: FileSystem, seed: Int) -> List<Duration> {
 // Times the calls that touch every region.
 fn time_sweep(edit fs: FileSystem) -> Duration {
   time_of(() => {
-    for _ in 0..4 { _ = fs.search(in_vain) }
+    for _ in 0..4 { _ = fs.search(between_sizes) }
     fs.rebuild()
   })
 }

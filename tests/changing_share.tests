@@ -2,6 +2,7 @@
 import skipfs { DiskSize, Error, FileSystem, Options, Query, Usage }
 import ./archive { day }
 import ./detailed { detailed, midnight }
+import ./numbered { Layout, between_sizes }
 
 test "room passes between the share and the free blocks at once" {
   var fs = FileSystem.new(409_600)
@@ -70,31 +71,24 @@ test "blocks that a removal has freed can go to the share, and come back" {
   expect fs.read("/a.bin") == large_contents()
 }
 
-fn path_of(number: Int) -> Text {
-  "/d{(number / 500).zero_pad(2)}/doc-{number.zero_pad(6)}.csv"
+const hourly = Layout {
+  per_folder: 500,
+  folder_prefix: "/d",
+  folder_digits: 2,
+  file_digits: 6,
+  gap: 1h,
 }
 
 // It has 100 folders of 500 files, which were changed an hour apart.
 fn hourly_files(disk_size: DiskSize, options: Options = detailed) -> FileSystem {
-  var fs = FileSystem.new(disk_size, options)
-  start = midnight(2017, 1, 1)
-  for number in 0..50_000 {
-    if number % 500 == 0 { fs.make_folders("/d{(number / 500).zero_pad(2)}") }
-    fs.write_placeholder(
-      path_of(number),
-      if number % 2 == 0 { 100 } else { 300 },
-      start + 1h * number,
-    )
-  }
-
-  fs
+  hourly.archive(100, disk_size, options)
 }
 
 // Returns the reads that a search for one day's files takes, once it has checked what that finds.
 fn reads_for_a_day(edit fs: FileSystem) -> Int {
   found =
     fs.search(Query { changed_since: midnight(2020, 1, 1), changed_before: midnight(2020, 1, 2) })
-  expect found.files.map(file => file.path) == List.filled_by(24, at => path_of(26_280 + at))
+  expect found.files.map(file => file.path) == List.filled_by(24, at => hourly.path(26_280 + at))
   found.reads
 }
 
@@ -118,9 +112,7 @@ test "raising a short share leaves the regions alone, until a rebuild splits the
 test "searches charge the regions that a larger share makes crowded, and so have them split" {
   var fs = hourly_files(4 << 20)
   fs.set_summary_percent(20)
-  for _ in 0..32 {
-    expect fs.search(Query { min_size: 200, max_size: 200 }).files.is_empty()
-  }
+  for _ in 0..32 { expect fs.search(between_sizes).files.is_empty() }
 
   expect heaviest_load(fs) <= 512
 }

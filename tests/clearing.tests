@@ -1,5 +1,6 @@
 // What an archive gets back when it's cleared out.
 import skipfs { File, FileSystem, Options, Query, RegionReport }
+import ./numbered { Layout, between_sizes }
 
 const epoch = Moment.epoch()
 
@@ -86,24 +87,25 @@ test "a region whose only block is joined to another's passes its wasted reads o
   expect fs.rebuild(max_regions: 1).map(region => region.wasted_reads) == [5]
 }
 
-fn folder(number: Int) -> Text { "/d{number.zero_pad(3)}" }
+const by_thousands = Layout {
+  per_folder: 1000,
+  folder_prefix: "/d",
+  folder_digits: 3,
+  file_digits: 6,
+  extension: "pdf",
+  first_date: epoch,
+  gap: 0s,
+}
 
 // A million documents in 1,000 folders, on a disk whose summaries' share runs out.
 fn full_archive(options: Options = Options {}) -> FileSystem {
-  var fs = FileSystem.new(40 << 20, options)
-  for number in 0..1_000_000 {
-    if number % 1000 == 0 { fs.make_folders(folder(number / 1000)) }
-    size = if number % 2 == 0 { 100 } else { 300 }
-    fs.write_placeholder("{folder(number / 1000)}/{document(number)}", size, epoch)
-  }
-
-  fs
+  by_thousands.archive(1000, 40 << 20, options)
 }
 
 // Only the last 50 folders are left.
 fn cleared_archive(options: Options = Options {}) -> FileSystem {
   var fs = full_archive(options)
-  for number in 0..950 { fs.remove_folder(folder(number)) }
+  for number in 0..950 { fs.remove_folder(by_thousands.folder(number)) }
   fs
 }
 
@@ -120,9 +122,6 @@ fn regions_of(fs: FileSystem, number: Int) -> List<RegionReport> {
 
   regions
 }
-
-// Every region's range of sizes allows for it, and no file has it.
-const between_sizes = Query { min_size: 200, max_size: 200 }
 
 test "rebuilding a full archive keeps the summaries to their share" {
   set_time_limit(120s)

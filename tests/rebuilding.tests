@@ -1,5 +1,6 @@
 import skipfs { FileSystem, Options, Query, block_size }
 import ./archive { archive, day, on_day }
+import ./numbered { Layout, between_sizes }
 
 const by_hand = Options { region_capacity: 100, rebuild_after: none }
 
@@ -195,39 +196,27 @@ test "a region that stops being crowded keeps its record, but isn't charged or r
   // There's room for four summaries, and the last region has just under half of the load.
   var fs = FileSystem.new(100 * block_size, Options { region_capacity: 0, rebuild_after: none })
   fill(edit fs, "a b c d e f g h i j k l m n o p".words().map(folder => (folder, 100)))
-  fs.write_placeholder("/p/p100", 3, day(0))
-  in_vain = Query { under: "/p", min_size: 2, max_size: 2 }
+  fs.write_placeholder("/p/p100", 300, day(0))
+  query = Query { ..between_sizes, under: "/p" }
 
   for file in 0..50 { fs.remove("/a/a{file}") }
-  expect fs.search(in_vain).wasted_reads == 1
+  expect fs.search(query).wasted_reads == 1
   fill(edit fs, [("a", 50)])
-  expect fs.search(in_vain).wasted_reads == 1
+  expect fs.search(query).wasted_reads == 1
 
   expect fs.rebuild().map(region => region.first_folder) == ["/"]
   expect fs.region_reports().map(region => region.wasted_reads) == [0, 0, 0, 1]
 }
 
-fn numbered(folder: Int) -> Text { "/d/{folder.zero_pad(8)}" }
-
-// Each of its 100 folders has 100 files, of 100 and 300 bytes in turn.
-fn numbered_archive(options: Options) -> FileSystem {
-  var fs = FileSystem.new(1 << 40, options)
-  for number in 0..10_000 {
-    fs.make_folders(numbered(number / 100))
-    path = "{numbered(number / 100)}/doc-{number}.csv"
-    fs.write_placeholder(path, 100 + number % 2 * 200, day(17_167) + 1m * number)
-  }
-
-  fs
-}
+const layout = Layout {}
 
 fn remove_first_files(edit fs: FileSystem, folders: [Int]) {
-  for folder in folders { fs.remove("{numbered(folder)}/doc-{100 * folder}.csv") }
+  for folder in folders { fs.remove(layout.path(100 * folder)) }
 }
 
 fn search_in_vain(edit fs: FileSystem, folders: [Int]) {
   for folder in folders {
-    found = fs.search(Query { under: numbered(folder), min_size: 200, max_size: 200 })
+    found = fs.search(Query { ..between_sizes, under: layout.folder(folder) })
     expect found.files.is_empty() and found.reads == 1
   }
 }
@@ -237,7 +226,7 @@ fn rebuild_one(edit fs: FileSystem) -> List<(Text, Int)> {
 }
 
 test "reads that are wasted between two calls of rebuild change which region is next" {
-  var fs = numbered_archive(Options {})
+  var fs = layout.archive(100, 1 << 40, Options {})
   remove_first_files(edit fs, [10, 50, 90])
   search_in_vain(edit fs, [10, 50, 50, 50])
   expect rebuild_one(edit fs) == [("/d/00000050", 3)]
@@ -249,7 +238,7 @@ test "reads that are wasted between two calls of rebuild change which region is 
 
 test "with a rebuild_after of 0, a search that wastes reads also rebuilds what it didn't open" {
   rebuild_after = each(0, 1)
-  var fs = numbered_archive(Options { rebuild_after })
+  var fs = layout.archive(100, 1 << 40, Options { rebuild_after })
   search_in_vain(edit fs, List.filled_by(100, folder => folder))
   remove_first_files(edit fs, [10, 90])
   search_in_vain(edit fs, [10])

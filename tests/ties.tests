@@ -1,5 +1,6 @@
 // Regions that have wasted equally many reads are rebuilt in the same order as the plain version's.
-import skipfs { FileSystem, Options, Query, block_size }
+import skipfs { FileSystem, Options, block_size }
+import ./numbered { between_sizes, size_of }
 import ./plain/file_system as plain
 
 type Crowding = by_a_removal | by_a_larger_share
@@ -14,9 +15,9 @@ test "crowded regions that one search makes due are split in the plain version's
   for folder in folders {
     fast.make_folders(folder)
     slow.make_folders(folder)
-    for size in [0, 2] {
-      fast.write_placeholder("{folder}/{size}", size, Moment.epoch())
-      slow.write_placeholder("{folder}/{size}", size, Moment.epoch())
+    for file in 0..2 {
+      fast.write_placeholder("{folder}/{file}", size_of(file), Moment.epoch())
+      slow.write_placeholder("{folder}/{file}", size_of(file), Moment.epoch())
     }
   }
 
@@ -28,10 +29,8 @@ test "crowded regions that one search makes due are split in the plain version's
     slow.set_summary_percent(20)
   }
 
-  // Each summary allows for this size, and no file has it.
-  query = Query { min_size: 1, max_size: 1 }
   regions_before = fast.region_reports().size
-  expect fast.search(query) == slow.search(query)
+  expect fast.search(between_sizes) == slow.search(between_sizes)
   expect fast.region_reports().size >= regions_before + 2
 
   // The order of those splits shows once their parts tie in another rebuild.
