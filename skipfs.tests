@@ -7,6 +7,7 @@ import ./core/kinds { other_kind }
 import ./core/query { matches }
 import ./core/summary { Summary }
 import ./core/tree { PageId }
+import ./tests/helpers { load_of, total_waste }
 import ./tests/inputs { Variety, pick, random_file, random_name, random_query }
 import ./tests/model { Change, Model, Stored }
 import ./tests/numbered { between_sizes, size_of }
@@ -138,8 +139,6 @@ fn Seen.is_fresh(self) -> Bool { not @needs_rebuilding() and @report.wasted_read
 
 fn Seen.is_due(self, limit: Int) -> Bool { @needs_rebuilding() and @report.wasted_reads >= limit }
 
-fn load_of(report: RegionReport) -> Int { report.files + 8 * report.blocks }
-
 // Works out from NOTES.md's rule how much a region can hold and not be crowded.
 fn load_limit(fs: FileSystem) -> Int {
   total = fs.region_reports().sum(load_of)
@@ -231,7 +230,7 @@ fn checked_search(edit fs: FileSystem, query: Query) -> List<File> {
 }
 
 fn check_rebuild(edit fs: FileSystem, max_regions: Size?) {
-  (before, recorded) = (survey(fs), recorded_waste(fs))
+  (before, recorded) = (survey(fs), total_waste(fs))
   needy = before.filter(region => region.needs_rebuilding())
   worst = needy.map(region => region.report.wasted_reads).sorted().reversed()
   reports = fs.rebuild(max_regions)
@@ -240,7 +239,7 @@ fn check_rebuild(edit fs: FileSystem, max_regions: Size?) {
   check_rebuilt(fs, before, reports)
 
   // Another region is rebuilt along with a part only if there were no two others to join.
-  if recorded_waste(fs) != recorded - reports.sum(report => report.wasted_reads) {
+  if total_waste(fs) != recorded - reports.sum(report => report.wasted_reads) {
     after = survey(fs)
     for at in 1..after.size {
       if not before.has(after[at - 1]) or not before.has(after[at]) { continue }
@@ -257,15 +256,16 @@ fn check_rebuild(edit fs: FileSystem, max_regions: Size?) {
 
 // Whatever the order remembers of earlier joins, it still offers neighbors with the lightest first.
 fn check_pairs(fs: FileSystem) {
-  loads = fs.regions.order.all().map(id => {
-    fs.regions.by_id.at(id).file_count + 8 * fs.regions.by_id.at(id).pages.size
-  })
-
+  loads = fs.region_reports().map(load_of)
   var order = copy fs.regions.order
   var pairs = List.filled_by(loads.size - 1, at => loads[at] + loads[at + 1])
+
+  // Once a pair has been offered, it's made heavier than any real one, so that the next comes up. A
+  // rank that rises needs no word to the order, so this leaves any wrong floor there to be found.
+  heavier_than_any = loads.sum() + 1
   for at in List.filled_by(pairs.size, at => at).sorted_by(at => pairs[at]) {
     expect order.best_pair((id, _) => (pairs[fs.regions.order.position_of(id)], 0)) == at
-    pairs[at] = 1 << 60
+    pairs[at] = heavier_than_any
   }
 }
 
@@ -408,7 +408,7 @@ test "it agrees with the model on a tree that's wide and deep" (seed: u32) {
 type Tally = Map<PageId, Int>
 
 // Removes some files, and searches the whole tree for them.
-fn waste_reads(edit fs: FileSystem, edit rng: Rng) -> Tally {
+fn tally_wasted_reads(edit fs: FileSystem, edit rng: Rng) -> Tally {
   paths = fs.walk(Query {}).files.map(file => file.path)
   removed = Set.of(List.filled_by(min(paths.size, 4), _ => pick(edit rng, paths))).keys()
   for path in removed { fs.remove(path) }
@@ -440,8 +440,6 @@ fn forgive_moved_pieces(edit tally: Tally, fs: FileSystem, folder: FolderId) {
   }
 }
 
-fn recorded_waste(fs: FileSystem) -> Int { fs.region_reports().sum(region => region.wasted_reads) }
-
 // With no more on record than before, a region can't be blamed for reads that another has wasted.
 test "however a change cuts and joins regions, each answers for the reads wasted on its blocks" (
   seed: u32,
@@ -462,8 +460,8 @@ test "however a change cuts and joins regions, each answers for the reads wasted
 
   for round in 0..20 {
     fs.rebuild()
-    var tally = waste_reads(edit fs, edit rng)
-    recorded = recorded_waste(fs)
+    var tally = tally_wasted_reads(edit fs, edit rng)
+    recorded = total_waste(fs)
     expect recorded == tally.values().sum()
 
     folders = fs.tree.pages_under(root).map(page => fs.tree.path_of(fs.tree.pages.at(page).folder))
@@ -482,7 +480,7 @@ test "however a change cuts and joins regions, each answers for the reads wasted
     }
 
     _ = attempt(edit fs, change)
-    expect recorded_waste(fs) <= recorded
+    expect total_waste(fs) <= recorded
     for id in fs.regions.order.all() {
       region = fs.regions.by_id.at(id)
       expect region.wasted_reads >= region.pages.sum(page => tally.get(page) else 0)
@@ -504,9 +502,9 @@ fn records_and_files(edit fs: FileSystem) -> List<(Int, List<Text>)> {
 
 // Removes a file, and checks that each region's wasted reads are still with its other files.
 fn check_removal(edit fs: FileSystem, edit model: Model, path: Text) {
-  (before, recorded) = (records_and_files(edit fs), recorded_waste(fs))
+  (before, recorded) = (records_and_files(edit fs), total_waste(fs))
   check_change(edit fs, edit model, :remove(path))
-  expect not model.files.has(path) and recorded_waste(fs) <= recorded
+  expect not model.files.has(path) and total_waste(fs) <= recorded
 
   after = records_and_files(edit fs)
   for (wasted_reads, paths) in before {
@@ -664,7 +662,7 @@ test "detailed summaries cost no reads to keep, and only ever save a search some
 
 fn check_new_share(edit fs: FileSystem, blocks: Int, percent: Percent) {
   (before, reports) = (fs.usage(), fs.region_reports())
-  (share, recorded) = (blocks * percent / 100 * block_size, recorded_waste(fs))
+  (share, recorded) = (blocks * percent / 100 * block_size, total_waste(fs))
   free_bytes = blocks * block_size - share - before.used_bytes
   if free_bytes < 0 {
     expect fs.set_summary_percent(percent) fails Error { reason: :disk_full, path: "" }
@@ -676,7 +674,7 @@ fn check_new_share(edit fs: FileSystem, blocks: Int, percent: Percent) {
   fs.set_summary_percent(percent)
   summary_bytes = min(before.summary_bytes, share)
   expect fs.usage() == Usage { ..before, free_bytes, summary_bytes, summary_budget: share }
-  expect recorded_waste(fs) == recorded
+  expect total_waste(fs) == recorded
   if before.summary_bytes <= share { expect fs.region_reports() == reports }
 
   // A join makes no region crowded, or vague unless a part of it was.

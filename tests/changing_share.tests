@@ -1,7 +1,6 @@
 // Changes the summaries' share while the disk is in use.
 import skipfs { DiskSize, Error, FileSystem, Options, Query, Usage }
-import ./archive { day }
-import ./detailed { detailed, midnight }
+import ./helpers { day, detailed, is_within_default_capacity, midnight }
 import ./numbered { Layout, between_sizes }
 
 test "room passes between the share and the free blocks at once" {
@@ -92,10 +91,6 @@ fn reads_for_a_day(edit fs: FileSystem) -> Int {
   found.reads
 }
 
-fn heaviest_load(fs: FileSystem) -> Int {
-  fs.region_reports().map(region => region.files + 8 * region.blocks).max() else never
-}
-
 test "raising a short share leaves the regions alone, until a rebuild splits them" {
   var fs = hourly_files(4 << 20)
   expect fs.region_reports().size == 20 and reads_for_a_day(edit fs) == 30
@@ -106,7 +101,7 @@ test "raising a short share leaves the regions alone, until a rebuild splits the
   expect fs.region_reports() == regions and fs.usage().reads == reads
 
   fs.rebuild()
-  expect heaviest_load(fs) <= 512 and reads_for_a_day(edit fs) <= 10
+  expect fs.region_reports().all(is_within_default_capacity) and reads_for_a_day(edit fs) <= 10
 }
 
 test "searches charge the regions that a larger share makes crowded, and so have them split" {
@@ -114,7 +109,7 @@ test "searches charge the regions that a larger share makes crowded, and so have
   fs.set_summary_percent(20)
   for _ in 0..32 { expect fs.search(between_sizes).files.is_empty() }
 
-  expect heaviest_load(fs) <= 512
+  expect fs.region_reports().all(is_within_default_capacity)
 }
 
 test "a region that a larger share makes crowded is split when it's added to" {
@@ -162,5 +157,5 @@ test "a share that's less than the summaries take joins regions until they fit, 
 
   fs.set_summary_percent(20)
   fs.rebuild()
-  expect heaviest_load(fs) <= 512 and reads_for_a_day(edit fs) <= 10
+  expect fs.region_reports().all(is_within_default_capacity) and reads_for_a_day(edit fs) <= 10
 }

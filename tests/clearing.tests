@@ -1,8 +1,7 @@
 // What an archive gets back when it's cleared out.
 import skipfs { File, FileSystem, Options, Query, RegionReport }
+import ./helpers { epoch, is_within_default_capacity }
 import ./numbered { Layout, between_sizes }
-
-const epoch = Moment.epoch()
 
 // Its entry takes 36 bytes.
 fn document(number: Int) -> Text { "doc-{number.zero_pad(6)}.pdf" }
@@ -109,8 +108,6 @@ fn cleared_archive(options: Options = Options {}) -> FileSystem {
   fs
 }
 
-fn is_within_capacity(region: RegionReport) -> Bool { region.files + 8 * region.blocks <= 512 }
-
 // Returns the regions that hold one of a cleared archive's folders' files.
 fn regions_of(fs: FileSystem, number: Int) -> List<RegionReport> {
   first = 1000 * (number - 950)
@@ -137,7 +134,8 @@ test "rebuilding splits the regions that a clear-out has left crowded" {
   set_time_limit(120s)
   var fs = cleared_archive()
   fs.rebuild()
-  expect fs.region_reports().all(region => not region.is_vague and is_within_capacity(region))
+  expect fs.region_reports()
+    .all(region => not region.is_vague and is_within_default_capacity(region))
   expect List.filled_by(100, at => fs.search(Query { name: "absent-{at}.pdf" }).reads).sum() < 200
 
   reads = fs.usage().reads
@@ -148,7 +146,7 @@ test "searches split the crowded regions that waste their reads" {
   set_time_limit(120s)
   var fs = cleared_archive()
   for _ in 0..32 { expect fs.search(between_sizes).files.is_empty() }
-  expect fs.region_reports().all(is_within_capacity)
+  expect fs.region_reports().all(is_within_default_capacity)
 }
 
 test "a crowded region that has wasted reads comes before a vague one that hasn't" {
@@ -160,5 +158,5 @@ test "a crowded region that has wasted reads comes before a vague one that hasn'
   (worst, others) = (regions_of(fs, 990), regions_of(fs, 960))
   expect worst.map(region => region.wasted_reads) == [9]
   expect fs.rebuild(1) == worst
-  expect regions_of(fs, 990).all(is_within_capacity) and regions_of(fs, 960) == others
+  expect regions_of(fs, 990).all(is_within_default_capacity) and regions_of(fs, 960) == others
 }

@@ -1,20 +1,6 @@
 import skipfs { FileSystem, Options, Query }
-import time { Date }
-
-pub const detailed = Options { detailed_summaries: true }
-
-pub fn midnight(year: time.Year, month: time.Month, day: time.Day) -> Moment {
-  Date { year, month, day }.start_of_day()
-}
-
-pub fn spring(year: time.Year) -> Query {
-  Query {
-    extensions: ["xlsx", "csv"],
-    min_size: 10_000_000,
-    changed_since: midnight(year, 3, 1),
-    changed_before: midnight(year, 6, 1),
-  }
-}
+import time
+import ./helpers { detailed, epoch, midnight, spring }
 
 fn during(year: time.Year) -> Query {
   Query { changed_since: midnight(year, 1, 1), changed_before: midnight(year + 1, 1, 1) }
@@ -121,13 +107,13 @@ test "the thousands of years between two files are skipped" {
 test "long extensions, and those that come after the first few dozen, are told apart too" {
   var fs = FileSystem.new(64 << 30, detailed)
   fs.make_folders("/gone")
-  for number in 0..100 { fs.write_placeholder("/gone/a.e{number}", 1, Moment.epoch()) }
+  for number in 0..100 { fs.write_placeholder("/gone/a.e{number}", 1, epoch) }
   fs.remove_folder("/gone")
   fs.rebuild()
 
   (large, small) = each(("markdown", "properties"), ("late", "later"))
-  fs.write_placeholder("/a.{large}", 5000, Moment.epoch())
-  fs.write_placeholder("/b.{small}", 5, Moment.epoch())
+  fs.write_placeholder("/a.{large}", 5000, epoch)
+  fs.write_placeholder("/b.{small}", 5, epoch)
   expect paths(edit fs, Query { extensions: [large.upper_ascii()], min_size: 10 }) == ["/a.{large}"]
   expect fs.search(Query { extensions: [small], min_size: 10 }).reads == 0
 }

@@ -1,7 +1,7 @@
 // What detailed summaries save on ten years of documents, filed in three ways.
 import skipfs { DiskSize, FileSystem, Options, Query }
 import time
-import ./detailed { detailed, midnight, spring }
+import ./helpers { detailed, is_within_default_capacity, midnight, spring }
 
 type Filing = by_day | by_company_and_quarter | by_company
 
@@ -106,7 +106,7 @@ test "on a small disk, raising the share and rebuilding saves most of the reads"
 
   fs.set_summary_percent(10)
   fs.rebuild()
-  expect fs.region_reports().all(region => region.files + 8 * region.blocks <= 512)
+  expect fs.region_reports().all(is_within_default_capacity)
   expect reads_for(edit fs, ten_springs(), 881) == 2511
 
   // A rebuild stops splitting once no part is crowded, so it leaves fuller regions than filing

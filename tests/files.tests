@@ -1,7 +1,6 @@
 import random
 import skipfs { Error, FileSystem, Stat, block_size }
-
-const epoch = Moment.epoch()
+import ./helpers { epoch }
 
 test "a file reads back as it was last written" {
   var fs = FileSystem.new(1 << 20)

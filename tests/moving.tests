@@ -1,5 +1,6 @@
 import skipfs { Error, FileSystem, Query, block_size }
-import ./archive { archive, day, on_day }
+import ./archive { archive }
+import ./helpers { day, on_day }
 
 test "just after a folder moves, its files are found at their new paths only" {
   var fs = archive()

@@ -1,15 +1,17 @@
 import skipfs { FileSystem, Options, Query, block_size }
-import ./archive { archive, day, on_day }
+import ./archive { archive }
+import ./helpers { day, on_day, total_waste }
 import ./numbered { Layout, between_sizes }
 
 const by_hand = Options { region_capacity: 100, rebuild_after: none }
 
-// Removes one of a day's files, and then searches for it in vain.
-fn waste_reads(edit fs: FileSystem, number: Int, searches: Int) {
-  name = "{number}-0.pdf"
-  fs.remove("/days/{number.zero_pad(2)}/{name}")
-  for _ in 0..searches { _ = fs.search(Query { name }) }
+// Removes a file, and then searches for its name in vain.
+fn waste_reads(edit fs: FileSystem, path: Str, searches: Int) {
+  fs.remove(path)
+  for _ in 0..searches { _ = fs.search(Query { name: path.cut_last('/').1 }) }
 }
+
+fn first_file_of_day(number: Int) -> Text { "/days/{number.zero_pad(2)}/{number}-0.pdf" }
 
 fn is_skipped(edit fs: FileSystem, number: Int) -> Bool {
   fs.search(Query { name: "{number}-0.pdf" }).regions_opened == 0
@@ -18,9 +20,9 @@ fn is_skipped(edit fs: FileSystem, number: Int) -> Bool {
 test "rebuilding starts with the region that has wasted the most reads" {
   [worst, middling, least] = each([4, 9, 14], [14, 4, 9], [9, 14, 4], [14, 9, 4])
   var fs = archive(by_hand)
-  waste_reads(edit fs, middling, 5)
-  waste_reads(edit fs, worst, 20)
-  waste_reads(edit fs, least, 0)
+  waste_reads(edit fs, first_file_of_day(middling), 5)
+  waste_reads(edit fs, first_file_of_day(worst), 20)
+  waste_reads(edit fs, first_file_of_day(least), 0)
 
   fs.rebuild(max_regions: 1)
   expect is_skipped(edit fs, worst) and not is_skipped(edit fs, middling)
@@ -32,7 +34,7 @@ test "rebuilding starts with the region that has wasted the most reads" {
 
 test "a region is rebuilt by the search that takes its waste to the limit" {
   var fs = archive(Options { region_capacity: 100, rebuild_after: 6 })
-  waste_reads(edit fs, 4, 0)
+  waste_reads(edit fs, first_file_of_day(4), 0)
   wasted = List.filled_by(5, _ => fs.search(Query { name: "4-0.pdf" }).wasted_reads)
   expect wasted == [2, 2, 2, 0, 0]
 }
@@ -69,11 +71,11 @@ test "rebuilding forgets a folder that has moved away" {
 
 test "a region's wasted reads are still on its record after a folder leaves it" {
   var fs = archive(by_hand)
-  waste_reads(edit fs, 4, 10)
+  waste_reads(edit fs, first_file_of_day(4), 10)
   fs.make_folders("/days/04/empty")
   folder = each("/days/03", "/days/04", "/days/04/empty", "/days/05")
   if each(true, false) { fs.remove_folder(folder) } else { fs.move(folder, "/elsewhere") }
-  expect fs.region_reports().sum(region => region.wasted_reads) == 20
+  expect total_waste(fs) == 20
 }
 
 test "a region allows for every name that has left it, however many, until it's rebuilt" {
@@ -112,13 +114,7 @@ fn fill(edit fs: FileSystem, folders: [(Str, Int)]) {
   }
 }
 
-// Removes the first file that `fill` put in a folder, and then searches for it in vain.
-fn waste_reads_in(edit fs: FileSystem, folder: Str, searches: Int) {
-  fs.remove("/{folder}/{folder}0")
-  for _ in 0..searches { _ = fs.search(Query { name: "{folder}0" }) }
-}
-
-fn recorded_waste(fs: FileSystem) -> List<Int> {
+fn waste_of_each_vague_region(fs: FileSystem) -> List<Int> {
   fs.region_reports().filter_map(region => if region.is_vague { region.wasted_reads } else { none })
 }
 
@@ -139,10 +135,10 @@ test "regions that are joined add their wasted reads together" {
 test "renaming a folder doesn't pass one neighbor's wasted reads to the other" {
   var fs = FileSystem.new(1 << 24, by_hand)
   fill(edit fs, [("a", 20), ("b", 400), ("c", 20)])
-  waste_reads_in(edit fs, "a", 10)
-  before = recorded_waste(fs)
+  waste_reads(edit fs, "/a/a0", 10)
+  before = waste_of_each_vague_region(fs)
   fs.move("/b", "/b2")
-  expect before == [10] and recorded_waste(fs) == before
+  expect before == [10] and waste_of_each_vague_region(fs) == before
 
   fs.rebuild(max_regions: 1)
   expect fs.search(Query { name: "a0" }).reads == 0
@@ -151,8 +147,8 @@ test "renaming a folder doesn't pass one neighbor's wasted reads to the other" {
 test "a region that a folder moves into is still rebuilt first, if it has wasted the most reads" {
   var fs = FileSystem.new(1 << 30, Options { rebuild_after: none })
   fill(edit fs, [("a", 200), ("c", 0), ("x", 1500), ("z", 400)])
-  waste_reads_in(edit fs, "a", 10)
-  waste_reads_in(edit fs, "z", 1)
+  waste_reads(edit fs, "/a/a0", 10)
+  waste_reads(edit fs, "/z/z0", 1)
 
   // It lands between /a and /c, which share a region. Only /a has anything to read.
   fs.move("/x", "/b")
@@ -165,11 +161,11 @@ test "if a removal leaves a region in two parts, its wasted reads go with the bl
   var fs = FileSystem.new(100 * block_size, Options { region_capacity: 20, rebuild_after: none })
   fill(edit fs, [("z", 5000), ("a", 0), ("b", 0), ("c", 100)])
   fs.remove_folder("/z")
-  waste_reads_in(edit fs, "c", 10)
-  expect recorded_waste(fs) == [10]
+  waste_reads(edit fs, "/c/c0", 10)
+  expect waste_of_each_vague_region(fs) == [10]
 
   fs.remove_folder("/b")
-  expect recorded_waste(fs) == [0, 10]
+  expect waste_of_each_vague_region(fs) == [0, 10]
 }
 
 test "a rebuild's reads are in the disk's count, and not in the search's that set it off" {

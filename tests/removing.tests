@@ -1,5 +1,6 @@
 import skipfs { Error, FileSystem, Options, Query }
-import ./archive { archive, day, on_day }
+import ./archive { archive }
+import ./helpers { day, on_day }
 
 test "a removed file isn't found, though its summary still allows for it" {
   var fs = archive()

@@ -1,5 +1,6 @@
 import skipfs { Error, FileSystem, Options, Query }
-import ./archive { archive, day, on_day }
+import ./archive { archive }
+import ./helpers { day, on_day }
 
 test "a search by date or by name opens just the region that has the match" {
   var fs = archive()

@@ -1,5 +1,5 @@
 import skipfs { Error, FileSystem, Options, Query, block_size }
-import ./archive { day, on_day }
+import ./helpers { day, on_day }
 
 test "the summaries' share comes out of the disk" {
   usage = FileSystem.new(1000 * block_size, Options { summary_percent: 3 }).usage()

@@ -1,7 +1,6 @@
 // A path that ends with a slash can name only a folder.
 import skipfs { Error, FileSystem, Listing, Query, block_size }
-
-const epoch = Moment.epoch()
+import ./helpers { epoch }
 
 fn inbox() -> FileSystem {
   var fs = FileSystem.new(1 << 20)

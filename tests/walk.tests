@@ -1,6 +1,5 @@
 import skipfs { Error, File, FileSystem, Query }
-
-const epoch = Moment.epoch()
+import ./helpers { epoch }
 
 fn sample() -> FileSystem {
   var fs = FileSystem.new(1 << 20)
