@@ -1,75 +1,38 @@
-// Makes long runs of random changes to both the file system and a plain model of it.
+// Looks inside a file system, which no other file of tests can do by itself.
 import random { Rng }
-import ./core/bloom { NameFilter, any_extension, extension_key, name_key }
-import ./core/bounds { Bounds, Range }
-import ./core/detail { grade_of }
+import ./core/bloom { NameFilter, name_key }
+import ./core/bounds { Bounds }
 import ./core/kinds { other_kind }
-import ./core/query { matches }
 import ./core/summary { Summary }
 import ./core/tree { PageId }
+import ./tests/harness/changes { attempt, random_change }
+import ./tests/harness/checks {
+  Capacity, check_change, check_contents, check_rebuild, check_search, checked_search,
+  new_file_system, take_steps,
+}
+import ./tests/harness/costs { allows_for, survey }
+import ./tests/harness/inputs { Variety, pick, random_file, random_name, random_query }
+import ./tests/harness/model { Change, Model, Stored }
 import ./tests/helpers { load_of, total_waste }
-import ./tests/inputs { Variety, pick, random_file, random_name, random_query }
-import ./tests/model { Change, Model, Stored }
 import ./tests/numbered { between_sizes, size_of }
 
-// Now and then, adds a slash or two to the end of a path.
-fn spelled(edit rng: Rng, path: Str) -> Text {
-  "{path}{"/".repeat(if rng.chance(0.1) { rng.between(1, 2) } else { 0 })}"
-}
+pub fn tree_of(fs: FileSystem) -> read Tree { fs.tree }
 
-fn random_change(edit rng: Rng, model: Model, variety: Variety) -> Change {
-  match random_bare_change(edit rng, model, variety) {
-    :make_folders(path) => :make_folders(spelled(edit rng, path))
-    :write(path, file) => :write(spelled(edit rng, path), file)
-    :remove(path) => :remove(spelled(edit rng, path))
-    :remove_folder(path) => :remove_folder(spelled(edit rng, path))
-    :move(from, to) => :move(spelled(edit rng, from), spelled(edit rng, to))
-  }
-}
+pub fn regions_of(fs: FileSystem) -> read Regions { fs.regions }
 
-fn random_bare_change(edit rng: Rng, model: Model, variety: Variety) -> Change {
-  folders = model.folders.keys()
-  folder = pick(edit rng, folders)
-  file = pick(edit rng, model.files.keys())
-  parent = pick(edit rng, if rng.chance(0.5) { folders.first_items(2) } else { folders })
-  fresh = "{parent}/{random_name(edit rng, variety)}"
-  anything = pick(edit rng, [folder, file, fresh, "{file}/x", "{fresh}/x"])
-  match rng.below(100) {
-    0..=11 => :make_folders("{parent}/{rng.below(30)}")
-    12..=14 => :make_folders(anything)
-    15..=54 => :write(fresh, random_file(edit rng, variety))
-    55..=61 => :write(anything, random_file(edit rng, variety))
-    62..=70 => :remove(file)
-    71..=72 => :remove(anything)
-    73..=75 => :remove_folder(if rng.chance(0.5) { folder } else { anything })
-    76..=87 => :move(folder, "{parent}/{rng.below(30)}")
-    88..=94 => :move(file, fresh)
-    95..=96 => :move(anything, fresh)
-    else => :move(folder, anything)
-  }
-}
-
-fn attempt(edit fs: FileSystem, change: Change) -> Reason? {
-  {
-    match change {
-      :make_folders(path) => fs.make_folders(path)
-      :write(path, file) => match file.contents {
-        some(contents) => fs.write(path, contents, file.modified)
-        none => fs.write_placeholder(path, file.size, file.modified)
-      }
-      :remove(path) => fs.remove(path)
-      :remove_folder(path) => fs.remove_folder(path)
-      :move(from, to) => fs.move(from, to)
-    }
-  } catch error {
-    return error.reason
+// Finds a folder that exists, without counting a read or remembering its path.
+pub fn folder_at(fs: FileSystem, path: Str) -> FolderId {
+  var folder = root
+  for name in path.split('/') {
+    if name.is_empty() { continue }
+    folder = fs.tree.folders.subfolder(folder, name) else panic("the folder exists")
   }
 
-  none
+  folder
 }
 
 // No folder's list takes more than one block, and one for each whole 1,024 bytes of its entries.
-fn check_room(fs: FileSystem) {
+pub fn check_room(fs: FileSystem) {
   fs.tree.folders.each_under(root, folder => {
     var bytes = 0
     for position in 0..=folder.later_pages().size {
@@ -81,177 +44,8 @@ fn check_room(fs: FileSystem) {
   })
 }
 
-fn check_change(edit fs: FileSystem, edit model: Model, change: Change) {
-  free_bytes = fs.usage().free_bytes
-  regions = fs.region_reports()
-  refusal = attempt(edit fs, change)
-  if refusal == :disk_full {
-    // No change here needs more than two blocks of contents and one of entries.
-    expect model.refusal(change) is none and free_bytes < 3 * block_size
-  } else {
-    expect refusal == model.refusal(change)
-  }
-
-  check_room(fs)
-  if refusal is none { return model.apply(change) }
-  expect fs.usage().free_bytes == free_bytes and fs.region_reports() == regions
-}
-
-// Whether a region's ranges, filters and detail allow for a match, with none of the shortcuts.
-fn allows_for(fs: FileSystem, id: RegionId, query: Query) -> Bool {
-  summary = fs.regions.by_id.at(id).summary
-  (sizes, dates) = (summary.bounds.sizes, summary.bounds.dates)
-  since = query.changed_since?.micros() else Int.min_value()
-  before = query.changed_before?.micros() else Int.max_value()
-  if max(sizes.low, query.min_size) > min(sizes.high, query.max_size) { return false }
-  if max(dates.low, since) > min(dates.high, before - 1) { return false }
-  if query.name is some(name) and not fs.regions.name_filter(fs.tree, id).may_have(name_key(name)) {
-    return false
-  }
-
-  keys = query.extensions.map(wanted => wanted.map(extension => extension_key(extension)))
-  if keys is some(wanted) and not wanted.any(key => summary.extensions.may_have(key)) {
-    return false
-  }
-
-  detail = summary.detail else return true
-  shared = Range { low: max(dates.low, since), high: min(dates.high, before - 1) }
-  grade = grade_of(max(query.min_size, 0))
-  wanted = keys else return detail.may_have(any_extension, grade, shared)
-  wanted.any(key => detail.may_have(key, grade, shared))
-}
-
-fn bytes_per_summary(fs: FileSystem) -> Int {
+pub fn bytes_per_summary(fs: FileSystem) -> Int {
   if fs.regions.is_detailed { 2048 } else { 1024 }
-}
-
-fn has_match(fs: FileSystem, page: PageId, query: Query) -> Bool {
-  block = fs.tree.pages.at(page).block
-  any index in 0..block.count { matches(query, block.entry_at(index)) }
-}
-
-// A region as it was at some moment.
-data Seen { report: RegionReport, pages: List<PageId>, is_crowded: Bool }
-
-fn Seen.needs_rebuilding(self) -> Bool { @report.is_vague or @is_crowded }
-
-fn Seen.is_fresh(self) -> Bool { not @needs_rebuilding() and @report.wasted_reads == 0 }
-
-fn Seen.is_due(self, limit: Int) -> Bool { @needs_rebuilding() and @report.wasted_reads >= limit }
-
-// Works out from NOTES.md's rule how much a region can hold and not be crowded.
-fn load_limit(fs: FileSystem) -> Int {
-  total = fs.region_reports().sum(load_of)
-  max(fs.regions.capacity, (2 * total).ceil_div(fs.usage().summary_budget / bytes_per_summary(fs)))
-}
-
-fn survey(fs: FileSystem) -> List<Seen> {
-  (reports, limit) = (fs.region_reports(), load_limit(fs))
-  List.filled_by(reports.size, at => Seen {
-    report: reports[at],
-    pages: fs.regions.by_id.at(fs.regions.order.at(at)).pages,
-    is_crowded: reports[at].blocks > 1 and load_of(reports[at]) > limit,
-  })
-}
-
-// Works out from NOTES.md's rules what a search should cost, and each region's record after it.
-fn expected_costs(fs: FileSystem, top: FolderId, query: Query) -> (Found, List<Seen>) {
-  scope = Set.of(fs.tree.pages_under(top).map(page => page.number))
-  var costs = Found {}, regions = survey(fs)
-  for at, id in fs.regions.order.all() {
-    pages = fs.regions.by_id.at(id).pages.filter(page => scope.has(page.number))
-    if pages.is_empty() { continue }
-    if not allows_for(fs, id, query) {
-      costs.regions_skipped += 1
-      continue
-    }
-
-    reads = pages.count(page => fs.tree.pages.at(page).block.count > 0)
-    costs.regions_opened += 1
-    costs.reads += reads
-    if pages.any(page => has_match(fs, page, query)) { continue }
-    costs.wasted_reads += reads
-    if regions[at].needs_rebuilding() { regions[at].report.wasted_reads += reads }
-  }
-
-  (costs, regions)
-}
-
-// Checks that the regions with these reports have been rebuilt. No others may have changed, unless
-// they were joined to make room for the parts of a crowded one.
-fn check_rebuilt(fs: FileSystem, before: [Seen], reports: [RegionReport]) {
-  (after, usage) = (survey(fs), fs.usage())
-  expect usage.summary_bytes <= usage.summary_budget
-  may_have_joined = usage.summary_bytes == usage.summary_budget
-    and before.any(region => region.is_crowded and reports.has(region.report))
-  if reports.is_empty() {
-    expect after == before
-    return
-  }
-
-  var pending = copy reports
-  for region in before {
-    heirs = after.filter(heir => heir.pages.any(page => region.pages.has(page)))
-    if not region.is_crowded { expect heirs.size == 1 }
-    if region.needs_rebuilding()
-        and heirs.all(heir => heir.is_fresh())
-        and pending.find(region.report) is some(at) {
-      pending.remove(at)
-      expect may_have_joined or heirs.flat_map(heir => heir.pages) == region.pages
-    } else {
-      expect heirs == [region] or (may_have_joined and heirs.all(heir => not heir.is_crowded))
-    }
-  }
-
-  expect pending.is_empty()
-}
-
-fn check_search(edit fs: FileSystem, model: Model, query: Query) {
-  expect checked_search(edit fs, query) == model.search(query)
-}
-
-// Returns what a search finds, and checks it against a walk and the rules for its costs.
-fn checked_search(edit fs: FileSystem, query: Query) -> List<File> {
-  top = fs.tree.folder_at(query.under)
-  (costs, charged) = expected_costs(fs, top, query)
-  found = fs.search(query)
-  walked = fs.walk(query)
-  expect found.files == walked.files and found.reads <= walked.reads
-  expect Found { ..found, files: [] } == costs
-
-  var due = List<Seen>()
-  if costs.wasted_reads > 0 and fs.regions.rebuild_after is some(limit) {
-    due = charged.filter(region => region.is_due(limit))
-    expect not survey(fs).any(region => region.is_due(limit))
-  }
-
-  check_rebuilt(fs, charged, due.map(region => region.report))
-  found.files
-}
-
-fn check_rebuild(edit fs: FileSystem, max_regions: Size?) {
-  (before, recorded) = (survey(fs), total_waste(fs))
-  needy = before.filter(region => region.needs_rebuilding())
-  worst = needy.map(region => region.report.wasted_reads).sorted().reversed()
-  reports = fs.rebuild(max_regions)
-  expect reports.map(report => report.wasted_reads)
-    == worst.first_items(max_regions else worst.size)
-  check_rebuilt(fs, before, reports)
-
-  // Another region is rebuilt along with a part only if there were no two others to join.
-  if total_waste(fs) != recorded - reports.sum(report => report.wasted_reads) {
-    after = survey(fs)
-    for at in 1..after.size {
-      if not before.has(after[at - 1]) or not before.has(after[at]) { continue }
-      expect load_of(after[at - 1].report) + load_of(after[at].report) > load_limit(fs)
-    }
-  }
-
-  if max_regions is not none { return }
-
-  reads = fs.usage().reads
-  expect not survey(fs).any(region => region.needs_rebuilding())
-  expect fs.rebuild().is_empty() and fs.usage().reads == reads
 }
 
 // Whatever the order remembers of earlier joins, it still offers neighbors with the lightest first.
@@ -270,7 +64,7 @@ fn check_pairs(fs: FileSystem) {
 }
 
 // A fault in the regions might take a rare query to show, so this looks at them directly.
-fn check_regions(edit fs: FileSystem) {
+pub fn check_regions(fs: FileSystem) {
   check_pairs(fs)
   regions = fs.regions.order.all().map(id => fs.regions.by_id.at(id))
   expect regions.size == fs.regions.by_id.size()
@@ -305,43 +99,10 @@ fn check_regions(edit fs: FileSystem) {
   }
 }
 
-fn check_contents(edit fs: FileSystem, model: Model) {
-  for path, file in model.files {
-    expect fs.stat(path) == Stat { size: file.size, modified: file.modified }
-    if file.contents is some(contents) { expect fs.read(path).into_text() == contents }
-  }
-
-  expect fs.tree.folders.size() == model.folders.size
-  for folder in model.folders { expect fs.list(folder) succeeds }
-
-  content_blocks = model.files.values().sum(file => (file.contents?.size else 0).ceil_div(4092))
-  expect fs.usage().used_bytes == block_size * (fs.tree.pages.size() + content_blocks)
-}
-
-fn take_steps(edit fs: FileSystem, edit model: Model, edit rng: Rng, variety: Variety, steps: Int) {
-  for step in 1..=steps {
-    check_change(edit fs, edit model, random_change(edit rng, model, variety))
-    check_search(edit fs, model, random_query(edit rng, model, variety))
-    if step % 5 == 0 { check_regions(edit fs) }
-    if step % 30 == 0 { check_rebuild(edit fs, rng.below(4)) }
-  }
-
-  check_rebuild(edit fs, none)
-  check_search(edit fs, model, Query { under: "" })
-  check_contents(edit fs, model)
-}
-
-// Every run is made with both kinds of summary.
-fn new_file_system(disk_size: DiskSize, options: Options = Options {}) -> FileSystem {
-  FileSystem.new(disk_size, Options { ..options, detailed_summaries: each(false, true) })
-}
-
 fn run(seed: u32, blocks: Int, options: Options, variety: Variety) {
   var rng = random.new(seed), model = Model {}, fs = new_file_system(blocks * block_size, options)
   take_steps(edit fs, edit model, edit rng, variety, 200)
 }
-
-type Capacity = Int where 0 <= it <= 120
 
 test "it agrees with the model on a roomy disk" (seed: u32, capacity: Capacity) {
   set_time_limit(120s)
@@ -475,7 +236,7 @@ test "however a change cuts and joins regions, each answers for the reads wasted
     }
 
     if change is :move(_, _) {
-      top = fs.tree.folder_at(folder)
+      top = folder_at(fs, folder)
       forgive_moved_pieces(edit tally, fs, top)
     }
 
@@ -545,7 +306,7 @@ test "however a folder is cleared out, it gives its blocks back and keeps its ot
 
       check_search(edit fs, model, Query { under: "", name: path.cut_last('/').1 })
       check_search(edit fs, model, random_query(edit rng, model, :wide))
-      check_regions(edit fs)
+      check_regions(fs)
       if rng.chance(0.1) { check_rebuild(edit fs, rng.below(4)) }
     }
 
@@ -585,7 +346,7 @@ test "however an archive grows and shrinks, its crowded regions are rebuilt like
         check_rebuild(edit fs, if rng.chance(0.2) { none } else { 1 })
       }
 
-      check_regions(edit fs)
+      check_regions(fs)
     }
   }
 }
@@ -621,7 +382,7 @@ test "a crowded region's parts stay exact when the summaries' share has no room 
     }
 
     check_rebuild(edit fs, if round % 3 == 0 { none } else { 1 })
-    check_regions(edit fs)
+    check_regions(fs)
   }
 }
 
@@ -698,7 +459,7 @@ test "it agrees with the model while the share rises and falls" (seed: u32) {
     check_change(edit fs, edit model, random_change(edit rng, model, variety))
     if rng.chance(0.15) {
       check_new_share(edit fs, blocks, if rng.chance(0.4) { 1 } else { 1 + rng.below(99) })
-      check_regions(edit fs)
+      check_regions(fs)
     }
 
     check_search(edit fs, model, random_query(edit rng, model, variety))
