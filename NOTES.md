@@ -18,35 +18,36 @@ None.
 12. Calls that split, join, rebuild or search a few regions don't each look through all the others, though one may catch up on work that earlier calls put off. The exception is a `set_summary_percent` that has to join regions, which does go through them all.
 
 ## Other rules
-- Every path starts at the root, with or without a leading slash, and extra slashes are ignored, unless they end it. `.` and `..` are refused.
-- A name has at most 1,024 bytes, so that it fits in a block with others. Names are compared byte for byte. Only extensions ignore case, and only for ASCII letters.
+### Paths and files
+- Every path starts at the root, with or without a leading slash. `.` and `..` are refused.
+- Names are compared byte for byte. Only extensions ignore case, and only for ASCII letters.
 - Searches find files, and never folders. A search under a folder that doesn't exist fails.
 - `write` and `move` don't make missing folders. A move onto its own path is refused, since that exists.
-- The caller gives each file's date, and a move doesn't change it.
+- A move doesn't change a file's date.
 - Reading a placeholder fails, unless its size is 0.
+
+### Room on the disk
 - A file takes 22 bytes and its name in its folder's block, and 4,092 bytes of its contents fit in a block.
-- Every folder takes at least one block. When a file is removed or moved away, its block is freed if it's empty, or joined to a neighbor if the two hold 2,048 bytes at most. A join reads both. The freed block is free at once, and a full disk never refuses a removal.
-- The files of joined blocks end up in the region of the earlier one. If that leaves the later one's region with no block, its wasted reads go with its files. A removal never splits the region that gains them.
+- Every folder takes at least one block. When a file is removed or moved away, its block is freed if it's empty, or joined to a neighbor if the two hold 2,048 bytes at most. A join reads both.
+- A freed block is free at once, even for a larger share, and a full disk never refuses a removal.
 - Moving or renaming a file can need a new block for its name, so a full disk may refuse it. The new name is listed before the old one goes. Moving a folder needs no block.
-- The summaries' share is 1% of the disk, unless the caller chooses another. Each region's two ranges and two filters count toward it, 1 KiB in all, and its detail is 1 KiB more. What's kept in memory only to save time doesn't, so long as it lowers no count of reads.
-- `set_summary_percent` makes the share what a new file system of that size would have with that percent, from 1 to 99. Room passes between the share and the free blocks at once, and blocks that removals have freed count as free. Setting the percent that it already has changes nothing.
-- That call reads no blocks. If the summaries fit in the new share, even exactly, it leaves them and the regions as they are. If not, it joins the two neighbors with the least load, again and again, until they just fit. It gives no warning of that.
-- The rules for crowded regions and for a share that runs out go by the latest share. So raising it can make large regions crowded, though the call itself splits none.
-- A share that the folders and files wouldn't fit beside is refused with `:disk_full`, and an exact fit is allowed. The error's `path` is empty, and its message says that the disk has no room for that share.
-- `detailed_summaries` is chosen when a file system is made, and is off unless it's given. With it on, the share has room for half as many summaries, and the rules for crowded regions and for a share that runs out go by that number.
-- A detailed summary rules out a search unless one file comes near to meeting its `extensions`, `min_size` and dates at once, or those of them that it gives. Near is within a month or two, and a factor of two in size. Like a filter, it may allow for what isn't there, and often does once it fills up.
-- Like the filter of extensions, the detail goes by the last eight bytes after the last dot. So it takes a search for tar.gz as one for gz.
-- The detail allows for a file as soon as it's written, moved or renamed. It turns vague and exact along with the rest of its summary, and costs no reads of its own. When it's exact, it allows for nothing on account of files that have gone or changed.
-- A region that the detail rules out is skipped like any other, so it's neither read nor charged.
-- A read is wasted if a search makes it in a region where it then finds nothing. A region that needs no rebuilding isn't charged for it.
+- What's kept in memory only to save time doesn't count toward the share, so long as it lowers no count of reads.
+- When a share is refused, the error's message says that the disk has no room for that share.
+
+### Regions
+- A region is crowded if it has several blocks, and its load is over both `region_capacity` and twice the whole tree's load divided by how many summaries the latest share has room for. It's split when something is next added to it, or when it's rebuilt. So raising the share can make regions crowded, but splits none.
+- A region is split between subtrees where it can be. A folder that moves takes the regions inside it along, unread.
 - A split gives both parts exact summaries at once, and a folder's move or a join of blocks does so for the pieces that it takes out of regions. None of those waits its turn by wasted reads.
-- When pages leave a region, its wasted reads stay with what's left. Joined regions add theirs together.
-- If a move or a removal leaves a region in two parts, both keep its summary and are vague. They share its wasted reads by how many blocks each has to read, which is an estimate.
-- Regions that have wasted equally many reads are rebuilt in no promised order.
-- A region's load is its files, and eight for each block. It's crowded if it has several blocks, and its load is over both `region_capacity` and twice the whole tree's load divided by how many summaries the share has room for. It's split when something is next added to it, or when it's rebuilt.
-- A region needs rebuilding if it's vague or crowded. Searches charge both kinds, and `rebuild` and `rebuild_after` take them in one order.
-- A region that stops being crowded keeps its wasted reads. It's neither charged nor rebuilt until it needs rebuilding again.
-- Rebuilding a crowded region splits it until no part is crowded. Each part has an exact summary, and no wasted reads on record. It counts as one region, and is reported once, as it was before.
+- The files of joined blocks end up in the region of the earlier one. A removal never splits the region that gains them.
+- Like the filter of extensions, the detail goes by the last eight bytes after the last dot.
+- The detail turns vague and exact along with the rest of its summary. When it's exact, it allows for nothing on account of files that have gone or changed.
+
+### Wasted reads and rebuilding
+- A region is charged for a wasted read only while it's vague or crowded. One that stops being crowded keeps its wasted reads, and is neither charged nor rebuilt until it's vague or crowded again.
+- When blocks leave a region, its wasted reads stay with what's left. If a join of blocks leaves it with none, they go with its files. Joined regions add theirs together.
+- If a move or a removal leaves a region in two parts, both keep its summary and are vague. They divide its wasted reads by how many blocks each has to read, which is an estimate.
+- `rebuild` and `rebuild_after` take vague and crowded regions in one order. Those that have wasted equally many reads are rebuilt in no promised order.
+- Rebuilding a crowded region splits it until no part is crowded. It counts as one region, and is reported once, as it was before.
 - When the share is full, neighbors are joined to make room for those parts, and are chosen so that the parts stay exact. If the only ones that fit together are a part and a region that's vague or has wasted reads, the two are rebuilt as one. That other region isn't reported, and doesn't count toward `max_regions`.
 - After `rebuild` with no limit, no region is vague or crowded, so a second one returns nothing and reads nothing.
 - A search's `reads` leaves out the reads of any rebuild that it sets off. `usage().reads` counts those too.
