@@ -2,6 +2,10 @@
 //
 // If all of the pages are laid out in tree order, a region is one stretch of them. So is a folder
 // with all that's below it. That lets a region be part of one huge folder, or many small ones.
+//
+// This file follows the tree's files and pages as they change. Of its parts, bookkeeping has the
+// one way to change a region, reshaping cuts and joins them, and share chooses which to join for
+// room.
 part regions/bookkeeping, regions/reshaping, regions/share, regions/rebuilding, regions/searching
 
 import ./backlog { Backlog }
