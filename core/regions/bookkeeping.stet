@@ -17,6 +17,8 @@ inline fn Regions.change(edit self, id: RegionId, apply: fn(edit Region)) {
   was_unbuilt = region.names.is_unbuilt()
   apply(edit region)
 
+  // Each test starts by comparing a value with its old one, so the compiler can drop those that a
+  // change doesn't touch.
   (new_files, new_pages) = (region.file_count - file_count, region.pages.size - page_count)
   growth = new_files + page_load * new_pages
   @total_load += growth
@@ -28,12 +30,12 @@ inline fn Regions.change(edit self, id: RegionId, apply: fn(edit Region)) {
   // reads, it has to hear only of what could make one due: turning vague, or growing beyond the
   // capacity.
   if region.wasted_reads != wasted_reads
-      or (region.is_vague and not was_vague)
+      or (region.is_vague != was_vague and region.is_vague)
       or ((new_files > 0 or new_pages > 0) and region.load() > @capacity) {
     region.requeue(edit @queue)
   }
 
-  if region.names.is_unbuilt() and not was_unbuilt { @unbuilt.add(id.number) }
+  if region.names.is_unbuilt() != was_unbuilt and not was_unbuilt { @unbuilt.add(id.number) }
 }
 
 inline fn Region.requeue(self, edit queue: Queue) {

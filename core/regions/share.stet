@@ -116,7 +116,9 @@ inline fn would_spoil(
   id: RegionId,
   next: RegionId,
 ) -> Bool {
-  not (by_id.at(id).is_clean() and by_id.at(next).is_clean())
+  // The first test spares most joins the others.
+  not rebuilt.is_empty()
+    and not (by_id.at(id).is_clean() and by_id.at(next).is_clean())
     and (rebuilt.has(id) or rebuilt.has(next))
 }
 
