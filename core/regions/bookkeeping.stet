@@ -17,8 +17,8 @@ inline fn Regions.change(edit self, id: RegionId, apply: fn(edit Region)) {
   was_unbuilt = region.names.is_unbuilt()
   apply(edit region)
 
-  // Each test starts by comparing a value with its old one, so the compiler can drop those that a
-  // change doesn't touch.
+  // These tests compare values with their old ones, so the compiler can drop those that a change
+  // doesn't touch. Writes and rebuilds are sensitive to their form, so time any edit to them.
   (new_files, new_pages) = (region.file_count - file_count, region.pages.size - page_count)
   growth = new_files + page_load * new_pages
   @total_load += growth
@@ -35,7 +35,7 @@ inline fn Regions.change(edit self, id: RegionId, apply: fn(edit Region)) {
     region.requeue(edit @queue)
   }
 
-  if region.names.is_unbuilt() != was_unbuilt and not was_unbuilt { @unbuilt.add(id.number) }
+  if region.names.is_unbuilt() and not was_unbuilt { @unbuilt.add(id.number) }
 }
 
 inline fn Region.requeue(self, edit queue: Queue) {
